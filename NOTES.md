@@ -1,0 +1,37 @@
+# Notes
+
+## Open questions
+The brief is silent on these. Each says what the app does today.
+
+1. **Can a new pupil be one of the expected departures?** Here, no. Departures come out of the
+   pupils who are already enrolled, and stop when none of those is left, so a room never has more
+   spare seats than it has seats. That is the cautious reading. It matters most in an empty entry
+   grade: with 60 seats, then 56 in the next grade and 4 departures, the limit is 56 and not 60.
+2. **Which pupils are a grade's "current enrollment"?** Here, the year group that the grade's new
+   pupils would join. The app doesn't move everyone up a year before the lottery.
+3. **Is the district's number of departures the same for every school?** Here, there's one number
+   for each step from a grade to the next, and a planner can give a school numbers of its own.
+4. **What happens next year?** The app holds one lottery. Schools revise the same sheet, and nothing
+   clears the accepted places.
+
+## Rules that always hold
+### Who may see and do what
+- A **visitor** sees each school's name, neighborhood and last accepted places, and nothing else.
+- A **principal** sees and edits the sheets of their own schools, and no others.
+- A **planner** sees every sheet, and accepts or returns it. They also keep the list of schools,
+  the expected departures and the due date, and invite principals. They never edit a sheet.
+- An **admin** is a planner who can also give out roles.
+
+### Places
+- The most that a grade can offer is the smallest spare capacity that its year group meets, in that
+  grade or any later one, and never below zero.
+- No sheet is handed in or accepted with a grade left blank, or with more places than that.
+
+### Sheets
+- Only a school's own principals change its figures, hand them in or take them back.
+- Figures don't change while they're with the planner.
+- Only a planner accepts or returns a sheet, and nobody accepts one that they handed in.
+- A planner decides on exactly the figures and departures that they were shown.
+- Visitors see just the places that were last accepted. A revision changes nothing for them until
+  it's accepted too.
+- A sheet's history is never rewritten.
