@@ -1,0 +1,21 @@
+// What's saved about a school. Planners keep all of it.
+import unicode
+import ../share/grades { Grade }
+
+pub type SchoolName = Text
+  where not it.is_blank() and it.char_count() <= 80, "Enter a name of up to 80 characters."
+
+pub type Neighborhood = Text where it.char_count() <= 60, "Keep it to 60 characters."
+
+pub data Profile {
+  name: SchoolName,
+  neighborhood: Neighborhood,
+  lowest: Grade = :kindergarten,
+  highest: Grade = :grade_5,
+} where Int(lowest) <= Int(highest), "The first grade can't come after the last."
+
+pub data School { profile: Profile }
+
+pub fn School.is_called(self, name: Str) -> Bool {
+  unicode.name_key(@profile.name) == unicode.name_key(name)
+}
