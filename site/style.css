@@ -15,3 +15,9 @@
 .sign-in-again > .row { order: -1 }
 .sign-in-again::backdrop { background: var(--background) }
 fieldset[name=code] { display: contents }
+
+/* A setting's name and purpose go beside its fields. */
+.setting { display: grid; grid-template-columns: minmax(0, 18rem) minmax(0, 38rem); gap: 1rem 3rem; align-items: start }
+.setting > * { margin: 0 }
+.setting hgroup p { color: var(--muted-foreground); font-size: .9em }
+@media (width < 48rem) { .setting { grid-template-columns: minmax(0, 1fr) } }

@@ -14,7 +14,7 @@ pub data Profile {
   highest: Grade = :grade_5,
 } where Int(lowest) <= Int(highest), "The first grade can't come after the last."
 
-pub data School { profile: Profile }
+pub data School { profile: Profile, principal_ids: List<Text> = [] }
 
 pub fn School.is_called(self, name: Str) -> Bool {
   unicode.name_key(@profile.name) == unicode.name_key(name)

@@ -1,22 +1,39 @@
 // The planners' list of schools.
-import calls
+import calls { Edit }
 import fields
 import server/backend { Staff, Tx }
 import ../share/grades
+import ./access
+import ./account
+import ./roles
 import ./school { Profile, School }
 import ./state { State }
 
-pub data ListedSchool { key id: Text, name: Text, neighborhood: Text, grades: Text }
+pub data ListedSchool {
+  key id: Text,
+  name: Text,
+  neighborhood: Text,
+  grades: Text,
+  principals: Text,
+}
 
 pub ListedSchool is fields.Fields
 
 export query list(_: Staff, db: State) -> List<ListedSchool> {
-  db.schools.all().map(row => listed(row.key(), row.value()))
+  db.schools.all().map(row => listed(db, row.key(), row.value()))
 }
 
-fn listed(id: Str, school: School) -> ListedSchool {
+fn listed(db: State, id: Str, school: School) -> ListedSchool {
   Profile { name, neighborhood, lowest, highest } = school.profile
-  ListedSchool { id, name, neighborhood, grades: grades.range_text(lowest, highest) }
+  principals = school.principal_ids.map(it => account.name_of(db, it)).join(", ")
+  ListedSchool { id, name, neighborhood, grades: grades.range_text(lowest, highest), principals }
+}
+
+pub data SchoolSettings { id: Text, profile: Profile, principal_ids: List<Text> }
+
+export query settings(staff: Staff, db: State, id: Text) -> SchoolSettings {
+  School { profile, principal_ids, .. } = access.school_to_manage(db, staff, id)
+  SchoolSettings { id, profile, principal_ids }
 }
 
 // Returns the new school's id.
@@ -27,11 +44,59 @@ export mutation add(_: Staff, edit db: State, edit tx: Tx, profile: Profile) -> 
   id
 }
 
+export mutation set_profile(
+  staff: Staff,
+  edit db: State,
+  id: Text,
+  change: Edit<Profile>,
+) -> Profile {
+  school = access.school_to_manage(db, staff, id)
+  profile = change.over(school.profile)
+  check_name_is_free(db, id, profile.name)
+  db.schools.put(id, School { ..school, profile })
+  profile
+}
+
 // Families tell schools apart by their names.
 fn check_name_is_free(db: State, id: Str, name: Str) {
   for row in db.schools.all() {
     if row.key() != id and row.value().is_called(name) {
       fail calls.invalid("Another school already has that name.", field: "name")
     }
+  }
+}
+
+export mutation add_principal(
+  staff: Staff,
+  edit db: State,
+  edit tx: Tx,
+  id: Text,
+  person_id: Text,
+) {
+  var school = access.school_to_manage(db, staff, id)
+  member =
+    tx.members.get(person_id) else fail calls.invalid("That person no longer has an account.")
+  if roles.is_planner(member.role) {
+    fail calls.invalid("A planner reviews sheets, so they can't be a school's principal too.")
+  }
+
+  if member.disabled { fail calls.invalid("That account is disabled.") }
+  if not school.principal_ids.has(person_id) { school.principal_ids.push(person_id) }
+  db.schools.put(id, school)
+}
+
+export mutation remove_principal(staff: Staff, edit db: State, id: Text, person_id: Text) {
+  var school = access.school_to_manage(db, staff, id)
+  school.principal_ids.retain(it => it != person_id)
+  db.schools.put(id, school)
+}
+
+// For someone who has left, or is no longer a principal.
+pub fn remove_from_all(edit db: State, person_id: Str) {
+  for id in db.schools.all().keys() {
+    var school = db.schools.get(id) else continue
+    if not school.principal_ids.has(person_id) { continue }
+    school.principal_ids.retain(it => it != person_id)
+    db.schools.put(id, school)
   }
 }

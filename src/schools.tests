@@ -1,9 +1,15 @@
 import test_tabs { css }
-import server/scenarios { anonymous }
+import server/scenarios { TestClient, anonymous }
 import ./account { joined, signed_in }
 import ./main { play }
+import ./people { invited }
 
 with scenarios
+
+// Adds a school that goes from kindergarten to grade 2, and returns its id.
+pub fn add_school(planner: TestClient, name: Str) -> Text {
+  planner.send(Server.schools.add(Profile { name, neighborhood: "Northside", highest: :grade_2 }))
+}
 
 test "a planner adds a school, and is told what's wrong with a second" with test_tabs {
   play(() => {
@@ -13,7 +19,9 @@ test "a planner adds a school, and is told what's wrong with a second" with test
     tab.type("Name", "Oak")
     tab.type("First grade taught", "pre_k")
     tab.click("Add")
-    expect tab.texts(css("tbody td")) == ["Oak", "", "PK–5"]
+    expect tab.texts(css("h1")) == ["Oak"]
+    tab.click("Schools")
+    expect tab.texts(css("tbody td")) == ["Oak", "", "PK–5", "Nobody yet"]
 
     tab.click("Add a school")
     tab.type("Name", " OAK ")
@@ -31,5 +39,38 @@ test "only a planner adds a school" {
     adding = Server.schools.add(Profile { name: "Oak", neighborhood: "" })
     expect joined("ann").send(adding) fails e and e.kind is :forbidden
     expect anonymous().send(adding) fails e and e.kind is :signed_out
+  })
+}
+
+test "a planner renames a school, and gives it principals" with test_tabs {
+  play(() => {
+    (admin, _, _) = (signed_in("admin"), invited("ann"), invited("bo"))
+    tab = admin.open_tab("/schools/{add_school(admin, "Oak")}")
+    tab.type("Name", "Oak Hill")
+    tab.click("Save details")
+    for name in ["ann", "bo"] {
+      tab.type("Add a principal", name)
+      tab.click(css("[role=option]"))
+    }
+
+    tab.click("Remove ann")
+    tab.click("Schools")
+    expect tab.texts(css("tbody td")) == ["Oak Hill", "Northside", "K–2", "bo"]
+  })
+}
+
+test "someone who becomes a planner, or is disabled, stops being a school's principal" {
+  play(() => {
+    (admin, (_, ann_id)) = (signed_in("admin"), invited("ann"))
+    oak = add_school(admin, "Oak")
+    admin.send(Server.schools.add_principal(oak, ann_id))
+    if each(true, false) {
+      admin.send(Server.people.set_role(ann_id, :planner))
+    } else {
+      admin.send(Server.people.set_disabled(ann_id, true))
+    }
+
+    expect admin.send(Server.schools.settings(oak)).principal_ids.is_empty()
+    expect admin.send(Server.schools.add_principal(oak, ann_id)) fails e and e.kind is :invalid
   })
 }

@@ -87,3 +87,11 @@ view AccountMenu(me: Me) {
 // An input and its label. If what's typed is refused, Stet puts the reason after the label, inside
 // the div.
 pub view Field(label: Str, ...input) {<div><label>{label} <input .../></label></div>}
+
+// A part of a settings screen.
+pub view Setting(title: Str, purpose: Str, children: view()) {
+  <section class="setting">
+    <hgroup><h2>{title}</h2><p>{purpose}</p></hgroup>
+    <div class="stack">children()</div>
+  </section>
+}

@@ -1,6 +1,7 @@
 // The planners' list of schools, where they add new ones.
 import editing { Draft }
 import icons { Icon }
+import router
 import extra/data_table { DataTable }
 import widgets/dialog
 import ../../src/school { Profile }
@@ -14,6 +15,7 @@ view SchoolsScreen() at "/schools" in Shell {
     data_table.column("name", "School"),
     data_table.column("neighborhood", "Neighborhood", filter: true),
     data_table.column("grades", "Grades", sortable: false),
+    data_table.column("principals", "Principals"),
   ]
   live table = data_table.table(@listed, school => school.id, @columns, default_sort: "name")
   var is_adding = false
@@ -27,7 +29,17 @@ view SchoolsScreen() at "/schools" in Shell {
       <Icon name={icons.plus}/>"Add a school"
     </button>
   </header>
-  <DataTable table={@table} label="Schools" empty="There are no schools yet. Add the first one."/>
+  <DataTable table={@table} label="Schools" empty="There are no schools yet. Add the first one.">
+    view cell(school, field) {
+      match field {
+        "name" => <a class="row-link" href="/schools/{school.id}">{school.name}</a>
+        "principals" if school.principals.is_empty() => <span class="status warning">
+          "Nobody yet"
+        </span>
+        else => "{@table.cell_text(school, field)}"
+      }
+    }
+  </DataTable>
   if @is_adding { <NewSchoolDialog on.close={@is_adding = false}/> }
 }
 
@@ -40,8 +52,8 @@ view NewSchoolDialog(on.close) {
       edits={edit @draft}
       key={1}
       on.submit={
-        _ = await Server.schools.add(form)
-        await on.close()
+        id = await Server.schools.add(form)
+        router.push("/schools/{id}")
       }
     >
       <ProfileFields profile={edit @draft}/>

@@ -1,0 +1,85 @@
+// Where a planner keeps one school's details.
+import avatar { Avatar }
+import editing { Draft }
+import text_search
+import widgets/combobox
+import widgets/toasts
+import ../../src/people { Person }
+import ../../src/schools { SchoolSettings }
+import ./layout { Setting, Shell }
+import ./profile_fields { ProfileFields }
+
+view SchoolScreen(id: Text) at "/schools/{id}" in Shell {
+  live school = await Server.schools.settings(id)
+  live everyone = await Server.people.list()
+
+  <title>{@school.profile.name}</title>
+  <header><h1>{@school.profile.name}</h1></header>
+  <Setting title="Details" purpose="Visitors see the name and the neighborhood.">
+    <ProfileForm school={@school}/>
+  </Setting>
+  <Setting title="Principals" purpose="Only these people can fill in the school's sheet.">
+    <Principals school={@school} everyone={@everyone}/>
+  </Setting>
+}
+
+view ProfileForm(school: SchoolSettings) {
+  var draft = Draft.of(school.profile)
+
+  <form
+    edits={edit @draft}
+    key={school.id}
+    on.submit={
+      await Server.schools.set_profile(school.id, form)
+      toasts.show("The details are saved.", kind: :success)
+    }
+  >
+    <ProfileFields profile={edit @draft}/>
+    <footer><button>"Save details"</button></footer>
+  </form>
+}
+
+view Principals(school: SchoolSettings, everyone: [Person]) {
+  var search = ""
+  live principals = everyone.filter(person => school.principal_ids.has(person.id))
+  live candidates = everyone.filter(person => {
+    person.role is :principal
+      and not person.is_disabled
+      and not school.principal_ids.has(person.id)
+      and text_search.contains("{person.name} {person.email}", @search)
+  })
+
+  if not @principals.is_empty() {
+    <ul class="list">
+      for person in @principals {
+        <li>
+          <Avatar name={person.name}/>
+          <div>{person.name}<small>{person.email}</small></div>
+          <button
+            class="ghost small"
+            aria-label="Remove {person.name}"
+            on.click={await Server.schools.remove_principal(school.id, person.id)}
+          >
+            "Remove"
+          </button>
+        </li>
+      }
+    </ul>
+  }
+  <combobox.Combobox
+    aria-label="Add a principal"
+    placeholder="Add a principal by name or email"
+    mode={:auto_highlight}
+    no_options="No other principal matches."
+    text={@search}
+    options={@candidates}
+    on.input={@search = value}
+    on.pick={
+      @search = ""
+      await Server.schools.add_principal(school.id, value.id)
+    }
+  >
+    view row(person) { "{person.name} ({person.email})" }
+  </combobox.Combobox>
+  <small class="muted">"Someone new? " <a href="/people">"Invite them"</a> " first."</small>
+}
