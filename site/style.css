@@ -21,3 +21,8 @@ fieldset[name=code] { display: contents }
 .setting > * { margin: 0 }
 .setting hgroup p { color: var(--muted-foreground); font-size: .9em }
 @media (width < 48rem) { .setting { grid-template-columns: minmax(0, 1fr) } }
+
+form.settings { max-width: none; gap: 2rem }
+.setting input[type=date] { max-width: 12rem }
+.departure-fields { display: grid; grid-template-columns: repeat(auto-fill, minmax(4.6rem, 1fr)); gap: .75rem }
+.departure-fields input { width: 100%; text-align: end }

@@ -1,5 +1,6 @@
 // What's saved about a school. Planners keep all of it.
 import unicode
+import ../share/departures { Departures }
 import ../share/grades { Grade }
 
 pub type SchoolName = Text
@@ -14,7 +15,11 @@ pub data Profile {
   highest: Grade = :grade_5,
 } where Int(lowest) <= Int(highest), "The first grade can't come after the last."
 
-pub data School { profile: Profile, principal_ids: List<Text> = [] }
+pub data School {
+  profile: Profile,
+  principal_ids: List<Text> = [],
+  own_departures: Departures? = none,  // These take the place of the district's.
+}
 
 pub fn School.is_called(self, name: Str) -> Bool {
   unicode.name_key(@profile.name) == unicode.name_key(name)

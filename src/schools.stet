@@ -2,6 +2,7 @@
 import calls { Edit }
 import fields
 import server/backend { Staff, Tx }
+import ../share/departures { Departures }
 import ../share/grades
 import ./access
 import ./account
@@ -29,11 +30,16 @@ fn listed(db: State, id: Str, school: School) -> ListedSchool {
   ListedSchool { id, name, neighborhood, grades: grades.range_text(lowest, highest), principals }
 }
 
-pub data SchoolSettings { id: Text, profile: Profile, principal_ids: List<Text> }
+pub data SchoolSettings {
+  id: Text,
+  profile: Profile,
+  principal_ids: List<Text>,
+  own_departures: Departures?,
+}
 
 export query settings(staff: Staff, db: State, id: Text) -> SchoolSettings {
-  School { profile, principal_ids, .. } = access.school_to_manage(db, staff, id)
-  SchoolSettings { id, profile, principal_ids }
+  School { profile, principal_ids, own_departures, .. } = access.school_to_manage(db, staff, id)
+  SchoolSettings { id, profile, principal_ids, own_departures }
 }
 
 // Returns the new school's id.
@@ -64,6 +70,18 @@ fn check_name_is_free(db: State, id: Str, name: Str) {
       fail calls.invalid("Another school already has that name.", field: "name")
     }
   }
+}
+
+export mutation set_departures(
+  staff: Staff,
+  edit db: State,
+  id: Text,
+  change: Edit<Departures?>,
+) -> Departures? {
+  school = access.school_to_manage(db, staff, id)
+  own_departures = change.over(school.own_departures)
+  db.schools.put(id, School { ..school, own_departures })
+  own_departures
 }
 
 export mutation add_principal(

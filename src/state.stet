@@ -1,8 +1,10 @@
 // What the server saves, and the rules that it follows. Rows are held in memory, and each change is
 // synced to a log on disk before the reply is sent.
+import time
 import server/members
 import server/saved_state
 import server/store
+import ../share/departures { Departures }
 import ./roles
 import ./roles { Role }
 import ./school { School }
@@ -11,7 +13,10 @@ import ./school { School }
 pub type UserName = Text
   where not it.is_blank() and it.char_count() <= 100, "Enter a name of up to 100 characters."
 
+pub data District { departures: Departures = Departures.zero(), due: time.Date? = none }
+
 pub type State {
+  pub district: District = District {},
   // By user id. Show these to others, and not email addresses.
   pub names: store.Table<Text, UserName> = store.Table(),
   pub schools: store.Table<Text, School> = store.Table(),  // by id
@@ -39,7 +44,7 @@ pub State is saved_state.Stored {
   // This runs after every change. If a rule is broken, nothing is saved. Each `proved require` has
   // `stet prove` show that no mutation can break the rule above it.
   fn rules(before: State, after: State, edit tx: saved_state.Tx) {
-    State { names, schools } = after
+    State { district, names, schools } = after
     is_planner = roles.is_planner(tx.role)
 
     only_own_name = names.all_changes(before.names, (member_id, _, _) => member_id == tx.user_id)
@@ -48,5 +53,11 @@ pub State is saved_state.Stored {
     has_same_schools = schools.all_changes(before.schools, (_, _, _) => false)
     kept_schools = tx.keeps_rule("only a planner changes a school", is_planner or has_same_schools)
     proved require kept_schools
+
+    kept_district = tx.keeps_rule(
+      "only a planner changes the district's settings",
+      is_planner or district == before.district,
+    )
+    proved require kept_district
   }
 }

@@ -24,3 +24,8 @@ test "only a planner changes a school" {
   expect is_allowed("pat", State {}, db => db.schools.put("oak", oak()))
   expect not is_allowed("ann", State {}, db => db.schools.put("oak", oak()))
 }
+
+test "only a planner changes the district's settings" {
+  expect is_allowed("pat", State {}, db => { db.district.departures.by_grade[0] = 5 })
+  expect not is_allowed("ann", State {}, db => { db.district.departures.by_grade[0] = 5 })
+}

@@ -60,6 +60,7 @@ view Navigation(is_planner: Bool) {
   <nav aria-label="Main">
     if is_planner {
       <NavLink section="schools" icon={icons.building_2} label="Schools"/>
+      <NavLink section="district" icon={icons.sliders_horizontal} label="District"/>
       <NavLink section="people" icon={icons.users} label="People"/>
     }
   </nav>

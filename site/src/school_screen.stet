@@ -4,14 +4,18 @@ import editing { Draft }
 import text_search
 import widgets/combobox
 import widgets/toasts
+import ../../share/departures { Departures }
+import ../../src/district
 import ../../src/people { Person }
 import ../../src/schools { SchoolSettings }
+import ./departure_fields { DepartureFields }
 import ./layout { Setting, Shell }
 import ./profile_fields { ProfileFields }
 
 view SchoolScreen(id: Text) at "/schools/{id}" in Shell {
   live school = await Server.schools.settings(id)
   live everyone = await Server.people.list()
+  live shared = await Server.district.settings()
 
   <title>{@school.profile.name}</title>
   <header><h1>{@school.profile.name}</h1></header>
@@ -20,6 +24,12 @@ view SchoolScreen(id: Text) at "/schools/{id}" in Shell {
   </Setting>
   <Setting title="Principals" purpose="Only these people can fill in the school's sheet.">
     <Principals school={@school} everyone={@everyone}/>
+  </Setting>
+  <Setting
+    title="Expected departures"
+    purpose="The district's numbers apply, unless this school loses more or fewer pupils than most."
+  >
+    <DeparturesForm school={@school} usual={@shared.departures}/>
   </Setting>
 }
 
@@ -82,4 +92,35 @@ view Principals(school: SchoolSettings, everyone: [Person]) {
     view row(person) { "{person.name} ({person.email})" }
   </combobox.Combobox>
   <small class="muted">"Someone new? " <a href="/people">"Invite them"</a> " first."</small>
+}
+
+view DeparturesForm(school: SchoolSettings, usual: Departures) {
+  var draft = Draft.of(school.own_departures)
+
+  <form
+    edits={edit @draft}
+    key={school.id}
+    on.submit={
+      await Server.schools.set_departures(school.id, form)
+      toasts.show("The departures are saved.", kind: :success)
+    }
+  >
+    <label>
+      <input
+        type="checkbox"
+        role="switch"
+        checked={@draft.is_on()}
+        on.change={@draft.set(if checked { some(school.own_departures else usual) } else { none })}
+      />
+      "This school has its own numbers"
+    </label>
+    if @draft.is_on() {
+      <DepartureFields
+        by_grade={edit @draft.by_grade}
+        lowest={school.profile.lowest}
+        highest={school.profile.highest}
+      />
+    }
+    <footer><button>"Save departures"</button></footer>
+  </form>
 }
