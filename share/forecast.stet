@@ -78,7 +78,7 @@ pub fn Forecast.first_over_limit(self) -> Size? {
 
 // What a family relies on: a year group that takes new pupils never outgrows a room. The claim
 // above says that the limits refuse every sheet that would break this, and no other.
-spec fn Forecast.seats_every_new_pupil(self) -> Bool {
+pub spec fn Forecast.seats_every_new_pupil(self) -> Bool {
   every group in 0..@lines.size {
     every room in group..@lines.size {
       @lines[group].places == 0 or @pupils(group, room) <= @lines[room].capacity

@@ -1,10 +1,49 @@
 // Who may see and do what. Queries and mutations get their rows from these functions, and don't
 // test the user themselves.
 import calls
-import server/backend { Staff }
+import server/backend { Staff, User }
+import server/private_rows { Reader }
+import ./roles
 import ./school { School }
+import ./sheet { Sheet }
 import ./state { State }
 
 pub fn school_to_manage(db: State, _: Staff, id: Str) -> School {
   db.schools.get(id) else fail calls.not_found("There's no such school.")
 }
+
+// One school's private rows, opened by someone who may see them.
+pub check Folder {
+  reader: Reader,
+  pub readonly id: Text,
+  pub readonly school: School,
+  pub readonly may_edit: Bool,
+}
+
+// This is the only way to a school's private rows. It's none for anyone who may not see them.
+pub fn find_folder(db: State, user: User, id: Str) -> Folder? {
+  claim (result is not none)
+    == (db.schools.row(id) is some(saved)
+      and (roles.is_planner(user.role) or saved.principal_ids.has(user.id)))
+  claim if result is some(folder) { folder.reader.owner == id }
+
+  school = try db.schools.get(id)
+  is_planner = roles.is_planner(user.role)
+  if not is_planner and not school.principal_ids.has(user.id) { return none }
+  Folder { reader: private_rows.read_as(id), id, school, may_edit: not is_planner }
+}
+
+pub fn folder(db: State, user: User, id: Str) -> Folder {
+  find_folder(db, user, id) else fail calls.not_found("That isn't one of your schools.")
+}
+
+pub fn folder_to_edit(db: State, user: User, id: Str) -> Folder {
+  opened = folder(db, user, id)
+  if not opened.may_edit {
+    fail calls.forbidden("Only a school's principals can change its sheet.")
+  }
+
+  opened
+}
+
+pub fn Folder.sheet(self, db: State) -> Sheet { db.sheet(@reader) }

@@ -1,9 +1,12 @@
+import calls { Edit }
 import server/access_test { Customer }
 import server/scenarios { anonymous }
 import server/two_worlds
 import ./account { joined, signed_in }
 import ./main { play }
 import ./people { invited }
+import ./schools { add_school }
+import ./sheets { proposing }
 
 // This fails if a user can see or change what's another's, or use what's only for staff. It finds
 // each export by itself.
@@ -39,10 +42,14 @@ const only_for_admins = """
 // This is called for each of two users, on one server. If the test can't make an export work, it
 // prints a line to add here, and a release waits for that.
 fn set_up_users(name: Str) -> Customer {
-  (user, signed_out, admin) = (joined(name), joined("old-{name}"), signed_in("admin"))
+  ((user, user_id), signed_out, admin) = (invited(name), joined("old-{name}"), signed_in("admin"))
   expect signed_out.post("/_calls/sign_out", "").status() == 204
   ((clerk, _), (leaver, leaver_id)) =
     (invited("clerk-{name}", :planner), invited("left-{name}", :planner))
+  school_id = add_school(admin, "{name} school")
+  admin.send(Server.schools.add_principal(school_id, user_id))
+  blank = user.send(Server.sheets.open(school_id)).figures
+  _ = user.send(Server.sheets.save(school_id, Edit.of(blank, proposing(1, 1, 1)), :keep_draft))
   Customer {
     people: [user],
     staff: [copy admin, copy clerk],  // They may see every user's data.

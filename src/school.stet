@@ -24,3 +24,5 @@ pub data School {
 pub fn School.is_called(self, name: Str) -> Bool {
   unicode.name_key(@profile.name) == unicode.name_key(name)
 }
+
+pub fn School.grades(self) -> List<Grade> { grades.between(@profile.lowest, @profile.highest) }

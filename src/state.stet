@@ -2,12 +2,15 @@
 // synced to a log on disk before the reply is sent.
 import time
 import server/members
+import server/private_rows { Private, Reader }
 import server/saved_state
 import server/store
 import ../share/departures { Departures }
 import ./roles
 import ./roles { Role }
 import ./school { School }
+import ./sheet { Sheet }
+import ./sheet_rules { SheetChange }
 
 // A form shows the message that follows each `where`.
 pub type UserName = Text
@@ -19,10 +22,21 @@ pub type State {
   pub district: District = District {},
   // By user id. Show these to others, and not email addresses.
   pub names: store.Table<Text, UserName> = store.Table(),
-  pub schools: store.Table<Text, School> = store.Table(),  // by id
+  pub schools: store.Table<Text, School> = store.Table(),         // by id
+  pub sheets: store.Table<Text, Private<Sheet>> = store.Table(),  // by school, which owns the row
 }
 
 pub State is store.Tables
+
+// A school that hasn't begun has a blank draft.
+pub fn State.sheet(self, reader: Reader) -> Sheet {
+  stored = @sheets.get(reader.owner) else return Sheet {}
+  stored.read(reader) else panic("a sheet is owned by the school that it's saved under")
+}
+
+pub fn State.departures_at(self, school: School) -> Departures {
+  school.own_departures else @district.departures
+}
 
 pub const database = saved_state.Database<State>.new()
 
@@ -44,7 +58,7 @@ pub State is saved_state.Stored {
   // This runs after every change. If a rule is broken, nothing is saved. Each `proved require` has
   // `stet prove` show that no mutation can break the rule above it.
   fn rules(before: State, after: State, edit tx: saved_state.Tx) {
-    State { district, names, schools } = after
+    State { district, names, schools, sheets } = after
     is_planner = roles.is_planner(tx.role)
 
     only_own_name = names.all_changes(before.names, (member_id, _, _) => member_id == tx.user_id)
@@ -59,5 +73,28 @@ pub State is saved_state.Stored {
       is_planner or district == before.district,
     )
     proved require kept_district
+
+    only_own_sheets = sheets.all_changes(
+      before.sheets,
+      (id, _, _) => SheetChange(before, after, tx, private_rows.read_as(id)).is_principals_own(),
+    )
+    kept_own_sheets = tx.keeps_rule("only a school's principals edit its sheet", only_own_sheets)
+    proved require kept_own_sheets
+
+    is_locked = sheets.all_changes(
+      before.sheets,
+      (id, _, _) => SheetChange(before, after, tx, private_rows.read_as(id))
+        .keeps_handed_in_figures(),
+    )
+    kept_locked = tx.keeps_rule("figures don't change while they're with the planner", is_locked)
+    proved require kept_locked
+
+    is_sound = sheets.all_changes(
+      before.sheets,
+      (id, _, _) => SheetChange(before, after, tx, private_rows.read_as(id))
+        .passes_only_sound_figures(),
+    )
+    kept_sound = tx.keeps_rule("no sheet passes with a blank or too many places", is_sound)
+    proved require kept_sound
   }
 }

@@ -1,6 +1,9 @@
 // These tests break each rule in `State.rules` on purpose. The mutations never do, so nothing else
 // would notice if a rule were weakened or removed.
 import ./school { Profile }
+import ./sheet { Stage }
+import ./sheets { proposing }
+import ../share/figures { Figures }
 
 // Pat is a planner, and everyone else is a principal.
 fn is_allowed(user_id: Str, before: State, make_edit: fn(edit State)) -> Bool {
@@ -12,7 +15,25 @@ fn is_allowed(user_id: Str, before: State, make_edit: fn(edit State)) -> Bool {
 }
 
 fn oak() -> School {
-  School { profile: Profile { name: "Oak", neighborhood: "", lowest: :grade_1, highest: :grade_2 } }
+  profile = Profile { name: "Oak", neighborhood: "", highest: :grade_2 }
+  School { profile, principal_ids: ["ann"] }
+}
+
+fn put_sheet(edit db: State, stage: Stage, figures: Figures) {
+  db.sheets.put("oak", Private("oak", Sheet { figures, stage, handed_in_by: "ann" }))
+}
+
+// Ann is Oak's principal, and proposes one place in each grade. With no departures, the limits are
+// 10, 5 and 2.
+fn at_stage(stage: Stage) -> State {
+  var db = State {}
+  db.schools.put("oak", oak())
+  put_sheet(edit db, stage, proposing(1, 1, 1))
+  db
+}
+
+fn may_move(user_id: Str, from: Stage, to: Stage, figures: Figures = proposing(1, 1, 1)) -> Bool {
+  is_allowed(user_id, at_stage(from), db => put_sheet(edit db, to, figures))
 }
 
 test "only a planner can set someone else's name" {
@@ -28,4 +49,22 @@ test "only a planner changes a school" {
 test "only a planner changes the district's settings" {
   expect is_allowed("pat", State {}, db => { db.district.departures.by_grade[0] = 5 })
   expect not is_allowed("ann", State {}, db => { db.district.departures.by_grade[0] = 5 })
+}
+
+test "only a school's principals edit its sheet" {
+  expect may_move("ann", :draft, :draft, proposing(2, 2, 2))
+  expect not may_move(each("bo", "pat", ""), :draft, :draft, proposing(2, 2, 2))
+  expect not may_move(each("bo", "pat"), :draft, :handed_in)
+  expect not is_allowed(each("bo", "pat"), at_stage(:draft), db => db.sheets.remove("oak"))
+}
+
+test "figures don't change while they're with the planner" {
+  expect not may_move("ann", :handed_in, each(:handed_in, :draft), proposing(2, 2, 2))
+}
+
+test "no sheet passes with a blank or too many places" {
+  expect may_move("ann", :draft, :handed_in, proposing(10, 5, 2))
+  expect not may_move("ann", :draft, :handed_in, proposing(11, 5, 2))
+  expect not may_move("ann", :draft, :handed_in, Figures {})
+  expect not may_move("ann", :draft, :handed_in, Figures {}.for_grades(oak().grades()))
 }

@@ -110,7 +110,9 @@ view DeparturesForm(school: SchoolSettings, usual: Departures) {
         type="checkbox"
         role="switch"
         checked={@draft.is_on()}
-        on.change={@draft.set(if checked { some(school.own_departures else usual) } else { none })}
+        on.change={@draft.set(
+          if checked { some(copy (school.own_departures else usual)) } else { none }
+        )}
       />
       "This school has its own numbers"
     </label>

@@ -1,0 +1,82 @@
+// What a principal writes on a sheet.
+import ./departures { Departures }
+import ./forecast { Count, Forecast, Line }
+import ./grades { Grade }
+
+pub type Note = Text where it.char_count() <= 1_000, "Keep the note to 1,000 characters."
+
+// A blank isn't taken for zero, since a forgotten enrollment would look like empty seats.
+pub data Entry {
+  key grade: Grade,
+  enrolled: Count? = none,
+  capacity: Count? = none,
+  places: Count? = none,
+}
+
+pub data Figures { entries: List<Entry> = [], note: Note = "" }
+
+// The same figures with an entry for each of `grades`, and for no other.
+pub fn Figures.for_grades(self, grades: [Grade]) -> Figures {
+  entries = grades.map(grade => @entries.first_where(it => it.grade == grade) else Entry { grade })
+  Figures { entries, note: @note }
+}
+
+pub fn Figures.grades(self) -> List<Grade> { @entries.map(entry => entry.grade) }
+
+// This is none until every enrollment and capacity is there. Blank places count as none proposed.
+pub fn Figures.forecast(self, expected: Departures) -> Forecast? {
+  claim (result is none) == @entries.any(entry => entry.enrolled is none or entry.capacity is none)
+  claim if result is some(forecast) {
+    forecast.lines.size == @entries.size and every i, line in forecast.lines {
+      line.grade == @entries[i].grade
+        and some(line.enrolled) == @entries[i].enrolled
+        and some(line.capacity) == @entries[i].capacity
+        and line.places == (@entries[i].places else 0)
+        and line.departures == expected.by_grade[Int(line.grade)]
+    }
+  }
+
+  var lines = List<Line>()
+  for entry in @entries {
+    lines.push(Line {
+      grade: entry.grade,
+      enrolled: try entry.enrolled,
+      capacity: try entry.capacity,
+      places: entry.places else 0,
+      departures: expected.after(entry.grade),
+    })
+  }
+
+  Forecast { lines }
+}
+
+// Why figures can't be handed in or accepted.
+pub type Fault = blank(Grade) | over_limit(Excess)
+
+pub data Excess { grade: Grade, places: Count, limit: Count }
+
+// The first fault, or none if the figures are complete and within their limits.
+pub fn Figures.fault(self, expected: Departures) -> Fault? {
+  claim (result is none)
+    == (@entries.all(entry => entry.places is not none)
+      and @forecast(expected) is some(full)
+      and full.seats_every_new_pupil())
+
+  for entry in @entries {
+    if entry.enrolled is none or entry.capacity is none or entry.places is none {
+      return :blank(entry.grade)
+    }
+  }
+
+  forecast = @forecast(expected) else panic("no entry has a blank")
+  group = try forecast.first_over_limit()
+  Line { grade, places, .. } = forecast.lines[group]
+  :over_limit(Excess { grade, places, limit: forecast.limit(group) })
+}
+
+pub fn Fault.text(self) -> Text {
+  match self {
+    :blank(grade) => "{grade.label} has a blank. Enter 0 if there are none."
+    :over_limit(Excess { grade, places, limit }) => "{grade.label} proposes {places.with_noun("place", "places")}, but the most it can offer is {limit}."
+  }
+}

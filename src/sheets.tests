@@ -1,0 +1,103 @@
+import calls { ExportCall }
+import server/scenarios { TestClient, anonymous }
+import ../share/figures { Entry }
+import ../share/forecast { Count }
+import ./account { signed_in }
+import ./district { set_departures }
+import ./main { play }
+import ./people { invited }
+import ./schools { add_school }
+
+with scenarios
+
+// Ann is the principal of Oak, which goes from kindergarten to grade 2. Two pupils are expected to
+// leave after kindergarten, and three after grade 1.
+pub data Cast { planner: TestClient, ann: TestClient, ann_id: Text, oak: Text }
+
+pub fn Cast.new() -> Cast {
+  (planner, (ann, ann_id)) = (signed_in("admin"), invited("ann"))
+  oak = add_school(planner, "Oak")
+  planner.send(Server.schools.add_principal(oak, ann_id))
+  set_departures(planner, 2, 3)
+  Cast { planner, ann, ann_id, oak }
+}
+
+// With Oak's departures, the limits for these figures are 15, 8 and 2.
+pub fn proposing(first: Count, second: Count, third: Count) -> Figures {
+  Figures {
+    entries: [
+      Entry { grade: :kindergarten, enrolled: 20, capacity: 50, places: first },
+      Entry { grade: :grade_1, enrolled: 25, capacity: 48, places: second },
+      Entry { grade: :grade_2, enrolled: 28, capacity: 30, places: third },
+    ],
+  }
+}
+
+pub fn Cast.sheet(self) -> OpenSheet { @planner.send(Server.sheets.open(@oak)) }
+
+// The call that a page would make, if it showed the sheet as it is now.
+pub fn Cast.saving(self, figures: Figures, intent: Intent) -> ExportCall<Figures> {
+  Server.sheets.save(@oak, Edit.of(@sheet().figures, figures), intent)
+}
+
+pub fn Cast.hand_in(self, figures: Figures) { _ = @ann.send(@saving(figures, :hand_in)) }
+
+test "too many places can be kept in a draft, but not handed in" {
+  play(() => {
+    cast = Cast()
+    _ = cast.ann.send(cast.saving(proposing(15, 9, 2), :keep_draft))
+    expect cast.hand_in(proposing(15, 9, 2)) fails e
+      and e.message == "Grade 1 proposes 9 places, but the most it can offer is 8."
+    expect cast.sheet().stage is :draft and cast.sheet().figures == proposing(15, 9, 2)
+
+    cast.hand_in(proposing(15, 8, 2))
+    expect cast.sheet().stage is :handed_in
+    expect cast.ann.send(cast.saving(proposing(1, 1, 1), each(:keep_draft, :hand_in))) fails e
+      and e.message.contains("has been handed in")
+  })
+}
+
+test "a sheet isn't handed in with a blank, or without the grade that limits it" {
+  play(() => {
+    cast = Cast()
+    var figures = proposing(20, 0, 0)
+    figures.entries[2].capacity = none
+    expect cast.hand_in(figures) fails e and e.message.starts_with("Grade 2 has a blank.")
+    figures.entries.truncate(2)
+    expect cast.hand_in(figures) fails e and e.message.contains("one line for each")
+  })
+}
+
+test "a school's own departures take the place of the district's" {
+  play(() => {
+    cast = Cast()
+    own = Edit.of(none, some(Departures.zero()))
+    _ = cast.planner.send(Server.schools.set_departures(cast.oak, own))
+    expect cast.hand_in(proposing(11, 0, 0)) fails e and e.message.ends_with("can offer is 10.")
+  })
+}
+
+test "only a school's own principals edit its sheet, and only until they're taken off it" {
+  play(() => {
+    (cast, (bo, bo_id)) = (Cast(), invited("bo"))
+    cast.planner.send(Server.schools.add_principal(add_school(cast.planner, "Elm"), bo_id))
+    saving = cast.saving(proposing(1, 1, 1), :keep_draft)
+    expect bo.send(Server.sheets.open(cast.oak)) fails e and e.kind is :not_found
+    expect bo.send(saving) fails e and e.kind is :not_found
+    expect anonymous().send(saving) fails e and e.kind is :signed_out
+    expect cast.planner.send(saving) fails e and e.kind is :forbidden
+
+    cast.planner.send(Server.schools.remove_principal(cast.oak, cast.ann_id))
+    expect cast.ann.send(saving) fails e and e.kind is :not_found
+  })
+}
+
+test "a save from a screen that's out of date doesn't undo a newer one" {
+  play(() => {
+    cast = Cast()
+    stale = cast.saving(proposing(1, 1, 1), each(:keep_draft, :hand_in))
+    _ = cast.ann.send(cast.saving(proposing(2, 2, 2), :keep_draft))
+    expect cast.ann.send(stale) fails e and e.code == "changed_elsewhere"
+    expect cast.sheet().figures == proposing(2, 2, 2)
+  })
+}
