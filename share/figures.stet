@@ -23,6 +23,19 @@ pub fn Figures.for_grades(self, grades: [Grade]) -> Figures {
 
 pub fn Figures.grades(self) -> List<Grade> { @entries.map(entry => entry.grade) }
 
+pub data GradePlaces { key grade: Grade, places: Count }
+
+pub fn Figures.places(self) -> List<GradePlaces> {
+  claim result.size == @entries.size
+  claim every i, entry in @entries {
+    result[i].grade == entry.grade and result[i].places == (entry.places else 0)
+  }
+
+  @entries.map(entry => GradePlaces { grade: entry.grade, places: entry.places else 0 })
+}
+
+pub fn Figures.total_places(self) -> Int { @entries.sum(entry => Int(entry.places else 0)) }
+
 // This is none until every enrollment and capacity is there. Blank places count as none proposed.
 pub fn Figures.forecast(self, expected: Departures) -> Forecast? {
   claim (result is none) == @entries.any(entry => entry.enrolled is none or entry.capacity is none)

@@ -5,7 +5,7 @@ import server/backend { Staff, User }
 import server/private_rows { Reader }
 import ./roles
 import ./school { School }
-import ./sheet { Sheet }
+import ./sheet { Event, Sheet }
 import ./state { State }
 
 pub fn school_to_manage(db: State, _: Staff, id: Str) -> School {
@@ -47,3 +47,13 @@ pub fn folder_to_edit(db: State, user: User, id: Str) -> Folder {
 }
 
 pub fn Folder.sheet(self, db: State) -> Sheet { db.sheet(@reader) }
+
+// The newest step is first.
+pub fn Folder.history(self, db: State) -> List<Event> {
+  db.history.all().under(@id).reversed().values().filter_map(stored => copy stored.read(@reader))
+}
+
+// A principal may have become a planner since they handed a sheet in.
+pub fn Folder.may_accept(self, user_id: Str, sheet: Sheet) -> Bool {
+  not @may_edit and sheet.handed_in_by != user_id
+}

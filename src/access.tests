@@ -48,12 +48,15 @@ fn set_up_users(name: Str) -> Customer {
     (invited("clerk-{name}", :planner), invited("left-{name}", :planner))
   school_id = add_school(admin, "{name} school")
   admin.send(Server.schools.add_principal(school_id, user_id))
-  blank = user.send(Server.sheets.open(school_id)).figures
-  _ = user.send(Server.sheets.save(school_id, Edit.of(blank, proposing(1, 1, 1)), :keep_draft))
+  blank = user.send(Server.sheets.open(school_id)).review.figures
+  _ = user.send(Server.sheets.save(school_id, Edit.of(blank, proposing(1, 1, 1)), :hand_in))
   Customer {
     people: [user],
     staff: [copy admin, copy clerk],  // They may see every user's data.
-    staff_only: ["/_calls/people/*", "/_calls/schools/*", "/_calls/district/*"],
+    staff_only: [
+      "/_calls/people/*", "/_calls/schools/*", "/_calls/district/*", "/_calls/decisions/accept",
+      "/_calls/decisions/send_back",
+    ],
     refused: [(signed_out, "/_calls/account/my_name"), (clerk, only_for_admins)],
     leavers: [(leaver, admin.new_call(Server.people.set_disabled(leaver_id, true)))],
   }

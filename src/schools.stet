@@ -1,7 +1,7 @@
 // The planners' list of schools.
 import calls { Edit }
 import fields
-import server/backend { Staff, Tx }
+import server/backend { Staff, Tx, User }
 import ../share/departures { Departures }
 import ../share/grades
 import ./access
@@ -59,7 +59,13 @@ export mutation set_profile(
   school = access.school_to_manage(db, staff, id)
   profile = change.over(school.profile)
   check_name_is_free(db, id, profile.name)
-  db.schools.put(id, School { ..school, profile })
+  changed = School { ..school, profile }
+  stage = access.folder(db, User.of_staff(staff), id).sheet(db).stage
+  if changed.grades() != school.grades() and stage is :handed_in | :accepted {
+    fail calls.invalid("Its sheet was checked for the grades it has now. Return the sheet first.")
+  }
+
+  db.schools.put(id, changed)
   profile
 }
 

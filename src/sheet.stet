@@ -1,7 +1,16 @@
 // What's saved about a school's sheet.
-import ../share/figures { Figures }
+import ../share/figures { Figures, GradePlaces }
 
 // A sheet stays `returned` while it's being corrected. Changing an accepted one makes it a draft.
 pub type Stage = draft | handed_in | returned | accepted
 
 pub data Sheet { figures: Figures = Figures {}, stage: Stage = :draft, handed_in_by: Text = "" }
+
+// The places that were last accepted. They're kept apart from the sheet, so that visitors can go on
+// seeing them during a revision, and never need to be shown a private row.
+pub data Offer { places: List<GradePlaces>, accepted_at: Moment }
+
+pub type Step = handed_in | taken_back | returned | accepted | revision_begun
+
+// One step in a sheet's history. `places` is the sheet's total at the time.
+pub data Event { step: Step, by_id: Text, at: Moment, places: Int, note: Text }

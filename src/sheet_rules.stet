@@ -2,27 +2,45 @@
 import server/private_rows { Reader }
 import server/saved_state { Tx }
 import ./roles
-import ./sheet { Sheet }
+import ./sheet { Offer, Sheet }
 import ./state { State }
 
-// One school's sheet before and after a change, and who made that.
-pub type SheetChange { was: Sheet, now: Sheet, is_by_its_principal: Bool, is_sound: Bool }
+// One school's sheet and accepted places, before and after a change, and who made that.
+pub type SheetChange {
+  was: Sheet,
+  now: Sheet,
+  old_offer: Offer?,
+  new_offer: Offer?,
+  user_id: Text,
+  is_by_planner: Bool,
+  is_by_its_principal: Bool,
+  is_sound: Bool,
+}
 
 pub fn SheetChange.new(before: State, after: State, tx: Tx, reader: Reader) -> SheetChange {
-  now = after.sheet(reader)
+  (id, now, is_by_planner) = (reader.owner, after.sheet(reader), roles.is_planner(tx.role))
   SheetChange {
     was: before.sheet(reader),
     now,
-    is_by_its_principal: not roles.is_planner(tx.role)
-      and before.schools.get(reader.owner) is some(school)
+    old_offer: before.offers.get(id),
+    new_offer: after.offers.get(id),
+    user_id: tx.user_id,
+    is_by_planner,
+    is_by_its_principal: not is_by_planner
+      and before.schools.get(id) is some(school)
       and school.principal_ids.has(tx.user_id),
-    is_sound: after.schools.get(reader.owner) is some(current)
+    is_sound: after.schools.get(id) is some(current)
       and now.figures.grades() == current.grades()
       and now.figures.fault(after.departures_at(current)) is none,
   }
 }
 
-pub fn SheetChange.is_principals_own(self) -> Bool { @is_by_its_principal or @now == @was }
+// All that anyone else can do is decide, which changes only the stage.
+pub fn SheetChange.is_principals_own(self) -> Bool {
+  @is_by_its_principal
+    or @now == @was
+    or (@now.stage is :accepted | :returned and @now == Sheet { ..@was, stage: @now.stage })
+}
 
 pub fn SheetChange.keeps_handed_in_figures(self) -> Bool {
   @was.stage is not :handed_in or @now.figures == @was.figures
@@ -30,4 +48,23 @@ pub fn SheetChange.keeps_handed_in_figures(self) -> Bool {
 
 pub fn SheetChange.passes_only_sound_figures(self) -> Bool {
   @now.stage is :draft | :returned or @now == @was or @is_sound
+}
+
+pub fn SheetChange.is_decided_by_a_planner(self) -> Bool {
+  match (@was.stage, @now.stage) {
+    (:accepted, :accepted) => @now == @was
+    (:handed_in, :accepted) => @is_by_planner and @user_id != @was.handed_in_by
+    (_, :accepted) | (:draft, :returned) => false
+    (:handed_in | :accepted, :returned) => @is_by_planner
+    (_, :handed_in) => @now == @was or @now.handed_in_by == @user_id
+    else => true
+  }
+}
+
+pub fn SheetChange.shows_last_accepted(self) -> Bool {
+  if @was.stage is :handed_in and @now.stage is :accepted {
+    @new_offer is some(offer) and offer.places == @now.figures.places()
+  } else {
+    @new_offer == @old_offer
+  }
 }

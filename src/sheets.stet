@@ -1,34 +1,61 @@
 // Reading a sheet, and what its principals do with it.
 import calls { Edit }
 import server/backend { Tx, User }
-import server/private_rows { Private }
 import ../share/departures { Departures }
-import ../share/figures { Figures }
+import ../share/figures { Figures, GradePlaces }
 import ./access { Folder }
-import ./school { Profile }
-import ./sheet { Sheet, Stage }
+import ./account
+import ./school { Profile, School }
+import ./sheet { Event, Sheet, Stage, Step }
 import ./state { State }
 
-pub data OpenSheet {
-  id: Text,
-  profile: Profile,
+// All that a decision about a sheet depends on. `steps` counts its history, so that a late decision
+// is refused even if the sheet has left a stage and come back to it.
+pub data Review {
+  school_id: Text,
   stage: Stage,
+  steps: Int,
   figures: Figures,
   departures: Departures,
+}
+
+pub fn Review.new(db: State, folder: Folder) -> Review {
+  sheet = folder.sheet(db)
+  Review {
+    school_id: folder.id,
+    stage: sheet.stage,
+    steps: db.history.count_under(folder.id),
+    figures: sheet.figures.for_grades(folder.school.grades()),
+    departures: db.departures_at(folder.school),
+  }
+}
+
+pub data PastStep { step: Step, by: Text, at: Moment, places: Int, note: Text }
+
+pub data OpenSheet {
+  profile: Profile,
+  review: Review,
+  published: List<GradePlaces>?,
+  history: List<PastStep>,
   may_edit: Bool,
+  may_accept: Bool,
 }
 
 export query open(user: User, db: State, id: Text) -> OpenSheet {
   folder = access.folder(db, user, id)
-  sheet = folder.sheet(db)
   OpenSheet {
-    id,
     profile: folder.school.profile,
-    stage: sheet.stage,
-    figures: sheet.figures.for_grades(folder.school.grades()),
-    departures: db.departures_at(folder.school),
+    review: Review(db, folder),
+    published: db.offers.get(id)?.places,
+    history: folder.history(db).map(event => past_step(db, event)),
     may_edit: folder.may_edit,
+    may_accept: folder.may_accept(user.id, folder.sheet(db)),
   }
+}
+
+fn past_step(db: State, event: Event) -> PastStep {
+  Event { step, by_id, at, places, note } = event
+  PastStep { step, by: account.name_of(db, by_id), at, places, note }
 }
 
 pub type Intent = keep_draft | hand_in
@@ -50,27 +77,34 @@ export mutation save(
   }
 
   figures = change.over(sheet.figures.for_grades(folder.school.grades()))
-  if figures.grades() != folder.school.grades() {
-    fail calls.invalid("A sheet needs one line for each of the school's grades.")
-  }
-
+  check_grades(folder.school, figures)
   if sheet.stage is :accepted and figures == sheet.figures {
     fail calls.invalid("Nothing has changed since this sheet was accepted.")
   }
 
   if intent is :hand_in {
-    check_sound(db, folder, figures)
-    db.sheets.put(id, Private(id, Sheet { figures, stage: :handed_in, handed_in_by: tx.user_id }))
+    check_sound(db, folder.school, figures)
+    db.put_sheet(id, Sheet { figures, stage: :handed_in, handed_in_by: tx.user_id })
+    db.record(edit tx, id, :handed_in, figures, note: figures.note)
   } else {
-    stage: Stage = if sheet.stage is :returned { :returned } else { :draft }
-    db.sheets.put(id, Private(id, Sheet { figures, stage }))
+    if sheet.stage is :accepted { db.record(edit tx, id, :revision_begun, figures) }
+    db.put_sheet(id, Sheet {
+      figures,
+      stage: if sheet.stage is :returned { :returned } else { :draft },
+    })
   }
 
   figures
 }
 
-fn check_sound(db: State, folder: Folder, figures: Figures) {
-  if figures.fault(db.departures_at(folder.school)) is some(fault) {
-    fail calls.invalid(fault.text())
+// Refuses figures that can't be handed in or accepted.
+pub fn check_sound(db: State, school: School, figures: Figures) {
+  check_grades(school, figures)
+  if figures.fault(db.departures_at(school)) is some(fault) { fail calls.invalid(fault.text()) }
+}
+
+fn check_grades(school: School, figures: Figures) {
+  if figures.grades() != school.grades() {
+    fail calls.invalid("A sheet needs one line for each of the school's grades.")
   }
 }

@@ -33,7 +33,7 @@ pub fn proposing(first: Count, second: Count, third: Count) -> Figures {
   }
 }
 
-pub fn Cast.sheet(self) -> OpenSheet { @planner.send(Server.sheets.open(@oak)) }
+pub fn Cast.sheet(self) -> Review { @planner.send(Server.sheets.open(@oak)).review }
 
 // The call that a page would make, if it showed the sheet as it is now.
 pub fn Cast.saving(self, figures: Figures, intent: Intent) -> ExportCall<Figures> {

@@ -6,10 +6,11 @@ import server/private_rows { Private, Reader }
 import server/saved_state
 import server/store
 import ../share/departures { Departures }
+import ../share/figures { Figures }
 import ./roles
 import ./roles { Role }
 import ./school { School }
-import ./sheet { Sheet }
+import ./sheet { Event, Offer, Sheet, Step }
 import ./sheet_rules { SheetChange }
 
 // A form shows the message that follows each `where`.
@@ -22,8 +23,12 @@ pub type State {
   pub district: District = District {},
   // By user id. Show these to others, and not email addresses.
   pub names: store.Table<Text, UserName> = store.Table(),
-  pub schools: store.Table<Text, School> = store.Table(),         // by id
-  pub sheets: store.Table<Text, Private<Sheet>> = store.Table(),  // by school, which owns the row
+  pub schools: store.Table<Text, School> = store.Table(),  // by id
+  pub offers: store.Table<Text, Offer> = store.Table(),    // by school
+
+  // Each of these rows is owned by the school that its key begins with.
+  pub sheets: store.Table<Text, Private<Sheet>> = store.Table(),
+  pub history: store.Table<(Text, Text), Private<Event>> = store.Table(),
 }
 
 pub State is store.Tables
@@ -32,6 +37,23 @@ pub State is store.Tables
 pub fn State.sheet(self, reader: Reader) -> Sheet {
   stored = @sheets.get(reader.owner) else return Sheet {}
   stored.read(reader) else panic("a sheet is owned by the school that it's saved under")
+}
+
+pub fn State.put_sheet(edit self, school_id: Str, take sheet: Sheet) {
+  @sheets.put(school_id, Private(school_id, sheet))
+}
+
+// Adds a step to a sheet's history.
+pub fn State.record(
+  edit self,
+  edit tx: saved_state.Tx,
+  school_id: Str,
+  step: Step,
+  figures: Figures,
+  note: Str = "",
+) {
+  event = Event { step, by_id: tx.user_id, at: tx.now, places: figures.total_places(), note }
+  @history.insert((school_id, tx.new_id()), Private(school_id, event))
 }
 
 pub fn State.departures_at(self, school: School) -> Departures {
@@ -58,7 +80,7 @@ pub State is saved_state.Stored {
   // This runs after every change. If a rule is broken, nothing is saved. Each `proved require` has
   // `stet prove` show that no mutation can break the rule above it.
   fn rules(before: State, after: State, edit tx: saved_state.Tx) {
-    State { district, names, schools, sheets } = after
+    State { district, names, schools, offers, sheets, history } = after
     is_planner = roles.is_planner(tx.role)
 
     only_own_name = names.all_changes(before.names, (member_id, _, _) => member_id == tx.user_id)
@@ -96,5 +118,30 @@ pub State is saved_state.Stored {
     )
     kept_sound = tx.keeps_rule("no sheet passes with a blank or too many places", is_sound)
     proved require kept_sound
+
+    is_decided = sheets.all_changes(
+      before.sheets,
+      (id, _, _) => SheetChange(before, after, tx, private_rows.read_as(id))
+        .is_decided_by_a_planner(),
+    )
+    kept_decided =
+      tx.keeps_rule("only a planner decides, and never accepts their own sheet", is_decided)
+    proved require kept_decided
+
+    is_published = sheets.all_changes(
+      before.sheets,
+      (id, _, _) => SheetChange(before, after, tx, private_rows.read_as(id)).shows_last_accepted(),
+    )
+      and offers.all_changes(
+        before.offers,
+        (id, _, _) => SheetChange(before, after, tx, private_rows.read_as(id))
+          .shows_last_accepted(),
+      )
+    kept_published = tx.keeps_rule("visitors see the places that were last accepted", is_published)
+    proved require kept_published
+
+    is_history_fixed = history.all_old_rows(before.history, _ => false)
+    kept_history = tx.keeps_rule("a sheet's history is never rewritten", is_history_fixed)
+    proved require kept_history
   }
 }

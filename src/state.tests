@@ -20,7 +20,17 @@ fn oak() -> School {
 }
 
 fn put_sheet(edit db: State, stage: Stage, figures: Figures) {
-  db.sheets.put("oak", Private("oak", Sheet { figures, stage, handed_in_by: "ann" }))
+  db.put_sheet("oak", Sheet { figures, stage, handed_in_by: "ann" })
+}
+
+fn publish(edit db: State, figures: Figures) {
+  db.offers.put("oak", Offer { places: figures.places(), accepted_at: Moment.epoch() })
+}
+
+fn accept(edit db: State, published: Figures = proposing(1, 1, 1)) {
+  sheet = db.sheet(private_rows.read_as("oak"))
+  db.put_sheet("oak", Sheet { ..sheet, stage: :accepted })
+  publish(edit db, published)
 }
 
 // Ann is Oak's principal, and proposes one place in each grade. With no departures, the limits are
@@ -67,4 +77,49 @@ test "no sheet passes with a blank or too many places" {
   expect not may_move("ann", :draft, :handed_in, proposing(11, 5, 2))
   expect not may_move("ann", :draft, :handed_in, Figures {})
   expect not may_move("ann", :draft, :handed_in, Figures {}.for_grades(oak().grades()))
+}
+
+test "only a planner decides, and never accepts their own sheet" {
+  expect is_allowed("pat", at_stage(:handed_in), db => accept(edit db))
+  expect not is_allowed(each("ann", "bo"), at_stage(:handed_in), db => accept(edit db))
+  expect not is_allowed("pat", at_stage(each(:draft, :returned)), db => accept(edit db))
+  expect may_move("pat", each(:handed_in, :accepted), :returned)
+  expect not may_move("ann", :handed_in, :returned)
+  expect not may_move("pat", :handed_in, :draft)
+
+  var pats_own = at_stage(:draft)
+  pats_own.put_sheet("oak", Sheet {
+    figures: proposing(1, 1, 1),
+    stage: :handed_in,
+    handed_in_by: "pat",
+  })
+
+  expect not is_allowed("pat", pats_own, db => accept(edit db))
+}
+
+test "visitors see the places that were last accepted" {
+  expect not may_move("pat", :handed_in, :accepted)
+  expect not is_allowed(
+    "pat",
+    at_stage(:handed_in),
+    db => accept(edit db, published: proposing(2, 1, 1)),
+  )
+  expect not is_allowed(
+    each("ann", "pat"),
+    at_stage(:draft),
+    db => publish(edit db, proposing(1, 1, 1)),
+  )
+
+  var accepted = at_stage(:handed_in)
+  accept(edit accepted)
+  expect is_allowed("ann", accepted, db => put_sheet(edit db, :draft, proposing(2, 2, 2)))
+  expect not is_allowed("ann", accepted, db => put_sheet(edit db, :accepted, proposing(2, 2, 2)))
+  expect not is_allowed(each("ann", "pat"), accepted, db => db.offers.remove("oak"))
+}
+
+test "a sheet's history is never rewritten" {
+  var before = State {}
+  event = Event { step: :returned, by_id: "pat", at: Moment.epoch(), places: 3, note: "" }
+  before.history.put(("oak", "1"), Private("oak", event))
+  expect not is_allowed("pat", before, db => db.history.remove(("oak", "1")))
 }

@@ -1,0 +1,59 @@
+// What happens to a sheet once it's handed in: a planner accepts or returns it, or a principal
+// takes it back.
+import calls { Seen }
+import server/backend { Staff, Tx, User }
+import ./access { Folder }
+import ./sheet { Offer, Sheet }
+import ./sheets { Review }
+import ./state { State }
+
+pub type Reason = Text
+  where not it.is_blank() and it.char_count() <= 1_000,
+    "Say what has to change, in up to 1,000 characters."
+
+// This is the only way that places reach visitors.
+export mutation accept(staff: Staff, edit db: State, edit tx: Tx, seen: Seen<Review>) {
+  folder = access.folder(db, User.of_staff(staff), seen.value.school_id)
+  sheet = sheet_as_seen(db, folder, seen)
+  if sheet.stage is not :handed_in { fail calls.invalid("This sheet hasn't been handed in.") }
+  if not folder.may_accept(tx.user_id, sheet) {
+    fail calls.forbidden("You handed this sheet in, so another planner has to accept it.")
+  }
+
+  // The expected departures may have changed since it was handed in.
+  sheets.check_sound(db, folder.school, sheet.figures)
+  db.put_sheet(folder.id, Sheet { ..sheet, stage: :accepted })
+  db.record(edit tx, folder.id, :accepted, sheet.figures)
+  db.offers.put(folder.id, Offer { places: sheet.figures.places(), accepted_at: tx.now })
+}
+
+// An accepted sheet can be returned too, and its places stay public until others are accepted.
+export mutation send_back(
+  staff: Staff,
+  edit db: State,
+  edit tx: Tx,
+  seen: Seen<Review>,
+  reason: Reason,
+) {
+  folder = access.folder(db, User.of_staff(staff), seen.value.school_id)
+  sheet = sheet_as_seen(db, folder, seen)
+  if sheet.stage is :draft | :returned {
+    fail calls.invalid("This sheet is already with its school.")
+  }
+
+  db.put_sheet(folder.id, Sheet { ..sheet, stage: :returned })
+  db.record(edit tx, folder.id, :returned, sheet.figures, note: reason)
+}
+
+export mutation take_back(user: User, edit db: State, edit tx: Tx, seen: Seen<Review>) {
+  folder = access.folder_to_edit(db, user, seen.value.school_id)
+  sheet = sheet_as_seen(db, folder, seen)
+  if sheet.stage is not :handed_in { fail calls.invalid("This sheet isn't with the planner.") }
+  db.put_sheet(folder.id, Sheet { ..sheet, stage: :draft })
+  db.record(edit tx, folder.id, :taken_back, sheet.figures)
+}
+
+fn sheet_as_seen(db: State, folder: Folder, seen: Seen<Review>) -> Sheet {
+  seen.check_unchanged(Review(db, folder))
+  folder.sheet(db)
+}

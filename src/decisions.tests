@@ -1,0 +1,148 @@
+import calls { Edit, ExportCall }
+import tasks
+import server/scenarios { anonymous, kill, start }
+import ../share/forecast { Count }
+import ./district { set_departures }
+import ./main { play }
+import ./people { invited }
+import ./school { Profile }
+import ./sheet { Step }
+import ./sheets { Cast, proposing }
+import ./schools
+
+with scenarios
+
+pub fn accepting(cast: Cast) -> ExportCall<()> { Server.decisions.accept(Seen.of(cast.sheet())) }
+
+pub fn returning(cast: Cast, reason: Reason = "Check Grade 2.") -> ExportCall<()> {
+  Server.decisions.send_back(Seen.of(cast.sheet()), reason)
+}
+
+fn taking_back(cast: Cast) -> ExportCall<()> { Server.decisions.take_back(Seen.of(cast.sheet())) }
+
+fn published(cast: Cast) -> List<Count>? {
+  cast.planner.send(Server.sheets.open(cast.oak)).published.map(it => it.map(line => line.places))
+}
+
+fn steps(cast: Cast) -> List<Step> {
+  cast.planner.send(Server.sheets.open(cast.oak)).history.reversed().map(past => past.step)
+}
+
+test "accepted places stay through every stage of a revision, until that's accepted" {
+  play(() => {
+    cast = Cast()
+    cast.hand_in(proposing(15, 8, 2))
+    expect published(cast) is none
+    cast.planner.send(accepting(cast))
+    _ = cast.ann.send(cast.saving(proposing(4, 0, 1), :keep_draft))
+    expect published(cast) == some([15, 8, 2])
+    cast.hand_in(proposing(4, 0, 1))
+    cast.ann.send(taking_back(cast))
+    cast.hand_in(proposing(4, 0, 1))
+    cast.planner.send(returning(cast))
+    cast.hand_in(proposing(5, 0, 1))
+    kill()
+    start([])
+    expect published(cast) == some([15, 8, 2])
+
+    cast.planner.send(accepting(cast))
+    expect published(cast) == some([5, 0, 1])
+    expect steps(cast).map(step => step.name).join(" ")
+      == "handed_in accepted revision_begun handed_in taken_back handed_in returned handed_in accepted"
+  })
+}
+
+test "only a planner decides, only a principal takes back, and only a sheet that's handed in" {
+  play(() => {
+    cast = Cast()
+    expect cast.planner.send(each(accepting(cast), returning(cast))) fails e and e.kind is :invalid
+    expect cast.ann.send(taking_back(cast)) fails e and e.kind is :invalid
+    cast.hand_in(proposing(1, 1, 1))
+    for decision in [accepting(cast), returning(cast)] {
+      expect cast.ann.send(decision) fails e and e.kind is :forbidden
+      expect anonymous().send(decision) fails e and e.kind is :signed_out
+    }
+
+    expect cast.planner.send(taking_back(cast)) fails e and e.kind is :forbidden
+    expect invited("bo").0.send(taking_back(cast)) fails e and e.kind is :not_found
+  })
+}
+
+test "a principal who is made a planner can't accept the sheet that they handed in" {
+  play(() => {
+    cast = Cast()
+    cast.hand_in(proposing(1, 1, 1))
+    cast.planner.send(Server.people.set_role(cast.ann_id, :planner))
+    expect cast.ann.send(accepting(cast)) fails e and e.message.contains("another planner")
+  })
+}
+
+test "a decision is refused if the sheet has been taken back and handed in since" {
+  play(() => {
+    cast = Cast()
+    cast.hand_in(proposing(1, 1, 1))
+    stale = each(accepting(cast), returning(cast))
+    cast.ann.send(taking_back(cast))
+    cast.hand_in(proposing(each(1, 15), 1, 1))
+    expect cast.planner.send(stale) fails e and e.code == "changed_elsewhere"
+  })
+}
+
+test "a sheet isn't accepted if fewer departures have put it over its limit" {
+  play(() => {
+    cast = Cast()
+    cast.hand_in(proposing(15, 8, 2))
+    stale = accepting(cast)
+    set_departures(cast.planner, 1, 3)
+    expect cast.planner.send(stale) fails e and e.code == "changed_elsewhere"
+    expect cast.planner.send(accepting(cast)) fails e
+      and e.message == "Kindergarten proposes 15 places, but the most it can offer is 14."
+  })
+}
+
+test "a school's grades can't change under a sheet that's handed in or accepted" {
+  play(() => {
+    cast = Cast()
+    profile = cast.planner.send(Server.schools.settings(cast.oak)).profile
+    growing = Server.schools.set_profile(cast.oak, Edit.of(profile, Profile {
+      ..profile,
+      highest: :grade_3,
+    }))
+
+    cast.hand_in(proposing(15, 8, 2))
+    if each(true, false) { cast.planner.send(accepting(cast)) }
+    expect cast.planner.send(growing) fails e and e.message.contains("Return the sheet first.")
+
+    cast.planner.send(returning(cast))
+    _ = cast.planner.send(growing)
+    expect cast.hand_in(cast.sheet().figures) fails e
+      and e.message.starts_with("Grade 3 has a blank")
+  })
+}
+
+test "of an acceptance, a return and a taking back that race, exactly one is made" {
+  play(() => {
+    simulate(only: [], () => {
+      (cast, (other_planner, _)) = (Cast(), invited("pat", :planner))
+      cast.hand_in(proposing(1, 1, 1))
+      (people, sent) = (
+        [copy cast.planner, other_planner, copy cast.ann],
+        [accepting(cast), returning(cast), taking_back(cast)],
+      )
+      replies = tasks.map_index(3, i => people[i].post_call(sent[i]))
+      expect replies.count(reply => reply.status() < 300) == 1 and steps(cast).size == 2
+      expect (replies[0].status() < 300) == (published(cast) is not none)
+    })
+  })
+}
+
+test "an acceptance is saved whole and once, even if the server crashes or its disk fails" {
+  play(() => {
+    cast = Cast()
+    cast.hand_in(proposing(15, 8, 2))
+    (same_call, call) = (cast.planner.with_header("idempotency-key", "once"), accepting(cast))
+    _ = simulate(() => same_call.post_call(call))
+    same_call.send(call)
+    expect published(cast) == some([15, 8, 2]) and steps(cast) == [Step.handed_in, Step.accepted]
+  })
+}
