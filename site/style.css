@@ -26,3 +26,12 @@ form.settings { max-width: none; gap: 2rem }
 .setting input[type=date] { max-width: 12rem }
 .departure-fields { display: grid; grid-template-columns: repeat(auto-fill, minmax(4.6rem, 1fr)); gap: .75rem }
 .departure-fields input { width: 100%; text-align: end }
+
+/* A sheet */
+form.sheet { max-width: none; gap: 2rem }
+input.count { width: 5.5rem; text-align: end; font-variant-numeric: tabular-nums }
+.sheet-buttons {
+  position: sticky; bottom: 0; z-index: 3; justify-content: end; align-items: center;
+  padding-block: .75rem; border-top: 1px solid var(--border); background: var(--background);
+}
+.sheet-buttons > span { margin-inline-end: auto }

@@ -1,5 +1,6 @@
 import calls { ExportCall }
-import server/scenarios { TestClient, anonymous }
+import test_tabs { BrowserTab, css }
+import server/scenarios { TestClient, anonymous, wait }
 import ../share/figures { Entry }
 import ../share/forecast { Count }
 import ./account { signed_in }
@@ -99,5 +100,92 @@ test "a save from a screen that's out of date doesn't undo a newer one" {
     _ = cast.ann.send(cast.saving(proposing(2, 2, 2), :keep_draft))
     expect cast.ann.send(stale) fails e and e.code == "changed_elsewhere"
     expect cast.sheet().figures == proposing(2, 2, 2)
+  })
+}
+
+// ## Through the page
+
+fn fill_in(tab: BrowserTab, figures: Figures) {
+  for Entry { grade, enrolled, capacity, places } in figures.entries {
+    tab.type("{grade.label} enrolled", "{enrolled else 0}")
+    tab.type("{grade.label} room capacity", "{capacity else 0}")
+    tab.type("{grade.label} new places", "{places else 0}")
+  }
+}
+
+test "the limits follow what a principal types, and they hand in once it fits" with test_tabs {
+  play(() => {
+    cast = Cast()
+    tab = cast.ann.open_tab("/sheets/{cast.oak}")
+    expect tab.texts(css(".limit")) == ["–", "–", "–"]
+    fill_in(tab, proposing(11, 11, 2))
+    expect tab.texts(css(".limit")) == ["15", "8", "2"]
+    expect tab.texts(css(".check"))
+      == ["Could offer 4 more", "3 too many for Grade 2", "Fills Grade 2"]
+    expect tab.texts(css(".stats dd")) == ["24", "4", "3", "–"]
+    tab.click("Hand in")
+    expect tab.is_visible("Grade 1 proposes 11 places, but the most it can offer is 8.")
+
+    tab.click("Offer the most in every grade")
+    tab.click("Hand in")
+    expect tab.texts(css(".figure")) == ["20", "50", "15", "25", "48", "8", "28", "30", "2"]
+    expect cast.sheet().stage is :handed_in
+  })
+}
+
+test "a year group that's too large without new pupils is pointed out" with test_tabs {
+  play(() => {
+    cast = Cast()
+    tab = cast.ann.open_tab("/sheets/{cast.oak}")
+    fill_in(tab, proposing(0, 0, 0))
+    tab.type("Grade 1 enrolled", "37")
+    expect tab.texts(css(".check"))[1] == "Already 4 over in Grade 2"
+  })
+}
+
+test "Enter keeps a half-filled draft, and unsaved typing outlasts a reload" with test_tabs {
+  play(() => {
+    cast = Cast()
+    tab = cast.ann.open_tab("/sheets/{cast.oak}")
+    tab.type("Grade 1 enrolled", "2.5")
+    tab.press("enter")
+    expect tab.is_visible("Grade 1 enrolled") and cast.sheet().figures.entries[1].enrolled is none
+    tab.type("Grade 1 enrolled", "25")
+    tab.press("enter")
+    expect cast.sheet().stage is :draft and cast.sheet().figures.entries[1].enrolled == 25
+
+    tab.type("Grade 2 enrolled", "28")
+    wait(2s)
+    tab.reload()
+    expect tab.value("Grade 2 enrolled") == "28"
+  })
+}
+
+test "two principals who fill in different grades keep each other's work" with test_tabs {
+  play(() => {
+    (cast, (bo, bo_id)) = (Cast(), invited("bo"))
+    cast.planner.send(Server.schools.add_principal(cast.oak, bo_id))
+    (anns, bos) = (cast.ann.open_tab("/sheets/{cast.oak}"), bo.open_tab("/sheets/{cast.oak}"))
+    anns.type("Grade 1 enrolled", "25")
+    bos.type("Grade 2 enrolled", "28")
+    anns.click("Save draft")
+    wait(5s)
+
+    // The first press only shows him what Ann has changed.
+    bos.click("Save draft")
+    bos.click("Save draft")
+    expect cast.sheet().figures.entries.map(entry => entry.enrolled else 0) == [0, 25, 28]
+  })
+}
+
+test "a sheet is handed in once, whatever the network does" with test_tabs {
+  play(() => {
+    cast = Cast()
+    tab = cast.ann.open_tab("/sheets/{cast.oak}")
+    fill_in(tab, proposing(1, 1, 1))
+    tab.set_network(each(:lost_request(1), :lost_reply(1), :repeat(5s)))
+    tab.click("Hand in")
+    wait(45s)
+    expect cast.sheet().steps == 1 and tab.count(css("input.count")) == 0
   })
 }

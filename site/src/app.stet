@@ -9,6 +9,7 @@ import ./people_screen
 import ./reset_screens
 import ./school_screen
 import ./schools_screen
+import ./sheet_screen
 import ./sign_in { SignInForm }
 
 // The page's settings, which an ordinary app leaves as they are.

@@ -1,4 +1,5 @@
 // The frames that go around the screens.
+import drafts
 import icons { Icon }
 import router
 import widgets/dialog
@@ -40,7 +41,10 @@ pub view Shell(children: view()) in Layout {
         <a class="button ghost end" href="/schools">"Staff sign-in"</a>
       }
     </header>
-    <main class="flow">children()</main>
+    <main class="flow">
+      children()
+      <drafts.UnsavedDrafts/>
+    </main>
   </div>
 }
 

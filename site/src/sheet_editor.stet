@@ -1,0 +1,105 @@
+// The form in which a principal fills in a sheet. The limits follow what's typed.
+import drafts
+import editing { Draft }
+import form_state
+import icons { Icon }
+import ../../share/figures { Entry, Figures }
+import ../../share/forecast { Count }
+import ../../src/sheets { OpenSheet }
+import ./sheet_figures { SheetFigures }
+
+pub view SheetEditor(sheet: OpenSheet, on.close) {
+  var draft = Draft.of(sheet.review.figures)
+  live id = sheet.review.school_id
+  live typed = Figures { entries: @draft.entries.filter_map(entry => typed_entry(entry)) }
+  live forecast = @typed.forecast(sheet.review.departures)
+
+  fn offer_the_most() {
+    known = copy (@forecast else return)
+    for group in 0..known.lines.size { @draft.entries[group].places.set(known.limit(group)) }
+  }
+
+  <form
+    id="sheet"
+    class="sheet"
+    data-validate-on-blur=""
+    edits={edit @draft}
+    key={@id}
+    on.submit={
+      await Server.sheets.save(@id, form)
+      await on.close()
+    }
+  >
+    <SheetFigures sheet={sheet} figures={@typed}>
+      view figure(i, which) {
+        grade = @typed.entries.get(i)?.grade else return
+        match which {
+          :enrolled => <CountField
+            label="{grade.label} enrolled"
+            count={edit @draft.entries[i].enrolled}
+          />
+          :capacity => <CountField
+            label="{grade.label} room capacity"
+            count={edit @draft.entries[i].capacity}
+          />
+          :places => <CountField
+            label="{grade.label} new places"
+            count={edit @draft.entries[i].places}
+          />
+        }
+      }
+      <button type="button" class="end" disabled={@forecast is none} on.click={offer_the_most()}>
+        <Icon name={icons.chevrons_up}/>
+        "Offer the most in every grade"
+      </button>
+    </SheetFigures>
+    <label>
+      "Note for the planner"
+      <textarea
+        value={edit @draft.note}
+        placeholder="Anything that explains these figures (optional)"
+      ></textarea>
+    </label>
+    <drafts.Autosave name="sheet"/>
+    <footer class="sheet-buttons">
+      <span class="muted" role="status">
+        if form_state.is_dirty("sheet") { "You have unsaved changes." }
+      </span>
+      if sheet.review.stage is :accepted {
+        <button
+          type="button"
+          class="ghost"
+          on.click={
+            form.reset()
+            on.close()
+          }
+        >
+          "Cancel"
+        </button>
+      }
+      // Enter presses the first of these, so that it never hands a sheet in by accident.
+      <button name="intent" value="keep_draft">"Save draft"</button>
+      <button name="intent" value="hand_in" class="primary">"Hand in"</button>
+    </footer>
+  </form>
+}
+
+// A field whose text isn't a count is taken as blank.
+fn typed_entry(entry: Draft<Entry>) -> Entry? {
+  Entry {
+    grade: try entry.grade.value(),
+    enrolled: entry.enrolled.value(),
+    capacity: entry.capacity.value(),
+    places: entry.places.value(),
+  }
+}
+
+view CountField(label: Str, edit count: Draft<Count?>) {
+  <input
+    class="count"
+    aria-label={label}
+    inputmode="numeric"
+    autocomplete="off"
+    value={edit @count}
+  />
+}

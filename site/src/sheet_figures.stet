@@ -1,0 +1,62 @@
+// A sheet's figures and all that's worked out from them, whether they're being edited or only read.
+import ../../share/figures { Figures }
+import ../../share/verdict
+import ../../src/sheets { OpenSheet }
+import ./grade_table { Figure, GradeTable, count_text }
+
+// `figures` may be the sheet's own, or those that are being typed. `children` go above the table.
+pub view SheetFigures(
+  sheet: OpenSheet,
+  figures: Figures,
+  figure: view(Int, Figure),
+  children: view(),
+) {
+  live forecast = figures.forecast(sheet.review.departures)
+  live totals = @forecast.map(it => verdict.totals(it))
+
+  <dl class="stats">
+    <div><dt>"Places proposed"</dt><dd>{count_text(figures.total_places())}</dd></div>
+    <div><dt>"Could offer more"</dt><dd>{count_text(@totals?.could_add)}</dd></div>
+    <div>
+      <dt>"Over the limit"</dt>
+      <dd class.danger={(@totals?.too_many else 0) > 0}>{count_text(@totals?.too_many)}</dd>
+    </div>
+    <div>
+      <dt>"Visitors see"</dt>
+      <dd>{count_text(sheet.published.map(lines => lines.sum(it => Int(it.places))))}</dd>
+    </div>
+  </dl>
+  <section class="stack">
+    <header class="row">
+      <hgroup>
+        <h2>"Grade by grade"</h2>
+        <p class="muted">
+          "A grade's enrollment is the year group that its new pupils would join."
+        </p>
+      </hgroup>
+      children()
+    </header>
+    <GradeTable figures={figures} forecast={@forecast} published={sheet.published} figure={figure}/>
+    if @forecast is none {
+      <p class="muted">
+        "The limits appear once every grade has an enrollment and a room capacity."
+      </p>
+    }
+  </section>
+}
+
+pub view SavedFigures(sheet: OpenSheet) {
+  live figures = sheet.review.figures
+
+  <SheetFigures sheet={sheet} figures={@figures}>
+    view figure(position, which) {
+      entry = @figures.entries.get(position) else return
+      count = match which {
+        :enrolled => entry.enrolled
+        :capacity => entry.capacity
+        :places => entry.places
+      }
+      <span class="figure">{count_text(count)}</span>
+    }
+  </SheetFigures>
+}
