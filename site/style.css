@@ -35,3 +35,19 @@ input.count { width: 5.5rem; text-align: end; font-variant-numeric: tabular-nums
   padding-block: .75rem; border-top: 1px solid var(--border); background: var(--background);
 }
 .sheet-buttons > span { margin-inline-end: auto }
+
+/* Moving up. The bars and their legend share these colors. */
+.staying { --fill: color-mix(in oklab, var(--primary) 35%, var(--background)) }
+.new { --fill: var(--primary) }
+.excess { --fill: var(--destructive-fill) }
+.bar { display: flex; height: .45rem; border-radius: 1rem; overflow: hidden; background: var(--accent) }
+.bar i { background: var(--fill) }
+.bar .excess { flex: 1 }
+.legend { display: flex; gap: 1rem; padding: 0; list-style: none; font-size: .85em }
+.legend li { margin: 0 }
+.legend li::before { content: ""; display: inline-block; width: .7em; height: .7em; margin-inline-end: .4em; border-radius: 2px; background: var(--fill) }
+.room { display: grid; gap: .15rem; min-width: 4.6rem; margin: -.2rem -.45rem; padding: .35rem .45rem; border-radius: var(--radius); color: var(--muted-foreground); font-variant-numeric: tabular-nums }
+.room b { color: var(--foreground) }
+.room.full small { color: var(--success); font-weight: 600 }
+.room.over { background: var(--destructive-soft) }
+.room.over :is(b, small) { color: var(--destructive); font-weight: 600 }

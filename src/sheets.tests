@@ -189,3 +189,24 @@ test "a sheet is handed in once, whatever the network does" with test_tabs {
     expect cast.sheet().steps == 1 and tab.count(css("input.count")) == 0
   })
 }
+
+test "each year group is followed through the later grades, and shown where it outgrows one"
+    with test_tabs {
+  play(() => {
+    cast = Cast()
+    tab = cast.ann.open_tab("/sheets/{cast.oak}")
+    fill_in(tab, proposing(11, 11, 2))
+    expect tab.texts(css(".room .size"))
+      == ["31 of 50", "29 of 48", "26 of 30", "36 of 48", "33 of 30", "30 of 30"]
+    expect tab.texts(css(".room small"))
+      == ["19 spare", "19 spare", "4 spare", "12 spare", "3 over", "Full"]
+    expect tab.texts(css(".room.over .size")) == ["33 of 30"]
+      and tab.count(css(".bar .excess")) == 1
+    expect tab.texts(css(".leaving")) == ["2 →", "3 →"]
+
+    // Of Kindergarten's 50 seats, 20 are taken and 11 are offered.
+    first_bar = ".moving-up tbody tr:first-child td:nth-child(2) .bar"
+    expect tab.attribute(css("{first_bar} .staying"), "style")?.contains("40%") == true
+    expect tab.attribute(css("{first_bar} .new"), "style")?.contains("22%") == true
+  })
+}

@@ -3,6 +3,7 @@ import ../../share/figures { Figures }
 import ../../share/verdict
 import ../../src/sheets { OpenSheet }
 import ./grade_table { Figure, GradeTable, count_text }
+import ./moving_up { MovingUp }
 
 // `figures` may be the sheet's own, or those that are being typed. `children` go above the table.
 pub view SheetFigures(
@@ -43,6 +44,7 @@ pub view SheetFigures(
       </p>
     }
   </section>
+  if @forecast is some(forecast) { <MovingUp forecast={forecast}/> }
 }
 
 pub view SavedFigures(sheet: OpenSheet) {
