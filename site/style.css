@@ -51,3 +51,4 @@ input.count { width: 5.5rem; text-align: end; font-variant-numeric: tabular-nums
 .room.full small { color: var(--success); font-weight: 600 }
 .room.over { background: var(--destructive-soft) }
 .room.over :is(b, small) { color: var(--destructive); font-weight: 600 }
+.note { white-space: pre-wrap; overflow-wrap: anywhere }

@@ -1,6 +1,8 @@
 import calls { Edit, ExportCall }
 import tasks
-import server/scenarios { anonymous, kill, start }
+import test_tabs { css }
+import server/scenarios { anonymous, kill, start, wait }
+import ../share/figures { Figures }
 import ../share/forecast { Count }
 import ./district { set_departures }
 import ./main { play }
@@ -144,5 +146,91 @@ test "an acceptance is saved whole and once, even if the server crashes or its d
     _ = simulate(() => same_call.post_call(call))
     same_call.send(call)
     expect published(cast) == some([15, 8, 2]) and steps(cast) == [Step.handed_in, Step.accepted]
+  })
+}
+
+// ## Through the page
+
+test "a sheet is returned, corrected, accepted and revised" with test_tabs {
+  play(() => {
+    cast = Cast()
+    cast.hand_in(Figures { ..proposing(15, 8, 2), note: "Room 4 is back." })
+    (office, school) =
+      (cast.planner.open_tab("/sheets/{cast.oak}"), cast.ann.open_tab("/sheets/{cast.oak}"))
+    expect office.is_visible("Room 4 is back.") and not school.is_visible("Accept")
+    office.click("Return")
+    office.click("Return to the school")
+    expect office.is_visible("Say what has to change, in up to 1,000 characters.")
+    office.type("What has to change?", "Keep two seats.")
+    office.click("Return to the school")
+    wait(5s)
+
+    expect school.texts(css(".alert")) == ["Admin returned this sheet. Keep two seats."]
+    school.type("Kindergarten new places", "13")
+    school.click("Hand in")
+    wait(5s)
+
+    // The figures changed on an open screen, so the first press only points that out.
+    office.click("Accept")
+    office.click("Accept and publish")
+    expect office.has_text(css("body"), "has changed since") and published(cast) is none
+    office.click("Accept")
+    expect office.is_visible("Visitors will see 23 places at Oak straight away.")
+    office.click("Accept and publish")
+    wait(5s)
+
+    school.click("Revise")
+    school.type("Kindergarten new places", "4")
+    school.click("Save draft")
+    expect school.texts(css(".badge")) == ["Being revised"]
+    expect school.texts(css(".published")) == ["13", "8", "2"]
+    expect school.texts(css(".stats dd")) == ["14", "11", "0", "23"]
+    expect school.texts(css(".step")) == [
+      "ann began a revision",
+      "Admin accepted 23 places",
+      "ann handed in 23 places",
+      "Admin returned the sheet",
+      "ann handed in 25 places",
+    ]
+  })
+}
+
+test "a revision that's canceled leaves the sheet accepted" with test_tabs {
+  play(() => {
+    cast = Cast()
+    cast.hand_in(proposing(15, 8, 2))
+    cast.planner.send(accepting(cast))
+    tab = cast.ann.open_tab("/sheets/{cast.oak}")
+    tab.click("Revise")
+    tab.click("Save draft")
+    expect tab.is_visible("Nothing has changed since this sheet was accepted.")
+    tab.type("Kindergarten new places", "4")
+    tab.click("Cancel")
+    expect tab.texts(css(".figure"))[2] == "15" and cast.sheet().stage is :accepted
+  })
+}
+
+test "figures that change while a planner is being asked aren't accepted" with test_tabs {
+  play(() => {
+    cast = Cast()
+    cast.hand_in(proposing(1, 1, 1))
+    office = cast.planner.open_tab("/sheets/{cast.oak}")
+    office.click("Accept")
+    cast.ann.open_tab("/sheets/{cast.oak}").click("Take back")
+    cast.hand_in(proposing(15, 8, 2))
+    wait(5s)
+    office.click("Accept and publish")
+    expect office.has_text(css("body"), "has changed since") and published(cast) is none
+  })
+}
+
+test "a planner is told when fewer departures have put a sheet over its limit" with test_tabs {
+  play(() => {
+    cast = Cast()
+    cast.hand_in(proposing(15, 8, 2))
+    set_departures(cast.planner, 1, 3)
+    office = cast.planner.open_tab("/sheets/{cast.oak}")
+    expect office.is_disabled("Accept")
+      and office.has_text(css(".alert.danger"), "can offer is 14.")
   })
 }

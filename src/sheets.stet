@@ -3,6 +3,7 @@ import calls { Edit }
 import server/backend { Tx, User }
 import ../share/departures { Departures }
 import ../share/figures { Figures, GradePlaces }
+import ../share/status { Status }
 import ./access { Folder }
 import ./account
 import ./school { Profile, School }
@@ -34,6 +35,7 @@ pub data PastStep { step: Step, by: Text, at: Moment, places: Int, note: Text }
 
 pub data OpenSheet {
   profile: Profile,
+  status: Status,
   review: Review,
   published: List<GradePlaces>?,
   history: List<PastStep>,
@@ -45,11 +47,23 @@ export query open(user: User, db: State, id: Text) -> OpenSheet {
   folder = access.folder(db, user, id)
   OpenSheet {
     profile: folder.school.profile,
+    status: status_of(db, folder),
     review: Review(db, folder),
     published: db.offers.get(id)?.places,
     history: folder.history(db).map(event => past_step(db, event)),
     may_edit: folder.may_edit,
     may_accept: folder.may_accept(user.id, folder.sheet(db)),
+  }
+}
+
+pub fn status_of(db: State, folder: Folder) -> Status {
+  match folder.sheet(db).stage {
+    :draft if not db.sheets.has(folder.id) => :not_started
+    :draft if db.offers.has(folder.id) => :revising
+    :draft => :draft
+    :handed_in => :handed_in
+    :returned => :returned
+    :accepted => :accepted
   }
 }
 

@@ -1,6 +1,6 @@
 // Each year group's size as it moves up, against the seats in each grade.
-import extra/data_table
 import fields
+import extra/data_table
 import ../../share/forecast { Forecast }
 
 // The last row has no `group`, and gives the departures.
@@ -16,7 +16,9 @@ pub view MovingUp(forecast: Forecast) {
     <header class="row">
       <hgroup>
         <h2>"Moving up"</h2>
-        <p class="muted">"Each row follows a year group, with its new pupils, through the later grades."</p>
+        <p class="muted">
+          "Each row follows a year group, with its new pupils, through the later grades."
+        </p>
       </hgroup>
       <ul class="legend end" aria-hidden="true">
         <li class="staying">"Enrolled"</li>
@@ -28,8 +30,12 @@ pub view MovingUp(forecast: Forecast) {
       view cell(row, field) {
         if forecast.lines.find_where(line => line.grade.name == field) is some(room) {
           match row.group {
-            some(group) => if group <= room { <Room forecast={forecast} group={group} room={room}/> }
-            none => if room + 1 < forecast.lines.size { <span class="leaving muted">"{forecast.lines[room].departures} →"</span> }
+            some(group) => if group <= room {
+              <Room forecast={forecast} group={group} room={room}/>
+            }
+            none => if room + 1 < forecast.lines.size {
+              <span class="leaving muted">"{forecast.lines[room].departures} →"</span>
+            }
           }
         } else {
           <span class.muted={row.group is none}>{row.label}</span>
@@ -43,8 +49,9 @@ pub view MovingUp(forecast: Forecast) {
 }
 
 fn columns_for(forecast: Forecast) -> List<data_table.Column> {
-  [data_table.column("label", "Year group", sortable: false)]
-    + forecast.lines.map(line => data_table.column(line.grade.name, line.grade.label, has_data: false))
+  [data_table.column("label", "Year group", sortable: false)] + forecast.lines.map(
+    line => data_table.column(line.grade.name, line.grade.label, has_data: false)
+  )
 }
 
 fn rows_for(forecast: Forecast) -> List<Row> {

@@ -1,11 +1,13 @@
 // The form in which a principal fills in a sheet. The limits follow what's typed.
+import calls { Edit }
 import drafts
 import editing { Draft }
 import form_state
 import icons { Icon }
+import widgets/toasts
 import ../../share/figures { Entry, Figures }
 import ../../share/forecast { Count }
-import ../../src/sheets { OpenSheet }
+import ../../src/sheets { Intent, OpenSheet }
 import ./sheet_figures { SheetFigures }
 
 pub view SheetEditor(sheet: OpenSheet, on.close) {
@@ -19,16 +21,22 @@ pub view SheetEditor(sheet: OpenSheet, on.close) {
     for group in 0..known.lines.size { @draft.entries[group].places.set(known.limit(group)) }
   }
 
+  fn save(change: Edit<Figures>, intent: Intent) {
+    await Server.sheets.save(@id, change, intent)
+    toasts.show(
+      if intent is :hand_in { "The sheet is handed in." } else { "The draft is saved." },
+      kind: :success,
+    )
+    await on.close()
+  }
+
   <form
     id="sheet"
     class="sheet"
     data-validate-on-blur=""
     edits={edit @draft}
     key={@id}
-    on.submit={
-      await Server.sheets.save(@id, form)
-      await on.close()
-    }
+    on.submit={await save(form)}
   >
     <SheetFigures sheet={sheet} figures={@typed}>
       view figure(i, which) {

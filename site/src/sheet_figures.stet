@@ -50,6 +50,11 @@ pub view SheetFigures(
 pub view SavedFigures(sheet: OpenSheet) {
   live figures = sheet.review.figures
 
+  if not @figures.note.is_blank() {
+    <blockquote>
+      <small class="muted">"The school's note"</small><p class="note">{@figures.note}</p>
+    </blockquote>
+  }
   <SheetFigures sheet={sheet} figures={@figures}>
     view figure(position, which) {
       entry = @figures.entries.get(position) else return

@@ -1,30 +1,49 @@
 // One school's sheet, for its principals and for planners.
+import icons { Icon }
 import ../../share/grades
-import ../../src/sheets
+import ../../src/sheets { OpenSheet }
 import ./layout { Shell }
+import ./sheet_decisions { Decisions }
 import ./sheet_editor { SheetEditor }
 import ./sheet_figures { SavedFigures }
+import ./sheet_story { History, Standing }
+import ./status_badge { StatusBadge }
 
 view SheetScreen(id: Text) at "/sheets/{id}" in Shell {
   live sheet = await Server.sheets.open(id)
-  live stage = @sheet.review.stage
+  live may_revise = @sheet.may_edit and @sheet.status is :accepted
+
+  // The sheet stays accepted until a change to it is saved.
   var is_revising = false
-  live is_editing =
-    @sheet.may_edit and (@stage is :draft | :returned or (@stage is :accepted and @is_revising))
 
   <title>{@sheet.profile.name}</title>
   <header>
-    <hgroup>
-      <h1>{@sheet.profile.name}</h1>
-      <p>"Grades {grades.range_text(@sheet.profile.lowest, @sheet.profile.highest)}"</p>
-    </hgroup>
-    if @sheet.may_edit and @stage is :accepted and not @is_revising {
-      <button on.click={@is_revising = true}>"Revise"</button>
+    <Heading sheet={@sheet}/>
+    <Decisions sheet={@sheet}/>
+    if @may_revise and not @is_revising {
+      <button on.click={@is_revising = true}><Icon name={icons.pencil}/>"Revise"</button>
     }
   </header>
-  if @is_editing {
+  <Standing sheet={@sheet}/>
+  if (@sheet.may_edit and @sheet.status.is_with_school()) or (@may_revise and @is_revising) {
     <SheetEditor sheet={@sheet} on.close={@is_revising = false}/>
   } else {
     <SavedFigures sheet={@sheet}/>
   }
+  if not @sheet.history.is_empty() { <History steps={@sheet.history}/> }
+}
+
+view Heading(sheet: OpenSheet) {
+  live profile = sheet.profile
+
+  <hgroup>
+    <h1>{@profile.name}</h1>
+    <p class="row">
+      <StatusBadge status={sheet.status}/>
+      <span>"Grades {grades.range_text(@profile.lowest, @profile.highest)}"</span>
+      if not sheet.may_edit {
+        <a href="/schools/{sheet.review.school_id}">"School settings"</a>
+      }
+    </p>
+  </hgroup>
 }

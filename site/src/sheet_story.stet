@@ -1,0 +1,68 @@
+// Where a sheet stands, and how it got there.
+import locale
+import ../../src/sheet { Step }
+import ../../src/sheets { OpenSheet, PastStep }
+
+pub view Standing(sheet: OpenSheet) {
+  live review = sheet.review
+
+  if sheet.history.first() is some(last) {
+    match sheet.status {
+      :returned => <div class="alert warning">
+        <p><b>"{last.by} returned this sheet. "</b><span class="note">{last.note}</span></p>
+      </div>
+      :handed_in => <div class="alert primary">
+        <p>
+          "{last.by} handed this in on {locale.moment_date(last.at)}. It can't be changed while it's with the planner."
+          if not sheet.may_edit and not sheet.may_accept { " Another planner has to accept it." }
+        </p>
+      </div>
+      :accepted => <div class="alert success">
+        <p>
+          "{last.by} accepted these places on {locale.moment_date(last.at)}, and visitors can see them."
+        </p>
+      </div>
+      :revising => <div class="alert">
+        <p>"Visitors keep seeing the last accepted places until this revision is accepted."</p>
+      </div>
+      :not_started | :draft => {}
+    }
+  }
+
+  // Such a sheet was within its limits when it was handed in.
+  if not sheet.status.is_with_school()
+      and @review.figures.fault(@review.departures) is some(fault) {
+    <div class="alert danger">
+      <p>
+        "The expected departures have changed, and this sheet has to be revised. {fault.text()}"
+      </p>
+    </div>
+  }
+}
+
+pub view History(steps: [PastStep]) {
+  <section class="stack">
+    <h2>"History"</h2>
+    <ol class="list history">
+      for i, past in steps key i {
+        <li>
+          <div>
+            <span class="step">
+              "{past.by} {describe(past.step, past.places.with_noun("place", "places"))}"
+            </span>
+            if not past.note.is_blank() { <small class="note">{past.note}</small> }
+          </div>
+          <small class="muted">{locale.date_time(past.at)}</small>
+        </li>
+      }
+    </ol>
+  </section>
+}
+
+table describe(step: Step, places: Str) -> Text {
+  :handed_in      | _ => "handed in {places}"
+  :taken_back     | _ => "took the sheet back"
+  :returned       | _ => "returned the sheet"
+  :accepted       | _ => "accepted {places}"
+  :revision_begun | _ => "began a revision"
+}
