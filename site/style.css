@@ -52,3 +52,23 @@ input.count { width: 5.5rem; text-align: end; font-variant-numeric: tabular-nums
 .room.over { background: var(--destructive-soft) }
 .room.over :is(b, small) { color: var(--destructive); font-weight: 600 }
 .note { white-space: pre-wrap; overflow-wrap: anywhere }
+
+/* The accepted places */
+.hero { max-width: 44rem; padding-block: 1rem 0 }
+.hero h1 { font-size: clamp(1.8rem, 4.5vw, 2.75rem); line-height: 1.15 }
+.hero p { margin-top: .75rem; font-size: 1.1rem; color: var(--muted-foreground) }
+.grade-picker { display: grid; grid-template-columns: repeat(auto-fill, minmax(3.9rem, 1fr)); gap: .4rem }
+.grade-picker button { display: grid; justify-items: center; gap: 0; padding: .55rem 0; border: 1px solid var(--border); border-radius: var(--radius); background: var(--card) }
+.grade-picker button:hover { background: var(--selected) }
+.grade-picker b { font: 600 1.35rem var(--font-heading) }
+.grade-picker small { color: var(--muted-foreground) }
+.grade-picker button[aria-pressed=true] { border-color: var(--primary); background: var(--primary); color: var(--primary-foreground) }
+.grade-picker [aria-pressed=true] small { color: inherit }
+.places { font-size: 1.15em }
+.grade-strip { display: flex; flex-wrap: wrap; gap: 3px; margin: 0 }
+.grade-strip > div { min-width: 2.3rem; padding: .15rem .3rem; border-radius: 5px; text-align: center; line-height: 1.25; background: var(--selected) }
+.grade-strip dt { font-size: .72em; font-weight: 400; color: var(--muted-foreground) }
+.grade-strip dd { margin: 0; font-weight: 600; color: var(--primary-text) }
+.grade-strip .none { background: var(--muted) }
+.grade-strip .none dd { font-weight: 400; color: var(--muted-foreground) }
+.grade-strip .chosen { outline: 2px solid var(--primary); outline-offset: -2px }

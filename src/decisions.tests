@@ -23,11 +23,12 @@ pub fn returning(cast: Cast, reason: Reason = "Check Grade 2.") -> ExportCall<()
 fn taking_back(cast: Cast) -> ExportCall<()> { Server.decisions.take_back(Seen.of(cast.sheet())) }
 
 fn published(cast: Cast) -> List<Count>? {
-  cast.planner.send(Server.sheets.open(cast.oak)).published.map(it => it.map(line => line.places))
+  cast.planner.send(Server.sheets.open(cast.school_id)).published
+    .map(it => it.map(line => line.places))
 }
 
 fn steps(cast: Cast) -> List<Step> {
-  cast.planner.send(Server.sheets.open(cast.oak)).history.reversed().map(past => past.step)
+  cast.planner.send(Server.sheets.open(cast.school_id)).history.reversed().map(past => past.step)
 }
 
 test "accepted places stay through every stage of a revision, until that's accepted" {
@@ -105,8 +106,8 @@ test "a sheet isn't accepted if fewer departures have put it over its limit" {
 test "a school's grades can't change under a sheet that's handed in or accepted" {
   play(() => {
     cast = Cast()
-    profile = cast.planner.send(Server.schools.settings(cast.oak)).profile
-    growing = Server.schools.set_profile(cast.oak, Edit.of(profile, Profile {
+    profile = cast.planner.send(Server.schools.settings(cast.school_id)).profile
+    growing = Server.schools.set_profile(cast.school_id, Edit.of(profile, Profile {
       ..profile,
       highest: :grade_3,
     }))
@@ -155,8 +156,10 @@ test "a sheet is returned, corrected, accepted and revised" with test_tabs {
   play(() => {
     cast = Cast()
     cast.hand_in(Figures { ..proposing(15, 8, 2), note: "Room 4 is back." })
-    (office, school) =
-      (cast.planner.open_tab("/sheets/{cast.oak}"), cast.ann.open_tab("/sheets/{cast.oak}"))
+    (office, school) = (
+      cast.planner.open_tab("/sheets/{cast.school_id}"),
+      cast.ann.open_tab("/sheets/{cast.school_id}"),
+    )
     expect office.is_visible("Room 4 is back.") and not school.is_visible("Accept")
     office.click("Return")
     office.click("Return to the school")
@@ -200,7 +203,7 @@ test "a revision that's canceled leaves the sheet accepted" with test_tabs {
     cast = Cast()
     cast.hand_in(proposing(15, 8, 2))
     cast.planner.send(accepting(cast))
-    tab = cast.ann.open_tab("/sheets/{cast.oak}")
+    tab = cast.ann.open_tab("/sheets/{cast.school_id}")
     tab.click("Revise")
     tab.click("Save draft")
     expect tab.is_visible("Nothing has changed since this sheet was accepted.")
@@ -214,9 +217,9 @@ test "figures that change while a planner is being asked aren't accepted" with t
   play(() => {
     cast = Cast()
     cast.hand_in(proposing(1, 1, 1))
-    office = cast.planner.open_tab("/sheets/{cast.oak}")
+    office = cast.planner.open_tab("/sheets/{cast.school_id}")
     office.click("Accept")
-    cast.ann.open_tab("/sheets/{cast.oak}").click("Take back")
+    cast.ann.open_tab("/sheets/{cast.school_id}").click("Take back")
     cast.hand_in(proposing(15, 8, 2))
     wait(5s)
     office.click("Accept and publish")
@@ -229,7 +232,7 @@ test "a planner is told when fewer departures have put a sheet over its limit" w
     cast = Cast()
     cast.hand_in(proposing(15, 8, 2))
     set_departures(cast.planner, 1, 3)
-    office = cast.planner.open_tab("/sheets/{cast.oak}")
+    office = cast.planner.open_tab("/sheets/{cast.school_id}")
     expect office.is_disabled("Accept")
       and office.has_text(css(".alert.danger"), "can offer is 14.")
   })

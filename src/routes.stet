@@ -6,6 +6,7 @@ import ./account_mail
 import ./decisions
 import ./district
 import ./people
+import ./places
 import ./reset
 import ./schools
 import ./sheets
@@ -24,6 +25,7 @@ pub fn add(edit router: backend.Router) {
   decisions.add_routes(edit router)
   district.add_routes(edit router)
   people.add_routes(edit router)
+  places.add_routes(edit router)
   reset.add_routes(edit router)
   schools.add_routes(edit router)
   sheets.add_routes(edit router)

@@ -13,14 +13,14 @@ with scenarios
 
 // Ann is the principal of Oak, which goes from kindergarten to grade 2. Two pupils are expected to
 // leave after kindergarten, and three after grade 1.
-pub data Cast { planner: TestClient, ann: TestClient, ann_id: Text, oak: Text }
+pub data Cast { planner: TestClient, ann: TestClient, ann_id: Text, school_id: Text }
 
 pub fn Cast.new() -> Cast {
   (planner, (ann, ann_id)) = (signed_in("admin"), invited("ann"))
   oak = add_school(planner, "Oak")
   planner.send(Server.schools.add_principal(oak, ann_id))
   set_departures(planner, 2, 3)
-  Cast { planner, ann, ann_id, oak }
+  Cast { planner, ann, ann_id, school_id: oak }
 }
 
 // With Oak's departures, the limits for these figures are 15, 8 and 2.
@@ -34,11 +34,11 @@ pub fn proposing(first: Count, second: Count, third: Count) -> Figures {
   }
 }
 
-pub fn Cast.sheet(self) -> Review { @planner.send(Server.sheets.open(@oak)).review }
+pub fn Cast.sheet(self) -> Review { @planner.send(Server.sheets.open(@school_id)).review }
 
 // The call that a page would make, if it showed the sheet as it is now.
 pub fn Cast.saving(self, figures: Figures, intent: Intent) -> ExportCall<Figures> {
-  Server.sheets.save(@oak, Edit.of(@sheet().figures, figures), intent)
+  Server.sheets.save(@school_id, Edit.of(@sheet().figures, figures), intent)
 }
 
 pub fn Cast.hand_in(self, figures: Figures) { _ = @ann.send(@saving(figures, :hand_in)) }
@@ -73,7 +73,7 @@ test "a school's own departures take the place of the district's" {
   play(() => {
     cast = Cast()
     own = Edit.of(none, some(Departures.zero()))
-    _ = cast.planner.send(Server.schools.set_departures(cast.oak, own))
+    _ = cast.planner.send(Server.schools.set_departures(cast.school_id, own))
     expect cast.hand_in(proposing(11, 0, 0)) fails e and e.message.ends_with("can offer is 10.")
   })
 }
@@ -83,12 +83,12 @@ test "only a school's own principals edit its sheet, and only until they're take
     (cast, (bo, bo_id)) = (Cast(), invited("bo"))
     cast.planner.send(Server.schools.add_principal(add_school(cast.planner, "Elm"), bo_id))
     saving = cast.saving(proposing(1, 1, 1), :keep_draft)
-    expect bo.send(Server.sheets.open(cast.oak)) fails e and e.kind is :not_found
+    expect bo.send(Server.sheets.open(cast.school_id)) fails e and e.kind is :not_found
     expect bo.send(saving) fails e and e.kind is :not_found
     expect anonymous().send(saving) fails e and e.kind is :signed_out
     expect cast.planner.send(saving) fails e and e.kind is :forbidden
 
-    cast.planner.send(Server.schools.remove_principal(cast.oak, cast.ann_id))
+    cast.planner.send(Server.schools.remove_principal(cast.school_id, cast.ann_id))
     expect cast.ann.send(saving) fails e and e.kind is :not_found
   })
 }
@@ -116,7 +116,7 @@ fn fill_in(tab: BrowserTab, figures: Figures) {
 test "the limits follow what a principal types, and they hand in once it fits" with test_tabs {
   play(() => {
     cast = Cast()
-    tab = cast.ann.open_tab("/sheets/{cast.oak}")
+    tab = cast.ann.open_tab("/sheets/{cast.school_id}")
     expect tab.texts(css(".limit")) == ["–", "–", "–"]
     fill_in(tab, proposing(11, 11, 2))
     expect tab.texts(css(".limit")) == ["15", "8", "2"]
@@ -136,7 +136,7 @@ test "the limits follow what a principal types, and they hand in once it fits" w
 test "a year group that's too large without new pupils is pointed out" with test_tabs {
   play(() => {
     cast = Cast()
-    tab = cast.ann.open_tab("/sheets/{cast.oak}")
+    tab = cast.ann.open_tab("/sheets/{cast.school_id}")
     fill_in(tab, proposing(0, 0, 0))
     tab.type("Grade 1 enrolled", "37")
     expect tab.texts(css(".check"))[1] == "Already 4 over in Grade 2"
@@ -146,7 +146,7 @@ test "a year group that's too large without new pupils is pointed out" with test
 test "Enter keeps a half-filled draft, and unsaved typing outlasts a reload" with test_tabs {
   play(() => {
     cast = Cast()
-    tab = cast.ann.open_tab("/sheets/{cast.oak}")
+    tab = cast.ann.open_tab("/sheets/{cast.school_id}")
     tab.type("Grade 1 enrolled", "2.5")
     tab.press("enter")
     expect tab.is_visible("Grade 1 enrolled") and cast.sheet().figures.entries[1].enrolled is none
@@ -164,8 +164,9 @@ test "Enter keeps a half-filled draft, and unsaved typing outlasts a reload" wit
 test "two principals who fill in different grades keep each other's work" with test_tabs {
   play(() => {
     (cast, (bo, bo_id)) = (Cast(), invited("bo"))
-    cast.planner.send(Server.schools.add_principal(cast.oak, bo_id))
-    (anns, bos) = (cast.ann.open_tab("/sheets/{cast.oak}"), bo.open_tab("/sheets/{cast.oak}"))
+    cast.planner.send(Server.schools.add_principal(cast.school_id, bo_id))
+    (anns, bos) =
+      (cast.ann.open_tab("/sheets/{cast.school_id}"), bo.open_tab("/sheets/{cast.school_id}"))
     anns.type("Grade 1 enrolled", "25")
     bos.type("Grade 2 enrolled", "28")
     anns.click("Save draft")
@@ -181,7 +182,7 @@ test "two principals who fill in different grades keep each other's work" with t
 test "a sheet is handed in once, whatever the network does" with test_tabs {
   play(() => {
     cast = Cast()
-    tab = cast.ann.open_tab("/sheets/{cast.oak}")
+    tab = cast.ann.open_tab("/sheets/{cast.school_id}")
     fill_in(tab, proposing(1, 1, 1))
     tab.set_network(each(:lost_request(1), :lost_reply(1), :repeat(5s)))
     tab.click("Hand in")
@@ -194,7 +195,7 @@ test "each year group is followed through the later grades, and shown where it o
     with test_tabs {
   play(() => {
     cast = Cast()
-    tab = cast.ann.open_tab("/sheets/{cast.oak}")
+    tab = cast.ann.open_tab("/sheets/{cast.school_id}")
     fill_in(tab, proposing(11, 11, 2))
     expect tab.texts(css(".room .size"))
       == ["31 of 50", "29 of 48", "26 of 30", "36 of 48", "33 of 30", "30 of 30"]

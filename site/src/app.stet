@@ -6,6 +6,7 @@ import ./layout { Doorway }
 import ./account_screen
 import ./district_screen
 import ./people_screen
+import ./places_screen
 import ./reset_screens
 import ./school_screen
 import ./schools_screen
@@ -23,6 +24,6 @@ view ErrorPage(error: CallError) at else in Doorway {
     <SignInForm/>
   } else {
     <h1>{error.message}</h1>
-    <a href="/">"Go to the first page"</a>
+    <a href="/">"See the accepted places"</a>
   }
 }

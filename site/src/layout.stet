@@ -62,6 +62,7 @@ view Brand() {
 
 view Navigation(is_planner: Bool) {
   <nav aria-label="Main">
+    <NavLink section="" icon={icons.globe} label="Places"/>
     if is_planner {
       <NavLink section="schools" icon={icons.building_2} label="Schools"/>
       <NavLink section="district" icon={icons.sliders_horizontal} label="District"/>

@@ -1,0 +1,132 @@
+// The first screen, where families look up the accepted places.
+import fields
+import locale
+import extra/data_table { DataTable }
+import ../../share/figures { GradePlaces }
+import ../../share/grades { Grade }
+import ../../src/places { PublicSchool }
+import ./layout { Shell }
+
+// The chosen grade is kept in the address, so that a link to it can be shared.
+view PlacesScreen(edit grade: Grade? = none) at "/" in Shell {
+  live directory = await Server.places.directory()
+  live rows = @directory.schools.filter_map(school => row_for(school, @grade))
+  live total = @rows.sum(row => row.places)
+
+  <div class="hero">
+    <h1>"Find a place in the school lottery"</h1>
+    <p>
+      "These are the new places that the district has accepted. Each was checked against the school's rooms, all the way up to its last grade."
+    </p>
+  </div>
+  if @directory.schools.is_empty() {
+    <p class="empty">
+      "No places have been published yet. They appear here as the district accepts them."
+    </p>
+  } else {
+    <GradePicker schools={@directory.schools} chosen={edit @grade}/>
+    <h2 class="found" role="status">
+      "{@total.with_noun("place", "places")} "
+      if @grade is some(grade) { "in {grade.label} " }
+      "at {@rows.count(row => row.places > 0).with_noun("school", "schools")}"
+    </h2>
+    <SchoolTable rows={@rows} grade={@grade}/>
+    if @directory.awaited > 0 {
+      <p class="muted awaited">
+        "Places are still to come from {@directory.awaited.with_noun("more school", "more schools")}."
+      </p>
+    }
+  }
+}
+
+data Row {
+  id: Text,
+  name: Text,
+  neighborhood: Text,
+  places: Int,
+  by_grade: List<GradePlaces>,
+  accepted_at: Moment,
+}
+
+Row is fields.Fields
+
+// This is none if the school doesn't have the chosen grade.
+fn row_for(school: PublicSchool, grade: Grade?) -> Row? {
+  counted = school.places.filter(line => grade is none or line.grade == grade)
+  if counted.is_empty() { return none }
+  PublicSchool { id, name, neighborhood, accepted_at, .. } = school
+  Row {
+    id,
+    name,
+    neighborhood,
+    places: counted.sum(line => Int(line.places)),
+    by_grade: school.places,
+    accepted_at,
+  }
+}
+
+view GradePicker(schools: [PublicSchool], edit chosen: Grade?) {
+  live lines = schools.flat_map(school => copy school.places)
+
+  <div class="grade-picker" role="group" aria-label="Your child's grade">
+    <button
+      class="plain"
+      aria-label="All grades"
+      aria-pressed={@chosen is none}
+      on.click={@chosen = none}
+    >
+      <b>"All"</b>
+      <small>{@lines.sum(line => Int(line.places)).with_commas()}</small>
+    </button>
+    for grade in Grade.all if @lines.any(line => line.grade == grade) {
+      places = @lines.sum(line => if line.grade == grade { Int(line.places) } else { 0 })
+      <button
+        class="plain"
+        aria-label={grade.label}
+        aria-pressed={@chosen == grade}
+        on.click={@chosen = grade}
+      >
+        <b>{grade.short}</b>
+        <small>{places.with_commas()}</small>
+      </button>
+    }
+  </div>
+}
+
+view SchoolTable(rows: List<Row>, grade: Grade?) {
+  live columns = [
+    data_table.column("name", "School", cell_class: "wrap"),
+    data_table.column("neighborhood", "Neighborhood", filter: true),
+    data_table.column("places", grade.map(it => "{it.label} places") else "Places"),
+    data_table.column("grades", "By grade", cell_class: "wrap", has_data: false),
+    data_table.column("accepted_at", "Accepted"),
+  ]
+  live table = data_table.table(rows, row => row.id, @columns, default_sort: "name")
+
+  <DataTable
+    table={@table}
+    label="Accepted places"
+    empty="No school has published places in that grade yet."
+  >
+    view cell(row, field) {
+      match field {
+        "name" => <b class="school">{row.name}</b>
+        "places" => <b class="places" class.muted={row.places == 0}>{row.places.with_commas()}</b>
+        "grades" => <GradeStrip lines={row.by_grade} chosen={grade}/>
+        "accepted_at" => <span class="muted">{locale.moment_date(row.accepted_at)}</span>
+        else => "{@table.cell_text(row, field)}"
+      }
+    }
+  </DataTable>
+}
+
+view GradeStrip(lines: [GradePlaces], chosen: Grade?) {
+  <dl class="grade-strip">
+    for line in lines {
+      <div class.none={line.places == 0} class.chosen={line.grade == chosen}>
+        <dt title={line.grade.label}>{line.grade.short}</dt>
+        <dd>"{line.places}"</dd>
+      </div>
+    }
+  </dl>
+}
