@@ -38,6 +38,7 @@ input.count { width: 5.5rem; text-align: end; font-variant-numeric: tabular-nums
 
 /* Moving up. The bars and their legend share these colors. */
 .staying { --fill: color-mix(in oklab, var(--primary) 35%, var(--background)) }
+.unused { --fill: color-mix(in oklab, var(--primary) 22%, var(--background)) }
 .new { --fill: var(--primary) }
 .excess { --fill: var(--destructive-fill) }
 .bar { display: flex; height: .45rem; border-radius: 1rem; overflow: hidden; background: var(--accent) }
@@ -72,3 +73,9 @@ input.count { width: 5.5rem; text-align: end; font-variant-numeric: tabular-nums
 .grade-strip .none { background: var(--muted) }
 .grade-strip .none dd { font-weight: 400; color: var(--muted-foreground) }
 .grade-strip .chosen { outline: 2px solid var(--primary); outline-offset: -2px }
+
+/* Places by grade */
+.grade-chart { display: flex; gap: clamp(2px, 1vw, 1rem); padding: 0; list-style: none; text-align: center; font-size: clamp(.65rem, 2vw, 1em) }
+.grade-chart li { display: grid; flex: 1; min-width: 0; max-width: 6rem; margin: 0 }
+.grade-chart .column { display: flex; flex-direction: column; justify-content: end; height: 9rem; margin: 1.5rem 0 .3rem; border-bottom: 1px solid var(--border) }
+.grade-chart i { flex: none; background: var(--fill) }

@@ -33,6 +33,10 @@ pub fn find_folder(db: State, user: User, id: Str) -> Folder? {
   Folder { reader: private_rows.read_as(id), id, school, may_edit: not is_planner }
 }
 
+pub fn folders(db: State, user: User) -> List<Folder> {
+  db.schools.all().keys().filter_map(id => find_folder(db, user, id))
+}
+
 pub fn folder(db: State, user: User, id: Str) -> Folder {
   find_folder(db, user, id) else fail calls.not_found("That isn't one of your schools.")
 }

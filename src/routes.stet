@@ -5,6 +5,7 @@ import ./account
 import ./account_mail
 import ./decisions
 import ./district
+import ./overview
 import ./people
 import ./places
 import ./reset
@@ -24,6 +25,7 @@ pub fn add(edit router: backend.Router) {
   account.add_routes(edit router)
   decisions.add_routes(edit router)
   district.add_routes(edit router)
+  overview.add_routes(edit router)
   people.add_routes(edit router)
   places.add_routes(edit router)
   reset.add_routes(edit router)

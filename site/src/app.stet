@@ -5,6 +5,7 @@ import site
 import ./layout { Doorway }
 import ./account_screen
 import ./district_screen
+import ./overview_screen
 import ./people_screen
 import ./places_screen
 import ./reset_screens

@@ -38,7 +38,7 @@ pub view Shell(children: view()) in Layout {
         <Navigation is_planner={me.is_planner}/>
         <AccountMenu me={me}/>
       } else {
-        <a class="button ghost end" href="/schools">"Staff sign-in"</a>
+        <a class="button ghost end" href="/sheets">"Staff sign-in"</a>
       }
     </header>
     <main class="flow">
@@ -63,6 +63,7 @@ view Brand() {
 view Navigation(is_planner: Bool) {
   <nav aria-label="Main">
     <NavLink section="" icon={icons.globe} label="Places"/>
+    <NavLink section="sheets" icon={icons.clipboard_list} label="Sheets"/>
     if is_planner {
       <NavLink section="schools" icon={icons.building_2} label="Schools"/>
       <NavLink section="district" icon={icons.sliders_horizontal} label="District"/>

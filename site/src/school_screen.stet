@@ -18,7 +18,10 @@ view SchoolScreen(id: Text) at "/schools/{id}" in Shell {
   live shared = await Server.district.settings()
 
   <title>{@school.profile.name}</title>
-  <header><h1>{@school.profile.name}</h1></header>
+  <header>
+    <h1>{@school.profile.name}</h1>
+    <a class="button" href="/sheets/{id}">"Open its sheet"</a>
+  </header>
   <Setting title="Details" purpose="Visitors see the name and the neighborhood.">
     <ProfileForm school={@school}/>
   </Setting>

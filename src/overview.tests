@@ -1,0 +1,80 @@
+import calls { Edit }
+import test_tabs { BrowserTab, css }
+import server/scenarios { wait }
+import ./account { joined, signed_in }
+import ./decisions { accepting }
+import ./district { Settings, set_departures }
+import ./main { play }
+import ./places { accept_elm }
+import ./schools { add_school }
+import ./sheets { Cast, proposing }
+
+with scenarios
+
+fn table_rows(tab: BrowserTab) -> List<Text> {
+  tab.texts(css("tbody td")).chunks(6).map(cells => cells.join("|"))
+}
+
+test "a planner sees every sheet, and a principal only their own" with test_tabs {
+  play(() => {
+    cast = Cast()
+    _ = add_school(cast.planner, "Ash")
+    accept_elm(cast)
+    cast.hand_in(proposing(11, 8, 1))
+    (oak, ash, elm) = (
+      "Oak|Awaiting review|20|5|–|",
+      "Ash|Not started|0|–|–|",
+      "Elm|Accepted|7|3|7|1 crowded year group",
+    )
+
+    office = cast.planner.open_tab("/sheets")
+    expect table_rows(office) == [oak, ash, elm]
+    expect office.texts(css(".stats dd")) == ["1", "1 of 3", "7", "8"]
+    expect office.texts(css(".grade-chart b")) == ["11", "8", "8", "0"]
+    expect office.texts(css(".column small")) == ["+4", "+4"]
+    expect office.attribute(css(".grade-chart li:first-child .new"), "style")?.contains("73%")
+      == true
+    expect office.attribute(css(".grade-chart li:first-child .unused"), "style")?.contains("26%")
+      == true
+    expect table_rows(cast.ann.open_tab("/sheets")) == [oak, elm]
+  })
+}
+
+test "accepted places that no longer fit are flagged, and stay public" with test_tabs {
+  play(() => {
+    cast = Cast()
+    cast.hand_in(proposing(15, 8, 0))
+    cast.planner.send(accepting(cast))
+    set_departures(cast.planner, 2, 1)
+    expect table_rows(cast.planner.open_tab("/sheets"))
+      == ["Oak|Accepted|23|2|23|4 places over the limit"]
+  })
+}
+
+test "a sheet is overdue from the day after it's due, and can still be handed in" with test_tabs {
+  play(() => {
+    cast = Cast()
+    saved = cast.planner.send(Server.district.settings())
+    _ = cast.planner.send(Server.district.save(Edit.of(saved, Settings {
+      ..saved,
+      due: time.Date.of(2027, 3, 1),
+    })))
+
+    tab = cast.ann.open_tab("/sheets")
+    expect tab.texts(css(".due")) == ["Sheets are due on Mar 1, 2027."]
+    tab.close()
+    wait(24h)
+    late = cast.ann.open_tab("/sheets")
+    expect late.texts(css(".due")) == ["Sheets were due on Mar 1, 2027. 1 is overdue."]
+    cast.hand_in(proposing(1, 1, 1))
+    late.reload()
+    expect late.texts(css(".due")) == ["Sheets were due on Mar 1, 2027."]
+  })
+}
+
+test "someone with no sheets is told what to do" with test_tabs {
+  play(() => {
+    expect signed_in("admin").open_tab("/sheets").is_visible("Add the first school")
+    expect joined("ann").open_tab("/sheets").has_text(css(".empty"), "Ask a district planner")
+  })
+}
