@@ -4,8 +4,8 @@ pub table Status | label: Str        | tone: Literal {
   handed_in      | "Awaiting review" | "primary"
   returned       | "Returned"        | "warning"
   not_started    | "Not started"     | "neutral"
-  draft          | "Draft"           | "hue-1"
-  revising       | "Being revised"   | "hue-1"
+  draft          | "Draft"           | "hue-4"
+  revising       | "Being revised"   | "hue-4"
   accepted       | "Accepted"        | "success"
 }
 

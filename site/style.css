@@ -31,15 +31,23 @@ form.settings { max-width: none; gap: 2rem }
 form.sheet { max-width: none; gap: 2rem }
 input.count { width: 5.5rem; text-align: end; font-variant-numeric: tabular-nums }
 .sheet-buttons {
-  position: sticky; bottom: 0; z-index: 3; justify-content: end; align-items: center;
+  justify-content: end; align-items: center;
   padding-block: .75rem; border-top: 1px solid var(--border); background: var(--background);
 }
+/* A phone has its navigation at the bottom, so the buttons only follow on a wider screen. */
+@media (width >= 60rem) {
+  .sheet-buttons { position: sticky; bottom: 0; z-index: 3 }
+  :root:has(.sheet-buttons) { scroll-padding-bottom: 5rem }
+}
+form.sheet > section { margin-top: 0 }
+.grade-table tr:has(.check.danger) { --row-background: var(--destructive-soft) }
+.check.danger { color: var(--destructive); font-weight: 600 }
 .sheet-buttons > span { margin-inline-end: auto }
 
 /* Moving up. The bars and their legend share these colors. */
-.staying { --fill: color-mix(in oklab, var(--primary) 35%, var(--background)) }
-.unused { --fill: color-mix(in oklab, var(--primary) 22%, var(--background)) }
-.new { --fill: var(--primary) }
+.staying { --fill: color-mix(in oklab, var(--chart-1) 40%, var(--background)) }
+.unused { --fill: color-mix(in oklab, var(--chart-1) 30%, var(--background)) }
+.new { --fill: var(--chart-1) }
 .excess { --fill: var(--destructive-fill) }
 .bar { display: flex; height: .45rem; border-radius: 1rem; overflow: hidden; background: var(--accent) }
 .bar i { background: var(--fill) }
@@ -47,7 +55,10 @@ input.count { width: 5.5rem; text-align: end; font-variant-numeric: tabular-nums
 .legend { display: flex; gap: 1rem; padding: 0; list-style: none; font-size: .85em }
 .legend li { margin: 0 }
 .legend li::before { content: ""; display: inline-block; width: .7em; height: .7em; margin-inline-end: .4em; border-radius: 2px; background: var(--fill) }
-.room { display: grid; gap: .15rem; min-width: 4.6rem; margin: -.2rem -.45rem; padding: .35rem .45rem; border-radius: var(--radius); color: var(--muted-foreground); font-variant-numeric: tabular-nums }
+.room { display: grid; gap: .15rem; min-width: 4.6rem; margin: -.2rem 0; padding: .35rem .45rem; border-radius: var(--radius); color: var(--muted-foreground); font-variant-numeric: tabular-nums }
+.compact .room { min-width: 0; font-size: .85em }
+.moving-up :is(td, th):not(:first-child) { padding-inline: .15rem }
+.moving-up th:not(:first-child) > *, .leaving { padding-inline: .45rem }
 .room b { color: var(--foreground) }
 .room.full small { color: var(--success); font-weight: 600 }
 .room.over { background: var(--destructive-soft) }
@@ -55,19 +66,19 @@ input.count { width: 5.5rem; text-align: end; font-variant-numeric: tabular-nums
 .note { white-space: pre-wrap; overflow-wrap: anywhere }
 
 /* The accepted places */
-.hero { max-width: 44rem; padding-block: 1rem 0 }
+.hero { max-width: 44rem; padding-block: 1rem }
 .hero h1 { font-size: clamp(1.8rem, 4.5vw, 2.75rem); line-height: 1.15 }
 .hero p { margin-top: .75rem; font-size: 1.1rem; color: var(--muted-foreground) }
-.grade-picker { display: grid; grid-template-columns: repeat(auto-fill, minmax(3.9rem, 1fr)); gap: .4rem }
+.grade-picker { display: grid; grid-template-columns: repeat(auto-fit, minmax(4.1rem, 1fr)); gap: .4rem }
 .grade-picker button { display: grid; justify-items: center; gap: 0; padding: .55rem 0; border: 1px solid var(--border); border-radius: var(--radius); background: var(--card) }
 .grade-picker button:hover { background: var(--selected) }
 .grade-picker b { font: 600 1.35rem var(--font-heading) }
-.grade-picker small { color: var(--muted-foreground) }
+.grade-picker small { font-size: .75rem; color: var(--muted-foreground) }
 .grade-picker button[aria-pressed=true] { border-color: var(--primary); background: var(--primary); color: var(--primary-foreground) }
 .grade-picker [aria-pressed=true] small { color: inherit }
 .places { font-size: 1.15em }
-.grade-strip { display: flex; flex-wrap: wrap; gap: 3px; margin: 0 }
-.grade-strip > div { min-width: 2.3rem; padding: .15rem .3rem; border-radius: 5px; text-align: center; line-height: 1.25; background: var(--selected) }
+.grade-strip { display: flex; flex-wrap: wrap; gap: 3px; margin: .25rem 0 }
+.grade-strip > div { min-width: 2.1rem; padding: .15rem .3rem; border-radius: 5px; text-align: center; line-height: 1.25; background: var(--selected) }
 .grade-strip dt { font-size: .72em; font-weight: 400; color: var(--muted-foreground) }
 .grade-strip dd { margin: 0; font-weight: 600; color: var(--primary-text) }
 .grade-strip .none { background: var(--muted) }
@@ -79,3 +90,4 @@ input.count { width: 5.5rem; text-align: end; font-variant-numeric: tabular-nums
 .grade-chart li { display: grid; flex: 1; min-width: 0; max-width: 6rem; margin: 0 }
 .grade-chart .column { display: flex; flex-direction: column; justify-content: end; height: 9rem; margin: 1.5rem 0 .3rem; border-bottom: 1px solid var(--border) }
 .grade-chart i { flex: none; background: var(--fill) }
+.summaries { margin-top: 2rem }

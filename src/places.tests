@@ -39,7 +39,8 @@ test "a visitor sees the accepted places, in all or for one grade" with test_tab
 
     expect tab.texts(css(".found")) == ["32 places at 2 schools"]
     expect tab.texts(css(".grade-picker b")) == ["All", "K", "1", "2", "3"]
-    expect tab.texts(css(".grade-picker small")) == ["32", "15", "8", "9", "0"]
+    expect tab.texts(css(".grade-picker small"))
+      == ["32 places", "15 places", "8 places", "9 places", "0 places"]
     expect tab.texts(css(".school")) == ["Elm", "Oak"] and tab.texts(css(".places")) == ["7", "25"]
     expect tab.texts(css(".grade-strip dt")) == ["2", "3", "K", "1", "2"]
     expect tab.texts(css(".grade-strip dd")) == ["7", "0", "15", "8", "2"]

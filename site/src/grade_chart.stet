@@ -29,7 +29,8 @@ pub view GradeChart(totals: [GradeTotal]) {
             <i class="new" style.height="{100 * total.proposed / @tallest}%"></i>
           </div>
           <b>{total.proposed.with_commas()}</b>
-          <small class="muted">{total.grade.short}</small>
+          <small class="muted wide-only">{total.grade.label}</small>
+          <small class="muted narrow-only">{total.grade.short}</small>
         </li>
       }
     </ol>

@@ -26,7 +26,13 @@ pub view MovingUp(forecast: Forecast) {
         <li class="excess">"No seat"</li>
       </ul>
     </header>
-    <data_table.Table table={@table} label="Moving up" cards={false} class="moving-up pin-first">
+    <data_table.Table
+      table={@table}
+      label="Moving up"
+      cards={false}
+      class="moving-up pin-first"
+      class.compact={forecast.lines.size > 10}
+    >
       view cell(row, field) {
         if forecast.lines.find_where(line => line.grade.name == field) is some(room) {
           match row.group {
@@ -50,14 +56,18 @@ pub view MovingUp(forecast: Forecast) {
 
 fn columns_for(forecast: Forecast) -> List<data_table.Column> {
   [data_table.column("label", "Year group", sortable: false)] + forecast.lines.map(
-    line => data_table.column(line.grade.name, line.grade.label, has_data: false)
+    line => data_table.column(
+      line.grade.name,
+      if forecast.lines.size > 10 { line.grade.short } else { line.grade.label },
+      has_data: false,
+    )
   )
 }
 
 fn rows_for(forecast: Forecast) -> List<Row> {
   var rows = List<Row>()
   for group, line in forecast.lines { rows.push(Row { label: line.grade.label, group }) }
-  rows.push(Row { label: "Then leave", group: none })
+  rows.push(Row { label: "Departures", group: none })
   rows
 }
 

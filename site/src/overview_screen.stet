@@ -84,12 +84,17 @@ view SummaryTable(summaries: List<Summary>) {
     data_table.column("published", "Visitors see"),
     data_table.column("warnings", "Warnings", cell_class: "wrap", has_data: false),
   ]
-  live table = data_table.table(summaries, it => it.id, @columns, default_sort: "status,name")
+  live table = data_table.table(
+    summaries.sorted_by(it => it.name[..]),
+    it => it.id,
+    @columns,
+    default_sort: "status",
+  )
 
   // A principal's one or two schools need no search.
   live is_long = summaries.size > 5
 
-  <div class="stack">
+  <div class="stack summaries">
     if @is_long { <data_table.Toolbar table={@table}/> }
     <data_table.Table table={@table} label="Sheets">
       view cell(summary, field) {

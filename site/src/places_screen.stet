@@ -68,7 +68,8 @@ fn row_for(school: PublicSchool, grade: Grade?) -> Row? {
 view GradePicker(schools: [PublicSchool], edit chosen: Grade?) {
   live lines = schools.flat_map(school => copy school.places)
 
-  <div class="grade-picker" role="group" aria-label="Your child's grade">
+  <h2 id="grade-question">"Which grade is your child going into?"</h2>
+  <div class="grade-picker" role="group" aria-labelledby="grade-question">
     <button
       class="plain"
       aria-label="All grades"
@@ -76,7 +77,7 @@ view GradePicker(schools: [PublicSchool], edit chosen: Grade?) {
       on.click={@chosen = none}
     >
       <b>"All"</b>
-      <small>{@lines.sum(line => Int(line.places)).with_commas()}</small>
+      <small>{@lines.sum(line => Int(line.places)).with_noun("place", "places")}</small>
     </button>
     for grade in Grade.all if @lines.any(line => line.grade == grade) {
       places = @lines.sum(line => if line.grade == grade { Int(line.places) } else { 0 })
@@ -87,7 +88,7 @@ view GradePicker(schools: [PublicSchool], edit chosen: Grade?) {
         on.click={@chosen = grade}
       >
         <b>{grade.short}</b>
-        <small>{places.with_commas()}</small>
+        <small>{places.with_noun("place", "places")}</small>
       </button>
     }
   </div>

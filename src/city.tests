@@ -1,0 +1,100 @@
+// A small city with a sheet at every stage, for walking through the page and for screenshots.
+import calls { Edit }
+import test_tabs { css, open_tab }
+import time
+import server/scenarios
+import ../share/departures { Departures }
+import ../share/figures { Entry, Figures }
+import ../share/forecast { Count }
+import ../share/grades { Grade }
+import ../share/status { Status }
+import ./account { signed_in }
+import ./decisions { accepting, returning }
+import ./district { Settings }
+import ./main { play }
+import ./people { invited }
+import ./school { Profile }
+import ./sheets { Cast }
+import ./schools
+
+const city_schools: [(Str, Str, Grade, Grade, Status)] = [
+  ("Alder Street Elementary", "Northside", :kindergarten, :grade_5, :draft),
+  ("Harbor View K–8 Academy", "Harborfront", :pre_k, :grade_8, :handed_in),
+  ("Maya Angelou Middle School", "Eastgate", :grade_6, :grade_8, :returned),
+  ("Lincoln Park High School", "Lincoln Park", :grade_9, :grade_12, :accepted),
+  ("César Chávez Bilingual School", "Eastgate", :pre_k, :grade_5, :revising),
+  ("Riverside School of Arts and Sciences", "Harborfront", :pre_k, :grade_12, :accepted),
+  ("Foundry Road Elementary", "Northside", :kindergarten, :grade_5, :accepted),
+  ("Orchard Early Learning Center", "Lincoln Park", :pre_k, :grade_1, :not_started),
+]
+
+// Gives a Cast for each school, all with the same planner and principal.
+pub fn city() -> List<Cast> {
+  (planner, (ann, ann_id)) = (signed_in("admin"), invited("ann"))
+  departures = Departures { by_grade: [2, 3, 2, 2, 1, 2, 4, 2, 2, 5, 4, 3, 3, 0] }
+  settings = Settings { departures, due: time.Date.of(2027, 3, 19) }
+  _ = planner.send(
+    Server.district.save(Edit.of(planner.send(Server.district.settings()), settings))
+  )
+
+  var casts = List<Cast>()
+  for seed, (name, neighborhood, lowest, highest, status) in city_schools {
+    school_id = planner.send(Server.schools.add(Profile { name, neighborhood, lowest, highest }))
+    planner.send(Server.schools.add_principal(school_id, ann_id))
+    cast = Cast { planner, ann, ann_id, school_id }
+    bring_to(cast, status, likely_figures(cast, seed))
+    casts.push(cast)
+  }
+
+  casts
+}
+
+fn likely_figures(cast: Cast, seed: Int) -> Figures {
+  var figures = cast.sheet().figures
+  for i, edit entry in figures.entries {
+    seats = 48 + 12 * (seed % 4) + 2 * ((i * 5 + seed) % 4)
+    entry.capacity = Count(seats)
+    entry.enrolled = Count(if i == 0 { 18 + seed } else { seats - (i * 7 + seed * 3) % 13 + 1 })
+  }
+
+  forecast = figures.forecast(cast.sheet().departures) else panic("nothing is blank")
+  for i, edit entry in figures.entries { entry.places = Count(max(0, forecast.limit(i) - i % 3)) }
+  figures
+}
+
+fn bring_to(cast: Cast, status: Status, figures: Figures) {
+  if status is :not_started { return }
+  if status is not :draft { cast.hand_in(figures) }
+  if status is :accepted | :revising { cast.planner.send(accepting(cast)) }
+  if status is :returned {
+    cast.planner.send(returning(cast, "The annex closes in June. Please take it out of Grade 7."))
+  }
+
+  if status is :draft | :revising {
+    var raised = copy figures
+    raised.entries[1].places = 14
+    _ = cast.ann.send(cast.saving(raised, :keep_draft))
+  }
+}
+
+test "no screen is wider than a phone" with scenarios, test_tabs {
+  set_time_limit(3m)
+  play(() => {
+    widest = copy city()[5]
+    tab = widest.planner.open_tab("/")
+    tab.resize(390, 800)
+    id = widest.school_id
+    for address in [
+      "/",
+      "/sheets",
+      "/sheets/{id}",
+      "/schools",
+      "/schools/{id}",
+      "/district",
+      "/people",
+    ] {
+      tab.visit(address)
+      expect not tab.overflows_horizontally(css("html"))
+    }
+  })
+}
