@@ -33,16 +33,32 @@ pub fn find_folder(db: State, user: User, id: Str) -> Folder? {
   Folder { reader: private_rows.read_as(id), id, school, may_edit: not is_planner }
 }
 
+// The folders that someone may see, of the schools that are in the lottery.
 pub fn folders(db: State, user: User) -> List<Folder> {
-  db.schools.all().keys().filter_map(id => find_folder(db, user, id))
+  db.schools.all()
+    .keys()
+    .filter_map(id => find_folder(db, user, id))
+    .filter(it => it.school.is_in_lottery)
 }
 
 pub fn folder(db: State, user: User, id: Str) -> Folder {
-  find_folder(db, user, id) else fail calls.not_found("That isn't one of your schools.")
+  if find_folder(db, user, id) is some(found) { return found }
+  if roles.is_planner(user.role) { fail calls.not_found("There's no such school.") }
+  fail calls.not_found("That isn't one of your schools.")
+}
+
+// A sheet is put away, as it stands, while its school is out of the lottery.
+pub fn active_folder(db: State, user: User, id: Str) -> Folder {
+  opened = folder(db, user, id)
+  if not opened.school.is_in_lottery {
+    fail calls.forbidden("{opened.school.profile.name} has been taken out of the lottery.")
+  }
+
+  opened
 }
 
 pub fn folder_to_edit(db: State, user: User, id: Str) -> Folder {
-  opened = folder(db, user, id)
+  opened = active_folder(db, user, id)
   if not opened.may_edit {
     fail calls.forbidden("Only a school's principals can change its sheet.")
   }

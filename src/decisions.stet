@@ -13,7 +13,7 @@ pub type Reason = Text
 
 // This is the only way that places reach visitors.
 export mutation accept(staff: Staff, edit db: State, edit tx: Tx, seen: Seen<Review>) {
-  folder = access.folder(db, User.of_staff(staff), seen.value.school_id)
+  folder = access.active_folder(db, User.of_staff(staff), seen.value.school_id)
   sheet = sheet_as_seen(db, folder, seen)
   if sheet.stage is not :handed_in { fail calls.invalid("This sheet hasn't been handed in.") }
   if not folder.may_accept(tx.user_id, sheet) {
@@ -35,7 +35,7 @@ export mutation send_back(
   seen: Seen<Review>,
   reason: Reason,
 ) {
-  folder = access.folder(db, User.of_staff(staff), seen.value.school_id)
+  folder = access.active_folder(db, User.of_staff(staff), seen.value.school_id)
   sheet = sheet_as_seen(db, folder, seen)
   if sheet.stage is :draft | :returned {
     fail calls.invalid("This sheet is already with its school.")

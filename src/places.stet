@@ -18,7 +18,8 @@ export query directory(db: State) -> Directory by anyone { directory_of(db) }
 fn directory_of(db: State) -> Directory {
   var found = Directory {}
   for row in db.schools.all() {
-    (id, profile) = (row.key(), row.value().profile)
+    (id, school) = (row.key(), row.value())
+    if not school.is_in_lottery { continue }
     offer = db.offers.get(id) else {
       found.awaited += 1
       continue
@@ -26,8 +27,8 @@ fn directory_of(db: State) -> Directory {
 
     found.schools.push(PublicSchool {
       id,
-      name: profile.name,
-      neighborhood: profile.neighborhood,
+      name: school.profile.name,
+      neighborhood: school.profile.neighborhood,
       places: offer.places,
       accepted_at: offer.accepted_at,
     })

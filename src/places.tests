@@ -9,6 +9,7 @@ import ./people { invited }
 import ./school { Profile }
 import ./schools { add_school }
 import ./sheets { Cast, proposing }
+import ./overview
 
 with scenarios
 
@@ -91,5 +92,26 @@ test "neither a visitor nor another school can tell that a sheet is being revise
       _ = outsider.post_call(Server.decisions.send_back(seen, "No."))
       _ = outsider.post_call(Server.decisions.take_back(seen))
     }
+  })
+}
+
+test "a school that's out of the lottery is hidden and frozen, until it's put back" with test_tabs {
+  play(() => {
+    cast = Cast()
+    cast.hand_in(proposing(15, 8, 2))
+    cast.planner.send(accepting(cast))
+    cast.hand_in(proposing(1, 1, 1))
+    (decision, saving) = (accepting(cast), cast.saving(proposing(2, 2, 2), :hand_in))
+    office = cast.planner.open_tab("/schools/{cast.school_id}")
+    office.click("Take out of the lottery")
+    office.click("Take it out")
+    expect anonymous().send(Server.places.directory()) == Directory {}
+    expect cast.ann.send(Server.overview.all()).summaries.is_empty()
+    expect cast.planner.send(decision) fails e
+      and e.message == "Oak has been taken out of the lottery."
+    expect cast.ann.send(saving) fails e and e.kind is :forbidden
+
+    office.click("Put back in the lottery")
+    expect open_tab("/").texts(css(".grade-strip dd")) == ["15", "8", "2"]
   })
 }

@@ -19,6 +19,7 @@ pub data School {
   profile: Profile,
   principal_ids: List<Text> = [],
   own_departures: Departures? = none,  // These take the place of the district's.
+  is_in_lottery: Bool = true,  // A school is never deleted, so that a mistake can be undone.
 }
 
 pub fn School.is_called(self, name: Str) -> Bool {

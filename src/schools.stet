@@ -16,6 +16,7 @@ pub data ListedSchool {
   neighborhood: Text,
   grades: Text,
   principals: Text,
+  is_in_lottery: Bool,
 }
 
 pub ListedSchool is fields.Fields
@@ -27,7 +28,14 @@ export query list(_: Staff, db: State) -> List<ListedSchool> {
 fn listed(db: State, id: Str, school: School) -> ListedSchool {
   Profile { name, neighborhood, lowest, highest } = school.profile
   principals = school.principal_ids.map(it => account.name_of(db, it)).join(", ")
-  ListedSchool { id, name, neighborhood, grades: grades.range_text(lowest, highest), principals }
+  ListedSchool {
+    id,
+    name,
+    neighborhood,
+    grades: grades.range_text(lowest, highest),
+    principals,
+    is_in_lottery: school.is_in_lottery,
+  }
 }
 
 pub data SchoolSettings {
@@ -35,11 +43,13 @@ pub data SchoolSettings {
   profile: Profile,
   principal_ids: List<Text>,
   own_departures: Departures?,
+  is_in_lottery: Bool,
 }
 
 export query settings(staff: Staff, db: State, id: Text) -> SchoolSettings {
-  School { profile, principal_ids, own_departures, .. } = access.school_to_manage(db, staff, id)
-  SchoolSettings { id, profile, principal_ids, own_departures }
+  School { profile, principal_ids, own_departures, is_in_lottery } =
+    access.school_to_manage(db, staff, id)
+  SchoolSettings { id, profile, principal_ids, own_departures, is_in_lottery }
 }
 
 // Returns the new school's id.
@@ -88,6 +98,11 @@ export mutation set_departures(
   own_departures = change.over(school.own_departures)
   db.schools.put(id, School { ..school, own_departures })
   own_departures
+}
+
+export mutation set_in_lottery(staff: Staff, edit db: State, id: Text, is_in_lottery: Bool) {
+  school = access.school_to_manage(db, staff, id)
+  db.schools.put(id, School { ..school, is_in_lottery })
 }
 
 export mutation add_principal(

@@ -44,7 +44,7 @@ pub data OpenSheet {
 }
 
 export query open(user: User, db: State, id: Text) -> OpenSheet {
-  folder = access.folder(db, user, id)
+  folder = access.active_folder(db, user, id)
   OpenSheet {
     profile: folder.school.profile,
     status: status_of(db, folder),

@@ -3,6 +3,7 @@ import avatar { Avatar }
 import editing { Draft }
 import text_search
 import widgets/combobox
+import widgets/dialog
 import widgets/toasts
 import ../../share/departures { Departures }
 import ../../src/district
@@ -20,7 +21,7 @@ view SchoolScreen(id: Text) at "/schools/{id}" in Shell {
   <title>{@school.profile.name}</title>
   <header>
     <h1>{@school.profile.name}</h1>
-    <a class="button" href="/sheets/{id}">"Open its sheet"</a>
+    if @school.is_in_lottery { <a class="button" href="/sheets/{id}">"Open its sheet"</a> }
   </header>
   <Setting title="Details" purpose="Visitors see the name and the neighborhood.">
     <ProfileForm school={@school}/>
@@ -33,6 +34,12 @@ view SchoolScreen(id: Text) at "/schools/{id}" in Shell {
     purpose="The district's numbers apply, unless this school loses more or fewer pupils than most."
   >
     <DeparturesForm school={@school} usual={@shared.departures}/>
+  </Setting>
+  <Setting
+    title="Taking part"
+    purpose="A school that's out of the lottery is hidden from visitors, and its sheet is put away. Nothing is deleted."
+  >
+    <TakingPart school={@school}/>
   </Setting>
 }
 
@@ -128,4 +135,28 @@ view DeparturesForm(school: SchoolSettings, usual: Departures) {
     }
     <footer><button>"Save departures"</button></footer>
   </form>
+}
+
+view TakingPart(school: SchoolSettings) {
+  fn take_out() {
+    question = "Take {school.profile.name} out of the lottery?"
+    if await dialog.confirm(
+      question,
+      detail: "Visitors will no longer see its places.",
+      accept: "Take it out",
+      is_destructive: true,
+    ) {
+      await Server.schools.set_in_lottery(school.id, false)
+    }
+  }
+
+  <div>
+    if school.is_in_lottery {
+      <button on.click={await take_out()}>"Take out of the lottery"</button>
+    } else {
+      <button class="primary" on.click={await Server.schools.set_in_lottery(school.id, true)}>
+        "Put back in the lottery"
+      </button>
+    }
+  </div>
 }

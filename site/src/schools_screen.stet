@@ -33,6 +33,7 @@ view SchoolsScreen() at "/schools" in Shell {
     view cell(school, field) {
       match field {
         "name" => <a class="row-link" href="/schools/{school.id}">{school.name}</a>
+        "principals" if not school.is_in_lottery => <span class="badge">"Out of the lottery"</span>
         "principals" if school.principals.is_empty() => <span class="status warning">
           "Nobody yet"
         </span>
