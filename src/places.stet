@@ -15,7 +15,7 @@ pub data Directory { schools: List<PublicSchool> = [], awaited: Int = 0 }
 
 export query directory(db: State) -> Directory by anyone { directory_of(db) }
 
-fn directory_of(db: State) -> Directory {
+pub fn directory_of(db: State) -> Directory {
   var found = Directory {}
   for row in db.schools.all() {
     (id, school) = (row.key(), row.value())

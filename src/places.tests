@@ -115,3 +115,20 @@ test "a school that's out of the lottery is hidden and frozen, until it's put ba
     expect open_tab("/").texts(css(".grade-strip dd")) == ["15", "8", "2"]
   })
 }
+
+test "the download has a row for each accepted grade, and nothing from a revision" {
+  play(() => {
+    cast = Cast()
+    cast.hand_in(proposing(15, 8, 2))
+    cast.planner.send(accepting(cast))
+    cast.hand_in(proposing(1, 1, 1))
+    accept_elm(cast)
+    expect anonymous().get("/places.csv").body.lines()[1..] == [
+      "Elm,Harbor,Grade 2,7,2027-03-01",
+      "Elm,Harbor,Grade 3,0,2027-03-01",
+      "Oak,Northside,Kindergarten,15,2027-03-01",
+      "Oak,Northside,Grade 1,8,2027-03-01",
+      "Oak,Northside,Grade 2,2,2027-03-01",
+    ]
+  })
+}

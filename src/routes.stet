@@ -8,6 +8,7 @@ import ./district
 import ./overview
 import ./people
 import ./places
+import ./places_file
 import ./reset
 import ./schools
 import ./sheets
@@ -28,6 +29,7 @@ pub fn add(edit router: backend.Router) {
   overview.add_routes(edit router)
   people.add_routes(edit router)
   places.add_routes(edit router)
+  places_file.add_download(edit router)
   reset.add_routes(edit router)
   schools.add_routes(edit router)
   sheets.add_routes(edit router)

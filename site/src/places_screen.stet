@@ -1,5 +1,6 @@
 // The first screen, where families look up the accepted places.
 import fields
+import icons { Icon }
 import locale
 import extra/data_table { DataTable }
 import ../../share/figures { GradePlaces }
@@ -109,6 +110,11 @@ view SchoolTable(rows: List<Row>, grade: Grade?) {
     label="Accepted places"
     empty="No school has published places in that grade yet."
   >
+    view buttons() {
+      <a class="button ghost" href="/places.csv" rel="external">
+        <Icon name={icons.download}/>"Download all"
+      </a>
+    }
     view cell(row, field) {
       match field {
         "name" => <b class="school">{row.name}</b>
