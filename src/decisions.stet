@@ -3,6 +3,7 @@
 import calls { Seen }
 import server/backend { Staff, Tx, User }
 import ./access { Folder }
+import ./decision_mail
 import ./sheet { Offer, Sheet }
 import ./sheets { Review }
 import ./state { State }
@@ -25,6 +26,7 @@ export mutation accept(staff: Staff, edit db: State, edit tx: Tx, seen: Seen<Rev
   db.put_sheet(folder.id, Sheet { ..sheet, stage: :accepted })
   db.record(edit tx, folder.id, :accepted, sheet.figures)
   db.offers.put(folder.id, Offer { places: sheet.figures.places(), accepted_at: tx.now })
+  decision_mail.notify(edit tx, folder, :accepted)
 }
 
 // An accepted sheet can be returned too, and its places stay public until others are accepted.
@@ -43,6 +45,7 @@ export mutation send_back(
 
   db.put_sheet(folder.id, Sheet { ..sheet, stage: :returned })
   db.record(edit tx, folder.id, :returned, sheet.figures, note: reason)
+  decision_mail.notify(edit tx, folder, :returned)
 }
 
 export mutation take_back(user: User, edit db: State, edit tx: Tx, seen: Seen<Review>) {
