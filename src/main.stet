@@ -15,10 +15,11 @@ import server/saved_state
 import ./access
 import ./people
 import ./routes
+import ./sheet_rules
 import ./state { database }
 
 // Only these can look inside a school's private rows.
-claim never uses private_rows.read_as except [access.find_folder, state.State.rules]
+claim never uses private_rows.read_as except [access.find_folder, sheet_rules.SheetChange.new]
 
 fn main() {
   system.private_file_modes()  // so that this machine's other users can't read what it saves

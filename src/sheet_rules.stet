@@ -1,11 +1,12 @@
 // How a sheet may change. `State.rules` holds every change to these, whichever mutation made it.
-import server/private_rows { Reader }
+import server/private_rows
 import server/saved_state { Tx }
 import ./roles
 import ./sheet { Offer, Sheet }
 import ./state { State }
 
-// One school's sheet and accepted places, before and after a change, and who made that.
+// One school's sheet and accepted places, before and after a change, and who made that. Its
+// fields are private, so other modules can ask whether a rule holds, but can't read the sheet.
 pub type SheetChange {
   was: Sheet,
   now: Sheet,
@@ -17,8 +18,23 @@ pub type SheetChange {
   is_sound: Bool,
 }
 
-pub fn SheetChange.new(before: State, after: State, tx: Tx, reader: Reader) -> SheetChange {
-  (id, now, is_by_planner) = (reader.owner, after.sheet(reader), roles.is_planner(tx.role))
+// Whether `rule` holds for each school whose sheet or accepted places have changed.
+pub fn every_changed_sheet(
+  before: State,
+  after: State,
+  tx: Tx,
+  rule: fn(SheetChange) -> Bool,
+) -> Bool {
+  after.sheets.all_changes(before.sheets, (id, _, _) => rule(SheetChange(before, after, tx, id)))
+    and after.offers.all_changes(
+      before.offers,
+      (id, _, _) => rule(SheetChange(before, after, tx, id)),
+    )
+}
+
+fn SheetChange.new(before: State, after: State, tx: Tx, id: Str) -> SheetChange {
+  reader = private_rows.read_as(id)
+  (now, is_by_planner) = (after.sheet(reader), roles.is_planner(tx.role))
   SheetChange {
     was: before.sheet(reader),
     now,

@@ -11,7 +11,7 @@ import ./roles
 import ./roles { Role }
 import ./school { School }
 import ./sheet { Event, Offer, Sheet, Step }
-import ./sheet_rules { SheetChange }
+import ./sheet_rules { every_changed_sheet }
 
 // A form shows the message that follows each `where`.
 pub type UserName = Text
@@ -80,7 +80,7 @@ pub State is saved_state.Stored {
   // This runs after every change. If a rule is broken, nothing is saved. Each `proved require` has
   // `stet prove` show that no mutation can break the rule above it.
   fn rules(before: State, after: State, edit tx: saved_state.Tx) {
-    State { district, names, schools, offers, sheets, history } = after
+    State { district, names, schools, history, offers: _, sheets: _ } = after
     is_planner = roles.is_planner(tx.role)
 
     only_own_name = names.all_changes(before.names, (member_id, _, _) => member_id == tx.user_id)
@@ -96,47 +96,24 @@ pub State is saved_state.Stored {
     )
     proved require kept_district
 
-    only_own_sheets = sheets.all_changes(
-      before.sheets,
-      (id, _, _) => SheetChange(before, after, tx, private_rows.read_as(id)).is_principals_own(),
-    )
+    only_own_sheets = every_changed_sheet(before, after, tx, it => it.is_principals_own())
     kept_own_sheets = tx.keeps_rule("only a school's principals edit its sheet", only_own_sheets)
     proved require kept_own_sheets
 
-    is_locked = sheets.all_changes(
-      before.sheets,
-      (id, _, _) => SheetChange(before, after, tx, private_rows.read_as(id))
-        .keeps_handed_in_figures(),
-    )
+    is_locked = every_changed_sheet(before, after, tx, it => it.keeps_handed_in_figures())
     kept_locked = tx.keeps_rule("figures don't change while they're with the planner", is_locked)
     proved require kept_locked
 
-    is_sound = sheets.all_changes(
-      before.sheets,
-      (id, _, _) => SheetChange(before, after, tx, private_rows.read_as(id))
-        .passes_only_sound_figures(),
-    )
+    is_sound = every_changed_sheet(before, after, tx, it => it.passes_only_sound_figures())
     kept_sound = tx.keeps_rule("no sheet passes with a blank or too many places", is_sound)
     proved require kept_sound
 
-    is_decided = sheets.all_changes(
-      before.sheets,
-      (id, _, _) => SheetChange(before, after, tx, private_rows.read_as(id))
-        .is_decided_by_a_planner(),
-    )
+    is_decided = every_changed_sheet(before, after, tx, it => it.is_decided_by_a_planner())
     kept_decided =
       tx.keeps_rule("only a planner decides, and never accepts their own sheet", is_decided)
     proved require kept_decided
 
-    is_published = sheets.all_changes(
-      before.sheets,
-      (id, _, _) => SheetChange(before, after, tx, private_rows.read_as(id)).shows_last_accepted(),
-    )
-      and offers.all_changes(
-        before.offers,
-        (id, _, _) => SheetChange(before, after, tx, private_rows.read_as(id))
-          .shows_last_accepted(),
-      )
+    is_published = every_changed_sheet(before, after, tx, it => it.shows_last_accepted())
     kept_published = tx.keeps_rule("visitors see the places that were last accepted", is_published)
     proved require kept_published
 

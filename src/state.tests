@@ -1,5 +1,6 @@
 // These tests break each rule in `State.rules` on purpose. The mutations never do, so nothing else
 // would notice if a rule were weakened or removed.
+import server/private_rows
 import ./school { Profile }
 import ./sheet { Stage }
 import ./sheets { proposing }
