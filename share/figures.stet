@@ -13,6 +13,16 @@ pub data Entry {
   places: Count? = none,
 }
 
+pub type Figure = enrolled | capacity | places
+
+pub fn Entry.get(self, figure: Figure) -> Count? {
+  match figure {
+    :enrolled => @enrolled
+    :capacity => @capacity
+    :places => @places
+  }
+}
+
 pub data Figures { entries: List<Entry> = [], note: Note = "" }
 
 // The same figures with an entry for each of `grades`, and for no other.
@@ -64,9 +74,9 @@ pub fn Figures.forecast(self, expected: Departures) -> Forecast? {
 }
 
 // Why figures can't be handed in or accepted.
-pub type Fault = blank(Grade) | over_limit(Excess)
+pub data Fault { position: Size, grade: Grade, figure: Figure, problem: Problem }
 
-pub data Excess { grade: Grade, places: Count, limit: Count }
+pub type Problem = blank | over_limit(Count)
 
 // The first fault, or none if the figures are complete and within their limits.
 pub fn Figures.fault(self, expected: Departures) -> Fault? {
@@ -75,21 +85,27 @@ pub fn Figures.fault(self, expected: Departures) -> Fault? {
       and @forecast(expected) is some(full)
       and full.seats_every_new_pupil())
 
-  for entry in @entries {
-    if entry.enrolled is none or entry.capacity is none or entry.places is none {
-      return :blank(entry.grade)
+  for position, entry in @entries {
+    if entry.first_blank() is some(figure) {
+      return Fault { position, grade: entry.grade, figure, problem: :blank }
     }
   }
 
   forecast = @forecast(expected) else panic("no entry has a blank")
-  group = try forecast.first_over_limit()
-  Line { grade, places, .. } = forecast.lines[group]
-  :over_limit(Excess { grade, places, limit: forecast.limit(group) })
+  position = try forecast.first_over_limit()
+  problem = Problem.over_limit(forecast.limit(position))
+  Fault { position, grade: forecast.lines[position].grade, figure: :places, problem }
+}
+
+fn Entry.first_blank(self) -> Figure? {
+  if @enrolled is none { return :enrolled }
+  if @capacity is none { return :capacity }
+  if @places is none { :places } else { none }
 }
 
 pub fn Fault.text(self) -> Text {
-  match self {
-    :blank(grade) => "{grade.label} has a blank. Enter 0 if there are none."
-    :over_limit(Excess { grade, places, limit }) => "{grade.label} proposes {places.with_noun("place", "places")}, but the most it can offer is {limit}."
+  match @problem {
+    :blank => "{@grade.label} has a blank. Enter 0 if there are none."
+    :over_limit(limit) => "The most that {@grade.label} can offer is {limit}."
   }
 }

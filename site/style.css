@@ -41,6 +41,9 @@ input.count { width: 5.5rem; text-align: end; font-variant-numeric: tabular-nums
 }
 form.sheet > section { margin-top: 0 }
 .grade-table tr:has(.check.danger) { --row-background: var(--destructive-soft) }
+.grade-table .field-error { max-width: 9rem; margin-inline-start: auto; white-space: normal }
+/* The fields mustn't move as the checks beside them change. */
+@media (width >= 60rem) { .grade-table th:last-child { width: 28% } }
 .check.danger { color: var(--destructive); font-weight: 600 }
 .sheet-buttons > span { margin-inline-end: auto }
 

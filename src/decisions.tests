@@ -99,7 +99,7 @@ test "a sheet isn't accepted if fewer departures have put it over its limit" {
     set_departures(cast.planner, 1, 3)
     expect cast.planner.send(stale) fails e and e.code == "changed_elsewhere"
     expect cast.planner.send(accepting(cast)) fails e
-      and e.message == "Kindergarten proposes 15 places, but the most it can offer is 14."
+      and e.message == "The most that Kindergarten can offer is 14."
   })
 }
 

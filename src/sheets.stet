@@ -114,7 +114,9 @@ export mutation save(
 // Refuses figures that can't be handed in or accepted.
 pub fn check_sound(db: State, school: School, figures: Figures) {
   check_grades(school, figures)
-  if figures.fault(db.departures_at(school)) is some(fault) { fail calls.invalid(fault.text()) }
+  if figures.fault(db.departures_at(school)) is some(fault) {
+    fail calls.invalid(fault.text(), field: "entries[{fault.position}].{fault.figure.name}")
+  }
 }
 
 fn check_grades(school: School, figures: Figures) {

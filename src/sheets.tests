@@ -48,7 +48,7 @@ test "too many places can be kept in a draft, but not handed in" {
     cast = Cast()
     _ = cast.ann.send(cast.saving(proposing(15, 9, 2), :keep_draft))
     expect cast.hand_in(proposing(15, 9, 2)) fails e
-      and e.message == "Grade 1 proposes 9 places, but the most it can offer is 8."
+      and e.message == "The most that Grade 1 can offer is 8."
     expect cast.sheet().stage is :draft and cast.sheet().figures == proposing(15, 9, 2)
 
     cast.hand_in(proposing(15, 8, 2))
@@ -124,7 +124,8 @@ test "the limits follow what a principal types, and they hand in once it fits" w
       == ["Could offer 4 more", "3 too many for Grade 2", "Fills Grade 2"]
     expect tab.texts(css(".stats dd")) == ["24", "4", "3", "–"]
     tab.click("Hand in")
-    expect tab.is_visible("Grade 1 proposes 11 places, but the most it can offer is 8.")
+    expect tab.is_visible("The most that Grade 1 can offer is 8.")
+    expect tab.is_focused("Grade 1 new places")
 
     tab.click("Offer the most in every grade")
     tab.click("Hand in")

@@ -1,11 +1,9 @@
 // A sheet's figures, with each grade's limit and how its places compare with that.
 import fields
 import extra/data_table
-import ../../share/figures { Entry, Figures, GradePlaces }
+import ../../share/figures { Entry, Figure, Figures, GradePlaces }
 import ../../share/forecast { Forecast }
 import ../../share/verdict
-
-pub type Figure = enrolled | capacity | places
 
 data Row { position: Int, grade: Text }
 

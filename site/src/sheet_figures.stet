@@ -1,8 +1,8 @@
 // A sheet's figures and all that's worked out from them, whether they're being edited or only read.
-import ../../share/figures { Figures }
+import ../../share/figures { Figure, Figures }
 import ../../share/verdict
 import ../../src/sheets { OpenSheet }
-import ./grade_table { Figure, GradeTable, count_text }
+import ./grade_table { GradeTable, count_text }
 import ./moving_up { MovingUp }
 
 // `figures` may be the sheet's own, or those that are being typed. `children` go above the table.
@@ -58,12 +58,7 @@ pub view SavedFigures(sheet: OpenSheet) {
   <SheetFigures sheet={sheet} figures={@figures}>
     view figure(position, which) {
       entry = @figures.entries.get(position) else return
-      count = match which {
-        :enrolled => entry.enrolled
-        :capacity => entry.capacity
-        :places => entry.places
-      }
-      <span class="figure">{count_text(count)}</span>
+      <span class="figure">{count_text(entry.get(which))}</span>
     }
   </SheetFigures>
 }
