@@ -1,4 +1,5 @@
 // How the places that a grade proposes compare with the most it can offer.
+import ./figures { GradePlaces }
 import ./forecast { Forecast }
 
 pub type Verdict =
@@ -33,4 +34,14 @@ pub fn totals(forecast: Forecast) -> Totals {
   }
 
   sum
+}
+
+// How many of the places that visitors see no longer fit. They stay public during a revision, even
+// if its figures, or new departures, show that there's less room than was thought.
+pub fn outdated_places(forecast: Forecast, published: [GradePlaces]) -> Int {
+  published.sum(offered => {
+    group = forecast.lines.find_where(line => line.grade == offered.grade)
+    limit = group.map(it => Int(forecast.limit(it))) else 0
+    max(0, offered.places - limit)
+  })
 }

@@ -20,6 +20,7 @@ pub data Summary {
   too_many: Int,
   crowded_groups: Int,
   published: Int?,
+  outdated: Int,
 }
 
 pub Summary is fields.Fields
@@ -40,7 +41,8 @@ export query all(user: User, db: State) -> Overview {
 
 fn summary(db: State, folder: Folder) -> Summary {
   Review { figures, departures, .. } = Review(db, folder)
-  totals = figures.forecast(departures).map(forecast => verdict.totals(forecast))
+  (forecast, published) = (figures.forecast(departures), db.offers.get(folder.id)?.places)
+  totals = forecast.map(it => verdict.totals(it))
   Summary {
     id: folder.id,
     name: folder.school.profile.name,
@@ -49,7 +51,8 @@ fn summary(db: State, folder: Folder) -> Summary {
     could_add: totals?.could_add,
     too_many: totals?.too_many else 0,
     crowded_groups: totals?.crowded_groups else 0,
-    published: db.offers.get(folder.id).map(offer => offer.places.sum(line => Int(line.places))),
+    published: published.map(lines => lines.sum(line => Int(line.places))),
+    outdated: forecast.map(it => verdict.outdated_places(it, published else [])) else 0,
   }
 }
 

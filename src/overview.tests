@@ -47,7 +47,17 @@ test "accepted places that no longer fit are flagged, and stay public" with test
     cast.planner.send(accepting(cast))
     set_departures(cast.planner, 2, 1)
     expect table_rows(cast.planner.open_tab("/sheets"))
-      == ["Oak|Accepted|23|2|23|4 places over the limit"]
+      == ["Oak|Accepted|23|2|23|No room for 4 public places"]
+
+    // The warning lasts until figures that fit are accepted.
+    cast.hand_in(proposing(13, 6, 0))
+    expect table_rows(cast.planner.open_tab("/sheets"))
+      == ["Oak|Awaiting review|19|2|23|No room for 4 public places"]
+    expect cast.ann.open_tab("/sheets/{cast.school_id}").is_visible("No room for 4 of them")
+    cast.planner.send(accepting(cast))
+    _ = cast.ann.send(cast.saving(proposing(16, 6, 0), :keep_draft))
+    expect table_rows(cast.planner.open_tab("/sheets"))
+      == ["Oak|Being revised|22|2|19|3 places over the limit"]
   })
 }
 

@@ -113,7 +113,11 @@ view SummaryTable(summaries: List<Summary>) {
 }
 
 view Warnings(summary: Summary) {
-  if summary.too_many > 0 {
+  if summary.outdated > 0 {
+    <span class="status danger">
+      "No room for {summary.outdated.with_noun("public place", "public places")}"
+    </span>
+  } else if summary.too_many > 0 {
     <span class="status danger">
       "{summary.too_many.with_noun("place", "places")} over the limit"
     </span>

@@ -14,6 +14,7 @@ pub view SheetFigures(
 ) {
   live forecast = figures.forecast(sheet.review.departures)
   live totals = @forecast.map(it => verdict.totals(it))
+  live outdated = @forecast.map(it => verdict.outdated_places(it, sheet.published else [])) else 0
 
   <dl class="stats">
     <div><dt>"Places proposed"</dt><dd>{count_text(figures.total_places())}</dd></div>
@@ -25,6 +26,7 @@ pub view SheetFigures(
     <div>
       <dt>"Visitors see"</dt>
       <dd>{count_text(sheet.published.map(lines => lines.sum(it => Int(it.places))))}</dd>
+      if @outdated > 0 { <dd class="danger">"No room for {@outdated} of them"</dd> }
     </div>
   </dl>
   <section class="stack">
