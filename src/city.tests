@@ -98,3 +98,15 @@ test "no screen is wider than a phone" with scenarios, test_tabs {
     }
   })
 }
+
+test "nothing that a planner, a principal or a visitor presses breaks the page"
+    with scenarios, test_tabs {
+  set_time_limit(3m)
+  play(() => {
+    casts = city()
+    (draft, handed_in) = ("/sheets/{casts[0].school_id}", "/sheets/{casts[1].school_id}")
+    for tab in [casts[0].ann.open_tab(draft), casts[0].planner.open_tab(handed_in), open_tab("/")] {
+      tab.run_random_steps(80)
+    }
+  })
+}

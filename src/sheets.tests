@@ -212,3 +212,21 @@ test "each year group is followed through the later grades, and shown where it o
     expect tab.attribute(css("{first_bar} .new"), "style")?.contains("22%") == true
   })
 }
+
+test "an open form follows a change to the school's grades and departures" with test_tabs {
+  play(() => {
+    cast = Cast()
+    _ = cast.ann.send(cast.saving(proposing(1, 1, 1), :keep_draft))
+    tab = cast.ann.open_tab("/sheets/{cast.school_id}")
+    tab.type("Grade 1 new places", "5")
+    set_departures(cast.planner, 0, 0)
+    wait(5s)
+    expect tab.texts(css(".limit")) == ["10", "5", "2"]
+
+    profile = cast.planner.send(Server.schools.settings(cast.school_id)).profile
+    shrinking = Edit.of(profile, Profile { ..profile, highest: :grade_1 })
+    _ = cast.planner.send(Server.schools.set_profile(cast.school_id, shrinking))
+    wait(5s)
+    expect tab.texts(css(".limit")) == ["28", "23"] and tab.value("Grade 1 new places") == "5"
+  })
+}
