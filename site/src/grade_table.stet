@@ -33,19 +33,30 @@ pub view GradeTable(
   live table = data_table.table(@rows, row => row.grade, @columns)
 
   <data_table.Table table={@table} label="Grades" class="grade-table">
-    view cell(row, field) {
-      entry = figures.entries.get(row.position) else return
-      match field {
-        "grade" => <b>{row.grade}</b>
-        "enrolled" => figure(row.position, :enrolled)
-        "capacity" => figure(row.position, :capacity)
-        "places" => figure(row.position, :places)
-        "limit" => <b class="limit">{count_text(forecast.map(it => it.limit(row.position)))}</b>
-        "published" => <span class="published">
-          {count_text(places_in(published else [], entry))}
-        </span>
-        else => if forecast is some(known) { <Check forecast={known} group={row.position}/> }
-      }
+    // A `cell` given to the table itself can't call `figure` when the server draws the page.
+    view body() {
+      <data_table.Rows table={@table}>
+        view row(index, line) {
+          <data_table.TableRow table={@table} index={index} row={line}>
+            view cell(row, field) {
+              entry = figures.entries.get(row.position) else return
+              match field {
+                "grade" => <b>{row.grade}</b>
+                "limit" => <b class="limit">
+                  {count_text(forecast.map(it => it.limit(row.position)))}
+                </b>
+                "published" => <span class="published">
+                  {count_text(places_in(published else [], entry))}
+                </span>
+                "check" => if forecast is some(known) {
+                  <Check forecast={known} group={row.position}/>
+                }
+                else => if Figure.from_name(field) is some(which) { figure(row.position, which) }
+              }
+            }
+          </data_table.TableRow>
+        }
+      </data_table.Rows>
     }
   </data_table.Table>
 }
