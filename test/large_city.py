@@ -1,0 +1,115 @@
+#!/usr/bin/env python3
+"""Runs a large city through the built server: 500 schools, each with every grade and big figures.
+
+It then kills the server, starts it again, and checks the totals that planners and visitors get.
+"""
+import json
+import os
+import re
+import subprocess
+import time
+import urllib.error
+import urllib.request
+from pathlib import Path
+
+URL = os.environ["URL"]
+SCHOOLS = 500
+GRADES = ["pre_k", "kindergarten"] + [f"grade_{n}" for n in range(1, 13)]
+PASSWORD = "a-long-test-password"
+LOG = Path("server.log")
+
+
+def wait_for(find):
+    for _ in range(600):
+        try:
+            if found := find():
+                return found
+        except OSError:
+            pass
+        time.sleep(0.1)
+    raise SystemExit(f"The server never got there:\n{LOG.read_text()}")
+
+
+def start_server():
+    settings = {"ADMIN_EMAIL": "admin@example.com", "ADMIN_PASSWORD": PASSWORD, "SMTP": "log"}
+    with LOG.open("a") as log:
+        return subprocess.Popen(
+            [os.environ["PROGRAM"]], env=os.environ | settings, stdout=log, stderr=log
+        )
+
+
+def wait_until_serving():
+    wait_for(lambda: urllib.request.urlopen(f"{URL}/healthz"))
+
+
+def browser():
+    opener = urllib.request.build_opener(urllib.request.HTTPCookieProcessor())
+
+    def call(export, **arguments):
+        headers = {"content-type": "application/json", "origin": URL}
+        body = json.dumps(arguments).encode()
+        try:
+            reply = opener.open(urllib.request.Request(f"{URL}/_calls/{export}", body, headers))
+        except urllib.error.HTTPError as refusal:
+            raise SystemExit(f"{export}: {refusal.code} {refusal.read()}")
+        return json.loads(reply.read() or "null")
+
+    return call
+
+
+def invite_principal(planner):
+    planner("people/invite", name="Ann", email="ann@example.com", role="principal")
+    code = wait_for(lambda: re.search(r"/reset#([\w.-]+)", LOG.read_text()))[1]
+    principal = browser()
+    principal("reset/set_password", code=code, password=PASSWORD)
+    principal("account/sign_in", email="ann@example.com", password=PASSWORD)
+    return principal, next(it["id"] for it in planner("people/list") if it["name"] == "Ann")
+
+
+def publish_school(number, planner, principal, principal_id):
+    profile = {"name": f"School {number}", "neighborhood": "", "lowest": "pre_k", "highest": "grade_12"}
+    school = planner("schools/add", profile=profile)
+    planner("schools/add_principal", id=school, person_id=principal_id)
+    blank = principal("sheets/open", id=school)["review"]["figures"]
+    entries = [{"grade": it, "enrolled": 1, "capacity": 9999, "places": 9990} for it in GRADES]
+    change = {"was": blank, "now": {"entries": entries, "note": "é" * 1000}}
+    principal("sheets/save", id=school, change=change, intent="hand_in")
+    planner("decisions/accept", seen=planner("sheets/open", id=school)["review"])
+
+
+def check_totals(planner):
+    began = time.monotonic()
+    summaries = planner("overview/all")["summaries"]
+    schools = browser()("places/directory")["schools"]
+    rows = urllib.request.urlopen(f"{URL}/places.csv").read().splitlines()
+    first_screen = urllib.request.urlopen(URL).read().decode()
+    print(f"The overview, directory, download and first screen took {time.monotonic() - began:.2f} s.")
+
+    lines = SCHOOLS * len(GRADES)
+    assert sum(it["could_add"] for it in summaries) == 8 * lines
+    assert sum(line["places"] for it in schools for line in it["places"]) == 9990 * lines
+    assert len(rows) == 1 + lines
+    assert f"at {SCHOOLS} schools" in first_screen
+
+
+def main():
+    server = start_server()
+    try:
+        wait_until_serving()
+        planner = browser()
+        planner("account/sign_in", email="admin@example.com", password=PASSWORD)
+        principal, principal_id = invite_principal(planner)
+        for number in range(SCHOOLS):
+            publish_school(number, planner, principal, principal_id)
+
+        server.kill()
+        server.wait()
+        server = start_server()
+        wait_until_serving()
+        check_totals(planner)
+    finally:
+        server.kill()
+        server.wait()
+
+
+main()
