@@ -36,12 +36,12 @@ input.count { width: 5.5rem; text-align: end; font-variant-numeric: tabular-nums
 }
 /* A phone has its navigation at the bottom, so the buttons only follow on a wider screen. */
 @media (width >= 60rem) {
-  .sheet-buttons { position: sticky; bottom: 0; z-index: 3 }
+  .sheet-buttons { position: sticky; bottom: 0; z-index: 3; margin-inline: -.75rem; padding-inline: .75rem }
   :root:has(.sheet-buttons) { scroll-padding-bottom: 5rem }
 }
 form.sheet > section { margin-top: 0 }
 .grade-table tr:has(.check.danger) { --row-background: var(--destructive-soft) }
-.grade-table .field-error { max-width: 9rem; margin-inline-start: auto; white-space: normal }
+.grade-table .field-error { max-width: 9rem; margin-inline-start: auto; white-space: normal; text-wrap: balance }
 /* The fields mustn't move as the checks beside them change. */
 @media (width >= 60rem) { .grade-table th:last-child { width: 28% } }
 .check.danger { color: var(--destructive); font-weight: 600 }
@@ -76,7 +76,7 @@ form.sheet > section { margin-top: 0 }
 .grade-picker button { display: grid; justify-items: center; gap: 0; padding: .55rem 0; border: 1px solid var(--border); border-radius: var(--radius); background: var(--card) }
 .grade-picker button:hover { background: var(--selected) }
 .grade-picker b { font: 600 1.35rem var(--font-heading) }
-.grade-picker small { font-size: .75rem; color: var(--muted-foreground) }
+.grade-picker small { font-size: .72rem; text-align: center; color: var(--muted-foreground) }
 .grade-picker button[aria-pressed=true] { border-color: var(--primary); background: var(--primary); color: var(--primary-foreground) }
 .grade-picker [aria-pressed=true] small { color: inherit }
 .places { font-size: 1.15em }

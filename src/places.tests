@@ -47,6 +47,11 @@ test "a visitor sees the accepted places, in all or for one grade" with test_tab
     expect tab.texts(css(".grade-strip dd")) == ["7", "0", "15", "8", "2"]
     expect tab.is_visible("Places are still to come from 1 more school.")
 
+    tab.type(css("input[type=search]"), "harbor")
+    wait(1s)
+    expect tab.texts(css(".found")) == ["7 places at 1 school"]
+
+    tab.type(css("input[type=search]"), "")
     tab.click("Grade 2")
     tab.reload()
     expect tab.texts(css(".places")) == ["7", "2"]

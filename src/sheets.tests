@@ -230,3 +230,16 @@ test "an open form follows a change to the school's grades and departures" with 
     expect tab.texts(css(".limit")) == ["28", "23"] and tab.value("Grade 1 new places") == "5"
   })
 }
+
+test "a refused grade can be put right by correcting another grade's rooms" with test_tabs {
+  play(() => {
+    cast = Cast()
+    tab = cast.ann.open_tab("/sheets/{cast.school_id}")
+    fill_in(tab, proposing(16, 0, 0))
+    tab.click("Hand in")
+    expect cast.sheet().stage is :draft
+    tab.type("Grade 2 room capacity", "31")
+    tab.click("Hand in")
+    expect cast.sheet().stage is :handed_in
+  })
+}

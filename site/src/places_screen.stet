@@ -12,7 +12,6 @@ import ./layout { Shell }
 view PlacesScreen(edit grade: Grade? = none) at "/" in Shell {
   live directory = await Server.places.directory()
   live rows = @directory.schools.filter_map(school => row_for(school, @grade))
-  live total = @rows.sum(row => row.places)
 
   <div class="hero">
     <h1>"Find a place in the school lottery"</h1>
@@ -26,11 +25,6 @@ view PlacesScreen(edit grade: Grade? = none) at "/" in Shell {
     </p>
   } else {
     <GradePicker schools={@directory.schools} chosen={edit @grade}/>
-    <h2 class="found" role="status">
-      "{@total.with_noun("place", "places")} "
-      if @grade is some(grade) { "in {grade.label} " }
-      "at {@rows.count(row => row.places > 0).with_noun("school", "schools")}"
-    </h2>
     <SchoolTable rows={@rows} grade={@grade}/>
     if @directory.awaited > 0 {
       <p class="muted awaited">
@@ -104,7 +98,13 @@ view SchoolTable(rows: List<Row>, grade: Grade?) {
     data_table.column("accepted_at", "Accepted"),
   ]
   live table = data_table.table(rows, row => row.id, @columns, default_sort: "name")
+  live found = @table.matching_rows()
 
+  <h2 class="found" role="status">
+    "{@found.sum(row => row.places).with_noun("place", "places")} "
+    if grade is some(chosen) { "in {chosen.label} " }
+    "at {@found.count(row => row.places > 0).with_noun("school", "schools")}"
+  </h2>
   <DataTable
     table={@table}
     label="Accepted places"
