@@ -168,8 +168,9 @@ test "a sheet is returned, corrected, accepted and revised" with test_tabs {
     office.click("Return to the school")
     wait(5s)
 
-    expect school.texts(css(".alert")) == ["Admin returned this sheet. Keep two seats."]
     school.type("Kindergarten new places", "13")
+    school.click("Save draft")
+    expect school.texts(css(".alert")) == ["Admin returned this sheet. Keep two seats."]
     school.click("Hand in")
     wait(5s)
 

@@ -79,6 +79,12 @@ test "a sheet is overdue from the day after it's due, and can still be handed in
     cast.hand_in(proposing(1, 1, 1))
     late.reload()
     expect late.texts(css(".due")) == ["Sheets were due on Mar 1, 2027."]
+
+    // A school that's revising accepted places isn't late.
+    cast.planner.send(accepting(cast))
+    _ = cast.ann.send(cast.saving(proposing(2, 1, 1), :keep_draft))
+    late.reload()
+    expect late.texts(css(".due")) == ["Sheets were due on Mar 1, 2027."]
   })
 }
 

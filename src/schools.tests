@@ -74,3 +74,14 @@ test "someone who becomes a planner, or is disabled, stops being a school's prin
     expect admin.send(Server.schools.add_principal(oak, ann_id)) fails e and e.kind is :invalid
   })
 }
+
+test "withdrawing an invitation takes that person off their schools" {
+  play(() => {
+    admin = signed_in("admin")
+    admin.send(Server.people.invite("ann", "ann@example.com", :principal))
+    (oak, ann_id) = (add_school(admin, "Oak"), copy admin.send(Server.people.list())[1].id)
+    admin.send(Server.schools.add_principal(oak, ann_id))
+    admin.send(Server.people.withdraw(ann_id))
+    expect admin.send(Server.schools.settings(oak)).principal_ids.is_empty()
+  })
+}

@@ -141,6 +141,8 @@ test "a year group that's too large without new pupils is pointed out" with test
     fill_in(tab, proposing(0, 0, 0))
     tab.type("Grade 1 enrolled", "37")
     expect tab.texts(css(".check"))[1] == "Already 4 over in Grade 2"
+    tab.type("Grade 1 room capacity", "31")
+    expect tab.texts(css(".check"))[1] == "Already 6 over in Grade 1"
   })
 }
 
@@ -204,6 +206,10 @@ test "each year group is followed through the later grades, and shown where it o
       == ["19 spare", "19 spare", "4 spare", "12 spare", "3 over", "Full"]
     expect tab.texts(css(".room.over .size")) == ["33 of 30"]
       and tab.count(css(".bar .excess")) == 1
+    expect tab.texts(css(".room.full .size")) == ["30 of 30"]
+
+    // The bar of a room that's outgrown stands for its 33 pupils, of whom 22 are enrolled.
+    expect tab.attribute(css(".room.over .staying"), "style")?.contains("66%") == true
     expect tab.texts(css(".leaving")) == ["2 →", "3 →"]
 
     // Of Kindergarten's 50 seats, 20 are taken and 11 are offered.
