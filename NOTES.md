@@ -16,7 +16,8 @@ The brief is silent on these. Each says what the app does today.
 
 ## Rules that always hold
 ### Who may see and do what
-- A **visitor** sees each school's name, neighborhood and last accepted places, and nothing else.
+- A **visitor** sees each school's name, neighborhood and last accepted places, when those were
+  accepted, and how many schools are still to come. They see nothing else.
 - A **principal** sees and edits the sheets of their own schools, and no others.
 - A **planner** sees every sheet, and accepts or returns it. They also keep the list of schools,
   the expected departures and the due date, and invite principals. They never edit a sheet.
@@ -35,3 +36,24 @@ The brief is silent on these. Each says what the app does today.
 - Visitors see just the places that were last accepted. A revision changes nothing for them until
   it's accepted too.
 - A sheet's history is never rewritten.
+
+## Other rules that people will notice
+- A draft may have blanks and too many places. Its limits show once every enrollment and capacity is
+  there.
+- A year group that's already too large doesn't stop a sheet, so long as it takes no new pupils. It's
+  shown as a warning.
+- Each figure is a whole number from 0 to 9,999, and grades run from Pre-K to 12.
+- A planner sees drafts as soon as they're saved.
+- Returning a sheet takes a reason. An accepted sheet can be returned too, and its places stay public.
+- An accepted sheet becomes a revision when a change to it is saved.
+- New departures apply to every sheet at once. A sheet that they put over its limit can't be
+  accepted. Places that are already public stay so, with a warning for the planner and the school.
+- A school's grades can't be changed while its sheet is handed in or accepted. Return it first.
+- A school can have several principals, and a principal several schools. Someone who is disabled, or
+  is made a planner, is taken off their schools.
+- No two schools have the same name, whatever its capitals or spacing.
+- A school is never deleted. While it's out of the lottery, visitors don't see it, and nobody can open
+  or change its sheet.
+- The due date refuses nothing. From the next day, by the reader's calendar, a sheet counts as overdue
+  if it's still with its school and none of its places has been accepted.
+- A school's principals are emailed when its sheet is accepted or returned.
