@@ -19,12 +19,11 @@ pub fn verdict(forecast: Forecast, group: Size) -> Verdict {
 }
 
 // What a whole sheet adds up to. One grade's unused places can't make up for another's excess.
-pub data Totals { limit: Int = 0, could_add: Int = 0, too_many: Int = 0, crowded_groups: Int = 0 }
+pub data Totals { could_add: Int = 0, too_many: Int = 0, crowded_groups: Int = 0 }
 
 pub fn totals(forecast: Forecast) -> Totals {
   var sum = Totals {}
   for group in 0..forecast.lines.size {
-    sum.limit += forecast.limit(group)
     match verdict(forecast, group) {
       :too_many(places) => sum.too_many += places
       :could_add(places) => sum.could_add += places
