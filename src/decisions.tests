@@ -125,17 +125,13 @@ test "a school's grades can't change under a sheet that's handed in or accepted"
 
 test "of an acceptance, a return and a taking back that race, exactly one is made" {
   play(() => {
-    simulate(only: [], () => {
-      (cast, (other_planner, _)) = (Cast(), invited("pat", :planner))
-      cast.hand_in(proposing(1, 1, 1))
-      (people, sent) = (
-        [copy cast.planner, other_planner, copy cast.ann],
-        [accepting(cast), returning(cast), taking_back(cast)],
-      )
-      replies = tasks.map_index(3, i => people[i].post_call(sent[i]))
-      expect replies.count(reply => reply.status() < 300) == 1 and steps(cast).size == 2
-      expect (replies[0].status() < 300) == (published(cast) is not none)
-    })
+    (cast, (other_planner, _)) = (Cast(), invited("pat", :planner))
+    cast.hand_in(proposing(1, 1, 1))
+    people = [copy cast.planner, other_planner, copy cast.ann]
+    sent = [accepting(cast), returning(cast), taking_back(cast)]
+    replies = simulate(only: [], () => tasks.map_index(3, i => people[i].post_call(sent[i])))
+    expect replies.count(reply => reply.status() < 300) == 1 and steps(cast).size == 2
+    expect (replies[0].status() < 300) == (published(cast) is not none)
   })
 }
 
