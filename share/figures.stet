@@ -27,11 +27,26 @@ pub data Figures { entries: List<Entry> = [], note: Note = "" }
 
 // The same figures with an entry for each of `grades`, and for no other.
 pub fn Figures.for_grades(self, grades: [Grade]) -> Figures {
+  claim result.grades() == grades and result.note == @note
+
+  // No figure is made up or moved to another grade, and a grade that had an entry keeps one.
+  claim every entry in result.entries {
+    if @entries.any(it => it.grade == entry.grade) {
+      @entries.has(entry)
+    } else {
+      entry.enrolled is none and entry.capacity is none and entry.places is none
+    }
+  }
+
   entries = grades.map(grade => @entries.first_where(it => it.grade == grade) else Entry { grade })
   Figures { entries, note: @note }
 }
 
-pub fn Figures.grades(self) -> List<Grade> { @entries.map(entry => entry.grade) }
+pub fn Figures.grades(self) -> List<Grade> {
+  claim result.size == @entries.size and every i, entry in @entries { result[i] == entry.grade }
+
+  @entries.map(entry => entry.grade)
+}
 
 pub data GradePlaces { key grade: Grade, places: Count }
 
@@ -44,7 +59,11 @@ pub fn Figures.places(self) -> List<GradePlaces> {
   @entries.map(entry => GradePlaces { grade: entry.grade, places: entry.places else 0 })
 }
 
-pub fn Figures.total_places(self) -> Int { @entries.sum(entry => Int(entry.places else 0)) }
+pub fn Figures.total_places(self) -> Int {
+  claim result == @places().sum(line => Int(line.places))
+
+  @entries.sum(entry => Int(entry.places else 0))
+}
 
 // This is none until every enrollment and capacity is there. Blank places count as none proposed.
 pub fn Figures.forecast(self, expected: Departures) -> Forecast? {

@@ -26,6 +26,7 @@ pub fn Forecast.staying(self, group: Size, room: Size) -> Count {
 // no child is given a place on the chance that they won't need it.
 pub fn Forecast.pupils(self, group: Size, room: Size) -> Int {
   require group <= room < @lines.size
+  claim result - @lines[group].places == @staying(group, room)
 
   @staying(group, room) + @lines[group].places
 }
@@ -34,6 +35,7 @@ pub fn Forecast.pupils(self, group: Size, room: Size) -> Int {
 // zero if the group is already too large.
 pub fn Forecast.spare(self, group: Size, room: Size) -> Int {
   require group <= room < @lines.size
+  claim @staying(group, room) + result == @lines[room].capacity
 
   @lines[room].capacity - @staying(group, room)
 }

@@ -28,3 +28,6 @@ pub fn range_text(lowest: Grade, highest: Grade) -> Text {
 
 expect between(:pre_k, :grade_1) == [Grade.pre_k, Grade.kindergarten, Grade.grade_1]
 expect range_text(:kindergarten, :grade_5) == "K–5" and range_text(:grade_9, :grade_9) == "9"
+
+// Year groups move up in the table's order, and every claim takes that on trust.
+expect Grade.all.map(grade => Text(grade.short)).join(" ") == "PK K 1 2 3 4 5 6 7 8 9 10 11 12"

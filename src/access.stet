@@ -25,7 +25,12 @@ pub fn find_folder(db: State, user: User, id: Str) -> Folder? {
   claim (result is not none)
     == (db.schools.row(id) is some(saved)
       and (roles.is_planner(user.role) or saved.principal_ids.has(user.id)))
-  claim if result is some(folder) { folder.reader.owner == id }
+  claim if result is some(folder) {
+    folder.reader.owner == id and folder.id == id and db.schools.row(id) == folder.school
+  }
+
+  // Planners never edit a sheet, and its principals always may.
+  claim if result is some(folder) { folder.may_edit != roles.is_planner(user.role) }
 
   school = try db.schools.get(id)
   is_planner = roles.is_planner(user.role)

@@ -20,4 +20,13 @@ pub fn check_at_least(rank: Int, least: Role) {
 }
 
 // An admin can do all that a planner can.
-pub fn is_planner(rank: Int) -> Bool { rank >= Role.planner.rank() }
+pub fn is_planner(rank: Int) -> Bool {
+  claim every role: Role {
+    if rank == role.rank() { result == (role is :planner | :admin) }
+  }
+
+  // A new account has rank 0, and so does a change that nobody is signed in for.
+  claim result == (rank > 0)
+
+  rank >= Role.planner.rank()
+}

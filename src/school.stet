@@ -26,4 +26,10 @@ pub fn School.is_called(self, name: Str) -> Bool {
   unicode.name_key(@profile.name) == unicode.name_key(name)
 }
 
-pub fn School.grades(self) -> List<Grade> { grades.between(@profile.lowest, @profile.highest) }
+pub fn School.grades(self) -> List<Grade> {
+  // They run from its first grade to its last, and skip none.
+  claim result.size == Int(@profile.highest) - Int(@profile.lowest) + 1
+  claim every i, grade in result { Int(grade) == Int(@profile.lowest) + i }
+
+  grades.between(@profile.lowest, @profile.highest)
+}

@@ -35,6 +35,11 @@ pub State is store.Tables
 
 // A school that hasn't begun has a blank draft.
 pub fn State.sheet(self, reader: Reader) -> Sheet {
+  claim if @sheets.row(reader.owner) is some(saved) { saved.read(reader) == result }
+  claim if @sheets.row(reader.owner) is none {
+    result.stage is :draft and result.figures.entries.is_empty()
+  }
+
   stored = @sheets.get(reader.owner) else return Sheet {}
   stored.read(reader) else panic("a sheet is owned by the school that it's saved under")
 }
@@ -57,6 +62,9 @@ pub fn State.record(
 }
 
 pub fn State.departures_at(self, school: School) -> Departures {
+  claim if school.own_departures is some(own) { result == own }
+  claim if school.own_departures is none { result == @district.departures }
+
   school.own_departures else @district.departures
 }
 
