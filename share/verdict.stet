@@ -1,6 +1,6 @@
 // How the places that a grade proposes compare with the most it can offer.
 import ./figures { GradePlaces }
-import ./forecast { Forecast }
+import ./forecast { Count, Forecast }
 
 pub type Verdict =
   | too_many(Int)  // how many places have to go
@@ -8,8 +8,33 @@ pub type Verdict =
   | full
   | could_add(Int)
 
+// How many of a year group's pupils, with its new ones, have no seat in a grade. It's below zero if
+// seats are left over.
+spec fn unseated(forecast: Forecast, group: Size, room: Size) -> Int {
+  require group <= room < forecast.lines.size
+
+  forecast.pupils(group, room) - forecast.lines[room].capacity
+}
+
+// Whether `pupils` is the most that a year group has without a seat, in any of its grades.
+spec fn is_worst(forecast: Forecast, group: Size, pupils: Int) -> Bool {
+  (every room in group..forecast.lines.size { unseated(forecast, group, room) <= pupils })
+    and any room in group..forecast.lines.size { unseated(forecast, group, room) == pupils }
+}
+
 pub fn verdict(forecast: Forecast, group: Size) -> Verdict {
   require group < forecast.lines.size
+
+  // This is worked out from pupils and seats, and not from the limit that the code goes by.
+  spec proposed = forecast.lines[group].places
+  claim match result {
+    :could_add(places) => places > 0 and is_worst(forecast, group, -places)
+    :full => is_worst(forecast, group, 0)
+    :crowded(pupils) => pupils > 0 and proposed == 0 and is_worst(forecast, group, pupils)
+    :too_many(places) if places == proposed => places > 0
+      and any room in group..forecast.lines.size { unseated(forecast, group, room) >= places }
+    :too_many(places) => 0 < places < proposed and is_worst(forecast, group, places)
+  }
 
   unused = forecast.limit(group) - forecast.lines[group].places
   spare = forecast.spare(group, forecast.tightest(group))
@@ -22,6 +47,16 @@ pub fn verdict(forecast: Forecast, group: Size) -> Verdict {
 pub data Totals { could_add: Int = 0, too_many: Int = 0, crowded_groups: Int = 0 }
 
 pub fn totals(forecast: Forecast) -> Totals {
+  spec groups = range_list(0, forecast.lines.size)
+  claim result.could_add
+    == groups.sum(group => if verdict(forecast, group) is :could_add(places) { places } else { 0 })
+  claim result.too_many
+    == groups.sum(group => if verdict(forecast, group) is :too_many(places) { places } else { 0 })
+  claim result.crowded_groups == groups.count(group => verdict(forecast, group) is :crowded(_))
+
+  // A sheet is shown as over its limit exactly when a new pupil would be left without a seat.
+  claim (result.too_many == 0) == forecast.seats_every_new_pupil()
+
   var sum = Totals {}
   for group in 0..forecast.lines.size {
     match verdict(forecast, group) {
@@ -38,9 +73,34 @@ pub fn totals(forecast: Forecast) -> Totals {
 // How many of the places that visitors see no longer fit. They stay public during a revision, even
 // if its figures, or new departures, show that there's less room than was thought.
 pub fn outdated_places(forecast: Forecast, published: [GradePlaces]) -> Int {
-  published.sum(offered => {
-    group = forecast.lines.find_where(line => line.grade == offered.grade)
-    limit = group.map(it => Int(forecast.limit(it))) else 0
-    max(0, offered.places - limit)
-  })
+  // One grade's spare room can't make up for another's lack of it.
+  claim result == published.sum(offered => outdated_in_grade(forecast, offered))
+
+  // With no warning, every child who's given a public place has a seat up to the last grade.
+  claim if result == 0 {
+    every offered in published {
+      offered.places == 0 or any group, line in forecast.lines {
+        line.grade == offered.grade and every room in group..forecast.lines.size {
+          forecast.staying(group, room) + offered.places <= forecast.lines[room].capacity
+        }
+      }
+    }
+  }
+
+  published.sum(offered => outdated_in_grade(forecast, offered))
+}
+
+fn outdated_in_grade(forecast: Forecast, offered: GradePlaces) -> Count {
+  // What's left is as many of the places as the grade can offer, or none if the grade has gone.
+  claim if forecast.lines.any(line => line.grade == offered.grade) {
+    any group, line in forecast.lines {
+      line.grade == offered.grade
+        and offered.places - result == min(offered.places, forecast.limit(group))
+    }
+  } else {
+    result == offered.places
+  }
+
+  group = forecast.lines.find_where(line => line.grade == offered.grade) else return offered.places
+  max(0, offered.places - forecast.limit(group))
 }
