@@ -1,5 +1,6 @@
 // The accepted places, which anyone may see. Nothing here opens a sheet.
 import ../share/figures { GradePlaces }
+import ./school { School }
 import ./state { State }
 
 pub data PublicSchool {
@@ -13,12 +14,42 @@ pub data PublicSchool {
 // `awaited` counts the schools that have had no places accepted yet.
 pub data Directory { schools: List<PublicSchool> = [], awaited: Int = 0 }
 
-export query directory(db: State) -> Directory by anyone { directory_of(db) }
+export query directory(db: State) -> Directory by anyone {
+  claim succeeds and is_last_accepted(db, result)
+
+  directory_of(db)
+}
+
+// Each school in the lottery is listed once, with the places that were last accepted for it, or is
+// counted as awaited if none have been. `State.rules` sees to it that `offers` holds just those.
+spec fn is_last_accepted(db: State, shown: Directory) -> Bool {
+  shown.schools.map(it => it.id) == published_ids(db, db.schools.entries())
+    and shown.awaited == awaited_count(db, db.schools.entries())
+    and every listed in shown.schools {
+      db.schools.row(listed.id) is some(school)
+        and (listed.name, listed.neighborhood) == (school.profile.name, school.profile.neighborhood)
+        and db.offers.row(listed.id) is some(offer)
+        and (listed.places, listed.accepted_at) == (offer.places, offer.accepted_at)
+    }
+}
+
+spec fn published_ids(db: State, schools: [(Text, School)]) -> [Text] {
+  schools.filter(it => it.1.is_in_lottery and db.offers.row(it.0) is not none).map(it => it.0)
+}
+
+spec fn awaited_count(db: State, schools: [(Text, School)]) -> Int {
+  schools.count(it => it.1.is_in_lottery and db.offers.row(it.0) is none)
+}
 
 pub fn directory_of(db: State) -> Directory {
+  claim is_last_accepted(db, result)
+
   var found = Directory {}
-  for row in db.schools.all() {
-    (id, school) = (row.key(), row.value())
+  schools = db.schools.all().to_list()
+  for done, (id, school) in schools {
+    invariant found.schools.map(it => it.id) == published_ids(db, schools[..done])
+    invariant found.awaited == awaited_count(db, schools[..done])
+
     if not school.is_in_lottery { continue }
     offer = db.offers.get(id) else {
       found.awaited += 1

@@ -1,4 +1,5 @@
-import calls { Seen }
+import calls { Edit, Seen }
+import csv
 import test_tabs { css, open_tab }
 import server/scenarios { anonymous, wait }
 import server/two_worlds
@@ -134,6 +135,21 @@ test "the download has a row for each accepted grade, and nothing from a revisio
       "Oak,Northside,Kindergarten,15,2027-03-01",
       "Oak,Northside,Grade 1,8,2027-03-01",
       "Oak,Northside,Grade 2,2,2027-03-01",
+    ]
+  })
+}
+
+test "a school's name can't shift the download's columns, or run as a formula" {
+  play(() => {
+    cast = Cast()
+    cast.hand_in(proposing(15, 8, 2))
+    cast.planner.send(accepting(cast))
+    profile = cast.planner.send(Server.schools.settings(cast.school_id)).profile
+    renamed = Profile { ..profile, name: `Oak, "Upper"`, neighborhood: "=A1" }
+    _ = cast.planner.send(Server.schools.set_profile(cast.school_id, Edit.of(profile, renamed)))
+    expect csv.rows(anonymous().get("/places.csv").body, ',')[..2] == [
+      ["School", "Neighborhood", "Grade", "Places", "Accepted (UTC)"],
+      [`Oak, "Upper"`, "'=A1", "Kindergarten", "15", "2027-03-01"],
     ]
   })
 }

@@ -5,7 +5,8 @@ import server/backend { Request }
 import server/http
 import server/sheets
 import server/verbs { Verbs }
-import ./places { Directory }
+import ../share/figures { GradePlaces }
+import ./places { Directory, PublicSchool }
 import ./state { database }
 
 pub fn add_download(edit router: backend.Router) {
@@ -20,18 +21,65 @@ pub fn add_download(edit router: backend.Router) {
 fn spreadsheet(directory: Directory) -> csv.Writer {
   var file = csv.Writer.for_people(',', [:words, :words, :words])
   file.write_row(["School", "Neighborhood", "Grade", "Places", "Accepted (UTC)"])
-  for school in directory.schools.sorted_by(it => it.name[..]) {
-    accepted = "{time.date(school.accepted_at)}"
-    for line in school.places {
-      file.write_row([
-        school.name,
-        school.neighborhood,
-        line.grade.label,
-        "{line.places}",
-        accepted,
-      ])
+  for row in rows(directory) { file.write_row(row) }
+  file
+}
+
+// One row for each grade of each school that visitors see, and no others.
+fn rows(directory: Directory) -> List<List<Text>> {
+  claim result.size == directory.schools.sum(school => school.places.size)
+  claim every school in directory.schools {
+    every line in school.places {
+      any row in result { is_row_for(row, school, line) }
     }
   }
 
-  file
+  claim every row in result {
+    any school in directory.schools {
+      any line in school.places { is_row_for(row, school, line) }
+    }
+  }
+
+  var found = List<List<Text>>()
+  by_name = directory.schools.sorted_by(it => it.name[..])
+  for done, school in by_name {
+    invariant found.size == by_name[..done].sum(it => it.places.size)
+    invariant every i in 0..done {
+      every line in by_name[i].places {
+        any row in found { is_row_for(row, by_name[i], line) }
+      }
+    }
+
+    invariant every row in found {
+      any listed in directory.schools {
+        any line in listed.places { is_row_for(row, listed, line) }
+      }
+    }
+
+    found.append(school_rows(school))
+  }
+
+  found
+}
+
+fn school_rows(school: PublicSchool) -> List<List<Text>> {
+  claim result.size == school.places.size
+  claim every i, line in school.places { is_row_for(result[i], school, line) }
+
+  accepted = "{time.date(school.accepted_at)}"
+  school.places.map(line => [
+    school.name,
+    school.neighborhood,
+    line.grade.label,
+    "{line.places}",
+    accepted,
+  ])
+}
+
+spec fn is_row_for(row: [Text], school: PublicSchool, line: GradePlaces) -> Bool {
+  row is [name, neighborhood, grade, places, _]
+    and name == school.name
+    and neighborhood == school.neighborhood
+    and grade == line.grade.label
+    and parsed_int(places) == line.places
 }
