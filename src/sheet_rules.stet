@@ -16,6 +16,7 @@ pub type SheetChange {
   is_by_planner: Bool,
   is_by_its_principal: Bool,
   is_sound: Bool,
+  is_in_lottery: Bool,  // both before and after
 }
 
 // Whether `rule` holds for each school whose sheet or accepted places have changed.
@@ -30,6 +31,15 @@ pub fn every_changed_sheet(
       before.offers,
       (id, _, _) => rule(SheetChange(before, after, tx, id)),
     )
+}
+
+// A sheet that's handed in or accepted was checked for the grades that its school had then.
+pub fn keeps_checked_grades(before: State, after: State, tx: Tx) -> Bool {
+  after.schools.all_changes(before.schools, (id, old_school, new_school) => {
+    (some(was), some(now)) = (old_school?.profile, new_school?.profile) else return true
+    (was.lowest == now.lowest and was.highest == now.highest)
+      or SheetChange(before, after, tx, id).stays_with_school()
+  })
 }
 
 fn SheetChange.new(before: State, after: State, tx: Tx, id: Str) -> SheetChange {
@@ -48,6 +58,8 @@ fn SheetChange.new(before: State, after: State, tx: Tx, id: Str) -> SheetChange 
     is_sound: after.schools.get(id) is some(current)
       and now.figures.grades() == current.grades()
       and now.figures.fault(after.departures_at(current)) is none,
+    is_in_lottery: before.schools.get(id)?.is_in_lottery == true
+      and after.schools.get(id)?.is_in_lottery == true,
   }
 }
 
@@ -83,4 +95,12 @@ pub fn SheetChange.shows_last_accepted(self) -> Bool {
   } else {
     @new_offer == @old_offer
   }
+}
+
+pub fn SheetChange.is_frozen_out_of_lottery(self) -> Bool {
+  @is_in_lottery or (@now == @was and @new_offer == @old_offer)
+}
+
+fn SheetChange.stays_with_school(self) -> Bool {
+  @was.stage is :draft | :returned and @now.stage is :draft | :returned
 }

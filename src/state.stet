@@ -98,6 +98,17 @@ pub State is saved_state.Stored {
     kept_schools = tx.keeps_rule("only a planner changes a school", is_planner or has_same_schools)
     proved require kept_schools
 
+    has_every_school = schools.all_changes(before.schools, (_, _, school) => school is not none)
+    kept_every_school = tx.keeps_rule("a school is never deleted", has_every_school)
+    proved require kept_every_school
+
+    has_checked_grades = sheet_rules.keeps_checked_grades(before, after, tx)
+    kept_grades = tx.keeps_rule(
+      "grades don't change under a sheet that's handed in or accepted",
+      has_checked_grades,
+    )
+    proved require kept_grades
+
     kept_district = tx.keeps_rule(
       "only a planner changes the district's settings",
       is_planner or district == before.district,
@@ -111,6 +122,11 @@ pub State is saved_state.Stored {
     is_locked = every_changed_sheet(before, after, tx, it => it.keeps_handed_in_figures())
     kept_locked = tx.keeps_rule("figures don't change while they're with the planner", is_locked)
     proved require kept_locked
+
+    is_frozen = every_changed_sheet(before, after, tx, it => it.is_frozen_out_of_lottery())
+    kept_frozen =
+      tx.keeps_rule("a sheet is frozen while its school is out of the lottery", is_frozen)
+    proved require kept_frozen
 
     is_sound = every_changed_sheet(before, after, tx, it => it.passes_only_sound_figures())
     kept_sound = tx.keeps_rule("no sheet passes with a blank or too many places", is_sound)

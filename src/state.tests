@@ -57,6 +57,26 @@ test "only a planner changes a school" {
   expect not is_allowed("ann", State {}, db => db.schools.put("oak", oak()))
 }
 
+test "a school is never deleted" {
+  var before = State {}
+  before.schools.put("oak", oak())
+  expect not is_allowed("pat", before, db => db.schools.remove("oak"))
+}
+
+fn set_profile(edit db: State, profile: Profile) {
+  db.schools.put("oak", School { ..oak(), profile })
+}
+
+test "grades don't change under a sheet that's handed in or accepted" {
+  (with_school, checked) =
+    (at_stage(each(:draft, :returned)), at_stage(each(:handed_in, :accepted)))
+  profile = oak().profile
+  regraded = each(Profile { ..profile, lowest: :pre_k }, Profile { ..profile, highest: :grade_1 })
+  expect is_allowed("pat", with_school, db => set_profile(edit db, regraded))
+  expect not is_allowed("pat", checked, db => set_profile(edit db, regraded))
+  expect is_allowed("pat", checked, db => set_profile(edit db, Profile { ..profile, name: "Elm" }))
+}
+
 test "only a planner changes the district's settings" {
   expect is_allowed("pat", State {}, db => { db.district.departures.by_grade[0] = 5 })
   expect not is_allowed("ann", State {}, db => { db.district.departures.by_grade[0] = 5 })
@@ -71,6 +91,19 @@ test "only a school's principals edit its sheet" {
 
 test "figures don't change while they're with the planner" {
   expect not may_move("ann", :handed_in, each(:handed_in, :draft), proposing(2, 2, 2))
+}
+
+fn take_out(edit db: State) {
+  db.schools.put("oak", School { ..oak(), is_in_lottery: false })
+}
+
+test "a sheet is frozen while its school is out of the lottery" {
+  var draft = at_stage(:draft), handed_in = at_stage(:handed_in)
+  expect is_allowed("pat", handed_in, db => take_out(edit db))
+  take_out(edit draft)
+  take_out(edit handed_in)
+  expect not is_allowed("ann", draft, db => put_sheet(edit db, :draft, proposing(2, 2, 2)))
+  expect not is_allowed("pat", handed_in, db => accept(edit db))
 }
 
 test "no sheet passes with a blank or too many places" {
