@@ -1,18 +1,19 @@
 // These tests break each rule in `State.rules` on purpose. The mutations never do, so nothing else
-// would notice if a rule were weakened or removed.
+// would notice if a rule were weakened or removed. Each names the rule that it expects to break,
+// since a bad change often breaks a second one, which would hide the loss of the first.
 import server/private_rows
 import ./school { Profile }
 import ./sheet { Stage }
 import ./sheets { proposing }
 import ../share/figures { Figures }
 
-// Pat is a planner, and everyone else is a principal.
-fn is_allowed(user_id: Str, before: State, make_edit: fn(edit State)) -> Bool {
+// The first rule that a change breaks. Pat is a planner, and everyone else is a principal.
+fn broken_by(user_id: Str, before: State, make_edit: fn(edit State)) -> Text? {
   role = if user_id == "pat" { Role.planner } else { Role.principal }
   var after = copy before, tx = saved_state.fake_tx(user_id, Moment.epoch(), role.rank())
   make_edit(edit after)
   saved_state.run_rules(before, after, edit tx)
-  tx.broken_rule is none
+  tx.broken_rule.map(it => Text(it.text()))
 }
 
 fn oak() -> School {
@@ -20,8 +21,10 @@ fn oak() -> School {
   School { profile, principal_ids: ["ann"] }
 }
 
-fn put_sheet(edit db: State, stage: Stage, figures: Figures) {
-  db.put_sheet("oak", Sheet { figures, stage, handed_in_by: "ann" })
+fn put_oak(edit db: State, school: School) { db.schools.put("oak", school) }
+
+fn put_sheet(edit db: State, stage: Stage, figures: Figures, by: Str = "ann") {
+  db.put_sheet("oak", Sheet { figures, stage, handed_in_by: by })
 }
 
 fn publish(edit db: State, figures: Figures) {
@@ -36,124 +39,151 @@ fn accept(edit db: State, published: Figures = proposing(1, 1, 1)) {
 
 // Ann is Oak's principal, and proposes one place in each grade. With no departures, the limits are
 // 10, 5 and 2.
-fn at_stage(stage: Stage) -> State {
+fn at_stage(stage: Stage, school: School = oak()) -> State {
   var db = State {}
-  db.schools.put("oak", oak())
+  put_oak(edit db, school)
   put_sheet(edit db, stage, proposing(1, 1, 1))
   db
 }
 
-fn may_move(user_id: Str, from: Stage, to: Stage, figures: Figures = proposing(1, 1, 1)) -> Bool {
-  is_allowed(user_id, at_stage(from), db => put_sheet(edit db, to, figures))
+fn broken_by_move(
+  user_id: Str,
+  from: Stage,
+  to: Stage,
+  figures: Figures = proposing(1, 1, 1),
+) -> Text? {
+  broken_by(user_id, at_stage(from), db => put_sheet(edit db, to, figures))
 }
 
-test "only a planner can set someone else's name" {
-  expect is_allowed(each("ann", "pat"), State {}, db => db.names.put("ann", "Ann"))
-  expect not is_allowed("bo", State {}, db => db.names.put("ann", "Ann"))
+test "a name is set by its owner or a planner" {
+  rule = "only a planner can set someone else's name"
+  expect broken_by(each("ann", "pat"), State {}, db => db.names.put("ann", "Ann")) is none
+  expect broken_by("bo", State {}, db => db.names.put("ann", "Ann")) == rule
 }
 
-test "only a planner changes a school" {
-  expect is_allowed("pat", State {}, db => db.schools.put("oak", oak()))
-  expect not is_allowed("ann", State {}, db => db.schools.put("oak", oak()))
+test "a school is changed by a planner" {
+  rule = "only a planner changes a school"
+  expect broken_by("pat", State {}, db => put_oak(edit db, oak())) is none
+  expect broken_by("ann", State {}, db => put_oak(edit db, oak())) == rule
+  joined = School { ..oak(), principal_ids: ["ann", "bo"] }
+  expect broken_by(each("ann", "bo"), at_stage(:draft), db => put_oak(edit db, joined)) == rule
 }
 
-test "a school is never deleted" {
-  var before = State {}
-  before.schools.put("oak", oak())
-  expect not is_allowed("pat", before, db => db.schools.remove("oak"))
+test "a school can't be deleted" {
+  expect broken_by("pat", at_stage(:draft), db => db.schools.remove("oak"))
+    == "a school is never deleted"
 }
 
-fn set_profile(edit db: State, profile: Profile) {
-  db.schools.put("oak", School { ..oak(), profile })
+test "grades change only while the sheet is with its school" {
+  rule = "grades don't change under a sheet that's handed in or accepted"
+  with_school = at_stage(each(:draft, :returned))
+  checked = at_stage(each(:handed_in, :accepted))
+  var regraded = oak(), renamed = oak()
+  if each(true, false) {
+    regraded.profile.lowest = :pre_k
+  } else {
+    regraded.profile.highest = :grade_1
+  }
+
+  renamed.profile.name = "Elm"
+  expect broken_by("pat", with_school, db => put_oak(edit db, regraded)) is none
+  expect broken_by("pat", checked, db => put_oak(edit db, regraded)) == rule
+  expect broken_by("pat", checked, db => put_oak(edit db, renamed)) is none
 }
 
-test "grades don't change under a sheet that's handed in or accepted" {
-  (with_school, checked) =
-    (at_stage(each(:draft, :returned)), at_stage(each(:handed_in, :accepted)))
-  profile = oak().profile
-  regraded = each(Profile { ..profile, lowest: :pre_k }, Profile { ..profile, highest: :grade_1 })
-  expect is_allowed("pat", with_school, db => set_profile(edit db, regraded))
-  expect not is_allowed("pat", checked, db => set_profile(edit db, regraded))
-  expect is_allowed("pat", checked, db => set_profile(edit db, Profile { ..profile, name: "Elm" }))
+test "the district's settings are changed by a planner" {
+  rule = "only a planner changes the district's settings"
+  expect broken_by("pat", State {}, db => { db.district.departures.by_grade[0] = 5 }) is none
+  expect broken_by("ann", State {}, db => { db.district.departures.by_grade[0] = 5 }) == rule
 }
 
-test "only a planner changes the district's settings" {
-  expect is_allowed("pat", State {}, db => { db.district.departures.by_grade[0] = 5 })
-  expect not is_allowed("ann", State {}, db => { db.district.departures.by_grade[0] = 5 })
+test "a sheet is edited by its own principals" {
+  rule = "only a school's principals edit its sheet"
+  expect broken_by_move("ann", :draft, :draft, proposing(2, 2, 2)) is none
+  expect broken_by_move(each("bo", "pat", ""), :draft, :draft, proposing(2, 2, 2)) == rule
+  expect broken_by_move(each("bo", "pat"), :draft, :handed_in) == rule
+  expect broken_by_move("pat", :handed_in, :draft) == rule
+  expect broken_by(each("bo", "pat"), at_stage(:draft), db => db.sheets.remove("oak")) == rule
+
+  // Nor can a planner edit one by being listed as its principal.
+  pats_own = at_stage(:draft, school: School { ..oak(), principal_ids: ["pat"] })
+  expect broken_by("pat", pats_own, db => put_sheet(edit db, :draft, proposing(2, 2, 2))) == rule
 }
 
-test "only a school's principals edit its sheet" {
-  expect may_move("ann", :draft, :draft, proposing(2, 2, 2))
-  expect not may_move(each("bo", "pat", ""), :draft, :draft, proposing(2, 2, 2))
-  expect not may_move(each("bo", "pat"), :draft, :handed_in)
-  expect not is_allowed(each("bo", "pat"), at_stage(:draft), db => db.sheets.remove("oak"))
+test "figures that are handed in are locked" {
+  expect broken_by_move("ann", :handed_in, each(:handed_in, :draft), proposing(2, 2, 2))
+    == "figures don't change while they're with the planner"
 }
 
-test "figures don't change while they're with the planner" {
-  expect not may_move("ann", :handed_in, each(:handed_in, :draft), proposing(2, 2, 2))
+test "nobody changes a sheet while its school is out of the lottery" {
+  rule = "a sheet is frozen while its school is out of the lottery"
+  out = School { ..oak(), is_in_lottery: false }
+  expect broken_by("pat", at_stage(:handed_in), db => put_oak(edit db, out)) is none
+  expect broken_by(
+    "ann",
+    at_stage(:draft, school: out),
+    db => put_sheet(edit db, :draft, proposing(2, 2, 2)),
+  ) == rule
+  expect broken_by("pat", at_stage(:handed_in, school: out), db => accept(edit db)) == rule
 }
 
-fn take_out(edit db: State) {
-  db.schools.put("oak", School { ..oak(), is_in_lottery: false })
+test "only sound figures are handed in or accepted" {
+  rule = "no sheet passes with a blank or too many places"
+  expect broken_by_move("ann", :draft, :handed_in, proposing(10, 5, 2)) is none
+  expect broken_by_move("ann", :draft, :handed_in, proposing(11, 5, 2)) == rule
+  expect broken_by_move("ann", :draft, :handed_in, Figures {}) == rule
+  expect broken_by_move("ann", :draft, :handed_in, Figures {}.for_grades(oak().grades())) == rule
+
+  var too_many = at_stage(:draft)
+  put_sheet(edit too_many, :handed_in, proposing(11, 5, 2))
+  expect broken_by("pat", too_many, db => accept(edit db, published: proposing(11, 5, 2))) == rule
 }
 
-test "a sheet is frozen while its school is out of the lottery" {
-  var draft = at_stage(:draft), handed_in = at_stage(:handed_in)
-  expect is_allowed("pat", handed_in, db => take_out(edit db))
-  take_out(edit draft)
-  take_out(edit handed_in)
-  expect not is_allowed("ann", draft, db => put_sheet(edit db, :draft, proposing(2, 2, 2)))
-  expect not is_allowed("pat", handed_in, db => accept(edit db))
-}
-
-test "no sheet passes with a blank or too many places" {
-  expect may_move("ann", :draft, :handed_in, proposing(10, 5, 2))
-  expect not may_move("ann", :draft, :handed_in, proposing(11, 5, 2))
-  expect not may_move("ann", :draft, :handed_in, Figures {})
-  expect not may_move("ann", :draft, :handed_in, Figures {}.for_grades(oak().grades()))
-}
-
-test "only a planner decides, and never accepts their own sheet" {
-  expect is_allowed("pat", at_stage(:handed_in), db => accept(edit db))
-  expect not is_allowed(each("ann", "bo"), at_stage(:handed_in), db => accept(edit db))
-  expect not is_allowed("pat", at_stage(each(:draft, :returned)), db => accept(edit db))
-  expect may_move("pat", each(:handed_in, :accepted), :returned)
-  expect not may_move("ann", :handed_in, :returned)
-  expect not may_move("pat", :handed_in, :draft)
+test "a sheet is decided by a planner who didn't hand it in" {
+  rule = "only a planner decides, and never accepts their own sheet"
+  expect broken_by("pat", at_stage(:handed_in), db => accept(edit db)) is none
+  expect broken_by(each("ann", "bo"), at_stage(:handed_in), db => accept(edit db)) == rule
+  expect broken_by("pat", at_stage(each(:draft, :returned)), db => accept(edit db)) == rule
+  expect broken_by_move("pat", each(:handed_in, :accepted), :returned) is none
+  expect broken_by_move("ann", each(:handed_in, :accepted), :returned) == rule
+  expect broken_by_move("pat", :draft, :returned) == rule
+  expect broken_by_move("ann", :accepted, :accepted, proposing(2, 2, 2)) == rule
 
   var pats_own = at_stage(:draft)
-  pats_own.put_sheet("oak", Sheet {
-    figures: proposing(1, 1, 1),
-    stage: :handed_in,
-    handed_in_by: "pat",
-  })
+  put_sheet(edit pats_own, :handed_in, proposing(1, 1, 1), by: "pat")
+  expect broken_by("pat", pats_own, db => accept(edit db)) == rule
 
-  expect not is_allowed("pat", pats_own, db => accept(edit db))
+  // Nor can Ann get round that by handing it in under another name.
+  expect broken_by(
+    "ann",
+    at_stage(:draft),
+    db => put_sheet(edit db, :handed_in, proposing(1, 1, 1), by: "bo"),
+  ) == rule
 }
 
-test "visitors see the places that were last accepted" {
-  expect not may_move("pat", :handed_in, :accepted)
-  expect not is_allowed(
+test "public places change only to those of a sheet that's being accepted" {
+  rule = "visitors see the places that were last accepted"
+  expect broken_by_move("pat", :handed_in, :accepted) == rule
+  expect broken_by(
     "pat",
     at_stage(:handed_in),
     db => accept(edit db, published: proposing(2, 1, 1)),
-  )
-  expect not is_allowed(
-    each("ann", "pat"),
-    at_stage(:draft),
-    db => publish(edit db, proposing(1, 1, 1)),
-  )
+  ) == rule
+  expect broken_by(each("ann", "pat"), at_stage(:draft), db => publish(edit db, proposing(1, 1, 1)))
+    == rule
 
   var accepted = at_stage(:handed_in)
   accept(edit accepted)
-  expect is_allowed("ann", accepted, db => put_sheet(edit db, :draft, proposing(2, 2, 2)))
-  expect not is_allowed("ann", accepted, db => put_sheet(edit db, :accepted, proposing(2, 2, 2)))
-  expect not is_allowed(each("ann", "pat"), accepted, db => db.offers.remove("oak"))
+  expect broken_by("ann", accepted, db => put_sheet(edit db, :draft, proposing(2, 2, 2))) is none
+  expect broken_by(each("ann", "pat"), accepted, db => db.offers.remove("oak")) == rule
 }
 
-test "a sheet's history is never rewritten" {
-  var before = State {}
-  event = Event { step: :returned, by_id: "pat", at: Moment.epoch(), places: 3, note: "" }
+test "a step in the history can't be changed or removed" {
+  rule = "a sheet's history is never rewritten"
+  var before = at_stage(:returned)
+  event = Event { step: :returned, by_id: "pat", at: Moment.epoch(), places: 3, note: "No." }
   before.history.put(("oak", "1"), Private("oak", event))
-  expect not is_allowed("pat", before, db => db.history.remove(("oak", "1")))
+  reworded = Private("oak", Event { ..event, note: "Yes." })
+  expect broken_by("pat", before, db => db.history.remove(("oak", "1"))) == rule
+  expect broken_by("pat", before, db => db.history.put(("oak", "1"), reworded)) == rule
 }
