@@ -13,13 +13,19 @@ import server/http
 import server/private_rows
 import server/saved_state
 import ./access
+import ./history_rules
 import ./people
 import ./routes
 import ./sheet_rules
 import ./state { database }
 
 // Only these can look inside a school's private rows.
-claim never uses private_rows.read_as except [access.find_folder, sheet_rules.SheetChange.new]
+claim never uses private_rows.read_as except [
+  access.find_folder,
+  sheet_rules.SheetChange.new,
+  history_rules.records_each_new_stage,
+  history_rules.adds_only_true_steps,
+]
 
 fn main() {
   system.private_file_modes()  // so that this machine's other users can't read what it saves

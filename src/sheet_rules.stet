@@ -13,6 +13,7 @@ pub type SheetChange {
   old_offer: Offer?,
   new_offer: Offer?,
   user_id: Text,
+  at: Moment,
   is_by_planner: Bool,
   is_by_its_principal: Bool,
   is_sound: Bool,
@@ -51,6 +52,7 @@ fn SheetChange.new(before: State, after: State, tx: Tx, id: Str) -> SheetChange 
     old_offer: before.offers.get(id),
     new_offer: after.offers.get(id),
     user_id: tx.user_id,
+    at: tx.now,
     is_by_planner,
     is_by_its_principal: not is_by_planner
       and before.schools.get(id) is some(school)
@@ -91,7 +93,7 @@ pub fn SheetChange.is_decided_by_a_planner(self) -> Bool {
 
 pub fn SheetChange.shows_last_accepted(self) -> Bool {
   if @was.stage is :handed_in and @now.stage is :accepted {
-    @new_offer is some(offer) and offer.places == @now.figures.places()
+    @new_offer is some(offer) and offer.places == @now.figures.places() and offer.accepted_at == @at
   } else {
     @new_offer == @old_offer
   }

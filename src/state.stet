@@ -7,6 +7,7 @@ import server/saved_state
 import server/store
 import ../share/departures { Departures }
 import ../share/figures { Figures }
+import ./history_rules
 import ./roles
 import ./roles { Role }
 import ./school { School }
@@ -35,10 +36,11 @@ pub State is store.Tables
 
 // A school that hasn't begun has a blank draft.
 pub fn State.sheet(self, reader: Reader) -> Sheet {
-  claim if @sheets.row(reader.owner) is some(saved) { saved.read(reader) == result }
-  claim if @sheets.row(reader.owner) is none {
-    result.stage is :draft and result.figures.entries.is_empty()
+  claim if @sheets.row(reader.owner) is some(saved) {
+    saved.read(reader) is some(own) and identical(own, result)
   }
+
+  claim if @sheets.row(reader.owner) is none { identical(result, Sheet {}) }
 
   stored = @sheets.get(reader.owner) else return Sheet {}
   stored.read(reader) else panic("a sheet is owned by the school that it's saved under")
@@ -144,5 +146,13 @@ pub State is saved_state.Stored {
     is_history_fixed = history.all_old_rows(before.history, _ => false)
     kept_history = tx.keeps_rule("a sheet's history is never rewritten", is_history_fixed)
     proved require kept_history
+
+    is_recorded = history_rules.records_each_new_stage(before, after)
+    kept_recorded = tx.keeps_rule("each change of stage adds one step to the history", is_recorded)
+    proved require kept_recorded
+
+    are_steps_true = history_rules.adds_only_true_steps(before, after, tx)
+    kept_steps_true = tx.keeps_rule("a step tells who did what, and when", are_steps_true)
+    proved require kept_steps_true
   }
 }

@@ -27,14 +27,23 @@ fn put_sheet(edit db: State, stage: Stage, figures: Figures, by: Str = "ann") {
   db.put_sheet("oak", Sheet { figures, stage, handed_in_by: by })
 }
 
-fn publish(edit db: State, figures: Figures) {
-  db.offers.put("oak", Offer { places: figures.places(), accepted_at: Moment.epoch() })
+fn publish(edit db: State, figures: Figures, at: Moment = Moment.epoch()) {
+  db.offers.put("oak", Offer { places: figures.places(), accepted_at: at })
+}
+
+fn told(step: Step, by_id: Str, places: Int = 3) -> Event {
+  Event { step, by_id, at: Moment.epoch(), places, note: "Check Grade 2." }
+}
+
+fn record(edit db: State, event: Event) {
+  db.history.put(("oak", "{db.history.size()}"), Private("oak", event))
 }
 
 fn accept(edit db: State, published: Figures = proposing(1, 1, 1)) {
   sheet = db.sheet(private_rows.read_as("oak"))
   db.put_sheet("oak", Sheet { ..sheet, stage: :accepted })
   publish(edit db, published)
+  record(edit db, told(:accepted, "pat"))
 }
 
 // Ann is Oak's principal, and proposes one place in each grade. With no departures, the limits are
@@ -51,8 +60,12 @@ fn broken_by_move(
   from: Stage,
   to: Stage,
   figures: Figures = proposing(1, 1, 1),
+  steps: [Event] = [],
 ) -> Text? {
-  broken_by(user_id, at_stage(from), db => put_sheet(edit db, to, figures))
+  broken_by(user_id, at_stage(from), db => {
+    put_sheet(edit db, to, figures)
+    for event in steps { record(edit db, event) }
+  })
 }
 
 test "a name is set by its owner or a planner" {
@@ -129,7 +142,9 @@ test "nobody changes a sheet while its school is out of the lottery" {
 
 test "only sound figures are handed in or accepted" {
   rule = "no sheet passes with a blank or too many places"
-  expect broken_by_move("ann", :draft, :handed_in, proposing(10, 5, 2)) is none
+  expect broken_by_move("ann", :draft, :handed_in, proposing(10, 5, 2), steps: [
+    told(:handed_in, "ann", places: 17),
+  ]) is none
   expect broken_by_move("ann", :draft, :handed_in, proposing(11, 5, 2)) == rule
   expect broken_by_move("ann", :draft, :handed_in, Figures {}) == rule
   expect broken_by_move("ann", :draft, :handed_in, Figures {}.for_grades(oak().grades())) == rule
@@ -144,7 +159,9 @@ test "a sheet is decided by a planner who didn't hand it in" {
   expect broken_by("pat", at_stage(:handed_in), db => accept(edit db)) is none
   expect broken_by(each("ann", "bo"), at_stage(:handed_in), db => accept(edit db)) == rule
   expect broken_by("pat", at_stage(each(:draft, :returned)), db => accept(edit db)) == rule
-  expect broken_by_move("pat", each(:handed_in, :accepted), :returned) is none
+  expect broken_by_move("pat", each(:handed_in, :accepted), :returned, steps: [
+    told(:returned, "pat"),
+  ]) is none
   expect broken_by_move("ann", each(:handed_in, :accepted), :returned) == rule
   expect broken_by_move("pat", :draft, :returned) == rule
   expect broken_by_move("ann", :accepted, :accepted, proposing(2, 2, 2)) == rule
@@ -172,9 +189,18 @@ test "public places change only to those of a sheet that's being accepted" {
   expect broken_by(each("ann", "pat"), at_stage(:draft), db => publish(edit db, proposing(1, 1, 1)))
     == rule
 
+  expect broken_by("pat", at_stage(:handed_in), db => {
+    accept(edit db)
+    publish(edit db, proposing(1, 1, 1), at: Moment.epoch() + 1s)
+  }) == rule
+
   var accepted = at_stage(:handed_in)
   accept(edit accepted)
-  expect broken_by("ann", accepted, db => put_sheet(edit db, :draft, proposing(2, 2, 2))) is none
+  expect broken_by("ann", accepted, db => {
+    put_sheet(edit db, :draft, proposing(2, 2, 2))
+    record(edit db, told(:revision_begun, "ann", places: 6))
+  }) is none
+
   expect broken_by(each("ann", "pat"), accepted, db => db.offers.remove("oak")) == rule
 }
 
@@ -186,4 +212,34 @@ test "a step in the history can't be changed or removed" {
   reworded = Private("oak", Event { ..event, note: "Yes." })
   expect broken_by("pat", before, db => db.history.remove(("oak", "1"))) == rule
   expect broken_by("pat", before, db => db.history.put(("oak", "1"), reworded)) == rule
+}
+
+test "a new stage takes one step, and no more" {
+  rule = "each change of stage adds one step to the history"
+  step = told(:taken_back, "ann")
+  expect broken_by_move("ann", :handed_in, :draft, steps: [step]) is none
+  expect broken_by_move("ann", :handed_in, :draft) == rule
+  expect broken_by_move("ann", :handed_in, :draft, steps: [step, step]) == rule
+}
+
+test "a step has to be true" {
+  rule = "a step tells who did what, and when"
+  step = told(:returned, "pat")
+  false_step = each(
+    Event { ..step, step: :accepted },
+    Event { ..step, by_id: "ann" },
+    Event { ..step, at: step.at + 1s },
+    Event { ..step, places: 4 },
+    Event { ..step, note: " " },
+  )
+
+  expect broken_by_move("pat", :handed_in, :returned, steps: [false_step]) == rule
+  expect broken_by_move("pat", :returned, :returned, steps: [step]) == rule
+  expect broken_by_move("ann", :returned, :draft, steps: [told(:taken_back, "ann")]) == rule
+
+  // Nor can it be kept where another school would read it.
+  expect broken_by("pat", at_stage(:handed_in), db => {
+    put_sheet(edit db, :returned, proposing(1, 1, 1))
+    db.history.put(("oak", "0"), Private("elm", step))
+  }) == rule
 }
