@@ -224,6 +224,23 @@ test "figures that change while a planner is being asked aren't accepted" with t
   })
 }
 
+// The server can only prove that it got the sheet as it is. Sending what was shown is up to the
+// page.
+test "a sheet isn't decided on if its departures change while a planner is being asked"
+    with test_tabs {
+  play(() => {
+    cast = Cast()
+    cast.hand_in(proposing(1, 1, 1))
+    (office, is_accepting) = (cast.planner.open_tab("/sheets/{cast.school_id}"), each(true, false))
+    office.click(if is_accepting { "Accept" } else { "Return" })
+    if not is_accepting { office.type("What has to change?", "Offer more.") }
+    set_departures(cast.planner, 0, 0)
+    wait(5s)
+    office.click(if is_accepting { "Accept and publish" } else { "Return to the school" })
+    expect office.has_text(css("body"), "has changed since") and cast.sheet().stage is :handed_in
+  })
+}
+
 test "a planner is told when fewer departures have put a sheet over its limit" with test_tabs {
   play(() => {
     cast = Cast()

@@ -1,6 +1,7 @@
 // Reading a sheet, and what its principals do with it.
 import calls { Edit }
 import server/backend { Tx, User }
+import server/private_rows
 import ../share/departures { Departures }
 import ../share/figures { Figures, GradePlaces }
 import ../share/status { Status }
@@ -31,6 +32,19 @@ pub fn Review.new(db: State, folder: Folder) -> Review {
   }
 }
 
+// Whether this is the sheet as it's saved, with the departures that now apply to it. It reads the
+// rows itself, so that it can't share a slip with `Review.new`. Only a sheet that's with its school
+// can have other grades than the school has, which `State.rules` sees to.
+pub spec fn Review.is_true_of(self, db: State) -> Bool {
+  sheet = db.sheet(private_rows.read_as(@school_id))
+  db.schools.row(@school_id) is some(school)
+    and @departures == (school.own_departures else db.district.departures)
+    and @stage == sheet.stage
+    and @steps == db.history.count_in(:under(@school_id))
+    and @figures.grades() == school.grades()
+    and if sheet.figures.grades() == school.grades() { @figures == sheet.figures }
+}
+
 pub data PastStep { step: Step, by: Text, at: Moment, places: Int, note: Text }
 
 pub data OpenSheet {
@@ -44,6 +58,10 @@ pub data OpenSheet {
 }
 
 export query open(user: User, db: State, id: Text) -> OpenSheet {
+  claim if succeeds {
+    result.review.school_id == id and result.review.is_true_of(db)
+  }
+
   folder = access.active_folder(db, user, id)
   OpenSheet {
     profile: folder.school.profile,
@@ -84,6 +102,12 @@ export mutation save(
   change: Edit<Figures>,
   intent: Intent,
 ) -> Figures {
+  // The form goes on from `result`, so what a principal is shown as saved is what was saved.
+  claim if succeeds {
+    saved = db.sheet(private_rows.read_as(id))
+    saved.figures == result and (saved.stage is :handed_in) == (intent is :hand_in)
+  }
+
   folder = access.folder_to_edit(db, user, id)
   sheet = folder.sheet(db)
   if sheet.stage is :handed_in {
