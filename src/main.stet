@@ -10,6 +10,7 @@ import server/compression
 import server/config
 import server/earlier_pages
 import server/http
+import server/members
 import server/private_rows
 import server/saved_state
 import ./access
@@ -26,6 +27,9 @@ claim never uses private_rows.read_as except [
   history_rules.records_each_new_stage,
   history_rules.adds_only_true_steps,
 ]
+
+// Any other way to change a role could leave a planner among a school's principals.
+claim never uses members.set_role except [people.give_role]
 
 fn main() {
   system.private_file_modes()  // so that this machine's other users can't read what it saves

@@ -67,13 +67,15 @@ Invitation is backend.Change {
   fn save(self, staff: Staff, edit db: State, edit tx: Tx) {
     if @role is not :principal { roles.check_at_least(staff.role, :admin) }
     member = password_reset.invite(edit tx, @email, members.as_staff(staff), database)
-    members.set_role(edit tx, member.id, @role.rank(), members.as_staff(staff), database)
+    give_role(staff, edit db, edit tx, member.id, @role)
     db.names.put(member.id, @name)
   }
 }
 
 // Removes someone who hasn't accepted, which ends their link and frees their address.
 export mutation withdraw(staff: Staff, edit db: State, edit tx: Tx, id: Text) {
+  claim if succeeds { schools.has_no_school(db, id) }
+
   members.withdraw_invitation(edit tx, id, members.as_staff(staff), database)
   db.names.remove(id)
   schools.remove_from_all(edit db, id)
@@ -81,6 +83,14 @@ export mutation withdraw(staff: Staff, edit db: State, edit tx: Tx, id: Text) {
 
 export mutation set_role(staff: Staff, edit db: State, edit tx: Tx, id: Text, role: Role) {
   roles.check_at_least(staff.role, :admin)
+  give_role(staff, edit db, edit tx, id, role)
+}
+
+// main.stet makes this the only way to change a role. Someone who's still invited can already have
+// schools, so inviting them again comes through here too.
+pub fn give_role(staff: Staff, edit db: State, edit tx: Tx, id: Str, role: Role) {
+  claim if succeeds and role is :planner | :admin { schools.has_no_school(db, id) }
+
   members.set_role(edit tx, id, role.rank(), members.as_staff(staff), database)
   if role is not :principal { schools.remove_from_all(edit db, id) }
 }
@@ -93,6 +103,8 @@ export mutation set_disabled(
   id: Text,
   is_disabled: Bool,
 ) {
+  claim if succeeds and is_disabled { schools.has_no_school(db, id) }
+
   if is_disabled {
     members.disable(edit tx, id, members.as_staff(staff), database)
     schools.remove_from_all(edit db, id)

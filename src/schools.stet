@@ -125,13 +125,25 @@ export mutation add_principal(
 }
 
 export mutation remove_principal(staff: Staff, edit db: State, id: Text, person_id: Text) {
+  claim if succeeds {
+    db.schools.row(id) is some(saved) and not saved.principal_ids.has(person_id)
+  }
+
   var school = access.school_to_manage(db, staff, id)
   school.principal_ids.retain(it => it != person_id)
   db.schools.put(id, school)
 }
 
+pub spec fn has_no_school(db: State, person_id: Str) -> Bool {
+  every id: Text {
+    if db.schools.row(id) is some(school) { not school.principal_ids.has(person_id) }
+  }
+}
+
 // For someone who has left, or is no longer a principal.
 pub fn remove_from_all(edit db: State, person_id: Str) {
+  claim has_no_school(db, person_id)
+
   for id in db.schools.all().keys() {
     var school = db.schools.get(id) else continue
     if not school.principal_ids.has(person_id) { continue }

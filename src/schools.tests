@@ -85,3 +85,17 @@ test "withdrawing an invitation takes that person off their schools" {
     expect admin.send(Server.schools.settings(oak)).principal_ids.is_empty()
   })
 }
+
+test "someone who is invited again as a planner stops being a school's principal" {
+  play(() => {
+    admin = signed_in("admin")
+    admin.send(Server.people.invite("ann", "ann@example.com", :principal))
+    (oak, ann_id) = (add_school(admin, "Oak"), copy admin.send(Server.people.list())[1].id)
+    admin.send(Server.schools.add_principal(oak, ann_id))
+    admin.send(Server.people.invite("ann", "ann@example.com", :principal))
+    expect admin.send(Server.schools.settings(oak)).principal_ids == [ann_id]
+
+    admin.send(Server.people.invite("ann", "ann@example.com", each(:planner, :admin)))
+    expect admin.send(Server.schools.settings(oak)).principal_ids.is_empty()
+  })
+}
