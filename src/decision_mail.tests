@@ -1,8 +1,10 @@
-import server/scenarios { checkpoint, last_as_reply, wait }
+import server/scenarios { becomes_true, checkpoint, kill, last_as_reply, set_peer, start, wait }
+import ../share/figures { Figures }
 import ./decisions { accepting, returning }
 import ./main { play }
 import ./people { invited }
 import ./sheets { Cast, proposing }
+import ./schools
 
 test "a school's principals are mailed each decision, and nobody else is" with scenarios {
   play(() => {
@@ -16,5 +18,44 @@ test "a school's principals are mailed each decision, and nobody else is" with s
     expect mails.size == 1 and since.outgoing_calls("MAIL bo@example.com").is_empty()
     expect last_as_reply(mails).contains("The sheet for Oak was {outcome.name}.")
     expect last_as_reply(mails).contains("https://app.example/sheets/{cast.school_id}")
+  })
+}
+
+test "a mail that's still waiting is dropped for someone who has left the school" with scenarios {
+  play(() => {
+    (cast, (_, bo_id)) = (Cast(), invited("bo"))
+    cast.planner.send(Server.schools.add_principal(cast.school_id, bo_id))
+    cast.hand_in(proposing(1, 1, 1))
+    set_peer("smtp", :down)
+    since = checkpoint()
+    cast.planner.send(accepting(cast))
+    wait(5s)
+
+    cast.planner.send(
+      each(
+        Server.schools.remove_principal(cast.school_id, cast.ann_id),
+        Server.people.set_disabled(cast.ann_id, true),
+        Server.people.set_role(cast.ann_id, :planner),
+      )
+    )
+
+    // Bo's mail was queued with Ann's, and shows that hers would have outlasted all of this.
+    kill()
+    start([])
+    set_peer("smtp", :ok)
+    expect becomes_true(15m, () => since.outgoing_calls("MAIL bo@example.com").size == 1)
+    wait(30m, jumps: 30)
+    expect since.outgoing_calls("MAIL").size == 1
+  })
+}
+
+test "a school's note and a planner's reason stay out of the mail and the log" with scenarios {
+  play(() => {
+    (cast, since) = (Cast(), checkpoint())
+    cast.hand_in(Figures { ..proposing(1, 1, 1), note: "The annex leaks." })
+    cast.planner.send(returning(cast, "Count the hall too."))
+    wait(1m)
+    expect since.places_reached("The sheet for Oak") == [:mail("ann@example.com")]
+    expect since.places_reached(each("annex leaks", "Count the hall")).is_empty()
   })
 }
