@@ -1,12 +1,16 @@
-import calls { Edit }
+import calls { Edit, Seen }
 import server/access_test { Customer }
-import server/scenarios { anonymous }
+import server/scenarios { TestClient, anonymous }
 import server/two_worlds
+import ../share/departures { Departures }
+import ../share/grades
 import ./account { joined, signed_in }
 import ./main { play }
 import ./people { invited }
+import ./school { Profile }
 import ./schools { add_school }
-import ./sheets { proposing }
+import ./sheets { Cast, proposing }
+import ./decisions
 
 // This fails if a user can see or change what's another's, or use what's only for staff. It finds
 // each export by itself.
@@ -25,13 +29,28 @@ test "each route keeps users apart" with scenarios {
 test "only staff can tell what a member's email address is" with scenarios {
   set_time_limit(5m)
   two_worlds.run(play, worlds => {
-    (admin, (bo, _)) = (signed_in("admin"), invited("bo"))
+    (cast, (bo, _)) = (Cast(), invited("bo"))
+    (admin, outsiders) = (cast.planner, [bo, anonymous(), copy cast.ann])
     _ = worlds.secretly_either(
       owner: admin,
-      outsiders: [bo, anonymous()],
-      () => admin.post_call(Server.people.invite("Ann", "ann@example.com", :principal)),
-      () => admin.post_call(Server.people.invite("Ann", "amy@example.com", :principal)),
+      outsiders: outsiders,
+      () => admin.post_call(Server.people.invite("Cy", "cy@example.com", :principal)),
+      () => admin.post_call(Server.people.invite("Cy", "cyd@example.com", :principal)),
     )
+
+    // Cy shares Ann's school, so a decision about its sheet has Cy's address close at hand.
+    cy = admin.send(Server.people.list()).first_where(it => it.name == "Cy")
+      else panic("not listed")
+    admin.send(Server.schools.add_principal(cast.school_id, cy.id))
+    cast.hand_in(proposing(1, 1, 1))
+    seen = Seen.of(cast.sheet())
+    for outsider in outsiders {
+      _ = outsider.post_call(Server.decisions.accept(seen))
+      _ = outsider.post_call(Server.decisions.send_back(seen, "No."))
+      _ = outsider.post_call(Server.decisions.take_back(seen))
+    }
+
+    expect cast.sheet().stage is :draft
   })
 }
 
@@ -52,6 +71,7 @@ fn set_up_users(name: Str) -> Customer {
   admin.send(Server.schools.add_principal(school_id, user_id))
   blank = user.send(Server.sheets.open(school_id)).review.figures
   _ = user.send(Server.sheets.save(school_id, Edit.of(blank, proposing(1, 1, 1)), :hand_in))
+  set_up_upper_schools(admin, name)
   Customer {
     people: [user],
     staff: [copy admin, copy clerk],  // They may see every user's data.
@@ -61,5 +81,26 @@ fn set_up_users(name: Str) -> Customer {
     ],
     refused: [(signed_out, "/_calls/account/my_name"), (clerk, only_for_admins)],
     leavers: [(leaver, admin.new_call(Server.people.set_disabled(leaver_id, true)))],
+  }
+}
+
+// The test changes one input at a time, so by itself it can't raise a first grade past the last, or
+// make up a number of departures for every grade.
+fn set_up_upper_schools(planner: TestClient, name: Str) {
+  for lowest in grades.between(:grade_6, :grade_12) {
+    profile = Profile {
+      name: "{name} from {lowest.label}",
+      neighborhood: "",
+      lowest,
+      highest: :grade_12,
+    }
+
+    id = planner.send(Server.schools.add(profile))
+    _ = planner.send(Server.schools.set_profile(id, Edit.of(profile, Profile {
+      ..profile,
+      neighborhood: "Harbor",
+    })))
+
+    _ = planner.send(Server.schools.set_departures(id, Edit.of(none, some(Departures.zero()))))
   }
 }
