@@ -40,6 +40,19 @@ pub fn find_folder(db: State, user: User, id: Str) -> Folder? {
 
 // The folders that someone may see, of the schools that are in the lottery.
 pub fn folders(db: State, user: User) -> List<Folder> {
+  claim every folder in result {
+    folder.reader.owner == folder.id
+      and db.schools.row(folder.id) is some(school)
+      and school.is_in_lottery
+      and (roles.is_planner(user.role) or school.principal_ids.has(user.id))
+  }
+
+  claim every (id, school) in db.schools.entries() {
+    if school.is_in_lottery and (roles.is_planner(user.role) or school.principal_ids.has(user.id)) {
+      any folder in result { folder.id == id }
+    }
+  }
+
   db.schools.all()
     .keys()
     .filter_map(id => find_folder(db, user, id))

@@ -16,6 +16,7 @@ import server/saved_state
 import ./access
 import ./history_rules
 import ./people
+import ./privacy  // so that its claims are proved
 import ./routes
 import ./sheet_rules
 import ./state { database }
