@@ -22,9 +22,12 @@ pub data School {
   is_in_lottery: Bool = true,  // A school is never deleted, so that a mistake can be undone.
 }
 
-pub fn School.is_called(self, name: Str) -> Bool {
-  unicode.name_key(@profile.name) == unicode.name_key(name)
-}
+// Two names are the same if their keys are. A page draws several spaces as one, so spacing can't
+// tell two schools apart.
+pub fn name_key(name: Str) -> Text { unicode.name_key(unicode.words(name).list().join("")) }
+
+expect name_key(each(" OLD  ELM ", "old\u{a0}elm", "Old\tElm", "OldElm")) == name_key("Old Elm")
+expect name_key(each("Old Elms", "Elm Old", "Öld Elm")) != name_key("Old Elm")
 
 pub fn School.grades(self) -> List<Grade> {
   // They run from its first grade to its last, and skip none.

@@ -81,10 +81,8 @@ export mutation set_profile(
 
 // Families tell schools apart by their names.
 fn check_name_is_free(db: State, id: Str, name: Str) {
-  for row in db.schools.all() {
-    if row.key() != id and row.value().is_called(name) {
-      fail calls.invalid("Another school already has that name.", field: "name")
-    }
+  if db.has_namesake(id, name) {
+    fail calls.invalid("Another school already has that name.", field: "name")
   }
 }
 

@@ -59,6 +59,17 @@ test "a planner renames a school, and gives it principals" with test_tabs {
   })
 }
 
+test "a school can't be renamed to another's name, even one that's out of the lottery" {
+  play(() => {
+    admin = signed_in("admin")
+    (oak, elm) = (add_school(admin, "Oak"), add_school(admin, "Elm"))
+    admin.send(Server.schools.set_in_lottery(elm, each(true, false)))
+    profile = admin.send(Server.schools.settings(oak)).profile
+    renaming = Server.schools.set_profile(oak, Edit.of(profile, Profile { ..profile, name: "elm" }))
+    expect admin.send(renaming) fails e and e.message == "Another school already has that name."
+  })
+}
+
 test "someone who becomes a planner, or is disabled, stops being a school's principal" {
   play(() => {
     (admin, (_, ann_id)) = (signed_in("admin"), invited("ann"))

@@ -10,7 +10,7 @@ import ../share/figures { Figures }
 import ./history_rules
 import ./roles
 import ./roles { Role }
-import ./school { School }
+import ./school { School, name_key }
 import ./sheet { Event, Offer, Sheet, Step }
 import ./sheet_rules { every_changed_sheet }
 
@@ -70,6 +70,19 @@ pub fn State.departures_at(self, school: School) -> Departures {
   school.own_departures else @district.departures
 }
 
+pub fn State.has_namesake(self, school_id: Str, name: Str) -> Bool {
+  claim result == any id: Text {
+    id != school_id
+      and @schools.row(id) is some(other)
+      and name_key(other.profile.name) == name_key(name)
+  }
+
+  key = name_key(name)
+  @schools.all()
+    .to_list()
+    .any(((id, other)) => id != school_id and name_key(other.profile.name) == key)
+}
+
 pub const database = saved_state.Database<State>.new()
 
 // Users sign in with an email address that they've shown is theirs. Their session is in a cookie.
@@ -103,6 +116,14 @@ pub State is saved_state.Stored {
     has_every_school = schools.all_changes(before.schools, (_, _, school) => school is not none)
     kept_every_school = tx.keeps_rule("a school is never deleted", has_every_school)
     proved require kept_every_school
+
+    has_own_names = schools.all_changes(before.schools, (id, was, school) => {
+      name = school?.profile.name else return true
+      was?.profile.name == name or not after.has_namesake(id, name)
+    })
+
+    kept_own_names = tx.keeps_rule("no two schools have the same name", has_own_names)
+    proved require kept_own_names
 
     has_checked_grades = sheet_rules.keeps_checked_grades(before, after, tx)
     kept_grades = tx.keeps_rule(

@@ -87,6 +87,16 @@ test "a school can't be deleted" {
     == "a school is never deleted"
 }
 
+test "a school can't take another's name, whatever its capitals or spacing" {
+  rule = "no two schools have the same name"
+  var before = at_stage(:draft), elm = oak(), namesake = oak()
+  elm.profile.name = "Old Elm"
+  before.schools.put("elm", elm)
+  namesake.profile.name = each("Old Elm", "OLD ELM", " old   elm ")
+  expect broken_by("pat", before, db => db.schools.put(each("oak", "ash"), namesake)) == rule
+  expect broken_by("pat", before, db => db.schools.put("elm", namesake)) is none
+}
+
 test "grades change only while the sheet is with its school" {
   rule = "grades don't change under a sheet that's handed in or accepted"
   with_school = at_stage(each(:draft, :returned))
