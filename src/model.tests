@@ -1,0 +1,271 @@
+// Takes generated steps on the real server and on a plain model, and compares them after each one.
+// The rules' proofs would pass a server that refused everything, so this also shows that each fair
+// request goes through. The model is written from NOTES.md, and calls none of the server's code.
+import calls { Edit, Seen }
+import server/scenarios { TestClient, anonymous, kill, start }
+import ../share/departures { Departures }
+import ../share/figures { Entry, Figures }
+import ../share/forecast { Count }
+import ../share/grades { Grade }
+import ./decisions
+import ./district { set_departures }
+import ./main { play }
+import ./overview
+import ./people { invited }
+import ./places
+import ./school { Profile }
+import ./schools { add_school }
+import ./sheet { Stage, Step }
+import ./sheets { Cast }
+
+type Few = Int where 0 <= it <= 3
+type Which = oak | elm
+type Who = principal | other_principal | planner
+type Request = save(Few) | hand_in(Few) | take_back | accept | send_back
+
+type Action =
+  | next(Few)  // whichever fair step brings the sheet closer to being accepted
+  | ask(Who, Request)
+  | district_departures(Few)
+  | own_departures(Few?)
+  | set_in_lottery(Bool)
+  | toggle_last_grade
+  | crash
+
+type Actions = List<(Which, Action)> where it.size <= 24
+
+// Chance seldom gets far, so a run begins with some of these. Oak's places are accepted and then
+// stop fitting, and Elm's sheet is handed in and then returned.
+const opening: [(Which, Action)] = [
+  (:oak, :next(2)),
+  (:oak, :next(2)),
+  (:elm, :next(0)),
+  (:elm, :ask(:planner, :send_back)),
+  (:oak, :district_departures(0)),
+]
+
+type OpeningSize = Int where 0 <= it <= 5
+
+// Every school starts in kindergarten, and as many pupils leave after each grade.
+data Model {
+  grades: Size = 3,
+  own_departures: Few? = none,
+  is_in_lottery: Bool = true,
+  stage: Stage = :draft,
+  proposed: List<Count> = [],
+  published: List<Count>? = none,
+  steps: List<Step> = [],
+}
+
+// Each grade has 20 pupils. With one departure after each, the limits are 2, 1 and 0.
+fn seats(position: Int) -> Count { Count(24 - 2 * position) }
+
+fn proposal(grades: Size, first: Few) -> List<Count> {
+  List.filled_by(grades, i => Count(max(0, first - i)))
+}
+
+// Walks a year group through its grades, with its new pupils.
+fn Model.has_seats(self, group: Size, newcomers: Int, district: Few) -> Bool {
+  var enrolled = 20
+  for room in group..@grades {
+    if enrolled + newcomers > seats(room) { return false }
+    enrolled -= @own_departures else district
+  }
+
+  true
+}
+
+fn Model.fits(self, proposed: [Count], district: Few) -> Bool {
+  range_to(@grades)
+    .all(group => proposed[group] == 0 or @has_seats(group, proposed[group], district))
+}
+
+fn range_to(size: Size) -> List<Size> { List.filled_by(size, i => i) }
+
+// Returns whether the request is granted.
+fn Model.ask(edit self, who: Who, request: Request, district: Few) -> Bool {
+  allowed = if request is :accept | :send_back { Who.planner } else { Who.principal }
+  if who != allowed or not @is_in_lottery { return false }
+  match request {
+    :save(places) | :hand_in(places) => {
+      proposed = proposal(@grades, places)
+      if @stage is :handed_in or (@stage is :accepted and proposed == @proposed) { return false }
+      if request is :hand_in(_) {
+        if not @fits(proposed, district) { return false }
+        @move(:handed_in, :handed_in)
+      } else if @stage is :accepted {
+        @move(:draft, :revision_begun)
+      }
+
+      @proposed = proposed
+    }
+    :take_back if @stage is :handed_in => @move(:draft, :taken_back)
+    :send_back if @stage is :handed_in | :accepted => @move(:returned, :returned)
+    :accept if @stage is :handed_in and @fits(@proposed, district) => {
+      @move(:accepted, :accepted)
+      @published = @proposed
+    }
+    else => return false
+  }
+
+  true
+}
+
+fn Model.move(edit self, stage: Stage, step: Step) {
+  @stage = stage
+  @steps.push(step)
+}
+
+fn figures_of(grades: Size, places: Few) -> Figures {
+  entries = range_to(grades).map(i => Entry {
+    grade: Grade.all[i + 1],
+    enrolled: 20,
+    capacity: seats(i),
+    places: proposal(grades, places)[i],
+  })
+
+  Figures { entries }
+}
+
+// Returns whether the server granted the request, which is sent as an up-to-date page would.
+fn ask_server(cast: Cast, asker: TestClient, request: Request, grades: Size) -> Bool {
+  id = cast.school_id
+  is_in_lottery = cast.planner.send(Server.schools.settings(id)).is_in_lottery
+
+  // Nobody can open the sheet of a school that's out, so it's put back for a look.
+  if not is_in_lottery { cast.planner.send(Server.schools.set_in_lottery(id, true)) }
+  shown = cast.sheet()
+  if not is_in_lottery { cast.planner.send(Server.schools.set_in_lottery(id, false)) }
+
+  reply = match request {
+    :save(places) => asker.post_call(
+      Server.sheets.save(id, Edit.of(shown.figures, figures_of(grades, places)), :keep_draft)
+    )
+    :hand_in(places) => asker.post_call(
+      Server.sheets.save(id, Edit.of(shown.figures, figures_of(grades, places)), :hand_in)
+    )
+    :take_back => asker.post_call(Server.decisions.take_back(Seen.of(shown)))
+    :accept => asker.post_call(Server.decisions.accept(Seen.of(shown)))
+    :send_back => asker.post_call(Server.decisions.send_back(Seen.of(shown), "No."))
+  }
+
+  expect reply.status() < 500
+  reply.status() < 300
+}
+
+fn set_own_departures(cast: Cast, leaving: Few?) {
+  saved = cast.planner.send(Server.schools.settings(cast.school_id)).own_departures
+  own = leaving.map(it => Departures { by_grade: List.filled(Grade.all.size, Count(it)) })
+  _ = cast.planner.send(Server.schools.set_departures(cast.school_id, Edit.of(saved, own)))
+}
+
+// Returns whether the server allowed it.
+fn set_grades(cast: Cast, grades: Size) -> Bool {
+  saved = cast.planner.send(Server.schools.settings(cast.school_id)).profile
+  change = Edit.of(saved, Profile { ..saved, highest: Grade.all[grades] })
+  reply = cast.planner.post_call(Server.schools.set_profile(cast.school_id, change))
+  expect reply.status() < 500
+  reply.status() < 300
+}
+
+fn compare_directory(casts: [Cast], models: [Model]) {
+  directory = anonymous().send(Server.places.directory())
+  expect directory.awaited == models.count(it => it.is_in_lottery and it.published is none)
+  for i, model in models {
+    listed = directory.schools.first_where(it => it.id == casts[i].school_id)
+    expect listed.map(it => it.places.map(line => line.places))
+      == if model.is_in_lottery { model.published } else { none }
+  }
+}
+
+fn compare_sheet(cast: Cast, model: Model, district: Few) {
+  summaries = cast.ann.send(Server.overview.all()).summaries
+  expect summaries.size == if model.is_in_lottery { 1 } else { 0 }
+  summary = summaries.first() else return
+  opened = cast.ann.send(Server.sheets.open(cast.school_id))
+  expect opened.review.stage == model.stage
+  expect opened.history.reversed().map(past => past.step) == model.steps
+  expect summary.published == model.published.map(it => it.sum(places => Int(places)))
+
+  // A grade that was added since the last save is blank, and then there are no limits to show.
+  if model.proposed.size < model.grades {
+    expect summary.could_add is none
+    return
+  }
+
+  // Each limit is found by admitting one child at a time.
+  var could_add = 0, too_many = 0, outdated = 0
+  for group in 0..3 {
+    var limit = 0
+    while group < model.grades and model.has_seats(group, limit + 1, district) { limit += 1 }
+    outdated += max(0, (model.published?.get(group) else 0) - limit)
+    if group >= model.grades { continue }
+    could_add += max(0, limit - model.proposed[group])
+    too_many += max(0, model.proposed[group] - limit)
+  }
+
+  expect (summary.could_add, summary.too_many, summary.outdated)
+    == (some(could_add), too_many, outdated)
+  expect summary.proposed == model.proposed[..model.grades].sum(places => Int(places))
+}
+
+test "the server agrees with a plain model of two schools" (
+  opening_size: OpeningSize,
+  actions: Actions,
+) with scenarios {
+  set_time_limit(5m)
+  play(() => {
+    (oak, (bo, bo_id)) = (Cast(), invited("bo"))
+    elm = Cast { ..oak, ann: bo, ann_id: bo_id, school_id: add_school(oak.planner, "Elm") }
+    oak.planner.send(Server.schools.add_principal(elm.school_id, bo_id))
+    set_departures(oak.planner, 1, 1)
+    casts = [oak, elm]
+
+    var models = [Model {}, Model {}], district: Few = 1
+    for (which, action) in opening[..opening_size] + actions {
+      (cast, other) = (casts[Int(which)], casts[1 - Int(which)])
+      edit model = models[Int(which)]
+      match action {
+        :next(places) => {
+          is_waiting = model.stage is :handed_in
+          (who, request) = if is_waiting {
+            (Who.planner, Request.accept)
+          } else {
+            (Who.principal, Request.hand_in(places))
+          }
+
+          asker = if is_waiting { cast.planner } else { cast.ann }
+          expect ask_server(cast, asker, request, model.grades) == model.ask(who, request, district)
+        }
+        :ask(who, request) => {
+          asker = [cast.ann, other.ann, cast.planner][Int(who)]
+          expect ask_server(cast, asker, request, model.grades) == model.ask(who, request, district)
+        }
+        :district_departures(leaving) => {
+          set_departures(cast.planner, leaving, leaving)
+          district = leaving
+        }
+        :own_departures(leaving) => {
+          set_own_departures(cast, leaving)
+          model.own_departures = leaving
+        }
+        :set_in_lottery(is_in) => {
+          cast.planner.send(Server.schools.set_in_lottery(cast.school_id, is_in))
+          model.is_in_lottery = is_in
+        }
+        :toggle_last_grade => {
+          (grades, is_with_school) = (5 - model.grades, model.stage is :draft | :returned)
+          expect set_grades(cast, grades) == is_with_school
+          if is_with_school { model.grades = grades }
+        }
+        :crash => {
+          kill()
+          start([])
+        }
+      }
+
+      compare_directory(casts, models)
+      for i, each_model in models { compare_sheet(casts[i], each_model, district) }
+    }
+  })
+}
