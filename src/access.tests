@@ -1,5 +1,6 @@
 import calls { Edit, Seen }
 import server/access_test { Customer }
+import server/request_search
 import server/scenarios { TestClient, anonymous }
 import server/two_worlds
 import ../share/departures { Departures }
@@ -10,7 +11,7 @@ import ./people { invited }
 import ./school { Profile }
 import ./schools { add_school }
 import ./sheets { Cast, proposing }
-import ./decisions
+import ./decisions { accepting, returning }
 
 // This fails if a user can see or change what's another's, or use what's only for staff. It finds
 // each export by itself.
@@ -24,7 +25,17 @@ test "each route keeps users apart" with scenarios {
   ])
 }
 
-// The test above lets a `:shared` route send anything. This one plays a scene twice, changing only
+// A proof says nothing of a request that panics, and doesn't cover the guarded rule about names.
+// Each seed takes several seconds, so for a longer search, give `each` more of them.
+test "no request breaks a rule or gets a 500" with scenarios {
+  set_time_limit(5m)
+
+  // Joining is turned off, and a reset takes a code from a mail. Each has its own scenes.
+  except: [Str] = ["POST /_calls/account/join", "POST /_calls/reset/set_password"]
+  request_search.run(play, each(0, 1, 2, 3), set_up_for_search, except: except)
+}
+
+// The access test lets a `:shared` route send anything. This one plays a scene twice, changing only
 // a secret, and fails if any route then sends an outsider something different.
 test "only staff can tell what a member's email address is" with scenarios {
   set_time_limit(5m)
@@ -82,6 +93,21 @@ fn set_up_users(name: Str) -> Customer {
     refused: [(signed_out, "/_calls/account/my_name"), (clerk, only_for_admins)],
     leavers: [(leaver, admin.new_call(Server.people.set_disabled(leaver_id, true)))],
   }
+}
+
+// The search replays parts of this in other orders, so it takes a sheet through every stage.
+fn set_up_for_search(name: Str) -> Customer {
+  (planner, (ann, ann_id)) = (signed_in("admin"), invited(name))
+  cast = Cast { planner, ann, ann_id, school_id: add_school(planner, "{name} school") }
+  planner.send(Server.schools.add_principal(cast.school_id, ann_id))
+  cast.hand_in(proposing(1, 1, 1))
+  ann.send(Server.decisions.take_back(Seen.of(cast.sheet())))
+  cast.hand_in(proposing(2, 1, 1))
+  planner.send(returning(cast))
+  cast.hand_in(proposing(3, 1, 1))
+  planner.send(accepting(cast))
+  cast.hand_in(proposing(4, 1, 1))
+  Customer { people: [ann], staff: [planner] }
 }
 
 // The test changes one input at a time, so by itself it can't raise a first grade past the last, or

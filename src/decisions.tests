@@ -135,6 +135,24 @@ test "of an acceptance, a return and a taking back that race, exactly one is mad
   })
 }
 
+// Changes take effect one at a time, so these are all the ways that the race above can end.
+test "whichever of an acceptance, a return and a taking back comes first, the others are refused" {
+  play(() => {
+    (cast, (other_planner, _)) = (Cast(), invited("pat", :planner))
+    cast.hand_in(proposing(1, 1, 1))
+    people = [copy cast.planner, other_planner, copy cast.ann]
+    sent = [accepting(cast), returning(cast), taking_back(cast)]
+    (first, stride) = (each(0..3), each(1, 2))
+    people[first].send(sent[first])
+    for late in [(first + stride) % 3, (first + 2 * stride) % 3] {
+      expect people[late].send(sent[late]) fails e and e.code == "changed_elsewhere"
+    }
+
+    expect steps(cast) == [Step.handed_in, [Step.accepted, Step.returned, Step.taken_back][first]]
+    expect published(cast) == if first == 0 { some([1, 1, 1]) } else { none }
+  })
+}
+
 test "an acceptance is saved whole and once, even if the server crashes or its disk fails" {
   play(() => {
     cast = Cast()
