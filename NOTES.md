@@ -35,7 +35,7 @@ The brief is silent on these. Each says what the app does today.
 - A planner decides on exactly the figures and departures that they were shown.
 - Visitors see just the places that were last accepted. A revision changes nothing for them until
   it's accepted too.
-- A sheet's history is never rewritten.
+- Each change of stage adds one step to a sheet's history, which is never rewritten.
 
 ## Other rules that people will notice
 - A draft may have blanks and too many places. Its limits show once every enrollment and capacity is
@@ -50,10 +50,12 @@ The brief is silent on these. Each says what the app does today.
   accepted. Places that are already public stay so, with a warning for the planner and the school.
 - A school's grades can't be changed while its sheet is handed in or accepted. Return it first.
 - A school can have several principals, and a principal several schools. Someone who is disabled, or
-  is made a planner, is taken off their schools.
-- No two schools have the same name, whatever its capitals or spacing.
+  is made a planner, even by a second invitation, is taken off their schools.
+- No two schools have the same name, whatever its capitals or spacing, so "Oak Hill" rules out
+  "Oakhill".
 - A school is never deleted. While it's out of the lottery, visitors don't see it, and nobody can open
   or change its sheet.
 - The due date refuses nothing. From the next day, by the reader's calendar, a sheet counts as overdue
   if it's still with its school and none of its places has been accepted.
-- A school's principals are emailed when its sheet is accepted or returned.
+- A school's principals are emailed when its sheet is accepted or returned. Mail that's still
+  waiting is dropped for someone who has been taken off the school.

@@ -14,28 +14,48 @@ Nobody can join without an invitation. An admin can demote or disable any other 
 
 ## What's proved
 `stet prove` proves these for every input, or for every change that the server can make.
+
+**Limits**
 - The most that a grade can offer is the smallest spare capacity that its year group meets in that grade or a later one, and never below zero.
 - A sheet's figures pass the check exactly when nothing is blank, and no year group that takes new pupils outgrows a room.
-- No sheet is handed in or accepted unless it has its school's grades and passes that check, with the departures of the time. Listing a school's grades and choosing its departures are only tested.
-- Only a school's own principals change its figures, hand them in or take them back, and figures don't change while they're with the planner.
-- Only a planner accepts or returns a sheet, and nobody accepts one that they handed in. Only a planner changes a school or the district's settings.
-- A school's saved public places change only when its sheet is accepted, and then to that sheet's places. That visitors are shown those is only tested.
-- Only a planner or one of a school's principals can open its sheet and history. The compiler checks that the only other code that can read them is the code that checks these rules.
-- No step in a sheet's history is changed or removed. That each step is recorded is only tested.
+- Each grade's verdict, such as "3 too many" or "could offer 4 more", is the true count of pupils without a seat or of seats left over, and a sheet's totals add those up. If no public places are counted as outdated, each has a seat up to the last grade. Feeding a school's figures to these, and drawing the answers, are only tested.
 
-The proofs trust Stet's store and sign-in. Which accounts count as planners is only tested.
+**Sheets**
+- No sheet is handed in or accepted unless it has each of its school's grades and passes that check, with the school's own departures or else the district's.
+- Only a school's own principals change its figures, hand them in or take them back. Figures don't change while they're with the planner, and no sheet changes while its school is out of the lottery.
+- Only a planner or an admin accepts or returns a sheet, and nobody accepts one that they handed in.
+- A sheet is accepted, returned or taken back only if its figures, departures, stage and number of steps are those that the request says were shown, and the places that are published are those. That the page sends what it showed is only tested.
+- An up-to-date acceptance of a sound sheet, by a planner who didn't hand it in, is never refused. That other fair requests go through is only tested.
+- Each change of stage adds exactly one step to the history, with the right kind, person, time and total, and a return has a reason. No other step is added, and none is changed or removed. The order in which they're shown is only tested.
+
+**Schools and people**
+- Only a planner changes a school or the district's settings. A school is never deleted, and its grades don't change under a sheet that's handed in or accepted.
+- No school is given a name that another has. Which spellings count as the same is only tested.
+- Someone who is made a planner, is disabled or has their invitation withdrawn is left with no school. That they can't be given one afterwards is only tested.
+
+**What others see**
+- A school's public places change only when its sheet is accepted, and then to that sheet's places.
+- Visitors are sent each school in the lottery once, with just those places, and a count of the schools that have none yet. The download has one row for each of those grades, and no others. Its dates, its order, writing it as CSV and serving it are only tested.
+- Only a planner or one of a school's principals can open its sheet and history. The compiler checks that the only other code that can read them is the code that checks these rules.
+- What's on a sheet makes no difference to the visitors' list, or to the sheets, overview and refusals that another school's principal gets by reading. The same for the history, and for the replies to other calls, is only tested.
+
+The proofs trust Stet's store and sign-in, and say nothing of a call that panics, which saves nothing. They're about the changes that this build makes, and not about rows that an earlier one saved.
+
+## What's checked as it runs
+- Only a planner can set someone else's name. Each change is checked for that before it's saved.
 
 ## What's only tested
 `stet test --scripts` covers the rest:
-- The figures, totals and drawings on each screen, the download and the mail.
-- That a fair hand-in or decision goes through, and that one from an out-of-date screen is refused.
-- People acting at once, lost replies, crashes and restarts.
-- That a visitor or another school can't tell from any reply that a sheet is being revised.
+- The figures, totals and drawings on each screen.
+- That two schools' sheets, histories, warnings and public places agree with a plain model, over generated steps.
+- Who is mailed a decision. Waiting mail is dropped for someone who has left the school, and notes and reasons stay out of it.
+- Who may invite people, give roles and see email addresses, and that no route lets one school into another's data.
+- People acting at once, lost replies, crashes and restarts, and a search for a request that gets a 500.
 - A city of 500 schools, through the built server.
 
 ## Finding your way
 - share/ has the arithmetic that the page and the server both use. Start at forecast.stet.
-- src/ is the server. state.stet and sheet_rules.stet have the data and its rules, and access.stet says who may see what.
+- src/ is the server. state.stet, sheet_rules.stet and history_rules.stet have the data and its rules. access.stet says who may see what, and privacy.stet proves that sheets stay hidden.
 - site/src/ is the page, with a file for each screen.
 - src/city.tests builds a small city. For a picture of it, give `stet eval src/main.stet` the line `city()[0].planner.open_tab("/sheets").screenshot("sheets")`.
 
