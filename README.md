@@ -55,7 +55,7 @@ The proofs trust Stet's store and sign-in, and say nothing of a call that panics
 
 ## Finding your way
 - share/ has the arithmetic that the page and the server both use. Start at forecast.stet.
-- src/ is the server. state.stet, sheet_rules.stet and history_rules.stet have the data and its rules. access.stet says who may see what, and privacy.stet proves that sheets stay hidden.
+- src/ is the server. state.stet, sheet_rules.stet and history_rules.stet have the data and its rules. access.stet says who may see what. privacy.stet and sheet_proofs.stet hold only proofs.
 - site/src/ is the page, with a file for each screen.
 - src/city.tests builds a small city. For a picture of it, give `stet eval src/main.stet` the line `city()[0].planner.open_tab("/sheets").screenshot("sheets")`.
 

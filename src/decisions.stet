@@ -1,11 +1,9 @@
 // What happens to a sheet once it's handed in: a planner accepts or returns it, or a principal
-// takes it back.
+// takes it back. sheet_proofs.stet has the claims about these.
 import calls { Seen }
 import server/backend { Staff, Tx, User }
-import server/private_rows
 import ./access { Folder }
 import ./decision_mail
-import ./roles
 import ./sheet { Offer, Sheet }
 import ./sheets { Review }
 import ./state { State }
@@ -16,28 +14,6 @@ pub type Reason = Text
 
 // This is the only way that places reach visitors.
 export mutation accept(staff: Staff, edit db: State, edit tx: Tx, seen: Seen<Review>) {
-  claim if succeeds { seen.value.is_true_of(old db) }
-
-  // What's published is what was on the planner's screen, and it fits the departures that were too.
-  claim if succeeds {
-    db.offers.row(seen.value.school_id) is some(offer)
-      and offer.places == seen.value.figures.places()
-      and seen.value.figures.fault(seen.value.departures) is none
-  }
-
-  // Nothing else stops a planner from accepting a sheet.
-  spec saved = (old db).sheet(private_rows.read_as(seen.value.school_id))
-  claim if (old db).schools.row(seen.value.school_id) is some(school)
-      and school.is_in_lottery
-      and roles.is_planner(staff.role)
-      and seen.value.is_true_of(old db)
-      and saved.stage is :handed_in
-      and saved.handed_in_by != old tx.user_id
-      and saved.figures.grades() == school.grades()
-      and saved.figures.fault(seen.value.departures) is none {
-    succeeds
-  }
-
   folder = access.active_folder(db, User.of_staff(staff), seen.value.school_id)
   sheet = sheet_as_seen(db, folder, seen)
   if sheet.stage is not :handed_in { fail calls.invalid("This sheet hasn't been handed in.") }
@@ -61,8 +37,6 @@ export mutation send_back(
   seen: Seen<Review>,
   reason: Reason,
 ) {
-  claim if succeeds { seen.value.is_true_of(old db) }
-
   folder = access.active_folder(db, User.of_staff(staff), seen.value.school_id)
   sheet = sheet_as_seen(db, folder, seen)
   if sheet.stage is :draft | :returned {
@@ -75,8 +49,6 @@ export mutation send_back(
 }
 
 export mutation take_back(user: User, edit db: State, edit tx: Tx, seen: Seen<Review>) {
-  claim if succeeds { seen.value.is_true_of(old db) }
-
   folder = access.folder_to_edit(db, user, seen.value.school_id)
   sheet = sheet_as_seen(db, folder, seen)
   if sheet.stage is not :handed_in { fail calls.invalid("This sheet isn't with the planner.") }

@@ -18,6 +18,7 @@ import ./history_rules
 import ./people
 import ./privacy  // so that its claims are proved
 import ./routes
+import ./sheet_proofs  // so that its claims are proved
 import ./sheet_rules
 import ./state { database }
 

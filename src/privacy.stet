@@ -60,6 +60,8 @@ pub fn overview_hides_others(
   if not is_outsider(db, user, school_id) { return proof_only(true) }
   before = outcome(() => overview.all(user, db))
   db.put_sheet(school_id, other)
+
+  // The user has the same folders as before, and each still holds the same sheet.
   prove identical(access.folders(db, user), access.folders(old db, user))
   prove every folder in access.folders(db, user) { folder.id != school_id }
   prove every folder in access.folders(db, user) {

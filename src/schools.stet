@@ -141,6 +141,9 @@ pub spec fn has_no_school(db: State, person_id: Str) -> Bool {
 // For someone who has left, or is no longer a principal.
 pub fn remove_from_all(edit db: State, person_id: Str) {
   claim has_no_school(db, person_id)
+  claim every id: Text {
+    db.schools.row(id)?.profile == (old db).schools.row(id)?.profile
+  }
 
   for id in db.schools.all().keys() {
     var school = db.schools.get(id) else continue

@@ -102,12 +102,6 @@ export mutation save(
   change: Edit<Figures>,
   intent: Intent,
 ) -> Figures {
-  // The form goes on from `result`, so what a principal is shown as saved is what was saved.
-  claim if succeeds {
-    saved = db.sheet(private_rows.read_as(id))
-    saved.figures == result and (saved.stage is :handed_in) == (intent is :hand_in)
-  }
-
   folder = access.folder_to_edit(db, user, id)
   sheet = folder.sheet(db)
   if sheet.stage is :handed_in {

@@ -1,0 +1,66 @@
+// What each mutation of a sheet does with the request that it's given. Each function here only
+// calls one, and nothing calls it. On the mutations themselves, these claims would crowd the proofs
+// of `State.rules`, which then aren't found.
+import calls { Edit, Seen }
+import server/backend { Staff, Tx, User }
+import server/private_rows
+import ../share/figures { Figures }
+import ./decisions { Reason }
+import ./roles
+import ./sheets { Intent, Review }
+import ./state { State }
+
+pub fn accepting(staff: Staff, edit db: State, edit tx: Tx, seen: Seen<Review>) {
+  claim if succeeds { seen.value.is_true_of(old db) }
+
+  // What's published is what was on the planner's screen, and it fits the departures that were too.
+  claim if succeeds {
+    db.offers.row(seen.value.school_id) is some(offer)
+      and offer.places == seen.value.figures.places()
+      and seen.value.figures.fault(seen.value.departures) is none
+  }
+
+  // Nothing else stops a planner from accepting a sheet.
+  spec saved = (old db).sheet(private_rows.read_as(seen.value.school_id))
+  claim if (old db).schools.row(seen.value.school_id) is some(school)
+      and school.is_in_lottery
+      and roles.is_planner(staff.role)
+      and seen.value.is_true_of(old db)
+      and saved.stage is :handed_in
+      and saved.handed_in_by != old tx.user_id
+      and saved.figures.grades() == school.grades()
+      and saved.figures.fault(seen.value.departures) is none {
+    succeeds
+  }
+
+  decisions.accept(staff, edit db, edit tx, seen)
+}
+
+pub fn returning(staff: Staff, edit db: State, edit tx: Tx, seen: Seen<Review>, reason: Reason) {
+  claim if succeeds { seen.value.is_true_of(old db) }
+
+  decisions.send_back(staff, edit db, edit tx, seen, reason)
+}
+
+pub fn taking_back(user: User, edit db: State, edit tx: Tx, seen: Seen<Review>) {
+  claim if succeeds { seen.value.is_true_of(old db) }
+
+  decisions.take_back(user, edit db, edit tx, seen)
+}
+
+pub fn saving(
+  user: User,
+  edit db: State,
+  edit tx: Tx,
+  id: Text,
+  change: Edit<Figures>,
+  intent: Intent,
+) -> Figures {
+  // The form goes on from `result`, so what a principal is shown as saved is what was saved.
+  claim if succeeds {
+    saved = db.sheet(private_rows.read_as(id))
+    saved.figures == result and (saved.stage is :handed_in) == (intent is :hand_in)
+  }
+
+  sheets.save(user, edit db, edit tx, id, change, intent)
+}
