@@ -2,11 +2,11 @@ import calls { Edit }
 import test_tabs { BrowserTab, css }
 import server/scenarios { wait }
 import ./account { joined, signed_in }
-import ./decisions { accepting }
+import ./decisions { accepting, returning }
 import ./district { Settings, set_departures }
 import ./main { play }
 import ./places { accept_elm }
-import ./schools { add_school }
+import ./schools { add_school, regrade }
 import ./sheets { Cast, proposing }
 
 with scenarios
@@ -58,6 +58,42 @@ test "accepted places that no longer fit are flagged, and stay public" with test
     _ = cast.ann.send(cast.saving(proposing(16, 6, 0), :keep_draft))
     expect table_rows(cast.planner.open_tab("/sheets"))
       == ["Oak|Being revised|22|2|19|3 places over the limit"]
+  })
+}
+
+// Checks both of the places where the warning is shown, for the planner and for the school.
+fn expect_no_room_for(cast: Cast, places: Int) {
+  for person in [cast.planner, cast.ann] {
+    tab = person.open_tab("/sheets")
+    expect tab.is_visible("No room for {places} public places")
+    tab.visit("/sheets/{cast.school_id}")
+    expect tab.is_visible("No room for {places} of them")
+  }
+}
+
+test "a draft with a blank, or with rooms that nobody has accepted, doesn't end that warning"
+    with test_tabs {
+  play(() => {
+    cast = Cast()
+    cast.hand_in(proposing(15, 8, 0))
+    cast.planner.send(accepting(cast))
+    set_departures(cast.planner, 2, 1)
+    var draft = proposing(15, 8, 0)
+    draft.entries[2].capacity = each(none, 300)
+    _ = cast.ann.send(cast.saving(draft, :keep_draft))
+    expect_no_room_for(cast, 4)
+  })
+}
+
+test "public places in a grade that has gone are flagged, though a new grade is still blank"
+    with test_tabs {
+  play(() => {
+    cast = Cast()
+    cast.hand_in(proposing(15, 8, 0))
+    cast.planner.send(accepting(cast))
+    cast.planner.send(returning(cast))
+    regrade(cast.planner, cast.school_id, :grade_1, :grade_3)
+    expect_no_room_for(cast, 15)
   })
 }
 
