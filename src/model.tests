@@ -21,7 +21,8 @@ import ./sheets { Cast }
 type Few = Int where 0 <= it <= 3
 type Which = oak | elm
 type Who = principal | other_principal | planner
-type Request = save(Few) | hand_in(Few) | take_back | accept | send_back
+type Rooms = usual | larger | one_blank
+type Request = save(Few, Rooms) | hand_in(Few, Rooms) | take_back | accept | send_back
 
 type Action =
   | next(Few)  // whichever fair step brings the sheet closer to being accepted
@@ -35,16 +36,17 @@ type Action =
 type Actions = List<(Which, Action)> where it.size <= 24
 
 // Chance seldom gets far, so a run begins with some of these. Oak's places are accepted and then
-// stop fitting, and Elm's sheet is handed in and then returned.
+// stop fitting, and Elm's sheet is handed in and then returned. Oak then drafts larger rooms.
 const opening: [(Which, Action)] = [
   (:oak, :next(2)),
   (:oak, :next(2)),
   (:elm, :next(0)),
   (:elm, :ask(:planner, :send_back)),
   (:oak, :district_departures(0)),
+  (:oak, :ask(:principal, :save(2, :larger))),
 ]
 
-type OpeningSize = Int where 0 <= it <= 5
+type OpeningSize = Int where 0 <= it <= 6
 
 // Every school starts in kindergarten, and as many pupils leave after each grade.
 data Model {
@@ -53,12 +55,16 @@ data Model {
   is_in_lottery: Bool = true,
   stage: Stage = :draft,
   proposed: List<Count> = [],
+  rooms: Rooms = :usual,
   published: List<Count>? = none,
+  accepted_rooms: Rooms = :usual,
   steps: List<Step> = [],
 }
 
-// Each grade has 20 pupils. With one departure after each, the limits are 2, 1 and 0.
-fn seats(position: Int) -> Count { Count(24 - 2 * position) }
+// Each grade has 20 pupils. With one departure after each, the usual limits are 2, 1 and 0.
+fn seats(rooms: Rooms, position: Int) -> Count {
+  Count((if rooms is :larger { 26 } else { 24 }) - 2 * position)
+}
 
 fn proposal(grades: Size, first: Few) -> List<Count> {
   List.filled_by(grades, i => Count(max(0, first - i)))
@@ -68,16 +74,40 @@ fn proposal(grades: Size, first: Few) -> List<Count> {
 fn Model.has_seats(self, group: Size, newcomers: Int, district: Few) -> Bool {
   var enrolled = 20
   for room in group..@grades {
-    if enrolled + newcomers > seats(room) { return false }
+    if enrolled + newcomers > seats(@rooms, room) { return false }
     enrolled -= @own_departures else district
   }
 
   true
 }
 
-fn Model.fits(self, proposed: [Count], district: Few) -> Bool {
-  range_to(@grades)
-    .all(group => proposed[group] == 0 or @has_seats(group, proposed[group], district))
+// Admits one child at a time. A grade that the school doesn't have admits nobody.
+fn Model.limit(self, group: Size, district: Few) -> Int {
+  var limit = 0
+  while group < @grades and @has_seats(group, limit + 1, district) { limit += 1 }
+  limit
+}
+
+// A grade that was added since the last save is blank too.
+fn Model.has_blank(self) -> Bool { @rooms is :one_blank or @proposed.size < @grades }
+
+fn Model.fits(self, district: Few) -> Bool {
+  not @has_blank() and range_to(@grades).all(group => @proposed[group] <= @limit(group, district))
+}
+
+// A public place needs a seat in the rooms that were accepted, whatever has been drafted since, and
+// in the sheet's latest rooms too, once they're all known.
+fn Model.outdated(self, district: Few) -> Int {
+  published = @published else return 0
+  accepted = Model { ..self, rooms: @accepted_rooms, grades: min(@grades, published.size) }
+  var outdated = 0
+  for group, places in published {
+    var limit = accepted.limit(group, district)
+    if not @has_blank() { limit = min(limit, @limit(group, district)) }
+    outdated += max(0, places - limit)
+  }
+
+  outdated
 }
 
 fn range_to(size: Size) -> List<Size> { List.filled_by(size, i => i) }
@@ -87,23 +117,25 @@ fn Model.ask(edit self, who: Who, request: Request, district: Few) -> Bool {
   allowed = if request is :accept | :send_back { Who.planner } else { Who.principal }
   if who != allowed or not @is_in_lottery { return false }
   match request {
-    :save(places) | :hand_in(places) => {
-      proposed = proposal(@grades, places)
-      if @stage is :handed_in or (@stage is :accepted and proposed == @proposed) { return false }
-      if request is :hand_in(_) {
-        if not @fits(proposed, district) { return false }
+    :save(places, rooms) | :hand_in(places, rooms) => {
+      typed = Model { ..copy self, proposed: proposal(@grades, places), rooms }
+      if @stage is :handed_in or (@stage is :accepted and typed == self) { return false }
+      if request is :hand_in(_, _) {
+        if not typed.fits(district) { return false }
         @move(:handed_in, :handed_in)
       } else if @stage is :accepted {
         @move(:draft, :revision_begun)
       }
 
-      @proposed = proposed
+      @proposed = typed.proposed
+      @rooms = rooms
     }
     :take_back if @stage is :handed_in => @move(:draft, :taken_back)
     :send_back if @stage is :handed_in | :accepted => @move(:returned, :returned)
-    :accept if @stage is :handed_in and @fits(@proposed, district) => {
+    :accept if @stage is :handed_in and @fits(district) => {
       @move(:accepted, :accepted)
       @published = @proposed
+      @accepted_rooms = @rooms
     }
     else => return false
   }
@@ -116,11 +148,11 @@ fn Model.move(edit self, stage: Stage, step: Step) {
   @steps.push(step)
 }
 
-fn figures_of(grades: Size, places: Few) -> Figures {
+fn figures_of(grades: Size, places: Few, rooms: Rooms) -> Figures {
   entries = range_to(grades).map(i => Entry {
     grade: Grade.all[i + 1],
     enrolled: 20,
-    capacity: seats(i),
+    capacity: if rooms is :one_blank and i == 0 { none } else { some(seats(rooms, i)) },
     places: proposal(grades, places)[i],
   })
 
@@ -138,11 +170,11 @@ fn ask_server(cast: Cast, asker: TestClient, request: Request, grades: Size) -> 
   if not is_in_lottery { cast.planner.send(Server.schools.set_in_lottery(id, false)) }
 
   reply = match request {
-    :save(places) => asker.post_call(
-      Server.sheets.save(id, Edit.of(shown.figures, figures_of(grades, places)), :keep_draft)
+    :save(places, rooms) => asker.post_call(
+      Server.sheets.save(id, Edit.of(shown.figures, figures_of(grades, places, rooms)), :keep_draft)
     )
-    :hand_in(places) => asker.post_call(
-      Server.sheets.save(id, Edit.of(shown.figures, figures_of(grades, places)), :hand_in)
+    :hand_in(places, rooms) => asker.post_call(
+      Server.sheets.save(id, Edit.of(shown.figures, figures_of(grades, places, rooms)), :hand_in)
     )
     :take_back => asker.post_call(Server.decisions.take_back(Seen.of(shown)))
     :accept => asker.post_call(Server.decisions.accept(Seen.of(shown)))
@@ -186,26 +218,15 @@ fn compare_sheet(cast: Cast, model: Model, district: Few) {
   expect opened.review.stage == model.stage
   expect opened.history.reversed().map(past => past.step) == model.steps
   expect summary.published == model.published.map(it => it.sum(places => Int(places)))
-
-  // A grade that was added since the last save is blank, and then there are no limits to show.
-  if model.proposed.size < model.grades {
+  expect summary.outdated == model.outdated(district)
+  if model.has_blank() {
     expect summary.could_add is none
     return
   }
 
-  // Each limit is found by admitting one child at a time.
-  var could_add = 0, too_many = 0, outdated = 0
-  for group in 0..3 {
-    var limit = 0
-    while group < model.grades and model.has_seats(group, limit + 1, district) { limit += 1 }
-    outdated += max(0, (model.published?.get(group) else 0) - limit)
-    if group >= model.grades { continue }
-    could_add += max(0, limit - model.proposed[group])
-    too_many += max(0, model.proposed[group] - limit)
-  }
-
-  expect (summary.could_add, summary.too_many, summary.outdated)
-    == (some(could_add), too_many, outdated)
+  unused = range_to(model.grades).map(group => model.limit(group, district) - model.proposed[group])
+  expect summary.could_add == unused.sum(places => max(0, places))
+  expect summary.too_many == unused.sum(places => max(0, -places))
   expect summary.proposed == model.proposed[..model.grades].sum(places => Int(places))
 }
 
@@ -231,7 +252,7 @@ test "the server agrees with a plain model of two schools" (
           (who, request) = if is_waiting {
             (Who.planner, Request.accept)
           } else {
-            (Who.principal, Request.hand_in(places))
+            (Who.principal, Request.hand_in(places, :usual))
           }
 
           asker = if is_waiting { cast.planner } else { cast.ann }
