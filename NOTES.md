@@ -48,6 +48,8 @@ The brief is silent on these. Each says what the app does today.
 - An accepted sheet becomes a revision when a change to it is saved.
 - New departures apply to every sheet at once. A sheet that they put over its limit can't be
   accepted. Places that are already public stay so, with a warning for the planner and the school.
+- That warning counts each public place that has no seat by the last accepted figures, or by the
+  sheet's latest, or whose grade has gone. So a draft can add to it, but can't end it.
 - A school's grades can't be changed while its sheet is handed in or accepted. Return it first.
 - A school can have several principals, and a principal several schools. Someone who is disabled, or
   is made a planner, even by a second invitation, is taken off their schools.

@@ -18,7 +18,7 @@ Nobody can join without an invitation. An admin can demote or disable any other 
 **Limits**
 - The most that a grade can offer is the smallest spare capacity that its year group meets in that grade or a later one, and never below zero.
 - A sheet's figures pass the check exactly when nothing is blank, and no year group that takes new pupils outgrows a room.
-- Each grade's verdict, such as "3 too many" or "could offer 4 more", is the true count of pupils without a seat or of seats left over, and a sheet's totals add those up. If no public places are counted as outdated, each has a seat up to the last grade. Feeding a school's figures to these, and drawing the answers, are only tested.
+- Each grade's verdict, such as "3 too many" or "could offer 4 more", is the true count of pupils without a seat or of seats left over, and a sheet's totals add those up. If no public places are counted as outdated, each has a seat up to the last grade, by the last accepted figures and by the latest if they're complete. Feeding a school's figures to these, and drawing the answers, are only tested.
 
 **Sheets**
 - No sheet is handed in or accepted unless it has each of its school's grades and passes that check, with the school's own departures or else the district's.
@@ -34,7 +34,7 @@ Nobody can join without an invitation. An admin can demote or disable any other 
 - Someone who is made a planner, is disabled or has their invitation withdrawn is left with no school. That they can't be given one afterwards is only tested.
 
 **What others see**
-- A school's public places change only when its sheet is accepted, and then to that sheet's places.
+- A school's public places change only when its sheet is accepted, and then to that sheet's places. The figures that they were accepted on are kept through a revision.
 - Visitors are sent each school in the lottery once, with just those places, and a count of the schools that have none yet. The download has one row for each of those grades, and no others. Its dates, its order, writing it as CSV and serving it are only tested.
 - Only a planner or one of a school's principals can open its sheet and history. The compiler checks that the only other code that can read them is the code that checks these rules.
 - What's on a sheet makes no difference to the visitors' list, or to the sheets, overview and refusals that another school's principal gets by reading. The same for the history, and for the replies to other calls, is only tested.

@@ -71,23 +71,42 @@ pub fn totals(forecast: Forecast) -> Totals {
 }
 
 // How many of the places that visitors see no longer fit. They stay public during a revision, even
-// if its figures, or new departures, show that there's less room than was thought.
-pub fn outdated_places(forecast: Forecast, published: [GradePlaces]) -> Int {
+// if its figures, or new departures, show that there's less room than was thought. A place has to
+// fit both the `accepted` figures and the `latest`, so a draft can add to the count but can't hide
+// it.
+pub fn outdated_places(published: [GradePlaces], accepted: Forecast?, latest: Forecast?) -> Int {
   // One grade's spare room can't make up for another's lack of it.
-  claim result == published.sum(offered => outdated_in_grade(forecast, offered))
+  claim result == published.sum(offered => outdated_by_either(offered, accepted, latest))
 
   // With no warning, every child who's given a public place has a seat up to the last grade.
-  claim if result == 0 {
-    every offered in published {
-      offered.places == 0 or any group, line in forecast.lines {
-        line.grade == offered.grade and every room in group..forecast.lines.size {
-          forecast.staying(group, room) + offered.places <= forecast.lines[room].capacity
-        }
+  claim if result == 0 and accepted is some(known) { seats_all(known, published) }
+  claim if result == 0 and latest is some(known) { seats_all(known, published) }
+
+  published.sum(offered => outdated_by_either(offered, accepted, latest))
+}
+
+spec fn seats_all(forecast: Forecast, published: [GradePlaces]) -> Bool {
+  every offered in published {
+    offered.places == 0 or any group, line in forecast.lines {
+      line.grade == offered.grade and every room in group..forecast.lines.size {
+        forecast.staying(group, room) + offered.places <= forecast.lines[room].capacity
       }
     }
   }
+}
 
-  published.sum(offered => outdated_in_grade(forecast, offered))
+fn outdated_by_either(offered: GradePlaces, first: Forecast?, second: Forecast?) -> Count {
+  // A place that fits neither is counted once.
+  claim result == 0
+    or (first is some(one) and result == outdated_in_grade(one, offered))
+    or (second is some(other) and result == outdated_in_grade(other, offered))
+  claim if first is some(known) { result >= outdated_in_grade(known, offered) }
+  claim if second is some(known) { result >= outdated_in_grade(known, offered) }
+
+  max(
+    first.map(it => outdated_in_grade(it, offered)) else 0,
+    second.map(it => outdated_in_grade(it, offered)) else 0,
+  )
 }
 
 fn outdated_in_grade(forecast: Forecast, offered: GradePlaces) -> Count {

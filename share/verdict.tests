@@ -15,6 +15,21 @@ test "public places are outdated grade by grade, and all of them if their grade 
     GradePlaces { grade: :grade_1, places: 10 },
   ]
 
-  expect outdated_places(school, published[..1]) == 0 and outdated_places(school, []) == 0
-  expect outdated_places(school, published[..2]) == 2 and outdated_places(school, published) == 12
+  (accepted, latest) = each<(Forecast?, Forecast?)>(
+    (some(school), none),
+    (none, some(school)),
+    (some(school), some(school)),
+  )
+  expect List.filled_by(4, size => outdated_places(published[..size], accepted, latest))
+    == [0, 0, 2, 12]
+}
+
+test "each grade's public places go by the accepted or the latest figures, whichever are tighter" {
+  published = [
+    GradePlaces { grade: :pre_k, places: 9 },
+    GradePlaces { grade: :kindergarten, places: 9 },
+  ]
+  accepted = forecast_of([(23, 30, 0, 0), (20, 40, 0, 0)])
+  latest = forecast_of([(22, 30, 0, 0), (35, 40, 0, 0)])
+  expect outdated_places(published, accepted, latest) == 2 + 4
 }

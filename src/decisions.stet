@@ -43,7 +43,12 @@ export mutation send_back(
     fail calls.invalid("This sheet is already with its school.")
   }
 
-  db.put_sheet(folder.id, Sheet { ..sheet, stage: :returned })
+  db.put_sheet(folder.id, Sheet {
+    ..sheet,
+    stage: :returned,
+    before_revision: sheet.last_accepted(),
+  })
+
   db.record(edit tx, folder.id, :returned, sheet.figures, note: reason)
   decision_mail.notify(edit tx, folder, :returned)
 }

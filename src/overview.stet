@@ -52,7 +52,11 @@ fn summary(db: State, folder: Folder) -> Summary {
     too_many: totals?.too_many else 0,
     crowded_groups: totals?.crowded_groups else 0,
     published: published.map(lines => lines.sum(line => Int(line.places))),
-    outdated: forecast.map(it => verdict.outdated_places(it, published else [])) else 0,
+    outdated: verdict.outdated_places(
+      published else [],
+      sheets.accepted_forecast(db, folder),
+      forecast,
+    ),
   }
 }
 

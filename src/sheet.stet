@@ -4,7 +4,17 @@ import ../share/figures { Figures, GradePlaces }
 // A sheet stays `returned` while it's being corrected. Changing an accepted one makes it a draft.
 pub type Stage = draft | handed_in | returned | accepted
 
-pub data Sheet { figures: Figures = Figures {}, stage: Stage = :draft, handed_in_by: Text = "" }
+pub data Sheet {
+  figures: Figures = Figures {},
+  stage: Stage = :draft,
+  handed_in_by: Text = "",
+  before_revision: Figures? = none,  // Read this through `last_accepted`.
+}
+
+// The figures that the public places were accepted on.
+pub fn Sheet.last_accepted(self) -> Figures? {
+  if @stage is :accepted { @figures } else { @before_revision }
+}
 
 // The places that were last accepted. They're kept apart from the sheet, so that visitors can go on
 // seeing them during a revision, and never need to be shown a private row.

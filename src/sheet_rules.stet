@@ -65,11 +65,13 @@ fn SheetChange.new(before: State, after: State, tx: Tx, id: Str) -> SheetChange 
   }
 }
 
-// All that anyone else can do is decide, which changes only the stage.
+// All that anyone else can do is decide. `keeps_last_accepted` covers the rest of the sheet.
 pub fn SheetChange.is_principals_own(self) -> Bool {
   @is_by_its_principal
     or @now == @was
-    or (@now.stage is :accepted | :returned and @now == Sheet { ..@was, stage: @now.stage })
+    or (@now.stage is :accepted | :returned
+      and @now.figures == @was.figures
+      and @now.handed_in_by == @was.handed_in_by)
 }
 
 pub fn SheetChange.keeps_handed_in_figures(self) -> Bool {
@@ -97,6 +99,13 @@ pub fn SheetChange.shows_last_accepted(self) -> Bool {
   } else {
     @new_offer == @old_offer
   }
+}
+
+// The public places are checked against these figures for as long as they're public.
+pub fn SheetChange.keeps_last_accepted(self) -> Bool {
+  @now.stage is :accepted
+    or @now.before_revision
+      == if @was.stage is :accepted { some(@was.figures) } else { @was.before_revision }
 }
 
 pub fn SheetChange.is_frozen_out_of_lottery(self) -> Bool {

@@ -4,6 +4,7 @@ import server/backend { Tx, User }
 import server/private_rows
 import ../share/departures { Departures }
 import ../share/figures { Figures, GradePlaces }
+import ../share/forecast { Forecast }
 import ../share/status { Status }
 import ./access { Folder }
 import ./account
@@ -52,6 +53,7 @@ pub data OpenSheet {
   status: Status,
   review: Review,
   published: List<GradePlaces>?,
+  accepted_forecast: Forecast?,
   history: List<PastStep>,
   may_edit: Bool,
   may_accept: Bool,
@@ -68,10 +70,18 @@ export query open(user: User, db: State, id: Text) -> OpenSheet {
     status: status_of(db, folder),
     review: Review(db, folder),
     published: db.offers.get(id)?.places,
+    accepted_forecast: accepted_forecast(db, folder),
     history: folder.history(db).map(event => past_step(db, event)),
     may_edit: folder.may_edit,
     may_accept: folder.may_accept(user.id, folder.sheet(db)),
   }
+}
+
+// The last accepted figures, with today's departures and without any grade that has gone since.
+pub fn accepted_forecast(db: State, folder: Folder) -> Forecast? {
+  (accepted, grades) = (try folder.sheet(db).last_accepted(), folder.school.grades())
+  remaining = Figures { entries: accepted.entries.filter(entry => grades.has(entry.grade)) }
+  remaining.forecast(db.departures_at(folder.school))
 }
 
 pub fn status_of(db: State, folder: Folder) -> Status {
@@ -114,16 +124,16 @@ export mutation save(
     fail calls.invalid("Nothing has changed since this sheet was accepted.")
   }
 
+  draft = Sheet { figures, before_revision: sheet.last_accepted() }
   if intent is :hand_in {
     check_sound(db, folder.school, figures)
-    db.put_sheet(id, Sheet { figures, stage: :handed_in, handed_in_by: tx.user_id })
+    db.put_sheet(id, Sheet { ..draft, stage: :handed_in, handed_in_by: tx.user_id })
     db.record(edit tx, id, :handed_in, figures, note: figures.note)
+  } else if sheet.stage is :accepted {
+    db.put_sheet(id, draft)
+    db.record(edit tx, id, :revision_begun, figures)
   } else {
-    if sheet.stage is :accepted { db.record(edit tx, id, :revision_begun, figures) }
-    db.put_sheet(id, Sheet {
-      figures,
-      stage: if sheet.stage is :returned { :returned } else { :draft },
-    })
+    db.put_sheet(id, Sheet { ..draft, stage: sheet.stage })
   }
 
   figures

@@ -164,6 +164,10 @@ pub State is saved_state.Stored {
     kept_published = tx.keeps_rule("visitors see the places that were last accepted", is_published)
     proved require kept_published
 
+    has_accepted = every_changed_sheet(before, after, tx, it => it.keeps_last_accepted())
+    kept_accepted = tx.keeps_rule("a revision keeps the last accepted figures", has_accepted)
+    proved require kept_accepted
+
     is_history_fixed = history.all_old_rows(before.history, _ => false)
     kept_history = tx.keeps_rule("a sheet's history is never rewritten", is_history_fixed)
     proved require kept_history

@@ -24,7 +24,8 @@ fn oak() -> School {
 fn put_oak(edit db: State, school: School) { db.schools.put("oak", school) }
 
 fn put_sheet(edit db: State, stage: Stage, figures: Figures, by: Str = "ann") {
-  db.put_sheet("oak", Sheet { figures, stage, handed_in_by: by })
+  before_revision = db.sheet(private_rows.read_as("oak")).last_accepted()
+  db.put_sheet("oak", Sheet { figures, stage, handed_in_by: by, before_revision })
 }
 
 fn publish(edit db: State, figures: Figures, at: Moment = Moment.epoch()) {
@@ -212,6 +213,20 @@ test "public places change only to those of a sheet that's being accepted" {
   }) is none
 
   expect broken_by(each("ann", "pat"), accepted, db => db.offers.remove("oak")) == rule
+}
+
+test "the last accepted figures can't be dropped or replaced during a revision" {
+  rule = "a revision keeps the last accepted figures"
+  var before = at_stage(:accepted)
+  if each(true, false) { put_sheet(edit before, :returned, proposing(1, 1, 1)) }
+  returned = Sheet {
+    figures: proposing(1, 1, 1),
+    stage: :returned,
+    handed_in_by: "ann",
+    before_revision: each(none, some(proposing(2, 2, 2))),
+  }
+
+  expect broken_by("pat", before, db => db.put_sheet("oak", returned)) == rule
 }
 
 test "a step in the history can't be changed or removed" {

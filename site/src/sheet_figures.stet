@@ -14,7 +14,8 @@ pub view SheetFigures(
 ) {
   live forecast = figures.forecast(sheet.review.departures)
   live totals = @forecast.map(it => verdict.totals(it))
-  live outdated = @forecast.map(it => verdict.outdated_places(it, sheet.published else [])) else 0
+  live outdated =
+    verdict.outdated_places(sheet.published else [], sheet.accepted_forecast, @forecast)
 
   <dl class="stats">
     <div><dt>"Places proposed"</dt><dd>{count_text(figures.total_places())}</dd></div>
