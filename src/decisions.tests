@@ -123,6 +123,25 @@ test "a school's grades can't change under a sheet that's handed in or accepted"
   })
 }
 
+test "a school can take its sheet back 50 times, and then waits for the planner's decision" {
+  play(() => {
+    cast = Cast()
+    for decision in [Step.returned, Step.accepted] {
+      cast.hand_in(proposing(1, 1, 1))
+      for _ in 0..50 {
+        cast.ann.send(taking_back(cast))
+        cast.hand_in(proposing(2, 1, 1))
+      }
+
+      expect cast.ann.send(taking_back(cast)) fails e and e.message.contains("Ask a planner")
+      cast.planner.send(if decision is :accepted { accepting(cast) } else { returning(cast) })
+    }
+
+    cast.hand_in(proposing(3, 1, 1))
+    expect cast.ann.send(taking_back(cast)) succeeds
+  })
+}
+
 test "of an acceptance, a return and a taking back that race, exactly one is made" {
   play(() => {
     (cast, (other_planner, _)) = (Cast(), invited("pat", :planner))
