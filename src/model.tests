@@ -290,3 +290,30 @@ test "the server agrees with a plain model of two schools" (
     }
   })
 }
+
+// The history is kept for ever and sent with its sheet, so a school that could add to it at will
+// could fill the server, and keep a planner from opening the sheet.
+test "whatever a school keeps sending by itself, its sheet and history stop growing"
+    with scenarios {
+  set_time_limit(2m)
+  play(() => {
+    cast = Cast()
+    if each(false, true) {
+      expect ask_server(cast, cast.ann, :hand_in(0, :usual), 3)
+      expect ask_server(cast, cast.planner, each(:accept, :send_back), 3)
+    }
+
+    own: [Request] = [:save(1, :usual), :hand_in(2, :usual), :take_back]
+    round = [own[each(0..3)], own[each(0..3)]]
+    var sizes = List<Size>()
+    for rounds in [55, 5] {
+      for _ in 0..rounds {
+        for request in round { _ = ask_server(cast, cast.ann, request, 3) }
+      }
+
+      sizes.push(cast.planner.post_call(Server.sheets.open(cast.school_id)).body.size)
+    }
+
+    expect sizes[1] == sizes[0]
+  })
+}
