@@ -45,6 +45,8 @@ The brief is silent on these. Each says what the app does today.
 - Each figure is a whole number from 0 to 9,999, and grades run from Pre-K to 12.
 - A planner sees drafts as soon as they're saved.
 - Returning a sheet takes a reason. An accepted sheet can be returned too, and its places stay public.
+- A school can take its sheet back 50 times between two of the planner's decisions. After that the
+  sheet stays handed in until a planner accepts or returns it.
 - An accepted sheet becomes a revision when a change to it is saved.
 - New departures apply to every sheet at once. A sheet that they put over its limit can't be
   accepted. Places that are already public stay so, with a warning for the planner and the school.

@@ -48,6 +48,7 @@ The proofs trust Stet's store and sign-in, and say nothing of a call that panics
 `stet test --scripts` covers the rest:
 - The figures, totals and drawings on each screen.
 - That two schools' sheets, histories, warnings and public places agree with a plain model, over generated steps.
+- That a school can't make its history grow without end.
 - Who is mailed a decision. Waiting mail is dropped for someone who has left the school, and notes and reasons stay out of it.
 - Who may invite people, give roles and see email addresses, and that no route lets one school into another's data.
 - People acting at once, lost replies, crashes and restarts, and a search for a request that gets a 500.

@@ -57,8 +57,27 @@ export mutation take_back(user: User, edit db: State, edit tx: Tx, seen: Seen<Re
   folder = access.folder_to_edit(db, user, seen.value.school_id)
   sheet = sheet_as_seen(db, folder, seen)
   if sheet.stage is not :handed_in { fail calls.invalid("This sheet isn't with the planner.") }
+  check_take_backs(db, folder)
   db.put_sheet(folder.id, Sheet { ..sheet, stage: :draft })
   db.record(edit tx, folder.id, :taken_back, sheet.figures)
+}
+
+// The history is kept for ever, and each of a school's other steps has to follow a decision or a
+// taking back. So this limit keeps a school from filling the server, and never stops a hand-in.
+const max_take_backs = 50
+
+fn check_take_backs(db: State, folder: Folder) {
+  var take_backs = 0
+  for event in folder.history(db) {
+    if event.step is :accepted | :returned { break }
+    if event.step is :taken_back { take_backs += 1 }
+  }
+
+  if take_backs >= max_take_backs {
+    fail calls.invalid(
+      "This sheet has been taken back {max_take_backs} times. Ask a planner to return it."
+    )
+  }
 }
 
 fn sheet_as_seen(db: State, folder: Folder, seen: Seen<Review>) -> Sheet {
