@@ -7,7 +7,7 @@ import ../share/departures { Departures }
 import ../share/grades
 import ./account { joined, signed_in }
 import ./main { play }
-import ./people { invited }
+import ./people { id_of, invited }
 import ./school { Profile }
 import ./schools { add_school }
 import ./sheets { Cast, proposing }
@@ -107,6 +107,10 @@ fn set_up_for_search(name: Str) -> Customer {
   cast.hand_in(proposing(3, 1, 1))
   planner.send(accepting(cast))
   cast.hand_in(proposing(4, 1, 1))
+
+  // Chance seldom withdraws an invitation that's still open.
+  planner.send(Server.people.invite("new-{name}", "new-{name}@example.com", :principal))
+  planner.send(Server.people.withdraw(id_of(planner, "new-{name}")))
   Customer { people: [ann], staff: [planner] }
 }
 
