@@ -77,6 +77,16 @@ test "a school can't be renamed to another's name, even one that's out of the lo
   })
 }
 
+test "a name that's pasted with an invisible character is still the same name" {
+  play(() => {
+    admin = signed_in("admin")
+    _ = add_school(admin, "Oak Hill")
+    pasted = each("Oak\u{200b}Hill", "Oak Hill\u{200e}", "Oak\u{ad} Hill")
+    expect add_school(admin, pasted) fails e
+      and e.message == "Another school already has that name."
+  })
+}
+
 test "someone who becomes a planner, or is disabled, stops being a school's principal" {
   play(() => {
     (admin, (_, ann_id)) = (signed_in("admin"), invited("ann"))
