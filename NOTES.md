@@ -55,8 +55,8 @@ The brief is silent on these. Each says what the app does today.
 - A school's grades can't be changed while its sheet is handed in or accepted. Return it first.
 - A school can have several principals, and a principal several schools. Someone who is disabled, or
   is made a planner, even by a second invitation, is taken off their schools.
-- No two schools have the same name, whatever its capitals or spacing, so "Oak Hill" rules out
-  "Oakhill".
+- No two schools have the same name, whatever its capitals, spacing or invisible characters, so
+  "Oak Hill" rules out "Oakhill".
 - A school is never deleted. While it's out of the lottery, visitors don't see it, and nobody can open
   or change its sheet.
 - The due date refuses nothing. From the next day, by the reader's calendar, a sheet counts as overdue
