@@ -87,6 +87,18 @@ test "a name that's pasted with an invisible character is still the same name" {
   })
 }
 
+// An earlier build told more spellings apart, so its data can have such a pair.
+test "a school that already has a namesake can keep its name, but can't take another's" {
+  var db = State {}
+  for name in ["Old Elm", "Old  Elm", "Oak"] {
+    db.schools.put(name, School { profile: Profile { name, neighborhood: "" } })
+  }
+
+  expect check_name_is_free(db, "Old Elm", "Old Elm") succeeds
+  expect check_name_is_free(db, "Old Elm", each("OLD ELM", "Oak")) fails _
+  expect check_name_is_free(db, each("Oak", "new"), "Old Elm") fails _
+}
+
 test "someone who becomes a planner, or is disabled, stops being a school's principal" {
   play(() => {
     (admin, (_, ann_id)) = (signed_in("admin"), invited("ann"))
