@@ -84,7 +84,7 @@ fn check_name_is_free(db: State, id: Str, name: Str) {
   // Whatever the other schools are called, one that keeps its name can have its details changed.
   claim if db.schools.row(id) is some(school) and school.profile.name == name { succeeds }
 
-  if db.has_namesake(id, name) {
+  if db.schools.get(id)?.profile.name != name and db.has_namesake(id, name) {
     fail calls.invalid("Another school already has that name.", field: "name")
   }
 }
