@@ -7,7 +7,7 @@ import ./account { signed_in }
 import ./district { set_departures }
 import ./main { play }
 import ./people { invited }
-import ./schools { add_school }
+import ./schools { add_school, regrade }
 
 with scenarios
 
@@ -234,6 +234,22 @@ test "an open form follows a change to the school's grades and departures" with 
     _ = cast.planner.send(Server.schools.set_profile(cast.school_id, shrinking))
     wait(5s)
     expect tab.texts(css(".limit")) == ["28", "23"] and tab.value("Grade 1 new places") == "5"
+  })
+}
+
+test "a grade that's taken away leaves an open form, even if it has been typed in" with test_tabs {
+  play(() => {
+    cast = Cast()
+    tab = cast.ann.open_tab("/sheets/{cast.school_id}")
+    fill_in(tab, proposing(1, 1, 1))
+    regrade(cast.planner, cast.school_id, :kindergarten, :grade_1)
+    wait(5s)
+    expect tab.texts(css(".limit")) == ["30", "23"]
+
+    // The first press only points out the change.
+    tab.click("Hand in")
+    tab.click("Hand in")
+    expect cast.sheet().stage is :handed_in
   })
 }
 
