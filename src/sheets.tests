@@ -3,6 +3,7 @@ import test_tabs { BrowserTab, css }
 import server/scenarios { TestClient, anonymous, wait }
 import ../share/figures { Entry }
 import ../share/forecast { Count }
+import ../share/grades { Grade }
 import ./account { signed_in }
 import ./district { set_departures }
 import ./main { play }
@@ -250,6 +251,52 @@ test "a grade that's taken away leaves an open form, even if it has been typed i
     tab.click("Hand in")
     tab.click("Hand in")
     expect cast.sheet().stage is :handed_in
+  })
+}
+
+test "however the grades change under unsaved typing, the form has just those, and can be saved"
+    with test_tabs {
+  set_time_limit(2m)
+  play(() => {
+    cast = Cast()
+    (address, is_away) = ("/sheets/{cast.school_id}", each(false, true))
+    (lowest, highest) = (each(Grade.pre_k, Grade.grade_1), each(Grade.grade_1, Grade.grade_3))
+    tab = cast.ann.open_tab(address)
+    fill_in(tab, proposing(1, 2, 3))
+    wait(2s)
+    if is_away { tab.visit("/sheets") }
+    regrade(cast.planner, cast.school_id, lowest, highest)
+    if is_away { tab.visit(address) }
+    wait(5s)
+
+    expect tab.texts(css(".grade-table td:first-child"))
+      == grades.between(lowest, highest).map(grade => Text(grade.label))
+
+    // A page that's opened afresh quotes typing that has lost a row, and doesn't put it back.
+    is_quoted = is_away and (lowest, highest) != (Grade.pre_k, Grade.grade_3)
+    expect tab.screen().contains("Grade 1 room capacity\n48") == is_quoted
+    tab.click("Save draft")
+    tab.click("Save draft")
+    kept = if is_quoted { Figures {} } else { proposing(1, 2, 3) }
+    expect cast.sheet().figures == kept.for_grades(grades.between(lowest, highest))
+    expect tab.texts(css(".badge")) == ["Draft"]
+  })
+}
+
+test "losing a grade doesn't count as an edit, so the grade can come back" with test_tabs {
+  play(() => {
+    cast = Cast()
+    (tab, has_typed) = (cast.ann.open_tab("/sheets/{cast.school_id}"), each(false, true))
+    if has_typed { fill_in(tab, proposing(1, 1, 1)) }
+    for highest in [Grade.grade_1, Grade.grade_2] {
+      regrade(cast.planner, cast.school_id, :kindergarten, highest)
+      wait(5s)
+      expect tab.is_visible("You have unsaved changes.") == has_typed
+    }
+
+    fill_in(tab, proposing(2, 2, 2))
+    tab.click("Hand in")
+    expect cast.sheet().stage is :handed_in and cast.sheet().figures == proposing(2, 2, 2)
   })
 }
 
