@@ -53,6 +53,7 @@ The brief is silent on these. Each says what the app does today.
 - That warning counts each public place that has no seat by the last accepted figures, or by the
   sheet's latest, or whose grade has gone. So a draft can add to it, but can't end it.
 - A school's grades can't be changed while its sheet is handed in or accepted. Return it first.
+  A grade that's taken away leaves the sheet at once, with anything that was being typed in it.
 - A school can have several principals, and a principal several schools. Someone who is disabled, or
   is made a planner, even by a second invitation, is taken off their schools.
 - No two schools have the same name, whatever its capitals, spacing or invisible characters, so

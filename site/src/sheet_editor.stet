@@ -16,6 +16,14 @@ pub view SheetEditor(sheet: OpenSheet, on.close) {
   live typed = Figures { entries: @draft.entries.filter_map(entry => typed_entry(entry)) }
   live forecast = @typed.forecast(sheet.review.departures)
 
+  // A draft holds on to a row that has been typed in, even once the school has lost that grade.
+  task drop_lost_grades {
+    restart on sheet.review.figures
+
+    grades = sheet.review.figures.grades()
+    @draft.entries.retain(entry => entry.grade.value() is some(grade) and grades.has(grade))
+  }
+
   fn offer_the_most() {
     known = copy (@forecast else return)
     for group in 0..known.lines.size { @draft.entries[group].places.set(known.limit(group)) }
