@@ -232,6 +232,28 @@ test "a sheet is returned, corrected, accepted and revised" with test_tabs {
   })
 }
 
+test "a stray click outside a dialog doesn't lose what has been typed in it" with test_tabs {
+  play(() => {
+    cast = Cast()
+    cast.hand_in(proposing(1, 1, 1))
+    (address, button, field) = each<(Text, Text, Text)>(
+      ("/sheets/{cast.school_id}", "Return", "What has to change?"),
+      ("/schools", "Add a school", "Name"),
+      ("/people", "Invite someone", "Their name"),
+    )
+
+    office = cast.planner.open_tab(address)
+    office.click(button)
+    office.type(field, "Hard to remember")
+    office.point_at(css("dialog"), -20.0, -20.0)
+    office.pointer_down()
+    office.pointer_up()
+    wait(1s)
+    if office.count(css("dialog")) == 0 { office.click(button) }
+    expect office.value(field) == "Hard to remember"
+  })
+}
+
 test "a revision that's canceled leaves the sheet accepted" with test_tabs {
   play(() => {
     cast = Cast()
