@@ -58,7 +58,7 @@ table role_label(role: Role) -> Str {
 }
 
 view InviteDialog(is_admin: Bool, on.close) {
-  <dialog.Dialog aria-label="Invitation" on.close={on.close()}>
+  <dialog.AlertDialog aria-label="Invitation" on.close={on.close()}>
     <h2>"Invitation"</h2>
     <form
       on.submit={
@@ -85,7 +85,7 @@ view InviteDialog(is_admin: Bool, on.close) {
         <button class="primary">"Invite"</button>
       </footer>
     </form>
-  </dialog.Dialog>
+  </dialog.AlertDialog>
 }
 
 view PersonMenu(person: Person, is_admin: Bool) {

@@ -47,7 +47,7 @@ view SchoolsScreen() at "/schools" in Shell {
 view NewSchoolDialog(on.close) {
   var draft = Draft<Profile>.blank()
 
-  <dialog.Dialog aria-label="New school" on.close={on.close()}>
+  <dialog.AlertDialog aria-label="New school" on.close={on.close()}>
     <h2>"New school"</h2>
     <form
       edits={edit @draft}
@@ -63,5 +63,5 @@ view NewSchoolDialog(on.close) {
         <button class="primary">"Add"</button>
       </footer>
     </form>
-  </dialog.Dialog>
+  </dialog.AlertDialog>
 }

@@ -55,7 +55,7 @@ pub view Decisions(sheet: OpenSheet) {
 view ReturnDialog(is_published: Bool, on.send: Reason, on.close) {
   fn send(reason: Reason) { await on.send(reason) }
 
-  <dialog.Dialog aria-label="Return this sheet" on.close={on.close()}>
+  <dialog.AlertDialog aria-label="Return this sheet" on.close={on.close()}>
     <h2>"Return this sheet"</h2>
     <form on.submit={await send(form)}>
       <label>"What has to change?" <textarea name="reason" autofocus></textarea></label>
@@ -67,5 +67,5 @@ view ReturnDialog(is_published: Bool, on.send: Reason, on.close) {
         <button class="primary">"Return to the school"</button>
       </footer>
     </form>
-  </dialog.Dialog>
+  </dialog.AlertDialog>
 }
