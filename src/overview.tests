@@ -1,6 +1,6 @@
 import calls { Edit }
 import test_tabs { BrowserTab, css }
-import server/scenarios { wait }
+import server/scenarios { TestClient, wait }
 import ./account { joined, signed_in }
 import ./decisions { accepting, returning }
 import ./district { Settings, set_departures }
@@ -100,12 +100,7 @@ test "public places in a grade that has gone are flagged, though a new grade is 
 test "a sheet is overdue from the day after it's due, and can still be handed in" with test_tabs {
   play(() => {
     cast = Cast()
-    saved = cast.planner.send(Server.district.settings())
-    _ = cast.planner.send(Server.district.save(Edit.of(saved, Settings {
-      ..saved,
-      due: time.Date.of(2027, 3, 1),
-    })))
-
+    set_due(cast.planner, time.Date.of(2027, 3, 1))
     tab = cast.ann.open_tab("/sheets")
     expect tab.texts(css(".due")) == ["Sheets are due on Mar 1, 2027."]
     tab.close()
@@ -121,6 +116,27 @@ test "a sheet is overdue from the day after it's due, and can still be handed in
     _ = cast.ann.send(cast.saving(proposing(2, 1, 1), :keep_draft))
     late.reload()
     expect late.texts(css(".due")) == ["Sheets were due on Mar 1, 2027."]
+  })
+}
+
+// A scene starts at 09:00, and this leaves five minutes of its day.
+const until_just_before_midnight = 14h + 55m
+
+fn set_due(planner: TestClient, due: time.Date?) {
+  saved = planner.send(Server.district.settings())
+  _ = planner.send(Server.district.save(Edit.of(saved, Settings { ..saved, due })))
+}
+
+test "a sheet becomes overdue on a screen that's left open overnight" with test_tabs {
+  play(() => {
+    cast = Cast()
+    set_due(cast.planner, time.Date.of(2027, 3, 1))
+    wait(until_just_before_midnight)
+    tab = cast.planner.open_tab("/sheets")
+    wait(3m)
+    expect tab.texts(css(".due")) == ["Sheets are due on Mar 1, 2027."]
+    wait(4m)
+    expect tab.texts(css(".due")) == ["Sheets were due on Mar 1, 2027. 1 is overdue."]
   })
 }
 
