@@ -140,6 +140,27 @@ test "a sheet becomes overdue on a screen that's left open overnight" with test_
   })
 }
 
+test "a screen that's left open past the due date shows what a new one does" with test_tabs {
+  play(() => {
+    cast = Cast()
+    accept_elm(cast)
+    set_due(cast.planner, time.Date.of(2027, 3, 1))
+    (viewer, address) = each<(TestClient, Text)>(
+      (cast.ann, "/"),
+      (cast.ann, "/sheets"),
+      (cast.ann, "/sheets/{cast.school_id}"),
+      (cast.planner, "/sheets"),
+      (cast.planner, "/schools"),
+      (cast.planner, "/district"),
+    )
+
+    wait(until_just_before_midnight)
+    tab = viewer.open_tab(address)
+    wait(7m)
+    expect tab.screen() == viewer.open_tab(address).screen()
+  })
+}
+
 test "someone with no sheets is told what to do" with test_tabs {
   play(() => {
     expect signed_in("admin").open_tab("/sheets").is_visible("Add the first school")
