@@ -46,6 +46,13 @@ view DueDate(due: time.Date, summaries: [Summary]) {
   var today = locale.local_date(Clock.now())
   live missing = summaries.count(it => it.status.is_with_school() and it.published is none)
 
+  task follow_the_calendar {
+    loop {
+      await sleep(1m)
+      @today = locale.local_date(Clock.now())
+    }
+  }
+
   <p class="due">
     if @today is some(today) and due < today {
       "Sheets were due on {locale.date(due)}."
