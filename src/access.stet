@@ -88,7 +88,14 @@ pub fn Folder.sheet(self, db: State) -> Sheet { db.sheet(@reader) }
 
 // The newest step is first.
 pub fn Folder.history(self, db: State) -> List<Event> {
-  db.history.all().under(@id).reversed().values().filter_map(stored => copy stored.read(@reader))
+  db.history.all()
+    .under(@id)
+    .reversed()
+    .values()
+    .map(
+      stored => copy (stored.read(@reader)
+        else panic("a step is owned by the school that it's saved under"))
+    )
 }
 
 // A principal may have become a planner since they handed a sheet in.

@@ -81,7 +81,7 @@ export query open(user: User, db: State, id: Text) -> OpenSheet {
 pub fn accepted_forecast(db: State, folder: Folder) -> Forecast? {
   (accepted, grades) = (try folder.sheet(db).last_accepted(), folder.school.grades())
   remaining = Figures { entries: accepted.entries.filter(entry => grades.has(entry.grade)) }
-  remaining.forecast(db.departures_at(folder.school))
+  remaining.forecast(db.departures_at(folder.school)) else panic("accepted figures have no blank")
 }
 
 pub fn status_of(db: State, folder: Folder) -> Status {
