@@ -31,7 +31,7 @@ Nobody can join without an invitation. An admin can demote or disable any other 
 **Schools and people**
 - Only a planner changes a school or the district's settings. A school is never deleted, and its grades don't change under a sheet that's handed in or accepted.
 - No school is given a name that another has, or refused the one that it has already. Which spellings count as the same is only tested.
-- Someone who is made a planner, is disabled or has their invitation withdrawn is left with no school. That they can't be given one afterwards is only tested.
+- Someone who is made a planner, is disabled or has their invitation withdrawn is left with no school, and taking them off leaves each school's settings and other principals as they were. That they can't be given one afterwards is only tested.
 
 **What others see**
 - A school's public places change only when its sheet is accepted, and then to that sheet's places. The figures that they were accepted on are kept through a revision.

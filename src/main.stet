@@ -33,6 +33,11 @@ claim never uses private_rows.read_as except [
 // Any other way to change a role could leave a planner among a school's principals.
 claim never uses members.set_role except [people.give_role]
 
+// The same goes for someone who has left.
+claim never uses members.disable except [people.set_disabled]
+claim never uses members.remove_account except [people.withdraw]
+claim never uses members.withdraw_invitation except [people.withdraw]
+
 fn main() {
   system.private_file_modes()  // so that this machine's other users can't read what it saves
   host = settings.host("HOST") else "127.0.0.1"

@@ -148,8 +148,20 @@ pub fn remove_from_all(edit db: State, person_id: Str) {
     db.schools.row(id)?.profile == (old db).schools.row(id)?.profile
   }
 
+  // Their schools keep their other principals and their settings.
+  claim every id: Text {
+    if (old db).schools.row(id) is some(was) {
+      db.schools.row(id) is some(school)
+        and school.own_departures == was.own_departures
+        and school.is_in_lottery == was.is_in_lottery
+        and every other in was.principal_ids {
+          other == person_id or school.principal_ids.has(other)
+        }
+    }
+  }
+
   for id in db.schools.all().keys() {
-    var school = db.schools.get(id) else continue
+    var school = db.schools.get(id) else panic("a school is never deleted")
     if not school.principal_ids.has(person_id) { continue }
     school.principal_ids.retain(it => it != person_id)
     db.schools.put(id, school)
