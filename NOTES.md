@@ -11,8 +11,21 @@ The brief is silent on these. Each says what the app does today.
    pupils would join. The app doesn't move everyone up a year before the lottery.
 3. **Is the district's number of departures the same for every school?** Here, there's one number
    for each step from a grade to the next, and a planner can give a school numbers of its own.
+   Those begin as a copy of the district's for every step. So a grade that the school gains later
+   has the district's number from back then, and not today's, until a planner changes it.
 4. **What happens next year?** The app holds one lottery. Schools revise the same sheet, and nothing
    clears the accepted places.
+5. **Should public places that no longer have seats stay public?** Here, yes, and only staff are
+   warned. Visitors and the download show them like any others, so the draw could give them out. A
+   planner can't withdraw them, other than by taking the whole school out of the lottery. The
+   alternative is to mark or lower them until a revision is accepted.
+6. **Does every sheet need two different people?** Here, it only needs two accounts. Someone who
+   typed the figures can accept them once they're a planner, if another principal handed them in. A
+   planner can also invite a second address of their own as a principal. The alternative is to bar
+   everyone who has edited a sheet, and to let only an admin appoint principals.
+7. **Must a school have seen a return before it hands in again?** Here, no. A hand-in from a screen
+   that's out of date goes through if the figures are still those that it showed, so a returned
+   sheet can come back unchanged, with the reason unread. The alternative is to refuse it once.
 
 ## Rules that always hold
 ### Who may see and do what
@@ -20,7 +33,8 @@ The brief is silent on these. Each says what the app does today.
   accepted, and how many schools are still to come. They see nothing else.
 - A **principal** sees and edits the sheets of their own schools, and no others.
 - A **planner** sees every sheet, and accepts or returns it. They also keep the list of schools,
-  the expected departures and the due date, and invite principals. They never edit a sheet.
+  the expected departures and the due date, and invite, disable and enable principals. They never
+  edit a sheet.
 - An **admin** is a planner who can also give out roles.
 
 ### Places

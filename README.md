@@ -30,7 +30,7 @@ Nobody can join without an invitation. An admin can demote or disable any other 
 
 **Schools and people**
 - Only a planner changes a school or the district's settings. A school is never deleted, and its grades don't change under a sheet that's handed in or accepted.
-- No school is given a name that another has, or refused the one that it has already. Which spellings count as the same is only tested.
+- No school is given a name that another has, and that check never refuses a school the name that it has already. Which spellings count as the same is only tested.
 - Someone who is made a planner, is disabled or has their invitation withdrawn is left with no school, and taking them off leaves each school's settings and other principals as they were. That they can't be given one afterwards is only tested.
 
 **What others see**
@@ -48,6 +48,7 @@ The proofs trust Stet's store and sign-in, and say nothing of a call that panics
 `stet test --scripts` covers the rest:
 - The figures, totals and drawings on each screen.
 - That two schools' sheets, histories, warnings and public places agree with a plain model, over generated steps.
+- That the warning about public places is given the last accepted figures, with today's departures and grades.
 - That a school can't make its history grow without end.
 - Who is mailed a decision. Waiting mail is dropped for someone who has left the school, and notes and reasons stay out of it.
 - Who may invite people, give roles and see email addresses, and that no route lets one school into another's data.
