@@ -1,31 +1,7 @@
 # Notes
 
 ## Open questions
-The brief is silent on these. Each says what the app does today.
-
-1. **Can a new pupil be one of the expected departures?** Here, no. Departures come out of the
-   pupils who are already enrolled, and stop when none of those is left, so a room never has more
-   spare seats than it has seats. That is the cautious reading. It matters most in an empty entry
-   grade: with 60 seats, then 56 in the next grade and 4 departures, the limit is 56 and not 60.
-2. **Which pupils are a grade's "current enrollment"?** Here, the year group that the grade's new
-   pupils would join. The app doesn't move everyone up a year before the lottery.
-3. **Is the district's number of departures the same for every school?** Here, there's one number
-   for each step from a grade to the next, and a planner can give a school numbers of its own.
-   Those begin as a copy of the district's for every step. So a grade that the school gains later
-   has the district's number from back then, and not today's, until a planner changes it.
-4. **What happens next year?** The app holds one lottery. Schools revise the same sheet, and nothing
-   clears the accepted places.
-5. **Should public places that no longer have seats stay public?** Here, yes, and only staff are
-   warned. Visitors and the download show them like any others, so the draw could give them out. A
-   planner can't withdraw them, other than by taking the whole school out of the lottery. The
-   alternative is to mark or lower them until a revision is accepted.
-6. **Does every sheet need two different people?** Here, it only needs two accounts. Someone who
-   typed the figures can accept them once they're a planner, if another principal handed them in. A
-   planner can also invite a second address of their own as a principal. The alternative is to bar
-   everyone who has edited a sheet, and to let only an admin appoint principals.
-7. **Must a school have seen a return before it hands in again?** Here, no. A hand-in from a screen
-   that's out of date goes through if the figures are still those that it showed, so a returned
-   sheet can come back unchanged, with the reason unread. The alternative is to refuse it once.
+There are none.
 
 ## Rules that always hold
 ### Who may see and do what
@@ -40,18 +16,26 @@ The brief is silent on these. Each says what the app does today.
 ### Places
 - The most that a grade can offer is the smallest spare capacity that its year group meets, in that
   grade or any later one, and never below zero.
+- A grade's enrollment is the year group that its new pupils would join. Nobody is moved up a year
+  before the lottery.
+- Departures come out of the pupils who are already enrolled, never the new ones, and stop when none
+  of those is left. So an empty grade of 60 seats, with 56 in the next, can offer 56.
+- The district has one number of departures for each step from a grade to the next. A planner can
+  give a school numbers of its own, which begin as a copy of the district's.
 - No sheet is handed in or accepted with a grade left blank, or with more places than that.
 
 ### Sheets
 - Only a school's own principals change its figures, hand them in or take them back.
 - Figures don't change while they're with the planner.
-- Only a planner accepts or returns a sheet, and nobody accepts one that they handed in.
+- Only a planner accepts or returns a sheet, and nobody accepts one that they handed in. That takes
+  two accounts, and not two people, since planners are trusted.
 - A planner decides on exactly the figures and departures that they were shown.
 - Visitors see just the places that were last accepted. A revision changes nothing for them until
   it's accepted too.
 - Each change of stage adds one step to a sheet's history, which is never rewritten.
 
 ## Other rules that people will notice
+- The app holds one lottery. Schools revise the same sheet, and nothing clears the accepted places.
 - A draft may have blanks and too many places. Its limits show once every enrollment and capacity is
   there.
 - A year group that's already too large doesn't stop a sheet, so long as it takes no new pupils. It's

@@ -1,6 +1,6 @@
 # Places for the Lottery
 
-Before a citywide school lottery, each principal hands in a sheet with every grade's enrollment, room capacity and proposed new places. As they type, the app moves each year group up through the later grades, and shows where it would outgrow its rooms and where the school could offer more. A district planner accepts or returns each sheet, and visitors see the accepted places. NOTES.md has the rules, and the questions that the brief leaves open.
+Before a citywide school lottery, each principal hands in a sheet with every grade's enrollment, room capacity and proposed new places. As they type, the app moves each year group up through the later grades, and shows where it would outgrow its rooms and where the school could offer more. A district planner accepts or returns each sheet, and visitors see the accepted places. NOTES.md has the rules.
 
 ## Starting it
     ADMIN_EMAIL=you@example.com ADMIN_PASSWORD=a-long-password stet run --watch
@@ -11,6 +11,8 @@ That needs Node 22.15 or later. Open http://127.0.0.1:8081, choose **Staff sign-
 3. Under **Schools**, add a school and give it that principal, who then finds it under **Sheets**.
 
 Nobody can join without an invitation. An admin can demote or disable any other admin.
+
+Planners are trusted, so two accounts are enough to publish a sheet, even if one person has both. A planner can invite a second address of their own as a principal. Someone who typed a sheet's figures can accept them once they're a planner, if another principal handed them in.
 
 ## What's proved
 `stet prove` proves these for every input, or for every change that the server can make.
