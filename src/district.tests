@@ -3,6 +3,7 @@ import time
 import server/scenarios { TestClient }
 import ../share/departures { Departures }
 import ../share/forecast { Count }
+import ../share/grades { Grade }
 import ./account { joined, signed_in }
 import ./main { play }
 import ./schools { add_school }
@@ -16,6 +17,24 @@ pub fn set_departures(planner: TestClient, first: Count, second: Count) {
   changed.departures.by_grade[1] = first
   changed.departures.by_grade[2] = second
   _ = planner.send(Server.district.save(Edit.of(saved, changed)))
+}
+
+fn at_every_step(leaving: Count) -> Departures {
+  Departures { by_grade: List.filled(Grade.all.size, leaving) }
+}
+
+pub fn set_all_departures(planner: TestClient, leaving: Count) {
+  saved = planner.send(Server.district.settings())
+  changed = Settings { ..saved, departures: at_every_step(leaving) }
+  _ = planner.send(Server.district.save(Edit.of(saved, changed)))
+}
+
+// Gives a school its own number after kindergarten. As on its screen, the rest are the district's.
+pub fn set_own_departures(planner: TestClient, id: Str, first: Count) {
+  saved = planner.send(Server.schools.settings(id)).own_departures
+  var own = planner.send(Server.district.settings()).departures
+  own.by_grade[1] = first
+  _ = planner.send(Server.schools.set_departures(id, Edit.of(saved, some(own))))
 }
 
 test "a planner sets the departures and the due date" with test_tabs {

@@ -1,15 +1,18 @@
 import calls { Edit, Seen }
 import csv
-import test_tabs { css, open_tab }
-import server/scenarios { anonymous, wait }
+import test_tabs { BrowserTab, css, open_tab }
+import server/scenarios { anonymous, kill, start, wait }
 import server/two_worlds
 import ../share/figures { Entry, Figures }
+import ../share/forecast { Count }
+import ../share/grades { Grade }
 import ./decisions { accepting, returning }
+import ./district { set_all_departures, set_own_departures }
 import ./main { play }
 import ./people { invited }
 import ./school { Profile }
-import ./schools { add_school }
-import ./sheets { Cast, proposing }
+import ./schools { add_school, regrade }
+import ./sheets { Cast, from_kindergarten, proposing }
 import ./overview
 
 with scenarios
@@ -151,5 +154,102 @@ test "a school's name can't shift the download's columns, or run as a formula" {
       ["School", "Neighborhood", "Grade", "Places", "Accepted (UTC)"],
       [`Oak, "Upper"`, "'=A1", "Kindergarten", "15", "2027-03-01"],
     ]
+  })
+}
+
+// ## Places in doubt
+
+// Alder's 10 and 6 places just fit, while the district expects 4 departures.
+fn accepted_alder() -> Cast {
+  alder = Cast().with_small_school("Alder")
+  set_all_departures(alder.planner, 4)
+  alder.hand_in(from_kindergarten([(20, 30, 10), (20, 26, 6)]))
+  alder.planner.send(accepting(alder))
+  alder
+}
+
+// Checks Alder's two grades on a list that's already open, and in the download.
+fn expect_in_doubt(tab: BrowserTab, first: Int, second: Int) {
+  wait(5s)
+  for i, (places, in_doubt) in [(10, first), (6, second)] {
+    var expected: List<Text> = ["{places}"]
+    if in_doubt > 0 { expected.push("{in_doubt} in doubt") }
+    expect tab.texts(css(".grade-strip > :nth-child({i + 1}) dd")) == expected
+  }
+
+  expect tab.screen().contains("A place that's “in doubt”") == (first + second > 0)
+  expect csv.rows(anonymous().get("/places.csv").body, ',').map(row => row.join(",")) == [
+    "School,Neighborhood,Grade,Places,Accepted (UTC),In doubt",
+    "Alder,Harbor,Kindergarten,10,2027-03-01,{first}",
+    "Alder,Harbor,Grade 1,6,2027-03-01,{second}",
+  ]
+}
+
+test "public places are in doubt for as long as the departures leave them no seat" with test_tabs {
+  play(() => {
+    (alder, tab) = (accepted_alder(), open_tab("/"))
+    set_all_departures(alder.planner, 1)
+    expect_in_doubt(tab, 3, 0)
+    expect tab.texts(css(".found")) == ["16 places at 1 school"]
+    expect tab.texts(css(".grade-picker small")) == ["16 places", "10 places", "6 places"]
+    tab.click("Kindergarten")
+    expect_in_doubt(tab, 3, 0)
+    expect tab.texts(css(".places")) == ["10"]
+
+    set_all_departures(alder.planner, 4)
+    expect_in_doubt(tab, 0, 0)
+    set_own_departures(alder.planner, alder.school_id, 2)
+    expect_in_doubt(tab, 2, 0)
+  })
+}
+
+test "a draft with smaller rooms warns the staff, but puts nothing in doubt" with test_tabs {
+  play(() => {
+    (alder, tab) = (accepted_alder(), open_tab("/"))
+    expect_in_doubt(tab, 0, 0)
+    before = tab.screen()
+    _ = alder.ann.send(alder.saving(from_kindergarten([(20, 30, 10), (20, 20, 6)]), :keep_draft))
+    expect alder.planner.open_tab("/sheets").is_visible("No room for 12 public places")
+    expect_in_doubt(tab, 0, 0)
+    expect tab.screen() == before
+  })
+}
+
+test "a blank or a larger room doesn't end the doubt until it's accepted" with test_tabs {
+  play(() => {
+    (alder, tab) = (accepted_alder(), open_tab("/"))
+    set_all_departures(alder.planner, 1)
+    var figures = alder.sheet().figures
+    capacities: [Count?] = [none, 40]
+    for capacity in capacities {
+      figures.entries[1].capacity = capacity
+      _ = alder.ann.send(alder.saving(figures, :keep_draft))
+      expect_in_doubt(tab, 3, 0)
+    }
+
+    alder.hand_in(figures)
+    expect_in_doubt(tab, 3, 0)
+    alder.planner.send(accepting(alder))
+    expect_in_doubt(tab, 0, 0)
+  })
+}
+
+test "a grade that has gone has all its places in doubt, and no longer limits another"
+    with test_tabs {
+  play(() => {
+    (alder, tab) = (accepted_alder(), open_tab("/"))
+    set_all_departures(alder.planner, 1)
+    alder.planner.send(returning(alder))
+    (kept, first, second) = each((Grade.grade_1, 10, 0), (Grade.kindergarten, 0, 6))
+    regrade(alder.planner, alder.school_id, kept, kept)
+    expect_in_doubt(tab, first, second)
+    kill()
+    start([])
+    tab.reload()
+    expect_in_doubt(tab, first, second)
+
+    // It counts again if it comes back, but grades that were never accepted don't.
+    regrade(alder.planner, alder.school_id, :pre_k, :grade_2)
+    expect_in_doubt(tab, 3, 0)
   })
 }

@@ -35,6 +35,24 @@ pub fn proposing(first: Count, second: Count, third: Count) -> Figures {
   }
 }
 
+// Each row is a grade's enrollment, capacity and new places, from kindergarten up.
+pub fn from_kindergarten(rows: [(Count, Count, Count)]) -> Figures {
+  var figures = Figures {}
+  for i, (enrolled, capacity, places) in rows {
+    figures.entries.push(Entry { grade: Grade.all[i + 1], enrolled, capacity, places })
+  }
+
+  figures
+}
+
+// Gives Ann another school, which has kindergarten and grade 1.
+pub fn Cast.with_small_school(self, name: Str) -> Cast {
+  profile = Profile { name, neighborhood: "Harbor", highest: :grade_1 }
+  school_id = @planner.send(Server.schools.add(profile))
+  @planner.send(Server.schools.add_principal(school_id, @ann_id))
+  Cast { ..self, school_id }
+}
+
 pub fn Cast.sheet(self) -> Review { @planner.send(Server.sheets.open(@school_id)).review }
 
 // The call that a page would make, if it showed the sheet as it is now.
