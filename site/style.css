@@ -86,6 +86,8 @@ form.sheet > section { margin-top: 0 }
 .grade-strip dd { margin: 0; font-weight: 600; color: var(--primary-text) }
 .grade-strip .none { background: var(--muted) }
 .grade-strip .none dd { font-weight: 400; color: var(--muted-foreground) }
+.grade-strip > :has(.in-doubt) { background: var(--warning-soft) }
+.in-doubt, .grade-strip .in-doubt { font-size: .8em; font-weight: 600; white-space: nowrap; color: var(--warning) }
 .grade-strip .chosen { outline: 2px solid var(--primary); outline-offset: -2px }
 
 /* Places by grade */

@@ -2,6 +2,7 @@
 // The rules' proofs would pass a server that refused everything, so this also shows that each fair
 // request goes through. The model is written from NOTES.md, and calls none of the server's code.
 import calls { Edit, Seen }
+import csv
 import server/scenarios { TestClient, anonymous, kill, start }
 import ../share/departures { Departures }
 import ../share/figures { Entry, Figures }
@@ -95,14 +96,24 @@ fn Model.fits(self, district: Few) -> Bool {
   not @has_blank() and range_to(@grades).all(group => @proposed[group] <= @limit(group, district))
 }
 
+// The school as it was last accepted, without a grade that it has lost or gained since.
+fn Model.as_accepted(self) -> Model {
+  Model { ..self, rooms: @accepted_rooms, grades: min(@grades, @published?.size else 0) }
+}
+
+fn Model.in_doubt(self, district: Few) -> List<Int> {
+  published = @published else return []
+  range_to(published.size)
+    .map(group => max(0, published[group] - @as_accepted().limit(group, district)))
+}
+
 // A public place needs a seat in the rooms that were accepted, whatever has been drafted since, and
 // in the sheet's latest rooms too, once they're all known.
 fn Model.outdated(self, district: Few) -> Int {
   published = @published else return 0
-  accepted = Model { ..self, rooms: @accepted_rooms, grades: min(@grades, published.size) }
   var outdated = 0
   for group, places in published {
-    var limit = accepted.limit(group, district)
+    var limit = @as_accepted().limit(group, district)
     if not @has_blank() { limit = min(limit, @limit(group, district)) }
     outdated += max(0, places - limit)
   }
@@ -200,13 +211,17 @@ fn set_grades(cast: Cast, grades: Size) -> Bool {
   reply.status() < 300
 }
 
-fn compare_directory(casts: [Cast], models: [Model]) {
+fn compare_directory(casts: [Cast], models: [Model], district: Few) {
   directory = anonymous().send(Server.places.directory())
+  download = csv.rows(anonymous().get("/places.csv").body, ',')
   expect directory.awaited == models.count(it => it.is_in_lottery and it.published is none)
   for i, model in models {
     listed = directory.schools.first_where(it => it.id == casts[i].school_id)
     expect listed.map(it => it.places.map(line => line.places))
       == if model.is_in_lottery { model.published } else { none }
+    name = listed?.name else continue
+    expect download.filter(row => row[0] == name).filter_map(row => row.get(5)?.to_int())
+      == model.in_doubt(district)
   }
 }
 
@@ -285,7 +300,7 @@ test "the server agrees with a plain model of two schools" (
         }
       }
 
-      compare_directory(casts, models)
+      compare_directory(casts, models, district)
       for i, each_model in models { compare_sheet(casts[i], each_model, district) }
     }
   })

@@ -1,5 +1,5 @@
-// The accepted places, which anyone may see. Nothing here opens a sheet.
-import ../share/figures { GradePlaces }
+// The accepted places, which anyone may see.
+import ./doubt { PublicGrade }
 import ./school { School }
 import ./state { State }
 
@@ -7,7 +7,7 @@ pub data PublicSchool {
   key id: Text,
   name: Text,
   neighborhood: Text,
-  places: List<GradePlaces>,
+  places: List<PublicGrade>,
   accepted_at: Moment,
 }
 
@@ -22,15 +22,22 @@ export query directory(db: State) -> Directory by anyone {
 
 // Each school in the lottery is listed once, with the places that were last accepted for it, or is
 // counted as awaited if none have been. `State.rules` sees to it that `offers` holds just those.
+// The places that are in doubt are exactly those that have no seat.
 spec fn is_last_accepted(db: State, shown: Directory) -> Bool {
   shown.schools.map(it => it.id) == published_ids(db, db.schools.entries())
     and shown.awaited == awaited_count(db, db.schools.entries())
-    and every listed in shown.schools {
-      db.schools.row(listed.id) is some(school)
-        and (listed.name, listed.neighborhood) == (school.profile.name, school.profile.neighborhood)
-        and db.offers.row(listed.id) is some(offer)
-        and (listed.places, listed.accepted_at) == (offer.places, offer.accepted_at)
-    }
+    and every listed in shown.schools { listed.is_true_of(db) }
+}
+
+pub spec fn PublicSchool.is_true_of(self, db: State) -> Bool {
+  opaque
+
+  db.schools.row(@id) is some(school)
+    and (@name, @neighborhood) == (school.profile.name, school.profile.neighborhood)
+    and db.offers.row(@id) is some(offer)
+    and doubt.without_doubt(@places) == offer.places
+    and @accepted_at == offer.accepted_at
+    and every line in @places { line.is_true_of(db, @id, school) }
 }
 
 spec fn published_ids(db: State, schools: [(Text, School)]) -> [Text] {
@@ -49,6 +56,7 @@ pub fn directory_of(db: State) -> Directory {
   for done, (id, school) in schools {
     invariant found.schools.map(it => it.id) == published_ids(db, schools[..done])
     invariant found.awaited == awaited_count(db, schools[..done])
+    invariant every listed in found.schools { listed.is_true_of(db) }
 
     if not school.is_in_lottery { continue }
     offer = db.offers.get(id) else {
@@ -60,7 +68,7 @@ pub fn directory_of(db: State) -> Directory {
       id,
       name: school.profile.name,
       neighborhood: school.profile.neighborhood,
-      places: offer.places,
+      places: doubt.public_grades(db, id, school, offer.places),
       accepted_at: offer.accepted_at,
     })
   }

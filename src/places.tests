@@ -1,6 +1,6 @@
 import calls { Edit, Seen }
 import csv
-import test_tabs { BrowserTab, css, open_tab }
+import test_tabs { BrowserTab, css, open_tab, role }
 import server/scenarios { anonymous, kill, start, wait }
 import server/two_worlds
 import ../share/figures { Entry, Figures }
@@ -12,6 +12,7 @@ import ./main { play }
 import ./people { invited }
 import ./school { Profile }
 import ./schools { add_school, regrade }
+import ./sheet { Offer, Sheet }
 import ./sheets { Cast, from_kindergarten, proposing }
 import ./overview
 
@@ -133,11 +134,11 @@ test "the download has a row for each accepted grade, and nothing from a revisio
     cast.hand_in(proposing(1, 1, 1))
     accept_elm(cast)
     expect anonymous().get("/places.csv").body.lines()[1..] == [
-      "Elm,Harbor,Grade 2,7,2027-03-01",
-      "Elm,Harbor,Grade 3,0,2027-03-01",
-      "Oak,Northside,Kindergarten,15,2027-03-01",
-      "Oak,Northside,Grade 1,8,2027-03-01",
-      "Oak,Northside,Grade 2,2,2027-03-01",
+      "Elm,Harbor,Grade 2,7,2027-03-01,0",
+      "Elm,Harbor,Grade 3,0,2027-03-01,0",
+      "Oak,Northside,Kindergarten,15,2027-03-01,0",
+      "Oak,Northside,Grade 1,8,2027-03-01,0",
+      "Oak,Northside,Grade 2,2,2027-03-01,0",
     ]
   })
 }
@@ -151,8 +152,8 @@ test "a school's name can't shift the download's columns, or run as a formula" {
     renamed = Profile { ..profile, name: `Oak, "Upper"`, neighborhood: "=A1" }
     _ = cast.planner.send(Server.schools.set_profile(cast.school_id, Edit.of(profile, renamed)))
     expect csv.rows(anonymous().get("/places.csv").body, ',')[..2] == [
-      ["School", "Neighborhood", "Grade", "Places", "Accepted (UTC)"],
-      [`Oak, "Upper"`, "'=A1", "Kindergarten", "15", "2027-03-01"],
+      ["School", "Neighborhood", "Grade", "Places", "Accepted (UTC)", "In doubt"],
+      [`Oak, "Upper"`, "'=A1", "Kindergarten", "15", "2027-03-01", "0"],
     ]
   })
 }
@@ -252,4 +253,28 @@ test "a grade that has gone has all its places in doubt, and no longer limits an
     regrade(alder.planner, alder.school_id, :pre_k, :grade_2)
     expect_in_doubt(tab, 3, 0)
   })
+}
+
+test "places are still marked as in doubt if a visitor hides the column of grades" with test_tabs {
+  play(() => {
+    alder = accepted_alder()
+    set_all_departures(alder.planner, 1)
+    tab = open_tab("/")
+    expect tab.texts(css(".in-doubt")) == ["3 in doubt"]
+    tab.click("Columns")
+    tab.click(role(:checkbox, "By grade"))
+    tab.press("escape")
+    expect tab.count(css(".grade-strip")) == 0 and tab.texts(css(".in-doubt")) == ["3 in doubt"]
+    tab.click("Grade 1")
+    expect tab.count(css(".in-doubt")) == 0
+  })
+}
+
+test "where an earlier build kept no accepted figures, only a grade that has gone is in doubt" {
+  var db = State {}
+  profile = Profile { name: "Oak", neighborhood: "", lowest: :grade_1, highest: :grade_3 }
+  db.schools.put("oak", School { profile })
+  db.offers.put("oak", Offer { places: proposing(15, 8, 2).places(), accepted_at: Moment.epoch() })
+  db.put_sheet("oak", Sheet { figures: from_kindergarten([(9, 9, 0), (9, 9, 0), (9, 9, 0)]) })
+  expect directory_of(db).schools[0].places.map(line => line.in_doubt) == [15, 0, 0]
 }

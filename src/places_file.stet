@@ -5,7 +5,7 @@ import server/backend { Request }
 import server/http
 import server/sheets
 import server/verbs { Verbs }
-import ../share/figures { GradePlaces }
+import ./doubt { PublicGrade }
 import ./places { Directory, PublicSchool }
 import ./state { database }
 
@@ -20,7 +20,7 @@ pub fn add_download(edit router: backend.Router) {
 
 fn spreadsheet(directory: Directory) -> csv.Writer {
   var file = csv.Writer.for_people(',', [:words, :words, :words])
-  file.write_row(["School", "Neighborhood", "Grade", "Places", "Accepted (UTC)"])
+  file.write_row(["School", "Neighborhood", "Grade", "Places", "Accepted (UTC)", "In doubt"])
   for row in rows(directory) { file.write_row(row) }
   file
 }
@@ -73,13 +73,15 @@ fn school_rows(school: PublicSchool) -> List<List<Text>> {
     line.grade.label,
     "{line.places}",
     accepted,
+    "{line.in_doubt}",
   ])
 }
 
-spec fn is_row_for(row: [Text], school: PublicSchool, line: GradePlaces) -> Bool {
-  row is [name, neighborhood, grade, places, _]
+spec fn is_row_for(row: [Text], school: PublicSchool, line: PublicGrade) -> Bool {
+  row is [name, neighborhood, grade, places, _, in_doubt]
     and name == school.name
     and neighborhood == school.neighborhood
     and grade == line.grade.label
     and parsed_int(places) == line.places
+    and parsed_int(in_doubt) == line.in_doubt
 }

@@ -42,3 +42,9 @@ pub fn School.grades(self) -> List<Grade> {
 
   grades.between(@profile.lowest, @profile.highest)
 }
+
+pub fn School.has_grade(self, grade: Grade) -> Bool {
+  claim result == @grades().has(grade)
+
+  Int(@profile.lowest) <= Int(grade) <= Int(@profile.highest)
+}

@@ -46,6 +46,12 @@ pub fn State.sheet(self, reader: Reader) -> Sheet {
   stored.read(reader) else panic("a sheet is owned by the school that it's saved under")
 }
 
+// A school's last accepted figures, for claims. Unlike `sheet`, this can't panic.
+pub spec fn State.accepted_figures(self, school_id: Str) -> Figures? {
+  sheet = try @sheets.row(school_id)?.read(private_rows.read_as(school_id))
+  sheet.last_accepted()
+}
+
 pub fn State.put_sheet(edit self, school_id: Str, take sheet: Sheet) {
   @sheets.put(school_id, Private(school_id, sheet))
 }

@@ -3,8 +3,8 @@ import fields
 import icons { Icon }
 import locale
 import extra/data_table { DataTable }
-import ../../share/figures { GradePlaces }
 import ../../share/grades { Grade }
+import ../../src/doubt { PublicGrade }
 import ../../src/places { PublicSchool }
 import ./layout { Shell }
 
@@ -25,6 +25,13 @@ view PlacesScreen(edit grade: Grade? = none) at "/" in Shell {
     </p>
   } else {
     <GradePicker schools={@directory.schools} chosen={edit @grade}/>
+    if @directory.schools.any(school => school.places.any(line => line.in_doubt > 0)) {
+      <div class="alert warning">
+        <p>
+          "A place that's “in doubt” is counted below, but the school may no longer have a seat for it."
+        </p>
+      </div>
+    }
     <SchoolTable rows={@rows} grade={@grade}/>
     if @directory.awaited > 0 {
       <p class="muted awaited">
@@ -39,7 +46,8 @@ data Row {
   name: Text,
   neighborhood: Text,
   places: Int,
-  by_grade: List<GradePlaces>,
+  in_doubt: Int,
+  by_grade: List<PublicGrade>,
   accepted_at: Moment,
 }
 
@@ -55,6 +63,7 @@ fn row_for(school: PublicSchool, grade: Grade?) -> Row? {
     name,
     neighborhood,
     places: counted.sum(line => Int(line.places)),
+    in_doubt: counted.sum(line => Int(line.in_doubt)),
     by_grade: school.places,
     accepted_at,
   }
@@ -100,6 +109,9 @@ view SchoolTable(rows: List<Row>, grade: Grade?) {
   live table = data_table.table(rows, row => row.id, @columns, default_sort: "name")
   live found = @table.matching_rows()
 
+  // A visitor can hide that column, and mustn't then be shown doubtful places as sure ones.
+  live shows_grades = @table.visible_columns.any(column => column.field == "grades")
+
   <h2 class="found" role="status">
     "{@found.sum(row => row.places).with_noun("place", "places")} "
     if grade is some(chosen) { "in {chosen.label} " }
@@ -118,7 +130,12 @@ view SchoolTable(rows: List<Row>, grade: Grade?) {
     view cell(row, field) {
       match field {
         "name" => <b class="school">{row.name}</b>
-        "places" => <b class="places" class.muted={row.places == 0}>{row.places.with_commas()}</b>
+        "places" => {
+          <b class="places" class.muted={row.places == 0}>{row.places.with_commas()}</b>
+          if row.in_doubt > 0 and not @shows_grades {
+            <div class="in-doubt">"{row.in_doubt.with_commas()} in doubt"</div>
+          }
+        }
         "grades" => <GradeStrip lines={row.by_grade} chosen={grade}/>
         "accepted_at" => <span class="muted">{locale.moment_date(row.accepted_at)}</span>
         else => "{@table.cell_text(row, field)}"
@@ -127,12 +144,13 @@ view SchoolTable(rows: List<Row>, grade: Grade?) {
   </DataTable>
 }
 
-view GradeStrip(lines: [GradePlaces], chosen: Grade?) {
+view GradeStrip(lines: [PublicGrade], chosen: Grade?) {
   <dl class="grade-strip">
     for line in lines {
       <div class.none={line.places == 0} class.chosen={line.grade == chosen}>
         <dt title={line.grade.label}>{line.grade.short}</dt>
         <dd>"{line.places}"</dd>
+        if line.in_doubt > 0 { <dd class="in-doubt">"{line.in_doubt} in doubt"</dd> }
       </div>
     }
   </dl>
