@@ -5,8 +5,9 @@ There are none.
 
 ## Rules that always hold
 ### Who may see and do what
-- A **visitor** sees each school's name, neighborhood and last accepted places, when those were
-  accepted, and how many schools are still to come. They see nothing else.
+- A **visitor** sees each school's name, neighborhood and last accepted places, how many of those
+  are in doubt, when they were accepted, and how many schools are still to come. They see nothing
+  else.
 - A **principal** sees and edits the sheets of their own schools, and no others.
 - A **planner** sees every sheet, and accepts or returns it. They also keep the list of schools,
   the expected departures and the due date, and invite, disable and enable principals. They never
@@ -22,7 +23,11 @@ There are none.
   of those is left. So an empty grade of 60 seats, with 56 in the next, can offer 56.
 - The district has one number of departures for each step from a grade to the next. A planner can
   give a school numbers of its own, which begin as a copy of the district's.
-- No sheet is handed in or accepted with a grade left blank, or with more places than that.
+- No sheet is handed in or accepted with a grade left blank, or with more places than a grade can
+  offer.
+- Every public place that has no seat, by the accepted figures and today's departures and grades, is
+  shown as in doubt on the list and in the download, and no other is. The accepted numbers and their
+  totals stay as they are.
 
 ### Sheets
 - Only a school's own principals change its figures, hand them in or take them back.
@@ -30,8 +35,8 @@ There are none.
 - Only a planner accepts or returns a sheet, and nobody accepts one that they handed in. That takes
   two accounts, and not two people, since planners are trusted.
 - A planner decides on exactly the figures and departures that they were shown.
-- Visitors see just the places that were last accepted. A revision changes nothing for them until
-  it's accepted too.
+- Visitors see just the places that were last accepted. Nothing that a school writes changes what
+  they get until it's accepted.
 - Each change of stage adds one step to a sheet's history, which is never rewritten.
 
 ## Other rules that people will notice
@@ -50,6 +55,13 @@ There are none.
   accepted. Places that are already public stay so, with a warning for the planner and the school.
 - That warning counts each public place that has no seat by the last accepted figures, or by the
   sheet's latest, or whose grade has gone. So a draft can add to it, but can't end it.
+- A grade's places in doubt are its public places less the most that it can offer, and never below
+  zero. A grade that has gone has all its places in doubt and limits no other, unless it comes back.
+  A gained grade counts for nothing until it's accepted. Where an earlier build kept no accepted
+  figures, only gone grades count.
+- The list marks such a grade, as in "3 in doubt", or marks the school's count if the visitor has
+  hidden the grades. One sentence explains it while any school has a place in doubt. The download's
+  last column has the number on every row.
 - A school's grades can't be changed while its sheet is handed in or accepted. Return it first.
   A grade that's taken away leaves the sheet at once, with anything that was being typed in it.
 - A school can have several principals, and a principal several schools. Someone who is disabled, or

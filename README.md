@@ -1,6 +1,6 @@
 # Places for the Lottery
 
-Before a citywide school lottery, each principal hands in a sheet with every grade's enrollment, room capacity and proposed new places. As they type, the app moves each year group up through the later grades, and shows where it would outgrow its rooms and where the school could offer more. A district planner accepts or returns each sheet, and visitors see the accepted places. NOTES.md has the rules.
+Before a citywide school lottery, each principal hands in a sheet with every grade's enrollment, room capacity and proposed new places. As they type, the app moves each year group up through the later grades, and shows where it would outgrow its rooms and where the school could offer more. A district planner accepts or returns each sheet, and visitors see the accepted places. Any that have since lost their seats are marked as in doubt. NOTES.md has the rules.
 
 ## Starting it
     ADMIN_EMAIL=you@example.com ADMIN_PASSWORD=a-long-password stet run --watch
@@ -37,9 +37,11 @@ Planners are trusted, so two accounts are enough to publish a sheet, even if one
 
 **What others see**
 - A school's public places change only when its sheet is accepted, and then to that sheet's places. The figures that they were accepted on are kept through a revision.
-- Visitors are sent each school in the lottery once, with just those places, and a count of the schools that have none yet. The download has one row for each of those grades, and no others. Its dates, its order, writing it as CSV and serving it are only tested.
-- Only a planner or one of a school's principals can open its sheet and history. The compiler checks that the only other code that can read them is the code that checks these rules.
-- What's on a sheet makes no difference to the visitors' list, or to the sheets, overview and refusals that another school's principal gets by reading. The same for the history, and for the replies to other calls, is only tested.
+- Visitors are sent each school in the lottery once, with just those places and how many are in doubt, and a count of the schools that have none yet. The download has one row for each of those grades, with both numbers, and no others. Its dates, its order, writing it as CSV and serving it are only tested.
+- The places in doubt are exactly the public places that have no seat, by the last accepted figures and today's departures and grades. Where an earlier build kept no accepted figures, they're those of the grades that have gone. Marking them on the page is only tested.
+- Only a planner or one of a school's principals can open its sheet and history. The compiler checks that the only other code that can read them is the code that checks these rules or counts the places in doubt.
+- A sheet makes no difference to the visitors' list but for the places in doubt, and only its last accepted figures affect those.
+- What's on a sheet makes no difference to the sheets, overview and refusals that another school's principal gets by reading. The same for the history, and for the replies to other calls, is only tested.
 
 The proofs trust Stet's store and sign-in, and say nothing of a call that panics, which saves nothing. They're about the changes that this build makes, and not about rows that an earlier one saved.
 
@@ -49,7 +51,7 @@ The proofs trust Stet's store and sign-in, and say nothing of a call that panics
 ## What's only tested
 `stet test --scripts` covers the rest:
 - The figures, totals and drawings on each screen.
-- That two schools' sheets, histories, warnings and public places agree with a plain model, over generated steps.
+- That two schools' sheets, histories, warnings, public places and places in doubt agree with a plain model, over generated steps.
 - That the warning about public places is given the last accepted figures, with today's departures and grades.
 - That a school can't make its history grow without end.
 - Who is mailed a decision. Waiting mail is dropped for someone who has left the school, and notes and reasons stay out of it.
@@ -59,7 +61,7 @@ The proofs trust Stet's store and sign-in, and say nothing of a call that panics
 
 ## Finding your way
 - share/ has the arithmetic that the page and the server both use. Start at forecast.stet.
-- src/ is the server. state.stet, sheet_rules.stet and history_rules.stet have the data and its rules. access.stet says who may see what. privacy.stet and sheet_proofs.stet hold only proofs.
+- src/ is the server. state.stet, sheet_rules.stet and history_rules.stet have the data and its rules. access.stet says who may see what, and doubt.stet works out the one number that visitors get from a sheet. privacy.stet and sheet_proofs.stet hold only proofs.
 - site/src/ is the page, with a file for each screen.
 - src/city.tests builds a small city. For a picture of it, give `stet eval src/main.stet` the line `city()[0].planner.open_tab("/sheets").screenshot("sheets")`.
 

@@ -109,7 +109,7 @@ fn outdated_by_either(offered: GradePlaces, first: Forecast?, second: Forecast?)
   )
 }
 
-fn outdated_in_grade(forecast: Forecast, offered: GradePlaces) -> Count {
+pub fn outdated_in_grade(forecast: Forecast, offered: GradePlaces) -> Count {
   // What's left is as many of the places as the grade can offer, or none if the grade has gone.
   claim if forecast.lines.any(line => line.grade == offered.grade) {
     any group, line in forecast.lines {

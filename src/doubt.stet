@@ -1,9 +1,13 @@
-// How many of a school's public places no longer have a seat.
+// How many of a school's public places no longer have a seat. That number is all that visitors
+// learn from a sheet, as privacy.stet proves.
+import server/private_rows
 import ../share/departures { Departures }
 import ../share/figures { Entry, GradePlaces }
-import ../share/forecast { Count }
+import ../share/forecast { Count, Forecast }
 import ../share/grades { Grade }
+import ../share/verdict
 import ./school { School }
+import ./sheets
 import ./state { State }
 
 // `places` is the accepted number, and includes those that are in doubt.
@@ -18,7 +22,32 @@ pub fn public_grades(
   claim without_doubt(result) == published
   claim every line in result { line.is_true_of(db, id, school) }
 
-  published.map(offered => PublicGrade { grade: offered.grade, places: offered.places, in_doubt: 0 })
+  accepted = sheets.accepted_forecast(db, school, db.sheet(private_rows.read_as(id)))
+  prove every offered in published {
+    public_grade(offered, school, accepted).is_true_of(db, id, school)
+  } by {
+    if accepted is some(known) and db.accepted_figures(id) is some(figures) {
+      outdated_have_no_seats(
+        figures.entries.filter(entry => school.has_grade(entry.grade)),
+        db.departures_at(school),
+        known,
+        offered,
+      )
+    }
+  }
+
+  published.map(offered => public_grade(offered, school, accepted))
+}
+
+fn public_grade(offered: GradePlaces, school: School, accepted: Forecast?) -> PublicGrade {
+  in_doubt = match accepted {
+    some(known) => verdict.outdated_in_grade(known, offered)
+
+    // An earlier build didn't keep the accepted figures through a revision.
+    none => if school.has_grade(offered.grade) { Count(0) } else { offered.places }
+  }
+
+  PublicGrade { grade: offered.grade, places: offered.places, in_doubt }
 }
 
 // ## What's claimed, and its proof
@@ -46,5 +75,53 @@ spec fn has_seats(entries: [Entry], expected: Departures, grade: Grade, newcomer
   every room in group..entries.size {
     left = entries[group..room].sum(entry => expected.after(entry.grade))
     max(0, (entries[group].enrolled else 0) - left) + newcomers <= (entries[room].capacity else 0)
+  }
+}
+
+// What the staff's warning counts in a forecast of these entries is just the places with no seat.
+proof fn outdated_have_no_seats(
+  entries: [Entry],
+  expected: Departures,
+  forecast: Forecast,
+  offered: GradePlaces,
+) {
+  require forecast.lines.size == entries.size
+  require every i, line in forecast.lines {
+    line.grade == entries[i].grade
+      and some(line.enrolled) == entries[i].enrolled
+      and some(line.capacity) == entries[i].capacity
+      and line.departures == expected.after(line.grade)
+  }
+
+  spec sure = offered.places - verdict.outdated_in_grade(forecast, offered)
+  claim sure == 0 or has_seats(entries, expected, offered.grade, sure)
+  claim sure == offered.places or not has_seats(entries, expected, offered.grade, sure + 1)
+
+  prove entries.find_where(entry => entry.grade == offered.grade)
+    == forecast.lines.find_where(line => line.grade == offered.grade)
+  if forecast.lines.find_where(line => line.grade == offered.grade) is some(group) {
+    prove every room in group..entries.size {
+      entries[group..room].sum(entry => expected.after(entry.grade))
+        == forecast.lines[group..room].sum(line => line.departures)
+    } by {
+      same_departures(entries, expected, forecast, group, room)
+    }
+  }
+}
+
+proof fn same_departures(
+  entries: [Entry],
+  expected: Departures,
+  forecast: Forecast,
+  group: Int,
+  room: Int,
+) {
+  require 0 <= group <= room <= entries.size and forecast.lines.size == entries.size
+  require every i, line in forecast.lines { line.departures == expected.after(entries[i].grade) }
+  claim entries[group..room].sum(entry => expected.after(entry.grade))
+    == forecast.lines[group..room].sum(line => line.departures)
+
+  if room > group {
+    same_departures(entries, expected, forecast, group, room - 1)
   }
 }

@@ -14,6 +14,7 @@ import server/members
 import server/private_rows
 import server/saved_state
 import ./access
+import ./doubt
 import ./history_rules
 import ./people
 import ./privacy  // so that its claims are proved
@@ -25,6 +26,7 @@ import ./state { database }
 // Only these can look inside a school's private rows.
 claim never uses private_rows.read_as except [
   access.find_folder,
+  doubt.public_grades,
   sheet_rules.SheetChange.new,
   history_rules.records_each_new_stage,
   history_rules.adds_only_true_steps,

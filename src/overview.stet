@@ -54,7 +54,7 @@ fn summary(db: State, folder: Folder) -> Summary {
     published: published.map(lines => lines.sum(line => Int(line.places))),
     outdated: verdict.outdated_places(
       published else [],
-      sheets.accepted_forecast(db, folder),
+      sheets.accepted_forecast(db, folder.school, folder.sheet(db)),
       forecast,
     ),
   }

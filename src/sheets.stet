@@ -70,7 +70,7 @@ export query open(user: User, db: State, id: Text) -> OpenSheet {
     status: status_of(db, folder),
     review: Review(db, folder),
     published: db.offers.get(id)?.places,
-    accepted_forecast: accepted_forecast(db, folder),
+    accepted_forecast: accepted_forecast(db, folder.school, folder.sheet(db)),
     history: folder.history(db).map(event => past_step(db, event)),
     may_edit: folder.may_edit,
     may_accept: folder.may_accept(user.id, folder.sheet(db)),
@@ -78,10 +78,10 @@ export query open(user: User, db: State, id: Text) -> OpenSheet {
 }
 
 // The last accepted figures, with today's departures and without any grade that has gone since.
-pub fn accepted_forecast(db: State, folder: Folder) -> Forecast? {
-  (accepted, grades) = (try folder.sheet(db).last_accepted(), folder.school.grades())
-  remaining = Figures { entries: accepted.entries.filter(entry => grades.has(entry.grade)) }
-  remaining.forecast(db.departures_at(folder.school)) else panic("accepted figures have no blank")
+pub fn accepted_forecast(db: State, school: School, sheet: Sheet) -> Forecast? {
+  accepted = try sheet.last_accepted()
+  remaining = Figures { entries: accepted.entries.filter(entry => school.has_grade(entry.grade)) }
+  remaining.forecast(db.departures_at(school)) else panic("accepted figures have no blank")
 }
 
 pub fn status_of(db: State, folder: Folder) -> Status {
