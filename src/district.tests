@@ -1,12 +1,14 @@
 import test_tabs
 import time
-import server/scenarios { TestClient }
+import server/scenarios { TestClient, wait }
 import ../share/departures { Departures }
 import ../share/forecast { Count }
 import ../share/grades { Grade }
 import ./account { joined, signed_in }
+import ./decisions { returning }
 import ./main { play }
-import ./schools { add_school }
+import ./schools { add_school, regrade }
+import ./sheets { Cast, from_kindergarten }
 
 with scenarios
 
@@ -81,5 +83,55 @@ test "a principal can't change the departures" {
     expect ann.send(
       Server.schools.set_departures(oak, Edit.of(none, some(Departures.zero())))
     ) fails e and e.kind is :forbidden
+  })
+}
+
+// ## A school that gains a grade
+
+// Birch was given its own number, 2, while the district expected 6. The district now expects 1.
+fn birch_with_own_number() -> Cast {
+  birch = Cast().with_small_school("Birch")
+  set_all_departures(birch.planner, 6)
+  set_own_departures(birch.planner, birch.school_id, 2)
+  set_all_departures(birch.planner, 1)
+  birch
+}
+
+// The departures that a sheet is checked with, between each of its grades and the next.
+fn step_departures(cast: Cast) -> List<Count> {
+  review = cast.sheet()
+  taught = review.figures.grades()
+  taught[..taught.size - 1].map(grade => review.departures.after(grade))
+}
+
+test "a step that a school gains starts at the district's number, and is then its own" {
+  play(() => {
+    birch = birch_with_own_number()
+    regrade(birch.planner, birch.school_id, :kindergarten, :grade_2)
+    expect birch.hand_in(from_kindergarten([(20, 30, 0), (20, 30, 6), (20, 24, 0)])) fails e
+      and e.message == "The most that Grade 1 can offer is 5."
+    expect step_departures(birch) == [2, 1]
+    birch.hand_in(from_kindergarten([(20, 30, 0), (20, 30, 5), (20, 24, 0)]))
+
+    set_all_departures(birch.planner, 3)
+    expect step_departures(birch) == [2, 1]
+    birch.planner.send(returning(birch))
+    regrade(birch.planner, birch.school_id, :kindergarten, :grade_1)
+    regrade(birch.planner, birch.school_id, :pre_k, :grade_2)
+    expect step_departures(birch) == [3, 2, 3]
+  })
+}
+
+test "a form that's being typed in doesn't bring back a gained step's old number" with test_tabs {
+  play(() => {
+    birch = birch_with_own_number()
+    tab = birch.planner.open_tab("/schools/{birch.school_id}")
+    tab.type("Departures after Kindergarten", "4")
+    tab.type("Last grade taught", "grade_2")
+    tab.click("Save details")
+    wait(5s)
+    expect tab.value("Departures after Grade 1") == "1"
+    tab.click("Save departures")
+    expect step_departures(birch) == [4, 1]
   })
 }
