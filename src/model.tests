@@ -37,7 +37,8 @@ type Action =
 type Actions = List<(Which, Action)> where it.size <= 24
 
 // Chance seldom gets far, so a run begins with some of these. Oak's places are accepted and then
-// stop fitting, and Elm's sheet is handed in and then returned. Oak then drafts larger rooms.
+// stop fitting, and Elm's sheet is handed in and then returned. Oak then drafts larger rooms,
+// gets its own departures, and loses and regains a grade.
 const opening: [(Which, Action)] = [
   (:oak, :next(2)),
   (:oak, :next(2)),
@@ -45,14 +46,17 @@ const opening: [(Which, Action)] = [
   (:elm, :ask(:planner, :send_back)),
   (:oak, :district_departures(0)),
   (:oak, :ask(:principal, :save(2, :larger))),
+  (:oak, :own_departures(3)),
+  (:oak, :toggle_last_grade),
+  (:oak, :toggle_last_grade),
 ]
 
-type OpeningSize = Int where 0 <= it <= 6
+type OpeningSize = Int where 0 <= it <= 9
 
-// Every school starts in kindergarten, and as many pupils leave after each grade.
+// Every school starts in kindergarten, and the district expects as many to leave after each grade.
 data Model {
   grades: Size = 3,
-  own_departures: Few? = none,
+  own_departures: List<Few>? = none,  // one for each step that the school has
   is_in_lottery: Bool = true,
   stage: Stage = :draft,
   proposed: List<Count> = [],
@@ -75,8 +79,11 @@ fn proposal(grades: Size, first: Few) -> List<Count> {
 fn Model.has_seats(self, group: Size, newcomers: Int, district: Few) -> Bool {
   var enrolled = 20
   for room in group..@grades {
+    if room > group {
+      enrolled -= @own_departures.map(own => own[room - 1]) else district
+    }
+
     if enrolled + newcomers > seats(@rooms, room) { return false }
-    enrolled -= @own_departures else district
   }
 
   true
@@ -152,6 +159,14 @@ fn Model.ask(edit self, who: Who, request: Request, district: Few) -> Bool {
   }
 
   true
+}
+
+fn Model.regrade(edit self, grades: Size, district: Few) {
+  @grades = grades
+  if edit @own_departures is some(own) {
+    own.truncate(grades - 1)
+    while own.size < grades - 1 { own.push(district) }
+  }
 }
 
 fn Model.move(edit self, stage: Stage, step: Step) {
@@ -283,7 +298,7 @@ test "the server agrees with a plain model of two schools" (
         }
         :own_departures(leaving) => {
           set_own_departures(cast, leaving)
-          model.own_departures = leaving
+          model.own_departures = leaving.map(it => List.filled(model.grades - 1, it))
         }
         :set_in_lottery(is_in) => {
           cast.planner.send(Server.schools.set_in_lottery(cast.school_id, is_in))
@@ -292,7 +307,7 @@ test "the server agrees with a plain model of two schools" (
         :toggle_last_grade => {
           (grades, is_with_school) = (5 - model.grades, model.stage is :draft | :returned)
           expect set_grades(cast, grades) == is_with_school
-          if is_with_school { model.grades = grades }
+          if is_with_school { model.regrade(grades, district) }
         }
         :crash => {
           kill()

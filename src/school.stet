@@ -48,3 +48,25 @@ pub fn School.has_grade(self, grade: Grade) -> Bool {
 
   Int(@profile.lowest) <= Int(grade) <= Int(@profile.highest)
 }
+
+// Whether a year group moves up from `grade` within the school.
+pub fn School.has_step_after(self, grade: Grade) -> Bool {
+  claim result == (@has_grade(grade) and grade != @profile.highest)
+
+  Int(@profile.lowest) <= Int(grade) < Int(@profile.highest)
+}
+
+// A school's own departures have a number for every step, but planners only see those of its own
+// grades. So when those change, each step has to have the number that it had, or the district's.
+pub fn regrades_with_chosen_departures(was: School, now: School, district: Departures) -> Bool {
+  if was.profile.lowest == now.profile.lowest and was.profile.highest == now.profile.highest {
+    return true
+  }
+
+  (some(old_own), some(own)) = (was.own_departures, now.own_departures)
+    else return was.own_departures == now.own_departures
+  Grade.all.all(grade => {
+    not now.has_step_after(grade)
+      or own.after(grade) == if was.has_step_after(grade) { old_own.after(grade) } else { district.after(grade) }
+  })
+}

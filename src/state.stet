@@ -10,7 +10,7 @@ import ../share/figures { Figures }
 import ./history_rules
 import ./roles
 import ./roles { Role }
-import ./school { School, name_key }
+import ./school { School, name_key, regrades_with_chosen_departures }
 import ./sheet { Event, Offer, Sheet, Step }
 import ./sheet_rules { every_changed_sheet }
 
@@ -137,6 +137,17 @@ pub State is saved_state.Stored {
       has_checked_grades,
     )
     proved require kept_grades
+
+    has_chosen_departures = schools.all_changes(before.schools, (_, old_school, new_school) => {
+      (some(was), some(now)) = (old_school, new_school) else return true
+      regrades_with_chosen_departures(was, now, district.departures)
+    })
+
+    kept_departures = tx.keeps_rule(
+      "a gained step starts at the district's number, and the others keep theirs",
+      has_chosen_departures,
+    )
+    proved require kept_departures
 
     kept_district = tx.keeps_rule(
       "only a planner changes the district's settings",

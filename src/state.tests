@@ -6,6 +6,8 @@ import ./school { Profile }
 import ./sheet { Stage }
 import ./sheets { proposing }
 import ../share/figures { Figures }
+import ../share/forecast { Count }
+import ../share/grades { Grade }
 
 // The first rule that a change breaks. Pat is a planner, and everyone else is a principal.
 fn broken_by(user_id: Str, before: State, make_edit: fn(edit State)) -> Text? {
@@ -113,6 +115,24 @@ test "grades change only while the sheet is with its school" {
   expect broken_by("pat", with_school, db => put_oak(edit db, regraded)) is none
   expect broken_by("pat", checked, db => put_oak(edit db, regraded)) == rule
   expect broken_by("pat", checked, db => put_oak(edit db, renamed)) is none
+}
+
+test "a change of grades gives each gained step the district's number, and changes no other" {
+  rule = "a gained step starts at the district's number, and the others keep theirs"
+  sixes = Departures { by_grade: List.filled(Grade.all.size, Count(6)) }
+  var grown = School { ..oak(), own_departures: sixes }, chosen = copy sixes
+  before = at_stage(:draft, school: grown)
+  grown.profile.lowest = :pre_k
+  grown.profile.highest = :grade_3
+  for gained in [0, 3] { chosen.by_grade[gained] = 0 }
+  expect broken_by("pat", before, db => put_oak(edit db, School {
+    ..grown,
+    own_departures: chosen,
+  })) is none
+
+  chosen.by_grade[each(0..4)] = 1
+  grown.own_departures = each(some(chosen), some(sixes), none)
+  expect broken_by("pat", before, db => put_oak(edit db, grown)) == rule
 }
 
 test "the district's settings are changed by a planner" {
