@@ -23,6 +23,9 @@ There are none.
   of those is left. So an empty grade of 60 seats, with 56 in the next, can offer 56.
 - The district has one number of departures for each step from a grade to the next. A planner can
   give a school numbers of its own, which begin as a copy of the district's.
+- When such a school gains a step, at either end, that starts at the district's number at that
+  moment, even if the school once had it. It's then the school's own. Steps that it keeps don't
+  change.
 - No sheet is handed in or accepted with a grade left blank, or with more places than a grade can
   offer.
 - Every public place that has no seat, by the accepted figures and today's departures and grades, is

@@ -32,6 +32,7 @@ Planners are trusted, so two accounts are enough to publish a sheet, even if one
 
 **Schools and people**
 - Only a planner changes a school or the district's settings. A school is never deleted, and its grades don't change under a sheet that's handed in or accepted.
+- When a school with its own departures changes grades, each step that it gains starts at the district's number, and each that it keeps stays as it was. That an open form follows this is only tested.
 - No school is given a name that another has, and that check never refuses a school the name that it has already. Which spellings count as the same is only tested.
 - Someone who is made a planner, is disabled or has their invitation withdrawn is left with no school, and taking them off leaves each school's settings and other principals as they were. That they can't be given one afterwards is only tested.
 

@@ -6,10 +6,11 @@ import server/two_worlds
 import ../share/departures { Departures }
 import ../share/grades
 import ./account { joined, signed_in }
+import ./district { set_all_departures, set_own_departures }
 import ./main { play }
 import ./people { id_of, invited }
 import ./school { Profile }
-import ./schools { add_school }
+import ./schools { add_school, regrade }
 import ./sheets { Cast, proposing }
 import ./decisions { accepting, returning }
 
@@ -100,6 +101,10 @@ fn set_up_for_search(name: Str) -> Customer {
   (planner, (ann, ann_id)) = (signed_in("admin"), invited(name))
   cast = Cast { planner, ann, ann_id, school_id: add_school(planner, "{name} school") }
   planner.send(Server.schools.add_principal(cast.school_id, ann_id))
+  set_own_departures(planner, cast.school_id, 1)
+  set_all_departures(planner, 2)
+  regrade(planner, cast.school_id, :pre_k, :grade_1)
+  regrade(planner, cast.school_id, :kindergarten, :grade_2)
   cast.hand_in(proposing(1, 1, 1))
   ann.send(Server.decisions.take_back(Seen.of(cast.sheet())))
   cast.hand_in(proposing(2, 1, 1))

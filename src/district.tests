@@ -131,7 +131,24 @@ test "a form that's being typed in doesn't bring back a gained step's old number
     tab.click("Save details")
     wait(5s)
     expect tab.value("Departures after Grade 1") == "1"
+
+    // The saved numbers changed under the typing, so the form asks which to keep.
+    tab.click("Save departures")
+    tab.click("Keep mine")
     tab.click("Save departures")
     expect step_departures(birch) == [4, 1]
+  })
+}
+
+test "a gained step's number can be changed straight away, in the same screen" with test_tabs {
+  play(() => {
+    birch = birch_with_own_number()
+    tab = birch.planner.open_tab("/schools/{birch.school_id}")
+    tab.type("First grade taught", "pre_k")
+    tab.click("Save details")
+    expect tab.value("Departures after Pre-K") == "1"
+    tab.type("Departures after Pre-K", "5")
+    tab.click("Save departures")
+    expect step_departures(birch) == [5, 2]
   })
 }

@@ -56,6 +56,18 @@ pub fn School.has_step_after(self, grade: Grade) -> Bool {
   Int(@profile.lowest) <= Int(grade) < Int(@profile.highest)
 }
 
+// If the school has its own departures, each step that it gains starts at the district's number.
+pub fn School.with_profile(self, profile: Profile, district: Departures) -> School {
+  changed = School { ..self, profile }
+  own = @own_departures else return changed
+  by_grade = Grade.all.map(grade => {
+    is_gained = changed.has_step_after(grade) and not @has_step_after(grade)
+    if is_gained { district.after(grade) } else { own.after(grade) }
+  })
+
+  School { ..changed, own_departures: Departures { by_grade } }
+}
+
 // A school's own departures have a number for every step, but planners only see those of its own
 // grades. So when those change, each step has to have the number that it had, or the district's.
 pub fn regrades_with_chosen_departures(was: School, now: School, district: Departures) -> Bool {
@@ -63,10 +75,11 @@ pub fn regrades_with_chosen_departures(was: School, now: School, district: Depar
     return true
   }
 
-  (some(old_own), some(own)) = (was.own_departures, now.own_departures)
-    else return was.own_departures == now.own_departures
+  (some(old_own), some(own)) =
+    (was.own_departures, now.own_departures) else return was.own_departures == now.own_departures
   Grade.all.all(grade => {
     not now.has_step_after(grade)
-      or own.after(grade) == if was.has_step_after(grade) { old_own.after(grade) } else { district.after(grade) }
+      or own.after(grade)
+        == if was.has_step_after(grade) { old_own.after(grade) } else { district.after(grade) }
   })
 }

@@ -69,7 +69,7 @@ export mutation set_profile(
   school = access.school_to_manage(db, staff, id)
   profile = change.over(school.profile)
   check_name_is_free(db, id, profile.name)
-  changed = School { ..school, profile }
+  changed = school.with_profile(profile, db.district.departures)
   stage = access.folder(db, User.of_staff(staff), id).sheet(db).stage
   if changed.grades() != school.grades() and stage is :handed_in | :accepted {
     fail calls.invalid("Its sheet was checked for the grades it has now. Return the sheet first.")

@@ -1,6 +1,7 @@
 // Where a planner keeps one school's details.
 import avatar { Avatar }
 import editing { Draft }
+import form_state
 import text_search
 import widgets/combobox
 import widgets/dialog
@@ -106,8 +107,23 @@ view Principals(school: SchoolSettings, everyone: [Person]) {
 
 view DeparturesForm(school: SchoolSettings, usual: Departures) {
   var draft = Draft.of(school.own_departures)
+  var last_profile = school.profile
+
+  // A draft that has been typed in holds on to all its numbers, even those that had no field.
+  task start_gained_steps {
+    restart on school.profile
+
+    (saved, had) = (school.own_departures else usual, copy @last_profile)
+    @last_profile = school.profile
+    if not @draft.is_on() or not form_state.is_dirty("departures") { return }
+    for step in Int(school.profile.lowest)..Int(school.profile.highest) {
+      is_gained = step < Int(had.lowest) or step >= Int(had.highest)
+      if is_gained { @draft.by_grade[step].set(saved.by_grade[step]) }
+    }
+  }
 
   <form
+    id="departures"
     edits={edit @draft}
     key={school.id}
     on.submit={
