@@ -5,6 +5,7 @@ import ../share/figures { Entry }
 import ../share/forecast { Count }
 import ../share/grades { Grade }
 import ./account { signed_in }
+import ./decisions { returning }
 import ./district { set_departures }
 import ./main { play }
 import ./people { invited }
@@ -328,5 +329,81 @@ test "a refused grade can be put right by correcting another grade's rooms" with
     tab.type("Grade 2 room capacity", "31")
     tab.click("Hand in")
     expect cast.sheet().stage is :handed_in
+  })
+}
+
+// ## A screen that has missed a return
+
+// Oak has a sound draft. Its second principal opens that, and then his screen gets no updates.
+fn play_out_of_date(scene: fn(Cast, BrowserTab)) {
+  play(() => {
+    (cast, (bo, bo_id)) = (Cast(), invited("bo"))
+    cast.planner.send(Server.schools.add_principal(cast.school_id, bo_id))
+    _ = cast.ann.send(cast.saving(proposing(1, 1, 1), :keep_draft))
+    tab = bo.open_tab("/sheets/{cast.school_id}")
+
+    // A change answers the request for updates that's already open, and the next one is held up.
+    tab.set_network(:late_request(20s), only: "/_calls/live")
+    set_departures(cast.planner, 2, 2)
+    wait(1s)
+    scene(cast, tab)
+    wait(20s)
+  })
+}
+
+fn hand_in_and_return(cast: Cast, reason: Str) {
+  cast.hand_in(cast.sheet().figures)
+  cast.planner.send(returning(cast, reason))
+  wait(1s)
+}
+
+fn expect_refused_hand_in(cast: Cast, tab: BrowserTab, reason: Str) {
+  before = cast.sheet()
+  tab.click("Hand in")
+  expect cast.sheet() == before
+  expect tab.screen()
+    .contains("This sheet has been returned. Read why, and then hand it in again: {reason}")
+  wait(1s)
+}
+
+test "a hand-in is refused once for each return that its screen has missed" with test_tabs {
+  play_out_of_date((cast, tab) => {
+    hand_in_and_return(cast, "Count Grade 1 again.")
+    tab.type("Note for the planner", "All done.")
+    expect not tab.screen().contains("Count Grade 1 again.")
+    expect_refused_hand_in(cast, tab, "Count Grade 1 again.")
+    expect cast.sheet().stage is :returned and cast.sheet().steps == 2
+    expect tab.texts(css(".alert")) == ["Admin returned this sheet. Count Grade 1 again."]
+    expect tab.value("Note for the planner") == "All done."
+
+    if each(false, true) {
+      hand_in_and_return(cast, "Grade 2 as well.")
+      expect_refused_hand_in(cast, tab, "Grade 2 as well.")
+    }
+
+    tab.click("Hand in")
+    expect cast.sheet().stage is :handed_in and cast.sheet().figures.note == "All done."
+  })
+}
+
+test "a screen that has missed a return can still save a draft" with test_tabs {
+  play_out_of_date((cast, tab) => {
+    hand_in_and_return(cast, "Count Grade 1 again.")
+    tab.type("Note for the planner", "All done.")
+    tab.click("Save draft")
+    expect cast.sheet().stage is :returned and cast.sheet().figures.note == "All done."
+    expect tab.texts(css(".alert")) == ["Admin returned this sheet. Count Grade 1 again."]
+  })
+}
+
+test "a hand-in that has missed only another principal's edits is merged with them" with test_tabs {
+  play_out_of_date((cast, tab) => {
+    _ = cast.ann.send(cast.saving(proposing(2, 1, 1), :keep_draft))
+    tab.type("Grade 1 new places", "3")
+
+    // The first press only shows him what Ann has changed.
+    tab.click("Hand in")
+    tab.click("Hand in")
+    expect cast.sheet().stage is :handed_in and cast.sheet().figures == proposing(2, 3, 1)
   })
 }
