@@ -192,7 +192,7 @@ fn ask_server(cast: Cast, asker: TestClient, request: Request, grades: Size) -> 
 
   // Nobody can open the sheet of a school that's out, so it's put back for a look.
   if not is_in_lottery { cast.planner.send(Server.schools.set_in_lottery(id, true)) }
-  shown = cast.sheet()
+  (shown, returns_shown) = (cast.sheet(), cast.times_returned())
   if not is_in_lottery { cast.planner.send(Server.schools.set_in_lottery(id, false)) }
 
   reply = match request {
@@ -200,7 +200,7 @@ fn ask_server(cast: Cast, asker: TestClient, request: Request, grades: Size) -> 
       Server.sheets.save(id, Edit.of(shown.figures, figures_of(grades, places, rooms)), :keep_draft)
     )
     :hand_in(places, rooms) => asker.post_call(
-      Server.sheets.save(id, Edit.of(shown.figures, figures_of(grades, places, rooms)), :hand_in)
+      Server.sheets.save(id, Edit.of(shown.figures, figures_of(grades, places, rooms)), :hand_in, returns_shown: returns_shown)
     )
     :take_back => asker.post_call(Server.decisions.take_back(Seen.of(shown)))
     :accept => asker.post_call(Server.decisions.accept(Seen.of(shown)))

@@ -55,6 +55,7 @@ pub fn saving(
   id: Text,
   change: Edit<Figures>,
   intent: Intent,
+  returns_shown: Int,
 ) -> Figures {
   // The form goes on from `result`, so what a principal is shown as saved is what was saved.
   claim if succeeds {
@@ -62,5 +63,15 @@ pub fn saving(
     saved.figures == result and (saved.stage is :handed_in) == (intent is :hand_in)
   }
 
-  sheets.save(user, edit db, edit tx, id, change, intent)
+  // A sheet that has ever been returned is only handed in from a screen that showed every return.
+  spec returned = times_returned(old db, id)
+  claim if succeeds and intent is :hand_in and returned > 0 { returns_shown == returned }
+
+  sheets.save(user, edit db, edit tx, id, change, intent, returns_shown: returns_shown)
+}
+
+spec fn times_returned(db: State, id: Str) -> Int {
+  db.history.entries().count(((key, stored)) => {
+    key.0 == id and stored.read(private_rows.read_as(id)) is some(event) and event.step is :returned
+  })
 }

@@ -103,7 +103,8 @@ fn past_step(db: State, event: Event) -> PastStep {
 pub type Intent = keep_draft | hand_in
 
 // Saving and handing in are one step, so that nobody hands in figures that they haven't seen. A
-// draft may have blanks and too many places.
+// draft may have blanks and too many places. `returns_shown` counts the returns in the history on
+// the caller's screen. Its default lets a tab from an earlier build go on saving.
 export mutation save(
   user: User,
   edit db: State,
@@ -111,7 +112,9 @@ export mutation save(
   id: Text,
   change: Edit<Figures>,
   intent: Intent,
+  returns_shown: Int = 0,
 ) -> Figures {
+  _ = returns_shown
   folder = access.folder_to_edit(db, user, id)
   sheet = folder.sheet(db)
   if sheet.stage is :handed_in {

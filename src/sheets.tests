@@ -5,7 +5,7 @@ import ../share/figures { Entry }
 import ../share/forecast { Count }
 import ../share/grades { Grade }
 import ./account { signed_in }
-import ./decisions { returning }
+import ./decisions { accepting, returning, taking_back }
 import ./district { set_departures }
 import ./main { play }
 import ./people { invited }
@@ -56,9 +56,14 @@ pub fn Cast.with_small_school(self, name: Str) -> Cast {
 
 pub fn Cast.sheet(self) -> Review { @planner.send(Server.sheets.open(@school_id)).review }
 
+pub fn Cast.times_returned(self) -> Int {
+  @planner.send(Server.sheets.open(@school_id)).history.count(past => past.step is :returned)
+}
+
 // The call that a page would make, if it showed the sheet as it is now.
 pub fn Cast.saving(self, figures: Figures, intent: Intent) -> ExportCall<Figures> {
-  Server.sheets.save(@school_id, Edit.of(@sheet().figures, figures), intent)
+  change = Edit.of(@sheet().figures, figures)
+  Server.sheets.save(@school_id, change, intent, returns_shown: @times_returned())
 }
 
 pub fn Cast.hand_in(self, figures: Figures) { _ = @ann.send(@saving(figures, :hand_in)) }
@@ -406,4 +411,38 @@ test "a hand-in that has missed only another principal's edits is merged with th
     tab.click("Hand in")
     expect cast.sheet().stage is :handed_in and cast.sheet().figures == proposing(2, 3, 1)
   })
+}
+
+// The figures never change, so only the history can tell that a screen is out of date.
+test "wherever in a sheet's life a screen stops, just a hand-in that missed a return is refused" {
+  set_time_limit(2m)
+  life: [Step] = [:taken_back, :returned, :taken_back, :accepted, :returned, :taken_back]
+  stopped = each(0..=life.size)
+  (sent, intent) = (each(stopped..=life.size), each(Intent.keep_draft, Intent.hand_in))
+  play(() => {
+    (cast, figures) = (Cast(), proposing(1, 1, 1))
+    _ = cast.ann.send(cast.saving(figures, :keep_draft))
+    for step in life[..stopped] { hand_in_and_get_back(cast, step) }
+    stale = cast.saving(figures, intent)
+    for step in life[stopped..sent] { hand_in_and_get_back(cast, step) }
+
+    before = cast.sheet()
+    if intent is :hand_in and life[stopped..sent].any(step => step is not :taken_back) {
+      expect cast.ann.send(stale) fails e and e.message.contains("has been returned")
+      expect cast.sheet() == before
+    } else {
+      expect cast.ann.send(stale) succeeds
+    }
+  })
+}
+
+// A sheet that's accepted is then returned.
+fn hand_in_and_get_back(cast: Cast, step: Step) {
+  cast.hand_in(cast.sheet().figures)
+  if step is :accepted { cast.planner.send(accepting(cast)) }
+  if step is :taken_back {
+    cast.ann.send(taking_back(cast))
+  } else {
+    cast.planner.send(returning(cast))
+  }
 }

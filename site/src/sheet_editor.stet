@@ -30,7 +30,8 @@ pub view SheetEditor(sheet: OpenSheet, on.close) {
   }
 
   fn save(change: Edit<Figures>, intent: Intent) {
-    await Server.sheets.save(@id, change, intent)
+    returns_shown = sheet.history.count(past => past.step is :returned)
+    await Server.sheets.save(@id, change, intent, returns_shown: returns_shown)
     toasts.show(
       if intent is :hand_in { "The sheet is handed in." } else { "The draft is saved." },
       kind: :success,
