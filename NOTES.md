@@ -37,6 +37,7 @@ There are none.
 - Figures don't change while they're with the planner.
 - Only a planner accepts or returns a sheet, and nobody accepts one that they handed in. That takes
   two accounts, and not two people, since planners are trusted.
+- No returned sheet is handed in from a screen that hasn't shown its latest return.
 - A planner decides on exactly the figures and departures that they were shown.
 - Visitors see just the places that were last accepted. Nothing that a school writes changes what
   they get until it's accepted.
@@ -51,6 +52,9 @@ There are none.
 - Each figure is a whole number from 0 to 9,999, and grades run from Pre-K to 12.
 - A planner sees drafts as soon as they're saved.
 - Returning a sheet takes a reason. An accepted sheet can be returned too, and its places stay public.
+- A hand-in from a screen that missed the latest return changes nothing, even if the sheet has been
+  taken back or accepted since. The screen says that it was returned, shows the reason and keeps
+  the typing, and they can then hand in, even unchanged. Saving a draft is never refused for this.
 - A school can take its sheet back 50 times between two of the planner's decisions. After that the
   sheet stays handed in until a planner accepts or returns it.
 - An accepted sheet becomes a revision when a change to it is saved.

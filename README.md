@@ -27,6 +27,7 @@ Planners are trusted, so two accounts are enough to publish a sheet, even if one
 - Only a school's own principals change its figures, hand them in or take them back. Figures don't change while they're with the planner, and no sheet changes while its school is out of the lottery.
 - Only a planner or an admin accepts or returns a sheet, and nobody accepts one that they handed in.
 - A sheet is accepted, returned or taken back only if its figures, departures, stage and number of steps are those that the request says were shown, and the places that are published are those. That the page sends what it showed is only tested.
+- A sheet that has been returned is handed in only if the request says that its screen showed every return. That the page counts those truly, shows the reason and keeps the typing, and that a draft is never refused for this, are only tested.
 - An up-to-date acceptance of a sound sheet, by a planner who didn't hand it in, is never refused. That other fair requests go through is only tested.
 - Each change of stage adds exactly one step to the history, with the right kind, person, time and total, and a return has a reason. No other step is added, and none is changed or removed. The order in which they're shown is only tested.
 

@@ -2,7 +2,7 @@
 // test the user themselves.
 import calls
 import server/backend { Staff, User }
-import server/private_rows { Reader }
+import server/private_rows { Private, Reader }
 import ./roles
 import ./school { School }
 import ./sheet { Event, Sheet }
@@ -98,7 +98,72 @@ pub fn Folder.history(self, db: State) -> List<Event> {
     )
 }
 
+// The reason for each of the sheet's returns, with the newest first.
+pub fn Folder.return_reasons(self, db: State) -> List<Text> {
+  claim if @reader.owner == @id { result.size == times_returned(db, @id) }
+
+  var reasons = List<Text>()
+  var steps = db.history.all().under(@id).reversed()
+  prove returns_among(steps.rows_left(), @id) == returns_among(db.history.contents(), @id)
+  prove returns_among(steps.rows_left(), @id).size() == times_returned(db, @id)
+  loop {
+    invariant if @reader.owner == @id {
+      reasons.size + returns_among(steps.rows_left(), @id).size() == times_returned(db, @id)
+    }
+
+    spec left = steps.rows_left()
+    row = steps.next() else {
+      prove returns_among(left, @id) == SpecMap<(Text, Text), Private<Event>>()
+      break
+    }
+
+    stored = row.value()
+    proof one_step_fewer(left, steps.rows_left(), row.key(), @id)
+    event = stored.read(@reader) else panic("a step is owned by the school that it's saved under")
+    if event.step is :returned { reasons.push(event.note) }
+  }
+
+  reasons
+}
+
 // A principal may have become a planner since they handed a sheet in.
 pub fn Folder.may_accept(self, user_id: Str, sheet: Sheet) -> Bool {
   not @may_edit and sheet.handed_in_by != user_id
 }
+
+// ## Counting a sheet's returns, for claims
+
+pub spec fn times_returned(db: State, id: Str) -> Int {
+  returns_among(db.history.contents(), id).size()
+}
+
+spec fn returns_among(
+  steps: SpecMap<(Text, Text), Private<Event>>,
+  id: Str,
+) -> SpecMap<(Text, Text), Private<Event>> {
+  steps.filter((key, stored) => {
+    key.0 == id and stored.read(private_rows.read_as(id)) is some(event) and event.step is :returned
+  })
+}
+
+// Passing a step leaves one return fewer if it was one, and otherwise as many.
+proof fn one_step_fewer(
+  steps: SpecMap<(Text, Text), Private<Event>>,
+  rest: SpecMap<(Text, Text), Private<Event>>,
+  key: (Text, Text),
+  id: Str,
+) {
+  claim if rest == steps.without(key) {
+    returns_among(rest, id).size() + Int(returns_among(steps, id).has(key))
+      == returns_among(steps, id).size()
+  }
+
+  if rest == steps.without(key) {
+    before = returns_among(steps, id)
+    prove before.without(key).size() + Int(before.has(key)) == before.size()
+    prove returns_among(rest, id) == before.without(key)
+    prove returns_among(rest, id).size() == before.without(key).size()
+  }
+}
+
+pub spec fn Folder.is_own(self) -> Bool { @reader.owner == @id }

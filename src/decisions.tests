@@ -20,7 +20,9 @@ pub fn returning(cast: Cast, reason: Reason = "Check Grade 2.") -> ExportCall<()
   Server.decisions.send_back(Seen.of(cast.sheet()), reason)
 }
 
-pub fn taking_back(cast: Cast) -> ExportCall<()> { Server.decisions.take_back(Seen.of(cast.sheet())) }
+pub fn taking_back(cast: Cast) -> ExportCall<()> {
+  Server.decisions.take_back(Seen.of(cast.sheet()))
+}
 
 fn published(cast: Cast) -> List<Count>? {
   cast.planner.send(Server.sheets.open(cast.school_id)).published

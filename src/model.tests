@@ -200,7 +200,12 @@ fn ask_server(cast: Cast, asker: TestClient, request: Request, grades: Size) -> 
       Server.sheets.save(id, Edit.of(shown.figures, figures_of(grades, places, rooms)), :keep_draft)
     )
     :hand_in(places, rooms) => asker.post_call(
-      Server.sheets.save(id, Edit.of(shown.figures, figures_of(grades, places, rooms)), :hand_in, returns_shown: returns_shown)
+      Server.sheets.save(
+        id,
+        Edit.of(shown.figures, figures_of(grades, places, rooms)),
+        :hand_in,
+        returns_shown: returns_shown,
+      )
     )
     :take_back => asker.post_call(Server.decisions.take_back(Seen.of(shown)))
     :accept => asker.post_call(Server.decisions.accept(Seen.of(shown)))

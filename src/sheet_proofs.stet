@@ -5,6 +5,7 @@ import calls { Edit, Seen }
 import server/backend { Staff, Tx, User }
 import server/private_rows
 import ../share/figures { Figures }
+import ./access
 import ./decisions { Reason }
 import ./roles
 import ./sheets { Intent, Review }
@@ -64,14 +65,8 @@ pub fn saving(
   }
 
   // A sheet that has ever been returned is only handed in from a screen that showed every return.
-  spec returned = times_returned(old db, id)
+  spec returned = access.times_returned(old db, id)
   claim if succeeds and intent is :hand_in and returned > 0 { returns_shown == returned }
 
   sheets.save(user, edit db, edit tx, id, change, intent, returns_shown: returns_shown)
-}
-
-spec fn times_returned(db: State, id: Str) -> Int {
-  db.history.entries().count(((key, stored)) => {
-    key.0 == id and stored.read(private_rows.read_as(id)) is some(event) and event.step is :returned
-  })
 }

@@ -114,13 +114,13 @@ export mutation save(
   intent: Intent,
   returns_shown: Int = 0,
 ) -> Figures {
-  _ = returns_shown
   folder = access.folder_to_edit(db, user, id)
   sheet = folder.sheet(db)
   if sheet.stage is :handed_in {
     fail calls.invalid("This sheet has been handed in. Take it back before you change it.")
   }
 
+  if intent is :hand_in { check_returns_shown(db, folder, returns_shown) }
   figures = change.over(sheet.figures.for_grades(folder.school.grades()))
   check_grades(folder.school, figures)
   if sheet.stage is :accepted and figures == sheet.figures {
@@ -140,6 +140,17 @@ export mutation save(
   }
 
   figures
+}
+
+// The history is never rewritten, so a screen with as many returns as it has showed the latest.
+fn check_returns_shown(db: State, folder: Folder, shown: Int) {
+  spec returned = access.times_returned(db, folder.id)
+  claim if folder.is_own() { fails == (returned > 0 and shown != returned) }
+
+  reasons = folder.return_reasons(db)
+  if reasons.first() is some(latest) and shown != reasons.size {
+    fail calls.invalid("This sheet has been returned. Before you hand it in, read why: {latest}")
+  }
 }
 
 // Refuses figures that can't be handed in or accepted.

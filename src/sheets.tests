@@ -339,6 +339,13 @@ test "a refused grade can be put right by correcting another grade's rooms" with
 
 // ## A screen that has missed a return
 
+// A change answers the request for updates that's already open, and the next one is held up.
+fn stop_updates(cast: Cast, tab: BrowserTab) {
+  tab.set_network(:late_request(20s), only: "/_calls/live")
+  set_departures(cast.planner, 2, Count(cast.sheet().departures.after(:grade_1) + 1))
+  wait(1s)
+}
+
 // Oak has a sound draft. Its second principal opens that, and then his screen gets no updates.
 fn play_out_of_date(scene: fn(Cast, BrowserTab)) {
   play(() => {
@@ -346,11 +353,7 @@ fn play_out_of_date(scene: fn(Cast, BrowserTab)) {
     cast.planner.send(Server.schools.add_principal(cast.school_id, bo_id))
     _ = cast.ann.send(cast.saving(proposing(1, 1, 1), :keep_draft))
     tab = bo.open_tab("/sheets/{cast.school_id}")
-
-    // A change answers the request for updates that's already open, and the next one is held up.
-    tab.set_network(:late_request(20s), only: "/_calls/live")
-    set_departures(cast.planner, 2, 2)
-    wait(1s)
+    stop_updates(cast, tab)
     scene(cast, tab)
     wait(20s)
   })
@@ -363,11 +366,12 @@ fn hand_in_and_return(cast: Cast, reason: Str) {
 }
 
 fn expect_refused_hand_in(cast: Cast, tab: BrowserTab, reason: Str) {
+  expect not tab.screen().contains(reason)
   before = cast.sheet()
   tab.click("Hand in")
   expect cast.sheet() == before
   expect tab.screen()
-    .contains("This sheet has been returned. Read why, and then hand it in again: {reason}")
+    .contains("This sheet has been returned. Before you hand it in, read why: {reason}")
   wait(1s)
 }
 
@@ -375,13 +379,13 @@ test "a hand-in is refused once for each return that its screen has missed" with
   play_out_of_date((cast, tab) => {
     hand_in_and_return(cast, "Count Grade 1 again.")
     tab.type("Note for the planner", "All done.")
-    expect not tab.screen().contains("Count Grade 1 again.")
     expect_refused_hand_in(cast, tab, "Count Grade 1 again.")
     expect cast.sheet().stage is :returned and cast.sheet().steps == 2
     expect tab.texts(css(".alert")) == ["Admin returned this sheet. Count Grade 1 again."]
     expect tab.value("Note for the planner") == "All done."
 
     if each(false, true) {
+      stop_updates(cast, tab)  // His own press has started them again.
       hand_in_and_return(cast, "Grade 2 as well.")
       expect_refused_hand_in(cast, tab, "Grade 2 as well.")
     }
@@ -445,4 +449,23 @@ fn hand_in_and_get_back(cast: Cast, step: Step) {
   } else {
     cast.planner.send(returning(cast))
   }
+}
+
+test "a revision that has missed a return is refused, and shown even the longest reason"
+    with test_tabs {
+  play(() => {
+    cast = Cast()
+    cast.hand_in(proposing(1, 1, 1))
+    cast.planner.send(accepting(cast))
+    tab = cast.ann.open_tab("/sheets/{cast.school_id}")
+    tab.click("Revise")
+    tab.type("Grade 1 new places", "3")
+    stop_updates(cast, tab)
+    reason = "🏫".repeat(1_000)
+    cast.planner.send(returning(cast, reason))
+    expect_refused_hand_in(cast, tab, reason)
+    wait(20s)
+    tab.click("Hand in")
+    expect cast.sheet().stage is :handed_in and cast.sheet().figures == proposing(1, 3, 1)
+  })
 }
