@@ -2,6 +2,7 @@
 """Runs a large city through the built server: 500 schools, each with every grade and big figures.
 
 It then kills the server, starts it again, and checks the totals that planners and visitors get.
+Last, it takes a grade from every school, and checks the places in doubt.
 """
 import json
 import os
@@ -92,6 +93,20 @@ def check_totals(planner):
     assert f"at {SCHOOLS} schools" in first_screen
 
 
+def check_places_in_doubt(planner):
+    for summary in planner("overview/all")["summaries"]:
+        sheet = planner("sheets/open", id=summary["id"])
+        planner("decisions/send_back", seen=sheet["review"], reason="Pre-K is closing.")
+        change = {"was": sheet["profile"], "now": sheet["profile"] | {"lowest": "kindergarten"}}
+        planner("schools/set_profile", id=summary["id"], change=change)
+
+    rows = urllib.request.urlopen(f"{URL}/places.csv").read().splitlines()
+    schools = browser()("places/directory")["schools"]
+    expected = ([9990] + [0] * 13) * SCHOOLS
+    assert [int(row.split(b",")[-1]) for row in rows[1:]] == expected
+    assert [line["in_doubt"] for it in schools for line in it["places"]] == expected
+
+
 def main():
     server = start_server()
     try:
@@ -107,6 +122,7 @@ def main():
         server = start_server()
         wait_until_serving()
         check_totals(planner)
+        check_places_in_doubt(planner)
     finally:
         server.kill()
         server.wait()
