@@ -1,24 +1,28 @@
 # Notes
 
 ## Open questions
-There are none.
+- Does "any save" from a screen that has missed a close include a school's settings and its people?
+  For now it covers sheets and the District screen, which has the due date. The others are the same
+  in every year, so they're still saved.
+- Should a school that had nothing accepted in the closing year start from an earlier year's figures?
+  For now it starts blank, since those year groups have moved up twice.
 
 ## Rules that always hold
 ### Who may see and do what
 - A **visitor** sees each school's name, neighborhood and last accepted places, how many of those
-  are in doubt, when they were accepted, and how many schools are still to come. They see nothing
-  else.
+  are in doubt, when they were accepted, and how many schools are still to come. They also see
+  the year's name and each closed year's list, and nothing else.
 - A **principal** sees and edits the sheets of their own schools, and no others.
 - A **planner** sees every sheet, and accepts or returns it. They also keep the list of schools,
-  the expected departures and the due date, and invite, disable and enable principals. They never
-  edit a sheet.
+  the expected departures and the due date, name and close the year, and invite, disable and enable
+  principals. They never edit a sheet.
 - An **admin** is a planner who can also give out roles.
 
 ### Places
 - The most that a grade can offer is the smallest spare capacity that its year group meets, in that
   grade or any later one, and never below zero.
-- A grade's enrollment is the year group that its new pupils would join. Nobody is moved up a year
-  before the lottery.
+- A grade's enrollment is the year group that its new pupils would join. Those are the pupils
+  expected in that grade in the lottery's year, so the limits don't move them up first.
 - Departures come out of the pupils who are already enrolled, never the new ones, and stop when none
   of those is left. So an empty grade of 60 seats, with 56 in the next, can offer 56.
 - The district has one number of departures for each step from a grade to the next. A planner can
@@ -33,18 +37,50 @@ There are none.
   totals stay as they are.
 
 ### Sheets
+Closing a year is the only exception to who changes a sheet or its public places, and when.
 - Only a school's own principals change its figures, hand them in or take them back.
 - Figures don't change while they're with the planner.
 - Only a planner accepts or returns a sheet, and nobody accepts one that they handed in. That takes
   two accounts, and not two people, since planners are trusted.
-- No returned sheet is handed in from a screen that hasn't shown its latest return.
+- No returned sheet is handed in from a screen that hasn't shown its latest return of the year.
 - A planner decides on exactly the figures and departures that they were shown.
 - Visitors see just the places that were last accepted. Nothing that a school writes changes what
   they get until it's accepted.
-- Each change of stage adds one step to a sheet's history, which is never rewritten.
+- Each change of stage adds one step to a sheet's history, which is never rewritten. So does each
+  close, whatever the sheet's stage.
+
+### Years
+- A year is named by its first calendar year, from 2000 to 2100. The name can be corrected until the
+  first close, and each close then opens the next year, all at once and for good.
+- A year isn't closed if it has no name, if visitors see no school, or if a school in the lottery has
+  its sheet with the planner.
+- A closed year shows exactly what visitors saw when it closed, whatever happens later.
+- No place is public in a year unless it was handed in and accepted in that year.
+- A new year has no public places and no due date, and every sheet is "Not started". Schools, people
+  and departures stay, and no mail is sent.
+- A carried enrollment comes only from accepted figures, and counts every accepted place in its year
+  group. It's the grade below's enrollment, less that step's departures at the close but never below
+  zero, plus all that grade's accepted places, in doubt or not.
+- Each grade keeps its accepted room capacity. Only grades that were accepted, and that the school
+  has at the close, supply figures, and everything else is blank. A school that's out of the lottery,
+  or has no accepted figures, starts wholly blank.
+- A closed year's returns and take-backs count for nothing in the new one.
+- A save, hand-in, take-back, decision or close from a screen that hasn't shown the latest close
+  changes nothing, and is told that the year has closed. Typing from a closed year never fills the
+  new sheet's fields.
 
 ## Other rules that people will notice
-- The app holds one lottery. Schools revise the same sheet, and nothing clears the accepted places.
+- One lottery is open at a time. Schools revise the same sheet until its year is closed.
+- A year reads "2027–28" on the list, the overview and each sheet. Its name can't be left blank once
+  it's given. Closing 2100–01 opens 2101–02, since only naming has a limit.
+- The confirmation of a close counts the schools in the lottery that have no accepted places, and
+  those with a draft, revision or returned sheet to be dropped. If a count or the name changes while
+  the planner is being asked, nothing closes, and they can ask again.
+- A closed year's list is at /years/2027, is marked as closed, and has no schools still to come. Its
+  download is places-2027-28.csv. A named year counts the schools to come even while it lists none.
+- Carried figures are marked as estimates until a principal first saves. Later changes of departures
+  don't rework them.
+- On a wide screen, the list lines each grade up from school to school.
 - A draft may have blanks and too many places. Its limits show once every enrollment and capacity is
   there.
 - A year group that's already too large doesn't stop a sheet, so long as it takes no new pupils. It's
@@ -55,8 +91,8 @@ There are none.
 - A hand-in from a screen that missed the latest return changes nothing, even if the sheet has been
   taken back or accepted since. The screen says that it was returned, shows the reason and keeps
   the typing, and they can then hand in, even unchanged. Saving a draft is never refused for this.
-- A school can take its sheet back 50 times between two of the planner's decisions. After that the
-  sheet stays handed in until a planner accepts or returns it.
+- A school can take its sheet back 50 times since the planner's last decision or the year's start.
+  After that the sheet stays handed in until a planner accepts or returns it.
 - An accepted sheet becomes a revision when a change to it is saved.
 - New departures apply to every sheet at once. A sheet that they put over its limit can't be
   accepted. Places that are already public stay so, with a warning for the planner and the school.
@@ -76,7 +112,7 @@ There are none.
 - No two schools have the same name, whatever its capitals, spacing or invisible characters, so
   "Oak Hill" rules out "Oakhill".
 - A school is never deleted. While it's out of the lottery, visitors don't see it, and nobody can open
-  or change its sheet.
+  or change its sheet, though a close blanks it.
 - The due date refuses nothing. From the next day, by the reader's calendar, a sheet counts as overdue
   if it's still with its school and none of its places has been accepted.
 - A school's principals are emailed when its sheet is accepted or returned. Mail that's still
