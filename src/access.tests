@@ -89,7 +89,7 @@ fn set_up_users(name: Str) -> Customer {
     staff: [copy admin, copy clerk],  // They may see every user's data.
     staff_only: [
       "/_calls/people/*", "/_calls/schools/*", "/_calls/district/*", "/_calls/decisions/accept",
-      "/_calls/decisions/send_back",
+      "/_calls/decisions/send_back", "/_calls/school_year/*",
     ],
     refused: [(signed_out, "/_calls/account/my_name"), (clerk, only_for_admins)],
     leavers: [(leaver, admin.new_call(Server.people.set_disabled(leaver_id, true)))],

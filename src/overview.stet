@@ -6,6 +6,7 @@ import server/backend { User }
 import ../share/grades { Grade }
 import ../share/status { Status }
 import ../share/verdict
+import ../share/years { Years }
 import ./access { Folder }
 import ./sheets { Review }
 import ./state { State }
@@ -28,7 +29,12 @@ pub Summary is fields.Fields
 // One grade's places, added up over the sheets.
 pub data GradeTotal { key grade: Grade, proposed: Int = 0, could_add: Int = 0 }
 
-pub data Overview { summaries: List<Summary>, by_grade: List<GradeTotal>, due: time.Date? }
+pub data Overview {
+  summaries: List<Summary>,
+  by_grade: List<GradeTotal>,
+  due: time.Date?,
+  years: Years,
+}
 
 export query all(user: User, db: State) -> Overview {
   folders = access.folders(db, user)
@@ -36,6 +42,7 @@ export query all(user: User, db: State) -> Overview {
     summaries: folders.map(folder => summary(db, folder)),
     by_grade: grade_totals(folders.map(folder => Review(db, folder))),
     due: db.district.due,
+    years: db.years,
   }
 }
 

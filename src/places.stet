@@ -1,4 +1,5 @@
 // The accepted places, which anyone may see.
+import ../share/years { Years }
 import ./doubt { PublicGrade }
 import ./school { School }
 import ./state { State }
@@ -12,7 +13,7 @@ pub data PublicSchool {
 }
 
 // `awaited` counts the schools that have had no places accepted yet.
-pub data Directory { schools: List<PublicSchool> = [], awaited: Int = 0 }
+pub data Directory { schools: List<PublicSchool> = [], awaited: Int = 0, years: Years = Years {} }
 
 export query directory(db: State) -> Directory by anyone {
   claim succeeds and is_last_accepted(db, result)
@@ -26,6 +27,7 @@ export query directory(db: State) -> Directory by anyone {
 spec fn is_last_accepted(db: State, shown: Directory) -> Bool {
   shown.schools.map(it => it.id) == published_ids(db, db.schools.entries())
     and shown.awaited == awaited_count(db, db.schools.entries())
+    and shown.years == db.years
     and every listed in shown.schools { listed.is_true_of(db) }
 }
 
@@ -51,11 +53,12 @@ spec fn awaited_count(db: State, schools: [(Text, School)]) -> Int {
 pub fn directory_of(db: State) -> Directory {
   claim is_last_accepted(db, result)
 
-  var found = Directory {}
+  var found = Directory { years: db.years }
   schools = db.schools.all().to_list()
   for done, (id, school) in schools {
     invariant found.schools.map(it => it.id) == published_ids(db, schools[..done])
     invariant found.awaited == awaited_count(db, schools[..done])
+    invariant found.years == db.years
     invariant every listed in found.schools { listed.is_true_of(db) }
 
     if not school.is_in_lottery { continue }

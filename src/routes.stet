@@ -11,6 +11,7 @@ import ./people
 import ./places
 import ./places_file
 import ./reset
+import ./school_year
 import ./schools
 import ./sheets
 import ./state { database }
@@ -31,6 +32,7 @@ pub fn add(edit router: backend.Router) {
   places.add_routes(edit router)
   places_file.add_download(edit router)
   reset.add_routes(edit router)
+  school_year.add_routes(edit router)
   schools.add_routes(edit router)
   sheets.add_routes(edit router)
   backend.add_sign_out(edit router, database)

@@ -6,6 +6,7 @@ import ../share/departures { Departures }
 import ../share/figures { Figures, GradePlaces }
 import ../share/forecast { Forecast }
 import ../share/status { Status }
+import ../share/years { Years }
 import ./access { Folder }
 import ./account
 import ./school { Profile, School }
@@ -50,6 +51,7 @@ pub data PastStep { step: Step, by: Text, at: Moment, places: Int, note: Text }
 
 pub data OpenSheet {
   profile: Profile,
+  years: Years,
   status: Status,
   review: Review,
   published: List<GradePlaces>?,
@@ -67,6 +69,7 @@ export query open(user: User, db: State, id: Text) -> OpenSheet {
   folder = access.active_folder(db, user, id)
   OpenSheet {
     profile: folder.school.profile,
+    years: db.years,
     status: status_of(db, folder),
     review: Review(db, folder),
     published: db.offers.get(id)?.places,

@@ -7,6 +7,7 @@ import server/saved_state
 import server/store
 import ../share/departures { Departures }
 import ../share/figures { Figures }
+import ../share/years { Years }
 import ./history_rules
 import ./roles
 import ./roles { Role }
@@ -22,6 +23,7 @@ pub data District { departures: Departures = Departures.zero(), due: time.Date? 
 
 pub type State {
   pub district: District = District {},
+  pub years: Years = Years {},
   // By user id. Show these to others, and not email addresses.
   pub names: store.Table<Text, UserName> = store.Table(),
   pub schools: store.Table<Text, School> = store.Table(),  // by id
@@ -109,7 +111,7 @@ pub State is saved_state.Stored {
   // This runs after every change. If a rule is broken, nothing is saved. Each `proved require` has
   // `stet prove` show that no mutation can break the rule above it.
   fn rules(before: State, after: State, edit tx: saved_state.Tx) {
-    State { district, names, schools, history, offers: _, sheets: _ } = after
+    State { district, years, names, schools, history, offers: _, sheets: _ } = after
     is_planner = roles.is_planner(tx.role)
 
     only_own_name = names.all_changes(before.names, (member_id, _, _) => member_id == tx.user_id)
@@ -154,6 +156,10 @@ pub State is saved_state.Stored {
       is_planner or district == before.district,
     )
     proved require kept_district
+
+    kept_years =
+      tx.keeps_rule("only a planner names or closes a year", is_planner or years == before.years)
+    proved require kept_years
 
     only_own_sheets = every_changed_sheet(before, after, tx, it => it.is_principals_own())
     kept_own_sheets = tx.keeps_rule("only a school's principals edit its sheet", only_own_sheets)

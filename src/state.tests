@@ -141,6 +141,12 @@ test "the district's settings are changed by a planner" {
   expect broken_by("ann", State {}, db => { db.district.departures.by_grade[0] = 5 }) == rule
 }
 
+test "a year is named by a planner" {
+  expect broken_by("pat", State {}, db => { db.years.first = 2027 }) is none
+  expect broken_by(each("ann", ""), State {}, db => { db.years.first = 2027 })
+    == "only a planner names or closes a year"
+}
+
 test "a sheet is edited by its own principals" {
   rule = "only a school's principals edit its sheet"
   expect broken_by_move("ann", :draft, :draft, proposing(2, 2, 2)) is none

@@ -2,11 +2,14 @@
 import editing { Draft }
 import widgets/toasts
 import ../../src/district
+import ../../src/school_year
 import ./departure_fields { DepartureFields }
 import ./layout { Field, Setting, Shell }
+import ./year_settings { YearSettings }
 
 view DistrictScreen() at "/district" in Shell {
   live saved = await Server.district.settings()
+  live years = await Server.school_year.current()
   var draft = Draft.of(@saved)
 
   <title>"District"</title>
@@ -40,4 +43,5 @@ view DistrictScreen() at "/district" in Shell {
       <div><button class="primary">"Save"</button></div>
     </Setting>
   </form>
+  <YearSettings years={@years}/>
 }

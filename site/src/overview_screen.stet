@@ -3,6 +3,7 @@ import locale
 import time
 import extra/data_table
 import ../../share/status { Status }
+import ../../share/years { year_text }
 import ../../src/account
 import ../../src/overview { Summary }
 import ./grade_chart { GradeChart }
@@ -20,6 +21,7 @@ view OverviewScreen() at "/sheets" in Shell {
   <header>
     <hgroup>
       <h1>{@title}</h1>
+      if @all.years.open() is some(year) { <p class="year">"School year {year_text(year)}"</p> }
       if @all.due is some(due) { <DueDate due={due} summaries={@all.summaries}/> }
     </hgroup>
   </header>

@@ -4,6 +4,7 @@ import icons { Icon }
 import locale
 import extra/data_table { DataTable }
 import ../../share/grades { Grade }
+import ../../share/years { year_text }
 import ../../src/doubt { PublicGrade }
 import ../../src/places { PublicSchool }
 import ./layout { Shell }
@@ -15,6 +16,9 @@ view PlacesScreen(edit grade: Grade? = none) at "/" in Shell {
 
   <div class="hero">
     <h1>"Find a place in the school lottery"</h1>
+    if @directory.years.open() is some(year) {
+      <p class="year"><b>"School year {year_text(year)}"</b></p>
+    }
     <p>
       "These are the new places that the district has accepted. Each was checked against the school's rooms, all the way up to its last grade."
     </p>
@@ -23,6 +27,11 @@ view PlacesScreen(edit grade: Grade? = none) at "/" in Shell {
     <p class="empty">
       "No places have been published yet. They appear here as the district accepts them."
     </p>
+    if @directory.awaited > 0 and @directory.years.open() is not none {
+      <p class="muted awaited">
+        "Places are still to come from {@directory.awaited.with_noun("school", "schools")}."
+      </p>
+    }
   } else {
     <GradePicker schools={@directory.schools} chosen={edit @grade}/>
     if @directory.schools.any(school => school.places.any(line => line.in_doubt > 0)) {

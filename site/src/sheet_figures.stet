@@ -1,6 +1,7 @@
 // A sheet's figures and all that's worked out from them, whether they're being edited or only read.
 import ../../share/figures { Figure, Figures }
 import ../../share/verdict
+import ../../share/years { year_text }
 import ../../src/sheets { OpenSheet }
 import ./grade_table { GradeTable, count_text }
 import ./moving_up { MovingUp }
@@ -35,7 +36,11 @@ pub view SheetFigures(
       <hgroup>
         <h2>"Grade by grade"</h2>
         <p class="muted">
-          "A grade's enrollment is the year group that its new pupils would join."
+          if sheet.years.open() is some(year) {
+            "“Enrolled” means the pupils expected in that grade in {year_text(year)}, before any new ones."
+          } else {
+            "A grade's enrollment is the year group that its new pupils would join."
+          }
         </p>
       </hgroup>
       children()

@@ -1,6 +1,7 @@
 // One school's sheet, for its principals and for planners.
 import icons { Icon }
 import ../../share/grades
+import ../../share/years { year_text }
 import ../../src/sheets { OpenSheet }
 import ./layout { Shell }
 import ./sheet_decisions { Decisions }
@@ -40,6 +41,7 @@ view Heading(sheet: OpenSheet) {
     <h1>{@profile.name}</h1>
     <p class="row">
       <StatusBadge status={sheet.status}/>
+      if sheet.years.open() is some(year) { <span class="year">{year_text(year)}</span> }
       <span>"Grades {grades.range_text(@profile.lowest, @profile.highest)}"</span>
       if not sheet.may_edit {
         <a href="/schools/{sheet.review.school_id}">"School settings"</a>
