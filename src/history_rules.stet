@@ -3,6 +3,7 @@ import server/private_rows
 import server/saved_state { Tx }
 import ./sheet { Stage, Step }
 import ./state { State }
+import ./year_rules
 
 pub fn records_each_new_stage(before: State, after: State) -> Bool {
   after.sheets.all_changes(before.sheets, (id, _, _) => {
@@ -18,7 +19,14 @@ pub fn adds_only_true_steps(before: State, after: State, tx: Tx) -> Bool {
     reader = private_rows.read_as(id)
     event = stored?.read(reader) else return false
     sheet = after.sheet(reader)
-    step_between(before.sheet(reader).stage, sheet.stage) == event.step
+    step = if year_rules.is_closing(before, after) {
+      some(Step.year_closed)
+    } else {
+      step_between(before.sheet(reader).stage, sheet.stage)
+    }
+
+    step == event.step
+      and event.closes == before.years.closes
       and event.by_id == tx.user_id
       and event.at == tx.now
       and event.places == sheet.figures.total_places()

@@ -1,12 +1,22 @@
+import calls { ExportCall }
+import tasks
 import test_tabs { css, open_tab }
-import server/scenarios { TestClient, anonymous, wait }
+import time
+import server/scenarios { TestClient, anonymous, kill, start, wait }
+import ../share/carrying { in_short }
+import ./account { signed_in }
+import ./decisions { accepting, returning }
+import ./district { Settings, set_all_departures }
 import ./main { play }
-import ./sheets { Cast }
+import ./people { invited }
+import ./schools { add_school, regrade }
+import ./sheet { Step }
+import ./sheets { Cast, from_kindergarten }
 
 with scenarios
 
 pub fn name_year(planner: TestClient, first: FirstYear) {
-  saved = planner.send(Server.school_year.current()).first
+  saved = planner.send(Server.school_year.current()).years.first
   _ = planner.send(Server.school_year.set_name(Edit.of(saved, some(first))))
 }
 
@@ -46,7 +56,7 @@ test "a year's name is from 2000 to 2100" with test_tabs {
       expect 400 <= planner.post("/_calls/school_year/set_name", body).status() < 500
     }
 
-    expect planner.send(Server.school_year.current()) == Years {}
+    expect planner.send(Server.school_year.current()).years == Years {}
   })
 }
 
@@ -55,5 +65,189 @@ test "a principal and a visitor can't name the year" {
     naming = Server.school_year.set_name(Edit.of(none, some(2027)))
     expect Cast().ann.send(naming) fails e and e.kind is :forbidden
     expect anonymous().send(naming) fails e and e.kind is :signed_out
+  })
+}
+
+// ## Closing
+
+// Alder is accepted, and Birch hasn't started. There's a due date, and 4 leave at every step.
+fn unnamed_schools() -> (Cast, Cast) {
+  (planner, (ann, ann_id)) = (signed_in("admin"), invited("ann"))
+  alder = Cast { planner, ann, ann_id, school_id: add_school(planner, "Alder") }
+  planner.send(Server.schools.add_principal(alder.school_id, ann_id))
+  set_all_departures(planner, 4)
+  saved = planner.send(Server.district.settings())
+  with_due_date = Settings { ..saved, due: time.Date.of(2027, 3, 19) }
+  _ = planner.send(Server.district.save(Edit.of(saved, with_due_date)))
+  alder.hand_in(from_kindergarten([(2, 30, 26), (20, 28, 8), (21, 26, 3)]))
+  planner.send(accepting(alder))
+  (copy alder, alder.with_small_school("Birch"))
+}
+
+// The same, in 2027–28.
+pub fn alder_and_birch() -> (Cast, Cast) {
+  both = unnamed_schools()
+  name_year(both.0.planner, 2027)
+  both
+}
+
+pub fn birchs_figures() -> Figures { from_kindergarten([(10, 20, 5), (10, 20, 5)]) }
+
+fn open_year(cast: Cast) -> OpenYear { cast.planner.send(Server.school_year.current()) }
+
+pub fn closing(cast: Cast) -> ExportCall<()> {
+  Server.school_year.close(Seen.of(open_year(cast).closing))
+}
+
+pub fn close_year(cast: Cast) { cast.planner.send(closing(cast)) }
+
+fn expect_not_started(cast: Cast, figures: Str) {
+  opened = cast.ann.send(Server.sheets.open(cast.school_id))
+  expect opened.status is :not_started and opened.published is none
+  expect in_short(opened.review.figures) == figures and opened.review.figures.note == ""
+}
+
+fn steps(cast: Cast) -> List<Step> {
+  cast.ann.send(Server.sheets.open(cast.school_id)).history.reversed().map(past => past.step)
+}
+
+test "a close drops drafts, clears the places and the due date, and carries accepted figures" {
+  play(() => {
+    (alder, birch) = alder_and_birch()
+    _ = birch.ann.send(birch.saving(Figures { ..birchs_figures(), note: "Soon." }, :keep_draft))
+    expect open_year(alder).closing == Closing { year: 2027, closes: 0, awaited: 1, dropped: 1 }
+    wait(1m)
+    (since, settings) = (scenarios.checkpoint(), alder.planner.send(Server.district.settings()))
+    close_year(alder)
+    wait(1m)
+    expect since.outgoing_calls("").is_empty()
+
+    directory = anonymous().send(Server.places.directory())
+    expect directory.schools.is_empty() and directory.awaited == 2
+    expect directory.years.open() == 2028
+    expect alder.planner.send(Server.district.settings()) == Settings { ..settings, due: none }
+    expect open_year(alder).closing == Closing { year: 2028, closes: 1, awaited: 2, dropped: 0 }
+    expect steps(alder) == [Step.handed_in, Step.accepted, Step.year_closed]
+    for leaving in [4, 1] {
+      set_all_departures(alder.planner, leaving)
+      expect_not_started(alder, "–/30/– 26/28/– 24/26/–")
+      expect_not_started(birch, "–/–/– –/–/–")
+    }
+  })
+}
+
+test "a returned sheet is carried from what was accepted, for the grades that its school has now" {
+  play(() => {
+    (alder, _) = alder_and_birch()
+    alder.planner.send(returning(alder))
+    regrade(alder.planner, alder.school_id, :grade_1, :grade_3)
+    expect open_year(alder).closing.dropped == 1
+    close_year(alder)
+    expect_not_started(alder, "–/28/– 24/26/– 20/–/–")
+
+    // Kindergarten wasn't the school's at the close, so it brings nothing back with it.
+    regrade(alder.planner, alder.school_id, :kindergarten, :grade_3)
+    expect_not_started(alder, "–/–/– –/28/– 24/26/– 20/–/–")
+  })
+}
+
+test "a school that's out of the lottery doesn't hold up a close, and starts blank" {
+  play(() => {
+    (alder, birch) = alder_and_birch()
+    cedar = alder.with_small_school("Cedar")
+    for cast in [birch, cedar] { cast.hand_in(birchs_figures()) }
+    alder.planner.send(accepting(cedar))
+    for cast in [birch, cedar] {
+      cast.planner.send(Server.schools.set_in_lottery(cast.school_id, false))
+    }
+
+    expect open_year(alder).closing == Closing { year: 2027, closes: 0, awaited: 0, dropped: 0 }
+    close_year(alder)
+    for cast in [birch, cedar] {
+      cast.planner.send(Server.schools.set_in_lottery(cast.school_id, true))
+      expect_not_started(cast, "–/–/– –/–/–")
+    }
+
+    expect anonymous().send(Server.places.directory()).schools.is_empty()
+  })
+}
+
+test "estimates that were never accepted aren't carried again" {
+  play(() => {
+    (alder, birch) = alder_and_birch()
+    close_year(alder)
+    birch.hand_in(birchs_figures())
+    birch.planner.send(accepting(birch))
+    close_year(alder)
+    expect_not_started(alder, "–/–/– –/–/– –/–/–")
+    expect_not_started(birch, "–/20/– 11/20/–")
+  })
+}
+
+test "a year isn't closed without a name, and the name is fixed once it is" {
+  play(() => {
+    (alder, _) = unnamed_schools()
+    expect close_year(alder) fails e
+      and e.message == "The year can't be closed yet. It has no name."
+    name_year(alder.planner, 2100)
+    close_year(alder)
+    expect name_year(alder.planner, 2027) fails e and e.message.contains("no longer be changed")
+    expect open_year(alder).years.open() == 2101
+  })
+}
+
+test "only a planner closes a year, with no sheet awaiting review and some school on the list" {
+  play(() => {
+    (alder, birch) = alder_and_birch()
+    expect alder.ann.send(closing(alder)) fails e and e.kind is :forbidden
+    expect anonymous().send(closing(alder)) fails e and e.kind is :signed_out
+
+    ash = alder.with_small_school("Ash")
+    for cast in [birch, ash] { cast.hand_in(birchs_figures()) }
+    expect close_year(alder) fails e and e.message.ends_with("awaiting review: Ash, Birch.")
+    for cast in [birch, ash] { cast.planner.send(returning(cast)) }
+    alder.planner.send(Server.schools.set_in_lottery(alder.school_id, false))
+    expect close_year(alder) fails e and e.message.ends_with("Visitors see no school.")
+    alder.planner.send(Server.schools.set_in_lottery(alder.school_id, true))
+    close_year(alder)
+    expect close_year(alder) fails e and e.message.ends_with("Visitors see no school.")
+  })
+}
+
+test "a close is refused if it would drop more than its confirmation said, or has another name" {
+  play(() => {
+    (alder, birch) = alder_and_birch()
+    stale = closing(alder)
+    if each(true, false) {
+      _ = birch.ann.send(birch.saving(birchs_figures(), :keep_draft))
+    } else {
+      name_year(alder.planner, 2026)
+    }
+
+    expect alder.planner.send(stale) fails e and e.code == "changed_elsewhere"
+  })
+}
+
+test "of two planners who close at the same moment, one is told that the year has closed" {
+  play(() => {
+    ((alder, _), (pat, _)) = (alder_and_birch(), invited("pat", :planner))
+    (planners, call) = ([copy alder.planner, pat], closing(alder))
+    replies = simulate(only: [], () => tasks.map_index(2, i => planners[i].post_call(call)))
+    expect replies.count(reply => reply.status() < 300) == 1
+    expect replies.count(reply => reply.contains("The year has closed")) == 1
+    expect open_year(alder).years.open() == 2028
+  })
+}
+
+test "a close is saved whole and once, even if the server crashes or its disk fails" {
+  play(() => {
+    (alder, _) = alder_and_birch()
+    (same_call, call) = (alder.planner.with_header("idempotency-key", "once"), closing(alder))
+    _ = simulate(() => same_call.post_call(call))
+    same_call.send(call)
+    kill()
+    start([])
+    expect_not_started(alder, "–/30/– 26/28/– 24/26/–")
+    expect steps(alder) == [Step.handed_in, Step.accepted, Step.year_closed]
   })
 }

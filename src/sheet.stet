@@ -9,6 +9,7 @@ pub data Sheet {
   stage: Stage = :draft,
   handed_in_by: Text = "",
   before_revision: Figures? = none,  // Read this through `last_accepted`.
+  is_untouched: Bool = false,        // A close made it, and no principal has saved it since.
 }
 
 // The figures that the public places were accepted on.
@@ -20,7 +21,8 @@ pub fn Sheet.last_accepted(self) -> Figures? {
 // seeing them during a revision, and never need to be shown a private row.
 pub data Offer { places: List<GradePlaces>, accepted_at: Moment }
 
-pub type Step = handed_in | taken_back | returned | accepted | revision_begun
+pub type Step = handed_in | taken_back | returned | accepted | revision_begun | year_closed
 
-// One step in a sheet's history. `places` is the sheet's total at the time.
-pub data Event { step: Step, by_id: Text, at: Moment, places: Int, note: Text }
+// One step in a sheet's history. `places` is the sheet's total at the time, and `closes` counts the
+// years that had closed before it.
+pub data Event { step: Step, by_id: Text, at: Moment, places: Int, note: Text, closes: Size = 0 }

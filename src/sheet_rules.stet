@@ -1,6 +1,8 @@
 // How a sheet may change. `State.rules` holds every change to these, whichever mutation made it.
 import server/private_rows
 import server/saved_state { Tx }
+import ../share/carrying
+import ../share/figures { Figures }
 import ./roles
 import ./sheet { Offer, Sheet }
 import ./state { State }
@@ -43,6 +45,25 @@ pub fn keeps_checked_grades(before: State, after: State, tx: Tx) -> Bool {
   })
 }
 
+// A close doesn't take a sheet from the planner, unless its school is out of the lottery.
+pub fn was_with_planner(before: State, after: State, tx: Tx, id: Str) -> Bool {
+  SheetChange(before, after, tx, id).was.stage is :handed_in
+}
+
+// Whether a school's new sheet has the figures that are carried from its accepted ones, and no
+// more.
+pub fn starts_afresh(before: State, after: State, tx: Tx, id: Str) -> Bool {
+  school = before.schools.get(id) else return false
+  SheetChange { was, now, .. } = SheetChange(before, after, tx, id)
+  figures = match (school.is_in_lottery, was.last_accepted()) {
+    (true, some(accepted)) =>
+      carrying.carried(accepted, school.grades(), before.departures_at(school))
+    else => Figures {}
+  }
+
+  now == Sheet { figures, is_untouched: true }
+}
+
 fn SheetChange.new(before: State, after: State, tx: Tx, id: Str) -> SheetChange {
   reader = private_rows.read_as(id)
   (now, is_by_planner) = (after.sheet(reader), roles.is_planner(tx.role))
@@ -71,7 +92,8 @@ pub fn SheetChange.is_principals_own(self) -> Bool {
     or @now == @was
     or (@now.stage is :accepted | :returned
       and @now.figures == @was.figures
-      and @now.handed_in_by == @was.handed_in_by)
+      and @now.handed_in_by == @was.handed_in_by
+      and @now.is_untouched == @was.is_untouched)
 }
 
 pub fn SheetChange.keeps_handed_in_figures(self) -> Bool {

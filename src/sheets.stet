@@ -47,7 +47,7 @@ pub spec fn Review.is_true_of(self, db: State) -> Bool {
     and if sheet.figures.grades() == school.grades() { @figures == sheet.figures }
 }
 
-pub data PastStep { step: Step, by: Text, at: Moment, places: Int, note: Text }
+pub data PastStep { step: Step, by: Text, at: Moment, places: Int, note: Text, closes: Size }
 
 pub data OpenSheet {
   profile: Profile,
@@ -88,8 +88,9 @@ pub fn accepted_forecast(db: State, school: School, sheet: Sheet) -> Forecast? {
 }
 
 pub fn status_of(db: State, folder: Folder) -> Status {
-  match folder.sheet(db).stage {
-    :draft if not db.sheets.has(folder.id) => :not_started
+  sheet = folder.sheet(db)
+  match sheet.stage {
+    :draft if sheet.is_untouched or not db.sheets.has(folder.id) => :not_started
     :draft if db.offers.has(folder.id) => :revising
     :draft => :draft
     :handed_in => :handed_in
@@ -99,8 +100,8 @@ pub fn status_of(db: State, folder: Folder) -> Status {
 }
 
 fn past_step(db: State, event: Event) -> PastStep {
-  Event { step, by_id, at, places, note } = event
-  PastStep { step, by: account.name_of(db, by_id), at, places, note }
+  Event { step, by_id, at, places, note, closes } = event
+  PastStep { step, by: account.name_of(db, by_id), at, places, note, closes }
 }
 
 pub type Intent = keep_draft | hand_in

@@ -1,5 +1,6 @@
 // What the server saves, and the rules that it follows. Rows are held in memory, and each change is
 // synced to a log on disk before the reply is sent.
+import calls
 import time
 import server/members
 import server/private_rows { Private, Reader }
@@ -9,17 +10,22 @@ import ../share/departures { Departures }
 import ../share/figures { Figures }
 import ../share/years { Years }
 import ./history_rules
+import ./places { PublicSchool }
 import ./roles
 import ./roles { Role }
 import ./school { School, name_key, regrades_with_chosen_departures }
 import ./sheet { Event, Offer, Sheet, Step }
 import ./sheet_rules { every_changed_sheet }
+import ./year_rules
 
 // A form shows the message that follows each `where`.
 pub type UserName = Text
   where not it.is_blank() and it.char_count() <= 100, "Enter a name of up to 100 characters."
 
 pub data District { departures: Departures = Departures.zero(), due: time.Date? = none }
+
+// Just what visitors were being sent when a year closed.
+pub data ClosedYear { schools: List<PublicSchool> }
 
 pub type State {
   pub district: District = District {},
@@ -28,6 +34,7 @@ pub type State {
   pub names: store.Table<Text, UserName> = store.Table(),
   pub schools: store.Table<Text, School> = store.Table(),  // by id
   pub offers: store.Table<Text, Offer> = store.Table(),    // by school
+  pub closed_years: store.Table<Int, ClosedYear> = store.Table(),
 
   // Each of these rows is owned by the school that its key begins with.
   pub sheets: store.Table<Text, Private<Sheet>> = store.Table(),
@@ -67,8 +74,26 @@ pub fn State.record(
   figures: Figures,
   note: Str = "",
 ) {
-  event = Event { step, by_id: tx.user_id, at: tx.now, places: figures.total_places(), note }
+  event = Event {
+    step,
+    by_id: tx.user_id,
+    at: tx.now,
+    places: figures.total_places(),
+    note,
+    closes: @years.closes,
+  }
+
   @history.insert((school_id, tx.new_id()), Private(school_id, event))
+}
+
+// Refuses a request from a screen that hasn't shown the latest close. This goes by the number of
+// closes, since a corrected name can give two years the same one.
+pub fn State.check_close_shown(self, closes_shown: Int) {
+  claim fails == (closes_shown != @years.closes)
+
+  if closes_shown != @years.closes {
+    fail calls.invalid("The year has closed since this screen showed it, so nothing was changed.")
+  }
 }
 
 pub fn State.departures_at(self, school: School) -> Departures {
@@ -111,8 +136,8 @@ pub State is saved_state.Stored {
   // This runs after every change. If a rule is broken, nothing is saved. Each `proved require` has
   // `stet prove` show that no mutation can break the rule above it.
   fn rules(before: State, after: State, edit tx: saved_state.Tx) {
-    State { district, years, names, schools, history, offers: _, sheets: _ } = after
-    is_planner = roles.is_planner(tx.role)
+    State { district, years, names, schools, history, closed_years, offers: _, sheets: _ } = after
+    (is_planner, is_closing) = (roles.is_planner(tx.role), year_rules.is_closing(before, after))
 
     only_own_name = names.all_changes(before.names, (member_id, _, _) => member_id == tx.user_id)
     tx.guard_rule("only a planner can set someone else's name", only_own_name or is_planner)
@@ -161,15 +186,46 @@ pub State is saved_state.Stored {
       tx.keeps_rule("only a planner names or closes a year", is_planner or years == before.years)
     proved require kept_years
 
-    only_own_sheets = every_changed_sheet(before, after, tx, it => it.is_principals_own())
+    kept_name = tx.keeps_rule(
+      "the first year's name is fixed once it closes",
+      years.first == before.years.first or years.closes == 0,
+    )
+    proved require kept_name
+
+    is_ready = not is_closing or year_rules.was_ready(before, after, tx)
+    kept_ready = tx.keeps_rule("years close one at a time, and only when they're ready", is_ready)
+    proved require kept_ready
+
+    are_records_fixed = closed_years.all_old_rows(before.closed_years, _ => false)
+    kept_records = tx.keeps_rule("a closed year never changes", are_records_fixed)
+    proved require kept_records
+
+    is_record_true = year_rules.records_what_visitors_saw(before, after)
+    kept_record_true = tx.keeps_rule("a close records just what visitors saw", is_record_true)
+    proved require kept_record_true
+
+    is_cleared = not is_closing or year_rules.clears_places_and_due_date(before, after)
+    kept_cleared =
+      tx.keeps_rule("a new year has the same schools, and no places or due date", is_cleared)
+    proved require kept_cleared
+
+    // This stands in for each rule below that lets a close off.
+    is_carried = not is_closing or year_rules.starts_every_sheet_afresh(before, after, tx)
+    kept_carried = tx.keeps_rule("a new year's sheets start from accepted figures", is_carried)
+    proved require kept_carried
+
+    only_own_sheets =
+      is_closing or every_changed_sheet(before, after, tx, it => it.is_principals_own())
     kept_own_sheets = tx.keeps_rule("only a school's principals edit its sheet", only_own_sheets)
     proved require kept_own_sheets
 
-    is_locked = every_changed_sheet(before, after, tx, it => it.keeps_handed_in_figures())
+    is_locked =
+      is_closing or every_changed_sheet(before, after, tx, it => it.keeps_handed_in_figures())
     kept_locked = tx.keeps_rule("figures don't change while they're with the planner", is_locked)
     proved require kept_locked
 
-    is_frozen = every_changed_sheet(before, after, tx, it => it.is_frozen_out_of_lottery())
+    is_frozen =
+      is_closing or every_changed_sheet(before, after, tx, it => it.is_frozen_out_of_lottery())
     kept_frozen =
       tx.keeps_rule("a sheet is frozen while its school is out of the lottery", is_frozen)
     proved require kept_frozen
@@ -183,11 +239,13 @@ pub State is saved_state.Stored {
       tx.keeps_rule("only a planner decides, and never accepts their own sheet", is_decided)
     proved require kept_decided
 
-    is_published = every_changed_sheet(before, after, tx, it => it.shows_last_accepted())
+    is_published =
+      is_closing or every_changed_sheet(before, after, tx, it => it.shows_last_accepted())
     kept_published = tx.keeps_rule("visitors see the places that were last accepted", is_published)
     proved require kept_published
 
-    has_accepted = every_changed_sheet(before, after, tx, it => it.keeps_last_accepted())
+    has_accepted =
+      is_closing or every_changed_sheet(before, after, tx, it => it.keeps_last_accepted())
     kept_accepted = tx.keeps_rule("a revision keeps the last accepted figures", has_accepted)
     proved require kept_accepted
 

@@ -5,6 +5,7 @@ import server/private_rows
 import ./school { Profile }
 import ./sheet { Stage }
 import ./sheets { proposing }
+import ../share/carrying
 import ../share/figures { Figures }
 import ../share/forecast { Count }
 import ../share/grades { Grade }
@@ -293,4 +294,117 @@ test "a step has to be true" {
     put_sheet(edit db, :returned, proposing(1, 1, 1))
     db.history.put(("oak", "0"), Private("elm", step))
   }) == rule
+}
+
+// ## Closing a year
+
+// 2027–28 has a due date. Oak's places are accepted, and it has drafted a revision.
+fn ready_to_close() -> State {
+  var db = at_stage(:handed_in)
+  accept(edit db)
+  put_sheet(edit db, :draft, proposing(2, 2, 2))
+  db.years.first = 2027
+  db.district.due = time.Date.of(2027, 3, 19)
+  db
+}
+
+fn next_sheet(accepted: Figures) -> Sheet {
+  figures = carrying.carried(accepted, oak().grades(), Departures.zero())
+  Sheet { figures, is_untouched: true }
+}
+
+// The first rule that's broken by a proper close that's followed by `slip`.
+fn broken_by_close(before: State, slip: fn(edit State), user_id: Str = "pat") -> Text? {
+  broken_by(user_id, before, db => {
+    db.closed_years.put(2027, ClosedYear { schools: places.directory_of(before).schools })
+    db.put_sheet("oak", next_sheet(proposing(1, 1, 1)))
+    record(edit db, told(:year_closed, user_id, places: 0))
+    db.offers.clear()
+    db.district.due = none
+    db.years.closes = 1
+    slip(edit db)
+  })
+}
+
+test "a planner closes a year that's ready, and no more than one" {
+  rule = "years close one at a time, and only when they're ready"
+  expect broken_by_close(ready_to_close(), _ => {}) is none
+  expect broken_by_close(ready_to_close(), db => { db.years.closes = 2 }) == rule
+
+  var unready = ready_to_close()
+  match each(0..4) {
+    0 => unready.years.first = none
+    1 => unready.offers.clear()
+    2 => put_oak(edit unready, School { ..oak(), is_in_lottery: false })
+    else => put_sheet(edit unready, :handed_in, proposing(2, 2, 2))
+  }
+
+  expect broken_by_close(unready, _ => {}) == rule
+
+  // With a due date to clear, the rule about the district's settings would be broken first.
+  var undated = ready_to_close()
+  undated.district.due = none
+  expect broken_by_close(undated, _ => {}, user_id: "ann")
+    == "only a planner names or closes a year"
+}
+
+test "a closed year can't be renamed, reopened, changed or removed" {
+  var closed = State { years: Years { first: 2027, closes: 1 } }
+  record = ClosedYear { schools: places.directory_of(ready_to_close()).schools }
+  closed.closed_years.put(2027, record)
+  expect broken_by("pat", closed, db => { db.years.first = 2026 })
+    == "the first year's name is fixed once it closes"
+  expect broken_by("pat", closed, db => { db.years.closes = 0 })
+    == "years close one at a time, and only when they're ready"
+
+  rule = "a closed year never changes"
+  expect broken_by("pat", closed, db => db.closed_years.remove(2027)) == rule
+  expect broken_by("pat", closed, db => db.closed_years.put(2027, ClosedYear { schools: [] }))
+    == rule
+}
+
+test "a record is made by a close, of what visitors saw" {
+  rule = "a close records just what visitors saw"
+  before = ready_to_close()
+  var seen = ClosedYear { schools: places.directory_of(before).schools }
+  expect broken_by("pat", before, db => db.closed_years.put(2027, seen)) == rule
+  expect broken_by_close(before, db => db.closed_years.put(2026, seen)) == rule
+  expect broken_by_close(before, db => db.closed_years.remove(2027)) == rule
+  seen.schools[0].places[0].in_doubt = 1
+  expect broken_by_close(before, db => db.closed_years.put(2027, seen)) == rule
+}
+
+test "a close leaves no places or due date, and changes no school or departures" {
+  rule = "a new year has the same schools, and no places or due date"
+  before = ready_to_close()
+  expect broken_by_close(before, db => publish(edit db, proposing(1, 1, 1))) == rule
+  expect broken_by_close(before, db => { db.district.due = before.district.due }) == rule
+  expect broken_by_close(before, db => { db.district.departures.by_grade[0] = 5 }) == rule
+  expect broken_by_close(before, db => put_oak(edit db, School { ..oak(), principal_ids: [] }))
+    == rule
+}
+
+test "a close can do nothing to a sheet but start it from its accepted figures" {
+  rule = "a new year's sheets start from accepted figures"
+  (before, proper) = (ready_to_close(), next_sheet(proposing(1, 1, 1)))
+  wrong = each(
+    before.sheet(private_rows.read_as("oak")),
+    next_sheet(proposing(2, 2, 2)),
+    Sheet { is_untouched: true },
+    Sheet { ..proper, is_untouched: false },
+    Sheet { ..proper, stage: :handed_in },
+    Sheet { ..proper, before_revision: proposing(1, 1, 1) },
+  )
+
+  expect broken_by_close(before, db => db.put_sheet("oak", wrong)) == rule
+  expect broken_by_close(before, db => db.put_sheet("elm", proper)) == rule
+  expect broken_by_close(before, db => db.history.remove(("oak", "1"))) == rule
+}
+
+test "a step is in its own year, and only a close ends one" {
+  rule = "a step tells who did what, and when"
+  ending = told(:year_closed, "pat", places: 0)
+  wrong = Private("oak", each(Event { ..ending, closes: 1 }, Event { ..ending, step: :returned }))
+  expect broken_by_close(ready_to_close(), db => db.history.put(("oak", "1"), wrong)) == rule
+  expect broken_by_move("pat", :handed_in, :returned, steps: [told(:year_closed, "pat")]) == rule
 }

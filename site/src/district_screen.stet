@@ -9,7 +9,7 @@ import ./year_settings { YearSettings }
 
 view DistrictScreen() at "/district" in Shell {
   live saved = await Server.district.settings()
-  live years = await Server.school_year.current()
+  live open_year = await Server.school_year.current()
   var draft = Draft.of(@saved)
 
   <title>"District"</title>
@@ -43,5 +43,5 @@ view DistrictScreen() at "/district" in Shell {
       <div><button class="primary">"Save"</button></div>
     </Setting>
   </form>
-  <YearSettings years={@years}/>
+  <YearSettings years={@open_year.years}/>
 }

@@ -31,7 +31,7 @@ view SheetScreen(id: Text) at "/sheets/{id}" in Shell {
   } else {
     <SavedFigures sheet={@sheet}/>
   }
-  if not @sheet.history.is_empty() { <History steps={@sheet.history}/> }
+  if not @sheet.history.is_empty() { <History steps={@sheet.history} years={@sheet.years}/> }
 }
 
 view Heading(sheet: OpenSheet) {

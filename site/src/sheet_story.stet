@@ -1,5 +1,6 @@
 // Where a sheet stands, and how it got there.
 import locale
+import ../../share/years { Years, year_text }
 import ../../src/sheet { Step }
 import ../../src/sheets { OpenSheet, PastStep }
 
@@ -40,15 +41,16 @@ pub view Standing(sheet: OpenSheet) {
   }
 }
 
-pub view History(steps: [PastStep]) {
+pub view History(steps: [PastStep], years: Years) {
   <section class="stack">
     <h2>"History"</h2>
     <ol class="list history">
       for i, past in steps key i {
-        <li>
+        year = years.first.map(first => year_text(first + past.closes)) else "the year"
+        <li class.year-end={past.step is :year_closed}>
           <div>
             <span class="step">
-              "{past.by} {describe(past.step, past.places.with_noun("place", "places"))}"
+              "{past.by} {describe(past.step, past.places.with_noun("place", "places"), year)}"
             </span>
             if not past.note.is_blank() { <small class="note">{past.note}</small> }
           </div>
@@ -59,10 +61,11 @@ pub view History(steps: [PastStep]) {
   </section>
 }
 
-table describe(step: Step, places: Str) -> Text {
-  :handed_in      | _ => "handed in {places}"
-  :taken_back     | _ => "took the sheet back"
-  :returned       | _ => "returned the sheet"
-  :accepted       | _ => "accepted {places}"
-  :revision_begun | _ => "began a revision"
+table describe(step: Step, places: Str, year: Str) -> Text {
+  :handed_in      | _ | _ => "handed in {places}"
+  :taken_back     | _ | _ => "took the sheet back"
+  :returned       | _ | _ => "returned the sheet"
+  :accepted       | _ | _ => "accepted {places}"
+  :revision_begun | _ | _ => "began a revision"
+  :year_closed    | _ | _ => "closed {year}"
 }
