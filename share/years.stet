@@ -11,6 +11,12 @@ pub Years is Json  // Anyone may see all of it.
 // The year of the open lottery, or none if it has no name.
 pub fn Years.open(self) -> Int? { @first.map(first => first + @closes) }
 
+// The closed years, with the latest first.
+pub fn Years.closed(self) -> List<Int> {
+  first = @first else return []
+  List.filled_by(@closes, i => first + i).reversed()
+}
+
 pub fn year_text(year: Int) -> Text { "{year}–{((year + 1) % 100).zero_pad(2)}" }
 
 expect year_text(2027) == "2027–28" and year_text(2008) == "2008–09"

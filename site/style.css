@@ -73,6 +73,7 @@ form.sheet > section { margin-top: 0 }
 .hero { max-width: 44rem; padding-block: 1rem }
 .hero h1 { font-size: clamp(1.8rem, 4.5vw, 2.75rem); line-height: 1.15 }
 .hero p { margin-top: .75rem; font-size: 1.1rem; color: var(--muted-foreground) }
+.year-picker [aria-current] { border-color: var(--primary); background: var(--selected); font-weight: 600 }
 .grade-picker { display: grid; grid-template-columns: repeat(auto-fit, minmax(4.1rem, 1fr)); gap: .4rem }
 .grade-picker button { display: grid; justify-items: center; gap: 0; padding: .55rem 0; border: 1px solid var(--border); border-radius: var(--radius); background: var(--card) }
 .grade-picker button:hover { background: var(--selected) }

@@ -22,7 +22,9 @@ test "each route keeps users apart" with scenarios {
     :shared("/_calls/account/join"),
     :shared("/_calls/reset/*"),
     :shared("/places.csv"),
+    :shared("/years/:year/places.csv"),
     :shared("/_calls/places/directory"),
+    :shared("/_calls/places/closed"),
   ])
 }
 

@@ -1,4 +1,5 @@
 // The accepted places, which anyone may see.
+import calls
 import ../share/years { Years }
 import ./doubt { PublicGrade }
 import ./school { School }
@@ -19,6 +20,16 @@ export query directory(db: State) -> Directory by anyone {
   claim succeeds and is_last_accepted(db, result)
 
   directory_of(db)
+}
+
+export query closed(db: State, year: Int) -> Directory by anyone {
+  claim succeeds == (db.closed_years.row(year) is not none)
+  claim if succeeds {
+    db.closed_years.row(year)?.schools == result.schools and result.awaited == 0
+  }
+
+  record = db.closed_years.get(year) else fail calls.not_found("There's no list for that year.")
+  Directory { schools: record.schools, years: db.years }
 }
 
 // Each school in the lottery is listed once, with the places that were last accepted for it, or is

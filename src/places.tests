@@ -3,6 +3,7 @@ import csv
 import test_tabs { BrowserTab, css, open_tab, role }
 import server/scenarios { anonymous, kill, start, wait }
 import server/two_worlds
+import ../share/departures { Departures }
 import ../share/figures { Entry, Figures }
 import ../share/forecast { Count }
 import ../share/grades { Grade }
@@ -11,6 +12,7 @@ import ./district { set_all_departures, set_own_departures }
 import ./main { play }
 import ./people { invited }
 import ./school { Profile }
+import ./school_year { alder_and_birch, birchs_figures, close_year, expect_not_started }
 import ./schools { add_school, regrade }
 import ./sheet { Offer, Sheet }
 import ./sheets { Cast, from_kindergarten, proposing }
@@ -277,4 +279,138 @@ test "where an earlier build kept no accepted figures, only a grade that has gon
   db.offers.put("oak", Offer { places: proposing(15, 8, 2).places(), accepted_at: Moment.epoch() })
   db.put_sheet("oak", Sheet { figures: from_kindergarten([(9, 9, 0), (9, 9, 0), (9, 9, 0)]) })
   expect directory_of(db).schools[0].places.map(line => line.in_doubt) == [15, 0, 0]
+}
+
+// ## Closed years
+
+const record_file = "/years/2027/places.csv"
+
+fn in_doubt_in_2027() -> List<Count> {
+  anonymous().send(Server.places.closed(2027)).schools[0].places.map(line => line.in_doubt)
+}
+
+test "an open list follows a close, and the closed year can be chosen" with test_tabs {
+  play(() => {
+    ((alder, _), tab) = (alder_and_birch(), open_tab("/"))
+    (download, cells) = (anonymous().get("/places.csv").body, tab.texts(css("tbody td")))
+    expect tab.count(css(".year-picker")) == 0
+    wait(48h)
+    close_year(alder)
+    wait(5s)
+    expect tab.texts(css(".year")) == ["School year 2028–29"] and tab.count(css(".school")) == 0
+    expect tab.is_visible("Places are still to come from 2 schools.")
+    expect anonymous().get("/places.csv").body.lines().size == 1
+
+    tab.click("2027–28 (closed)")
+    expect tab.address() == "/years/2027"
+    tab.reload()
+    expect tab.texts(css(".year")) == ["School year 2027–28 Closed"]
+    expect tab.texts(css(".grade-strip dd")) == ["26", "8", "3"]
+    expect tab.texts(css(".found")) == ["37 places at 1 school"]
+    expect tab.texts(css("tbody td")) == cells and not tab.screen().contains("still to come")
+    tab.click("Grade 1")
+    expect tab.texts(css(".found")) == ["8 places in Grade 1 at 1 school"]
+
+    expect tab.attribute(role(:link, "Download all"), "href") == record_file
+    file = anonymous().get(record_file)
+    expect file.body == download
+      and file.header("content-disposition").contains("places-2027-28.csv")
+  })
+}
+
+test "a second year has its own places, and then both can be chosen" with test_tabs {
+  play(() => {
+    (alder, _) = alder_and_birch()
+    close_year(alder)
+    school = alder.ann.open_tab("/sheets/{alder.school_id}")
+    school.type("Kindergarten enrolled", "0")
+    expect school.texts(css(".limit")) == ["26", "2", "2"]
+    for (grade, places) in [("Kindergarten", "20"), ("Grade 1", "1"), ("Grade 2", "2")] {
+      school.type("{grade} new places", places)
+    }
+
+    school.click("Hand in")
+    expect anonymous().send(Server.places.directory()).schools.is_empty()
+    alder.planner.send(accepting(alder))
+    tab = open_tab("/")
+    expect tab.texts(css(".found")) == ["23 places at 1 school"]
+    tab.click("2027–28 (closed)")
+    expect tab.texts(css(".found")) == ["37 places at 1 school"]
+
+    close_year(alder)
+    wait(5s)
+    expect tab.texts(css(".year-picker a"))
+      == ["2029–30 (open)", "2028–29 (closed)", "2027–28 (closed)"]
+    expect tab.texts(css(".found")) == ["37 places at 1 school"]
+    tab.click("2028–29 (closed)")
+    expect tab.texts(css(".found")) == ["23 places at 1 school"]
+    expect_not_started(alder, "–/30/– 20/28/– 23/26/–")
+  })
+}
+
+test "a closed year stays as it was, whatever happens to its schools" with test_tabs {
+  play(() => {
+    (alder, _) = alder_and_birch()
+    (planner, id) = (alder.planner, alder.school_id)
+    own = some(Departures { by_grade: List.filled(Grade.all.size, Count(1)) })
+    _ = planner.send(Server.schools.set_departures(id, Edit.of(none, own)))
+    var revision = alder.sheet().figures
+    revision.entries[1].capacity = 40
+    _ = alder.ann.send(alder.saving(revision, :keep_draft))
+    (listed, download) =
+      (anonymous().send(Server.places.directory()).schools, anonymous().get("/places.csv").body)
+    close_year(alder)
+    expect in_doubt_in_2027() == [0, 1, 0]
+    expect_not_started(alder, "–/30/– 27/28/– 27/26/–")
+    tab = open_tab("/years/2027")
+    screen = tab.screen()
+    expect tab.texts(css(".grade-strip dd")) == ["26", "8", "1 in doubt", "3"]
+
+    profile = planner.send(Server.schools.settings(id)).profile
+    changed = Profile { ..profile, name: "Rowan", neighborhood: "Docks", lowest: :grade_1 }
+    _ = planner.send(Server.schools.set_profile(id, Edit.of(profile, changed)))
+    _ = planner.send(Server.schools.set_departures(id, Edit.of(own, none)))
+    planner.send(Server.schools.set_in_lottery(id, false))
+    kill()
+    start([])
+    tab.reload()
+    expect tab.screen() == screen and tab.texts(css(".school")) == ["Alder"]
+    expect anonymous().send(Server.places.closed(2027)).schools == listed
+    expect anonymous().get(record_file).body == download
+  })
+}
+
+test "a closed year keeps the places of a grade that had gone, in doubt" {
+  play(() => {
+    (alder, _) = alder_and_birch()
+    alder.planner.send(returning(alder))
+    regrade(alder.planner, alder.school_id, :grade_1, :grade_3)
+    close_year(alder)
+    recorded = anonymous().send(Server.places.closed(2027)).schools[0].places
+    expect recorded.map(line => line.places) == [26, 8, 3] and in_doubt_in_2027() == [26, 0, 0]
+  })
+}
+
+test "a school that was out of the lottery isn't in the closed year, even once it's put back" {
+  play(() => {
+    (alder, birch) = alder_and_birch()
+    birch.hand_in(birchs_figures())
+    birch.planner.send(accepting(birch))
+    birch.planner.send(Server.schools.set_in_lottery(birch.school_id, false))
+    close_year(alder)
+    birch.planner.send(Server.schools.set_in_lottery(birch.school_id, true))
+    expect anonymous().send(Server.places.closed(2027)).schools.map(it => it.name) == ["Alder"]
+  })
+}
+
+test "a year that hasn't been closed has no closed list or download" with test_tabs {
+  play(() => {
+    close_year(alder_and_birch().0)
+    for year in [2026, 2028, -1, Int.max_value()] {
+      expect anonymous().send(Server.places.closed(year)) fails e and e.kind is :not_found
+      expect anonymous().get("/years/{year}/places.csv").status() == 404
+    }
+
+    expect open_tab("/years/2026").texts(css("h1")) == ["There's no list for that year."]
+  })
 }

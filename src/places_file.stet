@@ -1,10 +1,12 @@
 // The accepted places as a spreadsheet, for whoever runs the draw. It has just what visitors see.
 import csv
+import error
 import time
 import server/backend { Request }
 import server/http
 import server/sheets
 import server/verbs { Verbs }
+import ../share/years { year_text }
 import ./doubt { PublicGrade }
 import ./places { Directory, PublicSchool }
 import ./state { database }
@@ -15,6 +17,14 @@ pub fn add_download(edit router: backend.Router) {
       request,
       db => sheets.download("places.csv", spreadsheet(places.directory_of(db))),
     )
+  })
+
+  router.read("GET /years/:year/places.csv", (_: http.Anyone, year: Int, request: Request) => {
+    database.read(request, db => {
+      record = error.found(db.closed_years.get(year))
+      file = spreadsheet(Directory { schools: record.schools })
+      sheets.download("places-{year_text(year).replace("–", "-")}.csv", file)
+    })
   })
 }
 

@@ -51,6 +51,20 @@ pub fn directory_hides_sheets(edit db: State, school_id: Str, other: Sheet) -> P
   )
 }
 
+pub fn closed_year_hides_sheets(
+  edit db: State,
+  year: Int,
+  school_id: Str,
+  other: Sheet,
+) -> ProofOnly<Bool> fails nothing {
+  claim result
+
+  before = outcome(() => places.closed(db, year))
+  db.put_sheet(school_id, other)
+  after = outcome(() => places.closed(db, year))
+  proof_only(identical(before, after))
+}
+
 // This names only what may differ, so it covers any field that's added later.
 spec fn differs_only_in_doubt(one: PublicSchool, other: PublicSchool) -> Bool {
   identical(one, PublicSchool { ..other, places: one.places })

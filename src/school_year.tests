@@ -101,7 +101,7 @@ pub fn closing(cast: Cast) -> ExportCall<()> {
 
 pub fn close_year(cast: Cast) { cast.planner.send(closing(cast)) }
 
-fn expect_not_started(cast: Cast, figures: Str) {
+pub fn expect_not_started(cast: Cast, figures: Str) {
   opened = cast.ann.send(Server.sheets.open(cast.school_id))
   expect opened.status is :not_started and opened.published is none
   expect in_short(opened.review.figures) == figures and opened.review.figures.note == ""

@@ -4,7 +4,7 @@ import icons { Icon }
 import locale
 import extra/data_table { DataTable }
 import ../../share/grades { Grade }
-import ../../share/years { year_text }
+import ../../share/years { Years, year_text }
 import ../../src/doubt { PublicGrade }
 import ../../src/places { PublicSchool }
 import ./layout { Shell }
@@ -12,42 +12,77 @@ import ./layout { Shell }
 // The chosen grade is kept in the address, so that a link to it can be shared.
 view PlacesScreen(edit grade: Grade? = none) at "/" in Shell {
   live directory = await Server.places.directory()
-  live rows = @directory.schools.filter_map(school => row_for(school, @grade))
+  live year = @directory.years.open()
 
   <div class="hero">
     <h1>"Find a place in the school lottery"</h1>
-    if @directory.years.open() is some(year) {
-      <p class="year"><b>"School year {year_text(year)}"</b></p>
-    }
+    if @year is some(year) { <p class="year"><b>"School year {year_text(year)}"</b></p> }
     <p>
       "These are the new places that the district has accepted. Each was checked against the school's rooms, all the way up to its last grade."
     </p>
   </div>
+  <YearPicker years={@directory.years} shown={@year}/>
   if @directory.schools.is_empty() {
     <p class="empty">
       "No places have been published yet. They appear here as the district accepts them."
     </p>
-    if @directory.awaited > 0 and @directory.years.open() is not none {
+    if @directory.awaited > 0 and @year is not none {
       <p class="muted awaited">
         "Places are still to come from {@directory.awaited.with_noun("school", "schools")}."
       </p>
     }
   } else {
-    <GradePicker schools={@directory.schools} chosen={edit @grade}/>
-    if @directory.schools.any(school => school.places.any(line => line.in_doubt > 0)) {
-      <div class="alert warning">
-        <p>
-          "A place that's “in doubt” is counted below, but the school may no longer have a seat for it."
-        </p>
-      </div>
-    }
-    <SchoolTable rows={@rows} grade={@grade}/>
+    <Places schools={@directory.schools} grade={edit @grade} download="/places.csv"/>
     if @directory.awaited > 0 {
       <p class="muted awaited">
         "Places are still to come from {@directory.awaited.with_noun("more school", "more schools")}."
       </p>
     }
   }
+}
+
+view ClosedYearScreen(year: Int, edit grade: Grade? = none) at "/years/{year}" in Shell {
+  live directory = await Server.places.closed(year)
+
+  <title>"Places for {year_text(year)} (closed)"</title>
+  <div class="hero">
+    <h1>"This lottery has closed"</h1>
+    <p class="year">
+      <b>"School year {year_text(year)}"</b> " " <span class="badge warning">"Closed"</span>
+    </p>
+    <p>"These are the places as they stood when it closed. They're no longer on offer."</p>
+  </div>
+  <YearPicker years={@directory.years} shown={year}/>
+  <Places schools={@directory.schools} grade={edit @grade} download="/years/{year}/places.csv"/>
+}
+
+view YearPicker(years: Years, shown: Int?) {
+  if years.closes > 0 and years.open() is some(open) {
+    <nav class="row year-picker" aria-label="School year">
+      <a class="button" href="/" aria-current={if shown == open { "page" }}>
+        "{year_text(open)} (open)"
+      </a>
+      for year in years.closed() {
+        <a class="button" href="/years/{year}" aria-current={if shown == year { "page" }}>
+          "{year_text(year)} (closed)"
+        </a>
+      }
+    </nav>
+  }
+}
+
+view Places(schools: [PublicSchool], edit grade: Grade?, download: Href) {
+  live rows = schools.filter_map(school => row_for(school, @grade))
+
+  <GradePicker schools={schools} chosen={edit @grade}/>
+  if schools.any(school => school.places.any(line => line.in_doubt > 0)) {
+    <div class="alert warning">
+      <p>
+        "A place that's “in doubt” is counted below, but the school may no longer have a seat for it."
+      </p>
+    </div>
+  }
+  <SchoolTable rows={@rows} grade={@grade} download={download}/>
 }
 
 data Row {
@@ -107,7 +142,7 @@ view GradePicker(schools: [PublicSchool], edit chosen: Grade?) {
   </div>
 }
 
-view SchoolTable(rows: List<Row>, grade: Grade?) {
+view SchoolTable(rows: List<Row>, grade: Grade?, download: Href) {
   live columns = [
     data_table.column("name", "School", cell_class: "wrap"),
     data_table.column("neighborhood", "Neighborhood", filter: true),
@@ -132,7 +167,7 @@ view SchoolTable(rows: List<Row>, grade: Grade?) {
     empty="No school has published places in that grade yet."
   >
     view buttons() {
-      <a class="button ghost" href="/places.csv" rel="external">
+      <a class="button ghost" href={download} rel="external">
         <Icon name={icons.download}/>"Download all"
       </a>
     }
