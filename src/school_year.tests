@@ -1,6 +1,6 @@
 import calls { ExportCall }
 import tasks
-import test_tabs { css, open_tab }
+import test_tabs { BrowserTab, css, open_tab }
 import time
 import server/scenarios { TestClient, anonymous, kill, start, wait }
 import ../share/carrying { in_short }
@@ -249,5 +249,90 @@ test "a close is saved whole and once, even if the server crashes or its disk fa
     start([])
     expect_not_started(alder, "–/30/– 26/28/– 24/26/–")
     expect steps(alder) == [Step.handed_in, Step.accepted, Step.year_closed]
+  })
+}
+
+// ## Through the page
+
+const estimates = "These figures are estimates from last year. Check them against the roll."
+
+// What's in a form's fields, as `in_short` would write it.
+pub fn fields_in_short(tab: BrowserTab) -> Text {
+  tab.texts(css(".grade-table td:first-child"))
+    .map(grade => {
+      ["enrolled", "room capacity", "new places"]
+        .map(figure => tab.value("{grade} {figure}"))
+        .map(typed => if typed.is_empty() { "–" } else { typed })
+        .join("/")
+    })
+    .join(" ")
+}
+
+test "a planner is told what a close drops, and open screens then follow it" with test_tabs {
+  play(() => {
+    (alder, birch) = alder_and_birch()
+    _ = birch.ann.send(birch.saving(birchs_figures(), :keep_draft))
+    _ = alder.with_small_school("Cedar")
+    (office, overview) = (alder.planner.open_tab("/district"), alder.ann.open_tab("/sheets"))
+    alders = alder.ann.open_tab("/sheets/{alder.school_id}")
+    birchs = birch.ann.open_tab("/sheets/{birch.school_id}")
+    office.click("Close the year")
+    expect office.has_text(
+      css("dialog"),
+      "2 schools have no accepted places. 1 school has a saved draft, revision or returned sheet",
+    )
+    office.click("Cancel")
+    expect open_year(alder).years.closes == 0 and overview.count(css(".due")) == 1
+
+    office.click("Close the year")
+    office.click("Close and open 2028–29")
+    wait(5s)
+    for tab in [office, overview, alders, birchs] { expect tab.has_text(css(".year"), "2028–29") }
+    expect office.value("Sheets are due on") == "" and not office.is_visible("Name the year")
+    expect overview.texts(css(".badge")) == ["Not started", "Not started", "Not started"]
+    expect overview.count(css(".due")) == 0
+    expect fields_in_short(birchs) == "–/–/– –/–/–" and not birchs.is_visible(estimates)
+    expect fields_in_short(alders) == "–/30/– 26/28/– 24/26/–" and alders.is_visible(estimates)
+    expect alders.texts(css(".step"))
+      == ["Admin closed 2027–28", "Admin accepted 37 places", "ann handed in 37 places"]
+  })
+}
+
+test "carried figures are estimates until a principal first saves, even unchanged" with test_tabs {
+  play(() => {
+    (alder, _) = alder_and_birch()
+    close_year(alder)
+    address = "/sheets/{alder.school_id}"
+    (school, office) = (alder.ann.open_tab(address), alder.planner.open_tab(address))
+    expect school.is_visible(estimates) and office.is_visible(estimates)
+    school.click("Save draft")
+    wait(5s)
+    for tab in [school, office] {
+      expect not tab.is_visible(estimates) and tab.texts(css(".badge")) == ["Draft"]
+    }
+
+    expect fields_in_short(school) == "–/30/– 26/28/– 24/26/–"
+  })
+}
+
+test "a planner is shown what holds a close up, and is told if another got there first"
+    with test_tabs {
+  play(() => {
+    ((alder, birch), (pat, _)) = (alder_and_birch(), invited("pat", :planner))
+    birch.hand_in(birchs_figures())
+    (first, second) = (alder.planner.open_tab("/district"), pat.open_tab("/district"))
+    expect first.is_disabled("Close the year") and first.has_text(css(".obstacle"), ": Birch.")
+    birch.planner.send(returning(birch))
+    wait(5s)
+
+    for tab in [first, second] { tab.click("Close the year") }
+    for tab in [first, second] {
+      tab.click("Close and open 2028–29")
+      wait(each(0s, 2s))
+    }
+
+    expect second.screen().contains("The year has closed") and open_year(alder).years.closes == 1
+    expect second.is_disabled("Close the year")
+    expect second.has_text(css(".obstacle"), "Visitors see no school.")
   })
 }

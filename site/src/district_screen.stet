@@ -43,5 +43,5 @@ view DistrictScreen() at "/district" in Shell {
       <div><button class="primary">"Save"</button></div>
     </Setting>
   </form>
-  <YearSettings years={@open_year.years}/>
+  <YearSettings current={@open_year}/>
 }

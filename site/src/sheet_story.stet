@@ -30,6 +30,14 @@ pub view Standing(sheet: OpenSheet) {
     }
   }
 
+  // Only a close puts figures on a sheet that nobody has saved.
+  if sheet.status is :not_started
+      and @review.figures.entries.any(it => it.enrolled is not none or it.capacity is not none) {
+    <div class="alert estimates">
+      <p>"These figures are estimates from last year. Check them against the roll."</p>
+    </div>
+  }
+
   // Such a sheet was within its limits when it was handed in.
   if not sheet.status.is_with_school()
       and @review.figures.fault(@review.departures) is some(fault) {

@@ -1,19 +1,32 @@
-// Where a planner names the open year.
+// Where a planner names the open year, and closes it.
+import calls { Seen }
 import editing { Draft }
+import widgets/dialog
 import widgets/toasts
 import ../../share/years { Years, year_text }
-import ../../src/school_year
+import ../../src/school_year { Closing, OpenYear }
 import ./layout { Field, Setting }
 
-pub view YearSettings(years: Years) {
+pub view YearSettings(current: OpenYear) {
   <Setting
     title="School year"
     purpose="The year that the open lottery's places are for. Its name can be corrected until the first close."
   >
-    if years.open() is some(year) {
+    if current.years.open() is some(year) {
       <p class="year">"The open year is " <b>{year_text(year)}</b> "."</p>
     }
-    <NameForm years={years}/>
+    if current.years.closes == 0 { <NameForm years={current.years}/> }
+  </Setting>
+  <Setting
+    title="Closing the year"
+    purpose="This keeps what visitors see as a record, and opens the next year. Each sheet starts again from its accepted figures, with every year group moved up."
+  >
+    if current.obstacle is some(reason) { <p class="muted obstacle">{reason}</p> }
+    <div>
+      <button disabled={current.obstacle is not none} on.click={await close_year(current.closing)}>
+        "Close the year"
+      </button>
+    </div>
   </Setting>
 }
 
@@ -37,4 +50,23 @@ view NameForm(years: Years) {
     />
     <div><button>"Name the year"</button></div>
   </form>
+}
+
+// The screen may change behind the question, so this sends the counts that were in it.
+fn close_year(take asked: Closing) {
+  year = asked.year else return
+  detail = "{asked.awaited.with_noun("school has", "schools have")} no accepted places. "
+    + "{asked.dropped.with_noun("school has", "schools have")} a saved draft, revision or returned sheet that will be dropped. "
+    + "That only counts schools in the lottery, and any others start blank. This can't be undone."
+  if not await dialog.confirm(
+    "Close {year_text(year)}?",
+    detail: detail,
+    accept: "Close and open {year_text(year + 1)}",
+    is_destructive: true,
+  ) {
+    return
+  }
+
+  await Server.school_year.close(Seen.of(asked))
+  toasts.show("{year_text(year)} is closed.", kind: :success)
 }
