@@ -1,5 +1,6 @@
 // What happens to a sheet once it's handed in: a planner accepts or returns it, or a principal
-// takes it back. sheet_proofs.stet has the claims about these.
+// takes it back. sheet_proofs.stet has the claims about these. `closes_shown` counts the closed
+// years on the caller's screen, as it does for a save.
 import calls { Seen }
 import server/backend { Staff, Tx, User }
 import ./access { Folder }
@@ -13,9 +14,15 @@ pub type Reason = Text
     "Say what has to change, in up to 1,000 characters."
 
 // This is the only way that places reach visitors.
-export mutation accept(staff: Staff, edit db: State, edit tx: Tx, seen: Seen<Review>) {
+export mutation accept(
+  staff: Staff,
+  edit db: State,
+  edit tx: Tx,
+  seen: Seen<Review>,
+  closes_shown: Int = 0,
+) {
   folder = access.active_folder(db, User.of_staff(staff), seen.value.school_id)
-  sheet = sheet_as_seen(db, folder, seen)
+  sheet = sheet_as_seen(db, folder, seen, closes_shown)
   if sheet.stage is not :handed_in { fail calls.invalid("This sheet hasn't been handed in.") }
   if not folder.may_accept(tx.user_id, sheet) {
     fail calls.forbidden("You handed this sheet in, so another planner has to accept it.")
@@ -36,9 +43,10 @@ export mutation send_back(
   edit tx: Tx,
   seen: Seen<Review>,
   reason: Reason,
+  closes_shown: Int = 0,
 ) {
   folder = access.active_folder(db, User.of_staff(staff), seen.value.school_id)
-  sheet = sheet_as_seen(db, folder, seen)
+  sheet = sheet_as_seen(db, folder, seen, closes_shown)
   if sheet.stage is :draft | :returned {
     fail calls.invalid("This sheet is already with its school.")
   }
@@ -53,9 +61,15 @@ export mutation send_back(
   decision_mail.notify(edit tx, folder, :returned)
 }
 
-export mutation take_back(user: User, edit db: State, edit tx: Tx, seen: Seen<Review>) {
+export mutation take_back(
+  user: User,
+  edit db: State,
+  edit tx: Tx,
+  seen: Seen<Review>,
+  closes_shown: Int = 0,
+) {
   folder = access.folder_to_edit(db, user, seen.value.school_id)
-  sheet = sheet_as_seen(db, folder, seen)
+  sheet = sheet_as_seen(db, folder, seen, closes_shown)
   if sheet.stage is not :handed_in { fail calls.invalid("This sheet isn't with the planner.") }
   check_take_backs(db, folder)
   db.put_sheet(folder.id, Sheet { ..sheet, stage: :draft })
@@ -80,7 +94,8 @@ fn check_take_backs(db: State, folder: Folder) {
   }
 }
 
-fn sheet_as_seen(db: State, folder: Folder, seen: Seen<Review>) -> Sheet {
+fn sheet_as_seen(db: State, folder: Folder, seen: Seen<Review>, closes_shown: Int) -> Sheet {
+  db.check_close_shown(closes_shown)
   seen.check_unchanged(Review(db, folder))
   folder.sheet(db)
 }

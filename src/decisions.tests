@@ -14,14 +14,16 @@ import ./schools
 
 with scenarios
 
-pub fn accepting(cast: Cast) -> ExportCall<()> { Server.decisions.accept(Seen.of(cast.sheet())) }
+pub fn accepting(cast: Cast) -> ExportCall<()> {
+  Server.decisions.accept(Seen.of(cast.sheet()), closes_shown: cast.closes())
+}
 
 pub fn returning(cast: Cast, reason: Reason = "Check Grade 2.") -> ExportCall<()> {
-  Server.decisions.send_back(Seen.of(cast.sheet()), reason)
+  Server.decisions.send_back(Seen.of(cast.sheet()), reason, closes_shown: cast.closes())
 }
 
 pub fn taking_back(cast: Cast) -> ExportCall<()> {
-  Server.decisions.take_back(Seen.of(cast.sheet()))
+  Server.decisions.take_back(Seen.of(cast.sheet()), closes_shown: cast.closes())
 }
 
 fn published(cast: Cast) -> List<Count>? {

@@ -14,7 +14,16 @@ fn Settings.new(saved: District) -> Settings {
 
 export query settings(_: Staff, db: State) -> Settings { Settings(db.district) }
 
-export mutation save(_: Staff, edit db: State, change: Edit<Settings>) -> Settings {
+// A due date belongs to its year, so this is refused from a screen that has missed a close.
+export mutation save(
+  _: Staff,
+  edit db: State,
+  change: Edit<Settings>,
+  closes_shown: Int = 0,
+) -> Settings {
+  claim if succeeds { closes_shown == (old db).years.closes }
+
+  db.check_close_shown(closes_shown)
   Settings { departures, due } = change.over(Settings(db.district))
   db.district = District { departures, due }
   Settings(db.district)

@@ -9,8 +9,14 @@ import ./decisions { returning }
 import ./main { play }
 import ./schools { add_school, regrade }
 import ./sheets { Cast, from_kindergarten }
+import ./school_year
 
 with scenarios
+
+fn save_settings(planner: TestClient, change: Edit<Settings>) {
+  closes = planner.send(Server.school_year.current()).years.closes
+  _ = planner.send(Server.district.save(change, closes_shown: closes))
+}
 
 // Sets how many pupils leave after kindergarten, and how many after grade 1.
 pub fn set_departures(planner: TestClient, first: Count, second: Count) {
@@ -18,7 +24,7 @@ pub fn set_departures(planner: TestClient, first: Count, second: Count) {
   var changed = copy saved
   changed.departures.by_grade[1] = first
   changed.departures.by_grade[2] = second
-  _ = planner.send(Server.district.save(Edit.of(saved, changed)))
+  save_settings(planner, Edit.of(saved, changed))
 }
 
 fn at_every_step(leaving: Count) -> Departures {
@@ -28,7 +34,7 @@ fn at_every_step(leaving: Count) -> Departures {
 pub fn set_all_departures(planner: TestClient, leaving: Count) {
   saved = planner.send(Server.district.settings())
   changed = Settings { ..saved, departures: at_every_step(leaving) }
-  _ = planner.send(Server.district.save(Edit.of(saved, changed)))
+  save_settings(planner, Edit.of(saved, changed))
 }
 
 // Gives a school its own number after kindergarten. As on its screen, the rest are the district's.

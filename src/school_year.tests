@@ -5,13 +5,13 @@ import time
 import server/scenarios { TestClient, anonymous, kill, start, wait }
 import ../share/carrying { in_short }
 import ./account { signed_in }
-import ./decisions { accepting, returning }
+import ./decisions { accepting, returning, taking_back }
 import ./district { Settings, set_all_departures }
 import ./main { play }
 import ./people { invited }
 import ./schools { add_school, regrade }
 import ./sheet { Step }
-import ./sheets { Cast, from_kindergarten }
+import ./sheets { Cast, Intent, fill_in, from_kindergarten }
 
 with scenarios
 
@@ -298,6 +298,23 @@ test "a planner is told what a close drops, and open screens then follow it" wit
   })
 }
 
+test "a draft that's saved while a planner is being asked isn't dropped unannounced"
+    with test_tabs {
+  play(() => {
+    (alder, birch) = alder_and_birch()
+    office = alder.planner.open_tab("/district")
+    office.click("Close the year")
+    _ = birch.ann.send(birch.saving(birchs_figures(), :keep_draft))
+    wait(5s)
+    office.click("Close and open 2028–29")
+    expect office.has_text(css("body"), "has changed since") and alder.closes() == 0
+    office.click("Close the year")
+    expect office.has_text(css("dialog"), "1 school has a saved draft")
+    office.click("Close and open 2028–29")
+    expect alder.closes() == 1
+  })
+}
+
 test "carried figures are estimates until a principal first saves, even unchanged" with test_tabs {
   play(() => {
     (alder, _) = alder_and_birch()
@@ -334,5 +351,160 @@ test "a planner is shown what holds a close up, and is told if another got there
     expect second.screen().contains("The year has closed") and open_year(alder).years.closes == 1
     expect second.is_disabled("Close the year")
     expect second.has_text(css(".obstacle"), "Visitors see no school.")
+  })
+}
+
+// ## Old screens
+
+const year_has_closed = "The year has closed since this screen showed it, so nothing was changed."
+
+// The open year is 2027–28 both before and after, so its name can't tell that a screen is old.
+fn rename_and_close(cast: Cast) {
+  name_year(cast.planner, 2026)
+  close_year(cast)
+}
+
+// A change of name answers the request for updates that's open, and the next one is held up.
+fn stop_updates(cast: Cast, tab: BrowserTab) {
+  name_year(cast.planner, 2030)
+  wait(1s)
+  tab.set_network(:late_request(20s), only: "/_calls/live")
+  name_year(cast.planner, 2027)
+  wait(1s)
+}
+
+test "each request from before a close is refused, whatever has become of its sheet" {
+  play(() => {
+    (alder, birch) = alder_and_birch()
+    settings = alder.planner.send(Server.district.settings())
+    saves = Intent.all.map(intent => birch.saving(birchs_figures(), intent))
+    birch.hand_in(birchs_figures())
+    decisions = [accepting(birch), returning(birch), returning(alder)]
+    take_back = taking_back(birch)
+    birch.planner.send(returning(birch))
+    close = closing(alder)
+    rename_and_close(alder)
+
+    for is_handed_in in [false, true] {
+      if is_handed_in { birch.hand_in(birchs_figures()) }
+      before = [alder.sheet(), birch.sheet()]
+      for save in saves {
+        expect birch.ann.send(save) fails e and e.message == year_has_closed
+      }
+
+      expect birch.ann.send(take_back) fails e and e.message == year_has_closed
+      for call in decisions[..] + [close] {
+        expect alder.planner.send(call) fails e and e.message == year_has_closed
+      }
+
+      expect [alder.sheet(), birch.sheet()] == before
+    }
+
+    undated = Settings { ..settings, due: none }
+    expect alder.planner.send(Server.district.save(Edit.of(undated, settings))) fails e
+      and e.message == year_has_closed
+  })
+}
+
+test "a principal's old screen is refused, and its typing never fills the new sheet"
+    with test_tabs {
+  play(() => {
+    (alder, birch) = alder_and_birch()
+    tab = birch.ann.open_tab("/sheets/{birch.school_id}")
+    stop_updates(alder, tab)
+    fill_in(tab, birchs_figures())
+    wait(2s)
+    rename_and_close(alder)
+    expect fields_in_short(tab) == "10/20/5 10/20/5"
+    tab.click(each("Save draft", "Hand in"))
+    wait(2s)
+    expect tab.screen().contains(year_has_closed)
+    expect fields_in_short(tab) == "–/–/– –/–/–"
+    wait(20s)
+    tab.reload()
+    expect fields_in_short(tab) == "–/–/– –/–/–"
+    expect_not_started(birch, "–/–/– –/–/–")
+    wait(20s)
+  })
+}
+
+test "a planner's old screen can't return a sheet" with test_tabs {
+  play(() => {
+    ((alder, _), (pat, _)) = (alder_and_birch(), invited("pat", :planner))
+    tab = pat.open_tab("/sheets/{alder.school_id}")
+    stop_updates(alder, tab)
+    rename_and_close(alder)
+    tab.click("Return")
+    tab.type("What has to change?", "Count again.")
+    tab.click("Return to the school")
+    wait(2s)
+    expect tab.screen().contains(year_has_closed) and tab.count(css("dialog")) == 0
+    expect_not_started(alder, "–/30/– 26/28/– 24/26/–")
+    wait(20s)
+  })
+}
+
+test "a planner's old screen can't set a due date or close the year again" with test_tabs {
+  play(() => {
+    ((alder, _), (pat, _)) = (alder_and_birch(), invited("pat", :planner))
+    tab = pat.open_tab("/district")
+    is_closing = each(false, true)
+    tab.type("Sheets are due on", "2027-03-26")
+    if is_closing { tab.click("Close the year") }
+
+    // This screen asks for news every two seconds, and the press comes first.
+    rename_and_close(alder)
+    expect tab.value("Sheets are due on") == "2027-03-26"
+    tab.click(if is_closing { "Close and open 2028–29" } else { "Save" })
+    wait(2s)
+    expect tab.screen().contains(year_has_closed)
+    expect tab.value("Sheets are due on") == ""
+    expect pat.send(Server.district.settings()).due is none and alder.closes() == 1
+  })
+}
+
+test "typing from a closed year stays out of the new sheet, wherever it was kept" with test_tabs {
+  play(() => {
+    (alder, birch) = alder_and_birch()
+    (cast, carried) = each((birch, "–/–/– –/–/–"), (alder, "–/30/– 26/28/– 24/26/–"))
+    (address, way) = ("/sheets/{cast.school_id}", each("stays", "leaves", "closes"))
+    var tab = cast.ann.open_tab(address)
+    if tab.is_visible("Revise") { tab.click("Revise") }
+    fill_in(tab, birchs_figures())
+    tab.type("Note for the planner", "Last year's.")
+    wait(2s)
+    if way == "leaves" { tab.click("Sheets") }
+    if way == "closes" { tab.close() }
+    rename_and_close(alder)
+    wait(5s)
+    if way == "leaves" { tab.back() }
+    if way == "closes" { tab = cast.ann.open_tab(address) }
+
+    for _ in 0..2 {
+      wait(2s)
+      expect fields_in_short(tab) == carried and tab.value("Note for the planner") == ""
+      tab.reload()
+    }
+
+    // The new year's own typing is kept, and can be saved.
+    tab.type("Note for the planner", "This year's.")
+    wait(2s)
+    tab.reload()
+    tab.click("Save draft")
+    expect in_short(cast.sheet().figures) == carried and cast.sheet().figures.note == "This year's."
+  })
+}
+
+test "correcting the year's name refuses no save, and keeps the typing" with test_tabs {
+  play(() => {
+    (alder, birch) = alder_and_birch()
+    tab = birch.ann.open_tab("/sheets/{birch.school_id}")
+    if each(true, false) { stop_updates(alder, tab) }
+    fill_in(tab, birchs_figures())
+    name_year(alder.planner, 2026)
+    wait(2s)
+    tab.click(each("Save draft", "Hand in"))
+    expect birch.sheet().figures == birchs_figures()
+    wait(20s)
   })
 }

@@ -11,8 +11,10 @@ import ./roles
 import ./sheets { Intent, Review }
 import ./state { State }
 
-pub fn accepting(staff: Staff, edit db: State, edit tx: Tx, seen: Seen<Review>) {
-  claim if succeeds { seen.value.is_true_of(old db) }
+pub fn accepting(staff: Staff, edit db: State, edit tx: Tx, seen: Seen<Review>, closes_shown: Int) {
+  claim if succeeds {
+    seen.value.is_true_of(old db) and closes_shown == (old db).years.closes
+  }
 
   // What's published is what was on the planner's screen, and it fits the departures that were too.
   claim if succeeds {
@@ -27,6 +29,7 @@ pub fn accepting(staff: Staff, edit db: State, edit tx: Tx, seen: Seen<Review>) 
       and school.is_in_lottery
       and roles.is_planner(staff.role)
       and seen.value.is_true_of(old db)
+      and closes_shown == (old db).years.closes
       and saved.stage is :handed_in
       and saved.handed_in_by != old tx.user_id
       and saved.figures.grades() == school.grades()
@@ -34,19 +37,30 @@ pub fn accepting(staff: Staff, edit db: State, edit tx: Tx, seen: Seen<Review>) 
     succeeds
   }
 
-  decisions.accept(staff, edit db, edit tx, seen)
+  decisions.accept(staff, edit db, edit tx, seen, closes_shown: closes_shown)
 }
 
-pub fn returning(staff: Staff, edit db: State, edit tx: Tx, seen: Seen<Review>, reason: Reason) {
-  claim if succeeds { seen.value.is_true_of(old db) }
+pub fn returning(
+  staff: Staff,
+  edit db: State,
+  edit tx: Tx,
+  seen: Seen<Review>,
+  reason: Reason,
+  closes_shown: Int,
+) {
+  claim if succeeds {
+    seen.value.is_true_of(old db) and closes_shown == (old db).years.closes
+  }
 
-  decisions.send_back(staff, edit db, edit tx, seen, reason)
+  decisions.send_back(staff, edit db, edit tx, seen, reason, closes_shown: closes_shown)
 }
 
-pub fn taking_back(user: User, edit db: State, edit tx: Tx, seen: Seen<Review>) {
-  claim if succeeds { seen.value.is_true_of(old db) }
+pub fn taking_back(user: User, edit db: State, edit tx: Tx, seen: Seen<Review>, closes_shown: Int) {
+  claim if succeeds {
+    seen.value.is_true_of(old db) and closes_shown == (old db).years.closes
+  }
 
-  decisions.take_back(user, edit db, edit tx, seen)
+  decisions.take_back(user, edit db, edit tx, seen, closes_shown: closes_shown)
 }
 
 pub fn saving(
@@ -57,16 +71,30 @@ pub fn saving(
   change: Edit<Figures>,
   intent: Intent,
   returns_shown: Int,
+  closes_shown: Int,
 ) -> Figures {
+  claim if succeeds { closes_shown == (old db).years.closes }
+
   // The form goes on from `result`, so what a principal is shown as saved is what was saved.
   claim if succeeds {
     saved = db.sheet(private_rows.read_as(id))
-    saved.figures == result and (saved.stage is :handed_in) == (intent is :hand_in)
+    saved.figures == result
+      and not saved.is_untouched
+      and (saved.stage is :handed_in) == (intent is :hand_in)
   }
 
   // A sheet that has ever been returned is only handed in from a screen that showed every return.
   spec returned = access.times_returned(old db, id)
   claim if succeeds and intent is :hand_in and returned > 0 { returns_shown == returned }
 
-  sheets.save(user, edit db, edit tx, id, change, intent, returns_shown: returns_shown)
+  sheets.save(
+    user,
+    edit db,
+    edit tx,
+    id,
+    change,
+    intent,
+    returns_shown: returns_shown,
+    closes_shown: closes_shown,
+  )
 }

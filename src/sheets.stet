@@ -108,7 +108,8 @@ pub type Intent = keep_draft | hand_in
 
 // Saving and handing in are one step, so that nobody hands in figures that they haven't seen. A
 // draft may have blanks and too many places. `returns_shown` counts the returns in the history on
-// the caller's screen. Its default lets a tab from an earlier build go on saving.
+// the caller's screen, and `closes_shown` the closed years. Their defaults let a tab from an
+// earlier build go on saving.
 export mutation save(
   user: User,
   edit db: State,
@@ -117,8 +118,10 @@ export mutation save(
   change: Edit<Figures>,
   intent: Intent,
   returns_shown: Int = 0,
+  closes_shown: Int = 0,
 ) -> Figures {
   folder = access.folder_to_edit(db, user, id)
+  db.check_close_shown(closes_shown)
   sheet = folder.sheet(db)
   if sheet.stage is :handed_in {
     fail calls.invalid("This sheet has been handed in. Take it back before you change it.")

@@ -10,6 +10,7 @@ import ./district { set_departures }
 import ./main { play }
 import ./people { invited }
 import ./schools { add_school, regrade }
+import ./school_year
 
 with scenarios
 
@@ -60,10 +61,18 @@ pub fn Cast.times_returned(self) -> Int {
   @planner.send(Server.sheets.open(@school_id)).history.count(past => past.step is :returned)
 }
 
+pub fn Cast.closes(self) -> Int { @planner.send(Server.school_year.current()).years.closes }
+
 // The call that a page would make, if it showed the sheet as it is now.
 pub fn Cast.saving(self, figures: Figures, intent: Intent) -> ExportCall<Figures> {
   change = Edit.of(@sheet().figures, figures)
-  Server.sheets.save(@school_id, change, intent, returns_shown: @times_returned())
+  Server.sheets.save(
+    @school_id,
+    change,
+    intent,
+    returns_shown: @times_returned(),
+    closes_shown: @closes(),
+  )
 }
 
 pub fn Cast.hand_in(self, figures: Figures) { _ = @ann.send(@saving(figures, :hand_in)) }
@@ -130,7 +139,7 @@ test "a save from a screen that's out of date doesn't undo a newer one" {
 
 // ## Through the page
 
-fn fill_in(tab: BrowserTab, figures: Figures) {
+pub fn fill_in(tab: BrowserTab, figures: Figures) {
   for Entry { grade, enrolled, capacity, places } in figures.entries {
     tab.type("{grade.label} enrolled", "{enrolled else 0}")
     tab.type("{grade.label} room capacity", "{capacity else 0}")

@@ -10,6 +10,7 @@ import ./year_settings { YearSettings }
 view DistrictScreen() at "/district" in Shell {
   live saved = await Server.district.settings()
   live open_year = await Server.school_year.current()
+  live closes = @open_year.years.closes
   var draft = Draft.of(@saved)
 
   <title>"District"</title>
@@ -19,9 +20,9 @@ view DistrictScreen() at "/district" in Shell {
   <form
     class="settings"
     edits={edit @draft}
-    key={1}
+    key={@closes}
     on.submit={
-      await Server.district.save(form)
+      await Server.district.save(form, closes_shown: @closes)
       toasts.show("The district's settings are saved.", kind: :success)
     }
   >

@@ -8,6 +8,7 @@ import ../../src/sheets { OpenSheet }
 
 pub view Decisions(sheet: OpenSheet) {
   live review = sheet.review
+  live closes = sheet.years.closes
   live decision = calls.deciding_on(@review)
   live is_sound = @review.figures.fault(@review.departures) is none
   var is_returning = false
@@ -23,13 +24,15 @@ pub view Decisions(sheet: OpenSheet) {
       return
     }
 
-    await Server.decisions.accept(@decision.seen)
+    await Server.decisions.accept(@decision.seen, closes_shown: @closes)
     toasts.show("The places are published.", kind: :success)
   }
 
   if sheet.may_edit {
     if @review.stage is :handed_in {
-      <button on.click={await Server.decisions.take_back(@decision.seen)}>"Take back"</button>
+      <button on.click={await Server.decisions.take_back(@decision.seen, closes_shown: @closes)}>
+        "Take back"
+      </button>
     }
   } else if @review.stage is :handed_in | :accepted {
     <button on.click={@is_returning = true}><Icon name={icons.undo_2}/>"Return"</button>
@@ -44,7 +47,7 @@ pub view Decisions(sheet: OpenSheet) {
     <ReturnDialog
       is_published={sheet.published is not none}
       on.send={
-        await Server.decisions.send_back(@decision.seen, value)
+        await Server.decisions.send_back(@decision.seen, value, closes_shown: @closes)
         @is_returning = false
       }
       on.close={@is_returning = false}

@@ -13,6 +13,7 @@ import ./sheet_figures { SheetFigures }
 pub view SheetEditor(sheet: OpenSheet, on.close) {
   var draft = Draft.of(sheet.review.figures)
   live id = sheet.review.school_id
+  live closes = sheet.years.closes
   live typed = Figures { entries: @draft.entries.filter_map(entry => typed_entry(entry)) }
   live forecast = @typed.forecast(sheet.review.departures)
 
@@ -31,7 +32,13 @@ pub view SheetEditor(sheet: OpenSheet, on.close) {
 
   fn save(change: Edit<Figures>, intent: Intent) {
     returns_shown = sheet.history.count(past => past.step is :returned)
-    await Server.sheets.save(@id, change, intent, returns_shown: returns_shown)
+    await Server.sheets.save(
+      @id,
+      change,
+      intent,
+      returns_shown: returns_shown,
+      closes_shown: @closes,
+    )
     toasts.show(
       if intent is :hand_in { "The sheet is handed in." } else { "The draft is saved." },
       kind: :success,
@@ -44,7 +51,7 @@ pub view SheetEditor(sheet: OpenSheet, on.close) {
     class="sheet"
     data-validate-on-blur=""
     edits={edit @draft}
-    key={@id}
+    key={"{@id} {@closes}"}
     on.submit={await save(form)}
   >
     <SheetFigures sheet={sheet} figures={@typed}>
@@ -77,7 +84,8 @@ pub view SheetEditor(sheet: OpenSheet, on.close) {
         placeholder="Anything that explains these figures (optional)"
       ></textarea>
     </label>
-    <drafts.Autosave name="sheet"/>
+    // Each year keeps its own typing. The first's has the name that earlier builds gave it.
+    <drafts.Autosave name={if @closes == 0 { "sheet" } else { "sheet {@closes}" }}/>
     <footer class="sheet-buttons">
       <span class="muted" role="status">
         if form_state.is_dirty("sheet") { "You have unsaved changes." }

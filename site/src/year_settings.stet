@@ -52,8 +52,7 @@ view NameForm(years: Years) {
   </form>
 }
 
-// The screen may change behind the question, so this sends the counts that were in it.
-fn close_year(take asked: Closing) {
+fn close_year(asked: Closing) {
   year = asked.year else return
   detail = "{asked.awaited.with_noun("school has", "schools have")} no accepted places. "
     + "{asked.dropped.with_noun("school has", "schools have")} a saved draft, revision or returned sheet that will be dropped. "
@@ -67,6 +66,7 @@ fn close_year(take asked: Closing) {
     return
   }
 
+  // allow(unchecked-edit): `asked` is what the question said, however the screen has changed since.
   await Server.school_year.close(Seen.of(asked))
   toasts.show("{year_text(year)} is closed.", kind: :success)
 }
