@@ -83,7 +83,7 @@ const max_take_backs = 50
 fn check_take_backs(db: State, folder: Folder) {
   var take_backs = 0
   for event in folder.history(db) {
-    if event.step is :accepted | :returned { break }
+    if event.step is :accepted | :returned | :year_closed { break }
     if event.step is :taken_back { take_backs += 1 }
   }
 

@@ -354,6 +354,46 @@ test "a planner is shown what holds a close up, and is told if another got there
   })
 }
 
+test "a closed year's return doesn't hold up a hand-in, but the new year's does" with test_tabs {
+  play(() => {
+    (alder, _) = alder_and_birch()
+    alder.planner.send(returning(alder, "Last year's reason."))
+    regrade(alder.planner, alder.school_id, :grade_1, :grade_3)
+    close_year(alder)
+    tab = alder.ann.open_tab("/sheets/{alder.school_id}")
+    expect tab.texts(css(".alert")) == [estimates] and tab.texts(css(".badge")) == ["Not started"]
+    tab.type("Grade 1 enrolled", "20")
+    tab.type("Grade 3 room capacity", "26")
+    tab.click("Offer the most in every grade")
+    tab.click("Hand in")
+    figures = alder.sheet().figures
+    expect alder.sheet().stage is :handed_in and in_short(figures) == "20/28/8 24/26/2 20/26/6"
+
+    stale = alder.saving(figures, :hand_in)
+    alder.planner.send(returning(alder, "This year's reason."))
+    expect alder.ann.send(stale) fails e and e.message.ends_with("This year's reason.")
+    wait(5s)
+    tab.click("Hand in")
+    expect alder.sheet().stage is :handed_in
+  })
+}
+
+test "a school that has used up its take-backs has 50 more in the new year" {
+  play(() => {
+    (_, birch) = alder_and_birch()
+    for year in 0..2 {
+      if year > 0 { close_year(birch) }
+      for _ in 0..50 {
+        birch.hand_in(birchs_figures())
+        birch.ann.send(taking_back(birch))
+      }
+    }
+
+    birch.hand_in(birchs_figures())
+    expect birch.ann.send(taking_back(birch)) fails e and e.message.contains("Ask a planner")
+  })
+}
+
 // ## Old screens
 
 const year_has_closed = "The year has closed since this screen showed it, so nothing was changed."

@@ -83,7 +83,7 @@ pub fn saving(
       and (saved.stage is :handed_in) == (intent is :hand_in)
   }
 
-  // A sheet that has ever been returned is only handed in from a screen that showed every return.
+  // A sheet that was returned this year is only handed in from a screen that showed every return.
   spec returned = access.times_returned(old db, id)
   claim if succeeds and intent is :hand_in and returned > 0 { returns_shown == returned }
 

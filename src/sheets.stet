@@ -107,7 +107,7 @@ fn past_step(db: State, event: Event) -> PastStep {
 pub type Intent = keep_draft | hand_in
 
 // Saving and handing in are one step, so that nobody hands in figures that they haven't seen. A
-// draft may have blanks and too many places. `returns_shown` counts the returns in the history on
+// draft may have blanks and too many places. `returns_shown` counts the open year's returns on
 // the caller's screen, and `closes_shown` the closed years. Their defaults let a tab from an
 // earlier build go on saving.
 export mutation save(

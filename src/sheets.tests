@@ -58,7 +58,8 @@ pub fn Cast.with_small_school(self, name: Str) -> Cast {
 pub fn Cast.sheet(self) -> Review { @planner.send(Server.sheets.open(@school_id)).review }
 
 pub fn Cast.times_returned(self) -> Int {
-  @planner.send(Server.sheets.open(@school_id)).history.count(past => past.step is :returned)
+  opened = @planner.send(Server.sheets.open(@school_id))
+  opened.history.count(past => past.step is :returned and past.closes == opened.years.closes)
 }
 
 pub fn Cast.closes(self) -> Int { @planner.send(Server.school_year.current()).years.closes }

@@ -31,7 +31,7 @@ pub view SheetEditor(sheet: OpenSheet, on.close) {
   }
 
   fn save(change: Edit<Figures>, intent: Intent) {
-    returns_shown = sheet.history.count(past => past.step is :returned)
+    returns_shown = sheet.history.count(past => past.step is :returned and past.closes == @closes)
     await Server.sheets.save(
       @id,
       change,
