@@ -91,6 +91,13 @@ form.sheet > section { margin-top: 0 }
 .grade-strip > :has(.in-doubt) { background: var(--warning-soft) }
 .in-doubt, .grade-strip .in-doubt { font-size: .8em; font-weight: 600; white-space: nowrap; color: var(--warning) }
 .grade-strip .chosen { outline: 2px solid var(--primary); outline-offset: -2px }
+/* A school's grades skip none, so placing its first one lines them all up. */
+@media (width >= 64rem) {
+  .grade-strip { display: grid; grid-template-columns: repeat(var(--grades), minmax(1.8rem, 2.5rem)); gap: 2px }
+  .grade-strip > div { min-width: 0; padding-inline: 0 }
+  .grade-strip > :first-child { grid-column-start: var(--start) }
+  .grade-strip .in-doubt { font-size: .72em; white-space: normal }
+}
 
 /* Places by grade */
 .grade-chart { display: flex; gap: clamp(2px, 1vw, 1rem); padding: 0; list-style: none; text-align: center; font-size: clamp(.65rem, 2vw, 1em) }

@@ -10,7 +10,7 @@ import ../share/grades { Grade }
 import ../share/status { Status }
 import ./account { signed_in }
 import ./decisions { accepting, returning }
-import ./district { Settings }
+import ./district { Settings, set_all_departures }
 import ./main { play }
 import ./people { invited }
 import ./school { Profile }
@@ -95,6 +95,28 @@ test "no screen is wider than a phone" with scenarios, test_tabs {
     ] {
       tab.visit(address)
       expect not tab.overflows_horizontally(css("html"))
+    }
+  })
+}
+
+test "on a wide screen, each grade lines up from school to school" with scenarios, test_tabs {
+  set_time_limit(3m)
+  play(() => {
+    // This puts some places in doubt, whose marks mustn't push the later grades along.
+    set_all_departures(city()[0].planner, 0)
+    tab = open_tab("/")
+    expect tab.count(css(".in-doubt")) > 0
+    for width in [1024, 1280, 1920] {
+      tab.resize(width, 900)
+      (labels, boxes) =
+        (tab.texts(css(".grade-strip dt")), tab.bounding_boxes(css(".grade-strip > div")))
+      for i, label in labels {
+        for j, other in labels {
+          expect (label == other) == ((boxes[i].x - boxes[j].x).abs() < 1.0)
+        }
+      }
+
+      expect tab.bounding_boxes(css("td")).all(cell => cell.x + cell.width < F64(width))
     }
   })
 }

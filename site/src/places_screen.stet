@@ -153,6 +153,10 @@ view SchoolTable(rows: List<Row>, grade: Grade?, download: Href) {
   live table = data_table.table(rows, row => row.id, @columns, default_sort: "name")
   live found = @table.matching_rows()
 
+  // Every school's strip has a column for each grade from the list's first to its last.
+  live first = rows.filter_map(row => row.by_grade.first().map(line => Int(line.grade))).min() else 0
+  live last = rows.filter_map(row => row.by_grade.last().map(line => Int(line.grade))).max() else 0
+
   // A visitor can hide that column, and mustn't then be shown doubtful places as sure ones.
   live shows_grades = @table.visible_columns.any(column => column.field == "grades")
 
@@ -180,7 +184,7 @@ view SchoolTable(rows: List<Row>, grade: Grade?, download: Href) {
             <div class="in-doubt">"{row.in_doubt.with_commas()} in doubt"</div>
           }
         }
-        "grades" => <GradeStrip lines={row.by_grade} chosen={grade}/>
+        "grades" => <GradeStrip lines={row.by_grade} chosen={grade} first={@first} last={@last}/>
         "accepted_at" => <span class="muted">{locale.moment_date(row.accepted_at)}</span>
         else => "{@table.cell_text(row, field)}"
       }
@@ -188,8 +192,10 @@ view SchoolTable(rows: List<Row>, grade: Grade?, download: Href) {
   </DataTable>
 }
 
-view GradeStrip(lines: [PublicGrade], chosen: Grade?) {
-  <dl class="grade-strip">
+view GradeStrip(lines: [PublicGrade], chosen: Grade?, first: Int, last: Int) {
+  live start = lines.first().map(line => Int(line.grade)) else first
+
+  <dl class="grade-strip" style.--grades={last - first + 1} style.--start={@start - first + 1}>
     for line in lines {
       <div class.none={line.places == 0} class.chosen={line.grade == chosen}>
         <dt title={line.grade.label}>{line.grade.short}</dt>
