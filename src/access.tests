@@ -10,9 +10,10 @@ import ./district { set_all_departures, set_own_departures }
 import ./main { play }
 import ./people { id_of, invited }
 import ./school { Profile }
+import ./school_year { closing, name_year }
 import ./schools { add_school, regrade }
 import ./sheets { Cast, proposing }
-import ./decisions { accepting, returning }
+import ./decisions { accepting, returning, taking_back }
 
 // This fails if a user can see or change what's another's, or use what's only for staff. It finds
 // each export by itself.
@@ -62,10 +63,16 @@ test "only staff can tell what a member's email address is" with scenarios {
       _ = outsider.post_call(Server.decisions.accept(seen))
       _ = outsider.post_call(Server.decisions.send_back(seen, "No."))
       _ = outsider.post_call(Server.decisions.take_back(seen))
+      try_closing(cast, outsider)
     }
 
     expect cast.sheet().stage is :draft
   })
+}
+
+pub fn try_closing(cast: Cast, outsider: TestClient) {
+  _ = outsider.post_call(Server.school_year.set_name(Edit.of(none, some(2027))))
+  _ = outsider.post_call(closing(cast))
 }
 
 // List what a lower role may use after `except`, so that a route that's added later is refused too.
@@ -108,11 +115,12 @@ fn set_up_for_search(name: Str) -> Customer {
   regrade(planner, cast.school_id, :pre_k, :grade_1)
   regrade(planner, cast.school_id, :kindergarten, :grade_2)
   cast.hand_in(proposing(1, 1, 1))
-  ann.send(Server.decisions.take_back(Seen.of(cast.sheet())))
+  ann.send(taking_back(cast))
   cast.hand_in(proposing(2, 1, 1))
   planner.send(returning(cast))
   cast.hand_in(proposing(3, 1, 1))
   planner.send(accepting(cast))
+  name_year(planner, 2027)
   cast.hand_in(proposing(4, 1, 1))
 
   // Chance seldom withdraws an invitation that's still open.

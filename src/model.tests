@@ -15,6 +15,7 @@ import ./overview
 import ./people { invited }
 import ./places
 import ./school { Profile }
+import ./school_year { closing, name_year }
 import ./schools { add_school }
 import ./sheet { Stage, Step }
 import ./sheets { Cast }
@@ -32,13 +33,15 @@ type Action =
   | own_departures(Few?)
   | set_in_lottery(Bool)
   | toggle_last_grade
+  | close_year
   | crash
 
 type Actions = List<(Which, Action)> where it.size <= 24
 
 // Chance seldom gets far, so a run begins with some of these. Oak's places are accepted and then
 // stop fitting, and Elm's sheet is handed in and then returned. Oak then drafts larger rooms,
-// gets its own departures, and loses and regains a grade.
+// gets its own departures, and loses and regains a grade. The year then closes, and Oak's places
+// are accepted in the next.
 const opening: [(Which, Action)] = [
   (:oak, :next(2)),
   (:oak, :next(2)),
@@ -49,9 +52,12 @@ const opening: [(Which, Action)] = [
   (:oak, :own_departures(3)),
   (:oak, :toggle_last_grade),
   (:oak, :toggle_last_grade),
+  (:oak, :close_year),
+  (:oak, :next(1)),
+  (:oak, :next(1)),
 ]
 
-type OpeningSize = Int where 0 <= it <= 9
+type OpeningSize = Int where 0 <= it <= 12
 
 // Every school starts in kindergarten, and the district expects as many to leave after each grade.
 data Model {
@@ -64,6 +70,7 @@ data Model {
   published: List<Count>? = none,
   accepted_rooms: Rooms = :usual,
   steps: List<Step> = [],
+  carried: List<Entry> = [],  // what the last close put on the sheet
 }
 
 // Each grade has 20 pupils. With one departure after each, the usual limits are 2, 1 and 0.
@@ -169,6 +176,38 @@ fn Model.regrade(edit self, grades: Size, district: Few) {
   }
 }
 
+// Nothing but the school's grades, departures and history lasts into the new year.
+fn Model.in_next_year(self, district: Few) -> Model {
+  var next = Model {
+    grades: @grades,
+    own_departures: @own_departures,
+    is_in_lottery: @is_in_lottery,
+    steps: @steps + [Step.year_closed],
+  }
+
+  if not @is_in_lottery { return next }
+  accepted = @published else return next
+  for i in 0..@grades {
+    var entry = Entry { grade: Grade.all[i + 1] }
+    if i < accepted.size { entry.capacity = seats(@accepted_rooms, i) }
+    if 0 < i <= accepted.size {
+      leaving = @own_departures.map(own => own[i - 1]) else district
+      entry.enrolled = Count(20 - leaving + accepted[i - 1])
+    }
+
+    next.carried.push(entry)
+  }
+
+  next
+}
+
+// Each grade's places, and those in doubt, for each school that visitors see.
+fn public_list(models: [Model], district: Few) -> List<(List<Count>, List<Int>)> {
+  models
+    .filter(it => it.is_in_lottery)
+    .filter_map(it => it.published.map(places => (copy places, it.in_doubt(district))))
+}
+
 fn Model.move(edit self, stage: Stage, step: Step) {
   @stage = stage
   @steps.push(step)
@@ -192,12 +231,17 @@ fn ask_server(cast: Cast, asker: TestClient, request: Request, grades: Size) -> 
 
   // Nobody can open the sheet of a school that's out, so it's put back for a look.
   if not is_in_lottery { cast.planner.send(Server.schools.set_in_lottery(id, true)) }
-  (shown, returns_shown) = (cast.sheet(), cast.times_returned())
+  (shown, returns_shown, closes) = (cast.sheet(), cast.times_returned(), cast.closes())
   if not is_in_lottery { cast.planner.send(Server.schools.set_in_lottery(id, false)) }
 
   reply = match request {
     :save(places, rooms) => asker.post_call(
-      Server.sheets.save(id, Edit.of(shown.figures, figures_of(grades, places, rooms)), :keep_draft)
+      Server.sheets.save(
+        id,
+        Edit.of(shown.figures, figures_of(grades, places, rooms)),
+        :keep_draft,
+        closes_shown: closes,
+      )
     )
     :hand_in(places, rooms) => asker.post_call(
       Server.sheets.save(
@@ -205,11 +249,13 @@ fn ask_server(cast: Cast, asker: TestClient, request: Request, grades: Size) -> 
         Edit.of(shown.figures, figures_of(grades, places, rooms)),
         :hand_in,
         returns_shown: returns_shown,
+        closes_shown: closes,
       )
     )
-    :take_back => asker.post_call(Server.decisions.take_back(Seen.of(shown)))
-    :accept => asker.post_call(Server.decisions.accept(Seen.of(shown)))
-    :send_back => asker.post_call(Server.decisions.send_back(Seen.of(shown), "No."))
+    :take_back => asker.post_call(Server.decisions.take_back(Seen.of(shown), closes_shown: closes))
+    :accept => asker.post_call(Server.decisions.accept(Seen.of(shown), closes_shown: closes))
+    :send_back =>
+      asker.post_call(Server.decisions.send_back(Seen.of(shown), "No.", closes_shown: closes))
   }
 
   expect reply.status() < 500
@@ -245,6 +291,13 @@ fn compare_directory(casts: [Cast], models: [Model], district: Few) {
   }
 }
 
+fn compare_record(year: Int, expected: [(List<Count>, List<Int>)]) {
+  listed = anonymous().send(Server.places.closed(year)).schools
+  expect listed.map(
+    it => (it.places.map(line => line.places), it.places.map(line => Int(line.in_doubt)))
+  ) == expected
+}
+
 fn compare_sheet(cast: Cast, model: Model, district: Few) {
   summaries = cast.ann.send(Server.overview.all()).summaries
   expect summaries.size == if model.is_in_lottery { 1 } else { 0 }
@@ -254,6 +307,13 @@ fn compare_sheet(cast: Cast, model: Model, district: Few) {
   expect opened.history.reversed().map(past => past.step) == model.steps
   expect summary.published == model.published.map(it => it.sum(places => Int(places)))
   expect summary.outdated == model.outdated(district)
+  expect (opened.status is :not_started) == model.proposed.is_empty()
+  if model.proposed.is_empty() {
+    expect opened.review.figures.entries
+      == range_to(model.grades)
+        .map(i => model.carried.get(i) else Entry { grade: Grade.all[i + 1] })
+  }
+
   if model.has_blank() {
     expect summary.could_add is none
     return
@@ -275,9 +335,11 @@ test "the server agrees with a plain model of two schools" (
     elm = Cast { ..oak, ann: bo, ann_id: bo_id, school_id: add_school(oak.planner, "Elm") }
     oak.planner.send(Server.schools.add_principal(elm.school_id, bo_id))
     set_departures(oak.planner, 1, 1)
+    name_year(oak.planner, 2027)
     casts = [oak, elm]
 
     var models = [Model {}, Model {}], district: Few = 1
+    var records = List<List<(List<Count>, List<Int>)>>()
     for (which, action) in opening[..opening_size] + actions {
       (cast, other) = (casts[Int(which)], casts[1 - Int(which)])
       edit model = models[Int(which)]
@@ -314,6 +376,16 @@ test "the server agrees with a plain model of two schools" (
           expect set_grades(cast, grades) == is_with_school
           if is_with_school { model.regrade(grades, district) }
         }
+        :close_year => {
+          seen = public_list(models, district)
+          is_ready = not seen.is_empty()
+            and not models.any(it => it.is_in_lottery and it.stage is :handed_in)
+          expect cast.planner.post_call(closing(cast)).status() == if is_ready { 200 } else { 400 }
+          if is_ready {
+            records.push(seen)
+            for edit closed in models { closed = closed.in_next_year(district) }
+          }
+        }
         :crash => {
           kill()
           start([])
@@ -321,6 +393,7 @@ test "the server agrees with a plain model of two schools" (
       }
 
       compare_directory(casts, models, district)
+      for i, record in records { compare_record(2027 + i, record) }
       for i, each_model in models { compare_sheet(casts[i], each_model, district) }
     }
   })

@@ -7,6 +7,7 @@ import ../share/departures { Departures }
 import ../share/figures { Entry, Figures }
 import ../share/forecast { Count }
 import ../share/grades { Grade }
+import ./access { try_closing }
 import ./decisions { accepting, returning }
 import ./district { set_all_departures, set_own_departures }
 import ./main { play }
@@ -103,6 +104,7 @@ test "neither a visitor nor another school can tell that a sheet is being revise
       _ = outsider.post_call(Server.decisions.accept(seen))
       _ = outsider.post_call(Server.decisions.send_back(seen, "No."))
       _ = outsider.post_call(Server.decisions.take_back(seen))
+      try_closing(cast, outsider)
     }
   })
 }

@@ -154,7 +154,8 @@ view SchoolTable(rows: List<Row>, grade: Grade?, download: Href) {
   live found = @table.matching_rows()
 
   // Every school's strip has a column for each grade from the list's first to its last.
-  live first = rows.filter_map(row => row.by_grade.first().map(line => Int(line.grade))).min() else 0
+  live first =
+    rows.filter_map(row => row.by_grade.first().map(line => Int(line.grade))).min() else 0
   live last = rows.filter_map(row => row.by_grade.last().map(line => Int(line.grade))).max() else 0
 
   // A visitor can hide that column, and mustn't then be shown doubtful places as sure ones.
