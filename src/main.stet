@@ -64,7 +64,11 @@ fn main() {
         router => {
           routes.add(edit router)
 
-          router.public_page("GET /*", page)
+          // The list of a city of 500 schools is just over the usual limit.
+          router.public_page("GET /*", page, limits: http.RenderLimits {
+            max_added_bytes: 1_000_000,
+          })
+
           router.health("/healthz", () => true)
         },
         order: compression.Gzipped(),

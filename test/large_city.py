@@ -2,7 +2,7 @@
 """Runs a large city through the built server: 500 schools, each with every grade and big figures.
 
 It then kills the server, starts it again, and checks the totals that planners and visitors get.
-Last, it takes a grade from every school, and checks the places in doubt.
+Last, it takes a grade from every school, checks the places in doubt, and closes the year.
 """
 import json
 import os
@@ -107,6 +107,34 @@ def check_places_in_doubt(planner):
     assert [line["in_doubt"] for it in schools for line in it["places"]] == expected
 
 
+def close_year(planner):
+    listed = browser()("places/directory")["schools"]
+    download = urllib.request.urlopen(f"{URL}/places.csv").read()
+    planner("school_year/set_name", change={"was": None, "now": 2027})
+    closing = planner("school_year/current")["closing"]
+    assert (closing["awaited"], closing["dropped"]) == (0, SCHOOLS)
+    began = time.monotonic()
+    planner("school_year/close", seen=closing)
+    print(f"Closing took {time.monotonic() - began:.2f} s.")
+    return listed, download
+
+
+def check_closed_year(planner, listed, download):
+    assert browser()("places/closed", year=2027)["schools"] == listed
+    assert urllib.request.urlopen(f"{URL}/years/2027/places.csv").read() == download
+    assert f"at {SCHOOLS} schools" in urllib.request.urlopen(f"{URL}/years/2027").read().decode()
+    assert browser()("places/directory")["awaited"] == SCHOOLS
+    for school in listed:
+        entries = planner("sheets/open", id=school["id"])["review"]["figures"]["entries"]
+        assert [it.get("enrolled") for it in entries] == [None] + [9991] * 12
+
+
+def restart(server):
+    server.kill()
+    server.wait()
+    return start_server()
+
+
 def main():
     server = start_server()
     try:
@@ -117,12 +145,15 @@ def main():
         for number in range(SCHOOLS):
             publish_school(number, planner, principal, principal_id)
 
-        server.kill()
-        server.wait()
-        server = start_server()
+        server = restart(server)
         wait_until_serving()
         check_totals(planner)
         check_places_in_doubt(planner)
+        listed, download = close_year(planner)
+
+        server = restart(server)
+        wait_until_serving()
+        check_closed_year(planner, listed, download)
     finally:
         server.kill()
         server.wait()
