@@ -7,11 +7,12 @@ import ../share/carrying { in_short }
 import ./account { signed_in }
 import ./decisions { accepting, returning, taking_back }
 import ./district { Settings, set_all_departures }
-import ./main { play }
+import ./main { play, play_on }
 import ./people { invited }
 import ./schools { add_school, regrade }
 import ./sheet { Step }
 import ./sheets { Cast, Intent, fill_in, from_kindergarten }
+import ./overview
 
 with scenarios
 
@@ -249,6 +250,38 @@ test "a close is saved whole and once, even if the server crashes or its disk fa
     start([])
     expect_not_started(alder, "–/30/– 26/28/– 24/26/–")
     expect steps(alder) == [Step.handed_in, Step.accepted, Step.year_closed]
+  })
+}
+
+// The last build that had no years saved these files, with the schools of `unnamed_schools`.
+const saved_0: [u8] = embed "before_years/state.0"
+const saved_1: [u8] = embed "before_years/state.1"
+const saved_end: [u8] = embed "before_years/state.end"
+
+test "schools that were saved before there were years open as they were, and can be carried" {
+  files: [(Str, [u8])] = [
+    ("data/state.0", saved_0),
+    ("data/state.1", saved_1),
+    ("data/state.end", saved_end),
+  ]
+  play_on(files, () => {
+    (planner, (bo, bo_id)) = (signed_in("admin"), invited("bo"))
+    listed = anonymous().send(Server.places.directory())
+    expect listed.years == Years {} and listed.awaited == 1
+    expect listed.schools.flat_map(it => it.places.map(line => line.places)) == [26, 8, 3]
+    alder = Cast { planner, ann: bo, ann_id: bo_id, school_id: listed.schools[0].id }
+    planner.send(Server.schools.add_principal(alder.school_id, bo_id))
+    expect planner.send(Server.overview.all()).summaries.map(it => it.status.label)
+      == ["Accepted", "Not started"]
+    expect in_short(alder.sheet().figures) == "2/30/26 20/28/8 21/26/3"
+    expect steps(alder) == [Step.handed_in, Step.accepted]
+    expect close_year(alder) fails e and e.message.ends_with("It has no name.")
+
+    name_year(planner, 2027)
+    close_year(alder)
+    expect anonymous().send(Server.places.closed(2027)).schools == listed.schools
+    expect_not_started(alder, "–/30/– 26/28/– 24/26/–")
+    expect name_year(planner, 2026) fails e and e.kind is :invalid
   })
 }
 

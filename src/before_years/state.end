@@ -1,0 +1,2 @@
+
+144518660 10402 20 2 5357
