@@ -6,7 +6,7 @@ import ./grades { Grade }
 
 // `taught` is the grades that the school has now, which may not be those that were accepted.
 pub fn carried(accepted: Figures, taught: [Grade], expected: Departures) -> Figures {
-  claim result.grades() == taught and result.note.is_empty()
+  claim result.grades() == taught and result.note.is_empty() and result.total_places() == 0
   claim every entry in result.entries { is_carried(entry, accepted, taught, expected) }
 
   Figures { entries: taught.map(grade => carried_entry(grade, accepted, taught, expected)) }
@@ -59,4 +59,19 @@ spec fn moves_into(below: Entry, above: Entry, taught: [Grade]) -> Bool {
 spec fn is_year_group(pupils: Int, below: Entry, departures: Int) -> Bool {
   (some(enrolled), some(places)) = (below.enrolled, below.places) else return false
   places <= pupils <= enrolled + places and pupils == enrolled + places - min(enrolled, departures)
+}
+
+// So no figures that could be accepted are too large to carry, and hold up a close.
+pub proof fn accepted_groups_fit_a_count(accepted: Figures, expected: Departures) {
+  claim if accepted.fault(expected) is none {
+    every entry in accepted.entries {
+      entry.enrolled is some(enrolled)
+        and entry.places is some(places)
+        and enrolled + places <= 9_999
+    }
+  }
+
+  if accepted.fault(expected) is none and accepted.forecast(expected) is some(forecast) {
+    prove every i, line in forecast.lines { forecast.pupils(i, i) == line.enrolled + line.places }
+  }
 }

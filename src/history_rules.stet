@@ -19,18 +19,24 @@ pub fn adds_only_true_steps(before: State, after: State, tx: Tx) -> Bool {
     reader = private_rows.read_as(id)
     event = stored?.read(reader) else return false
     sheet = after.sheet(reader)
-    step = if year_rules.is_closing(before, after) {
-      some(Step.year_closed)
-    } else {
-      step_between(before.sheet(reader).stage, sheet.stage)
-    }
-
-    step == event.step
-      and event.closes == before.years.closes
+    step_between(before.sheet(reader).stage, sheet.stage) == event.step
       and event.by_id == tx.user_id
       and event.at == tx.now
       and event.places == sheet.figures.total_places()
       and (event.step is not :returned or not event.note.is_blank())
+  })
+}
+
+// Whether each step that's added is in the year that was open, and a close adds only its own.
+pub fn adds_steps_to_their_year(before: State, after: State, tx: Tx) -> Bool {
+  after.history.all_changes(before.history, ((id, _), _, stored) => {
+    event = stored?.read(private_rows.read_as(id)) else return false
+    event.closes == before.years.closes
+      and (not year_rules.is_closing(before, after)
+        or (event.step is :year_closed
+          and event.by_id == tx.user_id
+          and event.at == tx.now
+          and event.places == 0))
   })
 }
 
@@ -42,4 +48,22 @@ table step_between(was: Stage, now: Stage) -> Step? {
   :handed_in or :accepted          | :returned  => :returned
   :accepted                        | :draft     => :revision_begun
   _                                | _          => none
+}
+
+// The same rule, for a change that only adds to one school's history.
+pub proof fn true_steps_of_one_school(before: State, after: State, tx: Tx, id: Str) {
+  spec reader = private_rows.read_as(id)
+
+  require every key: (Text, Text) {
+    identical(after.history.row(key), before.history.row(key))
+      or (key.0 == id
+        and after.history.row(key)?.read(reader) is some(event)
+        and step_between(before.sheet(reader).stage, after.sheet(reader).stage) == event.step
+        and event.step is not :returned
+        and event.by_id == tx.user_id
+        and event.at == tx.now
+        and event.places == after.sheet(reader).figures.total_places())
+  }
+
+  claim if adds_only_true_steps(before, after, tx) returns is_true { is_true }
 }

@@ -30,6 +30,7 @@ claim never uses private_rows.read_as except [
   sheet_rules.SheetChange.new,
   history_rules.records_each_new_stage,
   history_rules.adds_only_true_steps,
+  history_rules.adds_steps_to_their_year,
 ]
 
 // Any other way to change a role could leave a planner among a school's principals.

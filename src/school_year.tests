@@ -326,6 +326,7 @@ test "a planner is told what a close drops, and open screens then follow it" wit
     expect overview.count(css(".due")) == 0
     expect fields_in_short(birchs) == "–/–/– –/–/–" and not birchs.is_visible(estimates)
     expect fields_in_short(alders) == "–/30/– 26/28/– 24/26/–" and alders.is_visible(estimates)
+    expect alders.is_visible("The year has closed, and this is the new year's sheet.")
     expect alders.texts(css(".step"))
       == ["Admin closed 2027–28", "Admin accepted 37 places", "ann handed in 37 places"]
   })

@@ -8,6 +8,7 @@ import ../share/figures { Figures }
 import ./access
 import ./decisions { Reason }
 import ./roles
+import ./school_year { Closing }
 import ./sheets { Intent, Review }
 import ./state { State }
 
@@ -97,4 +98,12 @@ pub fn saving(
     returns_shown: returns_shown,
     closes_shown: closes_shown,
   )
+}
+
+pub fn closing(staff: Staff, edit db: State, edit tx: Tx, seen: Seen<Closing>) {
+  claim if succeeds {
+    seen.value.closes == (old db).years.closes and db.years.closes == seen.value.closes + 1
+  }
+
+  school_year.close(staff, edit db, edit tx, seen)
 }

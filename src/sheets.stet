@@ -9,6 +9,7 @@ import ../share/status { Status }
 import ../share/years { Years }
 import ./access { Folder }
 import ./account
+import ./history_rules
 import ./school { Profile, School }
 import ./sheet { Event, Sheet, Stage, Step }
 import ./state { State }
@@ -146,6 +147,10 @@ export mutation save(
     db.put_sheet(id, Sheet { ..draft, stage: sheet.stage })
   }
 
+  // These lead to the rule that a step is true, whose proof is otherwise easily lost.
+  spec reader = private_rows.read_as(id)
+  prove identical((old db).sheet(reader), sheet) and identical(db.sheet(reader).figures, figures)
+  proof history_rules.true_steps_of_one_school(old db, db, tx, id)
   figures
 }
 

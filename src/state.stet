@@ -209,7 +209,7 @@ pub State is saved_state.Stored {
       tx.keeps_rule("a new year has the same schools, and no places or due date", is_cleared)
     proved require kept_cleared
 
-    // This stands in for each rule below that lets a close off.
+    // With the rule above and the last one, this stands in for each rule that lets a close off.
     is_carried = not is_closing or year_rules.starts_every_sheet_afresh(before, after, tx)
     kept_carried = tx.keeps_rule("a new year's sheets start from accepted figures", is_carried)
     proved require kept_carried
@@ -257,8 +257,13 @@ pub State is saved_state.Stored {
     kept_recorded = tx.keeps_rule("each change of stage adds one step to the history", is_recorded)
     proved require kept_recorded
 
-    are_steps_true = history_rules.adds_only_true_steps(before, after, tx)
+    are_steps_true = is_closing or history_rules.adds_only_true_steps(before, after, tx)
     kept_steps_true = tx.keeps_rule("a step tells who did what, and when", are_steps_true)
     proved require kept_steps_true
+
+    are_steps_dated = history_rules.adds_steps_to_their_year(before, after, tx)
+    kept_dated =
+      tx.keeps_rule("a step is in its year, and a close's tells who closed it", are_steps_dated)
+    proved require kept_dated
   }
 }

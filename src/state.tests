@@ -402,9 +402,22 @@ test "a close can do nothing to a sheet but start it from its accepted figures" 
 }
 
 test "a step is in its own year, and only a close ends one" {
-  rule = "a step tells who did what, and when"
+  rule = "a step is in its year, and a close's tells who closed it"
   ending = told(:year_closed, "pat", places: 0)
-  wrong = Private("oak", each(Event { ..ending, closes: 1 }, Event { ..ending, step: :returned }))
+  wrong = Private(
+    "oak",
+    each(
+      Event { ..ending, closes: 1 },
+      Event { ..ending, step: :returned },
+      Event { ..ending, by_id: "ann" },
+      Event { ..ending, at: ending.at + 1s },
+      Event { ..ending, places: 3 },
+    ),
+  )
   expect broken_by_close(ready_to_close(), db => db.history.put(("oak", "1"), wrong)) == rule
-  expect broken_by_move("pat", :handed_in, :returned, steps: [told(:year_closed, "pat")]) == rule
+  expect broken_by_move("pat", :handed_in, :returned, steps: [
+    Event { ..told(:returned, "pat"), closes: 1 },
+  ]) == rule
+  expect broken_by_move("pat", :handed_in, :returned, steps: [told(:year_closed, "pat")])
+    == "a step tells who did what, and when"
 }

@@ -1,4 +1,5 @@
 // What a close has to do, and all that it may. `State.rules` holds every change to these.
+import server/private_rows
 import server/saved_state { Tx }
 import ./places
 import ./sheet_rules
@@ -7,12 +8,26 @@ import ./state { ClosedYear, State }
 pub fn is_closing(before: State, after: State) -> Bool { after.years.closes != before.years.closes }
 
 pub fn was_ready(before: State, after: State, tx: Tx) -> Bool {
+  claim if after.years.closes == before.years.closes + 1 and is_ready(before) { result }
+
   in_lottery =
     before.schools.all().keys().filter(id => before.schools.get(id)?.is_in_lottery == true)
   after.years.closes == before.years.closes + 1
     and before.years.first is not none
     and in_lottery.any(id => before.offers.has(id))
     and not in_lottery.any(id => sheet_rules.was_with_planner(before, after, tx, id))
+}
+
+pub spec fn is_ready(db: State) -> Bool {
+  db.years.first is not none
+    and (any id: Text {
+      db.schools.row(id)?.is_in_lottery == true and db.offers.row(id) is not none
+    })
+    and every id: Text {
+      if db.schools.row(id)?.is_in_lottery == true {
+        db.sheets.row(id)?.read(private_rows.read_as(id))?.stage != some(:handed_in)
+      }
+    }
 }
 
 // Nothing but a close adds a record, and it adds just its own year's.
