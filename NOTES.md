@@ -78,6 +78,8 @@ Closing a year is the only exception to who changes a sheet or its public places
   the planner is being asked, nothing closes, and they can ask again.
 - A closed year's list is at /years/2027, is marked as closed, and has no schools still to come. Its
   download is places-2027-28.csv. A named year counts the schools to come even while it lists none.
+- Unsaved typing from a closed year is only listed under the new sheet, to copy or discard. The
+  District form starts over too. Mail about a decision that's still waiting at a close is still sent.
 - Carried figures are marked as estimates until a principal first saves. Later changes of departures
   don't rework them.
 - On a wide screen, the list lines each grade up from school to school.
