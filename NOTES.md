@@ -1,11 +1,13 @@
 # Notes
 
 ## Open questions
-- Does "any save" from a screen that has missed a close include a school's settings and its people?
-  For now it covers sheets and the District screen, which has the due date. The others are the same
-  in every year, so they're still saved.
-- Should a school that had nothing accepted in the closing year start from an earlier year's figures?
-  For now it starts blank, since those year groups have moved up twice.
+- Should a revision be discarded if the accepted figures no longer pass, because the school's grades
+  or the departures have changed? For now that's refused, since no sheet is accepted with a blank
+  grade or too many places. The school has to correct its revision and hand that in.
+- Should a discard undo a planner's return? An accepted sheet that's returned, handed in and taken
+  back reads "Being revised". For now its discard is refused, since only a planner accepts a sheet.
+- Is 50 discards between a planner's decisions enough? The ticket gives no limit, but with none a
+  school could make its history grow without end, which the limit on take-backs is there to stop.
 
 ## Rules that always hold
 ### Who may see and do what
@@ -42,6 +44,12 @@ Closing a year is the only exception to who changes a sheet or its public places
 - Figures don't change while they're with the planner.
 - Only a planner accepts or returns a sheet, and nobody accepts one that they handed in. That takes
   two accounts, and not two people, since planners are trusted.
+- Only a school's own principals discard a revision, and only of a sheet that's "Being revised".
+- A discard brings back exactly the figures and note that were last accepted, and the sheet is
+  "Accepted" again. It's refused if they no longer have the school's grades or fit its limits, or if
+  a planner returned the sheet while it was accepted and hasn't accepted it since.
+- A discard changes nothing that visitors see, and sends no mail.
+- Nobody discards saved figures that they weren't shown.
 - No returned sheet is handed in from a screen that hasn't shown its latest return of the year.
 - A planner decides on exactly the figures and departures that they were shown.
 - Visitors see just the places that were last accepted. Nothing that a school writes changes what
@@ -63,11 +71,11 @@ Closing a year is the only exception to who changes a sheet or its public places
   zero, plus all that grade's accepted places, in doubt or not.
 - Each grade keeps its accepted room capacity. Only grades that were accepted, and that the school
   has at the close, supply figures, and everything else is blank. A school that's out of the lottery,
-  or has no accepted figures, starts wholly blank.
-- A closed year's returns and take-backs count for nothing in the new one.
-- A save, hand-in, take-back, decision or close from a screen that hasn't shown the latest close
-  changes nothing, and is told that the year has closed. Typing from a closed year never fills the
-  new sheet's fields.
+  or had nothing accepted in the closing year, starts wholly blank.
+- A closed year's returns, take-backs and discards count for nothing in the new one.
+- A save, hand-in, take-back, discard, decision or close from a screen that hasn't shown the latest
+  close changes nothing, and is told that the year has closed. A school's settings and people can
+  still be saved from one. Typing from a closed year never fills the new sheet's fields.
 
 ## Other rules that people will notice
 - One lottery is open at a time. Schools revise the same sheet until its year is closed.
@@ -87,6 +95,8 @@ Closing a year is the only exception to who changes a sheet or its public places
   there.
 - A year group that's already too large doesn't stop a sheet, so long as it takes no new pupils. It's
   shown as a warning.
+- A grade that proposes no places and can offer none reads "No room in Grade 3", naming the grade
+  that limits it, unless its year group is already too large.
 - Each figure is a whole number from 0 to 9,999, and grades run from Pre-K to 12.
 - A planner sees drafts as soon as they're saved.
 - Returning a sheet takes a reason. An accepted sheet can be returned too, and its places stay public.
@@ -96,6 +106,11 @@ Closing a year is the only exception to who changes a sheet or its public places
 - A school can take its sheet back 50 times since the planner's last decision or the year's start.
   After that the sheet stays handed in until a planner accepts or returns it.
 - An accepted sheet becomes a revision when a change to it is saved.
+- "Discard revision" asks first, and says that the saved changes and any unsaved typing will be lost.
+  Saying no, or being refused, keeps both. It's refused if the sheet or its departures change while
+  the principal is being asked, or if an earlier build didn't keep the accepted figures.
+- After a discard, the sheet still names the planner who accepted it, and that date.
+- A school can discard 50 revisions since the planner's last decision. It can still hand in the next.
 - New departures apply to every sheet at once. A sheet that they put over its limit can't be
   accepted. Places that are already public stay so, with a warning for the planner and the school.
 - That warning counts each public place that has no seat by the last accepted figures, or by the
