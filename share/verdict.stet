@@ -5,6 +5,7 @@ import ./forecast { Count, Forecast }
 pub type Verdict =
   | too_many(Int)  // how many places have to go
   | crowded(Int)   // It proposes none, but its year group already outgrows a room by this many.
+  | no_room        // It proposes none, and can offer none.
   | full
   | could_add(Int)
 
@@ -29,7 +30,8 @@ pub fn verdict(forecast: Forecast, group: Size) -> Verdict {
   spec proposed = forecast.lines[group].places
   claim match result {
     :could_add(places) => places > 0 and is_worst(forecast, group, -places)
-    :full => is_worst(forecast, group, 0)
+    :full => proposed > 0 and is_worst(forecast, group, 0)
+    :no_room => proposed == 0 and is_worst(forecast, group, 0)
     :crowded(pupils) => pupils > 0 and proposed == 0 and is_worst(forecast, group, pupils)
     :too_many(places) if places == proposed => places > 0
       and any room in group..forecast.lines.size { unseated(forecast, group, room) >= places }
@@ -40,7 +42,8 @@ pub fn verdict(forecast: Forecast, group: Size) -> Verdict {
   spare = forecast.spare(group, forecast.tightest(group))
   if unused < 0 { return :too_many(-unused) }
   if unused > 0 { return :could_add(unused) }
-  if spare < 0 { :crowded(-spare) } else { :full }
+  if spare < 0 { return :crowded(-spare) }
+  if spare == 0 { :no_room } else { :full }
 }
 
 // What a whole sheet adds up to. One grade's unused places can't make up for another's excess.
@@ -63,7 +66,7 @@ pub fn totals(forecast: Forecast) -> Totals {
       :too_many(places) => sum.too_many += places
       :could_add(places) => sum.could_add += places
       :crowded(_) => sum.crowded_groups += 1
-      :full => {}
+      :no_room | :full => {}
     }
   }
 

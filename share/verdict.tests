@@ -7,6 +7,12 @@ test "each grade gets its own verdict, and they add up separately" {
   expect totals(school) == Totals { could_add: 5, too_many: 3, crowded_groups: 1 }
 }
 
+test "a grade that has no room fills nothing, and counts toward no total" {
+  school = forecast_of([(27, 40, 0, 1), (26, 26, 0, 0)])
+  expect [verdict(school, 0), verdict(school, 1)] == [Verdict.no_room, Verdict.no_room]
+  expect totals(school) == Totals {}
+}
+
 test "public places are outdated grade by grade, and all of them if their grade has gone" {
   school = forecast_of([(20, 30, 0, 0), (20, 25, 0, 0)])
   published = [

@@ -10,7 +10,7 @@ import ./district { set_departures }
 import ./main { play }
 import ./people { invited }
 import ./schools { add_school, regrade }
-import ./school_year
+import ./school_year { alder_and_birch }
 
 with scenarios
 
@@ -178,6 +178,28 @@ test "a year group that's too large without new pupils is pointed out" with test
     expect tab.texts(css(".check"))[1] == "Already 4 over in Grade 2"
     tab.type("Grade 1 room capacity", "31")
     expect tab.texts(css(".check"))[1] == "Already 6 over in Grade 1"
+  })
+}
+
+test "a grade that proposes no places and can offer none is said to have no room" with test_tabs {
+  play(() => {
+    (alder, _) = alder_and_birch()
+    tab = alder.ann.open_tab("/sheets/{alder.school_id}")
+    tab.click("Revise")
+    for (enrolled, places, check) in [
+      ("26", "0", "No room in Grade 2"),
+      ("21", "5", "Fills Grade 2"),
+      ("27", "0", "Already 1 over in Grade 2"),
+      ("26", "1", "1 too many for Grade 2"),
+    ] {
+      tab.type("Grade 2 enrolled", enrolled)
+      tab.type("Grade 2 new places", places)
+      expect tab.texts(css(".check"))[2] == check
+    }
+
+    // It names the grade that has no room, which may be a later one.
+    fill_in(tab, from_kindergarten([(2, 30, 26), (30, 40, 0)]))
+    expect tab.texts(css(".check"))[1] == "No room in Grade 2"
   })
 }
 
