@@ -9,6 +9,7 @@ import ./account { joined, signed_in }
 import ./district { set_all_departures, set_own_departures }
 import ./main { play }
 import ./people { id_of, invited }
+import ./revisions { discarding }
 import ./school { Profile }
 import ./school_year { closing, name_year }
 import ./schools { add_school, regrade }
@@ -62,11 +63,13 @@ test "only staff can tell what a member's email address is" with scenarios {
     for outsider in outsiders {
       _ = outsider.post_call(Server.decisions.accept(seen))
       _ = outsider.post_call(Server.decisions.send_back(seen, "No."))
+      _ = outsider.post_call(Server.revisions.discard(seen, 0))
       _ = outsider.post_call(Server.decisions.take_back(seen))
       try_closing(cast, outsider)
     }
 
     expect cast.sheet().stage is :draft
+    set_up_revision(cast, "Elm")
   })
 }
 
@@ -92,6 +95,8 @@ fn set_up_users(name: Str) -> Customer {
   admin.send(Server.schools.add_principal(school_id, user_id))
   blank = user.send(Server.sheets.open(school_id)).review.figures
   _ = user.send(Server.sheets.save(school_id, Edit.of(blank, proposing(1, 1, 1)), :hand_in))
+  cast = Cast { planner: admin, ann: user, ann_id: user_id, school_id }
+  set_up_revision(cast, "{name} annex")
   set_up_upper_schools(admin, name)
   Customer {
     people: [user],
@@ -121,12 +126,25 @@ fn set_up_for_search(name: Str) -> Customer {
   cast.hand_in(proposing(3, 1, 1))
   planner.send(accepting(cast))
   name_year(planner, 2027)
+  _ = ann.send(cast.saving(proposing(5, 1, 1), :keep_draft))
+  ann.send(discarding(cast))
   cast.hand_in(proposing(4, 1, 1))
 
   // Chance seldom withdraws an invitation that's still open.
   planner.send(Server.people.invite("new-{name}", "new-{name}@example.com", :principal))
   planner.send(Server.people.withdraw(id_of(planner, "new-{name}")))
   Customer { people: [ann], staff: [planner] }
+}
+
+// Gives the principal another school, which has a revision to discard.
+fn set_up_revision(first: Cast, name: Str) {
+  cast = Cast { ..first, school_id: add_school(first.planner, name) }
+  cast.planner.send(Server.schools.add_principal(cast.school_id, cast.ann_id))
+  cast.hand_in(proposing(1, 1, 1))
+  cast.planner.send(accepting(cast))
+  _ = cast.ann.send(cast.saving(proposing(2, 1, 1), :keep_draft))
+  cast.ann.send(discarding(cast))
+  _ = cast.ann.send(cast.saving(proposing(3, 1, 1), :keep_draft))
 }
 
 // The test changes one input at a time, so by itself it can't raise a first grade past the last, or

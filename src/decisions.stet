@@ -94,7 +94,7 @@ fn check_take_backs(db: State, folder: Folder) {
   }
 }
 
-fn sheet_as_seen(db: State, folder: Folder, seen: Seen<Review>, closes_shown: Int) -> Sheet {
+pub fn sheet_as_seen(db: State, folder: Folder, seen: Seen<Review>, closes_shown: Int) -> Sheet {
   db.check_close_shown(closes_shown)
   seen.check_unchanged(Review(db, folder))
   folder.sheet(db)

@@ -18,6 +18,7 @@ import ./schools { add_school, regrade }
 import ./sheet { Offer, Sheet }
 import ./sheets { Cast, from_kindergarten, proposing }
 import ./overview
+import ./revisions
 
 with scenarios
 
@@ -104,6 +105,7 @@ test "neither a visitor nor another school can tell that a sheet is being revise
       _ = outsider.post_call(Server.decisions.accept(seen))
       _ = outsider.post_call(Server.decisions.send_back(seen, "No."))
       _ = outsider.post_call(Server.decisions.take_back(seen))
+      _ = outsider.post_call(Server.revisions.discard(seen, 0))
       try_closing(cast, outsider)
     }
   })

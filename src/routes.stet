@@ -11,6 +11,7 @@ import ./people
 import ./places
 import ./places_file
 import ./reset
+import ./revisions
 import ./school_year
 import ./schools
 import ./sheets
@@ -32,6 +33,7 @@ pub fn add(edit router: backend.Router) {
   places.add_routes(edit router)
   places_file.add_download(edit router)
   reset.add_routes(edit router)
+  revisions.add_routes(edit router)
   school_year.add_routes(edit router)
   schools.add_routes(edit router)
   sheets.add_routes(edit router)

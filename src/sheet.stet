@@ -1,7 +1,8 @@
 // What's saved about a school's sheet.
 import ../share/figures { Figures, GradePlaces }
 
-// A sheet stays `returned` while it's being corrected. Changing an accepted one makes it a draft.
+// A sheet stays `returned` while it's being corrected. Changing an accepted one makes it a draft,
+// and discarding that makes it accepted again.
 pub type Stage = draft | handed_in | returned | accepted
 
 pub data Sheet {
@@ -21,7 +22,7 @@ pub fn Sheet.last_accepted(self) -> Figures? {
 // seeing them during a revision, and never need to be shown a private row.
 pub data Offer { places: List<GradePlaces>, accepted_at: Moment }
 
-pub type Step = handed_in | taken_back | returned | accepted | revision_begun | year_closed
+pub type Step = handed_in | taken_back | returned | accepted | revision_begun | year_closed | revision_discarded
 
 // One step in a sheet's history. `places` is the sheet's total at the time, and `closes` counts the
 // years that had closed before it.

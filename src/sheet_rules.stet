@@ -108,7 +108,8 @@ pub fn SheetChange.is_decided_by_a_planner(self) -> Bool {
   match (@was.stage, @now.stage) {
     (:accepted, :accepted) => @now == @was
     (:handed_in, :accepted) => @is_by_planner and @user_id != @was.handed_in_by
-    (_, :accepted) | (:draft, :returned) => false
+    (:draft, :accepted) => @is_by_its_principal and @old_offer is not none  // a discard
+    (:returned, :accepted) | (:draft, :returned) => false
     (:handed_in | :accepted, :returned) => @is_by_planner
     (_, :handed_in) => @now == @was or @now.handed_in_by == @user_id
     else => true
@@ -128,6 +129,11 @@ pub fn SheetChange.keeps_last_accepted(self) -> Bool {
   @now.stage is :accepted
     or @now.before_revision
       == if @was.stage is :accepted { some(@was.figures) } else { @was.before_revision }
+}
+
+// A principal can only go back to what a planner has accepted.
+pub fn SheetChange.discards_to_last_accepted(self) -> Bool {
+  @was.stage is not :draft or @now.stage is not :accepted or @was.before_revision == @now.figures
 }
 
 pub fn SheetChange.is_frozen_out_of_lottery(self) -> Bool {

@@ -249,6 +249,10 @@ pub State is saved_state.Stored {
     kept_accepted = tx.keeps_rule("a revision keeps the last accepted figures", has_accepted)
     proved require kept_accepted
 
+    is_restored = every_changed_sheet(before, after, tx, it => it.discards_to_last_accepted())
+    kept_restored = tx.keeps_rule("a discard brings back the last accepted figures", is_restored)
+    proved require kept_restored
+
     is_history_fixed = history.all_old_rows(before.history, _ => false)
     kept_history = tx.keeps_rule("a sheet's history is never rewritten", is_history_fixed)
     proved require kept_history

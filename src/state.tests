@@ -256,6 +256,46 @@ test "the last accepted figures can't be dropped or replaced during a revision" 
   expect broken_by("pat", before, db => db.put_sheet("oak", returned)) == rule
 }
 
+// Oak's places are accepted, and it has drafted a revision.
+fn being_revised() -> State {
+  var db = at_stage(:handed_in)
+  accept(edit db)
+  put_sheet(edit db, :draft, proposing(2, 2, 2))
+  db
+}
+
+fn discard(edit db: State, by_id: Str = "ann", figures: Figures = proposing(1, 1, 1)) {
+  db.put_sheet("oak", Sheet { figures, stage: :accepted })
+  record(edit db, told(:revision_discarded, by_id, places: figures.total_places()))
+}
+
+test "a discard brings back the last accepted figures and note, and no others" {
+  rule = "a discard brings back the last accepted figures"
+  expect broken_by("ann", being_revised(), db => discard(edit db)) is none
+  other = each(proposing(2, 2, 2), Figures { ..proposing(1, 1, 1), note: "New" })
+  expect broken_by("ann", being_revised(), db => discard(edit db, figures: other)) == rule
+}
+
+test "a discard is by a school's own principal, of a revision, and publishes nothing" {
+  var unchanged = being_revised(), returned = being_revised()
+  put_sheet(edit unchanged, :draft, proposing(1, 1, 1))
+  put_sheet(edit returned, :returned, proposing(1, 1, 1))
+  for (by_id, before) in [
+    ("pat", copy unchanged),
+    ("bo", copy unchanged),
+    ("ann", returned),
+    ("ann", at_stage(:draft)),
+  ] {
+    expect broken_by(by_id, before, db => put_sheet(edit db, :accepted, proposing(1, 1, 1)))
+      == "only a planner decides, and never accepts their own sheet"
+  }
+
+  expect broken_by("ann", being_revised(), db => {
+    discard(edit db)
+    publish(edit db, proposing(1, 1, 1), at: Moment.epoch() + 1s)
+  }) == "visitors see the places that were last accepted"
+}
+
 test "a step in the history can't be changed or removed" {
   rule = "a sheet's history is never rewritten"
   var before = at_stage(:returned)
@@ -298,11 +338,9 @@ test "a step has to be true" {
 
 // ## Closing a year
 
-// 2027–28 has a due date. Oak's places are accepted, and it has drafted a revision.
+// 2027–28 has a due date, and Oak's sheet is being revised.
 fn ready_to_close() -> State {
-  var db = at_stage(:handed_in)
-  accept(edit db)
-  put_sheet(edit db, :draft, proposing(2, 2, 2))
+  var db = being_revised()
   db.years.first = 2027
   db.district.due = time.Date.of(2027, 3, 19)
   db

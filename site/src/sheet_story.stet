@@ -75,5 +75,6 @@ table describe(step: Step, places: Str, year: Str) -> Text {
   :returned       | _ | _ => "returned the sheet"
   :accepted       | _ | _ => "accepted {places}"
   :revision_begun | _ | _ => "began a revision"
+  :revision_discarded | _ | _ => "discarded the revision"
   :year_closed    | _ | _ => "closed {year}"
 }

@@ -1,0 +1,50 @@
+// Discarding a revision, which puts a sheet back as it was last accepted.
+import calls { Seen }
+import server/backend { Tx, User }
+import ../share/figures { Figures }
+import ./access
+import ./decisions
+import ./school { School }
+import ./sheet { Sheet }
+import ./sheets { Review }
+import ./state { State }
+
+// `closes_shown` counts the closed years on the caller's screen.
+export mutation discard(
+  user: User,
+  edit db: State,
+  edit tx: Tx,
+  seen: Seen<Review>,
+  closes_shown: Int,
+) {
+  folder = access.folder_to_edit(db, user, seen.value.school_id)
+  sheet = decisions.sheet_as_seen(db, folder, seen, closes_shown)
+  if sheets.status_of(db, folder) is not :revising {
+    fail calls.invalid("This sheet isn't being revised, so there's no revision to discard.")
+  }
+
+  accepted = accepted_figures(sheet)
+  check_still_sound(db, folder.school, accepted)
+  db.put_sheet(folder.id, Sheet { figures: accepted, stage: :accepted })
+  db.record(edit tx, folder.id, :revision_discarded, accepted)
+}
+
+// An earlier build didn't keep these through a revision.
+fn accepted_figures(sheet: Sheet) -> Figures {
+  sheet.last_accepted() else fail cannot_discard("The accepted figures weren't kept.")
+}
+
+// No sheet becomes accepted with a blank grade or too many places, even one that was sound before.
+fn check_still_sound(db: State, school: School, accepted: Figures) {
+  if accepted.grades() != school.grades() {
+    fail cannot_discard("The school's grades have changed since the sheet was accepted.")
+  }
+
+  if accepted.fault(db.departures_at(school)) is some(fault) {
+    fail cannot_discard("The accepted places no longer fit the expected departures. {fault.text()}")
+  }
+}
+
+fn cannot_discard(reason: Str) -> calls.CallError {
+  calls.invalid("This revision can't be discarded, and has to be handed in. {reason}")
+}

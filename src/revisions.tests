@@ -1,0 +1,225 @@
+import calls { ExportCall }
+import tasks
+import server/scenarios { TestClient, anonymous, checkpoint, kill, start, wait }
+import ../share/carrying { in_short }
+import ./account { signed_in }
+import ./decisions { accepting, returning, taking_back }
+import ./district { set_all_departures, set_own_departures }
+import ./main { play }
+import ./overview
+import ./people { invited }
+import ./places
+import ./school_year { birchs_figures, close_year, expect_not_started, name_year }
+import ./schools { add_school, regrade }
+import ./sheets { Cast, OpenSheet, from_kindergarten }
+
+with scenarios
+
+pub fn discarding(cast: Cast) -> ExportCall<()> {
+  Server.revisions.discard(Seen.of(cast.sheet()), cast.closes())
+}
+
+fn first_figures() -> Figures {
+  Figures {
+    ..from_kindergarten([(2, 30, 26), (20, 28, 8), (21, 26, 3)]),
+    note: "Annex opens in May",
+  }
+}
+
+fn recount() -> Figures {
+  Figures { ..from_kindergarten([(2, 30, 26), (25, 28, 1), (21, 26, 3)]), note: "Recount" }
+}
+
+fn five_in_grade_2() -> Figures { from_kindergarten([(2, 30, 26), (20, 28, 8), (21, 26, 5)]) }
+
+// It's 2027–28, 4 leave at every step, and Alder is accepted. Bo is its second principal.
+fn alder_and_bo() -> (Cast, TestClient) {
+  (planner, (ann, ann_id), (bo, bo_id)) = (signed_in("admin"), invited("ann"), invited("bo"))
+  alder = Cast { planner, ann, ann_id, school_id: add_school(planner, "Alder") }
+  for id in [ann_id, bo_id] {
+    planner.send(Server.schools.add_principal(alder.school_id, id))
+  }
+
+  set_all_departures(planner, 4)
+  name_year(planner, 2027)
+  alder.hand_in(first_figures())
+  planner.send(accepting(alder))
+  (alder, bo)
+}
+
+fn save(cast: Cast, figures: Figures) { _ = cast.ann.send(cast.saving(figures, :keep_draft)) }
+
+fn opened(cast: Cast) -> OpenSheet { cast.planner.send(Server.sheets.open(cast.school_id)) }
+
+fn steps(cast: Cast) -> Text {
+  opened(cast).history.reversed().map(it => it.step.name).join(" ")
+}
+
+fn expect_accepted(cast: Cast, figures: Figures) {
+  expect opened(cast).status is :accepted and cast.sheet().figures == figures
+}
+
+fn expect_refused(cast: Cast, reason: Str) {
+  before = opened(cast)
+  expect cast.ann.send(discarding(cast)) fails e and e.message.contains(reason)
+  expect opened(cast) == before
+}
+
+test "a discard brings back the accepted sheet, and neither visitors nor the planner hear of it" {
+  play(() => {
+    (alder, _) = alder_and_bo()
+    wait(24h, jumps: 24)
+    (since, summaries) = (checkpoint(), alder.planner.send(Server.overview.all()).summaries)
+    (list, download) =
+      (anonymous().send(Server.places.directory()), anonymous().get("/places.csv").body)
+    save(alder, recount())
+    expect alder.planner.send(Server.overview.all()).summaries.map(it => (it.proposed, it.outdated))
+      == [(30, 5)]
+    alder.ann.send(discarding(alder))
+    wait(1m)
+
+    for is_restarted in [false, true] {
+      if is_restarted {
+        kill()
+        start([])
+      }
+
+      expect_accepted(alder, first_figures())
+      expect steps(alder) == "handed_in accepted revision_begun revision_discarded"
+      expect alder.planner.send(Server.overview.all()).summaries == summaries
+      expect anonymous().send(Server.places.directory()) == list
+      expect anonymous().get("/places.csv").body == download
+      expect since.outgoing_calls("").is_empty()
+    }
+  })
+}
+
+test "a discard goes back to the latest acceptance, and the sheet can then be revised again" {
+  play(() => {
+    (alder, _) = alder_and_bo()
+    alder.hand_in(five_in_grade_2())
+    alder.planner.send(accepting(alder))
+    for _ in 0..2 {
+      save(alder, from_kindergarten([(2, 30, 20), (20, 28, 8), (21, 26, 5)]))
+      alder.ann.send(discarding(alder))
+      expect_accepted(alder, five_in_grade_2())
+      expect opened(alder).history[0].places == 39
+    }
+  })
+}
+
+test "only a school's own principals discard its revision" {
+  play(() => {
+    ((alder, bo), (cy, cy_id)) = (alder_and_bo(), invited("cy"))
+    alder.planner.send(Server.schools.add_principal(add_school(alder.planner, "Birch"), cy_id))
+    save(alder, recount())
+    call = discarding(alder)
+    expect alder.planner.send(call) fails e and e.kind is :forbidden
+    expect cy.send(call) fails e and e.kind is :not_found
+    expect anonymous().send(call) fails e and e.kind is :signed_out
+
+    alder.planner.send(Server.schools.set_in_lottery(alder.school_id, false))
+    expect bo.send(call) fails e and e.message == "Alder has been taken out of the lottery."
+    alder.planner.send(Server.schools.set_in_lottery(alder.school_id, true))
+    expect bo.send(call) succeeds
+  })
+}
+
+test "only a sheet that's being revised has a revision to discard" {
+  play(() => {
+    (alder, _) = alder_and_bo()
+    birch = alder.with_small_school("Birch")
+    for cast in [alder, birch] { expect_refused(cast, "isn't being revised") }
+    alder.hand_in(five_in_grade_2())
+    save(birch, birchs_figures())
+    for cast in [alder, birch] { expect_refused(cast, "isn't being revised") }
+    alder.planner.send(returning(alder))
+    expect_refused(alder, "isn't being revised")
+  })
+}
+
+test "a discard is refused if the revision isn't the one that was shown" {
+  play(() => {
+    (alder, bo) = alder_and_bo()
+    save(alder, recount())
+    stale = discarding(alder)
+    later = each(five_in_grade_2(), Figures { ..recount(), note: "Second recount" }, recount())
+
+    // The same figures in a later revision aren't the same revision.
+    if later == recount() { bo.send(stale) }
+    save(alder, later)
+    expect alder.ann.send(stale) fails e and e.code == "changed_elsewhere"
+    expect alder.sheet().figures == later
+  })
+}
+
+test "of two principals who discard at the same moment, one is refused" {
+  play(() => {
+    (alder, bo) = alder_and_bo()
+    save(alder, recount())
+    (principals, call) = ([copy alder.ann, bo], discarding(alder))
+    replies = simulate(only: [], () => tasks.map_index(2, i => principals[i].post_call(call)))
+    expect replies.count(reply => reply.status() < 300) == 1
+    expect replies.count(reply => reply.contains("changed_elsewhere")) == 1
+    expect steps(alder) == "handed_in accepted revision_begun revision_discarded"
+  })
+}
+
+test "a discard is saved whole and once, even if the server crashes or its disk fails" {
+  play(() => {
+    (alder, _) = alder_and_bo()
+    save(alder, recount())
+    (same_call, call) = (alder.ann.with_header("idempotency-key", "once"), discarding(alder))
+    _ = simulate(() => same_call.post_call(call))
+    same_call.send(call)
+    expect_accepted(alder, first_figures())
+    expect steps(alder) == "handed_in accepted revision_begun revision_discarded"
+  })
+}
+
+test "a close has no discarded revision to drop, and carries the accepted figures" {
+  play(() => {
+    (alder, _) = alder_and_bo()
+    save(alder, recount())
+    expect alder.planner.send(Server.school_year.current()).closing.dropped == 1
+    call = discarding(alder)
+    alder.ann.send(call)
+    expect alder.planner.send(Server.school_year.current()).closing.dropped == 0
+    close_year(alder)
+    expect alder.ann.send(call) fails e and e.message.starts_with("The year has closed")
+    expect_refused(alder, "isn't being revised")
+    expect_not_started(alder, "–/30/– 26/28/– 24/26/–")
+  })
+}
+
+// ## Where the accepted figures can't come back
+
+test "a discard is refused while the school's grades aren't those that were accepted" {
+  play(() => {
+    (alder, _) = alder_and_bo()
+    save(alder, recount())
+    regrade(alder.planner, alder.school_id, :kindergarten, each(:grade_1, :grade_3))
+    if each(false, true) { save(alder, alder.sheet().figures) }
+    expect_refused(alder, "The school's grades have changed")
+    regrade(alder.planner, alder.school_id, :kindergarten, :grade_2)
+    alder.ann.send(discarding(alder))
+    expect_accepted(alder, first_figures())
+  })
+}
+
+test "a discard is refused where an earlier build kept no accepted figures" {
+  expect accepted_figures(Sheet { figures: recount() }) fails e
+    and e.message.ends_with("The accepted figures weren't kept.")
+}
+
+test "a discard is refused while new departures put the accepted places over their limits" {
+  play(() => {
+    (alder, _) = alder_and_bo()
+    save(alder, recount())
+    set_all_departures(alder.planner, 1)
+    expect_refused(alder, "The most that Grade 1 can offer is 7.")
+    set_all_departures(alder.planner, 2)
+    alder.ann.send(discarding(alder))
+    expect_accepted(alder, first_figures())
+  })
+}
