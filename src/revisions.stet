@@ -5,7 +5,7 @@ import ../share/figures { Figures }
 import ./access
 import ./decisions
 import ./school { School }
-import ./sheet { Sheet }
+import ./sheet { Event, Sheet }
 import ./sheets { Review }
 import ./state { State }
 
@@ -25,6 +25,7 @@ export mutation discard(
 
   accepted = accepted_figures(sheet)
   check_still_sound(db, folder.school, accepted)
+  check_acceptance_stands(folder.history(db))
   db.put_sheet(folder.id, Sheet { figures: accepted, stage: :accepted })
   db.record(edit tx, folder.id, :revision_discarded, accepted)
 }
@@ -42,6 +43,16 @@ fn check_still_sound(db: State, school: School, accepted: Figures) {
 
   if accepted.fault(db.departures_at(school)) is some(fault) {
     fail cannot_discard("The accepted places no longer fit the expected departures. {fault.text()}")
+  }
+}
+
+// A school could otherwise undo the return of an accepted sheet, by handing it in, taking it back
+// and discarding. The return of a revision doesn't count. `history` has the newest step first.
+fn check_acceptance_stands(history: [Event]) {
+  since = history.find_where(event => event.step is :accepted | :revision_discarded)
+    else panic("a sheet with public places has been accepted")
+  if history[..since].last()?.step == some(:returned) {
+    fail cannot_discard("A planner returned the sheet after it was accepted.")
   }
 }
 

@@ -223,3 +223,31 @@ test "a discard is refused while new departures put the accepted places over the
     expect_accepted(alder, first_figures())
   })
 }
+
+test "a discard can't undo a planner's return of the accepted sheet, but can follow that of a revision" {
+  play(() => {
+    (alder, _) = alder_and_bo()
+    if each(false, true) {
+      save(alder, recount())
+      alder.ann.send(discarding(alder))
+    }
+
+    alder.planner.send(returning(alder, "The annex won't open."))
+    for _ in 0..2 {
+      alder.hand_in(recount())
+      alder.ann.send(taking_back(alder))
+      expect_refused(alder, "A planner returned the sheet after it was accepted.")
+      alder.hand_in(recount())
+      alder.planner.send(returning(alder))
+    }
+
+    alder.hand_in(five_in_grade_2())
+    alder.planner.send(accepting(alder))
+    alder.hand_in(recount())
+    alder.planner.send(returning(alder))
+    alder.hand_in(recount())
+    alder.ann.send(taking_back(alder))
+    alder.ann.send(discarding(alder))
+    expect_accepted(alder, five_in_grade_2())
+  })
+}
