@@ -5,7 +5,7 @@ import calls { Seen }
 import server/backend { Staff, Tx, User }
 import ./access { Folder }
 import ./decision_mail
-import ./sheet { Offer, Sheet }
+import ./sheet { Event, Offer, Sheet, Step }
 import ./sheets { Review }
 import ./state { State }
 
@@ -76,22 +76,28 @@ export mutation take_back(
   db.record(edit tx, folder.id, :taken_back, sheet.figures)
 }
 
-// The history is kept for ever, and each of a school's other steps has to follow a decision or a
-// taking back. So this limit keeps a school from filling the server, and never stops a hand-in.
+// The history is kept for ever, and each of a school's other steps has to follow a decision, a
+// taking back or a discard. So this limit, with the one on discards, keeps a school from filling
+// the server, and never stops a hand-in.
 const max_take_backs = 50
 
 fn check_take_backs(db: State, folder: Folder) {
-  var take_backs = 0
-  for event in folder.history(db) {
-    if event.step is :accepted | :returned | :year_closed { break }
-    if event.step is :taken_back { take_backs += 1 }
-  }
-
-  if take_backs >= max_take_backs {
+  if times_since_decision(folder.history(db), :taken_back) >= max_take_backs {
     fail calls.invalid(
       "This sheet has been taken back {max_take_backs} times. Ask a planner to return it."
     )
   }
+}
+
+// Counts from the planner's last decision or the year's start. `history` has the newest step first.
+pub fn times_since_decision(history: [Event], step: Step) -> Int {
+  var times = 0
+  for event in history {
+    if event.step is :accepted | :returned | :year_closed { break }
+    if event.step == step { times += 1 }
+  }
+
+  times
 }
 
 pub fn sheet_as_seen(db: State, folder: Folder, seen: Seen<Review>, closes_shown: Int) -> Sheet {

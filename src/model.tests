@@ -19,12 +19,13 @@ import ./school_year { closing, name_year }
 import ./schools { add_school }
 import ./sheet { Stage, Step }
 import ./sheets { Cast }
+import ./revisions
 
 type Few = Int where 0 <= it <= 3
 type Which = oak | elm
 type Who = principal | other_principal | planner
 type Rooms = usual | larger | one_blank
-type Request = save(Few, Rooms) | hand_in(Few, Rooms) | take_back | accept | send_back
+type Request = save(Few, Rooms) | hand_in(Few, Rooms) | take_back | discard | accept | send_back
 
 type Action =
   | next(Few)  // whichever fair step brings the sheet closer to being accepted
@@ -41,7 +42,7 @@ type Actions = List<(Which, Action)> where it.size <= 24
 // Chance seldom gets far, so a run begins with some of these. Oak's places are accepted and then
 // stop fitting, and Elm's sheet is handed in and then returned. Oak then drafts larger rooms,
 // gets its own departures, and loses and regains a grade. The year then closes, and Oak's places
-// are accepted in the next.
+// are accepted in the next. Oak then revises them, and discards that.
 const opening: [(Which, Action)] = [
   (:oak, :next(2)),
   (:oak, :next(2)),
@@ -55,9 +56,11 @@ const opening: [(Which, Action)] = [
   (:oak, :close_year),
   (:oak, :next(1)),
   (:oak, :next(1)),
+  (:oak, :ask(:principal, :save(3, :larger))),
+  (:oak, :ask(:principal, :discard)),
 ]
 
-type OpeningSize = Int where 0 <= it <= 12
+type OpeningSize = Int where 0 <= it <= 14
 
 // Every school starts in kindergarten, and the district expects as many to leave after each grade.
 data Model {
@@ -69,6 +72,7 @@ data Model {
   rooms: Rooms = :usual,
   published: List<Count>? = none,
   accepted_rooms: Rooms = :usual,
+  is_acceptance_withdrawn: Bool = false,
   steps: List<Step> = [],
   carried: List<Entry> = [],  // what the last close put on the sheet
 }
@@ -156,11 +160,26 @@ fn Model.ask(edit self, who: Who, request: Request, district: Few) -> Bool {
       @rooms = rooms
     }
     :take_back if @stage is :handed_in => @move(:draft, :taken_back)
-    :send_back if @stage is :handed_in | :accepted => @move(:returned, :returned)
+    :discard if @stage is :draft and not @is_acceptance_withdrawn => {
+      accepted = Model {
+        ..copy self,
+        proposed: @published else return false,
+        rooms: @accepted_rooms,
+      }
+
+      if accepted.proposed.size != @grades or not accepted.fits(district) { return false }
+      self = accepted
+      @move(:accepted, :revision_discarded)
+    }
+    :send_back if @stage is :handed_in | :accepted => {
+      if @stage is :accepted { @is_acceptance_withdrawn = true }
+      @move(:returned, :returned)
+    }
     :accept if @stage is :handed_in and @fits(district) => {
       @move(:accepted, :accepted)
       @published = @proposed
       @accepted_rooms = @rooms
+      @is_acceptance_withdrawn = false
     }
     else => return false
   }
@@ -253,6 +272,7 @@ fn ask_server(cast: Cast, asker: TestClient, request: Request, grades: Size) -> 
       )
     )
     :take_back => asker.post_call(Server.decisions.take_back(Seen.of(shown), closes_shown: closes))
+    :discard => asker.post_call(Server.revisions.discard(Seen.of(shown), closes))
     :accept => asker.post_call(Server.decisions.accept(Seen.of(shown), closes_shown: closes))
     :send_back =>
       asker.post_call(Server.decisions.send_back(Seen.of(shown), "No.", closes_shown: closes))
@@ -411,8 +431,8 @@ test "whatever a school keeps sending by itself, its sheet and history stop grow
       expect ask_server(cast, cast.planner, each(:accept, :send_back), 3)
     }
 
-    own: [Request] = [:save(1, :usual), :hand_in(2, :usual), :take_back]
-    round = [own[each(0..3)], own[each(0..3)]]
+    own: [Request] = [:save(1, :usual), :hand_in(2, :usual), :take_back, :discard]
+    round = [own[each(0..4)], own[each(0..4)]]
     var sizes = List<Size>()
     for rounds in [55, 5] {
       for _ in 0..rounds {

@@ -25,7 +25,9 @@ export mutation discard(
 
   accepted = accepted_figures(sheet)
   check_still_sound(db, folder.school, accepted)
-  check_acceptance_stands(folder.history(db))
+  history = folder.history(db)
+  check_acceptance_stands(history)
+  check_discards(history)
   db.put_sheet(folder.id, Sheet { figures: accepted, stage: :accepted })
   db.record(edit tx, folder.id, :revision_discarded, accepted)
 }
@@ -53,6 +55,15 @@ fn check_acceptance_stands(history: [Event]) {
     else panic("a sheet with public places has been accepted")
   if history[..since].last()?.step == some(:returned) {
     fail cannot_discard("A planner returned the sheet after it was accepted.")
+  }
+}
+
+// Like the limit on take-backs, this keeps a school from making its history grow without end.
+const max_discards = 50
+
+fn check_discards(history: [Event]) {
+  if decisions.times_since_decision(history, :revision_discarded) >= max_discards {
+    fail cannot_discard("{max_discards} have been discarded since a planner's last decision.")
   }
 }
 

@@ -251,3 +251,24 @@ test "a discard can't undo a planner's return of the accepted sheet, but can fol
     expect_accepted(alder, five_in_grade_2())
   })
 }
+
+test "a school can discard 50 revisions, and has 50 more after a planner's decision" {
+  play(() => {
+    (alder, _) = alder_and_bo()
+    for _ in 0..2 {
+      for _ in 0..50 {
+        save(alder, recount())
+        alder.ann.send(discarding(alder))
+      }
+
+      save(alder, recount())
+      expect_refused(alder, "50 have been discarded")
+
+      // Discards don't use up its take-backs.
+      alder.hand_in(five_in_grade_2())
+      alder.ann.send(taking_back(alder))
+      alder.hand_in(five_in_grade_2())
+      alder.planner.send(accepting(alder))
+    }
+  })
+}
