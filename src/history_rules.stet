@@ -47,7 +47,7 @@ table step_between(was: Stage, now: Stage) -> Step? {
   :handed_in                       | :accepted  => :accepted
   :handed_in or :accepted          | :returned  => :returned
   :accepted                        | :draft     => :revision_begun
-  :draft | :accepted => :revision_discarded
+  :draft                           | :accepted  => :revision_discarded
   _                                | _          => none
 }
 

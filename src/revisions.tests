@@ -1,5 +1,6 @@
 import calls { ExportCall }
 import tasks
+import test_tabs { BrowserTab, css }
 import server/scenarios { TestClient, anonymous, checkpoint, kill, start, wait }
 import ../share/carrying { in_short }
 import ./account { signed_in }
@@ -9,9 +10,9 @@ import ./main { play }
 import ./overview
 import ./people { invited }
 import ./places
-import ./school_year { birchs_figures, close_year, expect_not_started, name_year }
+import ./school_year { birchs_figures, close_year, expect_not_started, fields_in_short, name_year }
 import ./schools { add_school, regrade }
-import ./sheets { Cast, OpenSheet, from_kindergarten }
+import ./sheets { Cast, OpenSheet, fill_in, from_kindergarten }
 
 with scenarios
 
@@ -269,6 +270,164 @@ test "a school can discard 50 revisions, and has 50 more after a planner's decis
       alder.ann.send(taking_back(alder))
       alder.hand_in(five_in_grade_2())
       alder.planner.send(accepting(alder))
+    }
+  })
+}
+
+// ## Through the page
+
+fn sheet_tab(cast: Cast, person: TestClient) -> BrowserTab {
+  person.open_tab("/sheets/{cast.school_id}")
+}
+
+fn discard_by_button(tab: BrowserTab) {
+  tab.click("Discard revision")
+  tab.click("Discard it")
+}
+
+test "a discarded revision leaves the sheet as it was accepted, by the same planner on the same day"
+    with test_tabs {
+  play(() => {
+    (alder, _) = alder_and_bo()
+    wait(24h, jumps: 24)
+    (tab, office) = (sheet_tab(alder, alder.ann), sheet_tab(alder, alder.planner))
+    overview = alder.planner.open_tab("/sheets")
+    tab.click("Revise")
+    expect not tab.is_visible("Discard revision")
+    fill_in(tab, recount())
+    tab.type("Note for the planner", "Recount")
+    tab.click("Save draft")
+    wait(5s)
+    expect tab.texts(css(".stats dd")) == ["30", "4", "0", "37", "No room for 5 of them"]
+    expect office.texts(css(".badge")) == ["Being revised"]
+    expect not office.is_visible("Discard revision")
+
+    discard_by_button(tab)
+    wait(5s)
+    expect overview.texts(css(".badge")) == ["Accepted"]
+    for screen in [tab, office] {
+      expect screen.texts(css(".badge")) == ["Accepted"] and screen.is_visible("Annex opens in May")
+      expect screen.texts(css(".figure")).join(" ") == "2 30 26 20 28 8 21 26 3"
+      expect screen.texts(css(".stats dd")) == ["37", "2", "0", "37"]
+      expect screen.texts(css(".alert"))
+        == ["Admin accepted these places on Mar 1, 2027, and visitors can see them."]
+      expect screen.texts(css(".step")) == [
+        "ann discarded the revision",
+        "ann began a revision",
+        "Admin accepted 37 places",
+        "ann handed in 37 places",
+      ]
+    }
+  })
+}
+
+test "saying no keeps the revision and the typing, and saying yes loses both for good"
+    with test_tabs {
+  play(() => {
+    (alder, _) = alder_and_bo()
+    save(alder, recount())
+    tab = sheet_tab(alder, alder.ann)
+    tab.type("Kindergarten new places", each("20", "twenty"))
+    typed = fields_in_short(tab)
+    wait(2s)
+    if each(false, true) { tab.reload() }
+    tab.click("Discard revision")
+    expect tab.has_text(css("dialog"), "The saved changes and any unsaved typing will be lost.")
+    tab.click("Keep it")
+    expect fields_in_short(tab) == typed and alder.sheet().figures == recount()
+
+    tab.set_network(each(:ok, :lost_reply(1)))
+    discard_by_button(tab)
+    wait(45s)
+    if each(false, true) { tab.reload() }
+    for _ in 0..2 {
+      expect not tab.screen().contains("Kindergarten new places")
+      tab.click("Revise")
+      expect fields_in_short(tab) == "2/30/26 20/28/8 21/26/3"
+      expect tab.value("Note for the planner") == "Annex opens in May"
+      expect not tab.is_visible("You have unsaved changes.")
+      wait(2s)
+      tab.reload()
+    }
+
+    expect steps(alder) == "handed_in accepted revision_begun revision_discarded"
+  })
+}
+
+test "a revision that's handed in has to be taken back before either principal can discard it"
+    with test_tabs {
+  play(() => {
+    (alder, bo) = alder_and_bo()
+    (anns, bos) = (sheet_tab(alder, alder.ann), sheet_tab(alder, bo))
+    bos.click("Revise")
+    alder.hand_in(five_in_grade_2())
+    wait(5s)
+    for tab in [anns, bos] { expect not tab.is_visible("Discard revision") }
+    anns.click("Take back")
+    wait(5s)
+    bos.type("Grade 2 new places", "4")
+    discard_by_button(bos)
+    expect bos.texts(css(".figure"))[8] == "3"
+    expect bos.texts(css(".step"))[0] == "bo discarded the revision"
+    bos.click("Revise")
+    expect bos.value("Grade 2 new places") == "3"
+  })
+}
+
+test "a draft that has never been accepted has no button to discard it" with test_tabs {
+  play(() => {
+    birch = alder_and_bo().0.with_small_school("Birch")
+    save(birch, birchs_figures())
+    tab = sheet_tab(birch, birch.ann)
+    expect tab.is_visible("Save draft") and not tab.is_visible("Discard revision")
+  })
+}
+
+test "a change that's saved while a principal is being asked is kept, and only one of two discards"
+    with test_tabs {
+  play(() => {
+    (alder, bo) = alder_and_bo()
+    save(alder, recount())
+    (anns, bos) = (sheet_tab(alder, alder.ann), sheet_tab(alder, bo))
+    anns.type("Kindergarten new places", "20")
+    anns.click("Discard revision")
+    bos.type("Grade 2 new places", "4")
+    bos.click("Save draft")
+    wait(each(0s, 5s))
+    anns.click("Discard it")
+    expect anns.screen().contains("has changed since")
+    expect in_short(alder.sheet().figures) == "2/30/26 25/28/1 21/26/4"
+    wait(5s)
+    expect fields_in_short(anns) == "2/30/20 25/28/1 21/26/4"
+
+    for tab in [anns, bos] { tab.click("Discard revision") }
+
+    // Bo's answer is still on its way when Ann's arrives.
+    bos.set_network(:late_request(1s), only: "/_calls/revisions/discard")
+    for tab in [bos, anns] { tab.click("Discard it") }
+    wait(2s)
+    expect anns.is_visible("The revision is discarded.")
+    expect bos.screen().contains("has changed since") and bos.texts(css(".badge")) == ["Accepted"]
+    expect steps(alder) == "handed_in accepted revision_begun revision_discarded"
+  })
+}
+
+test "a discard loses the typing of a tab that was closed too" with test_tabs {
+  play(() => {
+    (alder, _) = alder_and_bo()
+    save(alder, recount())
+    (tab, closed) = (sheet_tab(alder, alder.ann), sheet_tab(alder, alder.ann))
+    tab.type("Kindergarten new places", "20")
+    closed.type("Grade 2 new places", "4")
+    wait(2s)
+    closed.close()
+    wait(2s)
+    discard_by_button(tab)
+    wait(2s)
+    for _ in 0..2 {
+      tab.click("Revise")
+      expect fields_in_short(tab) == "2/30/26 20/28/8 21/26/3"
+      tab.reload()
     }
   })
 }

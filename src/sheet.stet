@@ -22,7 +22,14 @@ pub fn Sheet.last_accepted(self) -> Figures? {
 // seeing them during a revision, and never need to be shown a private row.
 pub data Offer { places: List<GradePlaces>, accepted_at: Moment }
 
-pub type Step = handed_in | taken_back | returned | accepted | revision_begun | year_closed | revision_discarded
+pub type Step =
+  | handed_in
+  | taken_back
+  | returned
+  | accepted
+  | revision_begun
+  | year_closed
+  | revision_discarded
 
 // One step in a sheet's history. `places` is the sheet's total at the time, and `closes` counts the
 // years that had closed before it.

@@ -8,6 +8,7 @@ import widgets/toasts
 import ../../share/figures { Entry, Figures }
 import ../../share/forecast { Count }
 import ../../src/sheets { Intent, OpenSheet }
+import ./discarding
 import ./sheet_figures { SheetFigures }
 
 pub view SheetEditor(sheet: OpenSheet, on.close) {
@@ -100,6 +101,20 @@ pub view SheetEditor(sheet: OpenSheet, on.close) {
           }
         >
           "Cancel"
+        </button>
+      }
+      if sheet.status is :revising {
+        <button
+          type="button"
+          class="ghost"
+          on.click={
+            if await discarding.ask_to_discard(sheet) {
+              form.reset()
+              await on.close()
+            }
+          }
+        >
+          "Discard revision"
         </button>
       }
       // Enter presses the first of these, so that it never hands a sheet in by accident.

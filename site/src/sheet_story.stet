@@ -7,6 +7,9 @@ import ../../src/sheets { OpenSheet, PastStep }
 pub view Standing(sheet: OpenSheet) {
   live review = sheet.review
 
+  // This isn't the last step if a revision has been discarded since.
+  live acceptance = sheet.history.first_where(past => past.step is :accepted)
+
   if sheet.history.first() is some(last) {
     match sheet.status {
       :returned => <div class="alert warning">
@@ -18,11 +21,13 @@ pub view Standing(sheet: OpenSheet) {
           if not sheet.may_edit and not sheet.may_accept { " Another planner has to accept it." }
         </p>
       </div>
-      :accepted => <div class="alert success">
-        <p>
-          "{last.by} accepted these places on {locale.moment_date(last.at)}, and visitors can see them."
-        </p>
-      </div>
+      :accepted => if @acceptance is some(acceptance) {
+        <div class="alert success">
+          <p>
+            "{acceptance.by} accepted these places on {locale.moment_date(acceptance.at)}, and visitors can see them."
+          </p>
+        </div>
+      }
       :revising => <div class="alert">
         <p>"Visitors keep seeing the last accepted places until this revision is accepted."</p>
       </div>
@@ -70,11 +75,11 @@ pub view History(steps: [PastStep], years: Years) {
 }
 
 table describe(step: Step, places: Str, year: Str) -> Text {
-  :handed_in      | _ | _ => "handed in {places}"
-  :taken_back     | _ | _ => "took the sheet back"
-  :returned       | _ | _ => "returned the sheet"
-  :accepted       | _ | _ => "accepted {places}"
-  :revision_begun | _ | _ => "began a revision"
+  :handed_in          | _ | _ => "handed in {places}"
+  :taken_back         | _ | _ => "took the sheet back"
+  :returned           | _ | _ => "returned the sheet"
+  :accepted           | _ | _ => "accepted {places}"
+  :revision_begun     | _ | _ => "began a revision"
   :revision_discarded | _ | _ => "discarded the revision"
-  :year_closed    | _ | _ => "closed {year}"
+  :year_closed        | _ | _ => "closed {year}"
 }
