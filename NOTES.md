@@ -107,8 +107,9 @@ Closing a year is the only exception to who changes a sheet or its public places
   After that the sheet stays handed in until a planner accepts or returns it.
 - An accepted sheet becomes a revision when a change to it is saved.
 - "Discard revision" asks first, and says that the saved changes and any unsaved typing will be lost.
-  Saying no, or being refused, keeps both. It's refused if the sheet or its departures change while
-  the principal is being asked, or if an earlier build didn't keep the accepted figures.
+  It lists any saved figure or note that the typing hides. Saying no, or being refused, keeps both.
+  It's refused if the sheet or its departures change while the principal is being asked, or if an
+  earlier build didn't keep the accepted figures.
 - After a discard, the sheet still names the planner who accepted it, and that date.
 - A school can discard 50 revisions since the planner's last decision. It can still hand in the next.
 - New departures apply to every sheet at once. A sheet that they put over its limit can't be

@@ -431,3 +431,30 @@ test "a discard loses the typing of a tab that was closed too" with test_tabs {
     }
   })
 }
+
+test "the question gives each saved figure that typing hides, and no other" with test_tabs {
+  play(() => {
+    (alder, bo) = alder_and_bo()
+    save(alder, five_in_grade_2())
+    tab = sheet_tab(alder, bo)
+    tab.click("Discard revision")
+    expect not tab.has_text(css("dialog"), "Where you've typed")
+    tab.click("Keep it")
+
+    tab.type("Grade 1 enrolled", "22")
+    tab.type("Grade 1 new places", "")
+    tab.type("Note for the planner", "Mine")
+    wait(2s)
+    save(alder, recount())
+    wait(5s)
+    if each(false, true) { tab.reload() }
+    expect fields_in_short(tab) == "2/30/26 22/28/– 21/26/3"
+    tab.click("Discard revision")
+    expect tab.has_text(
+      css("dialog"),
+      "the saved revision has: Grade 1 enrolled, 25; Grade 1 new places, 1; the note “Recount”.",
+    )
+    tab.click("Discard it")
+    expect_accepted(alder, first_figures())
+  })
+}

@@ -108,7 +108,8 @@ pub view SheetEditor(sheet: OpenSheet, on.close) {
           type="button"
           class="ghost"
           on.click={
-            if await discarding.ask_to_discard(sheet) {
+            shown = Figures { ..@typed, note: @draft.note.value() else "" }
+            if await discarding.ask_to_discard(sheet, shown) {
               form.reset()
               await on.close()
             }
