@@ -2,13 +2,15 @@
 // schools are sent, not even to a count or a refusal, apart from the places in doubt once it's
 // accepted. Nothing calls this code. A new query that they may call needs a function here. The
 // history, and the replies to their mutations, are left to `two_worlds` in places.tests.
-import server/backend { User }
+import calls { Seen }
+import server/backend { Tx, User }
 import ./access
 import ./doubt { PublicGrade }
 import ./overview
 import ./places { Directory, PublicSchool }
+import ./revisions
 import ./sheet { Sheet }
-import ./sheets
+import ./sheets { Review }
 import ./state { State }
 
 type Outcome<T, E> = replied(T) | refused(E)
@@ -49,6 +51,32 @@ pub fn directory_hides_sheets(edit db: State, school_id: Str, other: Sheet) -> P
       and (every i, school in before.schools { differs_only_in_doubt(school, after.schools[i]) })
       and if keeps_accepted { identical(before, after) }
   )
+}
+
+pub fn visitors_see_no_discard(
+  user: User,
+  edit db: State,
+  edit tx: Tx,
+  seen: Seen<Review>,
+  closes_shown: Int,
+) -> ProofOnly<Bool> {
+  claim if succeeds { result }
+
+  before = places.directory(db)
+  revisions.discard(user, edit db, edit tx, seen, closes_shown)
+  after = places.directory(db)
+
+  // A listing depends on a sheet only through its last accepted figures.
+  prove every id: Text {
+    identical(db.accepted_figures(id), (old db).accepted_figures(id))
+  }
+
+  prove before.schools.map(it => it.id) == after.schools.map(it => it.id)
+  prove every i, school in before.schools { identical(school, after.schools[i]) } by {
+    same_listing(old db, db, school, after.schools[i])
+  }
+
+  proof_only(identical(before, after) and identical(db.closed_years, (old db).closed_years))
 }
 
 pub fn closed_year_hides_sheets(

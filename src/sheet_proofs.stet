@@ -6,7 +6,9 @@ import server/backend { Staff, Tx, User }
 import server/private_rows
 import ../share/figures { Figures }
 import ./access
+import ./decision_mail
 import ./decisions { Reason }
+import ./revisions
 import ./roles
 import ./school_year { Closing }
 import ./sheets { Intent, Review }
@@ -62,6 +64,31 @@ pub fn taking_back(user: User, edit db: State, edit tx: Tx, seen: Seen<Review>, 
   }
 
   decisions.take_back(user, edit db, edit tx, seen, closes_shown: closes_shown)
+}
+
+pub fn discarding(user: User, edit db: State, edit tx: Tx, seen: Seen<Review>, closes_shown: Int) {
+  spec id = seen.value.school_id
+  claim if succeeds {
+    seen.value.is_true_of(old db) and closes_shown == (old db).years.closes
+  }
+
+  // What's lost is what was shown, even if the revision was saved for other grades.
+  spec revision = (old db).sheet(private_rows.read_as(id))
+  claim if succeeds {
+    db.schools.row(id) is some(school)
+      and seen.value.figures == revision.figures.for_grades(school.grades())
+  }
+
+  claim if succeeds {
+    sheet = db.sheet(private_rows.read_as(id))
+    revision.stage is :draft
+      and sheet.stage is :accepted
+      and (old db).accepted_figures(id) == sheet.figures
+  }
+
+  claim decision_mail.notify never called
+
+  revisions.discard(user, edit db, edit tx, seen, closes_shown)
 }
 
 pub fn saving(
