@@ -1,7 +1,8 @@
 #!/usr/bin/env python3
 """Runs a large city through the built server: 500 schools, each with every grade and big figures.
 
-It then kills the server, starts it again, and checks the totals that planners and visitors get.
+Each discards a revision. It then kills the server, starts it again, and checks the totals that
+planners and visitors get.
 Last, it takes a grade from every school, checks the places in doubt, and closes the year.
 """
 import json
@@ -78,6 +79,23 @@ def publish_school(number, planner, principal, principal_id):
     planner("decisions/accept", seen=planner("sheets/open", id=school)["review"])
 
 
+def discard_revisions(principal):
+    slowest = 0
+    for summary in principal("overview/all")["summaries"]:
+        school = summary["id"]
+        accepted = principal("sheets/open", id=school)["review"]["figures"]
+        entries = [it | {"enrolled": 9999, "places": 9999} for it in accepted["entries"]]
+        change = {"was": accepted, "now": {"entries": entries, "note": "ü" * 1000}}
+        principal("sheets/save", id=school, change=change, intent="keep_draft")
+        seen = principal("sheets/open", id=school)["review"]
+        began = time.monotonic()
+        principal("revisions/discard", seen=seen, closes_shown=0)
+        slowest = max(slowest, time.monotonic() - began)
+        sheet = principal("sheets/open", id=school)
+        assert (sheet["status"], sheet["review"]["figures"]) == ("accepted", accepted)
+    print(f"The slowest discard took {slowest:.3f} s.")
+
+
 def check_totals(planner):
     began = time.monotonic()
     summaries = planner("overview/all")["summaries"]
@@ -144,6 +162,7 @@ def main():
         principal, principal_id = invite_principal(planner)
         for number in range(SCHOOLS):
             publish_school(number, planner, principal, principal_id)
+        discard_revisions(principal)
 
         server = restart(server)
         wait_until_serving()
