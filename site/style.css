@@ -68,6 +68,8 @@ form.sheet > section { margin-top: 0 }
 .room.over { background: var(--destructive-soft) }
 .room.over :is(b, small) { color: var(--destructive); font-weight: 600 }
 .note { white-space: pre-wrap; overflow-wrap: anywhere }
+/* A question may quote a note. */
+dialog p { overflow-wrap: anywhere }
 
 /* The accepted places */
 .hero { max-width: 44rem; padding-block: 1rem }
