@@ -15,53 +15,59 @@ Nobody can join without an invitation. An admin can demote or disable any other 
 Planners are trusted, so two accounts are enough to publish a sheet, even if one person has both. A planner can invite a second address of their own as a principal. Someone who typed a sheet's figures can accept them once they're a planner, if another principal handed them in.
 
 ## What's proved
-`stet prove` proves these for every input, or for every change that the server can make.
+`stet prove` proves the rules below for every input, or for every change that the server can make. They share these gaps:
+- **The page is only tested.** A screen sends what it showed with each request, and "shown" below means what the request says. That the page says so truly, and draws the right figures, isn't proved.
+- **Most rules say what can't happen.** That a fair request goes through is only tested, except where a rule says otherwise.
+- **The proofs trust Stet's store and sign-in.** They say nothing of a call that panics, which saves nothing, or of data that an earlier build saved.
 
 **Limits**
 - The most that a grade can offer is the smallest spare capacity that its year group meets in that grade or a later one, and never below zero.
 - A sheet's figures pass the check exactly when nothing is blank, and no year group that takes new pupils outgrows a room.
-- Each grade's verdict, such as "3 too many" or "could offer 4 more", is the true count of pupils without a seat or of seats left over, and a sheet's totals add those up. A grade with no seat to spare "fills" a room only if it proposes places, and otherwise has "no room". If no public places are counted as outdated, each has a seat up to the last grade, by the last accepted figures and by the latest if they're complete. Feeding a school's figures to these, and drawing the answers, are only tested.
+- Each grade's verdict is a true count, and a sheet's totals add them up. "3 too many" counts the new pupils who'd have no seat, and "Could offer 4 more" the seats left over. "Fills" is said only of a grade that proposes places, and "No room" only of one that proposes none.
+- If staff get no warning about a school's public places, each has a seat up to the last grade. That goes by the last accepted figures, and also by the latest if they have every enrollment and capacity.
+- That the verdicts, totals and warning are given the right school's figures and departures is only tested.
 
 **Sheets**
 
-Closing a year is the one exception to who changes a sheet or its public places, and when. What it does is under Years.
-- No sheet is handed in, accepted or brought back by a discard unless it has each of its school's grades and passes that check, with the school's own departures or else the district's.
-- Only a school's own principals change its figures, hand them in, take them back or discard a revision. Figures don't change while they're with the planner, and no sheet changes while its school is out of the lottery.
+A close also changes every sheet, and is the one exception to who may do so, and when. It's under Years.
+- A sheet is handed in, accepted or brought back by a discard only if it has each of its school's grades and passes the check. That uses the departures of that moment, which are the school's own or else the district's. Later departures can still put it over its limit.
+- Only a school's own principals change its figures, hand them in, take them back or discard a revision. That a save keeps what was typed, and doesn't undo another principal's, is only tested.
+- Figures don't change while they're with the planner, and no sheet changes while its school is out of the lottery.
 - Only a planner or an admin accepts or returns a sheet, and nobody accepts one that they handed in. The only other way to "Accepted" is a discard.
-- A sheet is accepted, returned or taken back only if its figures, departures, stage and number of steps are those that the request says were shown, and the places that are published are those. That the page sends what it showed is only tested.
-- A sheet that has been returned this year is handed in only if the request says that its screen showed each of this year's returns. That the page counts those truly, shows the reason and keeps the typing, and that a draft is never refused for this, are only tested.
-- An up-to-date acceptance of a sound sheet, by a planner who didn't hand it in, is never refused. That other fair requests go through is only tested.
-- Each change of stage adds exactly one step to the history, with the right kind, person, time and total, and a return has a reason. So does a close, for every school. No other step is added, and none is changed or removed. The order in which they're shown is only tested.
+- A sheet is accepted, returned or taken back only if its figures, departures and history haven't changed since they were shown. The places that are published are the ones that were shown.
+- An acceptance that meets these rules is never refused.
+- A sheet that was returned this year is handed in only from a screen that has shown each of those returns.
+- Each hand-in, take-back, return, acceptance, start of a revision and discard adds one step to the history, as a close does for every school. The step has the right kind, person, time and total, and a return has a reason. No other step is added, and none is changed or removed. The order in which they're listed is only tested.
 
 **Discarding a revision**
-- Only a sheet that's "Being revised" is discarded, and it then has exactly the figures and note that were last accepted. Naming the planner who accepted it, and the date, is only tested.
-- A revision is discarded only if its figures, note and number of steps are those that the request says were shown. That the page sends what it asked about, lists the saved figures that typing hides, and then drops that typing, is only tested.
-- The visitors' list and the closed years are the same after a discard as before, and no mail about a decision is queued. The download is made from that list.
-- That a fair discard goes through, and that one can't undo a planner's return of the accepted sheet, are only tested.
+- Only a sheet that's "Being revised" is discarded, and it then has exactly the figures and note that were last accepted.
+- A revision is discarded only if its saved figures, note and history haven't changed since they were shown.
+- A discard leaves the visitors' list and the closed years as they were, and sends no mail about a decision.
+- That a discard can't undo a planner's return of the accepted sheet is only tested.
 
 **Years**
-- Only a planner names or closes a year, and the name is fixed by the first close. Years close one at a time, and only with a name, a school that visitors see, and no sheet in the lottery awaiting review. That a fair close goes through, its refusals' wording, its confirmation's counts and each year's name are only tested.
-- A close records exactly the schools, places, doubts and dates that visitors were being sent. Nothing else adds a record, none is ever changed or removed, and a closed year's list is that record, with no schools to come. Its download has the same rows as any other, but that it's given the right record is only tested.
-- A close leaves no public places, no due date and no sheet handed in or accepted, and changes no school or departures. So a year's places were all handed in and accepted in that year. That it sends no mail is only tested.
-- Each new sheet has just the figures that are carried from the last accepted ones, with the school's grades and departures at the close. It's blank if there are none, or the school is out of the lottery.
-- A grade keeps its accepted capacity. Its enrollment is the grade below's, less the departures but never below zero, plus every accepted place, and is blank unless that grade was accepted and is still taught. Showing a sheet as "Not started" and as estimates is only tested.
-- A sheet or the district's settings are saved, a sheet is handed in, taken back or decided on, a revision is discarded, or a year is closed, only if the request says that its screen showed the latest close. That the page says so truly, follows a close and keeps old typing out of the new sheet is only tested.
+- Only a planner names or closes a year, and the first close fixes the name. Naming each later year is only tested.
+- Years close one at a time. A year closes only if it has a name, visitors see a school, and no sheet in the lottery is awaiting review. The counts in its confirmation are only tested.
+- A close records exactly the schools, places, doubts and dates that visitors were being sent, and the closed year's list is that record. Nothing else adds a record, and none is changed or removed.
+- A close leaves no public places, no due date and no sheet handed in or accepted. So a year's places were all handed in and accepted in that year. It changes no school or departures. That it sends no mail is only tested.
+- Each new sheet has only figures that are carried from the last accepted ones, by the school's grades and departures at the close. It's blank if none were accepted, or the school is out of the lottery.
+- A grade keeps its accepted capacity. Its enrollment is that of the grade below, less the departures but never below zero, plus that grade's accepted places. It's blank unless the grade below was accepted and is still taught.
+- A screen that hasn't shown the latest close can't change a sheet, decide on one, save the district's settings or close a year.
 
 **Schools and people**
-- Only a planner changes a school or the district's settings. A school is never deleted, and its grades don't change under a sheet that's handed in or accepted.
-- When a school with its own departures changes grades, each step that it gains starts at the district's number, and each that it keeps stays as it was. That an open form follows this is only tested.
-- No school is given a name that another has, and that check never refuses a school the name that it has already. Which spellings count as the same is only tested.
-- Someone who is made a planner, is disabled or has their invitation withdrawn is left with no school, and taking them off leaves each school's settings and other principals as they were. That they can't be given one afterwards is only tested.
+- Only a planner changes a school or the district's settings. A school is never deleted, and its grades don't change while its sheet is handed in or accepted.
+- When a school with its own departures gains a step from one grade to the next, that starts at the district's number. The steps that it keeps stay as they were.
+- No school is given a name that another has, and none is refused the name that it has already. Which spellings count as the same is only tested.
+- Someone who is made a planner, is disabled or has their invitation withdrawn is taken off every school. Those schools keep their settings and other principals. That they can't be given a school afterwards is only tested.
 
 **What others see**
-- A school's public places change only when the year closes, or when its sheet is accepted, and then to that sheet's places. The figures that they were accepted on are kept through a revision.
-- Visitors are sent each school in the lottery once, with just those places and how many are in doubt, and a count of the schools that have none yet. The download has one row for each of those grades, with both numbers, and no others. Its dates, its order, writing it as CSV and serving it are only tested.
-- The places in doubt are exactly the public places that have no seat, by the last accepted figures and today's departures and grades. Where an earlier build kept no accepted figures, they're those of the grades that have gone. Marking them on the page is only tested.
-- Only a planner or one of a school's principals can open its sheet and history. The compiler checks that the only other code that can read them is the code that checks these rules or counts the places in doubt.
-- A sheet makes no difference to the visitors' list but for the places in doubt, and only its last accepted figures affect those. It makes none to a closed year's.
-- What's on a sheet makes no difference to the sheets, overview and refusals that another school's principal gets by reading. The same for the history, and for the replies to other calls, is only tested.
-
-The proofs trust Stet's store and sign-in, and say nothing of a call that panics, which saves nothing. They're about the changes that this build makes, and not about rows that an earlier one saved.
+- A school's public places change only at a close, or when its sheet is accepted, and then to that sheet's places. The figures that they were accepted on are kept through a revision.
+- Visitors are sent each school in the lottery that has public places, once, with those places and how many are in doubt. They're also sent a count of the schools that have none yet.
+- The places in doubt are exactly the public places that have no seat, by the last accepted figures and today's departures and grades. Where an earlier build kept no accepted figures, they're the places of the grades that have gone.
+- A download has one row for each grade on its list, with both numbers, and no others. Giving it the right year's list, its dates and order, and writing it as CSV are only tested.
+- Only a planner or one of a school's principals can open its sheet and history. The only other code that can read them checks these rules or counts the places in doubt.
+- Until it's accepted, nothing on a sheet affects the visitors' list. Its accepted enrollments and capacities affect only the places in doubt. No sheet affects a closed year's list.
+- Nothing on a sheet affects what another school's principal gets when they open a sheet or the overview, even a refusal. That its history doesn't either, and that their other requests give nothing away, is only tested.
 
 ## What's checked as it runs
 - Only a planner can set someone else's name. Each change is checked for that before it's saved.
@@ -69,6 +75,8 @@ The proofs trust Stet's store and sign-in, and say nothing of a call that panics
 ## What's only tested
 `stet test --scripts` covers the rest:
 - The figures, totals and drawings on each screen.
+- That unsaved typing is kept through a refusal, dropped by a discard, and kept out of a new year's sheet, and that the question before a discard lists the saved figures that typing hides.
+- That a sheet still names who accepted it after a discard, and that a draft can be saved from a screen that has missed a return.
 - That two schools' sheets, histories, warnings, public places, places in doubt, closed years and carried figures agree with a plain model, over generated steps.
 - That the warning about public places is given the last accepted figures, with today's departures and grades.
 - That a school can't make its history grow without end, by take-backs or by discards, and has its take-backs again in a new year.
