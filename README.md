@@ -34,14 +34,14 @@ A close also changes every sheet, and is the one exception to who may do so, and
 - Only a school's own principals change its figures, hand them in, take them back or discard a revision. That a save keeps what was typed, and doesn't undo another principal's, is only tested.
 - Figures don't change while they're with the planner, and no sheet changes while its school is out of the lottery.
 - Only a planner or an admin accepts or returns a sheet, and nobody accepts one that they handed in. The only other way to "Accepted" is a discard.
-- A sheet is accepted, returned or taken back only if its figures, departures and history haven't changed since they were shown. The places that are published are the ones that were shown.
-- An acceptance that meets these rules is never refused.
+- A sheet is accepted, returned or taken back only if its figures, departures and history are as they were shown. The places that are published are the ones that were shown.
+- A planner with an up-to-date screen is never refused when they accept a handed-in sheet within these rules.
 - A sheet that was returned this year is handed in only from a screen that has shown each of those returns.
 - Each hand-in, take-back, return, acceptance, start of a revision and discard adds one step to the history, as a close does for every school. The step has the right kind, person, time and total, and a return has a reason. No other step is added, and none is changed or removed. The order in which they're listed is only tested.
 
 **Discarding a revision**
 - Only a sheet that's "Being revised" is discarded, and it then has exactly the figures and note that were last accepted.
-- A revision is discarded only if its saved figures, note and history haven't changed since they were shown.
+- A revision is discarded only if its saved figures, note and history are as they were shown.
 - A discard leaves the visitors' list and the closed years as they were, and sends no mail about a decision.
 - That a discard can't undo a planner's return of the accepted sheet is only tested.
 
