@@ -1,15 +1,17 @@
-import test_tabs
+import test_tabs { BrowserTab, css }
 import time
-import server/scenarios { TestClient, wait }
+import server/scenarios { TestClient, anonymous, wait }
 import ../share/departures { Departures }
 import ../share/forecast { Count }
 import ../share/grades { Grade }
 import ./account { joined, signed_in }
 import ./decisions { returning }
 import ./main { play }
+import ./people { invited }
+import ./places
+import ./school_year { alder_and_birch }
 import ./schools { add_school, regrade }
 import ./sheets { Cast, from_kindergarten }
-import ./school_year
 
 with scenarios
 
@@ -156,5 +158,77 @@ test "a gained step's number can be changed straight away, in the same screen" w
     tab.type("Departures after Pre-K", "5")
     tab.click("Save departures")
     expect step_departures(birch) == [5, 2]
+  })
+}
+
+// ## Two planners at once
+
+const step_fields: [Str] = ["Departures after Kindergarten", "Departures after Grade 1"]
+const own_switch = "This school has its own numbers"
+
+type Screen = district | school
+
+// A planner's tab, on the District screen or on a school's.
+data Desk { tab: BrowserTab, screen: Screen }
+
+fn Desk.new(planner: TestClient, screen: Screen, school_id: Str) -> Desk {
+  address = if screen is :district { "/district" } else { "/schools/{school_id}" }
+  Desk { tab: planner.open_tab(address), screen }
+}
+
+fn Desk.save(self) {
+  @tab.click(if @screen is :district { "Save" } else { "Save departures" })
+}
+
+fn Desk.numbers(self) -> List<Text> { step_fields.map(field => @tab.value(field)) }
+
+fn two_desks(alder: Cast, screen: Screen) -> (Desk, Desk) {
+  (pat, _) = invited("pat", :planner)
+  (Desk(alder.planner, screen, alder.school_id), Desk(pat, screen, alder.school_id))
+}
+
+test "two planners who change different steps keep each other's numbers" with test_tabs {
+  play(() => {
+    ((alder, birch), screen) = (alder_and_birch(), each(Screen.district, Screen.school))
+    if screen is :school { set_own_departures(alder.planner, alder.school_id, 4) }
+    (first, second) = two_desks(alder, screen)
+    first.tab.type(step_fields[0], "9")
+    second.tab.type(step_fields[1], "1")
+    second.save()
+    wait(5s)
+    expect first.numbers() == ["9", "1"]
+    if each(true, false) { first.save() } else { first.tab.press_in(step_fields[0], "enter") }
+    expect first.tab.count(css(".field-error, .form-error")) == 0
+
+    var expected = at_every_step(4)
+    expected.by_grade[1] = 9
+    expected.by_grade[2] = 1
+    expect alder.sheet().departures == expected
+    expect birch.sheet().departures == if screen is :district { expected } else { at_every_step(4) }
+    listed = anonymous().send(Server.places.directory()).schools[0]
+    expect listed.places.map(line => line.in_doubt) == [0, 1, 0]
+  })
+}
+
+test "a planner who changed the same step is shown the other's number, and chooses for that alone"
+    with test_tabs {
+  play(() => {
+    ((alder, _), screen) = (alder_and_birch(), each(Screen.district, Screen.school))
+    if screen is :school { set_own_departures(alder.planner, alder.school_id, 4) }
+    (first, second) = two_desks(alder, screen)
+    first.tab.type(step_fields[0], "9")
+    second.tab.type(step_fields[0], "6")
+    second.tab.type(step_fields[1], "1")
+    second.save()
+    wait(each(0s, 5s))
+    for _ in 0..2 {
+      first.save()
+      expect first.tab.screen().contains("This changed to “6”") and step_departures(alder) == [6, 1]
+    }
+
+    (choice, kept) = each<(Str, Count)>(("Keep mine", 9), ("Use theirs", 6))
+    first.tab.click(choice)
+    first.save()
+    expect step_departures(alder) == [kept, 1]
   })
 }
