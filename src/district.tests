@@ -1,3 +1,4 @@
+import random
 import test_tabs { BrowserTab, css }
 import time
 import server/scenarios { TestClient, anonymous, wait }
@@ -230,5 +231,126 @@ test "a planner who changed the same step is shown the other's number, and choos
     first.tab.click(choice)
     first.save()
     expect step_departures(alder) == [kept, 1]
+  })
+}
+
+type Gap = Int where 0 <= it <= 1
+
+type Move =
+  | enter(Gap, Count)
+  | clear(Gap)
+  | save
+  | enter_and_save(Gap, Count)
+  | answer(Bool)  // whether to keep their own
+  | flip_switch
+  | reload
+
+// Generated lists seldom get as far as a question and its answer, so moves are drawn at these odds.
+fn any_move(edit rng: random.Rng) -> Move {
+  (gap, number) = (Gap(rng.below(2)), Count(3 + rng.below(4)))
+  match rng.below(20) {
+    0..=4 => :enter(gap, number)
+    5..=8 => :enter_and_save(gap, number)
+    9..=11 => :save
+    12..=16 => :answer(rng.chance(0.7))
+    17 => :clear(gap)
+    18 => :flip_switch
+    else => :reload
+  }
+}
+
+// What a planner has entered for a step, and whether they've been shown its saved number.
+data Knowledge { entered: Text? = none, is_shown: Bool = false }
+
+fn Desk.has_fields(self) -> Bool { @tab.is_visible(step_fields[0]) }
+
+fn Desk.beside(self, gap: Gap) -> Text {
+  position = gap + if @screen is :district { 2 } else { 1 }
+  @tab.texts(css(".departure-fields > :nth-child({position}) .field-error")).join(" ")
+}
+
+fn Desk.shows(self, gap: Gap, number: Count) -> Bool {
+  @has_fields() and (@numbers()[gap] == "{number}" or @beside(gap).contains("“{number}”"))
+}
+
+// A move that needs a field turns the school's own numbers on if there's none.
+fn Desk.make(self, move: Move, edit known: List<Knowledge>) {
+  match move {
+    :enter(gap, number) | :enter_and_save(gap, number) if @has_fields() => {
+      @tab.type(step_fields[gap], "{number}")
+      known[gap].entered = "{number}"
+      if move is :enter_and_save(_, _) { @save() }
+    }
+    :clear(gap) if @has_fields() => @tab.type(step_fields[gap], "")
+    :answer(is_mine) => {
+      choice = if is_mine { "Keep mine" } else { "Use theirs" }
+      first = css(".departure-fields > :has(button):not(:has(button) ~ *) button", text: choice)
+      if @tab.count(css("button", text: choice)) == 1 {
+        @tab.click(choice)
+      } else if @tab.count(first) == 1 {
+        @tab.click(first)
+      }
+    }
+    :save => @save()
+    :reload => @tab.reload()
+    else => if @screen is :school { @tab.click(own_switch) }
+  }
+}
+
+test "whatever two planners do, a step only changes to what one entered after being shown its number" (
+  seed: u16,
+) with test_tabs {
+  set_time_limit(5m)
+  play(() => {
+    ((alder, birch), (pat, _)) = (alder_and_birch(), invited("pat", :planner))
+    screens =
+      each<(Screen, Screen)>((:district, :district), (:school, :school), (:school, :district))
+    if screens.0 is :school and seed % 2 == 1 { set_own_departures(pat, alder.school_id, 5) }
+    desks = [Desk(alder.planner, screens.0, alder.school_id), Desk(pat, screens.1, alder.school_id)]
+
+    // Birch has no numbers of its own, so its sheet has the district's.
+    casts = desks.map(desk => if desk.screen is :district { copy birch } else { copy alder })
+    var known = List.filled(2, List.filled(2, Knowledge {}))
+    var saved = casts.map(cast => copy cast.sheet().departures)
+    var rng = random.new(seed)
+    for _ in 0..80 {
+      for who, desk in desks {
+        for gap in 0..2 {
+          if desk.shows(gap, saved[who].by_grade[gap + 1]) { known[who][gap].is_shown = true }
+        }
+      }
+
+      mover = rng.below(2)
+      desks[mover].make(any_move(edit rng), edit known[mover])
+      for who, cast in casts {
+        now = copy cast.sheet().departures
+        for gap in 0..2 {
+          if now.by_grade[gap + 1] == saved[who].by_grade[gap + 1] { continue }
+
+          // Turning a school's own numbers off is the one way to drop them unseen.
+          if who == mover and desks[who].has_fields() {
+            expect known[who][gap]
+              == Knowledge { entered: "{now.by_grade[gap + 1]}", is_shown: true }
+          }
+
+          known[who][gap].is_shown = false
+        }
+
+        saved[who] = now
+      }
+
+      if rng.chance(0.5) { wait(5s) }
+    }
+
+    // A form that refused everything would pass so far. Here it has to save or ask about a step.
+    wait(5s)
+    if not desks[0].has_fields() or desks[0].numbers().has("") { return }
+    desks[0].save()
+    for gap in 0..2 {
+      if desks[0].beside(gap).contains("Keep mine") { return }
+    }
+
+    expect desks[0].numbers() == casts[0].sheet().departures.by_grade[1..3].map(it => "{it}")
+    expect desks[0].tab.count(css(".field-error, .form-error")) == 0
   })
 }
