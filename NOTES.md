@@ -32,6 +32,8 @@
 - When such a school gains a step, at either end, that starts at the district's number at that
   moment, even if the school once had it. It's then the school's own. Steps that it keeps don't
   change.
+- No planner undoes another's change of departures without being shown it, except by turning a
+  school's own numbers off.
 - No sheet is handed in or accepted with a grade left blank, or with more places than a grade can
   offer.
 - Every public place that has no seat, by the accepted figures and today's departures and grades, is
@@ -112,6 +114,11 @@ Closing a year is the only exception to who changes a sheet or its public places
   earlier build didn't keep the accepted figures.
 - After a discard, the sheet still names the planner who accepted it, and that date.
 - A school can discard 50 revisions since the planner's last decision. It can still hand in the next.
+- Two planners' changes to different steps are both kept, with no question. If they changed the same
+  step, the later one is shown the other's number, and chooses for that step alone. A Save from a
+  screen that hasn't yet had the other's change is refused once, and brings it in.
+- What was typed for a school's step is dropped if the school loses that step, or its own numbers are
+  turned off.
 - New departures apply to every sheet at once. A sheet that they put over its limit can't be
   accepted. Places that are already public stay so, with a warning for the planner and the school.
 - That warning counts each public place that has no seat by the last accepted figures, or by the

@@ -11,3 +11,17 @@ pub fn Departures.zero() -> Departures {
 }
 
 pub fn Departures.after(self, grade: Grade) -> Count { @by_grade[Int(grade)] }
+
+// A form merges two people's edits row by row, but only if the rows have keys. So it edits these.
+pub data DepartureRow { key grade: Grade, leaving: Count }
+
+pub type DepartureRows = List<DepartureRow>
+  where it.map(row => row.grade) == Grade.all, "Give a number for every grade."
+
+pub fn Departures.rows(self) -> DepartureRows {
+  Grade.all.map(grade => DepartureRow { grade, leaving: @after(grade) })
+}
+
+pub fn Departures.of_rows(rows: DepartureRows) -> Departures {
+  Departures { by_grade: rows.map(row => row.leaving) }
+}

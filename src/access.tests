@@ -6,7 +6,7 @@ import server/two_worlds
 import ../share/departures { Departures }
 import ../share/grades
 import ./account { joined, signed_in }
-import ./district { set_all_departures, set_own_departures }
+import ./district { replace_own_departures, set_all_departures, set_own_departures }
 import ./main { play }
 import ./people { id_of, invited }
 import ./revisions { discarding }
@@ -130,6 +130,9 @@ fn set_up_for_search(name: Str) -> Customer {
   ann.send(discarding(cast))
   cast.hand_in(proposing(4, 1, 1))
 
+  // A replayed change of departures only goes through if the district's are as they were.
+  set_all_departures(planner, 0)
+
   // Chance seldom withdraws an invitation that's still open.
   planner.send(Server.people.invite("new-{name}", "new-{name}@example.com", :principal))
   planner.send(Server.people.withdraw(id_of(planner, "new-{name}")))
@@ -164,6 +167,7 @@ fn set_up_upper_schools(planner: TestClient, name: Str) {
       neighborhood: "Harbor",
     })))
 
-    _ = planner.send(Server.schools.set_departures(id, Edit.of(none, some(Departures.zero()))))
+    replace_own_departures(planner, id, none)
+    replace_own_departures(planner, id, Departures.zero())
   }
 }

@@ -32,7 +32,7 @@ const city_schools: [(Str, Str, Grade, Grade, Status)] = [
 pub fn city() -> List<Cast> {
   (planner, (ann, ann_id)) = (signed_in("admin"), invited("ann"))
   departures = Departures { by_grade: [2, 3, 2, 2, 1, 2, 4, 2, 2, 5, 4, 3, 3, 0] }
-  settings = Settings { departures, due: time.Date.of(2027, 3, 19) }
+  settings = Settings { departures: departures.rows(), due: time.Date.of(2027, 3, 19) }
   _ = planner.send(
     Server.district.save(Edit.of(planner.send(Server.district.settings()), settings))
   )

@@ -3,13 +3,13 @@
 import calls { Edit }
 import time
 import server/backend { Staff }
-import ../share/departures { Departures }
+import ../share/departures { DepartureRows, Departures }
 import ./state { District, State }
 
-pub data Settings { departures: Departures, due: time.Date? }
+pub data Settings { departures: DepartureRows, due: time.Date? }
 
 fn Settings.new(saved: District) -> Settings {
-  Settings { departures: saved.departures, due: saved.due }
+  Settings { departures: saved.departures.rows(), due: saved.due }
 }
 
 export query settings(_: Staff, db: State) -> Settings { Settings(db.district) }
@@ -25,6 +25,6 @@ export mutation save(
 
   db.check_close_shown(closes_shown)
   Settings { departures, due } = change.over(Settings(db.district))
-  db.district = District { departures, due }
+  db.district = District { departures: Departures.of_rows(departures), due }
   Settings(db.district)
 }

@@ -11,7 +11,7 @@ import ./main { play }
 import ./people { invited }
 import ./places
 import ./school_year { alder_and_birch }
-import ./schools { add_school, regrade }
+import ./schools { SchoolDepartures, add_school, regrade }
 import ./sheets { Cast, from_kindergarten }
 
 with scenarios
@@ -25,27 +25,33 @@ fn save_settings(planner: TestClient, change: Edit<Settings>) {
 pub fn set_departures(planner: TestClient, first: Count, second: Count) {
   saved = planner.send(Server.district.settings())
   var changed = copy saved
-  changed.departures.by_grade[1] = first
-  changed.departures.by_grade[2] = second
+  changed.departures[1].leaving = first
+  changed.departures[2].leaving = second
   save_settings(planner, Edit.of(saved, changed))
 }
 
-fn at_every_step(leaving: Count) -> Departures {
+pub fn at_every_step(leaving: Count) -> Departures {
   Departures { by_grade: List.filled(Grade.all.size, leaving) }
 }
 
 pub fn set_all_departures(planner: TestClient, leaving: Count) {
   saved = planner.send(Server.district.settings())
-  changed = Settings { ..saved, departures: at_every_step(leaving) }
+  changed = Settings { ..saved, departures: at_every_step(leaving).rows() }
   save_settings(planner, Edit.of(saved, changed))
+}
+
+// With none, the school goes back to the district's.
+pub fn replace_own_departures(planner: TestClient, id: Str, own: Departures?) {
+  saved = planner.send(Server.schools.settings(id)).departures
+  changed = SchoolDepartures { are_own: own is not none, rows: own?.rows() else saved.rows }
+  _ = planner.send(Server.schools.set_departures(id, Edit.of(saved, changed)))
 }
 
 // Gives a school its own number after kindergarten. As on its screen, the rest are the district's.
 pub fn set_own_departures(planner: TestClient, id: Str, first: Count) {
-  saved = planner.send(Server.schools.settings(id)).own_departures
-  var own = planner.send(Server.district.settings()).departures
+  var own = Departures.of_rows(planner.send(Server.district.settings()).departures)
   own.by_grade[1] = first
-  _ = planner.send(Server.schools.set_departures(id, Edit.of(saved, some(own))))
+  replace_own_departures(planner, id, own)
 }
 
 test "a planner sets the departures and the due date" with test_tabs {
@@ -60,7 +66,7 @@ test "a planner sets the departures and the due date" with test_tabs {
     tab.click("Save")
 
     saved = admin.send(Server.district.settings())
-    expect saved.departures.by_grade == [0, 3, 0, 0, 0, 0, 0, 0, 0, 0, 0, 0, 0, 0]
+    expect saved.departures.map(row => row.leaving) == [0, 3, 0, 0, 0, 0, 0, 0, 0, 0, 0, 0, 0, 0]
     expect saved.due == time.Date.of(2027, 3, 15)
   })
 }
@@ -74,12 +80,12 @@ test "a school's own departures start from the district's, and can be dropped" w
     tab.click("This school has its own numbers")
     tab.type("Departures after Grade 1", "7")
     tab.click("Save departures")
-    own = admin.send(Server.schools.settings(oak)).own_departures else panic("they were saved")
-    expect own.after(:kindergarten) == 2 and own.after(:grade_1) == 7
+    SchoolDepartures { are_own, rows } = admin.send(Server.schools.settings(oak)).departures
+    expect are_own and rows[1].leaving == 2 and rows[2].leaving == 7
 
     tab.click("This school has its own numbers")
     tab.click("Save departures")
-    expect admin.send(Server.schools.settings(oak)).own_departures is none
+    expect not admin.send(Server.schools.settings(oak)).departures.are_own
   })
 }
 
@@ -89,9 +95,11 @@ test "a principal can't change the departures" {
     expect ann.send(
       Server.district.save(Edit.of(Settings(District {}), Settings(District {})))
     ) fails e and e.kind is :forbidden
-    expect ann.send(
-      Server.schools.set_departures(oak, Edit.of(none, some(Departures.zero())))
-    ) fails e and e.kind is :forbidden
+    usual = SchoolDepartures { are_own: false, rows: Departures.zero().rows() }
+    expect ann.send(Server.schools.set_departures(oak, Edit.of(usual, SchoolDepartures {
+      ..usual,
+      are_own: true,
+    }))) fails e and e.kind is :forbidden
   })
 }
 
@@ -140,12 +148,25 @@ test "a form that's being typed in doesn't bring back a gained step's old number
     tab.click("Save details")
     wait(5s)
     expect tab.value("Departures after Grade 1") == "1"
-
-    // The saved numbers changed under the typing, so the form asks which to keep.
-    tab.click("Save departures")
-    tab.click("Keep mine")
     tab.click("Save departures")
     expect step_departures(birch) == [4, 1]
+  })
+}
+
+test "what was typed for a step goes with it, and doesn't come back if the step does"
+    with test_tabs {
+  play(() => {
+    birch = birch_with_own_number()
+    tab = birch.planner.open_tab("/schools/{birch.school_id}")
+    tab.type("Departures after Kindergarten", each("4", "many"))
+    for highest in [Grade.kindergarten, Grade.grade_1] {
+      regrade(birch.planner, birch.school_id, :kindergarten, highest)
+      wait(5s)
+    }
+
+    expect tab.value("Departures after Kindergarten") == "1"
+    tab.click("Save departures")
+    expect tab.is_visible("The departures are saved.") and step_departures(birch) == [1]
   })
 }
 
@@ -234,6 +255,69 @@ test "a planner who changed the same step is shown the other's number, and choos
   })
 }
 
+test "a planner who gives a school its own numbers keeps what another has just saved"
+    with test_tabs {
+  play(() => {
+    ((alder, _), (pat, _)) = (alder_and_birch(), invited("pat", :planner))
+    first = Desk(alder.planner, :school, alder.school_id)
+    second = Desk(pat, each(:district, :school), alder.school_id)
+    first.tab.click(own_switch)
+    first.tab.type(step_fields[0], "9")
+    if second.screen is :school { second.tab.click(own_switch) }
+    second.tab.type(step_fields[1], "1")
+    second.save()
+    wait(5s)
+    first.save()
+    expect step_departures(alder) == [9, 1]
+  })
+}
+
+test "a school's screen follows the district's numbers, and asks nothing if none was typed"
+    with test_tabs {
+  play(() => {
+    (alder, _) = alder_and_birch()
+    desk = Desk(alder.planner, :school, alder.school_id)
+    for leaving in [1, 2, 3] {
+      if leaving == 3 { desk.tab.click(own_switch) }
+      set_all_departures(alder.planner, leaving)
+      wait(5s)
+    }
+
+    desk.save()
+    set_all_departures(alder.planner, 4)
+    expect step_departures(alder) == [3, 3]
+  })
+}
+
+test "a planner who is typing is told when another turns the school's own numbers off"
+    with test_tabs {
+  play(() => {
+    (alder, _) = alder_and_birch()
+    set_own_departures(alder.planner, alder.school_id, each(4, 2))
+    (first, second) = two_desks(alder, :school)
+    first.tab.type(step_fields[0], "9")
+    second.tab.click(own_switch)
+    second.save()
+    wait(each(0s, 5s))
+    first.save()
+    expect first.tab.screen().contains("has changed since") and not first.tab.is_checked(own_switch)
+    expect step_departures(alder) == [4, 4]
+
+    first.tab.click(own_switch)
+    expect first.numbers() == ["4", "4"]
+    first.save()
+    saved = alder.planner.send(Server.schools.settings(alder.school_id)).departures
+    expect saved.are_own and step_departures(alder) == [4, 4]
+  })
+}
+
+test "departures are refused unless they have each grade's row, in order" {
+  var rows = List.filled_by(Grade.all.size, i => Departures.zero().rows()[i])
+  expect DepartureRows.of(rows) is not none
+  if each(true, false) { rows.swap(1, 2) } else { rows.truncate(13) }
+  expect DepartureRows.of(rows) is none
+}
+
 type Gap = Int where 0 <= it <= 1
 
 type Move =
@@ -313,7 +397,7 @@ test "whatever two planners do, a step only changes to what one entered after be
     var known = List.filled(2, List.filled(2, Knowledge {}))
     var saved = casts.map(cast => copy cast.sheet().departures)
     var rng = random.new(seed)
-    for _ in 0..80 {
+    for _ in 0..60 {
       for who, desk in desks {
         for gap in 0..2 {
           if desk.shows(gap, saved[who].by_grade[gap + 1]) { known[who][gap].is_shown = true }

@@ -4,12 +4,11 @@
 import calls { Edit, Seen }
 import csv
 import server/scenarios { TestClient, anonymous, kill, start }
-import ../share/departures { Departures }
 import ../share/figures { Entry, Figures }
 import ../share/forecast { Count }
 import ../share/grades { Grade }
 import ./decisions
-import ./district { set_departures }
+import ./district { at_every_step, replace_own_departures, set_departures }
 import ./main { play }
 import ./overview
 import ./people { invited }
@@ -282,12 +281,6 @@ fn ask_server(cast: Cast, asker: TestClient, request: Request, grades: Size) -> 
   reply.status() < 300
 }
 
-fn set_own_departures(cast: Cast, leaving: Few?) {
-  saved = cast.planner.send(Server.schools.settings(cast.school_id)).own_departures
-  own = leaving.map(it => Departures { by_grade: List.filled(Grade.all.size, Count(it)) })
-  _ = cast.planner.send(Server.schools.set_departures(cast.school_id, Edit.of(saved, own)))
-}
-
 // Returns whether the server allowed it.
 fn set_grades(cast: Cast, grades: Size) -> Bool {
   saved = cast.planner.send(Server.schools.settings(cast.school_id)).profile
@@ -384,7 +377,7 @@ test "the server agrees with a plain model of two schools" (
           district = leaving
         }
         :own_departures(leaving) => {
-          set_own_departures(cast, leaving)
+          replace_own_departures(cast.planner, cast.school_id, leaving.map(it => at_every_step(it)))
           model.own_departures = leaving.map(it => List.filled(model.grades - 1, it))
         }
         :set_in_lottery(is_in) => {

@@ -3,13 +3,12 @@ import csv
 import test_tabs { BrowserTab, css, open_tab, role }
 import server/scenarios { anonymous, kill, start, wait }
 import server/two_worlds
-import ../share/departures { Departures }
 import ../share/figures { Entry, Figures }
 import ../share/forecast { Count }
 import ../share/grades { Grade }
 import ./access { try_closing }
 import ./decisions { accepting, returning }
-import ./district { set_all_departures, set_own_departures }
+import ./district { at_every_step, replace_own_departures, set_all_departures, set_own_departures }
 import ./main { play }
 import ./people { invited }
 import ./school { Profile }
@@ -356,8 +355,7 @@ test "a closed year stays as it was, whatever happens to its schools" with test_
   play(() => {
     (alder, _) = alder_and_birch()
     (planner, id) = (alder.planner, alder.school_id)
-    own = some(Departures { by_grade: List.filled(Grade.all.size, Count(1)) })
-    _ = planner.send(Server.schools.set_departures(id, Edit.of(none, own)))
+    replace_own_departures(planner, id, at_every_step(1))
     var revision = alder.sheet().figures
     revision.entries[1].capacity = 40
     _ = alder.ann.send(alder.saving(revision, :keep_draft))
@@ -373,7 +371,7 @@ test "a closed year stays as it was, whatever happens to its schools" with test_
     profile = planner.send(Server.schools.settings(id)).profile
     changed = Profile { ..profile, name: "Rowan", neighborhood: "Docks", lowest: :grade_1 }
     _ = planner.send(Server.schools.set_profile(id, Edit.of(profile, changed)))
-    _ = planner.send(Server.schools.set_departures(id, Edit.of(own, none)))
+    replace_own_departures(planner, id, none)
     planner.send(Server.schools.set_in_lottery(id, false))
     kill()
     start([])

@@ -2,7 +2,7 @@
 import calls { Edit }
 import fields
 import server/backend { Staff, Tx, User }
-import ../share/departures { Departures }
+import ../share/departures { DepartureRows, Departures }
 import ../share/grades
 import ./access
 import ./account
@@ -38,18 +38,30 @@ fn listed(db: State, id: Str, school: School) -> ListedSchool {
   }
 }
 
+// A school with no numbers of its own has the district's here. So two planners who both give it
+// some start from the same rows, and their edits are merged like any others.
+pub data SchoolDepartures { are_own: Bool, rows: DepartureRows }
+
+fn SchoolDepartures.new(db: State, school: School) -> SchoolDepartures {
+  SchoolDepartures {
+    are_own: school.own_departures is not none,
+    rows: db.departures_at(school).rows(),
+  }
+}
+
 pub data SchoolSettings {
   id: Text,
   profile: Profile,
   principal_ids: List<Text>,
-  own_departures: Departures?,
+  departures: SchoolDepartures,
   is_in_lottery: Bool,
 }
 
 export query settings(staff: Staff, db: State, id: Text) -> SchoolSettings {
-  School { profile, principal_ids, own_departures, is_in_lottery } =
-    access.school_to_manage(db, staff, id)
-  SchoolSettings { id, profile, principal_ids, own_departures, is_in_lottery }
+  school = access.school_to_manage(db, staff, id)
+  School { profile, principal_ids, is_in_lottery, .. } = school
+  departures = SchoolDepartures(db, school)
+  SchoolSettings { id, profile, principal_ids, departures, is_in_lottery }
 }
 
 // Returns the new school's id.
@@ -93,12 +105,13 @@ export mutation set_departures(
   staff: Staff,
   edit db: State,
   id: Text,
-  change: Edit<Departures?>,
-) -> Departures? {
-  school = access.school_to_manage(db, staff, id)
-  own_departures = change.over(school.own_departures)
-  db.schools.put(id, School { ..school, own_departures })
-  own_departures
+  change: Edit<SchoolDepartures>,
+) -> SchoolDepartures {
+  var school = access.school_to_manage(db, staff, id)
+  SchoolDepartures { are_own, rows } = change.over(SchoolDepartures(db, school))
+  school.own_departures = if are_own { Departures.of_rows(rows) } else { none }
+  db.schools.put(id, school)
+  SchoolDepartures(db, school)
 }
 
 export mutation set_in_lottery(staff: Staff, edit db: State, id: Text, is_in_lottery: Bool) {

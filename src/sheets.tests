@@ -6,7 +6,7 @@ import ../share/forecast { Count }
 import ../share/grades { Grade }
 import ./account { signed_in }
 import ./decisions { accepting, returning, taking_back }
-import ./district { set_departures }
+import ./district { replace_own_departures, set_departures }
 import ./main { play }
 import ./people { invited }
 import ./schools { add_school, regrade }
@@ -107,8 +107,7 @@ test "a sheet isn't handed in with a blank, or without the grade that limits it"
 test "a school's own departures take the place of the district's" {
   play(() => {
     cast = Cast()
-    own = Edit.of(none, some(Departures.zero()))
-    _ = cast.planner.send(Server.schools.set_departures(cast.school_id, own))
+    replace_own_departures(cast.planner, cast.school_id, Departures.zero())
     expect cast.hand_in(proposing(11, 0, 0)) fails e and e.message.ends_with("can offer is 10.")
   })
 }

@@ -1,7 +1,8 @@
 // Where a planner sets what applies to every school.
+import calls { Edit }
 import editing { Draft }
 import widgets/toasts
-import ../../src/district
+import ../../src/district { Settings }
 import ../../src/school_year
 import ./departure_fields { DepartureFields }
 import ./layout { Field, Setting, Shell }
@@ -30,19 +31,20 @@ view DistrictScreen() at "/district" in Shell {
       title="Expected departures"
       purpose="How many pupils leave a school's year group as it moves up. A change applies to every sheet at once, unless its school has its own numbers. Accepted places stay as they are."
     >
-      <DepartureFields
-        by_grade={edit @draft.departures.by_grade}
-        lowest={:pre_k}
-        highest={:grade_12}
-      />
+      <DepartureFields rows={edit @draft.departures} lowest={:pre_k} highest={:grade_12}/>
     </Setting>
     <Setting
       title="Due date"
       purpose="Principals see it beside their sheets. A late sheet can still be handed in."
     >
       <Field label="Sheets are due on" type="date" value={edit @draft.due}/>
-      <div><button class="primary">"Save"</button></div>
+      <div><button class="primary" on.click={take_in_others_edits(form)}>"Save"</button></div>
     </Setting>
   </form>
   <YearSettings current={@open_year}/>
 }
+
+// After someone else's save, a form stops the first handler that reads its Edit, even if it has
+// nothing to ask. A click on Save reads it here, so the submit that follows is only stopped by a
+// part that both have changed.
+fn take_in_others_edits(_change: Edit<Settings>) {}

@@ -1,15 +1,13 @@
 // Where a planner keeps one school's details.
 import avatar { Avatar }
+import calls { Edit }
 import editing { Draft }
-import form_state
 import text_search
 import widgets/combobox
 import widgets/dialog
 import widgets/toasts
-import ../../share/departures { Departures }
-import ../../src/district
 import ../../src/people { Person }
-import ../../src/schools { SchoolSettings }
+import ../../src/schools { SchoolDepartures, SchoolSettings }
 import ./departure_fields { DepartureFields }
 import ./layout { Setting, Shell }
 import ./profile_fields { ProfileFields }
@@ -17,7 +15,6 @@ import ./profile_fields { ProfileFields }
 view SchoolScreen(id: Text) at "/schools/{id}" in Shell {
   live school = await Server.schools.settings(id)
   live everyone = await Server.people.list()
-  live shared = await Server.district.settings()
 
   <title>{@school.profile.name}</title>
   <header>
@@ -34,7 +31,7 @@ view SchoolScreen(id: Text) at "/schools/{id}" in Shell {
     title="Expected departures"
     purpose="The district's numbers apply, unless this school loses more or fewer pupils than most."
   >
-    <DeparturesForm school={@school} usual={@shared.departures}/>
+    <DeparturesForm school={@school}/>
   </Setting>
   <Setting
     title="Taking part"
@@ -105,25 +102,21 @@ view Principals(school: SchoolSettings, everyone: [Person]) {
   <small class="muted">"Someone new? " <a href="/people">"Invite them"</a> " first."</small>
 }
 
-view DeparturesForm(school: SchoolSettings, usual: Departures) {
-  var draft = Draft.of(school.own_departures)
-  var last_profile = school.profile
+view DeparturesForm(school: SchoolSettings) {
+  var draft = Draft.of(school.departures)
+  live are_own = @draft.are_own.value() else false
 
-  // A draft that has been typed in holds on to all its numbers, even those that had no field.
-  task start_gained_steps {
-    restart on school.profile
+  // A draft holds on to what was typed for a step, even once that has no field.
+  task drop_hidden_typing {
+    restart on @are_own, school
 
-    (saved, had) = (school.own_departures else usual, copy @last_profile)
-    @last_profile = school.profile
-    if not @draft.is_on() or not form_state.is_dirty("departures") { return }
-    for step in Int(school.profile.lowest)..Int(school.profile.highest) {
-      is_gained = step < Int(had.lowest) or step >= Int(had.highest)
-      if is_gained { @draft.by_grade[step].set(saved.by_grade[step]) }
+    for step, row in school.departures.rows {
+      has_field = @are_own and Int(school.profile.lowest) <= step < Int(school.profile.highest)
+      if not has_field { @draft.rows[step].leaving.set(row.leaving) }
     }
   }
 
   <form
-    id="departures"
     edits={edit @draft}
     key={school.id}
     on.submit={
@@ -132,26 +125,27 @@ view DeparturesForm(school: SchoolSettings, usual: Departures) {
     }
   >
     <label>
-      <input
-        type="checkbox"
-        role="switch"
-        checked={@draft.is_on()}
-        on.change={@draft.set(
-          if checked { some(copy (school.own_departures else usual)) } else { none }
-        )}
-      />
+      <input type="checkbox" role="switch" checked={edit @draft.are_own}/>
       "This school has its own numbers"
     </label>
-    if @draft.is_on() {
+    if @are_own {
       <DepartureFields
-        by_grade={edit @draft.by_grade}
+        rows={edit @draft.rows}
         lowest={school.profile.lowest}
         highest={school.profile.highest}
       />
     }
-    <footer><button>"Save departures"</button></footer>
+    <footer>
+      <button on.click={if @are_own { take_in_others_edits(form) }}>
+        "Save departures"
+      </button>
+    </footer>
   </form>
 }
+
+// As on the District screen. It's skipped while the switch is off, so that a planner who was typing
+// is told if someone else has turned that off.
+fn take_in_others_edits(_change: Edit<SchoolDepartures>) {}
 
 view TakingPart(school: SchoolSettings) {
   fn take_out() {
