@@ -4,6 +4,7 @@ import test_tabs { BrowserTab, css, open_tab }
 import time
 import server/scenarios { TestClient, anonymous, kill, start, wait }
 import ../share/carrying { in_short }
+import ../share/forecast { Count }
 import ./account { signed_in }
 import ./decisions { accepting, returning, taking_back }
 import ./district { Settings, set_all_departures }
@@ -346,6 +347,62 @@ test "a draft that's saved while a planner is being asked isn't dropped unannoun
     expect office.has_text(css("dialog"), "1 school has a saved draft")
     office.click("Close and open 2028–29")
     expect alder.closes() == 1
+  })
+}
+
+// Alder's accepted figures, with another capacity in Grade 2.
+fn draft_grade_2(alder: Cast, capacity: Count) {
+  figures = from_kindergarten([(2, 30, 26), (20, 28, 8), (21, capacity, 3)])
+  _ = alder.ann.send(alder.saving(figures, :keep_draft))
+}
+
+// Opens the confirmation of a close, and gives its text.
+fn ask_to_close(office: BrowserTab) -> Text {
+  wait(5s)
+  office.click("Close the year")
+  office.texts(css("dialog")).join(" ")
+}
+
+test "a planner is told of the places with no room, and closes only on the numbers they were told"
+    with test_tabs {
+  play(() => {
+    (alder, birch) = alder_and_birch()
+    birch.hand_in(birchs_figures())
+    birch.planner.send(accepting(birch))
+    office = alder.planner.open_tab("/district")
+    expect not ask_to_close(office).contains("room")
+    office.click("Cancel")
+
+    alder.planner.send(returning(alder))
+    draft_grade_2(alder, 8)
+    question = ask_to_close(office)
+    expect question.contains("1 school has a saved draft, revision or returned sheet")
+    expect question.contains("There's no room for 29 public places at 1 school.")
+    draft_grade_2(alder, 20)
+    wait(each(0s, 5s))
+    office.click("Close and open 2028–29")
+    expect office.has_text(css("body"), "has changed since") and alder.closes() == 0
+
+    expect ask_to_close(office).contains("There's no room for 13 public places at 1 school.")
+    office.click("Close and open 2028–29")
+    recorded = anonymous().send(Server.places.closed(2027)).schools[0].places
+    expect recorded.map(line => (line.places, line.in_doubt)) == [(26, 0), (8, 0), (3, 0)]
+    expect_not_started(alder, "–/30/– 26/28/– 24/26/–")
+  })
+}
+
+test "a close tells of an accepted sheet's places with no room, while its school is in the lottery"
+    with test_tabs {
+  play(() => {
+    (alder, birch) = alder_and_birch()
+    birch.hand_in(birchs_figures())
+    birch.planner.send(accepting(birch))
+    set_all_departures(alder.planner, 1)
+    office = alder.planner.open_tab("/district")
+    expect ask_to_close(office).contains("There's no room for 1 public place at 1 school.")
+    office.click("Cancel")
+    alder.planner.send(Server.schools.set_in_lottery(alder.school_id, false))
+    expect not ask_to_close(office).contains("room")
   })
 }
 
