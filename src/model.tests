@@ -311,6 +311,13 @@ fn compare_record(year: Int, expected: [(List<Count>, List<Int>)]) {
   ) == expected
 }
 
+fn compare_closing(planner: TestClient, models: [Model], district: Few) {
+  asked = planner.send(Server.school_year.current()).closing
+  outdated = models.filter(it => it.is_in_lottery).map(it => it.outdated(district))
+  expect asked.outdated_places == outdated.sum()
+  expect asked.outdated_schools == outdated.count(places => places > 0)
+}
+
 fn compare_sheet(cast: Cast, model: Model, district: Few) {
   summaries = cast.ann.send(Server.overview.all()).summaries
   expect summaries.size == if model.is_in_lottery { 1 } else { 0 }
@@ -406,6 +413,7 @@ test "the server agrees with a plain model of two schools" (
       }
 
       compare_directory(casts, models, district)
+      compare_closing(cast.planner, models, district)
       for i, record in records { compare_record(2027 + i, record) }
       for i, each_model in models { compare_sheet(casts[i], each_model, district) }
     }

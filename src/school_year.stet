@@ -14,8 +14,17 @@ import ./state { ClosedYear, State }
 import ./year_rules
 
 // What a planner confirms. `awaited` counts the schools in the lottery that have no accepted
-// places, and `dropped` those whose draft, revision or returned sheet would go.
-pub data Closing { year: Int?, closes: Size, awaited: Int, dropped: Int }
+// places, and `dropped` those whose draft, revision or returned sheet would go. The last two
+// count the public places that staff are warned have no room, and their schools. A tab from an
+// earlier build told of none.
+pub data Closing {
+  year: Int?,
+  closes: Size,
+  awaited: Int,
+  dropped: Int,
+  outdated_places: Int = 0,
+  outdated_schools: Int = 0,
+}
 
 fn Closing.new(db: State, folders: [Folder]) -> Closing {
   Closing {

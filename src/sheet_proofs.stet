@@ -8,6 +8,7 @@ import ../share/figures { Figures }
 import ./access
 import ./decision_mail
 import ./decisions { Reason }
+import ./overview
 import ./revisions
 import ./roles
 import ./school_year { Closing }
@@ -133,4 +134,21 @@ pub fn closing(staff: Staff, edit db: State, edit tx: Tx, seen: Seen<Closing>) {
   }
 
   school_year.close(staff, edit db, edit tx, seen)
+}
+
+// A year only closes if its planner was told of every place that their overview warns of.
+pub fn closing_tells_of_warnings(
+  staff: Staff,
+  edit db: State,
+  edit tx: Tx,
+  seen: Seen<Closing>,
+) -> ProofOnly<Bool> {
+  claim if succeeds { result }
+
+  summaries = overview.all(User.of_staff(staff), db).summaries
+  school_year.close(staff, edit db, edit tx, seen)
+  proof_only(
+    seen.value.outdated_places == summaries.sum(it => it.outdated)
+      and seen.value.outdated_schools == summaries.count(it => it.outdated > 0)
+  )
 }
