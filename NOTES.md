@@ -64,6 +64,7 @@ Closing a year is the only exception to who changes a sheet or its public places
   first close, and each close then opens the next year, all at once and for good.
 - A year isn't closed if it has no name, if visitors see no school, or if a school in the lottery has
   its sheet with the planner.
+- No year closes without its planner being told of every public place that has the warning of no room.
 - A closed year shows exactly what visitors saw when it closed, whatever happens later.
 - No place is public in a year unless it was handed in and accepted in that year.
 - A new year has no public places and no due date, and every sheet is "Not started". Schools, people
@@ -84,8 +85,9 @@ Closing a year is the only exception to who changes a sheet or its public places
 - A year reads "2027–28" on the list, the overview and each sheet. Its name can't be left blank once
   it's given. Closing 2100–01 opens 2101–02, since only naming has a limit.
 - The confirmation of a close counts the schools in the lottery that have no accepted places, and
-  those with a draft, revision or returned sheet to be dropped. If a count or the name changes while
-  the planner is being asked, nothing closes, and they can ask again.
+  those with a draft, revision or returned sheet to be dropped. If any has the warning of no room, it
+  also counts those schools and their places, though that doesn't stop the close. If a count or the
+  name changes while the planner is being asked, nothing closes, and they can ask again.
 - A closed year's list is at /years/2027, is marked as closed, and has no schools still to come. Its
   download is places-2027-28.csv. A named year counts the schools to come even while it lists none.
 - Unsaved typing from a closed year is only listed under the new sheet, to copy or discard. The

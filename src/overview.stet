@@ -37,6 +37,11 @@ pub data Overview {
 }
 
 export query all(user: User, db: State) -> Overview {
+  claim if succeeds {
+    result.summaries.map(it => it.outdated)
+      == access.folders(db, user).map(it => outdated_places(db, it))
+  }
+
   folders = access.folders(db, user)
   Overview {
     summaries: folders.map(folder => summary(db, folder)),
@@ -48,8 +53,8 @@ export query all(user: User, db: State) -> Overview {
 
 fn summary(db: State, folder: Folder) -> Summary {
   Review { figures, departures, .. } = Review(db, folder)
-  (forecast, published) = (figures.forecast(departures), db.offers.get(folder.id)?.places)
-  totals = forecast.map(it => verdict.totals(it))
+  published = db.offers.get(folder.id)?.places
+  totals = figures.forecast(departures).map(it => verdict.totals(it))
   Summary {
     id: folder.id,
     name: folder.school.profile.name,
@@ -59,12 +64,18 @@ fn summary(db: State, folder: Folder) -> Summary {
     too_many: totals?.too_many else 0,
     crowded_groups: totals?.crowded_groups else 0,
     published: published.map(lines => lines.sum(line => Int(line.places))),
-    outdated: verdict.outdated_places(
-      published else [],
-      sheets.accepted_forecast(db, folder.school, folder.sheet(db)),
-      forecast,
-    ),
+    outdated: outdated_places(db, folder),
   }
+}
+
+// How many of a school's public places its staff are warned have no room.
+pub fn outdated_places(db: State, folder: Folder) -> Int {
+  Review { figures, departures, .. } = Review(db, folder)
+  verdict.outdated_places(
+    db.offers.get(folder.id)?.places else [],
+    sheets.accepted_forecast(db, folder.school, folder.sheet(db)),
+    figures.forecast(departures),
+  )
 }
 
 // Leaves out the grades that none of the schools has.

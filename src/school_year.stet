@@ -6,6 +6,7 @@ import ../share/carrying
 import ../share/figures { Figures }
 import ../share/years { FirstYear, Years }
 import ./access { Folder }
+import ./overview
 import ./places
 import ./roles
 import ./sheet { Sheet, Step }
@@ -27,11 +28,14 @@ pub data Closing {
 }
 
 fn Closing.new(db: State, folders: [Folder]) -> Closing {
+  outdated = folders.map(it => overview.outdated_places(db, it))
   Closing {
     year: db.years.open(),
     closes: db.years.closes,
     awaited: folders.count(it => not db.offers.has(it.id)),
     dropped: folders.count(it => sheets.status_of(db, it) is :draft | :revising | :returned),
+    outdated_places: outdated.sum(),
+    outdated_schools: outdated.count(places => places > 0),
   }
 }
 

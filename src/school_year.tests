@@ -230,6 +230,23 @@ test "a close is refused if it would drop more than its confirmation said, or ha
   })
 }
 
+test "a close is refused if the same number of places with no room are now at more schools" {
+  play(() => {
+    (alder, birch) = alder_and_birch()
+    birch.hand_in(birchs_figures())
+    birch.planner.send(accepting(birch))
+    draft_grade_2(alder, 21)
+    _ = birch.ann.send(birch.saving(from_kindergarten([(10, 20, 5), (10, 15, 5)]), :keep_draft))
+    (stale, asked) = (closing(alder), open_year(alder).closing)
+    expect (asked.outdated_places, asked.outdated_schools) == (11, 1)
+
+    draft_grade_2(alder, 22)
+    _ = birch.ann.send(birch.saving(from_kindergarten([(10, 20, 5), (10, 12, 5)]), :keep_draft))
+    expect open_year(alder).closing == Closing { ..asked, outdated_schools: 2 }
+    expect alder.planner.send(stale) fails e and e.code == "changed_elsewhere"
+  })
+}
+
 test "of two planners who close at the same moment, one is told that the year has closed" {
   play(() => {
     ((alder, _), (pat, _)) = (alder_and_birch(), invited("pat", :planner))

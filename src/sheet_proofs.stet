@@ -145,10 +145,10 @@ pub fn closing_tells_of_warnings(
 ) -> ProofOnly<Bool> {
   claim if succeeds { result }
 
-  summaries = overview.all(User.of_staff(staff), db).summaries
+  warnings = overview.all(User.of_staff(staff), db).summaries.map(it => it.outdated)
   school_year.close(staff, edit db, edit tx, seen)
   proof_only(
-    seen.value.outdated_places == summaries.sum(it => it.outdated)
-      and seen.value.outdated_schools == summaries.count(it => it.outdated > 0)
+    seen.value.outdated_places == warnings.sum()
+      and seen.value.outdated_schools == warnings.count(places => places > 0)
   )
 }

@@ -56,6 +56,7 @@ fn close_year(asked: Closing) {
   year = asked.year else return
   detail = "{asked.awaited.with_noun("school has", "schools have")} no accepted places. "
     + "{asked.dropped.with_noun("school has", "schools have")} a saved draft, revision or returned sheet that will be dropped. "
+    + no_room_warning(asked)
     + "That only counts schools in the lottery, and any others start blank. This can't be undone."
   if not await dialog.confirm(
     "Close {year_text(year)}?",
@@ -69,4 +70,10 @@ fn close_year(asked: Closing) {
   // allow(unchecked-edit): `asked` is what the question said, however the screen has changed since.
   await Server.school_year.close(Seen.of(asked))
   toasts.show("{year_text(year)} is closed.", kind: :success)
+}
+
+fn no_room_warning(asked: Closing) -> Text {
+  if asked.outdated_places == 0 { return "" }
+  places = asked.outdated_places.with_noun("public place", "public places")
+  "There's no room for {places} at {asked.outdated_schools.with_noun("school", "schools")}. "
 }
