@@ -118,7 +118,8 @@ Closing a year is the only exception to who changes a sheet or its public places
 - A school can discard 50 revisions since the planner's last decision. It can still hand in the next.
 - Two planners' changes to different steps are both kept, with no question. If they changed the same
   step, the later one is shown the other's number, and chooses for that step alone. A Save from a
-  screen that hasn't yet had the other's change is refused once, and brings it in.
+  screen that hasn't yet had the other's change is refused once, and brings it in. A number that's
+  changed and then changed back to the one that a planner typed over counts as unchanged.
 - What was typed for a school's step is dropped if the school loses that step, or its own numbers are
   turned off.
 - New departures apply to every sheet at once. A sheet that they put over its limit can't be

@@ -343,18 +343,26 @@ fn any_move(edit rng: random.Rng) -> Move {
   }
 }
 
-// What a planner has entered for a step, and whether they've been shown its saved number.
-data Knowledge { entered: Text? = none, is_shown: Bool = false }
+// What a planner has entered for a step, the saved number that they typed over, and any that
+// they've been shown since. A number that was changed and changed back is still one that they were
+// shown.
+data Knowledge { entered: Count? = none, shown: List<Count> = [] }
 
-fn Desk.has_fields(self) -> Bool { @tab.is_visible(step_fields[0]) }
+fn Desk.has_fields(self) -> Bool { @tab.count(css(".departure-fields")) > 0 }
 
 fn Desk.beside(self, gap: Gap) -> Text {
   position = gap + if @screen is :district { 2 } else { 1 }
   @tab.texts(css(".departure-fields > :nth-child({position}) .field-error")).join(" ")
 }
 
-fn Desk.shows(self, gap: Gap, number: Count) -> Bool {
-  @has_fields() and (@numbers()[gap] == "{number}" or @beside(gap).contains("“{number}”"))
+fn Desk.look(self, gap: Gap, saved: Count, edit known: Knowledge) {
+  if not @has_fields() { return }
+  is_in_field = @tab.value(step_fields[gap]) == "{saved}"
+  if is_in_field and known.entered != saved {
+    known.shown = [saved]
+  } else if is_in_field or @beside(gap).contains("“{saved}”") {
+    known.shown.push(saved)
+  }
 }
 
 // A move that needs a field turns the school's own numbers on if there's none.
@@ -362,7 +370,7 @@ fn Desk.make(self, move: Move, edit known: List<Knowledge>) {
   match move {
     :enter(gap, number) | :enter_and_save(gap, number) if @has_fields() => {
       @tab.type(step_fields[gap], "{number}")
-      known[gap].entered = "{number}"
+      known[gap].entered = number
       if move is :enter_and_save(_, _) { @save() }
     }
     :clear(gap) if @has_fields() => @tab.type(step_fields[gap], "")
@@ -400,7 +408,7 @@ test "whatever two planners do, a step only changes to what one entered after be
     for _ in 0..60 {
       for who, desk in desks {
         for gap in 0..2 {
-          if desk.shows(gap, saved[who].by_grade[gap + 1]) { known[who][gap].is_shown = true }
+          desk.look(gap, saved[who].by_grade[gap + 1], edit known[who][gap])
         }
       }
 
@@ -409,15 +417,13 @@ test "whatever two planners do, a step only changes to what one entered after be
       for who, cast in casts {
         now = copy cast.sheet().departures
         for gap in 0..2 {
-          if now.by_grade[gap + 1] == saved[who].by_grade[gap + 1] { continue }
+          (was, number) = (saved[who].by_grade[gap + 1], now.by_grade[gap + 1])
 
           // Turning a school's own numbers off is the one way to drop them unseen.
-          if who == mover and desks[who].has_fields() {
-            expect known[who][gap]
-              == Knowledge { entered: "{now.by_grade[gap + 1]}", is_shown: true }
+          if number != was and who == mover and desks[who].has_fields() {
+            expect known[who][gap].entered == number and known[who][gap].shown.has(was)
+            known[who][gap].shown = [number]
           }
-
-          known[who][gap].is_shown = false
         }
 
         saved[who] = now
