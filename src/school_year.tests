@@ -72,8 +72,8 @@ test "a principal and a visitor can't name the year" {
 
 // ## Closing
 
-// Alder is accepted, and Birch hasn't started. There's a due date, and 4 leave at every step.
-fn unnamed_schools() -> (Cast, Cast) {
+// Alder is accepted. There's a due date, and 4 leave at every step.
+pub fn unnamed_alder() -> Cast {
   (planner, (ann, ann_id)) = (signed_in("admin"), invited("ann"))
   alder = Cast { planner, ann, ann_id, school_id: add_school(planner, "Alder") }
   planner.send(Server.schools.add_principal(alder.school_id, ann_id))
@@ -83,6 +83,12 @@ fn unnamed_schools() -> (Cast, Cast) {
   _ = planner.send(Server.district.save(Edit.of(saved, with_due_date)))
   alder.hand_in(from_kindergarten([(2, 30, 26), (20, 28, 8), (21, 26, 3)]))
   planner.send(accepting(alder))
+  alder
+}
+
+// Birch is there too, and hasn't started.
+fn unnamed_schools() -> (Cast, Cast) {
+  alder = unnamed_alder()
   (copy alder, alder.with_small_school("Birch"))
 }
 
