@@ -1,5 +1,6 @@
 // Finding a school in a list, by the search or the neighborhood filter.
 import test_tabs { BrowserTab, css, open_tab, role }
+import unicode
 import server/scenarios { wait }
 import ./decisions { accepting }
 import ./main { play }
@@ -68,5 +69,96 @@ test "a planner's search finds no school by its range of grades" {
     tab = numbered_schools().planner.open_tab("/schools")
     expect search(tab, "PS 1") == ["PS 1", "PS 10"]
     expect search(tab, "ann north") == ["Alder"]
+  })
+}
+
+// Their digits and letters are also in the dates, counts and grades that are listed beside them.
+const awkward_schools: [(Str, Str)] = [
+  ("PS 1", "Harbor"),
+  ("PS 10", "north side"),
+  ("PS 2027", "Zone 37"),
+  ("École 1,000", "Marché"),
+  ("Room 1000", "NORTHSIDE"),
+  ("Unit 1.5", ""),
+  ("St. Mark's K–1", "Ward 1,5"),
+]
+
+const odd_searches: [Str] = [
+  "",
+  "  ",
+  "ECOLE",
+  "marche",
+  "hárbor",
+  "ps1",
+  "1harbor",
+  "northside",
+  "side north",
+  "1,000",
+  "1000",
+  "1.000",
+  "1.5",
+  "1,5",
+  "15",
+  "01",
+  "2027-03-01",
+  "k-1",
+  "ps\u{a0}10",
+  "ps\t10",
+  "\u{3000}ps",
+]
+
+fn simplified(text: Str) -> Text {
+  var plain = unicode.lower(text)
+  for (accented, bare) in [("é", "e"), ("á", "a")] { plain = plain.replace(accented, bare) }
+  for space in ["\u{a0}", "\u{3000}", "\t"] { plain = plain.replace(space, " ") }
+  plain
+}
+
+// Tries each word that the rows show, so it also covers a column that's added later. `others` is
+// what else every row may be found by.
+fn expect_found_only_by_names(tab: BrowserTab, others: Str, has_neighborhoods: Bool = true) {
+  shown = tab.texts(css("tbody td")).join(" ").words().list().map(word => word.utf8_lossy())
+  everyone = awkward_schools + [("Alder"[..], "Northside"[..])]
+  for typed in Set.of(shown + odd_searches.map(it => Text(it))) {
+    wanted = simplified(typed).split(' ').list().map(word => Text(word))
+    matches = everyone.filter(((name, neighborhood)) => {
+      text = simplified("{name} {if has_neighborhoods { neighborhood } else { "" }} {others}")
+      wanted.all(word => text.contains(word))
+    })
+
+    expect (typed, search(tab, typed).sorted()) == (typed, matches.map(it => Text(it.0)).sorted())
+  }
+}
+
+test "a visitor finds a school exactly when each word is in its name or neighborhood" {
+  set_time_limit(2m)
+  play(() => {
+    (is_closed, hides_column) = each((false, false), (true, false), (false, true))
+    tab = visitors_list(alder_among(awkward_schools), is_closed)
+    if hides_column {
+      tab.click("Columns")
+      tab.click(role(:checkbox, "Neighborhood"))
+      tab.press("escape")
+    }
+
+    expect_found_only_by_names(tab, "")
+  })
+}
+
+test "a planner finds a school exactly by its name, neighborhood and principals" {
+  set_time_limit(2m)
+  play(() => {
+    expect_found_only_by_names(alder_among(awkward_schools).planner.open_tab("/schools"), "ann")
+  })
+}
+
+test "a planner finds a sheet exactly by its school's name and its status" {
+  set_time_limit(2m)
+  play(() => {
+    expect_found_only_by_names(
+      alder_among(awkward_schools).planner.open_tab("/sheets"),
+      "accepted",
+      has_neighborhoods: false,
+    )
   })
 }
