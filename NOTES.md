@@ -21,6 +21,8 @@
 - An **admin** is a planner who can also give out roles.
 
 ### Places
+- A visitor's search lists every school that has each typed word in its name or neighborhood, whatever
+  the capitals and accents, and no other. That goes for closed years too.
 - The most that a grade can offer is the smallest spare capacity that its year group meets, in that
   grade or any later one, and never below zero.
 - A grade's enrollment is the year group that its new pupils would join. Those are the pupils
@@ -94,6 +96,7 @@ Closing a year is the only exception to who changes a sheet or its public places
   District form starts over too. Mail about a decision that's still waiting at a close is still sent.
 - Carried figures are marked as estimates until a principal first saves. Later changes of departures
   don't rework them.
+- A search takes a hyphen for a dash. A planner's finds nothing by a count or a range of grades.
 - On a wide screen, the list lines each grade up from school to school.
 - A draft may have blanks and too many places. Its limits show once every enrollment and capacity is
   there.

@@ -88,9 +88,9 @@ view SummaryTable(summaries: List<Summary>) {
   live columns = [
     data_table.column("name", "School"),
     data_table.column("status", "Status", options: @statuses, cell_class: "card-top"),
-    data_table.column("proposed", "Proposed"),
-    data_table.column("could_add", "Could offer more"),
-    data_table.column("published", "Visitors see"),
+    data_table.column("proposed", "Proposed", searchable: false),
+    data_table.column("could_add", "Could offer more", searchable: false),
+    data_table.column("published", "Visitors see", searchable: false),
     data_table.column("warnings", "Warnings", cell_class: "wrap", has_data: false),
   ]
   live table = data_table.table(

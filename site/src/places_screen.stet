@@ -2,7 +2,8 @@
 import fields
 import icons { Icon }
 import locale
-import extra/data_table { DataTable }
+import text_search
+import extra/data_table { DataTable, Query }
 import ../../share/grades { Grade }
 import ../../share/years { Years, year_text }
 import ../../src/doubt { PublicGrade }
@@ -97,6 +98,10 @@ data Row {
 
 Row is fields.Fields
 
+fn Row.has_words(self, words: [Text]) -> Bool {
+  words.all(word => text_search.contains("{@name} {@neighborhood}", word))
+}
+
 // This is none if the school doesn't have the chosen grade.
 fn row_for(school: PublicSchool, grade: Grade?) -> Row? {
   counted = school.places.filter(line => grade is none or line.grade == grade)
@@ -146,11 +151,16 @@ view SchoolTable(rows: List<Row>, grade: Grade?, download: Href) {
   live columns = [
     data_table.column("name", "School", cell_class: "wrap"),
     data_table.column("neighborhood", "Neighborhood", filter: true),
-    data_table.column("places", grade.map(it => "{it.label} places") else "Places"),
+    data_table.column("places", grade.map(it => "{it.label} places") else "Places", searchable: false),
     data_table.column("grades", "By grade", cell_class: "wrap", has_data: false),
-    data_table.column("accepted_at", "Accepted"),
+    data_table.column("accepted_at", "Accepted", searchable: false),
   ]
-  live table = data_table.table(rows, row => row.id, @columns, default_sort: "name")
+  var query = Query {}
+
+  // By itself, the table would also read a word as a number, and find "1000" by "1,000".
+  live words = @query.search_words()
+  live matching = rows.filter(row => row.has_words(@words))
+  live table = data_table.table(@matching, row => row.id, @columns, @query, default_sort: "name", on.query: @query = value)
   live found = @table.matching_rows()
 
   // Every school's strip has a column for each grade from the list's first to its last.

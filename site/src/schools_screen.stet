@@ -14,7 +14,7 @@ view SchoolsScreen() at "/schools" in Shell {
   live columns = [
     data_table.column("name", "School"),
     data_table.column("neighborhood", "Neighborhood", filter: true),
-    data_table.column("grades", "Grades", sortable: false),
+    data_table.column("grades", "Grades", sortable: false, searchable: false),
     data_table.column("principals", "Principals"),
   ]
   live table = data_table.table(@listed, school => school.id, @columns, default_sort: "name")
