@@ -255,6 +255,21 @@ test "a planner who changed the same step is shown the other's number, and choos
   })
 }
 
+test "a planner who has typed over a number is shown it, even if it's put back as it first was"
+    with test_tabs {
+  play(() => {
+    (first, second) = two_desks(alder_and_birch().0, :district)
+    first.tab.type(step_fields[1], "2")
+    for number in ["1", "4"] {
+      second.tab.type(step_fields[0], number)
+      second.save()
+      wait(5s)
+      first.tab.type(step_fields[0], "9")
+      expect first.beside(0) == "Saved: {number}"
+    }
+  })
+}
+
 test "a planner who gives a school its own numbers keeps what another has just saved"
     with test_tabs {
   play(() => {
@@ -352,7 +367,7 @@ fn Desk.has_fields(self) -> Bool { @tab.count(css(".departure-fields")) > 0 }
 
 fn Desk.beside(self, gap: Gap) -> Text {
   position = gap + if @screen is :district { 2 } else { 1 }
-  @tab.texts(css(".departure-fields > :nth-child({position}) .field-error")).join(" ")
+  @tab.texts(css(".departure-fields > :nth-child({position}) small")).join(" ")
 }
 
 fn Desk.look(self, gap: Gap, saved: Count, edit known: Knowledge) {
