@@ -358,11 +358,6 @@ fn any_move(edit rng: random.Rng) -> Move {
   }
 }
 
-// What a planner has entered for a step, the saved number that they typed over, and any that
-// they've been shown since. A number that was changed and changed back is still one that they were
-// shown.
-data Knowledge { entered: Count? = none, shown: List<Count> = [] }
-
 fn Desk.has_fields(self) -> Bool { @tab.count(css(".departure-fields")) > 0 }
 
 fn Desk.beside(self, gap: Gap) -> Text {
@@ -370,22 +365,17 @@ fn Desk.beside(self, gap: Gap) -> Text {
   @tab.texts(css(".departure-fields > :nth-child({position}) small")).join(" ")
 }
 
-fn Desk.look(self, gap: Gap, saved: Count, edit known: Knowledge) {
-  if not @has_fields() { return }
-  is_in_field = @tab.value(step_fields[gap]) == "{saved}"
-  if is_in_field and known.entered != saved {
-    known.shown = [saved]
-  } else if is_in_field or @beside(gap).contains("“{saved}”") {
-    known.shown.push(saved)
-  }
+// What a step's field has, and what's written under it.
+fn Desk.shown(self, gap: Gap) -> (Text, Text) {
+  if @has_fields() { (@tab.value(step_fields[gap]), @beside(gap)) } else { ("", "") }
 }
 
 // A move that needs a field turns the school's own numbers on if there's none.
-fn Desk.make(self, move: Move, edit known: List<Knowledge>) {
+fn Desk.make(self, move: Move, edit entered: List<Count?>) {
   match move {
     :enter(gap, number) | :enter_and_save(gap, number) if @has_fields() => {
       @tab.type(step_fields[gap], "{number}")
-      known[gap].entered = number
+      entered[gap] = number
       if move is :enter_and_save(_, _) { @save() }
     }
     :clear(gap) if @has_fields() => @tab.type(step_fields[gap], "")
@@ -404,7 +394,7 @@ fn Desk.make(self, move: Move, edit known: List<Knowledge>) {
   }
 }
 
-test "whatever two planners do, a step only changes to what one entered after being shown its number" (
+test "whatever two planners do, a step only changes to what one entered with its number on screen" (
   seed: u16,
 ) with test_tabs {
   set_time_limit(5m)
@@ -417,31 +407,21 @@ test "whatever two planners do, a step only changes to what one entered after be
 
     // Birch has no numbers of its own, so its sheet has the district's.
     casts = desks.map(desk => if desk.screen is :district { copy birch } else { copy alder })
-    var known = List.filled(2, List.filled(2, Knowledge {}))
-    var saved = casts.map(cast => copy cast.sheet().departures)
+    var entered = List.filled(2, List<Count?>.filled(2, none))
     var rng = random.new(seed)
     for _ in 0..60 {
-      for who, desk in desks {
-        for gap in 0..2 {
-          desk.look(gap, saved[who].by_grade[gap + 1], edit known[who][gap])
-        }
-      }
-
       mover = rng.below(2)
-      desks[mover].make(any_move(edit rng), edit known[mover])
-      for who, cast in casts {
-        now = copy cast.sheet().departures
-        for gap in 0..2 {
-          (was, number) = (saved[who].by_grade[gap + 1], now.by_grade[gap + 1])
+      (desk, cast) = (desks[mover], casts[mover])
+      (before, shown) = (copy cast.sheet().departures, [desk.shown(0), desk.shown(1)])
+      desk.make(any_move(edit rng), edit entered[mover])
+      after = copy cast.sheet().departures
+      for gap, (field, beside) in shown {
+        (was, now) = (before.by_grade[gap + 1], after.by_grade[gap + 1])
 
-          // Turning a school's own numbers off is the one way to drop them unseen.
-          if number != was and who == mover and desks[who].has_fields() {
-            expect known[who][gap].entered == number and known[who][gap].shown.has(was)
-            known[who][gap].shown = [number]
-          }
-        }
-
-        saved[who] = now
+        // Turning a school's own numbers off is the one way to drop them unseen.
+        if now == was or not desk.has_fields() { continue }
+        expect entered[mover][gap] == now
+        expect field == "{was}" or beside.contains("{was}")
       }
 
       if rng.chance(0.5) { wait(5s) }
