@@ -121,8 +121,9 @@ Closing a year is the only exception to who changes a sheet or its public places
 - A school can discard 50 revisions since the planner's last decision. It can still hand in the next.
 - Two planners' changes to different steps are both kept, with no question. If they changed the same
   step, the later one is shown the other's number, and chooses for that step alone. A Save from a
-  screen that hasn't yet had the other's change is refused once, and brings it in. A number that's
-  changed and then changed back to the one that a planner typed over counts as unchanged.
+  screen that hasn't yet had the other's change is refused once, and brings it in.
+- A step that's been typed in has its saved number under it, as in "Saved: 4". If another planner
+  changes that and then puts it back, it's shown there but not asked about.
 - What was typed for a school's step is dropped if the school loses that step, or its own numbers are
   turned off.
 - New departures apply to every sheet at once. A sheet that they put over its limit can't be

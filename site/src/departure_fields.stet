@@ -3,7 +3,7 @@ import editing { Draft }
 import ../../share/departures { DepartureRows }
 import ../../share/grades { Grade }
 
-pub view DepartureFields(edit rows: Draft<DepartureRows>, lowest: Grade, highest: Grade) {
+pub view DepartureFields(edit rows: Draft<DepartureRows>, saved: DepartureRows, lowest: Grade, highest: Grade) {
   <div class="departure-fields">
     for i in Int(lowest)..Int(highest) {
       (from, to) = (Grade.all[i], Grade.all[i + 1])
@@ -17,6 +17,11 @@ pub view DepartureFields(edit rows: Draft<DepartureRows>, lowest: Grade, highest
             value={edit @rows[i].leaving}
           />
         </label>
+
+        // The form asks about another planner's number, but not if that's the one it began with.
+        if @rows[i].leaving.value() != saved[i].leaving {
+          <small class="muted">"Saved: {saved[i].leaving}"</small>
+        }
       </div>
     }
   </div>

@@ -131,6 +131,7 @@ view DeparturesForm(school: SchoolSettings) {
     if @are_own {
       <DepartureFields
         rows={edit @draft.rows}
+        saved={school.departures.rows}
         lowest={school.profile.lowest}
         highest={school.profile.highest}
       />
