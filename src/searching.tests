@@ -1,7 +1,7 @@
 // Finding a school in a list, by the search or the neighborhood filter.
 import test_tabs { BrowserTab, css, open_tab, role }
 import unicode
-import server/scenarios { wait }
+import server/scenarios { anonymous, wait }
 import ./decisions { accepting }
 import ./main { play }
 import ./school { Profile }
@@ -144,5 +144,38 @@ test "a planner finds a sheet exactly by its school's name and its status" {
       "accepted",
       has_neighborhoods: false,
     )
+  })
+}
+
+// ## The neighborhood filter
+
+const filter_button = "button:not(th *)"
+const choice_label = "label:has([type=checkbox])"
+
+// Opens the filter, and gives each choice with its number of schools.
+fn open_filter(tab: BrowserTab) -> List<Text> {
+  tab.click(css(filter_button, text: "Neighborhood"))
+  tab.texts(css(choice_label))
+}
+
+fn tick(tab: BrowserTab, position: Int) {
+  tab.click(css("{choice_label}:nth-of-type({position + 1}) input"))
+}
+
+fn scattered_schools() -> Cast {
+  alder_among([("Birch", "Northside "), ("Cedar", "north side"), ("Elm", "Harbor"), ("Fir", " ")])
+}
+
+test "a neighborhood is one choice however it's spelled, and its schools keep their spellings" {
+  play(() => {
+    is_closed = each(false, true)
+    tab = visitors_list(scattered_schools(), is_closed)
+    expect listed(tab) == ["Alder", "Birch", "Cedar", "Elm", "Fir"]
+    expect open_filter(tab) == ["Harbor 1", "Northside 3"]
+    tick(tab, 1)
+    expect listed(tab) == ["Alder", "Birch", "Cedar"] and tab.is_visible("57 places at 3 schools")
+    expect tab.texts(css("tbody td:nth-child(2)")) == ["Northside", "Northside", "north side"]
+    download = anonymous().get(if is_closed { "/years/2027/places.csv" } else { "/places.csv" })
+    expect download.contains("Cedar,north side,") and download.contains("Birch,Northside ,")
   })
 }
