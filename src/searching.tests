@@ -1,4 +1,5 @@
 // Finding a school in a list, by the search or the neighborhood filter.
+import random
 import test_tabs { BrowserTab, css, open_tab, role }
 import unicode
 import server/scenarios { anonymous, wait }
@@ -177,5 +178,53 @@ test "a neighborhood is one choice however it's spelled, and its schools keep th
     expect tab.texts(css("tbody td:nth-child(2)")) == ["Northside", "Northside", "north side"]
     download = anonymous().get(if is_closed { "/years/2027/places.csv" } else { "/places.csv" })
     expect download.contains("Cedar,north side,") and download.contains("Birch,Northside ,")
+  })
+}
+
+// Each row is one neighborhood's spellings, but for the first, which is of none.
+const spellings: [[Str]] = [
+  ["", " ", "\u{200b}", "\u{a0}\u{ad}"],
+  ["Old Port", "old port ", "OLDPORT", "Old\u{200b}Port", " Old  Port"],
+  ["Öld Port", "O\u{308}ld port", "ÖLD PORT"],
+  ["Ward 1, East: 5%", "ward 1,east:5%"],
+]
+
+// These aren't in the order of their bytes, or of their ids.
+const drawn_names: [Str] = ["Zion", "PS 10", "aspen", "PS 9", "École", "Fir", "beech", "Oak"]
+
+test "each neighborhood is one choice, spelled as its first school has it, and lists just its own" (
+  seed: u16,
+) {
+  set_time_limit(2m)
+  play(() => {
+    var rng = random.new(seed)
+    var schools: Map<Text, (Int, Text)> = Map()
+    alder = alder_among([])
+    schools["Alder"] = (spellings.size, "Northside")
+    for name in drawn_names {
+      place = rng.below(spellings.size)
+      spelling = spellings[place][rng.below(spellings[place].size)]
+      schools[name] = (place, spelling)
+      accept_school(alder, name, spelling)
+    }
+
+    tab = match each("open", "closed", "planner's") {
+      "planner's" => alder.planner.open_tab("/schools")
+      year => visitors_list(alder, year == "closed")
+    }
+
+    (by_name, choices) = (listed(tab), open_filter(tab))
+    var places_left = Set.of(schools.values().map(it => it.0).filter(place => place > 0))
+    for position, choice in choices {
+      tick(tab, position)
+      (place, spelling) = schools.get(listed(tab)[0]) else panic("it's one of these schools")
+      members = by_name.filter(name => schools.get(name)?.0 == place)
+      expect listed(tab) == members and places_left.has(place)
+      expect choice.words().list() == "{spelling} {members.size}".words().list()
+      _ = places_left.swap_remove(place)
+      tick(tab, position)
+    }
+
+    expect places_left.is_empty() and listed(tab).size == schools.size
   })
 }
