@@ -23,6 +23,8 @@
 ### Places
 - A visitor's search lists every school that has each typed word in its name or neighborhood, whatever
   the capitals and accents, and no other. That goes for closed years too.
+- A visitor's choice of neighborhood lists every school there, and no other. Spellings that would
+  count as the same school name are one neighborhood.
 - The most that a grade can offer is the smallest spare capacity that its year group meets, in that
   grade or any later one, and never below zero.
 - A grade's enrollment is the year group that its new pupils would join. Those are the pupils
@@ -97,6 +99,9 @@ Closing a year is the only exception to who changes a sheet or its public places
 - Carried figures are marked as estimates until a principal first saves. Later changes of departures
   don't rework them.
 - A search takes a hyphen for a dash. A planner's finds nothing by a count or a range of grades.
+- A neighborhood's choice is spelled as the first of its schools by name has it, and sorts them as
+  one. A blank or invisible one gives no choice. Rows and downloads keep each school's own spelling,
+  which is what a search reads. The planners' filter under Schools works in the same way.
 - On a wide screen, the list lines each grade up from school to school.
 - A draft may have blanks and too many places. Its limits show once every enrollment and capacity is
   there.

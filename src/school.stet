@@ -1,5 +1,4 @@
 // What's saved about a school. Planners keep all of it.
-import unicode
 import ../share/departures { Departures }
 import ../share/grades { Grade }
 
@@ -21,19 +20,6 @@ pub data School {
   own_departures: Departures? = none,  // These take the place of the district's.
   is_in_lottery: Bool = true,  // A school is never deleted, so that a mistake can be undone.
 }
-
-// Two names are the same if their keys are. A page draws several spaces as one, and some characters
-// not at all, so those can't tell two schools apart.
-pub fn name_key(name: Str) -> Text {
-  unicode.name_key(unicode.split_where(name, is_unseen).join(""))
-}
-
-fn is_unseen(c: Char) -> Bool {
-  c.is_space() or unicode.is_default_ignorable(c) or unicode.category(c) is :control
-}
-
-expect name_key(each(" OLD  ELM ", "old\u{a0}elm", "Old\tElm", "OldElm")) == name_key("Old Elm")
-expect name_key(each("Old Elms", "Elm Old", "Öld Elm")) != name_key("Old Elm")
 
 pub fn School.grades(self) -> List<Grade> {
   // They run from its first grade to its last, and skip none.

@@ -1,4 +1,5 @@
 // Finding a school in a list, by the search or the neighborhood filter.
+import csv
 import random
 import test_tabs { BrowserTab, css, open_tab, role }
 import unicode
@@ -155,7 +156,7 @@ const choice_label = "label:has([type=checkbox])"
 
 // Opens the filter, and gives each choice with its number of schools.
 fn open_filter(tab: BrowserTab) -> List<Text> {
-  tab.click(css(filter_button, text: "Neighborhood"))
+  tab.click(css(filter_button, showing: "Neighborhood"))
   tab.texts(css(choice_label))
 }
 
@@ -177,7 +178,59 @@ test "a neighborhood is one choice however it's spelled, and its schools keep th
     expect listed(tab) == ["Alder", "Birch", "Cedar"] and tab.is_visible("57 places at 3 schools")
     expect tab.texts(css("tbody td:nth-child(2)")) == ["Northside", "Northside", "north side"]
     download = anonymous().get(if is_closed { "/years/2027/places.csv" } else { "/places.csv" })
-    expect download.contains("Cedar,north side,") and download.contains("Birch,Northside ,")
+    expect csv.rows(download.body, ',')
+        .filter(row => row[2] == "Kindergarten")
+        .map(row => copy row[1])
+      == ["Northside", "Northside ", "north side", "Harbor", " "]
+  })
+}
+
+test "a ticked neighborhood keeps its schools through a new spelling or a choice of grade" {
+  play(() => {
+    alder = scattered_schools()
+    tab = open_tab("/")
+    _ = open_filter(tab)
+    tick(tab, 1)
+    tab.press("escape")
+    accept_school(alder, "Acacia", "NORTH SIDE")
+    wait(5s)
+    expect listed(tab) == ["Acacia", "Alder", "Birch", "Cedar"]
+    tab.click("Grade 2")
+    expect listed(tab) == ["Alder"] and open_filter(tab) == ["NORTH SIDE 1"]
+
+    tick(tab, 0)
+    tab.press("escape")
+    tab.click("All grades")
+    expect open_filter(tab) == ["Harbor 1", "NORTH SIDE 4"]
+    tick(tab, 0)
+    tab.press("escape")
+    tab.click("Grade 2")
+    expect listed(tab).is_empty() and open_filter(tab) == ["Harbor 0", "NORTH SIDE 1"]
+  })
+}
+
+test "a search reads a school's own spelling, and leaves every neighborhood to choose" {
+  play(() => {
+    tab = visitors_list(scattered_schools(), false)
+    expect search(tab, "northside") == ["Alder", "Birch"]
+    expect open_filter(tab) == ["Harbor 0", "Northside 2"]
+  })
+}
+
+test "a list is sorted by its neighborhoods as they're written, with blanks last" {
+  play(() => {
+    _ = alder_among([("Birch", " "), ("Cedar", "Eastgate"), ("Elm", "East Village")])
+    tab = open_tab("/")
+    tab.click(css("th button", text: "Neighborhood"))
+    expect listed(tab) == ["Elm", "Cedar", "Alder", "Birch"]
+  })
+}
+
+test "a list whose schools have no neighborhood offers none" {
+  play(() => {
+    alder = alder_among([("Birch", " "), ("Cedar", "")])
+    alder.planner.send(Server.schools.set_in_lottery(alder.school_id, false))
+    expect open_filter(open_tab("/")).is_empty()
   })
 }
 

@@ -8,12 +8,13 @@ import server/saved_state
 import server/store
 import ../share/departures { Departures }
 import ../share/figures { Figures }
+import ../share/names { name_key }
 import ../share/years { Years }
 import ./history_rules
 import ./places { PublicSchool }
 import ./roles
 import ./roles { Role }
-import ./school { School, name_key, regrades_with_chosen_departures }
+import ./school { School, regrades_with_chosen_departures }
 import ./sheet { Event, Offer, Sheet, Step }
 import ./sheet_rules { every_changed_sheet }
 import ./year_rules

@@ -3,7 +3,12 @@ import editing { Draft }
 import ../../share/departures { DepartureRows }
 import ../../share/grades { Grade }
 
-pub view DepartureFields(edit rows: Draft<DepartureRows>, saved: DepartureRows, lowest: Grade, highest: Grade) {
+pub view DepartureFields(
+  edit rows: Draft<DepartureRows>,
+  saved: DepartureRows,
+  lowest: Grade,
+  highest: Grade,
+) {
   <div class="departure-fields">
     for i in Int(lowest)..Int(highest) {
       (from, to) = (Grade.all[i], Grade.all[i + 1])

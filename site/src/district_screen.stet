@@ -31,7 +31,12 @@ view DistrictScreen() at "/district" in Shell {
       title="Expected departures"
       purpose="How many pupils leave a school's year group as it moves up. A change applies to every sheet at once, unless its school has its own numbers. Accepted places stay as they are."
     >
-      <DepartureFields rows={edit @draft.departures} saved={@saved.departures} lowest={:pre_k} highest={:grade_12}/>
+      <DepartureFields
+        rows={edit @draft.departures}
+        saved={@saved.departures}
+        lowest={:pre_k}
+        highest={:grade_12}
+      />
     </Setting>
     <Setting
       title="Due date"

@@ -9,6 +9,7 @@ import ../../share/years { Years, year_text }
 import ../../src/doubt { PublicGrade }
 import ../../src/places { PublicSchool }
 import ./layout { Shell }
+import ./neighborhoods { Choices }
 
 // The chosen grade is kept in the address, so that a link to it can be shared.
 view PlacesScreen(edit grade: Grade? = none) at "/" in Shell {
@@ -73,7 +74,8 @@ view YearPicker(years: Years, shown: Int?) {
 }
 
 view Places(schools: [PublicSchool], edit grade: Grade?, download: Href) {
-  live rows = schools.filter_map(school => row_for(school, @grade))
+  live choices = Choices(schools.map(it => (it.name, it.neighborhood)))
+  live rows = schools.filter_map(school => row_for(school, @choices, @grade))
 
   <GradePicker schools={schools} chosen={edit @grade}/>
   if schools.any(school => school.places.any(line => line.in_doubt > 0)) {
@@ -83,13 +85,14 @@ view Places(schools: [PublicSchool], edit grade: Grade?, download: Href) {
       </p>
     </div>
   }
-  <SchoolTable rows={@rows} grade={@grade} download={download}/>
+  <SchoolTable rows={@rows} choices={@choices} grade={@grade} download={download}/>
 }
 
 data Row {
   id: Text,
   name: Text,
   neighborhood: Text,
+  choice: Text,  // its neighborhood, as the filter spells that
   places: Int,
   in_doubt: Int,
   by_grade: List<PublicGrade>,
@@ -103,7 +106,7 @@ fn Row.has_words(self, words: [Text]) -> Bool {
 }
 
 // This is none if the school doesn't have the chosen grade.
-fn row_for(school: PublicSchool, grade: Grade?) -> Row? {
+fn row_for(school: PublicSchool, choices: Choices, grade: Grade?) -> Row? {
   counted = school.places.filter(line => grade is none or line.grade == grade)
   if counted.is_empty() { return none }
   PublicSchool { id, name, neighborhood, accepted_at, .. } = school
@@ -111,6 +114,7 @@ fn row_for(school: PublicSchool, grade: Grade?) -> Row? {
     id,
     name,
     neighborhood,
+    choice: choices.choice_for(neighborhood),
     places: counted.sum(line => Int(line.places)),
     in_doubt: counted.sum(line => Int(line.in_doubt)),
     by_grade: school.places,
@@ -147,20 +151,34 @@ view GradePicker(schools: [PublicSchool], edit chosen: Grade?) {
   </div>
 }
 
-view SchoolTable(rows: List<Row>, grade: Grade?, download: Href) {
+view SchoolTable(rows: List<Row>, choices: Choices, grade: Grade?, download: Href) {
+  var query = Query {}
+  live respelled = choices.respell(@query)
+  live offered =
+    neighborhoods.options(rows.map(row => row.choice) + @respelled.filter_values("choice"))
   live columns = [
-    data_table.column("name", "School", cell_class: "wrap"),
-    data_table.column("neighborhood", "Neighborhood", filter: true),
-    data_table.column("places", grade.map(it => "{it.label} places") else "Places", searchable: false),
+    data_table.column("name", "School", cell_class: "wrap", also_shows: ["neighborhood"]),
+    data_table.column("choice", "Neighborhood", options: @offered, searchable: false),
+    data_table.column(
+      "places",
+      grade.map(it => "{it.label} places") else "Places",
+      searchable: false,
+    ),
     data_table.column("grades", "By grade", cell_class: "wrap", has_data: false),
     data_table.column("accepted_at", "Accepted", searchable: false),
   ]
-  var query = Query {}
 
   // By itself, the table would also read a word as a number, and find "1000" by "1,000".
   live words = @query.search_words()
   live matching = rows.filter(row => row.has_words(@words))
-  live table = data_table.table(@matching, row => row.id, @columns, @query, default_sort: "name", on.query: @query = value)
+  live table = data_table.table(
+    @matching,
+    row => row.id,
+    @columns,
+    @respelled,
+    default_sort: "name",
+    on.query: @query = value,
+  )
   live found = @table.matching_rows()
 
   // Every school's strip has a column for each grade from the list's first to its last.
@@ -189,6 +207,7 @@ view SchoolTable(rows: List<Row>, grade: Grade?, download: Href) {
     view cell(row, field) {
       match field {
         "name" => <b class="school">{row.name}</b>
+        "choice" => "{row.neighborhood}"
         "places" => {
           <b class="places" class.muted={row.places == 0}>{row.places.with_commas()}</b>
           if row.in_doubt > 0 and not @shows_grades {

@@ -1,23 +1,40 @@
 // The planners' list of schools, where they add new ones.
 import editing { Draft }
+import fields
 import icons { Icon }
 import router
-import extra/data_table { DataTable }
+import extra/data_table { DataTable, Query }
 import widgets/dialog
 import ../../src/school { Profile }
-import ../../src/schools
+import ../../src/schools { ListedSchool }
 import ./layout { Shell }
+import ./neighborhoods { Choices }
 import ./profile_fields { ProfileFields }
+
+data Row { school: ListedSchool, choice: Text }
+
+Row is fields.Fields
 
 view SchoolsScreen() at "/schools" in Shell {
   live listed = await Server.schools.list()
+  live choices = Choices(@listed.map(it => (it.name, it.neighborhood)))
+  live rows =
+    @listed.map(school => Row { school, choice: @choices.choice_for(school.neighborhood) })
   live columns = [
-    data_table.column("name", "School"),
-    data_table.column("neighborhood", "Neighborhood", filter: true),
-    data_table.column("grades", "Grades", sortable: false, searchable: false),
-    data_table.column("principals", "Principals"),
+    data_table.column("school.name", "School", also_shows: ["school.neighborhood"]),
+    data_table.column("choice", "Neighborhood", filter: true, searchable: false),
+    data_table.column("school.grades", "Grades", sortable: false, searchable: false),
+    data_table.column("school.principals", "Principals"),
   ]
-  live table = data_table.table(@listed, school => school.id, @columns, default_sort: "name")
+  var query = Query {}
+  live table = data_table.table(
+    @rows,
+    row => row.school.id,
+    @columns,
+    @choices.respell(@query),
+    default_sort: "school.name",
+    on.query: @query = value,
+  )
   var is_adding = false
 
   <title>"Schools"</title>
@@ -30,14 +47,18 @@ view SchoolsScreen() at "/schools" in Shell {
     </button>
   </header>
   <DataTable table={@table} label="Schools" empty="There are no schools yet. Add the first one.">
-    view cell(school, field) {
+    view cell(row, field) {
+      school = row.school
       match field {
-        "name" => <a class="row-link" href="/schools/{school.id}">{school.name}</a>
-        "principals" if not school.is_in_lottery => <span class="badge">"Out of the lottery"</span>
-        "principals" if school.principals.is_empty() => <span class="status warning">
+        "school.name" => <a class="row-link" href="/schools/{school.id}">{school.name}</a>
+        "choice" => "{school.neighborhood}"
+        "school.principals" if not school.is_in_lottery => <span class="badge">
+          "Out of the lottery"
+        </span>
+        "school.principals" if school.principals.is_empty() => <span class="status warning">
           "Nobody yet"
         </span>
-        else => "{@table.cell_text(school, field)}"
+        else => "{@table.cell_text(row, field)}"
       }
     }
   </DataTable>

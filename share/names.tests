@@ -1,3 +1,5 @@
+import unicode
+
 test "no character that can't be seen tells two names apart, wherever it is" {
   for code in 0..=0x10ffff {
     unseen = Char.of(u32(code)) else continue
