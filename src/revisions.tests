@@ -458,3 +458,69 @@ test "the question gives each saved figure that typing hides, and no other" with
     expect_accepted(alder, first_figures())
   })
 }
+
+// ## The last accepted figures
+
+// Checks the table on each tab, as `in_short` would write it with each grade's name first.
+fn expect_last_accepted(tabs: [BrowserTab], expected: [Str]) {
+  wait(5s)
+  for tab in tabs {
+    rows = tab.texts(css(".last-accepted td")).chunks(4).map(cells => cells.join("/"))
+    expect rows.join(" ") == expected.join(" ")
+    expect tab.count(css("h2", text: "Last accepted figures")) == Int(not expected.is_empty())
+    expect tab.count(css(".last-accepted input")) == 0
+  }
+}
+
+fn staff_tabs(cast: Cast) -> List<BrowserTab> {
+  [cast.ann, cast.planner].map(person => person.open_tab("/sheets/{cast.school_id}"))
+}
+
+const first_rows: [Str] = ["Kindergarten/2/30/26", "Grade 1/20/28/8", "Grade 2/21/26/3"]
+
+test "the last accepted figures are shown beside a revision, until another is accepted"
+    with test_tabs {
+  play(() => {
+    (alder, _) = alder_and_bo()
+    tabs = staff_tabs(alder)
+    expect_last_accepted(tabs, [])
+    save(alder, recount())
+    set_all_departures(alder.planner, 1)
+    expect_refused(alder, "no longer fit")
+    expect_last_accepted(tabs, first_rows)
+    expect fields_in_short(tabs[0]) == "2/30/26 25/28/1 21/26/3"
+    expect tabs[1].texts(css(".figure")).join(" ") == "2 30 26 25 28 1 21 26 3"
+
+    corrected = from_kindergarten([(2, 30, 26), (20, 28, 7), (21, 26, 3)])
+    alder.hand_in(corrected)
+    expect_last_accepted(tabs, first_rows)
+    alder.planner.send(returning(alder))
+    expect_last_accepted(tabs, first_rows)
+    alder.hand_in(corrected)
+    alder.planner.send(accepting(alder))
+    expect_last_accepted(tabs, [])
+    save(alder, recount())
+    expect_last_accepted(tabs, [first_rows[0], "Grade 1/20/28/7", first_rows[2]])
+  })
+}
+
+test "last accepted figures are only shown for this year, and for grades that the school still has"
+    with test_tabs {
+  play(() => {
+    (alder, _) = alder_and_bo()
+    (tabs, birch) = (staff_tabs(alder), alder.with_small_school("Birch"))
+    save(birch, birchs_figures())
+    expect_last_accepted(staff_tabs(birch), [])
+
+    save(alder, recount())
+    regrade(alder.planner, alder.school_id, :kindergarten, :grade_3)
+    expect_last_accepted(tabs, first_rows)
+    regrade(alder.planner, alder.school_id, :grade_1, :grade_3)
+    expect_last_accepted(tabs, first_rows[1..])
+    regrade(alder.planner, alder.school_id, :grade_3, :grade_3)
+    expect_last_accepted(tabs, [])
+    regrade(alder.planner, alder.school_id, :kindergarten, :grade_2)
+    close_year(alder)
+    expect_last_accepted(tabs, [])
+  })
+}
