@@ -118,6 +118,18 @@ fn Model.as_accepted(self) -> Model {
   Model { ..self, rooms: @accepted_rooms, grades: min(@grades, @published?.size else 0) }
 }
 
+// What's shown beside a sheet that has been accepted this year, and isn't now.
+fn Model.accepted_entries(self) -> List<Entry> {
+  published = @published else return []
+  if @stage is :accepted { return [] }
+  range_to(@as_accepted().grades).map(i => Entry {
+    grade: Grade.all[i + 1],
+    enrolled: 20,
+    capacity: seats(@accepted_rooms, i),
+    places: published[i],
+  })
+}
+
 fn Model.in_doubt(self, district: Few) -> List<Int> {
   published = @published else return []
   range_to(published.size)
@@ -327,6 +339,7 @@ fn compare_sheet(cast: Cast, model: Model, district: Few) {
   expect opened.history.reversed().map(past => past.step) == model.steps
   expect summary.published == model.published.map(it => it.sum(places => Int(places)))
   expect summary.outdated == model.outdated(district)
+  expect opened.last_accepted == model.accepted_entries()
   expect (opened.status is :not_started) == model.proposed.is_empty()
   if model.proposed.is_empty() {
     expect opened.review.figures.entries

@@ -3,7 +3,7 @@ import calls { Edit }
 import server/backend { Tx, User }
 import server/private_rows
 import ../share/departures { Departures }
-import ../share/figures { Figures, GradePlaces }
+import ../share/figures { Entry, Figures, GradePlaces }
 import ../share/forecast { Forecast }
 import ../share/status { Status }
 import ../share/years { Years }
@@ -57,6 +57,7 @@ pub data OpenSheet {
   review: Review,
   published: List<GradePlaces>?,
   accepted_forecast: Forecast?,
+  last_accepted: List<Entry>,  // to show beside the sheet's own figures
   history: List<PastStep>,
   may_edit: Bool,
   may_accept: Bool,
@@ -67,6 +68,16 @@ export query open(user: User, db: State, id: Text) -> OpenSheet {
     result.review.school_id == id and result.review.is_true_of(db)
   }
 
+  // Unless the sheet is accepted, it comes with the accepted figures of each grade that's still
+  // taught.
+  claim if succeeds {
+    db.schools.row(id) is some(school) and match db.accepted_figures(id) {
+      some(accepted) if result.status is not :accepted =>
+        result.last_accepted == accepted.entries.filter(it => school.grades().has(it.grade))
+      else => result.last_accepted.is_empty()
+    }
+  }
+
   folder = access.active_folder(db, user, id)
   OpenSheet {
     profile: folder.school.profile,
@@ -75,6 +86,7 @@ export query open(user: User, db: State, id: Text) -> OpenSheet {
     review: Review(db, folder),
     published: db.offers.get(id)?.places,
     accepted_forecast: accepted_forecast(db, folder.school, folder.sheet(db)),
+    last_accepted: [],
     history: folder.history(db).map(event => past_step(db, event)),
     may_edit: folder.may_edit,
     may_accept: folder.may_accept(user.id, folder.sheet(db)),
