@@ -54,6 +54,9 @@ Closing a year is the only exception to who changes a sheet or its public places
 - A discard brings back exactly the figures and note that were last accepted, and the sheet is
   "Accepted" again. It's refused if they no longer have the school's grades or fit its limits, or if
   a planner returned the sheet while it was accepted and hasn't accepted it since.
+- While a sheet that was accepted this year isn't "Accepted", its principals and planners see the last
+  accepted enrollment, capacity and places of each grade that the school still has, and can't edit
+  them. There are none where an earlier build didn't keep them.
 - A discard changes nothing that visitors see, and sends no mail.
 - Nobody discards saved figures that they weren't shown.
 - No returned sheet is handed in from a screen that hasn't shown its latest return of the year.

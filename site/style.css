@@ -46,6 +46,8 @@ form.sheet > section { margin-top: 0 }
 @media (width >= 60rem) { .grade-table th:last-child { width: 28% } }
 .check.danger { color: var(--destructive); font-weight: 600 }
 .sheet-buttons > span { margin-inline-end: auto }
+.last-accepted { max-width: 36rem }
+.last-accepted :is(th, th *) { white-space: normal }
 .year-end .step { font-weight: 600 }
 
 /* Moving up. The bars and their legend share these colors. */

@@ -14,7 +14,7 @@ import ./district { Settings, set_all_departures }
 import ./main { play }
 import ./people { invited }
 import ./school { Profile }
-import ./sheets { Cast }
+import ./sheets { Cast, from_kindergarten }
 import ./schools
 
 const city_schools: [(Str, Str, Grade, Grade, Status)] = [
@@ -94,6 +94,24 @@ test "no screen is wider than a phone" with scenarios, test_tabs {
       "/people",
     ] {
       tab.visit(address)
+      expect not tab.overflows_horizontally(css("html"))
+    }
+  })
+}
+
+test "the last accepted figures fit a small phone, however large they are"
+    with scenarios, test_tabs {
+  set_time_limit(3m)
+  play(() => {
+    cast = Cast()
+    cast.hand_in(from_kindergarten([(9_999, 9_999, 0), (1_000, 9_999, 8_999), (0, 9_999, 9_999)]))
+    cast.planner.send(accepting(cast))
+    cast.planner.send(returning(cast))
+    for person in [cast.ann, cast.planner] {
+      tab = person.open_tab("/sheets/{cast.school_id}")
+      tab.resize(320, 640)
+      cells = tab.bounding_boxes(css(".last-accepted td"))
+      expect cells.size == 12 and cells.all(cell => 0.0 <= cell.x and cell.x + cell.width <= 320.0)
       expect not tab.overflows_horizontally(css("html"))
     }
   })

@@ -86,11 +86,18 @@ export query open(user: User, db: State, id: Text) -> OpenSheet {
     review: Review(db, folder),
     published: db.offers.get(id)?.places,
     accepted_forecast: accepted_forecast(db, folder.school, folder.sheet(db)),
-    last_accepted: [],
+    last_accepted: last_accepted(folder.school, folder.sheet(db)),
     history: folder.history(db).map(event => past_step(db, event)),
     may_edit: folder.may_edit,
     may_accept: folder.may_accept(user.id, folder.sheet(db)),
   }
+}
+
+// An accepted sheet's own figures are the accepted ones, so they aren't given twice.
+fn last_accepted(school: School, sheet: Sheet) -> List<Entry> {
+  if sheet.stage is :accepted { return [] }
+  accepted = sheet.last_accepted() else return []
+  accepted.entries.filter(entry => school.has_grade(entry.grade))
 }
 
 // The last accepted figures, with today's departures and without any grade that has gone since.

@@ -500,3 +500,8 @@ test "a revision that has missed a return is refused, and shown even the longest
     expect cast.sheet().stage is :handed_in and cast.sheet().figures == proposing(1, 3, 1)
   })
 }
+
+test "no last accepted figures are given where an earlier build kept none" {
+  school = School { profile: Profile { name: "Oak", neighborhood: "", highest: :grade_2 } }
+  expect last_accepted(school, Sheet { figures: proposing(1, 1, 1) }).is_empty()
+}

@@ -61,7 +61,7 @@ pub view GradeTable(
   </data_table.Table>
 }
 
-fn number_column(field: Str, label: Str, hidden: Bool = false) -> data_table.Column {
+pub fn number_column(field: Str, label: Str, hidden: Bool = false) -> data_table.Column {
   data_table.column(field, label, hidden: hidden, numeric: true, has_data: false)
 }
 

@@ -4,6 +4,7 @@ import ../../share/verdict
 import ../../share/years { year_text }
 import ../../src/sheets { OpenSheet }
 import ./grade_table { GradeTable, count_text }
+import ./last_accepted { LastAccepted }
 import ./moving_up { MovingUp }
 
 // `figures` may be the sheet's own, or those that are being typed. `children` go above the table.
@@ -52,6 +53,7 @@ pub view SheetFigures(
       </p>
     }
   </section>
+  if not sheet.last_accepted.is_empty() { <LastAccepted entries={sheet.last_accepted}/> }
   if @forecast is some(forecast) { <MovingUp forecast={forecast}/> }
 }
 
