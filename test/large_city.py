@@ -69,7 +69,7 @@ def invite_principal(planner):
 
 
 def publish_school(number, planner, principal, principal_id):
-    profile = {"name": f"School {number}", "neighborhood": "", "lowest": "pre_k", "highest": "grade_12"}
+    profile = {"name": f"School {number}", "neighborhood": f"Ward {number}".ljust(60, "é"), "lowest": "pre_k", "highest": "grade_12"}
     school = planner("schools/add", profile=profile)
     planner("schools/add_principal", id=school, person_id=principal_id)
     blank = principal("sheets/open", id=school)["review"]["figures"]
@@ -87,7 +87,9 @@ def discard_revisions(principal):
         entries = [it | {"enrolled": 9999, "places": 9999} for it in accepted["entries"]]
         change = {"was": accepted, "now": {"entries": entries, "note": "ü" * 1000}}
         principal("sheets/save", id=school, change=change, intent="keep_draft")
-        seen = principal("sheets/open", id=school)["review"]
+        revised = principal("sheets/open", id=school)
+        assert revised["last_accepted"] == accepted["entries"]
+        seen = revised["review"]
         began = time.monotonic()
         principal("revisions/discard", seen=seen, closes_shown=0)
         slowest = max(slowest, time.monotonic() - began)
@@ -129,8 +131,11 @@ def close_year(planner):
     listed = browser()("places/directory")["schools"]
     download = urllib.request.urlopen(f"{URL}/places.csv").read()
     planner("school_year/set_name", change={"was": None, "now": 2027})
+    began = time.monotonic()
     closing = planner("school_year/current")["closing"]
+    print(f"Counting for the confirmation took {time.monotonic() - began:.2f} s.")
     assert (closing["awaited"], closing["dropped"]) == (0, SCHOOLS)
+    assert (closing["outdated_places"], closing["outdated_schools"]) == (9990 * SCHOOLS, SCHOOLS)
     began = time.monotonic()
     planner("school_year/close", seen=closing)
     print(f"Closing took {time.monotonic() - began:.2f} s.")
