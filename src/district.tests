@@ -333,6 +333,9 @@ test "departures are refused unless they have each grade's row, in order" {
   expect DepartureRows.of(rows) is none
 }
 
+// Each seed takes about ten seconds, so for a longer search, allow more of them.
+pub type Seed = Int where 0 <= it <= 11
+
 type Gap = Int where 0 <= it <= 1
 
 type Move =
@@ -395,7 +398,7 @@ fn Desk.make(self, move: Move, edit entered: List<Count?>) {
 }
 
 test "whatever two planners do, a step only changes to what one entered with its number on screen" (
-  seed: u16,
+  seed: Seed,
 ) with test_tabs {
   set_time_limit(5m)
   play(() => {

@@ -5,6 +5,7 @@ import test_tabs { BrowserTab, css, open_tab, role }
 import unicode
 import server/scenarios { anonymous, wait }
 import ./decisions { accepting }
+import ./district { Seed }
 import ./main { play }
 import ./school { Profile }
 import ./school_year { birchs_figures, close_year, name_year, unnamed_alder }
@@ -246,7 +247,7 @@ const spellings: [[Str]] = [
 const drawn_names: [Str] = ["Zion", "PS 10", "aspen", "PS 9", "École", "Fir", "beech", "Oak"]
 
 test "each neighborhood is one choice, spelled as its first school has it, and lists just its own" (
-  seed: u16,
+  seed: Seed,
 ) {
   set_time_limit(2m)
   play(() => {
