@@ -1,14 +1,5 @@
 # Notes
 
-## Open questions
-- Should a revision be discarded if the accepted figures no longer pass, because the school's grades
-  or the departures have changed? For now that's refused, since no sheet is accepted with a blank
-  grade or too many places. The school has to correct its revision and hand that in.
-- Should a discard undo a planner's return? An accepted sheet that's returned, handed in and taken
-  back reads "Being revised". For now its discard is refused, since only a planner accepts a sheet.
-- Is 50 discards between a planner's decisions enough? The ticket gives no limit, but with none a
-  school could make its history grow without end, which the limit on take-backs is there to stop.
-
 ## Rules that always hold
 ### Who may see and do what
 - A **visitor** sees each school's name, neighborhood and last accepted places, how many of those
@@ -53,7 +44,8 @@ Closing a year is the only exception to who changes a sheet or its public places
 - Only a school's own principals discard a revision, and only of a sheet that's "Being revised".
 - A discard brings back exactly the figures and note that were last accepted, and the sheet is
   "Accepted" again. It's refused if they no longer have the school's grades or fit its limits, or if
-  a planner returned the sheet while it was accepted and hasn't accepted it since.
+  a planner returned the sheet while it was accepted and hasn't accepted it since. The return of a
+  revision doesn't stop it.
 - While a sheet that was accepted this year isn't "Accepted", its principals and planners see the last
   accepted enrollment, capacity and places of each grade that the school still has, and can't edit
   them. There are none where an earlier build didn't keep them.

@@ -1,6 +1,6 @@
 # Places for the Lottery
 
-Before a citywide school lottery, each principal hands in a sheet with every grade's enrollment, room capacity and proposed new places. As they type, the app moves each year group up through the later grades, and shows where it would outgrow its rooms and where the school could offer more. A district planner accepts or returns each sheet, and visitors see the accepted places. Any that have since lost their seats are marked as in doubt. A principal can revise an accepted sheet, and discard the revision to get it back. When a lottery is over, a planner closes its year, which keeps the list as a record and starts each school's next sheet with its year groups moved up. NOTES.md has the rules.
+Before a citywide school lottery, each principal hands in a sheet with every grade's enrollment, room capacity and proposed new places. As they type, the app moves each year group up through the later grades, and shows where it would outgrow its rooms and where the school could offer more. A district planner accepts or returns each sheet, and visitors see the accepted places. Any that have since lost their seats are marked as in doubt. A principal can revise an accepted sheet, with the last accepted figures beside it, and discard the revision to get it back. When a lottery is over, a planner closes its year, which keeps the list as a record and starts each school's next sheet with its year groups moved up. NOTES.md has the rules.
 
 ## Starting it
     ADMIN_EMAIL=you@example.com ADMIN_PASSWORD=a-long-password stet run --watch
@@ -35,6 +35,7 @@ A close also changes every sheet, and is the one exception to who may do so, and
 - Figures don't change while they're with the planner, and no sheet changes while its school is out of the lottery.
 - Only a planner or an admin accepts or returns a sheet, and nobody accepts one that they handed in. The only other way to "Accepted" is a discard.
 - A sheet is accepted, returned or taken back only if its figures, departures and history are as they were shown. The places that are published are the ones that were shown.
+- A sheet that isn't "Accepted" is opened with exactly the last accepted figures of the grades that its school still has, or with none if none are kept. An accepted one has only its own.
 - A planner with an up-to-date screen is never refused when they accept a handed-in sheet within these rules.
 - A sheet that was returned this year is handed in only from a screen that has shown each of those returns.
 - Each hand-in, take-back, return, acceptance, start of a revision and discard adds one step to the history, as a close does for every school. The step has the right kind, person, time and total, and a return has a reason. No other step is added, and none is changed or removed. The order in which they're listed is only tested.
@@ -47,7 +48,8 @@ A close also changes every sheet, and is the one exception to who may do so, and
 
 **Years**
 - Only a planner names or closes a year, and the first close fixes the name. Naming each later year is only tested.
-- Years close one at a time. A year closes only if it has a name, visitors see a school, and no sheet in the lottery is awaiting review. The counts in its confirmation are only tested.
+- Years close one at a time. A year closes only if it has a name, visitors see a school, and no sheet in the lottery is awaiting review.
+- A year closes only if its planner was shown how many public places their overview warns have no room, and at how many schools, as they stand at the close. The confirmation's other counts are only tested.
 - A close records exactly the schools, places, doubts and dates that visitors were being sent, and the closed year's list is that record. Nothing else adds a record, and none is changed or removed.
 - A close leaves no public places, no due date and no sheet handed in or accepted. So a year's places were all handed in and accepted in that year. It changes no school or departures. That it sends no mail is only tested.
 - Each new sheet has only figures that are carried from the last accepted ones, by the school's grades and departures at the close. It's blank if none were accepted, or the school is out of the lottery.
@@ -76,8 +78,10 @@ A close also changes every sheet, and is the one exception to who may do so, and
 `stet test --scripts` covers the rest:
 - The figures, totals and drawings on each screen.
 - That unsaved typing is kept through a refusal, dropped by a discard, and kept out of a new year's sheet, and that the question before a discard lists the saved figures that typing hides.
+- That two planners' changes to different steps of the departures are both kept, that they're asked about the same step, and that the number which a save replaces was on that planner's screen. That's over drawn moves too.
+- That a search or a choice of neighborhood lists just the schools that match, for visitors and planners.
 - That a sheet still names who accepted it after a discard, and that a draft can be saved from a screen that has missed a return.
-- That two schools' sheets, histories, warnings, public places, places in doubt, closed years and carried figures agree with a plain model, over generated steps.
+- That two schools' sheets, histories, warnings, last accepted figures, public places, places in doubt, closed years and carried figures agree with a plain model, over generated steps.
 - That the warning about public places is given the last accepted figures, with today's departures and grades.
 - That a school can't make its history grow without end, by take-backs or by discards, and has its take-backs again in a new year.
 - That schools which were saved before there were years still open, and can be carried. src/before_years/ has such a store.
@@ -87,7 +91,7 @@ A close also changes every sheet, and is the one exception to who may do so, and
 - A city of 500 schools, through the built server.
 
 ## Finding your way
-- share/ has the arithmetic that the page and the server both use. Start at forecast.stet. carrying.stet moves a school's figures into the next year.
+- share/ has the arithmetic that the page and the server both use. Start at forecast.stet. carrying.stet moves a school's figures into the next year, and names.stet says which spellings count as the same.
 - src/ is the server. state.stet, sheet_rules.stet, history_rules.stet and year_rules.stet have the data and its rules, revisions.stet discards a revision, and school_year.stet closes a year. access.stet says who may see what, and doubt.stet works out the one number that visitors get from a sheet. privacy.stet and sheet_proofs.stet hold only proofs.
 - site/src/ is the page, with a file for each screen.
 - src/city.tests builds a small city. For a picture of it, give `stet eval src/main.stet` the line `city()[0].planner.open_tab("/sheets").screenshot("sheets")`.
