@@ -120,8 +120,9 @@ Closing a year is the only exception to who changes a sheet or its public places
 - After a discard, the sheet still names the planner who accepted it, and that date.
 - A school can discard 50 revisions since the planner's last decision. It can still hand in the next.
 - Two planners' changes to different steps are both kept, with no question. If they changed the same
-  step, the later one is shown the other's number, and chooses for that step alone. A Save from a
-  screen that hasn't yet had the other's change is refused once, and brings it in.
+  step, the later one is shown the other's number, and chooses for that step alone. The due date
+  is merged in the same way. A Save from a screen that hasn't yet had the other's change is refused
+  once, and brings it in.
 - A step that's been typed in has its saved number under it, as in "Saved: 4". If another planner
   changes that and then puts it back, it's shown there but not asked about.
 - What was typed for a school's step is dropped if the school loses that step, or its own numbers are

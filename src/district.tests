@@ -255,6 +255,22 @@ test "a planner who changed the same step is shown the other's number, and choos
   })
 }
 
+test "another planner's due date is kept, and is asked about if both changed it" with test_tabs {
+  play(() => {
+    (alder, _) = alder_and_birch()
+    ((first, second), has_both) = (two_desks(alder, :district), each(false, true))
+    first.tab.type(step_fields[0], "9")
+    if has_both { first.tab.type("Sheets are due on", "2027-03-22") }
+    second.tab.type("Sheets are due on", "2027-03-26")
+    second.save()
+    wait(5s)
+    first.save()
+    expect first.tab.is_visible("Keep mine") == has_both
+    expect step_departures(alder) == if has_both { [4, 4] } else { [9, 4] }
+    expect alder.planner.send(Server.district.settings()).due == time.Date.of(2027, 3, 26)
+  })
+}
+
 test "a planner who has typed over a number is shown it, even if it's put back as it first was"
     with test_tabs {
   play(() => {
