@@ -10,9 +10,14 @@ That needs Node 22.15 or later. Open http://127.0.0.1:8081, choose **Staff sign-
 2. Under **People**, invite a principal. `stet run` prints the mail. Open its link in a private window to choose their password.
 3. Under **Schools**, add a school and give it that principal, who then finds it under **Sheets**.
 
-Nobody can join without an invitation. An admin can demote or disable any other admin.
-
-Planners are trusted, so two accounts are enough to publish a sheet, even if one person has both. A planner can invite a second address of their own as a principal. Someone who typed a sheet's figures can accept them once they're a planner, if another principal handed them in.
+## Its limits
+- Nobody can join without an invitation. An admin can demote or disable any other admin.
+- Planners are trusted, so two accounts are enough to publish a sheet, even if one person has both. A planner can invite a second address of their own as a principal. Someone who typed a sheet's figures can accept them once they're a planner, if another principal handed them in.
+- A discard may follow the return of a revision, whatever the reason given, and no planner is told.
+- Typing outlives a discard whose answer never reaches the page.
+- To change the grades of an accepted school that's out of the lottery, a planner has to put it back, which shows its places again.
+- If someone changes a number and then puts it back, another person's typing can replace it with no question, on a sheet as with departures. A question about departures that's already showing goes stale, and its "Use theirs" leaves the typed number.
+- A long verdict is cut off on a screen narrower than about 350 px.
 
 ## What's proved
 `stet prove` proves the rules below for every input, or for every change that the server can make. They share these gaps:
