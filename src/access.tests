@@ -5,16 +5,20 @@ import server/scenarios { TestClient, anonymous }
 import server/two_worlds
 import ../share/departures { Departures }
 import ../share/grades
-import ./account { joined, signed_in }
-import ./district { replace_own_departures, set_all_departures, set_own_departures }
+import ../share/samples { at_every_step, at_two_steps, proposing }
+import ./account { joined }
 import ./main { play }
-import ./people { id_of, invited }
+import ./people
 import ./revisions { discarding }
 import ./school { Profile }
-import ./school_year { closing, name_year }
-import ./schools { add_school, regrade }
-import ./sheets { Cast, proposing }
+import ./school_year { closing }
+import ./schools
+import ./sheets { Cast }
 import ./decisions { accepting, returning, taking_back }
+import ./testing/clients { id_of, invited, signed_in }
+import ./testing/planning {
+  add_school, name_year, regrade, set_district_departures, set_own_departures,
+}
 
 // This fails if a user can see or change what's another's, or use what's only for staff. It finds
 // each export by itself.
@@ -115,8 +119,8 @@ fn set_up_for_search(name: Str) -> Customer {
   (planner, (ann, ann_id)) = (signed_in("admin"), invited(name))
   cast = Cast { planner, ann, ann_id, school_id: add_school(planner, "{name} school") }
   planner.send(Server.schools.add_principal(cast.school_id, ann_id))
-  set_own_departures(planner, cast.school_id, 1)
-  set_all_departures(planner, 2)
+  set_own_departures(planner, cast.school_id, at_two_steps(1, 0))
+  set_district_departures(planner, at_every_step(2))
   regrade(planner, cast.school_id, :pre_k, :grade_1)
   regrade(planner, cast.school_id, :kindergarten, :grade_2)
   cast.hand_in(proposing(1, 1, 1))
@@ -131,7 +135,7 @@ fn set_up_for_search(name: Str) -> Customer {
   cast.hand_in(proposing(4, 1, 1))
 
   // A replayed change of departures only goes through if the district's are as they were.
-  set_all_departures(planner, 0)
+  set_district_departures(planner, at_every_step(0))
 
   // Chance seldom withdraws an invitation that's still open.
   planner.send(Server.people.invite("new-{name}", "new-{name}@example.com", :principal))
@@ -167,7 +171,7 @@ fn set_up_upper_schools(planner: TestClient, name: Str) {
       neighborhood: "Harbor",
     })))
 
-    replace_own_departures(planner, id, none)
-    replace_own_departures(planner, id, Departures.zero())
+    set_own_departures(planner, id, none)
+    set_own_departures(planner, id, Departures.zero())
   }
 }

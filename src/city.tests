@@ -7,15 +7,15 @@ import ../share/departures { Departures }
 import ../share/figures { Entry, Figures }
 import ../share/forecast { Count }
 import ../share/grades { Grade }
+import ../share/samples { at_every_step, from_kindergarten }
 import ../share/status { Status }
-import ./account { signed_in }
 import ./decisions { accepting, returning }
-import ./district { Settings, set_all_departures }
 import ./main { play }
-import ./people { invited }
 import ./school { Profile }
-import ./sheets { Cast, from_kindergarten }
+import ./sheets { Cast }
 import ./schools
+import ./testing/clients { invited, signed_in }
+import ./testing/planning { set_district_departures, set_due }
 
 const city_schools: [(Str, Str, Grade, Grade, Status)] = [
   ("Alder Street Elementary", "Northside", :kindergarten, :grade_5, :draft),
@@ -32,10 +32,8 @@ const city_schools: [(Str, Str, Grade, Grade, Status)] = [
 pub fn city() -> List<Cast> {
   (planner, (ann, ann_id)) = (signed_in("admin"), invited("ann"))
   departures = Departures { by_grade: [2, 3, 2, 2, 1, 2, 4, 2, 2, 5, 4, 3, 3, 0] }
-  settings = Settings { departures: departures.rows(), due: time.Date.of(2027, 3, 19) }
-  _ = planner.send(
-    Server.district.save(Edit.of(planner.send(Server.district.settings()), settings))
-  )
+  set_district_departures(planner, departures)
+  set_due(planner, time.Date.of(2027, 3, 19))
 
   var casts = List<Cast>()
   for seed, (name, neighborhood, lowest, highest, status) in city_schools {
@@ -121,7 +119,7 @@ test "on a wide screen, each grade lines up from school to school" with scenario
   set_time_limit(3m)
   play(() => {
     // This puts some places in doubt, whose marks mustn't push the later grades along.
-    set_all_departures(city()[0].planner, 0)
+    set_district_departures(city()[0].planner, at_every_step(0))
     tab = open_tab("/")
     expect tab.count(css(".in-doubt")) > 0
     for width in [1024, 1280, 1920] {

@@ -1,10 +1,12 @@
 import server/scenarios { becomes_true, checkpoint, kill, last_as_reply, set_peer, start, wait }
 import ../share/figures { Figures }
+import ../share/samples { proposing }
 import ./decisions { accepting, returning }
 import ./main { play }
-import ./people { invited }
-import ./sheets { Cast, proposing }
+import ./people
+import ./sheets { Cast }
 import ./schools
+import ./testing/clients { invited }
 
 test "a school's principals are mailed each decision, and nobody else is" with scenarios {
   play(() => {

@@ -4,13 +4,15 @@ import test_tabs { css }
 import server/scenarios { anonymous, kill, start, wait }
 import ../share/figures { Figures }
 import ../share/forecast { Count }
-import ./district { set_departures }
+import ../share/samples { at_two_steps, proposing }
 import ./main { play }
-import ./people { invited }
+import ./people
 import ./school { Profile }
 import ./sheet { Step }
-import ./sheets { Cast, proposing }
+import ./sheets { Cast }
 import ./schools
+import ./testing/clients { invited }
+import ./testing/planning { set_district_departures }
 
 with scenarios
 
@@ -100,7 +102,7 @@ test "a sheet isn't accepted if fewer departures have put it over its limit" {
     cast = Cast()
     cast.hand_in(proposing(15, 8, 2))
     stale = accepting(cast)
-    set_departures(cast.planner, 1, 3)
+    set_district_departures(cast.planner, at_two_steps(1, 3))
     expect cast.planner.send(stale) fails e and e.code == "changed_elsewhere"
     expect cast.planner.send(accepting(cast)) fails e
       and e.message == "The most that Kindergarten can offer is 14."
@@ -297,7 +299,7 @@ test "a sheet isn't decided on if its departures change while a planner is being
     (office, is_accepting) = (cast.planner.open_tab("/sheets/{cast.school_id}"), each(true, false))
     office.click(if is_accepting { "Accept" } else { "Return" })
     if not is_accepting { office.type("What has to change?", "Offer more.") }
-    set_departures(cast.planner, 0, 0)
+    set_district_departures(cast.planner, at_two_steps(0, 0))
     wait(5s)
     office.click(if is_accepting { "Accept and publish" } else { "Return to the school" })
     expect office.has_text(css("body"), "has changed since") and cast.sheet().stage is :handed_in
@@ -308,7 +310,7 @@ test "a planner is told when fewer departures have put a sheet over its limit" w
   play(() => {
     cast = Cast()
     cast.hand_in(proposing(15, 8, 2))
-    set_departures(cast.planner, 1, 3)
+    set_district_departures(cast.planner, at_two_steps(1, 3))
     office = cast.planner.open_tab("/sheets/{cast.school_id}")
     expect office.is_disabled("Accept")
       and office.has_text(css(".alert.danger"), "can offer is 14.")

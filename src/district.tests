@@ -5,54 +5,18 @@ import server/scenarios { TestClient, anonymous, wait }
 import ../share/departures { Departures }
 import ../share/forecast { Count }
 import ../share/grades { Grade }
-import ./account { joined, signed_in }
+import ../share/samples { at_every_step, at_two_steps, from_kindergarten }
+import ./account { joined }
 import ./decisions { returning }
 import ./main { play }
-import ./people { invited }
 import ./places
 import ./school_year { alder_and_birch }
-import ./schools { SchoolDepartures, add_school, regrade }
-import ./sheets { Cast, from_kindergarten }
+import ./schools { SchoolDepartures }
+import ./sheets { Cast }
+import ./testing/clients { invited, signed_in }
+import ./testing/planning { add_school, regrade, set_district_departures, set_own_departures }
 
 with scenarios
-
-fn save_settings(planner: TestClient, change: Edit<Settings>) {
-  closes = planner.send(Server.school_year.current()).years.closes
-  _ = planner.send(Server.district.save(change, closes_shown: closes))
-}
-
-// Sets how many pupils leave after kindergarten, and how many after grade 1.
-pub fn set_departures(planner: TestClient, first: Count, second: Count) {
-  saved = planner.send(Server.district.settings())
-  var changed = copy saved
-  changed.departures[1].leaving = first
-  changed.departures[2].leaving = second
-  save_settings(planner, Edit.of(saved, changed))
-}
-
-pub fn at_every_step(leaving: Count) -> Departures {
-  Departures { by_grade: List.filled(Grade.all.size, leaving) }
-}
-
-pub fn set_all_departures(planner: TestClient, leaving: Count) {
-  saved = planner.send(Server.district.settings())
-  changed = Settings { ..saved, departures: at_every_step(leaving).rows() }
-  save_settings(planner, Edit.of(saved, changed))
-}
-
-// With none, the school goes back to the district's.
-pub fn replace_own_departures(planner: TestClient, id: Str, own: Departures?) {
-  saved = planner.send(Server.schools.settings(id)).departures
-  changed = SchoolDepartures { are_own: own is not none, rows: own?.rows() else saved.rows }
-  _ = planner.send(Server.schools.set_departures(id, Edit.of(saved, changed)))
-}
-
-// Gives a school its own number after kindergarten. As on its screen, the rest are the district's.
-pub fn set_own_departures(planner: TestClient, id: Str, first: Count) {
-  var own = Departures.of_rows(planner.send(Server.district.settings()).departures)
-  own.by_grade[1] = first
-  replace_own_departures(planner, id, own)
-}
 
 test "a planner sets the departures and the due date" with test_tabs {
   play(() => {
@@ -74,7 +38,7 @@ test "a planner sets the departures and the due date" with test_tabs {
 test "a school's own departures start from the district's, and can be dropped" with test_tabs {
   play(() => {
     admin = signed_in("admin")
-    set_departures(admin, 2, 3)
+    set_district_departures(admin, at_two_steps(2, 3))
     oak = add_school(admin, "Oak")
     tab = admin.open_tab("/schools/{oak}")
     tab.click("This school has its own numbers")
@@ -108,9 +72,9 @@ test "a principal can't change the departures" {
 // Birch was given its own number, 2, while the district expected 6. The district now expects 1.
 fn birch_with_own_number() -> Cast {
   birch = Cast().with_small_school("Birch")
-  set_all_departures(birch.planner, 6)
-  set_own_departures(birch.planner, birch.school_id, 2)
-  set_all_departures(birch.planner, 1)
+  set_district_departures(birch.planner, at_every_step(6))
+  set_own_departures(birch.planner, birch.school_id, at_two_steps(2, 6, elsewhere: 6))
+  set_district_departures(birch.planner, at_every_step(1))
   birch
 }
 
@@ -130,7 +94,7 @@ test "a step that a school gains starts at the district's number, and is then it
     expect step_departures(birch) == [2, 1]
     birch.hand_in(from_kindergarten([(20, 30, 0), (20, 30, 5), (20, 24, 0)]))
 
-    set_all_departures(birch.planner, 3)
+    set_district_departures(birch.planner, at_every_step(3))
     expect step_departures(birch) == [2, 1]
     birch.planner.send(returning(birch))
     regrade(birch.planner, birch.school_id, :kindergarten, :grade_1)
@@ -212,7 +176,10 @@ fn two_desks(alder: Cast, screen: Screen) -> (Desk, Desk) {
 test "two planners who change different steps keep each other's numbers" with test_tabs {
   play(() => {
     ((alder, birch), screen) = (alder_and_birch(), each(Screen.district, Screen.school))
-    if screen is :school { set_own_departures(alder.planner, alder.school_id, 4) }
+    if screen is :school {
+      set_own_departures(alder.planner, alder.school_id, at_every_step(4))
+    }
+
     (first, second) = two_desks(alder, screen)
     first.tab.type(step_fields[0], "9")
     second.tab.type(step_fields[1], "1")
@@ -222,9 +189,7 @@ test "two planners who change different steps keep each other's numbers" with te
     if each(true, false) { first.save() } else { first.tab.press_in(step_fields[0], "enter") }
     expect first.tab.count(css(".field-error, .form-error")) == 0
 
-    var expected = at_every_step(4)
-    expected.by_grade[1] = 9
-    expected.by_grade[2] = 1
+    expected = at_two_steps(9, 1, elsewhere: 4)
     expect alder.sheet().departures == expected
     expect birch.sheet().departures == if screen is :district { expected } else { at_every_step(4) }
     listed = anonymous().send(Server.places.directory()).schools[0]
@@ -236,7 +201,10 @@ test "a planner who changed the same step is shown the other's number, and choos
     with test_tabs {
   play(() => {
     ((alder, _), screen) = (alder_and_birch(), each(Screen.district, Screen.school))
-    if screen is :school { set_own_departures(alder.planner, alder.school_id, 4) }
+    if screen is :school {
+      set_own_departures(alder.planner, alder.school_id, at_every_step(4))
+    }
+
     (first, second) = two_desks(alder, screen)
     first.tab.type(step_fields[0], "9")
     second.tab.type(step_fields[0], "6")
@@ -310,12 +278,12 @@ test "a school's screen follows the district's numbers, and asks nothing if none
     desk = Desk(alder.planner, :school, alder.school_id)
     for leaving in [1, 2, 3] {
       if leaving == 3 { desk.tab.click(own_switch) }
-      set_all_departures(alder.planner, leaving)
+      set_district_departures(alder.planner, at_every_step(leaving))
       wait(5s)
     }
 
     desk.save()
-    set_all_departures(alder.planner, 4)
+    set_district_departures(alder.planner, at_every_step(4))
     expect step_departures(alder) == [3, 3]
   })
 }
@@ -324,7 +292,7 @@ test "a planner who is typing is told when another turns the school's own number
     with test_tabs {
   play(() => {
     (alder, _) = alder_and_birch()
-    set_own_departures(alder.planner, alder.school_id, each(4, 2))
+    set_own_departures(alder.planner, alder.school_id, at_two_steps(each(4, 2), 4, elsewhere: 4))
     (first, second) = two_desks(alder, :school)
     first.tab.type(step_fields[0], "9")
     second.tab.click(own_switch)
@@ -421,7 +389,10 @@ test "whatever two planners do, a step only changes to what one entered with its
     ((alder, birch), (pat, _)) = (alder_and_birch(), invited("pat", :planner))
     screens =
       each<(Screen, Screen)>((:district, :district), (:school, :school), (:school, :district))
-    if screens.0 is :school and seed % 2 == 1 { set_own_departures(pat, alder.school_id, 5) }
+    if screens.0 is :school and seed % 2 == 1 {
+      set_own_departures(pat, alder.school_id, at_two_steps(5, 4, elsewhere: 4))
+    }
+
     desks = [Desk(alder.planner, screens.0, alder.school_id), Desk(pat, screens.1, alder.school_id)]
 
     // Birch has no numbers of its own, so its sheet has the district's.

@@ -7,18 +7,19 @@ import server/scenarios { TestClient, anonymous, kill, start }
 import ../share/figures { Entry, Figures }
 import ../share/forecast { Count }
 import ../share/grades { Grade }
+import ../share/samples { at_every_step, at_two_steps }
 import ./decisions
-import ./district { at_every_step, replace_own_departures, set_departures }
 import ./main { play }
 import ./overview
-import ./people { invited }
 import ./places
 import ./school { Profile }
-import ./school_year { closing, name_year }
-import ./schools { add_school }
+import ./school_year { closing }
+import ./schools
 import ./sheet { Stage, Step }
 import ./sheets { Cast }
 import ./revisions
+import ./testing/clients { invited }
+import ./testing/planning { add_school, name_year, set_district_departures, set_own_departures }
 
 type Few = Int where 0 <= it <= 3
 type Which = oak | elm
@@ -367,7 +368,7 @@ test "the server agrees with a plain model of two schools" (
     (oak, (bo, bo_id)) = (Cast(), invited("bo"))
     elm = Cast { ..oak, ann: bo, ann_id: bo_id, school_id: add_school(oak.planner, "Elm") }
     oak.planner.send(Server.schools.add_principal(elm.school_id, bo_id))
-    set_departures(oak.planner, 1, 1)
+    set_district_departures(oak.planner, at_two_steps(1, 1))
     name_year(oak.planner, 2027)
     casts = [oak, elm]
 
@@ -393,11 +394,11 @@ test "the server agrees with a plain model of two schools" (
           expect ask_server(cast, asker, request, model.grades) == model.ask(who, request, district)
         }
         :district_departures(leaving) => {
-          set_departures(cast.planner, leaving, leaving)
+          set_district_departures(cast.planner, at_two_steps(leaving, leaving))
           district = leaving
         }
         :own_departures(leaving) => {
-          replace_own_departures(cast.planner, cast.school_id, leaving.map(it => at_every_step(it)))
+          set_own_departures(cast.planner, cast.school_id, leaving.map(it => at_every_step(it)))
           model.own_departures = leaving.map(it => List.filled(model.grades - 1, it))
         }
         :set_in_lottery(is_in) => {

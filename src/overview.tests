@@ -1,13 +1,13 @@
-import calls { Edit }
 import test_tabs { BrowserTab, css }
 import server/scenarios { TestClient, wait }
-import ./account { joined, signed_in }
+import ../share/samples { at_two_steps, proposing }
+import ./account { joined }
 import ./decisions { accepting, returning }
-import ./district { Settings, set_departures }
 import ./main { play }
 import ./places { accept_elm }
-import ./schools { add_school, regrade }
-import ./sheets { Cast, proposing }
+import ./sheets { Cast }
+import ./testing/clients { signed_in }
+import ./testing/planning { add_school, regrade, set_district_departures, set_due }
 
 with scenarios
 
@@ -45,7 +45,7 @@ test "accepted places that no longer fit are flagged, and stay public" with test
     cast = Cast()
     cast.hand_in(proposing(15, 8, 0))
     cast.planner.send(accepting(cast))
-    set_departures(cast.planner, 2, 1)
+    set_district_departures(cast.planner, at_two_steps(2, 1))
     expect table_rows(cast.planner.open_tab("/sheets"))
       == ["Oak|Accepted|23|2|23|No room for 4 public places"]
 
@@ -77,7 +77,7 @@ test "a draft with a blank, or with rooms that nobody has accepted, doesn't end 
     cast = Cast()
     cast.hand_in(proposing(15, 8, 0))
     cast.planner.send(accepting(cast))
-    set_departures(cast.planner, 2, 1)
+    set_district_departures(cast.planner, at_two_steps(2, 1))
     var draft = proposing(15, 8, 0)
     draft.entries[2].capacity = each(none, 300)
     _ = cast.ann.send(cast.saving(draft, :keep_draft))
@@ -121,11 +121,6 @@ test "a sheet is overdue from the day after it's due, and can still be handed in
 
 // A scene starts at 09:00, and this leaves five minutes of its day.
 const until_just_before_midnight = 14h + 55m
-
-fn set_due(planner: TestClient, due: time.Date?) {
-  saved = planner.send(Server.district.settings())
-  _ = planner.send(Server.district.save(Edit.of(saved, Settings { ..saved, due })))
-}
 
 test "a sheet becomes overdue on a screen that's left open overnight" with test_tabs {
   play(() => {

@@ -6,18 +6,21 @@ import server/two_worlds
 import ../share/figures { Entry, Figures }
 import ../share/forecast { Count }
 import ../share/grades { Grade }
+import ../share/samples {
+  at_every_step, at_two_steps, birchs_figures, from_kindergarten, proposing,
+}
 import ./access { try_closing }
 import ./decisions { accepting, returning }
-import ./district { at_every_step, replace_own_departures, set_all_departures, set_own_departures }
 import ./main { play }
-import ./people { invited }
 import ./school { Profile }
-import ./school_year { alder_and_birch, birchs_figures, close_year, expect_not_started }
-import ./schools { add_school, regrade }
+import ./school_year { alder_and_birch, close_year, expect_not_started }
+import ./schools
 import ./sheet { Offer, Sheet }
-import ./sheets { Cast, from_kindergarten, proposing }
+import ./sheets { Cast }
 import ./overview
 import ./revisions
+import ./testing/clients { invited }
+import ./testing/planning { add_school, regrade, set_district_departures, set_own_departures }
 
 with scenarios
 
@@ -168,7 +171,7 @@ test "a school's name can't shift the download's columns, or run as a formula" {
 // Alder's 10 and 6 places just fit, while the district expects 4 departures.
 fn accepted_alder() -> Cast {
   alder = Cast().with_small_school("Alder")
-  set_all_departures(alder.planner, 4)
+  set_district_departures(alder.planner, at_every_step(4))
   alder.hand_in(from_kindergarten([(20, 30, 10), (20, 26, 6)]))
   alder.planner.send(accepting(alder))
   alder
@@ -194,7 +197,7 @@ fn expect_in_doubt(tab: BrowserTab, first: Int, second: Int) {
 test "public places are in doubt for as long as the departures leave them no seat" with test_tabs {
   play(() => {
     (alder, tab) = (accepted_alder(), open_tab("/"))
-    set_all_departures(alder.planner, 1)
+    set_district_departures(alder.planner, at_every_step(1))
     expect_in_doubt(tab, 3, 0)
     expect tab.texts(css(".found")) == ["16 places at 1 school"]
     expect tab.texts(css(".grade-picker small")) == ["16 places", "10 places", "6 places"]
@@ -202,9 +205,9 @@ test "public places are in doubt for as long as the departures leave them no sea
     expect_in_doubt(tab, 3, 0)
     expect tab.texts(css(".places")) == ["10"]
 
-    set_all_departures(alder.planner, 4)
+    set_district_departures(alder.planner, at_every_step(4))
     expect_in_doubt(tab, 0, 0)
-    set_own_departures(alder.planner, alder.school_id, 2)
+    set_own_departures(alder.planner, alder.school_id, at_two_steps(2, 4, elsewhere: 4))
     expect_in_doubt(tab, 2, 0)
   })
 }
@@ -224,7 +227,7 @@ test "a draft with smaller rooms warns the staff, but puts nothing in doubt" wit
 test "a blank or a larger room doesn't end the doubt until it's accepted" with test_tabs {
   play(() => {
     (alder, tab) = (accepted_alder(), open_tab("/"))
-    set_all_departures(alder.planner, 1)
+    set_district_departures(alder.planner, at_every_step(1))
     var figures = alder.sheet().figures
     capacities: [Count?] = [none, 40]
     for capacity in capacities {
@@ -244,7 +247,7 @@ test "a grade that has gone has all its places in doubt, and no longer limits an
     with test_tabs {
   play(() => {
     (alder, tab) = (accepted_alder(), open_tab("/"))
-    set_all_departures(alder.planner, 1)
+    set_district_departures(alder.planner, at_every_step(1))
     alder.planner.send(returning(alder))
     (kept, first, second) = each((Grade.grade_1, 10, 0), (Grade.kindergarten, 0, 6))
     regrade(alder.planner, alder.school_id, kept, kept)
@@ -263,7 +266,7 @@ test "a grade that has gone has all its places in doubt, and no longer limits an
 test "places are still marked as in doubt if a visitor hides the column of grades" with test_tabs {
   play(() => {
     alder = accepted_alder()
-    set_all_departures(alder.planner, 1)
+    set_district_departures(alder.planner, at_every_step(1))
     tab = open_tab("/")
     expect tab.texts(css(".in-doubt")) == ["3 in doubt"]
     tab.click("Columns")
@@ -355,7 +358,7 @@ test "a closed year stays as it was, whatever happens to its schools" with test_
   play(() => {
     (alder, _) = alder_and_birch()
     (planner, id) = (alder.planner, alder.school_id)
-    replace_own_departures(planner, id, at_every_step(1))
+    set_own_departures(planner, id, at_every_step(1))
     var revision = alder.sheet().figures
     revision.entries[1].capacity = 40
     _ = alder.ann.send(alder.saving(revision, :keep_draft))
@@ -371,7 +374,7 @@ test "a closed year stays as it was, whatever happens to its schools" with test_
     profile = planner.send(Server.schools.settings(id)).profile
     changed = Profile { ..profile, name: "Rowan", neighborhood: "Docks", lowest: :grade_1 }
     _ = planner.send(Server.schools.set_profile(id, Edit.of(profile, changed)))
-    replace_own_departures(planner, id, none)
+    set_own_departures(planner, id, none)
     planner.send(Server.schools.set_in_lottery(id, false))
     kill()
     start([])

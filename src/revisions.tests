@@ -2,29 +2,23 @@ import calls { ExportCall }
 import tasks
 import test_tabs { BrowserTab, css }
 import server/scenarios { TestClient, anonymous, checkpoint, kill, start, wait }
-import ../share/carrying { in_short }
-import ./account { signed_in }
+import ../share/samples {
+  alders_figures, at_every_step, birchs_figures, from_kindergarten, in_short,
+}
 import ./decisions { accepting, returning, taking_back }
-import ./district { set_all_departures, set_own_departures }
 import ./main { play }
 import ./overview
-import ./people { invited }
 import ./places
-import ./school_year { birchs_figures, close_year, expect_not_started, fields_in_short, name_year }
-import ./schools { add_school, regrade }
-import ./sheets { Cast, OpenSheet, fill_in, from_kindergarten }
+import ./school_year { close_year, expect_not_started, fields_in_short }
+import ./schools
+import ./sheets { Cast, OpenSheet, fill_in }
+import ./testing/clients { invited, signed_in }
+import ./testing/planning { add_school, name_year, regrade, set_district_departures }
 
 with scenarios
 
 pub fn discarding(cast: Cast) -> ExportCall<()> {
   Server.revisions.discard(Seen.of(cast.sheet()), cast.closes())
-}
-
-fn first_figures() -> Figures {
-  Figures {
-    ..from_kindergarten([(2, 30, 26), (20, 28, 8), (21, 26, 3)]),
-    note: "Annex opens in May",
-  }
 }
 
 fn recount() -> Figures {
@@ -41,9 +35,9 @@ fn alder_and_bo() -> (Cast, TestClient) {
     planner.send(Server.schools.add_principal(alder.school_id, id))
   }
 
-  set_all_departures(planner, 4)
+  set_district_departures(planner, at_every_step(4))
   name_year(planner, 2027)
-  alder.hand_in(first_figures())
+  alder.hand_in(alders_figures())
   planner.send(accepting(alder))
   (alder, bo)
 }
@@ -85,7 +79,7 @@ test "a discard brings back the accepted sheet, and neither visitors nor the pla
         start([])
       }
 
-      expect_accepted(alder, first_figures())
+      expect_accepted(alder, alders_figures())
       expect steps(alder) == "handed_in accepted revision_begun revision_discarded"
       expect alder.planner.send(Server.overview.all()).summaries == summaries
       expect anonymous().send(Server.places.directory()) == list
@@ -173,7 +167,7 @@ test "a discard is saved whole and once, even if the server crashes or its disk 
     (same_call, call) = (alder.ann.with_header("idempotency-key", "once"), discarding(alder))
     _ = simulate(() => same_call.post_call(call))
     same_call.send(call)
-    expect_accepted(alder, first_figures())
+    expect_accepted(alder, alders_figures())
     expect steps(alder) == "handed_in accepted revision_begun revision_discarded"
   })
 }
@@ -204,7 +198,7 @@ test "a discard is refused while the school's grades aren't those that were acce
     expect_refused(alder, "The school's grades have changed")
     regrade(alder.planner, alder.school_id, :kindergarten, :grade_2)
     alder.ann.send(discarding(alder))
-    expect_accepted(alder, first_figures())
+    expect_accepted(alder, alders_figures())
   })
 }
 
@@ -217,11 +211,11 @@ test "a discard is refused while new departures put the accepted places over the
   play(() => {
     (alder, _) = alder_and_bo()
     save(alder, recount())
-    set_all_departures(alder.planner, 1)
+    set_district_departures(alder.planner, at_every_step(1))
     expect_refused(alder, "The most that Grade 1 can offer is 7.")
-    set_all_departures(alder.planner, 2)
+    set_district_departures(alder.planner, at_every_step(2))
     alder.ann.send(discarding(alder))
-    expect_accepted(alder, first_figures())
+    expect_accepted(alder, alders_figures())
   })
 }
 
@@ -455,7 +449,7 @@ test "the question gives each saved figure that typing hides, and no other" with
       "the saved revision has: Grade 1 enrolled, 25; Grade 1 new places, 1; the note “Recount”.",
     )
     tab.click("Discard it")
-    expect_accepted(alder, first_figures())
+    expect_accepted(alder, alders_figures())
   })
 }
 
@@ -485,7 +479,7 @@ test "the last accepted figures are shown beside a revision, until another is ac
     tabs = staff_tabs(alder)
     expect_last_accepted(tabs, [])
     save(alder, recount())
-    set_all_departures(alder.planner, 1)
+    set_district_departures(alder.planner, at_every_step(1))
     expect_refused(alder, "no longer fit")
     expect_last_accepted(tabs, first_rows)
     expect fields_in_short(tabs[0]) == "2/30/26 25/28/1 21/26/3"

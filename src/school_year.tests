@@ -3,24 +3,19 @@ import tasks
 import test_tabs { BrowserTab, css, open_tab }
 import time
 import server/scenarios { TestClient, anonymous, kill, start, wait }
-import ../share/carrying { in_short }
 import ../share/forecast { Count }
-import ./account { signed_in }
+import ../share/samples { at_every_step, birchs_figures, from_kindergarten, in_short }
 import ./decisions { accepting, returning, taking_back }
-import ./district { Settings, set_all_departures }
+import ./district { Settings }
 import ./main { play, play_on }
-import ./people { invited }
-import ./schools { add_school, regrade }
+import ./schools
 import ./sheet { Step }
-import ./sheets { Cast, Intent, fill_in, from_kindergarten }
+import ./sheets { Cast, Intent, fill_in }
 import ./overview
+import ./testing/clients { invited, signed_in }
+import ./testing/planning { add_school, name_year, regrade, set_district_departures, set_due }
 
 with scenarios
-
-pub fn name_year(planner: TestClient, first: FirstYear) {
-  saved = planner.send(Server.school_year.current()).years.first
-  _ = planner.send(Server.school_year.set_name(Edit.of(saved, some(first))))
-}
 
 test "a planner names the year and corrects it, and each screen follows" with test_tabs {
   play(() => {
@@ -77,10 +72,8 @@ pub fn unnamed_alder() -> Cast {
   (planner, (ann, ann_id)) = (signed_in("admin"), invited("ann"))
   alder = Cast { planner, ann, ann_id, school_id: add_school(planner, "Alder") }
   planner.send(Server.schools.add_principal(alder.school_id, ann_id))
-  set_all_departures(planner, 4)
-  saved = planner.send(Server.district.settings())
-  with_due_date = Settings { ..saved, due: time.Date.of(2027, 3, 19) }
-  _ = planner.send(Server.district.save(Edit.of(saved, with_due_date)))
+  set_district_departures(planner, at_every_step(4))
+  set_due(planner, time.Date.of(2027, 3, 19))
   alder.hand_in(from_kindergarten([(2, 30, 26), (20, 28, 8), (21, 26, 3)]))
   planner.send(accepting(alder))
   alder
@@ -98,8 +91,6 @@ pub fn alder_and_birch() -> (Cast, Cast) {
   name_year(both.0.planner, 2027)
   both
 }
-
-pub fn birchs_figures() -> Figures { from_kindergarten([(10, 20, 5), (10, 20, 5)]) }
 
 fn open_year(cast: Cast) -> OpenYear { cast.planner.send(Server.school_year.current()) }
 
@@ -137,7 +128,7 @@ test "a close drops drafts, clears the places and the due date, and carries acce
     expect open_year(alder).closing == Closing { year: 2028, closes: 1, awaited: 2, dropped: 0 }
     expect steps(alder) == [Step.handed_in, Step.accepted, Step.year_closed]
     for leaving in [4, 1] {
-      set_all_departures(alder.planner, leaving)
+      set_district_departures(alder.planner, at_every_step(leaving))
       expect_not_started(alder, "–/30/– 26/28/– 24/26/–")
       expect_not_started(birch, "–/–/– –/–/–")
     }
@@ -420,7 +411,7 @@ test "a close tells of an accepted sheet's places with no room, while its school
     (alder, birch) = alder_and_birch()
     birch.hand_in(birchs_figures())
     birch.planner.send(accepting(birch))
-    set_all_departures(alder.planner, 1)
+    set_district_departures(alder.planner, at_every_step(1))
     office = alder.planner.open_tab("/district")
     expect ask_to_close(office).contains("There's no room for 1 public place at 1 school.")
     office.click("Cancel")

@@ -1,22 +1,12 @@
 import test_tabs { css }
 import server/scenarios { TestClient, anonymous }
-import ../share/grades { Grade }
-import ./account { joined, signed_in }
+import ./account { joined }
 import ./main { play }
-import ./people { invited }
+import ./people
+import ./testing/clients { invited, signed_in }
+import ./testing/planning { add_school }
 
 with scenarios
-
-// Adds a school that goes from kindergarten to grade 2, and returns its id.
-pub fn add_school(planner: TestClient, name: Str) -> Text {
-  planner.send(Server.schools.add(Profile { name, neighborhood: "Northside", highest: :grade_2 }))
-}
-
-pub fn regrade(planner: TestClient, id: Str, lowest: Grade, highest: Grade) {
-  saved = planner.send(Server.schools.settings(id)).profile
-  change = Edit.of(saved, Profile { ..saved, lowest, highest })
-  _ = planner.send(Server.schools.set_profile(id, change))
-}
 
 test "a planner adds a school, and is told what's wrong with a second" with test_tabs {
   play(() => {

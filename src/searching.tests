@@ -4,13 +4,15 @@ import random
 import test_tabs { BrowserTab, css, open_tab, role }
 import unicode
 import server/scenarios { anonymous, wait }
+import ../share/samples { birchs_figures }
 import ./decisions { accepting }
 import ./district { Seed }
 import ./main { play }
 import ./school { Profile }
-import ./school_year { birchs_figures, close_year, name_year, unnamed_alder }
+import ./school_year { close_year, unnamed_alder }
 import ./schools
 import ./sheets { Cast }
+import ./testing/planning { name_year }
 
 with scenarios, test_tabs
 

@@ -4,13 +4,13 @@ import server/scenarios { TestClient, anonymous, wait }
 import ../share/figures { Entry }
 import ../share/forecast { Count }
 import ../share/grades { Grade }
-import ./account { signed_in }
+import ../share/samples { at_two_steps, from_kindergarten, proposing }
 import ./decisions { accepting, returning, taking_back }
-import ./district { replace_own_departures, set_departures }
 import ./main { play }
-import ./people { invited }
-import ./schools { add_school, regrade }
+import ./schools
 import ./school_year { alder_and_birch }
+import ./testing/clients { invited, signed_in }
+import ./testing/planning { add_school, regrade, set_district_departures, set_own_departures }
 
 with scenarios
 
@@ -22,29 +22,8 @@ pub fn Cast.new() -> Cast {
   (planner, (ann, ann_id)) = (signed_in("admin"), invited("ann"))
   oak = add_school(planner, "Oak")
   planner.send(Server.schools.add_principal(oak, ann_id))
-  set_departures(planner, 2, 3)
+  set_district_departures(planner, at_two_steps(2, 3))
   Cast { planner, ann, ann_id, school_id: oak }
-}
-
-// With Oak's departures, the limits for these figures are 15, 8 and 2.
-pub fn proposing(first: Count, second: Count, third: Count) -> Figures {
-  Figures {
-    entries: [
-      Entry { grade: :kindergarten, enrolled: 20, capacity: 50, places: first },
-      Entry { grade: :grade_1, enrolled: 25, capacity: 48, places: second },
-      Entry { grade: :grade_2, enrolled: 28, capacity: 30, places: third },
-    ],
-  }
-}
-
-// Each row is a grade's enrollment, capacity and new places, from kindergarten up.
-pub fn from_kindergarten(rows: [(Count, Count, Count)]) -> Figures {
-  var figures = Figures {}
-  for i, (enrolled, capacity, places) in rows {
-    figures.entries.push(Entry { grade: Grade.all[i + 1], enrolled, capacity, places })
-  }
-
-  figures
 }
 
 // Gives Ann another school, which has kindergarten and grade 1.
@@ -107,7 +86,7 @@ test "a sheet isn't handed in with a blank, or without the grade that limits it"
 test "a school's own departures take the place of the district's" {
   play(() => {
     cast = Cast()
-    replace_own_departures(cast.planner, cast.school_id, Departures.zero())
+    set_own_departures(cast.planner, cast.school_id, Departures.zero())
     expect cast.hand_in(proposing(11, 0, 0)) fails e and e.message.ends_with("can offer is 10.")
   })
 }
@@ -281,7 +260,7 @@ test "an open form follows a change to the school's grades and departures" with 
     _ = cast.ann.send(cast.saving(proposing(1, 1, 1), :keep_draft))
     tab = cast.ann.open_tab("/sheets/{cast.school_id}")
     tab.type("Grade 1 new places", "5")
-    set_departures(cast.planner, 0, 0)
+    set_district_departures(cast.planner, at_two_steps(0, 0))
     wait(5s)
     expect tab.texts(css(".limit")) == ["10", "5", "2"]
 
@@ -373,7 +352,10 @@ test "a refused grade can be put right by correcting another grade's rooms" with
 // A change answers the request for updates that's already open, and the next one is held up.
 fn stop_updates(cast: Cast, tab: BrowserTab) {
   tab.set_network(:late_request(20s), only: "/_calls/live")
-  set_departures(cast.planner, 2, Count(cast.sheet().departures.after(:grade_1) + 1))
+  set_district_departures(
+    cast.planner,
+    at_two_steps(2, Count(cast.sheet().departures.after(:grade_1) + 1)),
+  )
   wait(1s)
 }
 

@@ -2,9 +2,9 @@
 // would notice if a rule were weakened or removed. Each names the rule that it expects to break,
 // since a bad change often breaks a second one, which would hide the loss of the first.
 import server/private_rows
+import ../share/samples { proposing }
 import ./school { Profile }
 import ./sheet { Stage }
-import ./sheets { proposing }
 import ../share/carrying
 import ../share/figures { Figures }
 import ../share/forecast { Count }
