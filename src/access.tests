@@ -9,12 +9,13 @@ import ../share/samples { at_every_step, at_two_steps, proposing }
 import ./account { joined }
 import ./main { play }
 import ./people
-import ./revisions { discarding }
+import ./revisions
 import ./school { Profile }
-import ./school_year { closing }
+import ./school_year
 import ./schools
-import ./sheets { Cast }
-import ./decisions { accepting, returning, taking_back }
+import ./sheets
+import ./decisions
+import ./testing/cast { Cast }
 import ./testing/clients { id_of, invited, signed_in }
 import ./testing/planning {
   add_school, name_year, regrade, set_district_departures, set_own_departures,
@@ -50,7 +51,7 @@ test "only staff can tell what a member's email address is" with scenarios {
   set_time_limit(5m)
   two_worlds.run(play, worlds => {
     (cast, (bo, _)) = (Cast(), invited("bo"))
-    (admin, outsiders) = (cast.planner, [bo, anonymous(), copy cast.ann])
+    (admin, outsiders) = (cast.planner, [bo, anonymous(), copy cast.principal])
     _ = worlds.secretly_either(
       owner: admin,
       outsiders: outsiders,
@@ -79,7 +80,7 @@ test "only staff can tell what a member's email address is" with scenarios {
 
 pub fn try_closing(cast: Cast, outsider: TestClient) {
   _ = outsider.post_call(Server.school_year.set_name(Edit.of(none, some(2027))))
-  _ = outsider.post_call(closing(cast))
+  _ = outsider.post_call(cast.closing())
 }
 
 // List what a lower role may use after `except`, so that a route that's added later is refused too.
@@ -99,7 +100,7 @@ fn set_up_users(name: Str) -> Customer {
   admin.send(Server.schools.add_principal(school_id, user_id))
   blank = user.send(Server.sheets.open(school_id)).review.figures
   _ = user.send(Server.sheets.save(school_id, Edit.of(blank, proposing(1, 1, 1)), :hand_in))
-  cast = Cast { planner: admin, ann: user, ann_id: user_id, school_id }
+  cast = Cast { planner: admin, principal: user, principal_id: user_id, school_id }
   set_up_revision(cast, "{name} annex")
   set_up_upper_schools(admin, name)
   Customer {
@@ -117,21 +118,26 @@ fn set_up_users(name: Str) -> Customer {
 // The search replays parts of this in other orders, so it takes a sheet through every stage.
 fn set_up_for_search(name: Str) -> Customer {
   (planner, (ann, ann_id)) = (signed_in("admin"), invited(name))
-  cast = Cast { planner, ann, ann_id, school_id: add_school(planner, "{name} school") }
+  cast = Cast {
+    planner,
+    principal: ann,
+    principal_id: ann_id,
+    school_id: add_school(planner, "{name} school"),
+  }
+
   planner.send(Server.schools.add_principal(cast.school_id, ann_id))
   set_own_departures(planner, cast.school_id, at_two_steps(1, 0))
   set_district_departures(planner, at_every_step(2))
   regrade(planner, cast.school_id, :pre_k, :grade_1)
   regrade(planner, cast.school_id, :kindergarten, :grade_2)
   cast.hand_in(proposing(1, 1, 1))
-  ann.send(taking_back(cast))
+  cast.take_back()
   cast.hand_in(proposing(2, 1, 1))
-  planner.send(returning(cast))
-  cast.hand_in(proposing(3, 1, 1))
-  planner.send(accepting(cast))
+  cast.send_back()
+  cast.publish(proposing(3, 1, 1))
   name_year(planner, 2027)
-  _ = ann.send(cast.saving(proposing(5, 1, 1), :keep_draft))
-  ann.send(discarding(cast))
+  cast.save_draft(proposing(5, 1, 1))
+  cast.discard()
   cast.hand_in(proposing(4, 1, 1))
 
   // A replayed change of departures only goes through if the district's are as they were.
@@ -146,12 +152,11 @@ fn set_up_for_search(name: Str) -> Customer {
 // Gives the principal another school, which has a revision to discard.
 fn set_up_revision(first: Cast, name: Str) {
   cast = Cast { ..first, school_id: add_school(first.planner, name) }
-  cast.planner.send(Server.schools.add_principal(cast.school_id, cast.ann_id))
-  cast.hand_in(proposing(1, 1, 1))
-  cast.planner.send(accepting(cast))
-  _ = cast.ann.send(cast.saving(proposing(2, 1, 1), :keep_draft))
-  cast.ann.send(discarding(cast))
-  _ = cast.ann.send(cast.saving(proposing(3, 1, 1), :keep_draft))
+  cast.planner.send(Server.schools.add_principal(cast.school_id, cast.principal_id))
+  cast.publish(proposing(1, 1, 1))
+  cast.save_draft(proposing(2, 1, 1))
+  cast.discard()
+  cast.save_draft(proposing(3, 1, 1))
 }
 
 // The test changes one input at a time, so by itself it can't raise a first grade past the last, or

@@ -9,11 +9,10 @@ import ../share/forecast { Count }
 import ../share/grades { Grade }
 import ../share/samples { at_every_step, from_kindergarten }
 import ../share/status { Status }
-import ./decisions { accepting, returning }
 import ./main { play }
 import ./school { Profile }
-import ./sheets { Cast }
 import ./schools
+import ./testing/cast { Cast }
 import ./testing/clients { invited, signed_in }
 import ./testing/planning { set_district_departures, set_due }
 
@@ -39,7 +38,7 @@ pub fn city() -> List<Cast> {
   for seed, (name, neighborhood, lowest, highest, status) in city_schools {
     school_id = planner.send(Server.schools.add(Profile { name, neighborhood, lowest, highest }))
     planner.send(Server.schools.add_principal(school_id, ann_id))
-    cast = Cast { planner, ann, ann_id, school_id }
+    cast = Cast { planner, principal: ann, principal_id: ann_id, school_id }
     bring_to(cast, status, likely_figures(cast, seed))
     casts.push(cast)
   }
@@ -63,15 +62,15 @@ fn likely_figures(cast: Cast, seed: Int) -> Figures {
 fn bring_to(cast: Cast, status: Status, figures: Figures) {
   if status is :not_started { return }
   if status is not :draft { cast.hand_in(figures) }
-  if status is :accepted | :revising { cast.planner.send(accepting(cast)) }
+  if status is :accepted | :revising { cast.accept() }
   if status is :returned {
-    cast.planner.send(returning(cast, "The annex closes in June. Please take it out of Grade 7."))
+    cast.send_back("The annex closes in June. Please take it out of Grade 7.")
   }
 
   if status is :draft | :revising {
     var raised = copy figures
     raised.entries[1].places = 14
-    _ = cast.ann.send(cast.saving(raised, :keep_draft))
+    cast.save_draft(raised)
   }
 }
 
@@ -102,10 +101,9 @@ test "the last accepted figures fit a small phone, however large they are"
   set_time_limit(3m)
   play(() => {
     cast = Cast()
-    cast.hand_in(from_kindergarten([(9_999, 9_999, 0), (1_000, 9_999, 8_999), (0, 9_999, 9_999)]))
-    cast.planner.send(accepting(cast))
-    cast.planner.send(returning(cast))
-    for person in [cast.ann, cast.planner] {
+    cast.publish(from_kindergarten([(9_999, 9_999, 0), (1_000, 9_999, 8_999), (0, 9_999, 9_999)]))
+    cast.send_back()
+    for person in [cast.principal, cast.planner] {
       tab = person.open_tab("/sheets/{cast.school_id}")
       tab.resize(320, 640)
       cells = tab.bounding_boxes(css(".last-accepted td"))
@@ -143,7 +141,11 @@ test "nothing that a planner, a principal or a visitor presses breaks the page"
   play(() => {
     casts = city()
     (draft, handed_in) = ("/sheets/{casts[0].school_id}", "/sheets/{casts[1].school_id}")
-    for tab in [casts[0].ann.open_tab(draft), casts[0].planner.open_tab(handed_in), open_tab("/")] {
+    for tab in [
+      casts[0].principal.open_tab(draft),
+      casts[0].planner.open_tab(handed_in),
+      open_tab("/"),
+    ] {
       tab.run_random_steps(80)
     }
   })

@@ -1,11 +1,10 @@
 import server/scenarios { becomes_true, checkpoint, kill, last_as_reply, set_peer, start, wait }
 import ../share/figures { Figures }
 import ../share/samples { proposing }
-import ./decisions { accepting, returning }
 import ./main { play }
 import ./people
-import ./sheets { Cast }
 import ./schools
+import ./testing/cast { Cast }
 import ./testing/clients { invited }
 
 test "a school's principals are mailed each decision, and nobody else is" with scenarios {
@@ -13,7 +12,7 @@ test "a school's principals are mailed each decision, and nobody else is" with s
     (cast, _) = (Cast(), invited("bo"))
     cast.hand_in(proposing(1, 1, 1))
     (since, outcome) = (checkpoint(), each(Outcome.accepted, Outcome.returned))
-    cast.planner.send(if outcome is :accepted { accepting(cast) } else { returning(cast) })
+    cast.planner.send(if outcome is :accepted { cast.accepting() } else { cast.returning() })
     wait(1m)
 
     mails = since.outgoing_calls("MAIL ann@example.com")
@@ -30,14 +29,14 @@ test "a mail that's still waiting is dropped for someone who has left the school
     cast.hand_in(proposing(1, 1, 1))
     set_peer("smtp", :down)
     since = checkpoint()
-    cast.planner.send(accepting(cast))
+    cast.accept()
     wait(5s)
 
     cast.planner.send(
       each(
-        Server.schools.remove_principal(cast.school_id, cast.ann_id),
-        Server.people.set_disabled(cast.ann_id, true),
-        Server.people.set_role(cast.ann_id, :planner),
+        Server.schools.remove_principal(cast.school_id, cast.principal_id),
+        Server.people.set_disabled(cast.principal_id, true),
+        Server.people.set_role(cast.principal_id, :planner),
       )
     )
 
@@ -55,7 +54,7 @@ test "a school's note and a planner's reason stay out of the mail and the log" w
   play(() => {
     (cast, since) = (Cast(), checkpoint())
     cast.hand_in(Figures { ..proposing(1, 1, 1), note: "The annex leaks." })
-    cast.planner.send(returning(cast, "Count the hall too."))
+    cast.send_back("Count the hall too.")
     wait(1m)
     expect since.places_reached("The sheet for Oak") == [:mail("ann@example.com")]
     expect since.places_reached(each("annex leaks", "Count the hall")).is_empty()

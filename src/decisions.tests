@@ -9,32 +9,15 @@ import ./main { play }
 import ./people
 import ./school { Profile }
 import ./sheet { Step }
-import ./sheets { Cast }
 import ./schools
+import ./testing/cast { Cast }
 import ./testing/clients { invited }
 import ./testing/planning { set_district_departures }
 
 with scenarios
 
-pub fn accepting(cast: Cast) -> ExportCall<()> {
-  Server.decisions.accept(Seen.of(cast.sheet()), closes_shown: cast.closes())
-}
-
-pub fn returning(cast: Cast, reason: Reason = "Check Grade 2.") -> ExportCall<()> {
-  Server.decisions.send_back(Seen.of(cast.sheet()), reason, closes_shown: cast.closes())
-}
-
-pub fn taking_back(cast: Cast) -> ExportCall<()> {
-  Server.decisions.take_back(Seen.of(cast.sheet()), closes_shown: cast.closes())
-}
-
 fn published(cast: Cast) -> List<Count>? {
-  cast.planner.send(Server.sheets.open(cast.school_id)).published
-    .map(it => it.map(line => line.places))
-}
-
-fn steps(cast: Cast) -> List<Step> {
-  cast.planner.send(Server.sheets.open(cast.school_id)).history.reversed().map(past => past.step)
+  cast.opened().published.map(it => it.map(line => line.places))
 }
 
 test "accepted places stay through every stage of a revision, until that's accepted" {
@@ -42,21 +25,21 @@ test "accepted places stay through every stage of a revision, until that's accep
     cast = Cast()
     cast.hand_in(proposing(15, 8, 2))
     expect published(cast) is none
-    cast.planner.send(accepting(cast))
-    _ = cast.ann.send(cast.saving(proposing(4, 0, 1), :keep_draft))
+    cast.accept()
+    cast.save_draft(proposing(4, 0, 1))
     expect published(cast) == some([15, 8, 2])
     cast.hand_in(proposing(4, 0, 1))
-    cast.ann.send(taking_back(cast))
+    cast.take_back()
     cast.hand_in(proposing(4, 0, 1))
-    cast.planner.send(returning(cast))
+    cast.send_back()
     cast.hand_in(proposing(5, 0, 1))
     kill()
     start([])
     expect published(cast) == some([15, 8, 2])
 
-    cast.planner.send(accepting(cast))
+    cast.accept()
     expect published(cast) == some([5, 0, 1])
-    expect steps(cast).map(step => step.name).join(" ")
+    expect cast.steps().map(step => step.name).join(" ")
       == "handed_in accepted revision_begun handed_in taken_back handed_in returned handed_in accepted"
   })
 }
@@ -64,16 +47,17 @@ test "accepted places stay through every stage of a revision, until that's accep
 test "only a planner decides, only a principal takes back, and only a sheet that's handed in" {
   play(() => {
     cast = Cast()
-    expect cast.planner.send(each(accepting(cast), returning(cast))) fails e and e.kind is :invalid
-    expect cast.ann.send(taking_back(cast)) fails e and e.kind is :invalid
+    expect cast.planner.send(each(cast.accepting(), cast.returning())) fails e
+      and e.kind is :invalid
+    expect cast.take_back() fails e and e.kind is :invalid
     cast.hand_in(proposing(1, 1, 1))
-    for decision in [accepting(cast), returning(cast)] {
-      expect cast.ann.send(decision) fails e and e.kind is :forbidden
+    for decision in [cast.accepting(), cast.returning()] {
+      expect cast.principal.send(decision) fails e and e.kind is :forbidden
       expect anonymous().send(decision) fails e and e.kind is :signed_out
     }
 
-    expect cast.planner.send(taking_back(cast)) fails e and e.kind is :forbidden
-    expect invited("bo").0.send(taking_back(cast)) fails e and e.kind is :not_found
+    expect cast.planner.send(cast.taking_back()) fails e and e.kind is :forbidden
+    expect invited("bo").0.send(cast.taking_back()) fails e and e.kind is :not_found
   })
 }
 
@@ -81,8 +65,8 @@ test "a principal who is made a planner can't accept the sheet that they handed 
   play(() => {
     cast = Cast()
     cast.hand_in(proposing(1, 1, 1))
-    cast.planner.send(Server.people.set_role(cast.ann_id, :planner))
-    expect cast.ann.send(accepting(cast)) fails e and e.message.contains("another planner")
+    cast.planner.send(Server.people.set_role(cast.principal_id, :planner))
+    expect cast.principal.send(cast.accepting()) fails e and e.message.contains("another planner")
   })
 }
 
@@ -90,8 +74,8 @@ test "a decision is refused if the sheet has been taken back and handed in since
   play(() => {
     cast = Cast()
     cast.hand_in(proposing(1, 1, 1))
-    stale = each(accepting(cast), returning(cast))
-    cast.ann.send(taking_back(cast))
+    stale = each(cast.accepting(), cast.returning())
+    cast.take_back()
     cast.hand_in(proposing(each(1, 15), 1, 1))
     expect cast.planner.send(stale) fails e and e.code == "changed_elsewhere"
   })
@@ -101,11 +85,10 @@ test "a sheet isn't accepted if fewer departures have put it over its limit" {
   play(() => {
     cast = Cast()
     cast.hand_in(proposing(15, 8, 2))
-    stale = accepting(cast)
+    stale = cast.accepting()
     set_district_departures(cast.planner, at_two_steps(1, 3))
     expect cast.planner.send(stale) fails e and e.code == "changed_elsewhere"
-    expect cast.planner.send(accepting(cast)) fails e
-      and e.message == "The most that Kindergarten can offer is 14."
+    expect cast.accept() fails e and e.message == "The most that Kindergarten can offer is 14."
   })
 }
 
@@ -119,10 +102,10 @@ test "a school's grades can't change under a sheet that's handed in or accepted"
     }))
 
     cast.hand_in(proposing(15, 8, 2))
-    if each(true, false) { cast.planner.send(accepting(cast)) }
+    if each(true, false) { cast.accept() }
     expect cast.planner.send(growing) fails e and e.message.contains("Return the sheet first.")
 
-    cast.planner.send(returning(cast))
+    cast.send_back()
     _ = cast.planner.send(growing)
     expect cast.hand_in(cast.sheet().figures) fails e
       and e.message.starts_with("Grade 3 has a blank")
@@ -135,16 +118,16 @@ test "a school can take its sheet back 50 times, and then waits for the planner'
     for decision in [Step.returned, Step.accepted] {
       cast.hand_in(proposing(1, 1, 1))
       for _ in 0..50 {
-        cast.ann.send(taking_back(cast))
+        cast.take_back()
         cast.hand_in(proposing(2, 1, 1))
       }
 
-      expect cast.ann.send(taking_back(cast)) fails e and e.message.contains("Ask a planner")
-      cast.planner.send(if decision is :accepted { accepting(cast) } else { returning(cast) })
+      expect cast.take_back() fails e and e.message.contains("Ask a planner")
+      cast.planner.send(if decision is :accepted { cast.accepting() } else { cast.returning() })
     }
 
     cast.hand_in(proposing(3, 1, 1))
-    expect cast.ann.send(taking_back(cast)) succeeds
+    expect cast.take_back() succeeds
   })
 }
 
@@ -152,10 +135,10 @@ test "of an acceptance, a return and a taking back that race, exactly one is mad
   play(() => {
     (cast, (other_planner, _)) = (Cast(), invited("pat", :planner))
     cast.hand_in(proposing(1, 1, 1))
-    people = [copy cast.planner, other_planner, copy cast.ann]
-    sent = [accepting(cast), returning(cast), taking_back(cast)]
+    people = [copy cast.planner, other_planner, copy cast.principal]
+    sent = [cast.accepting(), cast.returning(), cast.taking_back()]
     replies = simulate(only: [], () => tasks.map_index(3, i => people[i].post_call(sent[i])))
-    expect replies.count(reply => reply.status() < 300) == 1 and steps(cast).size == 2
+    expect replies.count(reply => reply.status() < 300) == 1 and cast.steps().size == 2
     expect (replies[0].status() < 300) == (published(cast) is not none)
   })
 }
@@ -165,15 +148,15 @@ test "whichever of an acceptance, a return and a taking back comes first, the ot
   play(() => {
     (cast, (other_planner, _)) = (Cast(), invited("pat", :planner))
     cast.hand_in(proposing(1, 1, 1))
-    people = [copy cast.planner, other_planner, copy cast.ann]
-    sent = [accepting(cast), returning(cast), taking_back(cast)]
+    people = [copy cast.planner, other_planner, copy cast.principal]
+    sent = [cast.accepting(), cast.returning(), cast.taking_back()]
     (first, stride) = (each(0..3), each(1, 2))
     people[first].send(sent[first])
     for late in [(first + stride) % 3, (first + 2 * stride) % 3] {
       expect people[late].send(sent[late]) fails e and e.code == "changed_elsewhere"
     }
 
-    expect steps(cast) == [Step.handed_in, [Step.accepted, Step.returned, Step.taken_back][first]]
+    expect cast.steps() == [Step.handed_in, [Step.accepted, Step.returned, Step.taken_back][first]]
     expect published(cast) == if first == 0 { some([1, 1, 1]) } else { none }
   })
 }
@@ -182,10 +165,10 @@ test "an acceptance is saved whole and once, even if the server crashes or its d
   play(() => {
     cast = Cast()
     cast.hand_in(proposing(15, 8, 2))
-    (same_call, call) = (cast.planner.with_header("idempotency-key", "once"), accepting(cast))
+    (same_call, call) = (cast.planner.with_header("idempotency-key", "once"), cast.accepting())
     _ = simulate(() => same_call.post_call(call))
     same_call.send(call)
-    expect published(cast) == some([15, 8, 2]) and steps(cast) == [Step.handed_in, Step.accepted]
+    expect published(cast) == some([15, 8, 2]) and cast.steps() == [Step.handed_in, Step.accepted]
   })
 }
 
@@ -197,7 +180,7 @@ test "a sheet is returned, corrected, accepted and revised" with test_tabs {
     cast.hand_in(Figures { ..proposing(15, 8, 2), note: "Room 4 is back." })
     (office, school) = (
       cast.planner.open_tab("/sheets/{cast.school_id}"),
-      cast.ann.open_tab("/sheets/{cast.school_id}"),
+      cast.principal.open_tab("/sheets/{cast.school_id}"),
     )
     expect office.is_visible("Room 4 is back.") and not school.is_visible("Accept")
     office.click("Return")
@@ -263,9 +246,8 @@ test "a stray click outside a dialog doesn't lose what has been typed in it" wit
 test "a revision that's canceled leaves the sheet accepted" with test_tabs {
   play(() => {
     cast = Cast()
-    cast.hand_in(proposing(15, 8, 2))
-    cast.planner.send(accepting(cast))
-    tab = cast.ann.open_tab("/sheets/{cast.school_id}")
+    cast.publish(proposing(15, 8, 2))
+    tab = cast.principal.open_tab("/sheets/{cast.school_id}")
     tab.click("Revise")
     tab.click("Save draft")
     expect tab.is_visible("Nothing has changed since this sheet was accepted.")
@@ -281,7 +263,7 @@ test "figures that change while a planner is being asked aren't accepted" with t
     cast.hand_in(proposing(1, 1, 1))
     office = cast.planner.open_tab("/sheets/{cast.school_id}")
     office.click("Accept")
-    cast.ann.open_tab("/sheets/{cast.school_id}").click("Take back")
+    cast.principal.open_tab("/sheets/{cast.school_id}").click("Take back")
     cast.hand_in(proposing(15, 8, 2))
     wait(5s)
     office.click("Accept and publish")

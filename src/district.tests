@@ -7,12 +7,11 @@ import ../share/forecast { Count }
 import ../share/grades { Grade }
 import ../share/samples { at_every_step, at_two_steps, from_kindergarten }
 import ./account { joined }
-import ./decisions { returning }
 import ./main { play }
 import ./places
 import ./school_year { alder_and_birch }
 import ./schools { SchoolDepartures }
-import ./sheets { Cast }
+import ./testing/cast { Cast }
 import ./testing/clients { invited, signed_in }
 import ./testing/planning { add_school, regrade, set_district_departures, set_own_departures }
 
@@ -96,7 +95,7 @@ test "a step that a school gains starts at the district's number, and is then it
 
     set_district_departures(birch.planner, at_every_step(3))
     expect step_departures(birch) == [2, 1]
-    birch.planner.send(returning(birch))
+    birch.send_back()
     regrade(birch.planner, birch.school_id, :kindergarten, :grade_1)
     regrade(birch.planner, birch.school_id, :pre_k, :grade_2)
     expect step_departures(birch) == [3, 2, 3]

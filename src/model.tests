@@ -13,11 +13,12 @@ import ./main { play }
 import ./overview
 import ./places
 import ./school { Profile }
-import ./school_year { closing }
+import ./school_year
 import ./schools
 import ./sheet { Stage, Step }
-import ./sheets { Cast }
+import ./sheets
 import ./revisions
+import ./testing/cast { Cast }
 import ./testing/clients { invited }
 import ./testing/planning { add_school, name_year, set_district_departures, set_own_departures }
 
@@ -332,10 +333,10 @@ fn compare_closing(planner: TestClient, models: [Model], district: Few) {
 }
 
 fn compare_sheet(cast: Cast, model: Model, district: Few) {
-  summaries = cast.ann.send(Server.overview.all()).summaries
+  summaries = cast.principal.send(Server.overview.all()).summaries
   expect summaries.size == if model.is_in_lottery { 1 } else { 0 }
   summary = summaries.first() else return
-  opened = cast.ann.send(Server.sheets.open(cast.school_id))
+  opened = cast.principal.send(Server.sheets.open(cast.school_id))
   expect opened.review.stage == model.stage
   expect opened.history.reversed().map(past => past.step) == model.steps
   expect summary.published == model.published.map(it => it.sum(places => Int(places)))
@@ -366,7 +367,13 @@ test "the server agrees with a plain model of two schools" (
   set_time_limit(5m)
   play(() => {
     (oak, (bo, bo_id)) = (Cast(), invited("bo"))
-    elm = Cast { ..oak, ann: bo, ann_id: bo_id, school_id: add_school(oak.planner, "Elm") }
+    elm = Cast {
+      ..oak,
+      principal: bo,
+      principal_id: bo_id,
+      school_id: add_school(oak.planner, "Elm"),
+    }
+
     oak.planner.send(Server.schools.add_principal(elm.school_id, bo_id))
     set_district_departures(oak.planner, at_two_steps(1, 1))
     name_year(oak.planner, 2027)
@@ -386,11 +393,11 @@ test "the server agrees with a plain model of two schools" (
             (Who.principal, Request.hand_in(places, :usual))
           }
 
-          asker = if is_waiting { cast.planner } else { cast.ann }
+          asker = if is_waiting { cast.planner } else { cast.principal }
           expect ask_server(cast, asker, request, model.grades) == model.ask(who, request, district)
         }
         :ask(who, request) => {
-          asker = [cast.ann, other.ann, cast.planner][Int(who)]
+          asker = [cast.principal, other.principal, cast.planner][Int(who)]
           expect ask_server(cast, asker, request, model.grades) == model.ask(who, request, district)
         }
         :district_departures(leaving) => {
@@ -414,7 +421,7 @@ test "the server agrees with a plain model of two schools" (
           seen = public_list(models, district)
           is_ready = not seen.is_empty()
             and not models.any(it => it.is_in_lottery and it.stage is :handed_in)
-          expect cast.planner.post_call(closing(cast)).status() == if is_ready { 200 } else { 400 }
+          expect cast.planner.post_call(cast.closing()).status() == if is_ready { 200 } else { 400 }
           if is_ready {
             records.push(seen)
             for edit closed in models { closed = closed.in_next_year(district) }
@@ -442,7 +449,7 @@ test "whatever a school keeps sending by itself, its sheet and history stop grow
   play(() => {
     cast = Cast()
     if each(false, true) {
-      expect ask_server(cast, cast.ann, :hand_in(0, :usual), 3)
+      expect ask_server(cast, cast.principal, :hand_in(0, :usual), 3)
       expect ask_server(cast, cast.planner, each(:accept, :send_back), 3)
     }
 
@@ -451,7 +458,7 @@ test "whatever a school keeps sending by itself, its sheet and history stop grow
     var sizes = List<Size>()
     for rounds in [55, 5] {
       for _ in 0..rounds {
-        for request in round { _ = ask_server(cast, cast.ann, request, 3) }
+        for request in round { _ = ask_server(cast, cast.principal, request, 3) }
       }
 
       sizes.push(cast.planner.post_call(Server.sheets.open(cast.school_id)).body.size)

@@ -2,10 +2,9 @@ import test_tabs { BrowserTab, css }
 import server/scenarios { TestClient, wait }
 import ../share/samples { at_two_steps, proposing }
 import ./account { joined }
-import ./decisions { accepting, returning }
 import ./main { play }
 import ./places { accept_elm }
-import ./sheets { Cast }
+import ./testing/cast { Cast }
 import ./testing/clients { signed_in }
 import ./testing/planning { add_school, regrade, set_district_departures, set_due }
 
@@ -36,15 +35,14 @@ test "a planner sees every sheet, and a principal only their own" with test_tabs
       == true
     expect office.attribute(css(".grade-chart li:first-child .unused"), "style")?.contains("26%")
       == true
-    expect table_rows(cast.ann.open_tab("/sheets")) == [oak, elm]
+    expect table_rows(cast.principal.open_tab("/sheets")) == [oak, elm]
   })
 }
 
 test "accepted places that no longer fit are flagged, and stay public" with test_tabs {
   play(() => {
     cast = Cast()
-    cast.hand_in(proposing(15, 8, 0))
-    cast.planner.send(accepting(cast))
+    cast.publish(proposing(15, 8, 0))
     set_district_departures(cast.planner, at_two_steps(2, 1))
     expect table_rows(cast.planner.open_tab("/sheets"))
       == ["Oak|Accepted|23|2|23|No room for 4 public places"]
@@ -53,9 +51,9 @@ test "accepted places that no longer fit are flagged, and stay public" with test
     cast.hand_in(proposing(13, 6, 0))
     expect table_rows(cast.planner.open_tab("/sheets"))
       == ["Oak|Awaiting review|19|2|23|No room for 4 public places"]
-    expect cast.ann.open_tab("/sheets/{cast.school_id}").is_visible("No room for 4 of them")
-    cast.planner.send(accepting(cast))
-    _ = cast.ann.send(cast.saving(proposing(16, 6, 0), :keep_draft))
+    expect cast.principal.open_tab("/sheets/{cast.school_id}").is_visible("No room for 4 of them")
+    cast.accept()
+    cast.save_draft(proposing(16, 6, 0))
     expect table_rows(cast.planner.open_tab("/sheets"))
       == ["Oak|Being revised|22|2|19|3 places over the limit"]
   })
@@ -63,7 +61,7 @@ test "accepted places that no longer fit are flagged, and stay public" with test
 
 // Checks both of the places where the warning is shown, for the planner and for the school.
 fn expect_no_room_for(cast: Cast, places: Int) {
-  for person in [cast.planner, cast.ann] {
+  for person in [cast.planner, cast.principal] {
     tab = person.open_tab("/sheets")
     expect tab.is_visible("No room for {places} public places")
     tab.visit("/sheets/{cast.school_id}")
@@ -75,12 +73,11 @@ test "a draft with a blank, or with rooms that nobody has accepted, doesn't end 
     with test_tabs {
   play(() => {
     cast = Cast()
-    cast.hand_in(proposing(15, 8, 0))
-    cast.planner.send(accepting(cast))
+    cast.publish(proposing(15, 8, 0))
     set_district_departures(cast.planner, at_two_steps(2, 1))
     var draft = proposing(15, 8, 0)
     draft.entries[2].capacity = each(none, 300)
-    _ = cast.ann.send(cast.saving(draft, :keep_draft))
+    cast.save_draft(draft)
     expect_no_room_for(cast, 4)
   })
 }
@@ -89,9 +86,8 @@ test "public places in a grade that has gone are flagged, though a new grade is 
     with test_tabs {
   play(() => {
     cast = Cast()
-    cast.hand_in(proposing(15, 8, 0))
-    cast.planner.send(accepting(cast))
-    cast.planner.send(returning(cast))
+    cast.publish(proposing(15, 8, 0))
+    cast.send_back()
     regrade(cast.planner, cast.school_id, :grade_1, :grade_3)
     expect_no_room_for(cast, 15)
   })
@@ -101,19 +97,19 @@ test "a sheet is overdue from the day after it's due, and can still be handed in
   play(() => {
     cast = Cast()
     set_due(cast.planner, time.Date.of(2027, 3, 1))
-    tab = cast.ann.open_tab("/sheets")
+    tab = cast.principal.open_tab("/sheets")
     expect tab.texts(css(".due")) == ["Sheets are due on Mar 1, 2027."]
     tab.close()
     wait(24h)
-    late = cast.ann.open_tab("/sheets")
+    late = cast.principal.open_tab("/sheets")
     expect late.texts(css(".due")) == ["Sheets were due on Mar 1, 2027. 1 is overdue."]
     cast.hand_in(proposing(1, 1, 1))
     late.reload()
     expect late.texts(css(".due")) == ["Sheets were due on Mar 1, 2027."]
 
     // A school that's revising accepted places isn't late.
-    cast.planner.send(accepting(cast))
-    _ = cast.ann.send(cast.saving(proposing(2, 1, 1), :keep_draft))
+    cast.accept()
+    cast.save_draft(proposing(2, 1, 1))
     late.reload()
     expect late.texts(css(".due")) == ["Sheets were due on Mar 1, 2027."]
   })
@@ -141,9 +137,9 @@ test "a screen that's left open past the due date shows what a new one does" wit
     accept_elm(cast)
     set_due(cast.planner, time.Date.of(2027, 3, 1))
     (viewer, address) = each<(TestClient, Text)>(
-      (cast.ann, "/"),
-      (cast.ann, "/sheets"),
-      (cast.ann, "/sheets/{cast.school_id}"),
+      (cast.principal, "/"),
+      (cast.principal, "/sheets"),
+      (cast.principal, "/sheets/{cast.school_id}"),
       (cast.planner, "/sheets"),
       (cast.planner, "/schools"),
       (cast.planner, "/district"),

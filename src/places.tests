@@ -10,15 +10,15 @@ import ../share/samples {
   at_every_step, at_two_steps, birchs_figures, from_kindergarten, proposing,
 }
 import ./access { try_closing }
-import ./decisions { accepting, returning }
+import ./decisions
 import ./main { play }
 import ./school { Profile }
-import ./school_year { alder_and_birch, close_year, expect_not_started }
+import ./school_year { alder_and_birch, expect_not_started }
 import ./schools
 import ./sheet { Offer, Sheet }
-import ./sheets { Cast }
 import ./overview
 import ./revisions
+import ./testing/cast { Cast }
 import ./testing/clients { invited }
 import ./testing/planning { add_school, regrade, set_district_departures, set_own_departures }
 
@@ -28,7 +28,7 @@ with scenarios
 pub fn accept_elm(cast: Cast) {
   profile = Profile { name: "Elm", neighborhood: "Harbor", lowest: :grade_2, highest: :grade_3 }
   elm = Cast { ..cast, school_id: cast.planner.send(Server.schools.add(profile)) }
-  cast.planner.send(Server.schools.add_principal(elm.school_id, cast.ann_id))
+  cast.planner.send(Server.schools.add_principal(elm.school_id, cast.principal_id))
   elm.hand_in(Figures {
     entries: [
       Entry { grade: :grade_2, enrolled: 10, capacity: 20, places: 7 },
@@ -36,15 +36,14 @@ pub fn accept_elm(cast: Cast) {
     ],
   })
 
-  cast.planner.send(accepting(elm))
+  elm.accept()
 }
 
 test "a visitor sees the accepted places, in all or for one grade" with test_tabs {
   play(() => {
     (cast, tab) = (Cast(), open_tab("/"))
     expect tab.has_text(css(".empty"), "No places have been published yet.")
-    cast.hand_in(proposing(15, 8, 2))
-    cast.planner.send(accepting(cast))
+    cast.publish(proposing(15, 8, 2))
     accept_elm(cast)
     _ = add_school(cast.planner, "Ash")
     wait(5s)
@@ -75,12 +74,11 @@ test "a visitor sees the accepted places, in all or for one grade" with test_tab
 test "a visitor keeps seeing the last accepted figures during a revision" with test_tabs {
   play(() => {
     cast = Cast()
-    cast.hand_in(proposing(15, 8, 2))
-    cast.planner.send(accepting(cast))
+    cast.publish(proposing(15, 8, 2))
     cast.hand_in(proposing(3, 0, 1))
     tab = open_tab("/")
     expect tab.texts(css(".grade-strip dd")) == ["15", "8", "2"]
-    cast.planner.send(accepting(cast))
+    cast.accept()
     wait(5s)
     expect tab.texts(css(".grade-strip dd")) == ["3", "0", "1"]
   })
@@ -93,14 +91,13 @@ test "neither a visitor nor another school can tell that a sheet is being revise
   two_worlds.run(play, worlds => {
     (cast, (bo, bo_id)) = (Cast(), invited("bo"))
     cast.planner.send(Server.schools.add_principal(add_school(cast.planner, "Elm"), bo_id))
-    cast.hand_in(proposing(15, 8, 2))
-    cast.planner.send(accepting(cast))
+    cast.publish(proposing(15, 8, 2))
     seen = Seen.of(cast.sheet())
     revising = cast.saving(Figures { ..proposing(3, 0, 1), note: "A secret" }, :hand_in)
     _ = worlds.secretly(
-      owner: cast.ann,
+      owner: cast.principal,
       outsiders: [copy bo, anonymous()],
-      () => cast.ann.post_call(revising),
+      () => cast.principal.post_call(revising),
     )
 
     for outsider in [bo, anonymous()] {
@@ -116,18 +113,17 @@ test "neither a visitor nor another school can tell that a sheet is being revise
 test "a school that's out of the lottery is hidden and frozen, until it's put back" with test_tabs {
   play(() => {
     cast = Cast()
-    cast.hand_in(proposing(15, 8, 2))
-    cast.planner.send(accepting(cast))
+    cast.publish(proposing(15, 8, 2))
     cast.hand_in(proposing(1, 1, 1))
-    (decision, saving) = (accepting(cast), cast.saving(proposing(2, 2, 2), :hand_in))
+    (decision, saving) = (cast.accepting(), cast.saving(proposing(2, 2, 2), :hand_in))
     office = cast.planner.open_tab("/schools/{cast.school_id}")
     office.click("Take out of the lottery")
     office.click("Take it out")
     expect anonymous().send(Server.places.directory()) == Directory {}
-    expect cast.ann.send(Server.overview.all()).summaries.is_empty()
+    expect cast.principal.send(Server.overview.all()).summaries.is_empty()
     expect cast.planner.send(decision) fails e
       and e.message == "Oak has been taken out of the lottery."
-    expect cast.ann.send(saving) fails e and e.kind is :forbidden
+    expect cast.principal.send(saving) fails e and e.kind is :forbidden
 
     office.click("Put back in the lottery")
     expect open_tab("/").texts(css(".grade-strip dd")) == ["15", "8", "2"]
@@ -137,8 +133,7 @@ test "a school that's out of the lottery is hidden and frozen, until it's put ba
 test "the download has a row for each accepted grade, and nothing from a revision" {
   play(() => {
     cast = Cast()
-    cast.hand_in(proposing(15, 8, 2))
-    cast.planner.send(accepting(cast))
+    cast.publish(proposing(15, 8, 2))
     cast.hand_in(proposing(1, 1, 1))
     accept_elm(cast)
     expect anonymous().get("/places.csv").body.lines()[1..] == [
@@ -154,8 +149,7 @@ test "the download has a row for each accepted grade, and nothing from a revisio
 test "a school's name can't shift the download's columns, or run as a formula" {
   play(() => {
     cast = Cast()
-    cast.hand_in(proposing(15, 8, 2))
-    cast.planner.send(accepting(cast))
+    cast.publish(proposing(15, 8, 2))
     profile = cast.planner.send(Server.schools.settings(cast.school_id)).profile
     renamed = Profile { ..profile, name: `Oak, "Upper"`, neighborhood: "=A1" }
     _ = cast.planner.send(Server.schools.set_profile(cast.school_id, Edit.of(profile, renamed)))
@@ -172,8 +166,7 @@ test "a school's name can't shift the download's columns, or run as a formula" {
 fn accepted_alder() -> Cast {
   alder = Cast().with_small_school("Alder")
   set_district_departures(alder.planner, at_every_step(4))
-  alder.hand_in(from_kindergarten([(20, 30, 10), (20, 26, 6)]))
-  alder.planner.send(accepting(alder))
+  alder.publish(from_kindergarten([(20, 30, 10), (20, 26, 6)]))
   alder
 }
 
@@ -217,7 +210,7 @@ test "a draft with smaller rooms warns the staff, but puts nothing in doubt" wit
     (alder, tab) = (accepted_alder(), open_tab("/"))
     expect_in_doubt(tab, 0, 0)
     before = tab.screen()
-    _ = alder.ann.send(alder.saving(from_kindergarten([(20, 30, 10), (20, 20, 6)]), :keep_draft))
+    alder.save_draft(from_kindergarten([(20, 30, 10), (20, 20, 6)]))
     expect alder.planner.open_tab("/sheets").is_visible("No room for 12 public places")
     expect_in_doubt(tab, 0, 0)
     expect tab.screen() == before
@@ -232,13 +225,13 @@ test "a blank or a larger room doesn't end the doubt until it's accepted" with t
     capacities: [Count?] = [none, 40]
     for capacity in capacities {
       figures.entries[1].capacity = capacity
-      _ = alder.ann.send(alder.saving(figures, :keep_draft))
+      alder.save_draft(figures)
       expect_in_doubt(tab, 3, 0)
     }
 
     alder.hand_in(figures)
     expect_in_doubt(tab, 3, 0)
-    alder.planner.send(accepting(alder))
+    alder.accept()
     expect_in_doubt(tab, 0, 0)
   })
 }
@@ -248,7 +241,7 @@ test "a grade that has gone has all its places in doubt, and no longer limits an
   play(() => {
     (alder, tab) = (accepted_alder(), open_tab("/"))
     set_district_departures(alder.planner, at_every_step(1))
-    alder.planner.send(returning(alder))
+    alder.send_back()
     (kept, first, second) = each((Grade.grade_1, 10, 0), (Grade.kindergarten, 0, 6))
     regrade(alder.planner, alder.school_id, kept, kept)
     expect_in_doubt(tab, first, second)
@@ -301,7 +294,7 @@ test "an open list follows a close, and the closed year can be chosen" with test
     (download, cells) = (anonymous().get("/places.csv").body, tab.texts(css("tbody td")))
     expect tab.count(css(".year-picker")) == 0
     wait(48h)
-    close_year(alder)
+    alder.close_year()
     wait(5s)
     expect tab.texts(css(".year")) == ["School year 2028–29"] and tab.count(css(".school")) == 0
     expect tab.is_visible("Places are still to come from 2 schools.")
@@ -327,8 +320,8 @@ test "an open list follows a close, and the closed year can be chosen" with test
 test "a second year has its own places, and then both can be chosen" with test_tabs {
   play(() => {
     (alder, _) = alder_and_birch()
-    close_year(alder)
-    school = alder.ann.open_tab("/sheets/{alder.school_id}")
+    alder.close_year()
+    school = alder.principal.open_tab("/sheets/{alder.school_id}")
     school.type("Kindergarten enrolled", "0")
     expect school.texts(css(".limit")) == ["26", "2", "2"]
     for (grade, places) in [("Kindergarten", "20"), ("Grade 1", "1"), ("Grade 2", "2")] {
@@ -337,13 +330,13 @@ test "a second year has its own places, and then both can be chosen" with test_t
 
     school.click("Hand in")
     expect anonymous().send(Server.places.directory()).schools.is_empty()
-    alder.planner.send(accepting(alder))
+    alder.accept()
     tab = open_tab("/")
     expect tab.texts(css(".found")) == ["23 places at 1 school"]
     tab.click("2027–28 (closed)")
     expect tab.texts(css(".found")) == ["37 places at 1 school"]
 
-    close_year(alder)
+    alder.close_year()
     wait(5s)
     expect tab.texts(css(".year-picker a"))
       == ["2029–30 (open)", "2028–29 (closed)", "2027–28 (closed)"]
@@ -361,10 +354,10 @@ test "a closed year stays as it was, whatever happens to its schools" with test_
     set_own_departures(planner, id, at_every_step(1))
     var revision = alder.sheet().figures
     revision.entries[1].capacity = 40
-    _ = alder.ann.send(alder.saving(revision, :keep_draft))
+    alder.save_draft(revision)
     (listed, download) =
       (anonymous().send(Server.places.directory()).schools, anonymous().get("/places.csv").body)
-    close_year(alder)
+    alder.close_year()
     expect in_doubt_in_2027() == [0, 1, 0]
     expect_not_started(alder, "–/30/– 27/28/– 27/26/–")
     tab = open_tab("/years/2027")
@@ -388,9 +381,9 @@ test "a closed year stays as it was, whatever happens to its schools" with test_
 test "a closed year keeps the places of a grade that had gone, in doubt" {
   play(() => {
     (alder, _) = alder_and_birch()
-    alder.planner.send(returning(alder))
+    alder.send_back()
     regrade(alder.planner, alder.school_id, :grade_1, :grade_3)
-    close_year(alder)
+    alder.close_year()
     recorded = anonymous().send(Server.places.closed(2027)).schools[0].places
     expect recorded.map(line => line.places) == [26, 8, 3] and in_doubt_in_2027() == [26, 0, 0]
   })
@@ -399,10 +392,9 @@ test "a closed year keeps the places of a grade that had gone, in doubt" {
 test "a school that was out of the lottery isn't in the closed year, even once it's put back" {
   play(() => {
     (alder, birch) = alder_and_birch()
-    birch.hand_in(birchs_figures())
-    birch.planner.send(accepting(birch))
+    birch.publish(birchs_figures())
     birch.planner.send(Server.schools.set_in_lottery(birch.school_id, false))
-    close_year(alder)
+    alder.close_year()
     birch.planner.send(Server.schools.set_in_lottery(birch.school_id, true))
     expect anonymous().send(Server.places.closed(2027)).schools.map(it => it.name) == ["Alder"]
   })
@@ -410,7 +402,7 @@ test "a school that was out of the lottery isn't in the closed year, even once i
 
 test "a year that hasn't been closed has no closed list or download" with test_tabs {
   play(() => {
-    close_year(alder_and_birch().0)
+    alder_and_birch().0.close_year()
     for year in [2026, 2028, -1, Int.max_value()] {
       expect anonymous().send(Server.places.closed(year)) fails e and e.kind is :not_found
       expect anonymous().get("/years/{year}/places.csv").status() == 404

@@ -5,21 +5,18 @@ import server/scenarios { TestClient, anonymous, checkpoint, kill, start, wait }
 import ../share/samples {
   alders_figures, at_every_step, birchs_figures, from_kindergarten, in_short,
 }
-import ./decisions { accepting, returning, taking_back }
 import ./main { play }
 import ./overview
 import ./places
-import ./school_year { close_year, expect_not_started, fields_in_short }
+import ./school_year { expect_not_started, fields_in_short }
 import ./schools
-import ./sheets { Cast, OpenSheet, fill_in }
+import ./sheet { Step }
+import ./sheets { OpenSheet, fill_in }
+import ./testing/cast { Cast }
 import ./testing/clients { invited, signed_in }
 import ./testing/planning { add_school, name_year, regrade, set_district_departures }
 
 with scenarios
-
-pub fn discarding(cast: Cast) -> ExportCall<()> {
-  Server.revisions.discard(Seen.of(cast.sheet()), cast.closes())
-}
 
 fn recount() -> Figures {
   Figures { ..from_kindergarten([(2, 30, 26), (25, 28, 1), (21, 26, 3)]), note: "Recount" }
@@ -30,34 +27,33 @@ fn five_in_grade_2() -> Figures { from_kindergarten([(2, 30, 26), (20, 28, 8), (
 // It's 2027–28, 4 leave at every step, and Alder is accepted. Bo is its second principal.
 fn alder_and_bo() -> (Cast, TestClient) {
   (planner, (ann, ann_id), (bo, bo_id)) = (signed_in("admin"), invited("ann"), invited("bo"))
-  alder = Cast { planner, ann, ann_id, school_id: add_school(planner, "Alder") }
+  alder = Cast {
+    planner,
+    principal: ann,
+    principal_id: ann_id,
+    school_id: add_school(planner, "Alder"),
+  }
+
   for id in [ann_id, bo_id] {
     planner.send(Server.schools.add_principal(alder.school_id, id))
   }
 
   set_district_departures(planner, at_every_step(4))
   name_year(planner, 2027)
-  alder.hand_in(alders_figures())
-  planner.send(accepting(alder))
+  alder.publish(alders_figures())
   (alder, bo)
 }
 
-fn save(cast: Cast, figures: Figures) { _ = cast.ann.send(cast.saving(figures, :keep_draft)) }
-
-fn opened(cast: Cast) -> OpenSheet { cast.planner.send(Server.sheets.open(cast.school_id)) }
-
-fn steps(cast: Cast) -> Text {
-  opened(cast).history.reversed().map(it => it.step.name).join(" ")
-}
+const discarded_once: [Step] = [:handed_in, :accepted, :revision_begun, :revision_discarded]
 
 fn expect_accepted(cast: Cast, figures: Figures) {
-  expect opened(cast).status is :accepted and cast.sheet().figures == figures
+  expect cast.opened().status is :accepted and cast.sheet().figures == figures
 }
 
 fn expect_refused(cast: Cast, reason: Str) {
-  before = opened(cast)
-  expect cast.ann.send(discarding(cast)) fails e and e.message.contains(reason)
-  expect opened(cast) == before
+  before = cast.opened()
+  expect cast.discard() fails e and e.message.contains(reason)
+  expect cast.opened() == before
 }
 
 test "a discard brings back the accepted sheet, and neither visitors nor the planner hear of it" {
@@ -67,10 +63,10 @@ test "a discard brings back the accepted sheet, and neither visitors nor the pla
     (since, summaries) = (checkpoint(), alder.planner.send(Server.overview.all()).summaries)
     (list, download) =
       (anonymous().send(Server.places.directory()), anonymous().get("/places.csv").body)
-    save(alder, recount())
+    alder.save_draft(recount())
     expect alder.planner.send(Server.overview.all()).summaries.map(it => (it.proposed, it.outdated))
       == [(30, 5)]
-    alder.ann.send(discarding(alder))
+    alder.discard()
     wait(1m)
 
     for is_restarted in [false, true] {
@@ -80,7 +76,7 @@ test "a discard brings back the accepted sheet, and neither visitors nor the pla
       }
 
       expect_accepted(alder, alders_figures())
-      expect steps(alder) == "handed_in accepted revision_begun revision_discarded"
+      expect alder.steps() == discarded_once
       expect alder.planner.send(Server.overview.all()).summaries == summaries
       expect anonymous().send(Server.places.directory()) == list
       expect anonymous().get("/places.csv").body == download
@@ -92,13 +88,12 @@ test "a discard brings back the accepted sheet, and neither visitors nor the pla
 test "a discard goes back to the latest acceptance, and the sheet can then be revised again" {
   play(() => {
     (alder, _) = alder_and_bo()
-    alder.hand_in(five_in_grade_2())
-    alder.planner.send(accepting(alder))
+    alder.publish(five_in_grade_2())
     for _ in 0..2 {
-      save(alder, from_kindergarten([(2, 30, 20), (20, 28, 8), (21, 26, 5)]))
-      alder.ann.send(discarding(alder))
+      alder.save_draft(from_kindergarten([(2, 30, 20), (20, 28, 8), (21, 26, 5)]))
+      alder.discard()
       expect_accepted(alder, five_in_grade_2())
-      expect opened(alder).history[0].places == 39
+      expect alder.opened().history[0].places == 39
     }
   })
 }
@@ -107,8 +102,8 @@ test "only a school's own principals discard its revision" {
   play(() => {
     ((alder, bo), (cy, cy_id)) = (alder_and_bo(), invited("cy"))
     alder.planner.send(Server.schools.add_principal(add_school(alder.planner, "Birch"), cy_id))
-    save(alder, recount())
-    call = discarding(alder)
+    alder.save_draft(recount())
+    call = alder.discarding()
     expect alder.planner.send(call) fails e and e.kind is :forbidden
     expect cy.send(call) fails e and e.kind is :not_found
     expect anonymous().send(call) fails e and e.kind is :signed_out
@@ -126,9 +121,9 @@ test "only a sheet that's being revised has a revision to discard" {
     birch = alder.with_small_school("Birch")
     for cast in [alder, birch] { expect_refused(cast, "isn't being revised") }
     alder.hand_in(five_in_grade_2())
-    save(birch, birchs_figures())
+    birch.save_draft(birchs_figures())
     for cast in [alder, birch] { expect_refused(cast, "isn't being revised") }
-    alder.planner.send(returning(alder))
+    alder.send_back()
     expect_refused(alder, "isn't being revised")
   })
 }
@@ -136,14 +131,14 @@ test "only a sheet that's being revised has a revision to discard" {
 test "a discard is refused if the revision isn't the one that was shown" {
   play(() => {
     (alder, bo) = alder_and_bo()
-    save(alder, recount())
-    stale = discarding(alder)
+    alder.save_draft(recount())
+    stale = alder.discarding()
     later = each(five_in_grade_2(), Figures { ..recount(), note: "Second recount" }, recount())
 
     // The same figures in a later revision aren't the same revision.
     if later == recount() { bo.send(stale) }
-    save(alder, later)
-    expect alder.ann.send(stale) fails e and e.code == "changed_elsewhere"
+    alder.save_draft(later)
+    expect alder.principal.send(stale) fails e and e.code == "changed_elsewhere"
     expect alder.sheet().figures == later
   })
 }
@@ -151,37 +146,37 @@ test "a discard is refused if the revision isn't the one that was shown" {
 test "of two principals who discard at the same moment, one is refused" {
   play(() => {
     (alder, bo) = alder_and_bo()
-    save(alder, recount())
-    (principals, call) = ([copy alder.ann, bo], discarding(alder))
+    alder.save_draft(recount())
+    (principals, call) = ([copy alder.principal, bo], alder.discarding())
     replies = simulate(only: [], () => tasks.map_index(2, i => principals[i].post_call(call)))
     expect replies.count(reply => reply.status() < 300) == 1
     expect replies.count(reply => reply.contains("changed_elsewhere")) == 1
-    expect steps(alder) == "handed_in accepted revision_begun revision_discarded"
+    expect alder.steps() == discarded_once
   })
 }
 
 test "a discard is saved whole and once, even if the server crashes or its disk fails" {
   play(() => {
     (alder, _) = alder_and_bo()
-    save(alder, recount())
-    (same_call, call) = (alder.ann.with_header("idempotency-key", "once"), discarding(alder))
+    alder.save_draft(recount())
+    (same_call, call) = (alder.principal.with_header("idempotency-key", "once"), alder.discarding())
     _ = simulate(() => same_call.post_call(call))
     same_call.send(call)
     expect_accepted(alder, alders_figures())
-    expect steps(alder) == "handed_in accepted revision_begun revision_discarded"
+    expect alder.steps() == discarded_once
   })
 }
 
 test "a close has no discarded revision to drop, and carries the accepted figures" {
   play(() => {
     (alder, _) = alder_and_bo()
-    save(alder, recount())
-    expect alder.planner.send(Server.school_year.current()).closing.dropped == 1
-    call = discarding(alder)
-    alder.ann.send(call)
-    expect alder.planner.send(Server.school_year.current()).closing.dropped == 0
-    close_year(alder)
-    expect alder.ann.send(call) fails e and e.message.starts_with("The year has closed")
+    alder.save_draft(recount())
+    expect alder.open_year().closing.dropped == 1
+    call = alder.discarding()
+    alder.principal.send(call)
+    expect alder.open_year().closing.dropped == 0
+    alder.close_year()
+    expect alder.principal.send(call) fails e and e.message.starts_with("The year has closed")
     expect_refused(alder, "isn't being revised")
     expect_not_started(alder, "–/30/– 26/28/– 24/26/–")
   })
@@ -192,12 +187,12 @@ test "a close has no discarded revision to drop, and carries the accepted figure
 test "a discard is refused while the school's grades aren't those that were accepted" {
   play(() => {
     (alder, _) = alder_and_bo()
-    save(alder, recount())
+    alder.save_draft(recount())
     regrade(alder.planner, alder.school_id, :kindergarten, each(:grade_1, :grade_3))
-    if each(false, true) { save(alder, alder.sheet().figures) }
+    if each(false, true) { alder.save_draft(alder.sheet().figures) }
     expect_refused(alder, "The school's grades have changed")
     regrade(alder.planner, alder.school_id, :kindergarten, :grade_2)
-    alder.ann.send(discarding(alder))
+    alder.discard()
     expect_accepted(alder, alders_figures())
   })
 }
@@ -210,11 +205,11 @@ test "a discard is refused where an earlier build kept no accepted figures" {
 test "a discard is refused while new departures put the accepted places over their limits" {
   play(() => {
     (alder, _) = alder_and_bo()
-    save(alder, recount())
+    alder.save_draft(recount())
     set_district_departures(alder.planner, at_every_step(1))
     expect_refused(alder, "The most that Grade 1 can offer is 7.")
     set_district_departures(alder.planner, at_every_step(2))
-    alder.ann.send(discarding(alder))
+    alder.discard()
     expect_accepted(alder, alders_figures())
   })
 }
@@ -223,26 +218,25 @@ test "a discard can't undo a planner's return of the accepted sheet, but can fol
   play(() => {
     (alder, _) = alder_and_bo()
     if each(false, true) {
-      save(alder, recount())
-      alder.ann.send(discarding(alder))
+      alder.save_draft(recount())
+      alder.discard()
     }
 
-    alder.planner.send(returning(alder, "The annex won't open."))
+    alder.send_back("The annex won't open.")
     for _ in 0..2 {
       alder.hand_in(recount())
-      alder.ann.send(taking_back(alder))
+      alder.take_back()
       expect_refused(alder, "A planner returned the sheet after it was accepted.")
       alder.hand_in(recount())
-      alder.planner.send(returning(alder))
+      alder.send_back()
     }
 
-    alder.hand_in(five_in_grade_2())
-    alder.planner.send(accepting(alder))
+    alder.publish(five_in_grade_2())
     alder.hand_in(recount())
-    alder.planner.send(returning(alder))
+    alder.send_back()
     alder.hand_in(recount())
-    alder.ann.send(taking_back(alder))
-    alder.ann.send(discarding(alder))
+    alder.take_back()
+    alder.discard()
     expect_accepted(alder, five_in_grade_2())
   })
 }
@@ -252,18 +246,17 @@ test "a school can discard 50 revisions, and has 50 more after a planner's decis
     (alder, _) = alder_and_bo()
     for _ in 0..2 {
       for _ in 0..50 {
-        save(alder, recount())
-        alder.ann.send(discarding(alder))
+        alder.save_draft(recount())
+        alder.discard()
       }
 
-      save(alder, recount())
+      alder.save_draft(recount())
       expect_refused(alder, "50 have been discarded")
 
       // Discards don't use up its take-backs.
       alder.hand_in(five_in_grade_2())
-      alder.ann.send(taking_back(alder))
-      alder.hand_in(five_in_grade_2())
-      alder.planner.send(accepting(alder))
+      alder.take_back()
+      alder.publish(five_in_grade_2())
     }
   })
 }
@@ -284,7 +277,7 @@ test "a discarded revision leaves the sheet as it was accepted, by the same plan
   play(() => {
     (alder, _) = alder_and_bo()
     wait(24h, jumps: 24)
-    (tab, office) = (sheet_tab(alder, alder.ann), sheet_tab(alder, alder.planner))
+    (tab, office) = (sheet_tab(alder, alder.principal), sheet_tab(alder, alder.planner))
     overview = alder.planner.open_tab("/sheets")
     tab.click("Revise")
     expect not tab.is_visible("Discard revision")
@@ -319,8 +312,8 @@ test "saying no keeps the revision and the typing, and saying yes loses both for
     with test_tabs {
   play(() => {
     (alder, _) = alder_and_bo()
-    save(alder, recount())
-    tab = sheet_tab(alder, alder.ann)
+    alder.save_draft(recount())
+    tab = sheet_tab(alder, alder.principal)
     tab.type("Kindergarten new places", each("20", "twenty"))
     typed = fields_in_short(tab)
     wait(2s)
@@ -344,7 +337,7 @@ test "saying no keeps the revision and the typing, and saying yes loses both for
       tab.reload()
     }
 
-    expect steps(alder) == "handed_in accepted revision_begun revision_discarded"
+    expect alder.steps() == discarded_once
   })
 }
 
@@ -352,7 +345,7 @@ test "a revision that's handed in has to be taken back before either principal c
     with test_tabs {
   play(() => {
     (alder, bo) = alder_and_bo()
-    (anns, bos) = (sheet_tab(alder, alder.ann), sheet_tab(alder, bo))
+    (anns, bos) = (sheet_tab(alder, alder.principal), sheet_tab(alder, bo))
     bos.click("Revise")
     alder.hand_in(five_in_grade_2())
     wait(5s)
@@ -371,8 +364,8 @@ test "a revision that's handed in has to be taken back before either principal c
 test "a draft that has never been accepted has no button to discard it" with test_tabs {
   play(() => {
     birch = alder_and_bo().0.with_small_school("Birch")
-    save(birch, birchs_figures())
-    tab = sheet_tab(birch, birch.ann)
+    birch.save_draft(birchs_figures())
+    tab = sheet_tab(birch, birch.principal)
     expect tab.is_visible("Save draft") and not tab.is_visible("Discard revision")
   })
 }
@@ -381,8 +374,8 @@ test "a change that's saved while a principal is being asked is kept, and only o
     with test_tabs {
   play(() => {
     (alder, bo) = alder_and_bo()
-    save(alder, recount())
-    (anns, bos) = (sheet_tab(alder, alder.ann), sheet_tab(alder, bo))
+    alder.save_draft(recount())
+    (anns, bos) = (sheet_tab(alder, alder.principal), sheet_tab(alder, bo))
     anns.type("Kindergarten new places", "20")
     anns.click("Discard revision")
     bos.type("Grade 2 new places", "4")
@@ -402,15 +395,15 @@ test "a change that's saved while a principal is being asked is kept, and only o
     wait(2s)
     expect anns.is_visible("The revision is discarded.")
     expect bos.screen().contains("has changed since") and bos.texts(css(".badge")) == ["Accepted"]
-    expect steps(alder) == "handed_in accepted revision_begun revision_discarded"
+    expect alder.steps() == discarded_once
   })
 }
 
 test "a discard loses the typing of a tab that was closed too" with test_tabs {
   play(() => {
     (alder, _) = alder_and_bo()
-    save(alder, recount())
-    (tab, closed) = (sheet_tab(alder, alder.ann), sheet_tab(alder, alder.ann))
+    alder.save_draft(recount())
+    (tab, closed) = (sheet_tab(alder, alder.principal), sheet_tab(alder, alder.principal))
     tab.type("Kindergarten new places", "20")
     closed.type("Grade 2 new places", "4")
     wait(2s)
@@ -429,7 +422,7 @@ test "a discard loses the typing of a tab that was closed too" with test_tabs {
 test "the question gives each saved figure that typing hides, and no other" with test_tabs {
   play(() => {
     (alder, bo) = alder_and_bo()
-    save(alder, five_in_grade_2())
+    alder.save_draft(five_in_grade_2())
     tab = sheet_tab(alder, bo)
     tab.click("Discard revision")
     expect not tab.has_text(css("dialog"), "Where you've typed")
@@ -439,7 +432,7 @@ test "the question gives each saved figure that typing hides, and no other" with
     tab.type("Grade 1 new places", "")
     tab.type("Note for the planner", "Mine")
     wait(2s)
-    save(alder, recount())
+    alder.save_draft(recount())
     wait(5s)
     if each(false, true) { tab.reload() }
     expect fields_in_short(tab) == "2/30/26 22/28/– 21/26/3"
@@ -467,7 +460,7 @@ fn expect_last_accepted(tabs: [BrowserTab], expected: [Str]) {
 }
 
 fn staff_tabs(cast: Cast) -> List<BrowserTab> {
-  [cast.ann, cast.planner].map(person => person.open_tab("/sheets/{cast.school_id}"))
+  [cast.principal, cast.planner].map(person => person.open_tab("/sheets/{cast.school_id}"))
 }
 
 const first_rows: [Str] = ["Kindergarten/2/30/26", "Grade 1/20/28/8", "Grade 2/21/26/3"]
@@ -478,7 +471,7 @@ test "the last accepted figures are shown beside a revision, until another is ac
     (alder, _) = alder_and_bo()
     tabs = staff_tabs(alder)
     expect_last_accepted(tabs, [])
-    save(alder, recount())
+    alder.save_draft(recount())
     set_district_departures(alder.planner, at_every_step(1))
     expect_refused(alder, "no longer fit")
     expect_last_accepted(tabs, first_rows)
@@ -488,12 +481,11 @@ test "the last accepted figures are shown beside a revision, until another is ac
     corrected = from_kindergarten([(2, 30, 26), (20, 28, 7), (21, 26, 3)])
     alder.hand_in(corrected)
     expect_last_accepted(tabs, first_rows)
-    alder.planner.send(returning(alder))
+    alder.send_back()
     expect_last_accepted(tabs, first_rows)
-    alder.hand_in(corrected)
-    alder.planner.send(accepting(alder))
+    alder.publish(corrected)
     expect_last_accepted(tabs, [])
-    save(alder, recount())
+    alder.save_draft(recount())
     expect_last_accepted(tabs, [first_rows[0], "Grade 1/20/28/7", first_rows[2]])
   })
 }
@@ -503,10 +495,10 @@ test "last accepted figures are only shown for this year, and for grades that th
   play(() => {
     (alder, _) = alder_and_bo()
     (tabs, birch) = (staff_tabs(alder), alder.with_small_school("Birch"))
-    save(birch, birchs_figures())
+    birch.save_draft(birchs_figures())
     expect_last_accepted(staff_tabs(birch), [])
 
-    save(alder, recount())
+    alder.save_draft(recount())
     regrade(alder.planner, alder.school_id, :kindergarten, :grade_3)
     expect_last_accepted(tabs, first_rows)
     regrade(alder.planner, alder.school_id, :grade_1, :grade_3)
@@ -514,7 +506,7 @@ test "last accepted figures are only shown for this year, and for grades that th
     regrade(alder.planner, alder.school_id, :grade_3, :grade_3)
     expect_last_accepted(tabs, [])
     regrade(alder.planner, alder.school_id, :kindergarten, :grade_2)
-    close_year(alder)
+    alder.close_year()
     expect_last_accepted(tabs, [])
   })
 }

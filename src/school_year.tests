@@ -5,13 +5,13 @@ import time
 import server/scenarios { TestClient, anonymous, kill, start, wait }
 import ../share/forecast { Count }
 import ../share/samples { at_every_step, birchs_figures, from_kindergarten, in_short }
-import ./decisions { accepting, returning, taking_back }
 import ./district { Settings }
 import ./main { play, play_on }
 import ./schools
 import ./sheet { Step }
-import ./sheets { Cast, Intent, fill_in }
+import ./sheets { Intent, fill_in }
 import ./overview
+import ./testing/cast { Cast }
 import ./testing/clients { invited, signed_in }
 import ./testing/planning { add_school, name_year, regrade, set_district_departures, set_due }
 
@@ -20,8 +20,8 @@ with scenarios
 test "a planner names the year and corrects it, and each screen follows" with test_tabs {
   play(() => {
     cast = Cast()
-    (list, overview) = (open_tab("/"), cast.ann.open_tab("/sheets"))
-    sheet = cast.ann.open_tab("/sheets/{cast.school_id}")
+    (list, overview) = (open_tab("/"), cast.principal.open_tab("/sheets"))
+    sheet = cast.principal.open_tab("/sheets/{cast.school_id}")
     office = cast.planner.open_tab("/district")
     for tab in [list, overview, sheet, office] { expect tab.count(css(".year")) == 0 }
     expect not sheet.screen().contains("“Enrolled” means") and list.count(css(".awaited")) == 0
@@ -60,7 +60,7 @@ test "a year's name is from 2000 to 2100" with test_tabs {
 test "a principal and a visitor can't name the year" {
   play(() => {
     naming = Server.school_year.set_name(Edit.of(none, some(2027)))
-    expect Cast().ann.send(naming) fails e and e.kind is :forbidden
+    expect Cast().principal.send(naming) fails e and e.kind is :forbidden
     expect anonymous().send(naming) fails e and e.kind is :signed_out
   })
 }
@@ -70,12 +70,17 @@ test "a principal and a visitor can't name the year" {
 // Alder is accepted. There's a due date, and 4 leave at every step.
 pub fn unnamed_alder() -> Cast {
   (planner, (ann, ann_id)) = (signed_in("admin"), invited("ann"))
-  alder = Cast { planner, ann, ann_id, school_id: add_school(planner, "Alder") }
+  alder = Cast {
+    planner,
+    principal: ann,
+    principal_id: ann_id,
+    school_id: add_school(planner, "Alder"),
+  }
+
   planner.send(Server.schools.add_principal(alder.school_id, ann_id))
   set_district_departures(planner, at_every_step(4))
   set_due(planner, time.Date.of(2027, 3, 19))
-  alder.hand_in(from_kindergarten([(2, 30, 26), (20, 28, 8), (21, 26, 3)]))
-  planner.send(accepting(alder))
+  alder.publish(from_kindergarten([(2, 30, 26), (20, 28, 8), (21, 26, 3)]))
   alder
 }
 
@@ -92,32 +97,20 @@ pub fn alder_and_birch() -> (Cast, Cast) {
   both
 }
 
-fn open_year(cast: Cast) -> OpenYear { cast.planner.send(Server.school_year.current()) }
-
-pub fn closing(cast: Cast) -> ExportCall<()> {
-  Server.school_year.close(Seen.of(open_year(cast).closing))
-}
-
-pub fn close_year(cast: Cast) { cast.planner.send(closing(cast)) }
-
 pub fn expect_not_started(cast: Cast, figures: Str) {
-  opened = cast.ann.send(Server.sheets.open(cast.school_id))
+  opened = cast.principal.send(Server.sheets.open(cast.school_id))
   expect opened.status is :not_started and opened.published is none
   expect in_short(opened.review.figures) == figures and opened.review.figures.note == ""
-}
-
-fn steps(cast: Cast) -> List<Step> {
-  cast.ann.send(Server.sheets.open(cast.school_id)).history.reversed().map(past => past.step)
 }
 
 test "a close drops drafts, clears the places and the due date, and carries accepted figures" {
   play(() => {
     (alder, birch) = alder_and_birch()
-    _ = birch.ann.send(birch.saving(Figures { ..birchs_figures(), note: "Soon." }, :keep_draft))
-    expect open_year(alder).closing == Closing { year: 2027, closes: 0, awaited: 1, dropped: 1 }
+    birch.save_draft(Figures { ..birchs_figures(), note: "Soon." })
+    expect alder.open_year().closing == Closing { year: 2027, closes: 0, awaited: 1, dropped: 1 }
     wait(1m)
     (since, settings) = (scenarios.checkpoint(), alder.planner.send(Server.district.settings()))
-    close_year(alder)
+    alder.close_year()
     wait(1m)
     expect since.outgoing_calls("").is_empty()
 
@@ -125,8 +118,8 @@ test "a close drops drafts, clears the places and the due date, and carries acce
     expect directory.schools.is_empty() and directory.awaited == 2
     expect directory.years.open() == 2028
     expect alder.planner.send(Server.district.settings()) == Settings { ..settings, due: none }
-    expect open_year(alder).closing == Closing { year: 2028, closes: 1, awaited: 2, dropped: 0 }
-    expect steps(alder) == [Step.handed_in, Step.accepted, Step.year_closed]
+    expect alder.open_year().closing == Closing { year: 2028, closes: 1, awaited: 2, dropped: 0 }
+    expect alder.steps() == [Step.handed_in, Step.accepted, Step.year_closed]
     for leaving in [4, 1] {
       set_district_departures(alder.planner, at_every_step(leaving))
       expect_not_started(alder, "–/30/– 26/28/– 24/26/–")
@@ -138,10 +131,10 @@ test "a close drops drafts, clears the places and the due date, and carries acce
 test "a returned sheet is carried from what was accepted, for the grades that its school has now" {
   play(() => {
     (alder, _) = alder_and_birch()
-    alder.planner.send(returning(alder))
+    alder.send_back()
     regrade(alder.planner, alder.school_id, :grade_1, :grade_3)
-    expect open_year(alder).closing.dropped == 1
-    close_year(alder)
+    expect alder.open_year().closing.dropped == 1
+    alder.close_year()
     expect_not_started(alder, "–/28/– 24/26/– 20/–/–")
 
     // Kindergarten wasn't the school's at the close, so it brings nothing back with it.
@@ -155,13 +148,13 @@ test "a school that's out of the lottery doesn't hold up a close, and starts bla
     (alder, birch) = alder_and_birch()
     cedar = alder.with_small_school("Cedar")
     for cast in [birch, cedar] { cast.hand_in(birchs_figures()) }
-    alder.planner.send(accepting(cedar))
+    cedar.accept()
     for cast in [birch, cedar] {
       cast.planner.send(Server.schools.set_in_lottery(cast.school_id, false))
     }
 
-    expect open_year(alder).closing == Closing { year: 2027, closes: 0, awaited: 0, dropped: 0 }
-    close_year(alder)
+    expect alder.open_year().closing == Closing { year: 2027, closes: 0, awaited: 0, dropped: 0 }
+    alder.close_year()
     for cast in [birch, cedar] {
       cast.planner.send(Server.schools.set_in_lottery(cast.school_id, true))
       expect_not_started(cast, "–/–/– –/–/–")
@@ -174,10 +167,9 @@ test "a school that's out of the lottery doesn't hold up a close, and starts bla
 test "estimates that were never accepted aren't carried again" {
   play(() => {
     (alder, birch) = alder_and_birch()
-    close_year(alder)
-    birch.hand_in(birchs_figures())
-    birch.planner.send(accepting(birch))
-    close_year(alder)
+    alder.close_year()
+    birch.publish(birchs_figures())
+    alder.close_year()
     expect_not_started(alder, "–/–/– –/–/– –/–/–")
     expect_not_started(birch, "–/20/– 11/20/–")
   })
@@ -186,39 +178,39 @@ test "estimates that were never accepted aren't carried again" {
 test "a year isn't closed without a name, and the name is fixed once it is" {
   play(() => {
     (alder, _) = unnamed_schools()
-    expect close_year(alder) fails e
+    expect alder.close_year() fails e
       and e.message == "The year can't be closed yet. It has no name."
     name_year(alder.planner, 2100)
-    close_year(alder)
+    alder.close_year()
     expect name_year(alder.planner, 2027) fails e and e.message.contains("no longer be changed")
-    expect open_year(alder).years.open() == 2101
+    expect alder.open_year().years.open() == 2101
   })
 }
 
 test "only a planner closes a year, with no sheet awaiting review and some school on the list" {
   play(() => {
     (alder, birch) = alder_and_birch()
-    expect alder.ann.send(closing(alder)) fails e and e.kind is :forbidden
-    expect anonymous().send(closing(alder)) fails e and e.kind is :signed_out
+    expect alder.principal.send(alder.closing()) fails e and e.kind is :forbidden
+    expect anonymous().send(alder.closing()) fails e and e.kind is :signed_out
 
     ash = alder.with_small_school("Ash")
     for cast in [birch, ash] { cast.hand_in(birchs_figures()) }
-    expect close_year(alder) fails e and e.message.ends_with("awaiting review: Ash, Birch.")
-    for cast in [birch, ash] { cast.planner.send(returning(cast)) }
+    expect alder.close_year() fails e and e.message.ends_with("awaiting review: Ash, Birch.")
+    for cast in [birch, ash] { cast.send_back() }
     alder.planner.send(Server.schools.set_in_lottery(alder.school_id, false))
-    expect close_year(alder) fails e and e.message.ends_with("Visitors see no school.")
+    expect alder.close_year() fails e and e.message.ends_with("Visitors see no school.")
     alder.planner.send(Server.schools.set_in_lottery(alder.school_id, true))
-    close_year(alder)
-    expect close_year(alder) fails e and e.message.ends_with("Visitors see no school.")
+    alder.close_year()
+    expect alder.close_year() fails e and e.message.ends_with("Visitors see no school.")
   })
 }
 
 test "a close is refused if it would drop more than its confirmation said, or has another name" {
   play(() => {
     (alder, birch) = alder_and_birch()
-    stale = closing(alder)
+    stale = alder.closing()
     if each(true, false) {
-      _ = birch.ann.send(birch.saving(birchs_figures(), :keep_draft))
+      birch.save_draft(birchs_figures())
     } else {
       name_year(alder.planner, 2026)
     }
@@ -230,16 +222,15 @@ test "a close is refused if it would drop more than its confirmation said, or ha
 test "a close is refused if the same number of places with no room are now at more schools" {
   play(() => {
     (alder, birch) = alder_and_birch()
-    birch.hand_in(birchs_figures())
-    birch.planner.send(accepting(birch))
+    birch.publish(birchs_figures())
     draft_grade_2(alder, 21)
-    _ = birch.ann.send(birch.saving(from_kindergarten([(10, 20, 5), (10, 15, 5)]), :keep_draft))
-    (stale, asked) = (closing(alder), open_year(alder).closing)
+    birch.save_draft(from_kindergarten([(10, 20, 5), (10, 15, 5)]))
+    (stale, asked) = (alder.closing(), alder.open_year().closing)
     expect (asked.outdated_places, asked.outdated_schools) == (11, 1)
 
     draft_grade_2(alder, 22)
-    _ = birch.ann.send(birch.saving(from_kindergarten([(10, 20, 5), (10, 12, 5)]), :keep_draft))
-    expect open_year(alder).closing == Closing { ..asked, outdated_schools: 2 }
+    birch.save_draft(from_kindergarten([(10, 20, 5), (10, 12, 5)]))
+    expect alder.open_year().closing == Closing { ..asked, outdated_schools: 2 }
     expect alder.planner.send(stale) fails e and e.code == "changed_elsewhere"
   })
 }
@@ -247,24 +238,24 @@ test "a close is refused if the same number of places with no room are now at mo
 test "of two planners who close at the same moment, one is told that the year has closed" {
   play(() => {
     ((alder, _), (pat, _)) = (alder_and_birch(), invited("pat", :planner))
-    (planners, call) = ([copy alder.planner, pat], closing(alder))
+    (planners, call) = ([copy alder.planner, pat], alder.closing())
     replies = simulate(only: [], () => tasks.map_index(2, i => planners[i].post_call(call)))
     expect replies.count(reply => reply.status() < 300) == 1
     expect replies.count(reply => reply.contains("The year has closed")) == 1
-    expect open_year(alder).years.open() == 2028
+    expect alder.open_year().years.open() == 2028
   })
 }
 
 test "a close is saved whole and once, even if the server crashes or its disk fails" {
   play(() => {
     (alder, _) = alder_and_birch()
-    (same_call, call) = (alder.planner.with_header("idempotency-key", "once"), closing(alder))
+    (same_call, call) = (alder.planner.with_header("idempotency-key", "once"), alder.closing())
     _ = simulate(() => same_call.post_call(call))
     same_call.send(call)
     kill()
     start([])
     expect_not_started(alder, "–/30/– 26/28/– 24/26/–")
-    expect steps(alder) == [Step.handed_in, Step.accepted, Step.year_closed]
+    expect alder.steps() == [Step.handed_in, Step.accepted, Step.year_closed]
   })
 }
 
@@ -284,16 +275,16 @@ test "schools that were saved before there were years open as they were, and can
     listed = anonymous().send(Server.places.directory())
     expect listed.years == Years {} and listed.awaited == 1
     expect listed.schools.flat_map(it => it.places.map(line => line.places)) == [26, 8, 3]
-    alder = Cast { planner, ann: bo, ann_id: bo_id, school_id: listed.schools[0].id }
+    alder = Cast { planner, principal: bo, principal_id: bo_id, school_id: listed.schools[0].id }
     planner.send(Server.schools.add_principal(alder.school_id, bo_id))
     expect planner.send(Server.overview.all()).summaries.map(it => it.status.label)
       == ["Accepted", "Not started"]
     expect in_short(alder.sheet().figures) == "2/30/26 20/28/8 21/26/3"
-    expect steps(alder) == [Step.handed_in, Step.accepted]
-    expect close_year(alder) fails e and e.message.ends_with("It has no name.")
+    expect alder.steps() == [Step.handed_in, Step.accepted]
+    expect alder.close_year() fails e and e.message.ends_with("It has no name.")
 
     name_year(planner, 2027)
-    close_year(alder)
+    alder.close_year()
     expect anonymous().send(Server.places.closed(2027)).schools == listed.schools
     expect_not_started(alder, "–/30/– 26/28/– 24/26/–")
     expect name_year(planner, 2026) fails e and e.kind is :invalid
@@ -319,18 +310,18 @@ pub fn fields_in_short(tab: BrowserTab) -> Text {
 test "a planner is told what a close drops, and open screens then follow it" with test_tabs {
   play(() => {
     (alder, birch) = alder_and_birch()
-    _ = birch.ann.send(birch.saving(birchs_figures(), :keep_draft))
+    birch.save_draft(birchs_figures())
     _ = alder.with_small_school("Cedar")
-    (office, overview) = (alder.planner.open_tab("/district"), alder.ann.open_tab("/sheets"))
-    alders = alder.ann.open_tab("/sheets/{alder.school_id}")
-    birchs = birch.ann.open_tab("/sheets/{birch.school_id}")
+    (office, overview) = (alder.planner.open_tab("/district"), alder.principal.open_tab("/sheets"))
+    alders = alder.principal.open_tab("/sheets/{alder.school_id}")
+    birchs = birch.principal.open_tab("/sheets/{birch.school_id}")
     office.click("Close the year")
     expect office.has_text(
       css("dialog"),
       "2 schools have no accepted places. 1 school has a saved draft, revision or returned sheet",
     )
     office.click("Cancel")
-    expect open_year(alder).years.closes == 0 and overview.count(css(".due")) == 1
+    expect alder.open_year().years.closes == 0 and overview.count(css(".due")) == 1
 
     office.click("Close the year")
     office.click("Close and open 2028–29")
@@ -353,7 +344,7 @@ test "a draft that's saved while a planner is being asked isn't dropped unannoun
     (alder, birch) = alder_and_birch()
     office = alder.planner.open_tab("/district")
     office.click("Close the year")
-    _ = birch.ann.send(birch.saving(birchs_figures(), :keep_draft))
+    birch.save_draft(birchs_figures())
     wait(5s)
     office.click("Close and open 2028–29")
     expect office.has_text(css("body"), "has changed since") and alder.closes() == 0
@@ -367,7 +358,7 @@ test "a draft that's saved while a planner is being asked isn't dropped unannoun
 // Alder's accepted figures, with another capacity in Grade 2.
 fn draft_grade_2(alder: Cast, capacity: Count) {
   figures = from_kindergarten([(2, 30, 26), (20, 28, 8), (21, capacity, 3)])
-  _ = alder.ann.send(alder.saving(figures, :keep_draft))
+  alder.save_draft(figures)
 }
 
 // Opens the confirmation of a close, and gives its text.
@@ -381,13 +372,12 @@ test "a planner is told of the places with no room, and closes only on the numbe
     with test_tabs {
   play(() => {
     (alder, birch) = alder_and_birch()
-    birch.hand_in(birchs_figures())
-    birch.planner.send(accepting(birch))
+    birch.publish(birchs_figures())
     office = alder.planner.open_tab("/district")
     expect not ask_to_close(office).contains("room")
     office.click("Cancel")
 
-    alder.planner.send(returning(alder))
+    alder.send_back()
     draft_grade_2(alder, 8)
     question = ask_to_close(office)
     expect question.contains("1 school has a saved draft, revision or returned sheet")
@@ -409,8 +399,7 @@ test "a close tells of an accepted sheet's places with no room, while its school
     with test_tabs {
   play(() => {
     (alder, birch) = alder_and_birch()
-    birch.hand_in(birchs_figures())
-    birch.planner.send(accepting(birch))
+    birch.publish(birchs_figures())
     set_district_departures(alder.planner, at_every_step(1))
     office = alder.planner.open_tab("/district")
     expect ask_to_close(office).contains("There's no room for 1 public place at 1 school.")
@@ -423,9 +412,9 @@ test "a close tells of an accepted sheet's places with no room, while its school
 test "carried figures are estimates until a principal first saves, even unchanged" with test_tabs {
   play(() => {
     (alder, _) = alder_and_birch()
-    close_year(alder)
+    alder.close_year()
     address = "/sheets/{alder.school_id}"
-    (school, office) = (alder.ann.open_tab(address), alder.planner.open_tab(address))
+    (school, office) = (alder.principal.open_tab(address), alder.planner.open_tab(address))
     expect school.is_visible(estimates) and office.is_visible(estimates)
     school.click("Save draft")
     wait(5s)
@@ -444,7 +433,7 @@ test "a planner is shown what holds a close up, and is told if another got there
     birch.hand_in(birchs_figures())
     (first, second) = (alder.planner.open_tab("/district"), pat.open_tab("/district"))
     expect first.is_disabled("Close the year") and first.has_text(css(".obstacle"), ": Birch.")
-    birch.planner.send(returning(birch))
+    birch.send_back()
     wait(5s)
 
     for tab in [first, second] { tab.click("Close the year") }
@@ -453,7 +442,7 @@ test "a planner is shown what holds a close up, and is told if another got there
       wait(each(0s, 2s))
     }
 
-    expect second.screen().contains("The year has closed") and open_year(alder).years.closes == 1
+    expect second.screen().contains("The year has closed") and alder.open_year().years.closes == 1
     expect second.is_disabled("Close the year")
     expect second.has_text(css(".obstacle"), "Visitors see no school.")
   })
@@ -462,10 +451,10 @@ test "a planner is shown what holds a close up, and is told if another got there
 test "a closed year's return doesn't hold up a hand-in, but the new year's does" with test_tabs {
   play(() => {
     (alder, _) = alder_and_birch()
-    alder.planner.send(returning(alder, "Last year's reason."))
+    alder.send_back("Last year's reason.")
     regrade(alder.planner, alder.school_id, :grade_1, :grade_3)
-    close_year(alder)
-    tab = alder.ann.open_tab("/sheets/{alder.school_id}")
+    alder.close_year()
+    tab = alder.principal.open_tab("/sheets/{alder.school_id}")
     expect tab.texts(css(".alert")) == [estimates] and tab.texts(css(".badge")) == ["Not started"]
     tab.type("Grade 1 enrolled", "20")
     tab.type("Grade 3 room capacity", "26")
@@ -475,8 +464,8 @@ test "a closed year's return doesn't hold up a hand-in, but the new year's does"
     expect alder.sheet().stage is :handed_in and in_short(figures) == "20/28/8 24/26/2 20/26/6"
 
     stale = alder.saving(figures, :hand_in)
-    alder.planner.send(returning(alder, "This year's reason."))
-    expect alder.ann.send(stale) fails e and e.message.ends_with("This year's reason.")
+    alder.send_back("This year's reason.")
+    expect alder.principal.send(stale) fails e and e.message.ends_with("This year's reason.")
     wait(5s)
     tab.click("Hand in")
     expect alder.sheet().stage is :handed_in
@@ -487,15 +476,15 @@ test "a school that has used up its take-backs has 50 more in the new year" {
   play(() => {
     (_, birch) = alder_and_birch()
     for year in 0..2 {
-      if year > 0 { close_year(birch) }
+      if year > 0 { birch.close_year() }
       for _ in 0..50 {
         birch.hand_in(birchs_figures())
-        birch.ann.send(taking_back(birch))
+        birch.take_back()
       }
     }
 
     birch.hand_in(birchs_figures())
-    expect birch.ann.send(taking_back(birch)) fails e and e.message.contains("Ask a planner")
+    expect birch.take_back() fails e and e.message.contains("Ask a planner")
   })
 }
 
@@ -506,7 +495,7 @@ const year_has_closed = "The year has closed since this screen showed it, so not
 // The open year is 2027–28 both before and after, so its name can't tell that a screen is old.
 fn rename_and_close(cast: Cast) {
   name_year(cast.planner, 2026)
-  close_year(cast)
+  cast.close_year()
 }
 
 // A change of name answers the request for updates that's open, and the next one is held up.
@@ -524,20 +513,20 @@ test "each request from before a close is refused, whatever has become of its sh
     settings = alder.planner.send(Server.district.settings())
     saves = Intent.all.map(intent => birch.saving(birchs_figures(), intent))
     birch.hand_in(birchs_figures())
-    decisions = [accepting(birch), returning(birch), returning(alder)]
-    take_back = taking_back(birch)
-    birch.planner.send(returning(birch))
-    close = closing(alder)
+    decisions = [birch.accepting(), birch.returning(), alder.returning()]
+    take_back = birch.taking_back()
+    birch.send_back()
+    close = alder.closing()
     rename_and_close(alder)
 
     for is_handed_in in [false, true] {
       if is_handed_in { birch.hand_in(birchs_figures()) }
       before = [alder.sheet(), birch.sheet()]
       for save in saves {
-        expect birch.ann.send(save) fails e and e.message == year_has_closed
+        expect birch.principal.send(save) fails e and e.message == year_has_closed
       }
 
-      expect birch.ann.send(take_back) fails e and e.message == year_has_closed
+      expect birch.principal.send(take_back) fails e and e.message == year_has_closed
       for call in decisions[..] + [close] {
         expect alder.planner.send(call) fails e and e.message == year_has_closed
       }
@@ -555,7 +544,7 @@ test "a principal's old screen is refused, and its typing never fills the new sh
     with test_tabs {
   play(() => {
     (alder, birch) = alder_and_birch()
-    tab = birch.ann.open_tab("/sheets/{birch.school_id}")
+    tab = birch.principal.open_tab("/sheets/{birch.school_id}")
     stop_updates(alder, tab)
     fill_in(tab, birchs_figures())
     wait(2s)
@@ -613,7 +602,7 @@ test "typing from a closed year stays out of the new sheet, wherever it was kept
     (alder, birch) = alder_and_birch()
     (cast, carried) = each((birch, "–/–/– –/–/–"), (alder, "–/30/– 26/28/– 24/26/–"))
     (address, way) = ("/sheets/{cast.school_id}", each("stays", "leaves", "closes"))
-    var tab = cast.ann.open_tab(address)
+    var tab = cast.principal.open_tab(address)
     if tab.is_visible("Revise") { tab.click("Revise") }
     fill_in(tab, birchs_figures())
     tab.type("Note for the planner", "Last year's.")
@@ -623,7 +612,7 @@ test "typing from a closed year stays out of the new sheet, wherever it was kept
     rename_and_close(alder)
     wait(5s)
     if way == "leaves" { tab.back() }
-    if way == "closes" { tab = cast.ann.open_tab(address) }
+    if way == "closes" { tab = cast.principal.open_tab(address) }
 
     for _ in 0..2 {
       wait(2s)
@@ -643,7 +632,7 @@ test "typing from a closed year stays out of the new sheet, wherever it was kept
 test "correcting the year's name refuses no save, and keeps the typing" with test_tabs {
   play(() => {
     (alder, birch) = alder_and_birch()
-    tab = birch.ann.open_tab("/sheets/{birch.school_id}")
+    tab = birch.principal.open_tab("/sheets/{birch.school_id}")
     if each(true, false) { stop_updates(alder, tab) }
     fill_in(tab, birchs_figures())
     name_year(alder.planner, 2026)

@@ -5,13 +5,12 @@ import test_tabs { BrowserTab, css, open_tab, role }
 import unicode
 import server/scenarios { anonymous, wait }
 import ../share/samples { birchs_figures }
-import ./decisions { accepting }
 import ./district { Seed }
 import ./main { play }
 import ./school { Profile }
-import ./school_year { close_year, unnamed_alder }
+import ./school_year { unnamed_alder }
 import ./schools
-import ./sheets { Cast }
+import ./testing/cast { Cast }
 import ./testing/planning { name_year }
 
 with scenarios, test_tabs
@@ -19,9 +18,8 @@ with scenarios, test_tabs
 fn accept_school(alder: Cast, name: Str, neighborhood: Str) {
   profile = Profile { name, neighborhood, highest: :grade_1 }
   cast = Cast { ..alder, school_id: alder.planner.send(Server.schools.add(profile)) }
-  cast.planner.send(Server.schools.add_principal(cast.school_id, cast.ann_id))
-  cast.hand_in(birchs_figures())
-  cast.planner.send(accepting(cast))
+  cast.planner.send(Server.schools.add_principal(cast.school_id, cast.principal_id))
+  cast.publish(birchs_figures())
 }
 
 // Alder is in "Northside". Each of the others has a name and a neighborhood, and 10 places.
@@ -33,7 +31,7 @@ fn alder_among(others: [(Str, Str)]) -> Cast {
 }
 
 fn visitors_list(alder: Cast, is_closed: Bool) -> BrowserTab {
-  if is_closed { close_year(alder) }
+  if is_closed { alder.close_year() }
   open_tab(if is_closed { "/years/2027" } else { "/" })
 }
 

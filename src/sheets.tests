@@ -5,69 +5,26 @@ import ../share/figures { Entry }
 import ../share/forecast { Count }
 import ../share/grades { Grade }
 import ../share/samples { at_two_steps, from_kindergarten, proposing }
-import ./decisions { accepting, returning, taking_back }
 import ./main { play }
 import ./schools
 import ./school_year { alder_and_birch }
+import ./testing/cast { Cast }
 import ./testing/clients { invited, signed_in }
 import ./testing/planning { add_school, regrade, set_district_departures, set_own_departures }
 
 with scenarios
 
-// Ann is the principal of Oak, which goes from kindergarten to grade 2. Two pupils are expected to
-// leave after kindergarten, and three after grade 1.
-pub data Cast { planner: TestClient, ann: TestClient, ann_id: Text, school_id: Text }
-
-pub fn Cast.new() -> Cast {
-  (planner, (ann, ann_id)) = (signed_in("admin"), invited("ann"))
-  oak = add_school(planner, "Oak")
-  planner.send(Server.schools.add_principal(oak, ann_id))
-  set_district_departures(planner, at_two_steps(2, 3))
-  Cast { planner, ann, ann_id, school_id: oak }
-}
-
-// Gives Ann another school, which has kindergarten and grade 1.
-pub fn Cast.with_small_school(self, name: Str) -> Cast {
-  profile = Profile { name, neighborhood: "Harbor", highest: :grade_1 }
-  school_id = @planner.send(Server.schools.add(profile))
-  @planner.send(Server.schools.add_principal(school_id, @ann_id))
-  Cast { ..self, school_id }
-}
-
-pub fn Cast.sheet(self) -> Review { @planner.send(Server.sheets.open(@school_id)).review }
-
-pub fn Cast.times_returned(self) -> Int {
-  opened = @planner.send(Server.sheets.open(@school_id))
-  opened.history.count(past => past.step is :returned and past.closes == opened.years.closes)
-}
-
-pub fn Cast.closes(self) -> Int { @planner.send(Server.school_year.current()).years.closes }
-
-// The call that a page would make, if it showed the sheet as it is now.
-pub fn Cast.saving(self, figures: Figures, intent: Intent) -> ExportCall<Figures> {
-  change = Edit.of(@sheet().figures, figures)
-  Server.sheets.save(
-    @school_id,
-    change,
-    intent,
-    returns_shown: @times_returned(),
-    closes_shown: @closes(),
-  )
-}
-
-pub fn Cast.hand_in(self, figures: Figures) { _ = @ann.send(@saving(figures, :hand_in)) }
-
 test "too many places can be kept in a draft, but not handed in" {
   play(() => {
     cast = Cast()
-    _ = cast.ann.send(cast.saving(proposing(15, 9, 2), :keep_draft))
+    cast.save_draft(proposing(15, 9, 2))
     expect cast.hand_in(proposing(15, 9, 2)) fails e
       and e.message == "The most that Grade 1 can offer is 8."
     expect cast.sheet().stage is :draft and cast.sheet().figures == proposing(15, 9, 2)
 
     cast.hand_in(proposing(15, 8, 2))
     expect cast.sheet().stage is :handed_in
-    expect cast.ann.send(cast.saving(proposing(1, 1, 1), each(:keep_draft, :hand_in))) fails e
+    expect cast.principal.send(cast.saving(proposing(1, 1, 1), each(:keep_draft, :hand_in))) fails e
       and e.message.contains("has been handed in")
   })
 }
@@ -101,8 +58,8 @@ test "only a school's own principals edit its sheet, and only until they're take
     expect anonymous().send(saving) fails e and e.kind is :signed_out
     expect cast.planner.send(saving) fails e and e.kind is :forbidden
 
-    cast.planner.send(Server.schools.remove_principal(cast.school_id, cast.ann_id))
-    expect cast.ann.send(saving) fails e and e.kind is :not_found
+    cast.planner.send(Server.schools.remove_principal(cast.school_id, cast.principal_id))
+    expect cast.principal.send(saving) fails e and e.kind is :not_found
   })
 }
 
@@ -110,8 +67,8 @@ test "a save from a screen that's out of date doesn't undo a newer one" {
   play(() => {
     cast = Cast()
     stale = cast.saving(proposing(1, 1, 1), each(:keep_draft, :hand_in))
-    _ = cast.ann.send(cast.saving(proposing(2, 2, 2), :keep_draft))
-    expect cast.ann.send(stale) fails e and e.code == "changed_elsewhere"
+    cast.save_draft(proposing(2, 2, 2))
+    expect cast.principal.send(stale) fails e and e.code == "changed_elsewhere"
     expect cast.sheet().figures == proposing(2, 2, 2)
   })
 }
@@ -129,7 +86,7 @@ pub fn fill_in(tab: BrowserTab, figures: Figures) {
 test "the limits follow what a principal types, and they hand in once it fits" with test_tabs {
   play(() => {
     cast = Cast()
-    tab = cast.ann.open_tab("/sheets/{cast.school_id}")
+    tab = cast.principal.open_tab("/sheets/{cast.school_id}")
     expect tab.texts(css(".limit")) == ["–", "–", "–"]
     fill_in(tab, proposing(11, 11, 2))
     expect tab.texts(css(".limit")) == ["15", "8", "2"]
@@ -150,7 +107,7 @@ test "the limits follow what a principal types, and they hand in once it fits" w
 test "a year group that's too large without new pupils is pointed out" with test_tabs {
   play(() => {
     cast = Cast()
-    tab = cast.ann.open_tab("/sheets/{cast.school_id}")
+    tab = cast.principal.open_tab("/sheets/{cast.school_id}")
     fill_in(tab, proposing(0, 0, 0))
     tab.type("Grade 1 enrolled", "37")
     expect tab.texts(css(".check"))[1] == "Already 4 over in Grade 2"
@@ -162,7 +119,7 @@ test "a year group that's too large without new pupils is pointed out" with test
 test "a grade that proposes no places and can offer none is said to have no room" with test_tabs {
   play(() => {
     (alder, _) = alder_and_birch()
-    tab = alder.ann.open_tab("/sheets/{alder.school_id}")
+    tab = alder.principal.open_tab("/sheets/{alder.school_id}")
     tab.click("Revise")
     for (enrolled, places, check) in [
       ("26", "0", "No room in Grade 2"),
@@ -184,7 +141,7 @@ test "a grade that proposes no places and can offer none is said to have no room
 test "Enter keeps a half-filled draft, and unsaved typing outlasts a reload" with test_tabs {
   play(() => {
     cast = Cast()
-    tab = cast.ann.open_tab("/sheets/{cast.school_id}")
+    tab = cast.principal.open_tab("/sheets/{cast.school_id}")
     tab.type("Grade 1 enrolled", "2.5")
     tab.press("enter")
     expect tab.is_visible("Grade 1 enrolled") and cast.sheet().figures.entries[1].enrolled is none
@@ -204,7 +161,7 @@ test "two principals who fill in different grades keep each other's work" with t
     (cast, (bo, bo_id)) = (Cast(), invited("bo"))
     cast.planner.send(Server.schools.add_principal(cast.school_id, bo_id))
     (anns, bos) =
-      (cast.ann.open_tab("/sheets/{cast.school_id}"), bo.open_tab("/sheets/{cast.school_id}"))
+      (cast.principal.open_tab("/sheets/{cast.school_id}"), bo.open_tab("/sheets/{cast.school_id}"))
     anns.type("Grade 1 enrolled", "25")
     bos.type("Grade 2 enrolled", "28")
     anns.click("Save draft")
@@ -220,7 +177,7 @@ test "two principals who fill in different grades keep each other's work" with t
 test "a sheet is handed in once, whatever the network does" with test_tabs {
   play(() => {
     cast = Cast()
-    tab = cast.ann.open_tab("/sheets/{cast.school_id}")
+    tab = cast.principal.open_tab("/sheets/{cast.school_id}")
     fill_in(tab, proposing(1, 1, 1))
     tab.set_network(each(:lost_request(1), :lost_reply(1), :repeat(5s)))
     tab.click("Hand in")
@@ -233,7 +190,7 @@ test "each year group is followed through the later grades, and shown where it o
     with test_tabs {
   play(() => {
     cast = Cast()
-    tab = cast.ann.open_tab("/sheets/{cast.school_id}")
+    tab = cast.principal.open_tab("/sheets/{cast.school_id}")
     fill_in(tab, proposing(11, 11, 2))
     expect tab.texts(css(".room .size"))
       == ["31 of 50", "29 of 48", "26 of 30", "36 of 48", "33 of 30", "30 of 30"]
@@ -257,8 +214,8 @@ test "each year group is followed through the later grades, and shown where it o
 test "an open form follows a change to the school's grades and departures" with test_tabs {
   play(() => {
     cast = Cast()
-    _ = cast.ann.send(cast.saving(proposing(1, 1, 1), :keep_draft))
-    tab = cast.ann.open_tab("/sheets/{cast.school_id}")
+    cast.save_draft(proposing(1, 1, 1))
+    tab = cast.principal.open_tab("/sheets/{cast.school_id}")
     tab.type("Grade 1 new places", "5")
     set_district_departures(cast.planner, at_two_steps(0, 0))
     wait(5s)
@@ -275,7 +232,7 @@ test "an open form follows a change to the school's grades and departures" with 
 test "a grade that's taken away leaves an open form, even if it has been typed in" with test_tabs {
   play(() => {
     cast = Cast()
-    tab = cast.ann.open_tab("/sheets/{cast.school_id}")
+    tab = cast.principal.open_tab("/sheets/{cast.school_id}")
     fill_in(tab, proposing(1, 1, 1))
     regrade(cast.planner, cast.school_id, :kindergarten, :grade_1)
     wait(5s)
@@ -295,7 +252,7 @@ test "however the grades change under unsaved typing, the form has just those, a
     cast = Cast()
     (address, is_away) = ("/sheets/{cast.school_id}", each(false, true))
     (lowest, highest) = (each(Grade.pre_k, Grade.grade_1), each(Grade.grade_1, Grade.grade_3))
-    tab = cast.ann.open_tab(address)
+    tab = cast.principal.open_tab(address)
     fill_in(tab, proposing(1, 2, 3))
     wait(2s)
     if is_away { tab.visit("/sheets") }
@@ -320,7 +277,7 @@ test "however the grades change under unsaved typing, the form has just those, a
 test "losing a grade doesn't count as an edit, so the grade can come back" with test_tabs {
   play(() => {
     cast = Cast()
-    (tab, has_typed) = (cast.ann.open_tab("/sheets/{cast.school_id}"), each(false, true))
+    (tab, has_typed) = (cast.principal.open_tab("/sheets/{cast.school_id}"), each(false, true))
     if has_typed { fill_in(tab, proposing(1, 1, 1)) }
     for highest in [Grade.grade_1, Grade.grade_2] {
       regrade(cast.planner, cast.school_id, :kindergarten, highest)
@@ -337,7 +294,7 @@ test "losing a grade doesn't count as an edit, so the grade can come back" with 
 test "a refused grade can be put right by correcting another grade's rooms" with test_tabs {
   play(() => {
     cast = Cast()
-    tab = cast.ann.open_tab("/sheets/{cast.school_id}")
+    tab = cast.principal.open_tab("/sheets/{cast.school_id}")
     fill_in(tab, proposing(16, 0, 0))
     tab.click("Hand in")
     expect cast.sheet().stage is :draft
@@ -364,7 +321,7 @@ fn play_out_of_date(scene: fn(Cast, BrowserTab)) {
   play(() => {
     (cast, (bo, bo_id)) = (Cast(), invited("bo"))
     cast.planner.send(Server.schools.add_principal(cast.school_id, bo_id))
-    _ = cast.ann.send(cast.saving(proposing(1, 1, 1), :keep_draft))
+    cast.save_draft(proposing(1, 1, 1))
     tab = bo.open_tab("/sheets/{cast.school_id}")
     stop_updates(cast, tab)
     scene(cast, tab)
@@ -374,7 +331,7 @@ fn play_out_of_date(scene: fn(Cast, BrowserTab)) {
 
 fn hand_in_and_return(cast: Cast, reason: Str) {
   cast.hand_in(cast.sheet().figures)
-  cast.planner.send(returning(cast, reason))
+  cast.send_back(reason)
   wait(1s)
 }
 
@@ -420,7 +377,7 @@ test "a screen that has missed a return can still save a draft" with test_tabs {
 
 test "a hand-in that has missed only another principal's edits is merged with them" with test_tabs {
   play_out_of_date((cast, tab) => {
-    _ = cast.ann.send(cast.saving(proposing(2, 1, 1), :keep_draft))
+    cast.save_draft(proposing(2, 1, 1))
     tab.type("Grade 1 new places", "3")
 
     // The first press only shows him what Ann has changed.
@@ -438,17 +395,17 @@ test "wherever in a sheet's life a screen stops, just a hand-in that missed a re
   (sent, intent) = (each(stopped..=life.size), each(Intent.keep_draft, Intent.hand_in))
   play(() => {
     (cast, figures) = (Cast(), proposing(1, 1, 1))
-    _ = cast.ann.send(cast.saving(figures, :keep_draft))
+    cast.save_draft(figures)
     for step in life[..stopped] { hand_in_and_get_back(cast, step) }
     stale = cast.saving(figures, intent)
     for step in life[stopped..sent] { hand_in_and_get_back(cast, step) }
 
     before = cast.sheet()
     if intent is :hand_in and life[stopped..sent].any(step => step is not :taken_back) {
-      expect cast.ann.send(stale) fails e and e.message.contains("has been returned")
+      expect cast.principal.send(stale) fails e and e.message.contains("has been returned")
       expect cast.sheet() == before
     } else {
-      expect cast.ann.send(stale) succeeds
+      expect cast.principal.send(stale) succeeds
     }
   })
 }
@@ -456,26 +413,21 @@ test "wherever in a sheet's life a screen stops, just a hand-in that missed a re
 // A sheet that's accepted is then returned.
 fn hand_in_and_get_back(cast: Cast, step: Step) {
   cast.hand_in(cast.sheet().figures)
-  if step is :accepted { cast.planner.send(accepting(cast)) }
-  if step is :taken_back {
-    cast.ann.send(taking_back(cast))
-  } else {
-    cast.planner.send(returning(cast))
-  }
+  if step is :accepted { cast.accept() }
+  if step is :taken_back { cast.take_back() } else { cast.send_back() }
 }
 
 test "a revision that has missed a return is refused, and shown even the longest reason"
     with test_tabs {
   play(() => {
     cast = Cast()
-    cast.hand_in(proposing(1, 1, 1))
-    cast.planner.send(accepting(cast))
-    tab = cast.ann.open_tab("/sheets/{cast.school_id}")
+    cast.publish(proposing(1, 1, 1))
+    tab = cast.principal.open_tab("/sheets/{cast.school_id}")
     tab.click("Revise")
     tab.type("Grade 1 new places", "3")
     stop_updates(cast, tab)
     reason = "🏫".repeat(1_000)
-    cast.planner.send(returning(cast, reason))
+    cast.send_back(reason)
     expect_refused_hand_in(cast, tab, reason)
     wait(20s)
     tab.click("Hand in")
