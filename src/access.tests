@@ -13,13 +13,13 @@ import ./revisions
 import ./school { Profile }
 import ./school_year
 import ./schools
-import ./sheets
 import ./decisions
 import ./testing/cast { Cast }
 import ./testing/clients { id_of, invited, signed_in }
 import ./testing/planning {
-  add_school, name_year, regrade, set_district_departures, set_own_departures,
+  add_school, name_year, regrade, set_district_departures, set_own_departures, usual_profile,
 }
+import ./testing/sample_schools { blank_oak }
 
 // This fails if a user can see or change what's another's, or use what's only for staff. It finds
 // each export by itself.
@@ -50,7 +50,7 @@ test "no request breaks a rule or gets a 500" with scenarios {
 test "only staff can tell what a member's email address is" with scenarios {
   set_time_limit(5m)
   two_worlds.run(play, worlds => {
-    (cast, (bo, _)) = (Cast(), invited("bo"))
+    (cast, (bo, _)) = (blank_oak(), invited("bo"))
     (admin, outsiders) = (cast.planner, [bo, anonymous(), copy cast.principal])
     _ = worlds.secretly_either(
       owner: admin,
@@ -92,19 +92,16 @@ const only_for_admins = """
 // This is called for each of two users, on one server. If the test can't make an export work, it
 // prints a line to add here, and a release waits for that.
 fn set_up_users(name: Str) -> Customer {
-  ((user, user_id), signed_out, admin) = (invited(name), joined("old-{name}"), signed_in("admin"))
+  (admin, signed_out) = (signed_in("admin"), joined("old-{name}"))
   expect signed_out.post("/_calls/sign_out", "").status() == 204
   ((clerk, _), (leaver, leaver_id)) =
     (invited("clerk-{name}", :planner), invited("left-{name}", :planner))
-  school_id = add_school(admin, "{name} school")
-  admin.send(Server.schools.add_principal(school_id, user_id))
-  blank = user.send(Server.sheets.open(school_id)).review.figures
-  _ = user.send(Server.sheets.save(school_id, Edit.of(blank, proposing(1, 1, 1)), :hand_in))
-  cast = Cast { planner: admin, principal: user, principal_id: user_id, school_id }
+  cast = Cast(admin, invited(name), usual_profile("{name} school"))
+  cast.hand_in(proposing(1, 1, 1))
   set_up_revision(cast, "{name} annex")
   set_up_upper_schools(admin, name)
   Customer {
-    people: [user],
+    people: [cast.principal],
     staff: [copy admin, copy clerk],  // They may see every user's data.
     staff_only: [
       "/_calls/people/*", "/_calls/schools/*", "/_calls/district/*", "/_calls/decisions/accept",
@@ -117,15 +114,8 @@ fn set_up_users(name: Str) -> Customer {
 
 // The search replays parts of this in other orders, so it takes a sheet through every stage.
 fn set_up_for_search(name: Str) -> Customer {
-  (planner, (ann, ann_id)) = (signed_in("admin"), invited(name))
-  cast = Cast {
-    planner,
-    principal: ann,
-    principal_id: ann_id,
-    school_id: add_school(planner, "{name} school"),
-  }
-
-  planner.send(Server.schools.add_principal(cast.school_id, ann_id))
+  planner = signed_in("admin")
+  cast = Cast(planner, invited(name), usual_profile("{name} school"))
   set_own_departures(planner, cast.school_id, at_two_steps(1, 0))
   set_district_departures(planner, at_every_step(2))
   regrade(planner, cast.school_id, :pre_k, :grade_1)
@@ -146,13 +136,12 @@ fn set_up_for_search(name: Str) -> Customer {
   // Chance seldom withdraws an invitation that's still open.
   planner.send(Server.people.invite("new-{name}", "new-{name}@example.com", :principal))
   planner.send(Server.people.withdraw(id_of(planner, "new-{name}")))
-  Customer { people: [ann], staff: [planner] }
+  Customer { people: [cast.principal], staff: [planner] }
 }
 
 // Gives the principal another school, which has a revision to discard.
 fn set_up_revision(first: Cast, name: Str) {
-  cast = Cast { ..first, school_id: add_school(first.planner, name) }
-  cast.planner.send(Server.schools.add_principal(cast.school_id, cast.principal_id))
+  cast = first.with_school(usual_profile(name))
   cast.publish(proposing(1, 1, 1))
   cast.save_draft(proposing(2, 1, 1))
   cast.discard()

@@ -1,5 +1,4 @@
 // A small city with a sheet at every stage, for walking through the page and for screenshots.
-import calls { Edit }
 import test_tabs { css, open_tab }
 import time
 import server/scenarios
@@ -11,10 +10,10 @@ import ../share/samples { at_every_step, from_kindergarten }
 import ../share/status { Status }
 import ./main { play }
 import ./school { Profile }
-import ./schools
 import ./testing/cast { Cast }
 import ./testing/clients { invited, signed_in }
 import ./testing/planning { set_district_departures, set_due }
+import ./testing/sample_schools { blank_oak }
 
 const city_schools: [(Str, Str, Grade, Grade, Status)] = [
   ("Alder Street Elementary", "Northside", :kindergarten, :grade_5, :draft),
@@ -29,16 +28,14 @@ const city_schools: [(Str, Str, Grade, Grade, Status)] = [
 
 // Gives a Cast for each school, all with the same planner and principal.
 pub fn city() -> List<Cast> {
-  (planner, (ann, ann_id)) = (signed_in("admin"), invited("ann"))
+  (planner, ann) = (signed_in("admin"), invited("ann"))
   departures = Departures { by_grade: [2, 3, 2, 2, 1, 2, 4, 2, 2, 5, 4, 3, 3, 0] }
   set_district_departures(planner, departures)
   set_due(planner, time.Date.of(2027, 3, 19))
 
   var casts = List<Cast>()
   for seed, (name, neighborhood, lowest, highest, status) in city_schools {
-    school_id = planner.send(Server.schools.add(Profile { name, neighborhood, lowest, highest }))
-    planner.send(Server.schools.add_principal(school_id, ann_id))
-    cast = Cast { planner, principal: ann, principal_id: ann_id, school_id }
+    cast = Cast(planner, ann, Profile { name, neighborhood, lowest, highest })
     bring_to(cast, status, likely_figures(cast, seed))
     casts.push(cast)
   }
@@ -100,7 +97,7 @@ test "the last accepted figures fit a small phone, however large they are"
     with scenarios, test_tabs {
   set_time_limit(3m)
   play(() => {
-    cast = Cast()
+    cast = blank_oak()
     cast.publish(from_kindergarten([(9_999, 9_999, 0), (1_000, 9_999, 8_999), (0, 9_999, 9_999)]))
     cast.send_back()
     for person in [cast.principal, cast.planner] {

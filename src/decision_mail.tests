@@ -4,12 +4,12 @@ import ../share/samples { proposing }
 import ./main { play }
 import ./people
 import ./schools
-import ./testing/cast { Cast }
 import ./testing/clients { invited }
+import ./testing/sample_schools { blank_oak }
 
 test "a school's principals are mailed each decision, and nobody else is" with scenarios {
   play(() => {
-    (cast, _) = (Cast(), invited("bo"))
+    (cast, _) = (blank_oak(), invited("bo"))
     cast.hand_in(proposing(1, 1, 1))
     (since, outcome) = (checkpoint(), each(Outcome.accepted, Outcome.returned))
     cast.planner.send(if outcome is :accepted { cast.accepting() } else { cast.returning() })
@@ -24,8 +24,8 @@ test "a school's principals are mailed each decision, and nobody else is" with s
 
 test "a mail that's still waiting is dropped for someone who has left the school" with scenarios {
   play(() => {
-    (cast, (_, bo_id)) = (Cast(), invited("bo"))
-    cast.planner.send(Server.schools.add_principal(cast.school_id, bo_id))
+    cast = blank_oak()
+    _ = cast.add_principal("bo")
     cast.hand_in(proposing(1, 1, 1))
     set_peer("smtp", :down)
     since = checkpoint()
@@ -52,7 +52,7 @@ test "a mail that's still waiting is dropped for someone who has left the school
 
 test "a school's note and a planner's reason stay out of the mail and the log" with scenarios {
   play(() => {
-    (cast, since) = (Cast(), checkpoint())
+    (cast, since) = (blank_oak(), checkpoint())
     cast.hand_in(Figures { ..proposing(1, 1, 1), note: "The annex leaks." })
     cast.send_back("Count the hall too.")
     wait(1m)

@@ -13,6 +13,7 @@ import ./schools
 import ./testing/cast { Cast }
 import ./testing/clients { invited }
 import ./testing/planning { set_district_departures }
+import ./testing/sample_schools { blank_oak }
 
 with scenarios
 
@@ -22,7 +23,7 @@ fn published(cast: Cast) -> List<Count>? {
 
 test "accepted places stay through every stage of a revision, until that's accepted" {
   play(() => {
-    cast = Cast()
+    cast = blank_oak()
     cast.hand_in(proposing(15, 8, 2))
     expect published(cast) is none
     cast.accept()
@@ -46,7 +47,7 @@ test "accepted places stay through every stage of a revision, until that's accep
 
 test "only a planner decides, only a principal takes back, and only a sheet that's handed in" {
   play(() => {
-    cast = Cast()
+    cast = blank_oak()
     expect cast.planner.send(each(cast.accepting(), cast.returning())) fails e
       and e.kind is :invalid
     expect cast.take_back() fails e and e.kind is :invalid
@@ -63,7 +64,7 @@ test "only a planner decides, only a principal takes back, and only a sheet that
 
 test "a principal who is made a planner can't accept the sheet that they handed in" {
   play(() => {
-    cast = Cast()
+    cast = blank_oak()
     cast.hand_in(proposing(1, 1, 1))
     cast.planner.send(Server.people.set_role(cast.principal_id, :planner))
     expect cast.principal.send(cast.accepting()) fails e and e.message.contains("another planner")
@@ -72,7 +73,7 @@ test "a principal who is made a planner can't accept the sheet that they handed 
 
 test "a decision is refused if the sheet has been taken back and handed in since" {
   play(() => {
-    cast = Cast()
+    cast = blank_oak()
     cast.hand_in(proposing(1, 1, 1))
     stale = each(cast.accepting(), cast.returning())
     cast.take_back()
@@ -83,7 +84,7 @@ test "a decision is refused if the sheet has been taken back and handed in since
 
 test "a sheet isn't accepted if fewer departures have put it over its limit" {
   play(() => {
-    cast = Cast()
+    cast = blank_oak()
     cast.hand_in(proposing(15, 8, 2))
     stale = cast.accepting()
     set_district_departures(cast.planner, at_two_steps(1, 3))
@@ -94,7 +95,7 @@ test "a sheet isn't accepted if fewer departures have put it over its limit" {
 
 test "a school's grades can't change under a sheet that's handed in or accepted" {
   play(() => {
-    cast = Cast()
+    cast = blank_oak()
     profile = cast.planner.send(Server.schools.settings(cast.school_id)).profile
     growing = Server.schools.set_profile(cast.school_id, Edit.of(profile, Profile {
       ..profile,
@@ -114,7 +115,7 @@ test "a school's grades can't change under a sheet that's handed in or accepted"
 
 test "a school can take its sheet back 50 times, and then waits for the planner's decision" {
   play(() => {
-    cast = Cast()
+    cast = blank_oak()
     for decision in [Step.returned, Step.accepted] {
       cast.hand_in(proposing(1, 1, 1))
       for _ in 0..50 {
@@ -133,7 +134,7 @@ test "a school can take its sheet back 50 times, and then waits for the planner'
 
 test "of an acceptance, a return and a taking back that race, exactly one is made" {
   play(() => {
-    (cast, (other_planner, _)) = (Cast(), invited("pat", :planner))
+    (cast, (other_planner, _)) = (blank_oak(), invited("pat", :planner))
     cast.hand_in(proposing(1, 1, 1))
     people = [copy cast.planner, other_planner, copy cast.principal]
     sent = [cast.accepting(), cast.returning(), cast.taking_back()]
@@ -146,7 +147,7 @@ test "of an acceptance, a return and a taking back that race, exactly one is mad
 // Changes take effect one at a time, so these are all the ways that the race above can end.
 test "whichever of an acceptance, a return and a taking back comes first, the others are refused" {
   play(() => {
-    (cast, (other_planner, _)) = (Cast(), invited("pat", :planner))
+    (cast, (other_planner, _)) = (blank_oak(), invited("pat", :planner))
     cast.hand_in(proposing(1, 1, 1))
     people = [copy cast.planner, other_planner, copy cast.principal]
     sent = [cast.accepting(), cast.returning(), cast.taking_back()]
@@ -163,7 +164,7 @@ test "whichever of an acceptance, a return and a taking back comes first, the ot
 
 test "an acceptance is saved whole and once, even if the server crashes or its disk fails" {
   play(() => {
-    cast = Cast()
+    cast = blank_oak()
     cast.hand_in(proposing(15, 8, 2))
     (same_call, call) = (cast.planner.with_header("idempotency-key", "once"), cast.accepting())
     _ = simulate(() => same_call.post_call(call))
@@ -176,7 +177,7 @@ test "an acceptance is saved whole and once, even if the server crashes or its d
 
 test "a sheet is returned, corrected, accepted and revised" with test_tabs {
   play(() => {
-    cast = Cast()
+    cast = blank_oak()
     cast.hand_in(Figures { ..proposing(15, 8, 2), note: "Room 4 is back." })
     (office, school) = (
       cast.planner.open_tab("/sheets/{cast.school_id}"),
@@ -223,7 +224,7 @@ test "a sheet is returned, corrected, accepted and revised" with test_tabs {
 
 test "a stray click outside a dialog doesn't lose what has been typed in it" with test_tabs {
   play(() => {
-    cast = Cast()
+    cast = blank_oak()
     cast.hand_in(proposing(1, 1, 1))
     (address, button, field) = each<(Text, Text, Text)>(
       ("/sheets/{cast.school_id}", "Return", "What has to change?"),
@@ -245,7 +246,7 @@ test "a stray click outside a dialog doesn't lose what has been typed in it" wit
 
 test "a revision that's canceled leaves the sheet accepted" with test_tabs {
   play(() => {
-    cast = Cast()
+    cast = blank_oak()
     cast.publish(proposing(15, 8, 2))
     tab = cast.principal.open_tab("/sheets/{cast.school_id}")
     tab.click("Revise")
@@ -259,7 +260,7 @@ test "a revision that's canceled leaves the sheet accepted" with test_tabs {
 
 test "figures that change while a planner is being asked aren't accepted" with test_tabs {
   play(() => {
-    cast = Cast()
+    cast = blank_oak()
     cast.hand_in(proposing(1, 1, 1))
     office = cast.planner.open_tab("/sheets/{cast.school_id}")
     office.click("Accept")
@@ -276,7 +277,7 @@ test "figures that change while a planner is being asked aren't accepted" with t
 test "a sheet isn't decided on if its departures change while a planner is being asked"
     with test_tabs {
   play(() => {
-    cast = Cast()
+    cast = blank_oak()
     cast.hand_in(proposing(1, 1, 1))
     (office, is_accepting) = (cast.planner.open_tab("/sheets/{cast.school_id}"), each(true, false))
     office.click(if is_accepting { "Accept" } else { "Return" })
@@ -290,7 +291,7 @@ test "a sheet isn't decided on if its departures change while a planner is being
 
 test "a planner is told when fewer departures have put a sheet over its limit" with test_tabs {
   play(() => {
-    cast = Cast()
+    cast = blank_oak()
     cast.hand_in(proposing(15, 8, 2))
     set_district_departures(cast.planner, at_two_steps(1, 3))
     office = cast.planner.open_tab("/sheets/{cast.school_id}")

@@ -9,11 +9,11 @@ import ../share/samples { at_every_step, at_two_steps, from_kindergarten }
 import ./account { joined }
 import ./main { play }
 import ./places
-import ./school_year { alder_and_birch }
 import ./schools { SchoolDepartures }
 import ./testing/cast { Cast }
 import ./testing/clients { invited, signed_in }
 import ./testing/planning { add_school, regrade, set_district_departures, set_own_departures }
+import ./testing/sample_schools { alder_and_birch, blank_oak }
 
 with scenarios
 
@@ -70,7 +70,7 @@ test "a principal can't change the departures" {
 
 // Birch was given its own number, 2, while the district expected 6. The district now expects 1.
 fn birch_with_own_number() -> Cast {
-  birch = Cast().with_small_school("Birch")
+  birch = blank_oak().with_small_school("Birch")
   set_district_departures(birch.planner, at_every_step(6))
   set_own_departures(birch.planner, birch.school_id, at_two_steps(2, 6, elsewhere: 6))
   set_district_departures(birch.planner, at_every_step(1))

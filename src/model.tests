@@ -20,7 +20,10 @@ import ./sheets
 import ./revisions
 import ./testing/cast { Cast }
 import ./testing/clients { invited }
-import ./testing/planning { add_school, name_year, set_district_departures, set_own_departures }
+import ./testing/planning {
+  add_school, name_year, set_district_departures, set_own_departures, usual_profile,
+}
+import ./testing/sample_schools { blank_oak }
 
 type Few = Int where 0 <= it <= 3
 type Which = oak | elm
@@ -366,15 +369,8 @@ test "the server agrees with a plain model of two schools" (
 ) with scenarios {
   set_time_limit(5m)
   play(() => {
-    (oak, (bo, bo_id)) = (Cast(), invited("bo"))
-    elm = Cast {
-      ..oak,
-      principal: bo,
-      principal_id: bo_id,
-      school_id: add_school(oak.planner, "Elm"),
-    }
-
-    oak.planner.send(Server.schools.add_principal(elm.school_id, bo_id))
+    oak = blank_oak()
+    elm = Cast(oak.planner, invited("bo"), usual_profile("Elm"))
     set_district_departures(oak.planner, at_two_steps(1, 1))
     name_year(oak.planner, 2027)
     casts = [oak, elm]
@@ -447,7 +443,7 @@ test "whatever a school keeps sending by itself, its sheet and history stop grow
     with scenarios {
   set_time_limit(2m)
   play(() => {
-    cast = Cast()
+    cast = blank_oak()
     if each(false, true) {
       expect ask_server(cast, cast.principal, :hand_in(0, :usual), 3)
       expect ask_server(cast, cast.planner, each(:accept, :send_back), 3)

@@ -3,10 +3,10 @@ import server/scenarios { TestClient, wait }
 import ../share/samples { at_two_steps, proposing }
 import ./account { joined }
 import ./main { play }
-import ./places { accept_elm }
 import ./testing/cast { Cast }
 import ./testing/clients { signed_in }
 import ./testing/planning { add_school, regrade, set_district_departures, set_due }
+import ./testing/sample_schools { accept_elm, blank_oak }
 
 with scenarios
 
@@ -16,7 +16,7 @@ fn table_rows(tab: BrowserTab) -> List<Text> {
 
 test "a planner sees every sheet, and a principal only their own" with test_tabs {
   play(() => {
-    cast = Cast()
+    cast = blank_oak()
     _ = add_school(cast.planner, "Ash")
     accept_elm(cast)
     cast.hand_in(proposing(11, 8, 1))
@@ -41,7 +41,7 @@ test "a planner sees every sheet, and a principal only their own" with test_tabs
 
 test "accepted places that no longer fit are flagged, and stay public" with test_tabs {
   play(() => {
-    cast = Cast()
+    cast = blank_oak()
     cast.publish(proposing(15, 8, 0))
     set_district_departures(cast.planner, at_two_steps(2, 1))
     expect table_rows(cast.planner.open_tab("/sheets"))
@@ -72,7 +72,7 @@ fn expect_no_room_for(cast: Cast, places: Int) {
 test "a draft with a blank, or with rooms that nobody has accepted, doesn't end that warning"
     with test_tabs {
   play(() => {
-    cast = Cast()
+    cast = blank_oak()
     cast.publish(proposing(15, 8, 0))
     set_district_departures(cast.planner, at_two_steps(2, 1))
     var draft = proposing(15, 8, 0)
@@ -85,7 +85,7 @@ test "a draft with a blank, or with rooms that nobody has accepted, doesn't end 
 test "public places in a grade that has gone are flagged, though a new grade is still blank"
     with test_tabs {
   play(() => {
-    cast = Cast()
+    cast = blank_oak()
     cast.publish(proposing(15, 8, 0))
     cast.send_back()
     regrade(cast.planner, cast.school_id, :grade_1, :grade_3)
@@ -95,7 +95,7 @@ test "public places in a grade that has gone are flagged, though a new grade is 
 
 test "a sheet is overdue from the day after it's due, and can still be handed in" with test_tabs {
   play(() => {
-    cast = Cast()
+    cast = blank_oak()
     set_due(cast.planner, time.Date.of(2027, 3, 1))
     tab = cast.principal.open_tab("/sheets")
     expect tab.texts(css(".due")) == ["Sheets are due on Mar 1, 2027."]
@@ -120,7 +120,7 @@ const until_just_before_midnight = 14h + 55m
 
 test "a sheet becomes overdue on a screen that's left open overnight" with test_tabs {
   play(() => {
-    cast = Cast()
+    cast = blank_oak()
     set_due(cast.planner, time.Date.of(2027, 3, 1))
     wait(until_just_before_midnight)
     tab = cast.planner.open_tab("/sheets")
@@ -133,7 +133,7 @@ test "a sheet becomes overdue on a screen that's left open overnight" with test_
 
 test "a screen that's left open past the due date shows what a new one does" with test_tabs {
   play(() => {
-    cast = Cast()
+    cast = blank_oak()
     accept_elm(cast)
     set_due(cast.planner, time.Date.of(2027, 3, 1))
     (viewer, address) = each<(TestClient, Text)>(

@@ -13,35 +13,23 @@ import ./access { try_closing }
 import ./decisions
 import ./main { play }
 import ./school { Profile }
-import ./school_year { alder_and_birch, expect_not_started }
+import ./school_year { expect_not_started }
 import ./schools
 import ./sheet { Offer, Sheet }
 import ./overview
 import ./revisions
 import ./testing/cast { Cast }
 import ./testing/clients { invited }
-import ./testing/planning { add_school, regrade, set_district_departures, set_own_departures }
+import ./testing/planning {
+  add_school, regrade, set_district_departures, set_own_departures, usual_profile,
+}
+import ./testing/sample_schools { accept_elm, alder_and_birch, blank_oak }
 
 with scenarios
 
-// Adds Ann's second school, which has only grades 2 and 3, and accepts 7 and 0 places there.
-pub fn accept_elm(cast: Cast) {
-  profile = Profile { name: "Elm", neighborhood: "Harbor", lowest: :grade_2, highest: :grade_3 }
-  elm = Cast { ..cast, school_id: cast.planner.send(Server.schools.add(profile)) }
-  cast.planner.send(Server.schools.add_principal(elm.school_id, cast.principal_id))
-  elm.hand_in(Figures {
-    entries: [
-      Entry { grade: :grade_2, enrolled: 10, capacity: 20, places: 7 },
-      Entry { grade: :grade_3, enrolled: 23, capacity: 20, places: 0 },
-    ],
-  })
-
-  elm.accept()
-}
-
 test "a visitor sees the accepted places, in all or for one grade" with test_tabs {
   play(() => {
-    (cast, tab) = (Cast(), open_tab("/"))
+    (cast, tab) = (blank_oak(), open_tab("/"))
     expect tab.has_text(css(".empty"), "No places have been published yet.")
     cast.publish(proposing(15, 8, 2))
     accept_elm(cast)
@@ -73,7 +61,7 @@ test "a visitor sees the accepted places, in all or for one grade" with test_tab
 
 test "a visitor keeps seeing the last accepted figures during a revision" with test_tabs {
   play(() => {
-    cast = Cast()
+    cast = blank_oak()
     cast.publish(proposing(15, 8, 2))
     cast.hand_in(proposing(3, 0, 1))
     tab = open_tab("/")
@@ -89,8 +77,8 @@ test "a visitor keeps seeing the last accepted figures during a revision" with t
 test "neither a visitor nor another school can tell that a sheet is being revised" {
   set_time_limit(5m)
   two_worlds.run(play, worlds => {
-    (cast, (bo, bo_id)) = (Cast(), invited("bo"))
-    cast.planner.send(Server.schools.add_principal(add_school(cast.planner, "Elm"), bo_id))
+    cast = blank_oak()
+    bo = Cast(cast.planner, invited("bo"), usual_profile("Elm")).principal
     cast.publish(proposing(15, 8, 2))
     seen = Seen.of(cast.sheet())
     revising = cast.saving(Figures { ..proposing(3, 0, 1), note: "A secret" }, :hand_in)
@@ -112,7 +100,7 @@ test "neither a visitor nor another school can tell that a sheet is being revise
 
 test "a school that's out of the lottery is hidden and frozen, until it's put back" with test_tabs {
   play(() => {
-    cast = Cast()
+    cast = blank_oak()
     cast.publish(proposing(15, 8, 2))
     cast.hand_in(proposing(1, 1, 1))
     (decision, saving) = (cast.accepting(), cast.saving(proposing(2, 2, 2), :hand_in))
@@ -132,7 +120,7 @@ test "a school that's out of the lottery is hidden and frozen, until it's put ba
 
 test "the download has a row for each accepted grade, and nothing from a revision" {
   play(() => {
-    cast = Cast()
+    cast = blank_oak()
     cast.publish(proposing(15, 8, 2))
     cast.hand_in(proposing(1, 1, 1))
     accept_elm(cast)
@@ -148,7 +136,7 @@ test "the download has a row for each accepted grade, and nothing from a revisio
 
 test "a school's name can't shift the download's columns, or run as a formula" {
   play(() => {
-    cast = Cast()
+    cast = blank_oak()
     cast.publish(proposing(15, 8, 2))
     profile = cast.planner.send(Server.schools.settings(cast.school_id)).profile
     renamed = Profile { ..profile, name: `Oak, "Upper"`, neighborhood: "=A1" }
@@ -162,15 +150,15 @@ test "a school's name can't shift the download's columns, or run as a formula" {
 
 // ## Places in doubt
 
-// Alder's 10 and 6 places just fit, while the district expects 4 departures.
-fn accepted_alder() -> Cast {
-  alder = Cast().with_small_school("Alder")
-  set_district_departures(alder.planner, at_every_step(4))
-  alder.publish(from_kindergarten([(20, 30, 10), (20, 26, 6)]))
-  alder
+// Hazel's 10 and 6 places just fit, while the district expects 4 departures.
+fn accepted_hazel() -> Cast {
+  hazel = blank_oak().with_small_school("Hazel")
+  set_district_departures(hazel.planner, at_every_step(4))
+  hazel.publish(from_kindergarten([(20, 30, 10), (20, 26, 6)]))
+  hazel
 }
 
-// Checks Alder's two grades on a list that's already open, and in the download.
+// Checks Hazel's two grades on a list that's already open, and in the download.
 fn expect_in_doubt(tab: BrowserTab, first: Int, second: Int) {
   wait(5s)
   for i, (places, in_doubt) in [(10, first), (6, second)] {
@@ -182,15 +170,15 @@ fn expect_in_doubt(tab: BrowserTab, first: Int, second: Int) {
   expect tab.screen().contains("A place that's “in doubt”") == (first + second > 0)
   expect csv.rows(anonymous().get("/places.csv").body, ',').map(row => row.join(",")) == [
     "School,Neighborhood,Grade,Places,Accepted (UTC),In doubt",
-    "Alder,Harbor,Kindergarten,10,2027-03-01,{first}",
-    "Alder,Harbor,Grade 1,6,2027-03-01,{second}",
+    "Hazel,Harbor,Kindergarten,10,2027-03-01,{first}",
+    "Hazel,Harbor,Grade 1,6,2027-03-01,{second}",
   ]
 }
 
 test "public places are in doubt for as long as the departures leave them no seat" with test_tabs {
   play(() => {
-    (alder, tab) = (accepted_alder(), open_tab("/"))
-    set_district_departures(alder.planner, at_every_step(1))
+    (hazel, tab) = (accepted_hazel(), open_tab("/"))
+    set_district_departures(hazel.planner, at_every_step(1))
     expect_in_doubt(tab, 3, 0)
     expect tab.texts(css(".found")) == ["16 places at 1 school"]
     expect tab.texts(css(".grade-picker small")) == ["16 places", "10 places", "6 places"]
@@ -198,20 +186,20 @@ test "public places are in doubt for as long as the departures leave them no sea
     expect_in_doubt(tab, 3, 0)
     expect tab.texts(css(".places")) == ["10"]
 
-    set_district_departures(alder.planner, at_every_step(4))
+    set_district_departures(hazel.planner, at_every_step(4))
     expect_in_doubt(tab, 0, 0)
-    set_own_departures(alder.planner, alder.school_id, at_two_steps(2, 4, elsewhere: 4))
+    set_own_departures(hazel.planner, hazel.school_id, at_two_steps(2, 4, elsewhere: 4))
     expect_in_doubt(tab, 2, 0)
   })
 }
 
 test "a draft with smaller rooms warns the staff, but puts nothing in doubt" with test_tabs {
   play(() => {
-    (alder, tab) = (accepted_alder(), open_tab("/"))
+    (hazel, tab) = (accepted_hazel(), open_tab("/"))
     expect_in_doubt(tab, 0, 0)
     before = tab.screen()
-    alder.save_draft(from_kindergarten([(20, 30, 10), (20, 20, 6)]))
-    expect alder.planner.open_tab("/sheets").is_visible("No room for 12 public places")
+    hazel.save_draft(from_kindergarten([(20, 30, 10), (20, 20, 6)]))
+    expect hazel.planner.open_tab("/sheets").is_visible("No room for 12 public places")
     expect_in_doubt(tab, 0, 0)
     expect tab.screen() == before
   })
@@ -219,19 +207,19 @@ test "a draft with smaller rooms warns the staff, but puts nothing in doubt" wit
 
 test "a blank or a larger room doesn't end the doubt until it's accepted" with test_tabs {
   play(() => {
-    (alder, tab) = (accepted_alder(), open_tab("/"))
-    set_district_departures(alder.planner, at_every_step(1))
-    var figures = alder.sheet().figures
+    (hazel, tab) = (accepted_hazel(), open_tab("/"))
+    set_district_departures(hazel.planner, at_every_step(1))
+    var figures = hazel.sheet().figures
     capacities: [Count?] = [none, 40]
     for capacity in capacities {
       figures.entries[1].capacity = capacity
-      alder.save_draft(figures)
+      hazel.save_draft(figures)
       expect_in_doubt(tab, 3, 0)
     }
 
-    alder.hand_in(figures)
+    hazel.hand_in(figures)
     expect_in_doubt(tab, 3, 0)
-    alder.accept()
+    hazel.accept()
     expect_in_doubt(tab, 0, 0)
   })
 }
@@ -239,11 +227,11 @@ test "a blank or a larger room doesn't end the doubt until it's accepted" with t
 test "a grade that has gone has all its places in doubt, and no longer limits another"
     with test_tabs {
   play(() => {
-    (alder, tab) = (accepted_alder(), open_tab("/"))
-    set_district_departures(alder.planner, at_every_step(1))
-    alder.send_back()
+    (hazel, tab) = (accepted_hazel(), open_tab("/"))
+    set_district_departures(hazel.planner, at_every_step(1))
+    hazel.send_back()
     (kept, first, second) = each((Grade.grade_1, 10, 0), (Grade.kindergarten, 0, 6))
-    regrade(alder.planner, alder.school_id, kept, kept)
+    regrade(hazel.planner, hazel.school_id, kept, kept)
     expect_in_doubt(tab, first, second)
     kill()
     start([])
@@ -251,15 +239,15 @@ test "a grade that has gone has all its places in doubt, and no longer limits an
     expect_in_doubt(tab, first, second)
 
     // It counts again if it comes back, but grades that were never accepted don't.
-    regrade(alder.planner, alder.school_id, :pre_k, :grade_2)
+    regrade(hazel.planner, hazel.school_id, :pre_k, :grade_2)
     expect_in_doubt(tab, 3, 0)
   })
 }
 
 test "places are still marked as in doubt if a visitor hides the column of grades" with test_tabs {
   play(() => {
-    alder = accepted_alder()
-    set_district_departures(alder.planner, at_every_step(1))
+    hazel = accepted_hazel()
+    set_district_departures(hazel.planner, at_every_step(1))
     tab = open_tab("/")
     expect tab.texts(css(".in-doubt")) == ["3 in doubt"]
     tab.click("Columns")

@@ -14,7 +14,8 @@ import ./sheet { Step }
 import ./sheets { OpenSheet, fill_in }
 import ./testing/cast { Cast }
 import ./testing/clients { invited, signed_in }
-import ./testing/planning { add_school, name_year, regrade, set_district_departures }
+import ./testing/planning { add_school, name_year, regrade, set_district_departures, usual_profile }
+import ./testing/sample_schools { accepted_alder, alder_and_birch }
 
 with scenarios
 
@@ -23,26 +24,6 @@ fn recount() -> Figures {
 }
 
 fn five_in_grade_2() -> Figures { from_kindergarten([(2, 30, 26), (20, 28, 8), (21, 26, 5)]) }
-
-// It's 2027–28, 4 leave at every step, and Alder is accepted. Bo is its second principal.
-fn alder_and_bo() -> (Cast, TestClient) {
-  (planner, (ann, ann_id), (bo, bo_id)) = (signed_in("admin"), invited("ann"), invited("bo"))
-  alder = Cast {
-    planner,
-    principal: ann,
-    principal_id: ann_id,
-    school_id: add_school(planner, "Alder"),
-  }
-
-  for id in [ann_id, bo_id] {
-    planner.send(Server.schools.add_principal(alder.school_id, id))
-  }
-
-  set_district_departures(planner, at_every_step(4))
-  name_year(planner, 2027)
-  alder.publish(alders_figures())
-  (alder, bo)
-}
 
 const discarded_once: [Step] = [:handed_in, :accepted, :revision_begun, :revision_discarded]
 
@@ -58,7 +39,7 @@ fn expect_refused(cast: Cast, reason: Str) {
 
 test "a discard brings back the accepted sheet, and neither visitors nor the planner hear of it" {
   play(() => {
-    (alder, _) = alder_and_bo()
+    alder = accepted_alder()
     wait(24h, jumps: 24)
     (since, summaries) = (checkpoint(), alder.planner.send(Server.overview.all()).summaries)
     (list, download) =
@@ -87,7 +68,7 @@ test "a discard brings back the accepted sheet, and neither visitors nor the pla
 
 test "a discard goes back to the latest acceptance, and the sheet can then be revised again" {
   play(() => {
-    (alder, _) = alder_and_bo()
+    alder = accepted_alder()
     alder.publish(five_in_grade_2())
     for _ in 0..2 {
       alder.save_draft(from_kindergarten([(2, 30, 20), (20, 28, 8), (21, 26, 5)]))
@@ -100,8 +81,9 @@ test "a discard goes back to the latest acceptance, and the sheet can then be re
 
 test "only a school's own principals discard its revision" {
   play(() => {
-    ((alder, bo), (cy, cy_id)) = (alder_and_bo(), invited("cy"))
-    alder.planner.send(Server.schools.add_principal(add_school(alder.planner, "Birch"), cy_id))
+    alder = accepted_alder()
+    bo = alder.add_principal("bo")
+    cy = Cast(alder.planner, invited("cy"), usual_profile("Birch")).principal
     alder.save_draft(recount())
     call = alder.discarding()
     expect alder.planner.send(call) fails e and e.kind is :forbidden
@@ -117,8 +99,7 @@ test "only a school's own principals discard its revision" {
 
 test "only a sheet that's being revised has a revision to discard" {
   play(() => {
-    (alder, _) = alder_and_bo()
-    birch = alder.with_small_school("Birch")
+    (alder, birch) = alder_and_birch()
     for cast in [alder, birch] { expect_refused(cast, "isn't being revised") }
     alder.hand_in(five_in_grade_2())
     birch.save_draft(birchs_figures())
@@ -130,7 +111,8 @@ test "only a sheet that's being revised has a revision to discard" {
 
 test "a discard is refused if the revision isn't the one that was shown" {
   play(() => {
-    (alder, bo) = alder_and_bo()
+    alder = accepted_alder()
+    bo = alder.add_principal("bo")
     alder.save_draft(recount())
     stale = alder.discarding()
     later = each(five_in_grade_2(), Figures { ..recount(), note: "Second recount" }, recount())
@@ -145,7 +127,8 @@ test "a discard is refused if the revision isn't the one that was shown" {
 
 test "of two principals who discard at the same moment, one is refused" {
   play(() => {
-    (alder, bo) = alder_and_bo()
+    alder = accepted_alder()
+    bo = alder.add_principal("bo")
     alder.save_draft(recount())
     (principals, call) = ([copy alder.principal, bo], alder.discarding())
     replies = simulate(only: [], () => tasks.map_index(2, i => principals[i].post_call(call)))
@@ -157,7 +140,7 @@ test "of two principals who discard at the same moment, one is refused" {
 
 test "a discard is saved whole and once, even if the server crashes or its disk fails" {
   play(() => {
-    (alder, _) = alder_and_bo()
+    alder = accepted_alder()
     alder.save_draft(recount())
     (same_call, call) = (alder.principal.with_header("idempotency-key", "once"), alder.discarding())
     _ = simulate(() => same_call.post_call(call))
@@ -169,7 +152,7 @@ test "a discard is saved whole and once, even if the server crashes or its disk 
 
 test "a close has no discarded revision to drop, and carries the accepted figures" {
   play(() => {
-    (alder, _) = alder_and_bo()
+    alder = accepted_alder()
     alder.save_draft(recount())
     expect alder.open_year().closing.dropped == 1
     call = alder.discarding()
@@ -186,7 +169,7 @@ test "a close has no discarded revision to drop, and carries the accepted figure
 
 test "a discard is refused while the school's grades aren't those that were accepted" {
   play(() => {
-    (alder, _) = alder_and_bo()
+    alder = accepted_alder()
     alder.save_draft(recount())
     regrade(alder.planner, alder.school_id, :kindergarten, each(:grade_1, :grade_3))
     if each(false, true) { alder.save_draft(alder.sheet().figures) }
@@ -204,7 +187,7 @@ test "a discard is refused where an earlier build kept no accepted figures" {
 
 test "a discard is refused while new departures put the accepted places over their limits" {
   play(() => {
-    (alder, _) = alder_and_bo()
+    alder = accepted_alder()
     alder.save_draft(recount())
     set_district_departures(alder.planner, at_every_step(1))
     expect_refused(alder, "The most that Grade 1 can offer is 7.")
@@ -216,7 +199,7 @@ test "a discard is refused while new departures put the accepted places over the
 
 test "a discard can't undo a planner's return of the accepted sheet, but can follow that of a revision" {
   play(() => {
-    (alder, _) = alder_and_bo()
+    alder = accepted_alder()
     if each(false, true) {
       alder.save_draft(recount())
       alder.discard()
@@ -243,7 +226,7 @@ test "a discard can't undo a planner's return of the accepted sheet, but can fol
 
 test "a school can discard 50 revisions, and has 50 more after a planner's decision" {
   play(() => {
-    (alder, _) = alder_and_bo()
+    alder = accepted_alder()
     for _ in 0..2 {
       for _ in 0..50 {
         alder.save_draft(recount())
@@ -275,7 +258,7 @@ fn discard_by_button(tab: BrowserTab) {
 test "a discarded revision leaves the sheet as it was accepted, by the same planner on the same day"
     with test_tabs {
   play(() => {
-    (alder, _) = alder_and_bo()
+    alder = accepted_alder()
     wait(24h, jumps: 24)
     (tab, office) = (sheet_tab(alder, alder.principal), sheet_tab(alder, alder.planner))
     overview = alder.planner.open_tab("/sheets")
@@ -311,7 +294,7 @@ test "a discarded revision leaves the sheet as it was accepted, by the same plan
 test "saying no keeps the revision and the typing, and saying yes loses both for good"
     with test_tabs {
   play(() => {
-    (alder, _) = alder_and_bo()
+    alder = accepted_alder()
     alder.save_draft(recount())
     tab = sheet_tab(alder, alder.principal)
     tab.type("Kindergarten new places", each("20", "twenty"))
@@ -344,7 +327,8 @@ test "saying no keeps the revision and the typing, and saying yes loses both for
 test "a revision that's handed in has to be taken back before either principal can discard it"
     with test_tabs {
   play(() => {
-    (alder, bo) = alder_and_bo()
+    alder = accepted_alder()
+    bo = alder.add_principal("bo")
     (anns, bos) = (sheet_tab(alder, alder.principal), sheet_tab(alder, bo))
     bos.click("Revise")
     alder.hand_in(five_in_grade_2())
@@ -363,7 +347,7 @@ test "a revision that's handed in has to be taken back before either principal c
 
 test "a draft that has never been accepted has no button to discard it" with test_tabs {
   play(() => {
-    birch = alder_and_bo().0.with_small_school("Birch")
+    (_, birch) = alder_and_birch()
     birch.save_draft(birchs_figures())
     tab = sheet_tab(birch, birch.principal)
     expect tab.is_visible("Save draft") and not tab.is_visible("Discard revision")
@@ -373,7 +357,8 @@ test "a draft that has never been accepted has no button to discard it" with tes
 test "a change that's saved while a principal is being asked is kept, and only one of two discards"
     with test_tabs {
   play(() => {
-    (alder, bo) = alder_and_bo()
+    alder = accepted_alder()
+    bo = alder.add_principal("bo")
     alder.save_draft(recount())
     (anns, bos) = (sheet_tab(alder, alder.principal), sheet_tab(alder, bo))
     anns.type("Kindergarten new places", "20")
@@ -401,7 +386,7 @@ test "a change that's saved while a principal is being asked is kept, and only o
 
 test "a discard loses the typing of a tab that was closed too" with test_tabs {
   play(() => {
-    (alder, _) = alder_and_bo()
+    alder = accepted_alder()
     alder.save_draft(recount())
     (tab, closed) = (sheet_tab(alder, alder.principal), sheet_tab(alder, alder.principal))
     tab.type("Kindergarten new places", "20")
@@ -421,7 +406,8 @@ test "a discard loses the typing of a tab that was closed too" with test_tabs {
 
 test "the question gives each saved figure that typing hides, and no other" with test_tabs {
   play(() => {
-    (alder, bo) = alder_and_bo()
+    alder = accepted_alder()
+    bo = alder.add_principal("bo")
     alder.save_draft(five_in_grade_2())
     tab = sheet_tab(alder, bo)
     tab.click("Discard revision")
@@ -468,7 +454,7 @@ const first_rows: [Str] = ["Kindergarten/2/30/26", "Grade 1/20/28/8", "Grade 2/2
 test "the last accepted figures are shown beside a revision, until another is accepted"
     with test_tabs {
   play(() => {
-    (alder, _) = alder_and_bo()
+    alder = accepted_alder()
     tabs = staff_tabs(alder)
     expect_last_accepted(tabs, [])
     alder.save_draft(recount())
@@ -493,7 +479,7 @@ test "the last accepted figures are shown beside a revision, until another is ac
 test "last accepted figures are only shown for this year, and for grades that the school still has"
     with test_tabs {
   play(() => {
-    (alder, _) = alder_and_bo()
+    alder = accepted_alder()
     (tabs, birch) = (staff_tabs(alder), alder.with_small_school("Birch"))
     birch.save_draft(birchs_figures())
     expect_last_accepted(staff_tabs(birch), [])

@@ -1,7 +1,6 @@
 import calls { ExportCall }
 import tasks
 import test_tabs { BrowserTab, css, open_tab }
-import time
 import server/scenarios { TestClient, anonymous, kill, start, wait }
 import ../share/forecast { Count }
 import ../share/samples { at_every_step, birchs_figures, from_kindergarten, in_short }
@@ -14,12 +13,13 @@ import ./overview
 import ./testing/cast { Cast }
 import ./testing/clients { invited, signed_in }
 import ./testing/planning { add_school, name_year, regrade, set_district_departures, set_due }
+import ./testing/sample_schools { accepted_alder, alder_and_birch, blank_oak }
 
 with scenarios
 
 test "a planner names the year and corrects it, and each screen follows" with test_tabs {
   play(() => {
-    cast = Cast()
+    cast = blank_oak()
     (list, overview) = (open_tab("/"), cast.principal.open_tab("/sheets"))
     sheet = cast.principal.open_tab("/sheets/{cast.school_id}")
     office = cast.planner.open_tab("/district")
@@ -42,7 +42,7 @@ test "a planner names the year and corrects it, and each screen follows" with te
 
 test "a year's name is from 2000 to 2100" with test_tabs {
   play(() => {
-    (planner, refused) = (Cast().planner, each("1999", "2101"))
+    (planner, refused) = (blank_oak().planner, each("1999", "2101"))
     office = planner.open_tab("/district")
     office.type("First calendar year", refused)
     office.click("Name the year")
@@ -60,42 +60,12 @@ test "a year's name is from 2000 to 2100" with test_tabs {
 test "a principal and a visitor can't name the year" {
   play(() => {
     naming = Server.school_year.set_name(Edit.of(none, some(2027)))
-    expect Cast().principal.send(naming) fails e and e.kind is :forbidden
+    expect blank_oak().principal.send(naming) fails e and e.kind is :forbidden
     expect anonymous().send(naming) fails e and e.kind is :signed_out
   })
 }
 
 // ## Closing
-
-// Alder is accepted. There's a due date, and 4 leave at every step.
-pub fn unnamed_alder() -> Cast {
-  (planner, (ann, ann_id)) = (signed_in("admin"), invited("ann"))
-  alder = Cast {
-    planner,
-    principal: ann,
-    principal_id: ann_id,
-    school_id: add_school(planner, "Alder"),
-  }
-
-  planner.send(Server.schools.add_principal(alder.school_id, ann_id))
-  set_district_departures(planner, at_every_step(4))
-  set_due(planner, time.Date.of(2027, 3, 19))
-  alder.publish(from_kindergarten([(2, 30, 26), (20, 28, 8), (21, 26, 3)]))
-  alder
-}
-
-// Birch is there too, and hasn't started.
-fn unnamed_schools() -> (Cast, Cast) {
-  alder = unnamed_alder()
-  (copy alder, alder.with_small_school("Birch"))
-}
-
-// The same, in 2027–28.
-pub fn alder_and_birch() -> (Cast, Cast) {
-  both = unnamed_schools()
-  name_year(both.0.planner, 2027)
-  both
-}
 
 pub fn expect_not_started(cast: Cast, figures: Str) {
   opened = cast.principal.send(Server.sheets.open(cast.school_id))
@@ -177,7 +147,7 @@ test "estimates that were never accepted aren't carried again" {
 
 test "a year isn't closed without a name, and the name is fixed once it is" {
   play(() => {
-    (alder, _) = unnamed_schools()
+    alder = accepted_alder(is_year_named: false)
     expect alder.close_year() fails e
       and e.message == "The year can't be closed yet. It has no name."
     name_year(alder.planner, 2100)
@@ -259,7 +229,7 @@ test "a close is saved whole and once, even if the server crashes or its disk fa
   })
 }
 
-// The last build that had no years saved these files, with the schools of `unnamed_schools`.
+// The last build that had no years saved these files, with the schools of `alder_and_birch`.
 const saved_0: [u8] = embed "before_years/state.0"
 const saved_1: [u8] = embed "before_years/state.1"
 const saved_end: [u8] = embed "before_years/state.end"

@@ -7,25 +7,19 @@ import server/scenarios { anonymous, wait }
 import ../share/samples { birchs_figures }
 import ./district { Seed }
 import ./main { play }
-import ./school { Profile }
-import ./school_year { unnamed_alder }
 import ./schools
 import ./testing/cast { Cast }
-import ./testing/planning { name_year }
+import ./testing/sample_schools { accepted_alder }
 
 with scenarios, test_tabs
 
 fn accept_school(alder: Cast, name: Str, neighborhood: Str) {
-  profile = Profile { name, neighborhood, highest: :grade_1 }
-  cast = Cast { ..alder, school_id: alder.planner.send(Server.schools.add(profile)) }
-  cast.planner.send(Server.schools.add_principal(cast.school_id, cast.principal_id))
-  cast.publish(birchs_figures())
+  alder.with_small_school(name, neighborhood).publish(birchs_figures())
 }
 
 // Alder is in "Northside". Each of the others has a name and a neighborhood, and 10 places.
 fn alder_among(others: [(Str, Str)]) -> Cast {
-  alder = unnamed_alder()
-  name_year(alder.planner, 2027)
+  alder = accepted_alder()
   for (name, neighborhood) in others { accept_school(alder, name, neighborhood) }
   alder
 }

@@ -7,16 +7,18 @@ import ../share/grades { Grade }
 import ../share/samples { at_two_steps, from_kindergarten, proposing }
 import ./main { play }
 import ./schools
-import ./school_year { alder_and_birch }
 import ./testing/cast { Cast }
 import ./testing/clients { invited, signed_in }
-import ./testing/planning { add_school, regrade, set_district_departures, set_own_departures }
+import ./testing/planning {
+  add_school, regrade, set_district_departures, set_own_departures, usual_profile,
+}
+import ./testing/sample_schools { alder_and_birch, blank_oak }
 
 with scenarios
 
 test "too many places can be kept in a draft, but not handed in" {
   play(() => {
-    cast = Cast()
+    cast = blank_oak()
     cast.save_draft(proposing(15, 9, 2))
     expect cast.hand_in(proposing(15, 9, 2)) fails e
       and e.message == "The most that Grade 1 can offer is 8."
@@ -31,7 +33,7 @@ test "too many places can be kept in a draft, but not handed in" {
 
 test "a sheet isn't handed in with a blank, or without the grade that limits it" {
   play(() => {
-    cast = Cast()
+    cast = blank_oak()
     var figures = proposing(20, 0, 0)
     figures.entries[2].capacity = none
     expect cast.hand_in(figures) fails e and e.message.starts_with("Grade 2 has a blank.")
@@ -42,7 +44,7 @@ test "a sheet isn't handed in with a blank, or without the grade that limits it"
 
 test "a school's own departures take the place of the district's" {
   play(() => {
-    cast = Cast()
+    cast = blank_oak()
     set_own_departures(cast.planner, cast.school_id, Departures.zero())
     expect cast.hand_in(proposing(11, 0, 0)) fails e and e.message.ends_with("can offer is 10.")
   })
@@ -50,8 +52,8 @@ test "a school's own departures take the place of the district's" {
 
 test "only a school's own principals edit its sheet, and only until they're taken off it" {
   play(() => {
-    (cast, (bo, bo_id)) = (Cast(), invited("bo"))
-    cast.planner.send(Server.schools.add_principal(add_school(cast.planner, "Elm"), bo_id))
+    cast = blank_oak()
+    bo = Cast(cast.planner, invited("bo"), usual_profile("Elm")).principal
     saving = cast.saving(proposing(1, 1, 1), :keep_draft)
     expect bo.send(Server.sheets.open(cast.school_id)) fails e and e.kind is :not_found
     expect bo.send(saving) fails e and e.kind is :not_found
@@ -65,7 +67,7 @@ test "only a school's own principals edit its sheet, and only until they're take
 
 test "a save from a screen that's out of date doesn't undo a newer one" {
   play(() => {
-    cast = Cast()
+    cast = blank_oak()
     stale = cast.saving(proposing(1, 1, 1), each(:keep_draft, :hand_in))
     cast.save_draft(proposing(2, 2, 2))
     expect cast.principal.send(stale) fails e and e.code == "changed_elsewhere"
@@ -85,7 +87,7 @@ pub fn fill_in(tab: BrowserTab, figures: Figures) {
 
 test "the limits follow what a principal types, and they hand in once it fits" with test_tabs {
   play(() => {
-    cast = Cast()
+    cast = blank_oak()
     tab = cast.principal.open_tab("/sheets/{cast.school_id}")
     expect tab.texts(css(".limit")) == ["–", "–", "–"]
     fill_in(tab, proposing(11, 11, 2))
@@ -106,7 +108,7 @@ test "the limits follow what a principal types, and they hand in once it fits" w
 
 test "a year group that's too large without new pupils is pointed out" with test_tabs {
   play(() => {
-    cast = Cast()
+    cast = blank_oak()
     tab = cast.principal.open_tab("/sheets/{cast.school_id}")
     fill_in(tab, proposing(0, 0, 0))
     tab.type("Grade 1 enrolled", "37")
@@ -140,7 +142,7 @@ test "a grade that proposes no places and can offer none is said to have no room
 
 test "Enter keeps a half-filled draft, and unsaved typing outlasts a reload" with test_tabs {
   play(() => {
-    cast = Cast()
+    cast = blank_oak()
     tab = cast.principal.open_tab("/sheets/{cast.school_id}")
     tab.type("Grade 1 enrolled", "2.5")
     tab.press("enter")
@@ -158,8 +160,8 @@ test "Enter keeps a half-filled draft, and unsaved typing outlasts a reload" wit
 
 test "two principals who fill in different grades keep each other's work" with test_tabs {
   play(() => {
-    (cast, (bo, bo_id)) = (Cast(), invited("bo"))
-    cast.planner.send(Server.schools.add_principal(cast.school_id, bo_id))
+    cast = blank_oak()
+    bo = cast.add_principal("bo")
     (anns, bos) =
       (cast.principal.open_tab("/sheets/{cast.school_id}"), bo.open_tab("/sheets/{cast.school_id}"))
     anns.type("Grade 1 enrolled", "25")
@@ -176,7 +178,7 @@ test "two principals who fill in different grades keep each other's work" with t
 
 test "a sheet is handed in once, whatever the network does" with test_tabs {
   play(() => {
-    cast = Cast()
+    cast = blank_oak()
     tab = cast.principal.open_tab("/sheets/{cast.school_id}")
     fill_in(tab, proposing(1, 1, 1))
     tab.set_network(each(:lost_request(1), :lost_reply(1), :repeat(5s)))
@@ -189,7 +191,7 @@ test "a sheet is handed in once, whatever the network does" with test_tabs {
 test "each year group is followed through the later grades, and shown where it outgrows one"
     with test_tabs {
   play(() => {
-    cast = Cast()
+    cast = blank_oak()
     tab = cast.principal.open_tab("/sheets/{cast.school_id}")
     fill_in(tab, proposing(11, 11, 2))
     expect tab.texts(css(".room .size"))
@@ -213,7 +215,7 @@ test "each year group is followed through the later grades, and shown where it o
 
 test "an open form follows a change to the school's grades and departures" with test_tabs {
   play(() => {
-    cast = Cast()
+    cast = blank_oak()
     cast.save_draft(proposing(1, 1, 1))
     tab = cast.principal.open_tab("/sheets/{cast.school_id}")
     tab.type("Grade 1 new places", "5")
@@ -231,7 +233,7 @@ test "an open form follows a change to the school's grades and departures" with 
 
 test "a grade that's taken away leaves an open form, even if it has been typed in" with test_tabs {
   play(() => {
-    cast = Cast()
+    cast = blank_oak()
     tab = cast.principal.open_tab("/sheets/{cast.school_id}")
     fill_in(tab, proposing(1, 1, 1))
     regrade(cast.planner, cast.school_id, :kindergarten, :grade_1)
@@ -249,7 +251,7 @@ test "however the grades change under unsaved typing, the form has just those, a
     with test_tabs {
   set_time_limit(2m)
   play(() => {
-    cast = Cast()
+    cast = blank_oak()
     (address, is_away) = ("/sheets/{cast.school_id}", each(false, true))
     (lowest, highest) = (each(Grade.pre_k, Grade.grade_1), each(Grade.grade_1, Grade.grade_3))
     tab = cast.principal.open_tab(address)
@@ -276,7 +278,7 @@ test "however the grades change under unsaved typing, the form has just those, a
 
 test "losing a grade doesn't count as an edit, so the grade can come back" with test_tabs {
   play(() => {
-    cast = Cast()
+    cast = blank_oak()
     (tab, has_typed) = (cast.principal.open_tab("/sheets/{cast.school_id}"), each(false, true))
     if has_typed { fill_in(tab, proposing(1, 1, 1)) }
     for highest in [Grade.grade_1, Grade.grade_2] {
@@ -293,7 +295,7 @@ test "losing a grade doesn't count as an edit, so the grade can come back" with 
 
 test "a refused grade can be put right by correcting another grade's rooms" with test_tabs {
   play(() => {
-    cast = Cast()
+    cast = blank_oak()
     tab = cast.principal.open_tab("/sheets/{cast.school_id}")
     fill_in(tab, proposing(16, 0, 0))
     tab.click("Hand in")
@@ -319,8 +321,8 @@ fn stop_updates(cast: Cast, tab: BrowserTab) {
 // Oak has a sound draft. Its second principal opens that, and then his screen gets no updates.
 fn play_out_of_date(scene: fn(Cast, BrowserTab)) {
   play(() => {
-    (cast, (bo, bo_id)) = (Cast(), invited("bo"))
-    cast.planner.send(Server.schools.add_principal(cast.school_id, bo_id))
+    cast = blank_oak()
+    bo = cast.add_principal("bo")
     cast.save_draft(proposing(1, 1, 1))
     tab = bo.open_tab("/sheets/{cast.school_id}")
     stop_updates(cast, tab)
@@ -394,7 +396,7 @@ test "wherever in a sheet's life a screen stops, just a hand-in that missed a re
   stopped = each(0..=life.size)
   (sent, intent) = (each(stopped..=life.size), each(Intent.keep_draft, Intent.hand_in))
   play(() => {
-    (cast, figures) = (Cast(), proposing(1, 1, 1))
+    (cast, figures) = (blank_oak(), proposing(1, 1, 1))
     cast.save_draft(figures)
     for step in life[..stopped] { hand_in_and_get_back(cast, step) }
     stale = cast.saving(figures, intent)
@@ -420,7 +422,7 @@ fn hand_in_and_get_back(cast: Cast, step: Step) {
 test "a revision that has missed a return is refused, and shown even the longest reason"
     with test_tabs {
   play(() => {
-    cast = Cast()
+    cast = blank_oak()
     cast.publish(proposing(1, 1, 1))
     tab = cast.principal.open_tab("/sheets/{cast.school_id}")
     tab.click("Revise")

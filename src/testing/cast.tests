@@ -2,7 +2,6 @@
 import calls { Edit, ExportCall, Seen }
 import server/scenarios { TestClient }
 import ../../share/figures { Figures }
-import ../../share/samples { at_two_steps }
 import ../decisions { Reason }
 import ../revisions
 import ../school { Profile }
@@ -11,26 +10,32 @@ import ../schools
 import ../sheet { Step }
 import ../sheets { Intent, OpenSheet, Review }
 import ./clients { invited, signed_in }
-import ./planning { add_school, set_district_departures }
 
 pub data Cast { planner: TestClient, principal: TestClient, principal_id: Text, school_id: Text }
 
-// Ann is the principal of Oak, which goes from kindergarten to grade 2. Two pupils are expected to
-// leave after kindergarten, and three after grade 1.
-pub fn Cast.new() -> Cast {
-  (planner, (ann, ann_id)) = (signed_in("admin"), invited("ann"))
-  oak = add_school(planner, "Oak")
-  planner.send(Server.schools.add_principal(oak, ann_id))
-  set_district_departures(planner, at_two_steps(2, 3))
-  Cast { planner, principal: ann, principal_id: ann_id, school_id: oak }
+// Adds a school, and gives it a principal whom `invited` has returned.
+pub fn Cast.new(planner: TestClient, invitee: (TestClient, Text), profile: Profile) -> Cast {
+  (principal, principal_id) = invitee
+  school_id = planner.send(Server.schools.add(profile))
+  planner.send(Server.schools.add_principal(school_id, principal_id))
+  Cast { planner, principal, principal_id, school_id }
 }
 
-// Gives Ann another school, which has kindergarten and grade 1.
-pub fn Cast.with_small_school(self, name: Str) -> Cast {
-  profile = Profile { name, neighborhood: "Harbor", highest: :grade_1 }
-  school_id = @planner.send(Server.schools.add(profile))
-  @planner.send(Server.schools.add_principal(school_id, @principal_id))
-  Cast { ..self, school_id }
+// Gives the same principal another school.
+pub fn Cast.with_school(self, profile: Profile) -> Cast {
+  Cast(@planner, (@principal, @principal_id), profile)
+}
+
+// A small school has kindergarten and grade 1.
+pub fn Cast.with_small_school(self, name: Str, neighborhood: Str = "Harbor") -> Cast {
+  @with_school(Profile { name, neighborhood, highest: :grade_1 })
+}
+
+// Invites another principal to this school.
+pub fn Cast.add_principal(self, name: Str) -> TestClient {
+  (principal, id) = invited(name)
+  @planner.send(Server.schools.add_principal(@school_id, id))
+  principal
 }
 
 // ## What the planner is sent

@@ -10,9 +10,14 @@ import ../school { Profile }
 import ../school_year
 import ../schools { SchoolDepartures }
 
-// Adds a school that goes from kindergarten to grade 2, and returns its id.
+// Most of the tests' schools go from kindergarten to grade 2.
+pub fn usual_profile(name: Str) -> Profile {
+  Profile { name, neighborhood: "Northside", highest: :grade_2 }
+}
+
+// Adds one with no principal, and returns its id.
 pub fn add_school(planner: TestClient, name: Str) -> Text {
-  planner.send(Server.schools.add(Profile { name, neighborhood: "Northside", highest: :grade_2 }))
+  planner.send(Server.schools.add(usual_profile(name)))
 }
 
 pub fn regrade(planner: TestClient, id: Str, lowest: Grade, highest: Grade) {
