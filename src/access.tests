@@ -9,11 +9,8 @@ import ../share/samples { at_every_step, at_two_steps, proposing }
 import ./account { joined }
 import ./main { play }
 import ./people
-import ./revisions
 import ./school { Profile }
-import ./school_year
 import ./schools
-import ./decisions
 import ./testing/cast { Cast }
 import ./testing/clients { id_of, invited, signed_in }
 import ./testing/planning {
@@ -65,22 +62,11 @@ test "only staff can tell what a member's email address is" with scenarios {
     admin.send(Server.schools.add_principal(cast.school_id, cy.id))
     cast.hand_in(proposing(1, 1, 1))
     seen = Seen.of(cast.sheet())
-    for outsider in outsiders {
-      _ = outsider.post_call(Server.decisions.accept(seen))
-      _ = outsider.post_call(Server.decisions.send_back(seen, "No."))
-      _ = outsider.post_call(Server.revisions.discard(seen, 0))
-      _ = outsider.post_call(Server.decisions.take_back(seen))
-      try_closing(cast, outsider)
-    }
+    for outsider in outsiders { cast.try_deciding(outsider, seen) }
 
     expect cast.sheet().stage is :draft
     set_up_revision(cast, "Elm")
   })
-}
-
-pub fn try_closing(cast: Cast, outsider: TestClient) {
-  _ = outsider.post_call(Server.school_year.set_name(Edit.of(none, some(2027))))
-  _ = outsider.post_call(cast.closing())
 }
 
 // List what a lower role may use after `except`, so that a route that's added later is refused too.

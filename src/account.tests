@@ -4,6 +4,7 @@ import server/scenarios {
 }
 import ./main { play }
 import ./testing/clients { invited, mailed_code }
+import ./testing/tabs { sign_in_by_form }
 
 pub fn joined(name: Str) -> TestClient {
   if not anyone_may_join { return invited(name).0 }
@@ -30,12 +31,6 @@ pub fn join_by_form(tab: BrowserTab, name: Str) {
   tab.click("Join")
   tab.type("Code", mailed_code(name, since))
   tab.click("Join")
-}
-
-pub fn sign_in_by_form(tab: BrowserTab, name: Str, password: Str) {
-  tab.type("Email", "{name}@example.com")
-  tab.type("Password", password)
-  tab.click("Sign in")
 }
 
 test "signing in takes the right password, which its owner can change" with scenarios, test_tabs {

@@ -101,7 +101,7 @@ test "the last accepted figures fit a small phone, however large they are"
     cast.publish(from_kindergarten([(9_999, 9_999, 0), (1_000, 9_999, 8_999), (0, 9_999, 9_999)]))
     cast.send_back()
     for person in [cast.principal, cast.planner] {
-      tab = person.open_tab("/sheets/{cast.school_id}")
+      tab = cast.sheet_tab(person)
       tab.resize(320, 640)
       cells = tab.bounding_boxes(css(".last-accepted td"))
       expect cells.size == 12 and cells.all(cell => 0.0 <= cell.x and cell.x + cell.width <= 320.0)

@@ -179,10 +179,7 @@ test "a sheet is returned, corrected, accepted and revised" with test_tabs {
   play(() => {
     cast = blank_oak()
     cast.hand_in(Figures { ..proposing(15, 8, 2), note: "Room 4 is back." })
-    (office, school) = (
-      cast.planner.open_tab("/sheets/{cast.school_id}"),
-      cast.principal.open_tab("/sheets/{cast.school_id}"),
-    )
+    (office, school) = (cast.sheet_tab(cast.planner), cast.sheet_tab(cast.principal))
     expect office.is_visible("Room 4 is back.") and not school.is_visible("Accept")
     office.click("Return")
     office.click("Return to the school")
@@ -248,7 +245,7 @@ test "a revision that's canceled leaves the sheet accepted" with test_tabs {
   play(() => {
     cast = blank_oak()
     cast.publish(proposing(15, 8, 2))
-    tab = cast.principal.open_tab("/sheets/{cast.school_id}")
+    tab = cast.sheet_tab(cast.principal)
     tab.click("Revise")
     tab.click("Save draft")
     expect tab.is_visible("Nothing has changed since this sheet was accepted.")
@@ -262,9 +259,9 @@ test "figures that change while a planner is being asked aren't accepted" with t
   play(() => {
     cast = blank_oak()
     cast.hand_in(proposing(1, 1, 1))
-    office = cast.planner.open_tab("/sheets/{cast.school_id}")
+    office = cast.sheet_tab(cast.planner)
     office.click("Accept")
-    cast.principal.open_tab("/sheets/{cast.school_id}").click("Take back")
+    cast.sheet_tab(cast.principal).click("Take back")
     cast.hand_in(proposing(15, 8, 2))
     wait(5s)
     office.click("Accept and publish")
@@ -279,7 +276,7 @@ test "a sheet isn't decided on if its departures change while a planner is being
   play(() => {
     cast = blank_oak()
     cast.hand_in(proposing(1, 1, 1))
-    (office, is_accepting) = (cast.planner.open_tab("/sheets/{cast.school_id}"), each(true, false))
+    (office, is_accepting) = (cast.sheet_tab(cast.planner), each(true, false))
     office.click(if is_accepting { "Accept" } else { "Return" })
     if not is_accepting { office.type("What has to change?", "Offer more.") }
     set_district_departures(cast.planner, at_two_steps(0, 0))
@@ -294,7 +291,7 @@ test "a planner is told when fewer departures have put a sheet over its limit" w
     cast = blank_oak()
     cast.hand_in(proposing(15, 8, 2))
     set_district_departures(cast.planner, at_two_steps(1, 3))
-    office = cast.planner.open_tab("/sheets/{cast.school_id}")
+    office = cast.sheet_tab(cast.planner)
     expect office.is_disabled("Accept")
       and office.has_text(css(".alert.danger"), "can offer is 14.")
   })

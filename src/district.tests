@@ -317,7 +317,7 @@ test "departures are refused unless they have each grade's row, in order" {
 }
 
 // Each seed takes about ten seconds, so for a longer search, allow more of them.
-pub type Seed = Int where 0 <= it <= 11
+type Seed = Int where 0 <= it <= 11
 
 type Gap = Int where 0 <= it <= 1
 

@@ -51,7 +51,7 @@ test "accepted places that no longer fit are flagged, and stay public" with test
     cast.hand_in(proposing(13, 6, 0))
     expect table_rows(cast.planner.open_tab("/sheets"))
       == ["Oak|Awaiting review|19|2|23|No room for 4 public places"]
-    expect cast.principal.open_tab("/sheets/{cast.school_id}").is_visible("No room for 4 of them")
+    expect cast.sheet_tab(cast.principal).is_visible("No room for 4 of them")
     cast.accept()
     cast.save_draft(proposing(16, 6, 0))
     expect table_rows(cast.planner.open_tab("/sheets"))

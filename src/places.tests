@@ -9,15 +9,11 @@ import ../share/grades { Grade }
 import ../share/samples {
   at_every_step, at_two_steps, birchs_figures, from_kindergarten, proposing,
 }
-import ./access { try_closing }
-import ./decisions
 import ./main { play }
 import ./school { Profile }
-import ./school_year { expect_not_started }
 import ./schools
 import ./sheet { Offer, Sheet }
 import ./overview
-import ./revisions
 import ./testing/cast { Cast }
 import ./testing/clients { invited }
 import ./testing/planning {
@@ -88,13 +84,7 @@ test "neither a visitor nor another school can tell that a sheet is being revise
       () => cast.principal.post_call(revising),
     )
 
-    for outsider in [bo, anonymous()] {
-      _ = outsider.post_call(Server.decisions.accept(seen))
-      _ = outsider.post_call(Server.decisions.send_back(seen, "No."))
-      _ = outsider.post_call(Server.decisions.take_back(seen))
-      _ = outsider.post_call(Server.revisions.discard(seen, 0))
-      try_closing(cast, outsider)
-    }
+    for outsider in [bo, anonymous()] { cast.try_deciding(outsider, seen) }
   })
 }
 
@@ -309,7 +299,7 @@ test "a second year has its own places, and then both can be chosen" with test_t
   play(() => {
     (alder, _) = alder_and_birch()
     alder.close_year()
-    school = alder.principal.open_tab("/sheets/{alder.school_id}")
+    school = alder.sheet_tab(alder.principal)
     school.type("Kindergarten enrolled", "0")
     expect school.texts(css(".limit")) == ["26", "2", "2"]
     for (grade, places) in [("Kindergarten", "20"), ("Grade 1", "1"), ("Grade 2", "2")] {
@@ -331,7 +321,7 @@ test "a second year has its own places, and then both can be chosen" with test_t
     expect tab.texts(css(".found")) == ["37 places at 1 school"]
     tab.click("2028–29 (closed)")
     expect tab.texts(css(".found")) == ["23 places at 1 school"]
-    expect_not_started(alder, "–/30/– 20/28/– 23/26/–")
+    alder.expect_not_started("–/30/– 20/28/– 23/26/–")
   })
 }
 
@@ -347,7 +337,7 @@ test "a closed year stays as it was, whatever happens to its schools" with test_
       (anonymous().send(Server.places.directory()).schools, anonymous().get("/places.csv").body)
     alder.close_year()
     expect in_doubt_in_2027() == [0, 1, 0]
-    expect_not_started(alder, "–/30/– 27/28/– 27/26/–")
+    alder.expect_not_started("–/30/– 27/28/– 27/26/–")
     tab = open_tab("/years/2027")
     screen = tab.screen()
     expect tab.texts(css(".grade-strip dd")) == ["26", "8", "1 in doubt", "3"]

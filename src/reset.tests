@@ -1,8 +1,9 @@
 import test_tabs { open_tab }
 import server/scenarios { anonymous, checkpoint }
-import ./account { joined, sign_in_by_form }
+import ./account { joined }
 import ./main { play }
 import ./testing/clients { mailed_code }
+import ./testing/tabs { sign_in_by_form }
 
 test "a mailed link replaces a forgotten password, and works once" with scenarios, test_tabs {
   play(() => {

@@ -8,14 +8,13 @@ import ../share/samples {
 import ./main { play }
 import ./overview
 import ./places
-import ./school_year { expect_not_started, fields_in_short }
 import ./schools
 import ./sheet { Step }
-import ./sheets { OpenSheet, fill_in }
 import ./testing/cast { Cast }
 import ./testing/clients { invited, signed_in }
 import ./testing/planning { add_school, name_year, regrade, set_district_departures, usual_profile }
 import ./testing/sample_schools { accepted_alder, alder_and_birch }
+import ./testing/tabs { fields_in_short, fill_in }
 
 with scenarios
 
@@ -161,7 +160,7 @@ test "a close has no discarded revision to drop, and carries the accepted figure
     alder.close_year()
     expect alder.principal.send(call) fails e and e.message.starts_with("The year has closed")
     expect_refused(alder, "isn't being revised")
-    expect_not_started(alder, "–/30/– 26/28/– 24/26/–")
+    alder.expect_not_started("–/30/– 26/28/– 24/26/–")
   })
 }
 
@@ -246,10 +245,6 @@ test "a school can discard 50 revisions, and has 50 more after a planner's decis
 
 // ## Through the page
 
-fn sheet_tab(cast: Cast, person: TestClient) -> BrowserTab {
-  person.open_tab("/sheets/{cast.school_id}")
-}
-
 fn discard_by_button(tab: BrowserTab) {
   tab.click("Discard revision")
   tab.click("Discard it")
@@ -260,7 +255,7 @@ test "a discarded revision leaves the sheet as it was accepted, by the same plan
   play(() => {
     alder = accepted_alder()
     wait(24h, jumps: 24)
-    (tab, office) = (sheet_tab(alder, alder.principal), sheet_tab(alder, alder.planner))
+    (tab, office) = (alder.sheet_tab(alder.principal), alder.sheet_tab(alder.planner))
     overview = alder.planner.open_tab("/sheets")
     tab.click("Revise")
     expect not tab.is_visible("Discard revision")
@@ -296,7 +291,7 @@ test "saying no keeps the revision and the typing, and saying yes loses both for
   play(() => {
     alder = accepted_alder()
     alder.save_draft(recount())
-    tab = sheet_tab(alder, alder.principal)
+    tab = alder.sheet_tab(alder.principal)
     tab.type("Kindergarten new places", each("20", "twenty"))
     typed = fields_in_short(tab)
     wait(2s)
@@ -329,7 +324,7 @@ test "a revision that's handed in has to be taken back before either principal c
   play(() => {
     alder = accepted_alder()
     bo = alder.add_principal("bo")
-    (anns, bos) = (sheet_tab(alder, alder.principal), sheet_tab(alder, bo))
+    (anns, bos) = (alder.sheet_tab(alder.principal), alder.sheet_tab(bo))
     bos.click("Revise")
     alder.hand_in(five_in_grade_2())
     wait(5s)
@@ -349,7 +344,7 @@ test "a draft that has never been accepted has no button to discard it" with tes
   play(() => {
     (_, birch) = alder_and_birch()
     birch.save_draft(birchs_figures())
-    tab = sheet_tab(birch, birch.principal)
+    tab = birch.sheet_tab(birch.principal)
     expect tab.is_visible("Save draft") and not tab.is_visible("Discard revision")
   })
 }
@@ -360,7 +355,7 @@ test "a change that's saved while a principal is being asked is kept, and only o
     alder = accepted_alder()
     bo = alder.add_principal("bo")
     alder.save_draft(recount())
-    (anns, bos) = (sheet_tab(alder, alder.principal), sheet_tab(alder, bo))
+    (anns, bos) = (alder.sheet_tab(alder.principal), alder.sheet_tab(bo))
     anns.type("Kindergarten new places", "20")
     anns.click("Discard revision")
     bos.type("Grade 2 new places", "4")
@@ -388,7 +383,7 @@ test "a discard loses the typing of a tab that was closed too" with test_tabs {
   play(() => {
     alder = accepted_alder()
     alder.save_draft(recount())
-    (tab, closed) = (sheet_tab(alder, alder.principal), sheet_tab(alder, alder.principal))
+    (tab, closed) = (alder.sheet_tab(alder.principal), alder.sheet_tab(alder.principal))
     tab.type("Kindergarten new places", "20")
     closed.type("Grade 2 new places", "4")
     wait(2s)
@@ -409,7 +404,7 @@ test "the question gives each saved figure that typing hides, and no other" with
     alder = accepted_alder()
     bo = alder.add_principal("bo")
     alder.save_draft(five_in_grade_2())
-    tab = sheet_tab(alder, bo)
+    tab = alder.sheet_tab(bo)
     tab.click("Discard revision")
     expect not tab.has_text(css("dialog"), "Where you've typed")
     tab.click("Keep it")
@@ -446,7 +441,7 @@ fn expect_last_accepted(tabs: [BrowserTab], expected: [Str]) {
 }
 
 fn staff_tabs(cast: Cast) -> List<BrowserTab> {
-  [cast.principal, cast.planner].map(person => person.open_tab("/sheets/{cast.school_id}"))
+  [cast.principal, cast.planner].map(person => cast.sheet_tab(person))
 }
 
 const first_rows: [Str] = ["Kindergarten/2/30/26", "Grade 1/20/28/8", "Grade 2/21/26/3"]

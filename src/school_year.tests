@@ -8,12 +8,13 @@ import ./district { Settings }
 import ./main { play, play_on }
 import ./schools
 import ./sheet { Step }
-import ./sheets { Intent, fill_in }
+import ./sheets { Intent }
 import ./overview
 import ./testing/cast { Cast }
 import ./testing/clients { invited, signed_in }
 import ./testing/planning { add_school, name_year, regrade, set_district_departures, set_due }
 import ./testing/sample_schools { accepted_alder, alder_and_birch, blank_oak }
+import ./testing/tabs { fields_in_short, fill_in, stop_updates }
 
 with scenarios
 
@@ -21,7 +22,7 @@ test "a planner names the year and corrects it, and each screen follows" with te
   play(() => {
     cast = blank_oak()
     (list, overview) = (open_tab("/"), cast.principal.open_tab("/sheets"))
-    sheet = cast.principal.open_tab("/sheets/{cast.school_id}")
+    sheet = cast.sheet_tab(cast.principal)
     office = cast.planner.open_tab("/district")
     for tab in [list, overview, sheet, office] { expect tab.count(css(".year")) == 0 }
     expect not sheet.screen().contains("“Enrolled” means") and list.count(css(".awaited")) == 0
@@ -67,12 +68,6 @@ test "a principal and a visitor can't name the year" {
 
 // ## Closing
 
-pub fn expect_not_started(cast: Cast, figures: Str) {
-  opened = cast.principal.send(Server.sheets.open(cast.school_id))
-  expect opened.status is :not_started and opened.published is none
-  expect in_short(opened.review.figures) == figures and opened.review.figures.note == ""
-}
-
 test "a close drops drafts, clears the places and the due date, and carries accepted figures" {
   play(() => {
     (alder, birch) = alder_and_birch()
@@ -92,8 +87,8 @@ test "a close drops drafts, clears the places and the due date, and carries acce
     expect alder.steps() == [Step.handed_in, Step.accepted, Step.year_closed]
     for leaving in [4, 1] {
       set_district_departures(alder.planner, at_every_step(leaving))
-      expect_not_started(alder, "–/30/– 26/28/– 24/26/–")
-      expect_not_started(birch, "–/–/– –/–/–")
+      alder.expect_not_started("–/30/– 26/28/– 24/26/–")
+      birch.expect_not_started("–/–/– –/–/–")
     }
   })
 }
@@ -105,11 +100,11 @@ test "a returned sheet is carried from what was accepted, for the grades that it
     regrade(alder.planner, alder.school_id, :grade_1, :grade_3)
     expect alder.open_year().closing.dropped == 1
     alder.close_year()
-    expect_not_started(alder, "–/28/– 24/26/– 20/–/–")
+    alder.expect_not_started("–/28/– 24/26/– 20/–/–")
 
     // Kindergarten wasn't the school's at the close, so it brings nothing back with it.
     regrade(alder.planner, alder.school_id, :kindergarten, :grade_3)
-    expect_not_started(alder, "–/–/– –/28/– 24/26/– 20/–/–")
+    alder.expect_not_started("–/–/– –/28/– 24/26/– 20/–/–")
   })
 }
 
@@ -127,7 +122,7 @@ test "a school that's out of the lottery doesn't hold up a close, and starts bla
     alder.close_year()
     for cast in [birch, cedar] {
       cast.planner.send(Server.schools.set_in_lottery(cast.school_id, true))
-      expect_not_started(cast, "–/–/– –/–/–")
+      cast.expect_not_started("–/–/– –/–/–")
     }
 
     expect anonymous().send(Server.places.directory()).schools.is_empty()
@@ -140,8 +135,8 @@ test "estimates that were never accepted aren't carried again" {
     alder.close_year()
     birch.publish(birchs_figures())
     alder.close_year()
-    expect_not_started(alder, "–/–/– –/–/– –/–/–")
-    expect_not_started(birch, "–/20/– 11/20/–")
+    alder.expect_not_started("–/–/– –/–/– –/–/–")
+    birch.expect_not_started("–/20/– 11/20/–")
   })
 }
 
@@ -224,7 +219,7 @@ test "a close is saved whole and once, even if the server crashes or its disk fa
     same_call.send(call)
     kill()
     start([])
-    expect_not_started(alder, "–/30/– 26/28/– 24/26/–")
+    alder.expect_not_started("–/30/– 26/28/– 24/26/–")
     expect alder.steps() == [Step.handed_in, Step.accepted, Step.year_closed]
   })
 }
@@ -256,7 +251,7 @@ test "schools that were saved before there were years open as they were, and can
     name_year(planner, 2027)
     alder.close_year()
     expect anonymous().send(Server.places.closed(2027)).schools == listed.schools
-    expect_not_started(alder, "–/30/– 26/28/– 24/26/–")
+    alder.expect_not_started("–/30/– 26/28/– 24/26/–")
     expect name_year(planner, 2026) fails e and e.kind is :invalid
   })
 }
@@ -265,26 +260,14 @@ test "schools that were saved before there were years open as they were, and can
 
 const estimates = "These figures are estimates from last year. Check them against the roll."
 
-// What's in a form's fields, as `in_short` would write it.
-pub fn fields_in_short(tab: BrowserTab) -> Text {
-  tab.texts(css(".grade-table td:first-child"))
-    .map(grade => {
-      ["enrolled", "room capacity", "new places"]
-        .map(figure => tab.value("{grade} {figure}"))
-        .map(typed => if typed.is_empty() { "–" } else { typed })
-        .join("/")
-    })
-    .join(" ")
-}
-
 test "a planner is told what a close drops, and open screens then follow it" with test_tabs {
   play(() => {
     (alder, birch) = alder_and_birch()
     birch.save_draft(birchs_figures())
     _ = alder.with_small_school("Cedar")
     (office, overview) = (alder.planner.open_tab("/district"), alder.principal.open_tab("/sheets"))
-    alders = alder.principal.open_tab("/sheets/{alder.school_id}")
-    birchs = birch.principal.open_tab("/sheets/{birch.school_id}")
+    alders = alder.sheet_tab(alder.principal)
+    birchs = birch.sheet_tab(birch.principal)
     office.click("Close the year")
     expect office.has_text(
       css("dialog"),
@@ -361,7 +344,7 @@ test "a planner is told of the places with no room, and closes only on the numbe
     office.click("Close and open 2028–29")
     recorded = anonymous().send(Server.places.closed(2027)).schools[0].places
     expect recorded.map(line => (line.places, line.in_doubt)) == [(26, 0), (8, 0), (3, 0)]
-    expect_not_started(alder, "–/30/– 26/28/– 24/26/–")
+    alder.expect_not_started("–/30/– 26/28/– 24/26/–")
   })
 }
 
@@ -424,7 +407,7 @@ test "a closed year's return doesn't hold up a hand-in, but the new year's does"
     alder.send_back("Last year's reason.")
     regrade(alder.planner, alder.school_id, :grade_1, :grade_3)
     alder.close_year()
-    tab = alder.principal.open_tab("/sheets/{alder.school_id}")
+    tab = alder.sheet_tab(alder.principal)
     expect tab.texts(css(".alert")) == [estimates] and tab.texts(css(".badge")) == ["Not started"]
     tab.type("Grade 1 enrolled", "20")
     tab.type("Grade 3 room capacity", "26")
@@ -468,15 +451,6 @@ fn rename_and_close(cast: Cast) {
   cast.close_year()
 }
 
-// A change of name answers the request for updates that's open, and the next one is held up.
-fn stop_updates(cast: Cast, tab: BrowserTab) {
-  name_year(cast.planner, 2030)
-  wait(1s)
-  tab.set_network(:late_request(20s), only: "/_calls/live")
-  name_year(cast.planner, 2027)
-  wait(1s)
-}
-
 test "each request from before a close is refused, whatever has become of its sheet" {
   play(() => {
     (alder, birch) = alder_and_birch()
@@ -514,7 +488,7 @@ test "a principal's old screen is refused, and its typing never fills the new sh
     with test_tabs {
   play(() => {
     (alder, birch) = alder_and_birch()
-    tab = birch.principal.open_tab("/sheets/{birch.school_id}")
+    tab = birch.sheet_tab(birch.principal)
     stop_updates(alder, tab)
     fill_in(tab, birchs_figures())
     wait(2s)
@@ -527,7 +501,7 @@ test "a principal's old screen is refused, and its typing never fills the new sh
     wait(20s)
     tab.reload()
     expect fields_in_short(tab) == "–/–/– –/–/–"
-    expect_not_started(birch, "–/–/– –/–/–")
+    birch.expect_not_started("–/–/– –/–/–")
     wait(20s)
   })
 }
@@ -535,7 +509,7 @@ test "a principal's old screen is refused, and its typing never fills the new sh
 test "a planner's old screen can't return a sheet" with test_tabs {
   play(() => {
     ((alder, _), (pat, _)) = (alder_and_birch(), invited("pat", :planner))
-    tab = pat.open_tab("/sheets/{alder.school_id}")
+    tab = alder.sheet_tab(pat)
     stop_updates(alder, tab)
     rename_and_close(alder)
     tab.click("Return")
@@ -543,7 +517,7 @@ test "a planner's old screen can't return a sheet" with test_tabs {
     tab.click("Return to the school")
     wait(2s)
     expect tab.screen().contains(year_has_closed) and tab.count(css("dialog")) == 0
-    expect_not_started(alder, "–/30/– 26/28/– 24/26/–")
+    alder.expect_not_started("–/30/– 26/28/– 24/26/–")
     wait(20s)
   })
 }
@@ -602,7 +576,7 @@ test "typing from a closed year stays out of the new sheet, wherever it was kept
 test "correcting the year's name refuses no save, and keeps the typing" with test_tabs {
   play(() => {
     (alder, birch) = alder_and_birch()
-    tab = birch.principal.open_tab("/sheets/{birch.school_id}")
+    tab = birch.sheet_tab(birch.principal)
     if each(true, false) { stop_updates(alder, tab) }
     fill_in(tab, birchs_figures())
     name_year(alder.planner, 2026)

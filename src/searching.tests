@@ -5,7 +5,6 @@ import test_tabs { BrowserTab, css, open_tab, role }
 import unicode
 import server/scenarios { anonymous, wait }
 import ../share/samples { birchs_figures }
-import ./district { Seed }
 import ./main { play }
 import ./schools
 import ./testing/cast { Cast }
@@ -239,6 +238,9 @@ const spellings: [[Str]] = [
 
 // These aren't in the order of their bytes, or of their ids.
 const drawn_names: [Str] = ["Zion", "PS 10", "aspen", "PS 9", "École", "Fir", "beech", "Oak"]
+
+// For a longer search, allow more seeds.
+type Seed = Int where 0 <= it <= 11
 
 test "each neighborhood is one choice, spelled as its first school has it, and lists just its own" (
   seed: Seed,

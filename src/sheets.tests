@@ -2,7 +2,6 @@ import calls { ExportCall }
 import test_tabs { BrowserTab, css }
 import server/scenarios { TestClient, anonymous, wait }
 import ../share/figures { Entry }
-import ../share/forecast { Count }
 import ../share/grades { Grade }
 import ../share/samples { at_two_steps, from_kindergarten, proposing }
 import ./main { play }
@@ -13,6 +12,7 @@ import ./testing/planning {
   add_school, regrade, set_district_departures, set_own_departures, usual_profile,
 }
 import ./testing/sample_schools { alder_and_birch, blank_oak }
+import ./testing/tabs { fill_in, stop_updates }
 
 with scenarios
 
@@ -77,18 +77,10 @@ test "a save from a screen that's out of date doesn't undo a newer one" {
 
 // ## Through the page
 
-pub fn fill_in(tab: BrowserTab, figures: Figures) {
-  for Entry { grade, enrolled, capacity, places } in figures.entries {
-    tab.type("{grade.label} enrolled", "{enrolled else 0}")
-    tab.type("{grade.label} room capacity", "{capacity else 0}")
-    tab.type("{grade.label} new places", "{places else 0}")
-  }
-}
-
 test "the limits follow what a principal types, and they hand in once it fits" with test_tabs {
   play(() => {
     cast = blank_oak()
-    tab = cast.principal.open_tab("/sheets/{cast.school_id}")
+    tab = cast.sheet_tab(cast.principal)
     expect tab.texts(css(".limit")) == ["–", "–", "–"]
     fill_in(tab, proposing(11, 11, 2))
     expect tab.texts(css(".limit")) == ["15", "8", "2"]
@@ -109,7 +101,7 @@ test "the limits follow what a principal types, and they hand in once it fits" w
 test "a year group that's too large without new pupils is pointed out" with test_tabs {
   play(() => {
     cast = blank_oak()
-    tab = cast.principal.open_tab("/sheets/{cast.school_id}")
+    tab = cast.sheet_tab(cast.principal)
     fill_in(tab, proposing(0, 0, 0))
     tab.type("Grade 1 enrolled", "37")
     expect tab.texts(css(".check"))[1] == "Already 4 over in Grade 2"
@@ -121,7 +113,7 @@ test "a year group that's too large without new pupils is pointed out" with test
 test "a grade that proposes no places and can offer none is said to have no room" with test_tabs {
   play(() => {
     (alder, _) = alder_and_birch()
-    tab = alder.principal.open_tab("/sheets/{alder.school_id}")
+    tab = alder.sheet_tab(alder.principal)
     tab.click("Revise")
     for (enrolled, places, check) in [
       ("26", "0", "No room in Grade 2"),
@@ -143,7 +135,7 @@ test "a grade that proposes no places and can offer none is said to have no room
 test "Enter keeps a half-filled draft, and unsaved typing outlasts a reload" with test_tabs {
   play(() => {
     cast = blank_oak()
-    tab = cast.principal.open_tab("/sheets/{cast.school_id}")
+    tab = cast.sheet_tab(cast.principal)
     tab.type("Grade 1 enrolled", "2.5")
     tab.press("enter")
     expect tab.is_visible("Grade 1 enrolled") and cast.sheet().figures.entries[1].enrolled is none
@@ -162,8 +154,7 @@ test "two principals who fill in different grades keep each other's work" with t
   play(() => {
     cast = blank_oak()
     bo = cast.add_principal("bo")
-    (anns, bos) =
-      (cast.principal.open_tab("/sheets/{cast.school_id}"), bo.open_tab("/sheets/{cast.school_id}"))
+    (anns, bos) = (cast.sheet_tab(cast.principal), cast.sheet_tab(bo))
     anns.type("Grade 1 enrolled", "25")
     bos.type("Grade 2 enrolled", "28")
     anns.click("Save draft")
@@ -179,7 +170,7 @@ test "two principals who fill in different grades keep each other's work" with t
 test "a sheet is handed in once, whatever the network does" with test_tabs {
   play(() => {
     cast = blank_oak()
-    tab = cast.principal.open_tab("/sheets/{cast.school_id}")
+    tab = cast.sheet_tab(cast.principal)
     fill_in(tab, proposing(1, 1, 1))
     tab.set_network(each(:lost_request(1), :lost_reply(1), :repeat(5s)))
     tab.click("Hand in")
@@ -192,7 +183,7 @@ test "each year group is followed through the later grades, and shown where it o
     with test_tabs {
   play(() => {
     cast = blank_oak()
-    tab = cast.principal.open_tab("/sheets/{cast.school_id}")
+    tab = cast.sheet_tab(cast.principal)
     fill_in(tab, proposing(11, 11, 2))
     expect tab.texts(css(".room .size"))
       == ["31 of 50", "29 of 48", "26 of 30", "36 of 48", "33 of 30", "30 of 30"]
@@ -217,7 +208,7 @@ test "an open form follows a change to the school's grades and departures" with 
   play(() => {
     cast = blank_oak()
     cast.save_draft(proposing(1, 1, 1))
-    tab = cast.principal.open_tab("/sheets/{cast.school_id}")
+    tab = cast.sheet_tab(cast.principal)
     tab.type("Grade 1 new places", "5")
     set_district_departures(cast.planner, at_two_steps(0, 0))
     wait(5s)
@@ -234,7 +225,7 @@ test "an open form follows a change to the school's grades and departures" with 
 test "a grade that's taken away leaves an open form, even if it has been typed in" with test_tabs {
   play(() => {
     cast = blank_oak()
-    tab = cast.principal.open_tab("/sheets/{cast.school_id}")
+    tab = cast.sheet_tab(cast.principal)
     fill_in(tab, proposing(1, 1, 1))
     regrade(cast.planner, cast.school_id, :kindergarten, :grade_1)
     wait(5s)
@@ -279,7 +270,7 @@ test "however the grades change under unsaved typing, the form has just those, a
 test "losing a grade doesn't count as an edit, so the grade can come back" with test_tabs {
   play(() => {
     cast = blank_oak()
-    (tab, has_typed) = (cast.principal.open_tab("/sheets/{cast.school_id}"), each(false, true))
+    (tab, has_typed) = (cast.sheet_tab(cast.principal), each(false, true))
     if has_typed { fill_in(tab, proposing(1, 1, 1)) }
     for highest in [Grade.grade_1, Grade.grade_2] {
       regrade(cast.planner, cast.school_id, :kindergarten, highest)
@@ -296,7 +287,7 @@ test "losing a grade doesn't count as an edit, so the grade can come back" with 
 test "a refused grade can be put right by correcting another grade's rooms" with test_tabs {
   play(() => {
     cast = blank_oak()
-    tab = cast.principal.open_tab("/sheets/{cast.school_id}")
+    tab = cast.sheet_tab(cast.principal)
     fill_in(tab, proposing(16, 0, 0))
     tab.click("Hand in")
     expect cast.sheet().stage is :draft
@@ -308,23 +299,13 @@ test "a refused grade can be put right by correcting another grade's rooms" with
 
 // ## A screen that has missed a return
 
-// A change answers the request for updates that's already open, and the next one is held up.
-fn stop_updates(cast: Cast, tab: BrowserTab) {
-  tab.set_network(:late_request(20s), only: "/_calls/live")
-  set_district_departures(
-    cast.planner,
-    at_two_steps(2, Count(cast.sheet().departures.after(:grade_1) + 1)),
-  )
-  wait(1s)
-}
-
 // Oak has a sound draft. Its second principal opens that, and then his screen gets no updates.
 fn play_out_of_date(scene: fn(Cast, BrowserTab)) {
   play(() => {
     cast = blank_oak()
     bo = cast.add_principal("bo")
     cast.save_draft(proposing(1, 1, 1))
-    tab = bo.open_tab("/sheets/{cast.school_id}")
+    tab = cast.sheet_tab(bo)
     stop_updates(cast, tab)
     scene(cast, tab)
     wait(20s)
@@ -424,7 +405,7 @@ test "a revision that has missed a return is refused, and shown even the longest
   play(() => {
     cast = blank_oak()
     cast.publish(proposing(1, 1, 1))
-    tab = cast.principal.open_tab("/sheets/{cast.school_id}")
+    tab = cast.sheet_tab(cast.principal)
     tab.click("Revise")
     tab.type("Grade 1 new places", "3")
     stop_updates(cast, tab)

@@ -1,7 +1,9 @@
 // The people around one school, and what they do with its sheet.
 import calls { Edit, ExportCall, Seen }
+import test_tabs { BrowserTab }
 import server/scenarios { TestClient }
 import ../../share/figures { Figures }
+import ../../share/samples { in_short }
 import ../decisions { Reason }
 import ../revisions
 import ../school { Profile }
@@ -38,7 +40,7 @@ pub fn Cast.add_principal(self, name: Str) -> TestClient {
   principal
 }
 
-// ## What the planner is sent
+// ## How things stand
 
 pub fn Cast.opened(self) -> OpenSheet { @planner.send(Server.sheets.open(@school_id)) }
 
@@ -55,6 +57,17 @@ pub fn Cast.times_returned(self) -> Int {
 pub fn Cast.open_year(self) -> OpenYear { @planner.send(Server.school_year.current()) }
 
 pub fn Cast.closes(self) -> Int { @open_year().years.closes }
+
+pub fn Cast.sheet_tab(self, person: TestClient) -> BrowserTab {
+  person.open_tab("/sheets/{@school_id}")
+}
+
+// `figures` is written as by `in_short`.
+pub fn Cast.expect_not_started(self, figures: Str) {
+  opened = @principal.send(Server.sheets.open(@school_id))
+  expect opened.status is :not_started and opened.published is none
+  expect in_short(opened.review.figures) == figures and opened.review.figures.note == ""
+}
 
 // ## The calls that an up-to-date screen would make, for a test to send later or as someone else
 
@@ -110,4 +123,14 @@ pub fn Cast.close_year(self) { @planner.send(@closing()) }
 pub fn Cast.publish(self, figures: Figures) {
   @hand_in(figures)
   @accept()
+}
+
+// Has someone send each decision about the sheet and the year, whatever the replies.
+pub fn Cast.try_deciding(self, person: TestClient, seen: Seen<Review>) {
+  _ = person.post_call(Server.decisions.accept(seen))
+  _ = person.post_call(Server.decisions.send_back(seen, "No."))
+  _ = person.post_call(Server.revisions.discard(seen, 0))
+  _ = person.post_call(Server.decisions.take_back(seen))
+  _ = person.post_call(Server.school_year.set_name(Edit.of(none, some(2027))))
+  _ = person.post_call(@closing())
 }
