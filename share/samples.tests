@@ -26,6 +26,9 @@ pub fn alders_figures() -> Figures {
   }
 }
 
+// A revision of those.
+pub fn five_in_grade_2() -> Figures { from_kindergarten([(2, 30, 26), (20, 28, 8), (21, 26, 5)]) }
+
 pub fn birchs_figures() -> Figures { from_kindergarten([(10, 20, 5), (10, 20, 5)]) }
 
 // As in "2/30/26 20/28/–", with a dash for a blank.

@@ -1,9 +1,11 @@
-import test_tabs { BrowserTab, open_tab }
+import test_tabs { BrowserTab, css, open_tab }
 import server/scenarios {
-  Checkpoint, Reply, TestClient, anonymous, as_user, becomes_true, checkpoint, last_as_reply,
+  Checkpoint, Reply, TestClient, anonymous, as_user, becomes_true, checkpoint, last_as_reply, wait,
 }
+import ../share/samples { in_short }
 import ./main { play }
-import ./testing/clients { invited, mailed_code }
+import ./testing/clients { invited, mailed_code, signed_in }
+import ./testing/sample_schools { accepted_alder }
 import ./testing/tabs { sign_in_by_form }
 
 pub fn joined(name: Str) -> TestClient {
@@ -43,6 +45,26 @@ test "signing in takes the right password, which its owner can change" with scen
     tab.type("New password", "another-password")
     tab.click("Change password")
     expect tab.is_visible("Your password has been changed.")
+  })
+}
+
+test "a principal whose session ends signs in again on the same screen, and keeps their typing"
+    with scenarios, test_tabs {
+  play(() => {
+    alder = accepted_alder()
+    tab = alder.sheet_tab(alder.principal)
+    tab.click("Revise")
+    tab.type("Grade 2 new places", "5")
+    signed_in("ann").send(Server.account.change_password("a-password", "another-password"))
+    wait(5s)
+    expect tab.is_visible("Your session has ended.") and tab.is_visible("Sign in")
+    expect not tab.screen().contains("Create an account")
+
+    sign_in_by_form(tab, "ann", "another-password")
+    expect tab.value("Grade 2 new places") == "5"
+    tab.click("Hand in")
+    expect tab.texts(css(".badge")) == ["Awaiting review"]
+    expect in_short(alder.sheet().figures) == "2/30/26 20/28/8 21/26/5"
   })
 }
 

@@ -4,7 +4,7 @@ import test_tabs { css }
 import server/scenarios { anonymous, kill, start, wait }
 import ../share/figures { Figures }
 import ../share/forecast { Count }
-import ../share/samples { at_two_steps, proposing }
+import ../share/samples { at_two_steps, five_in_grade_2, proposing }
 import ./main { play }
 import ./people
 import ./school { Profile }
@@ -13,7 +13,7 @@ import ./schools
 import ./testing/cast { Cast }
 import ./testing/clients { invited }
 import ./testing/planning { set_district_departures }
-import ./testing/sample_schools { blank_oak }
+import ./testing/sample_schools { accepted_alder, blank_oak }
 
 with scenarios
 
@@ -216,6 +216,22 @@ test "a sheet is returned, corrected, accepted and revised" with test_tabs {
       "Admin returned the sheet",
       "ann handed in 25 places",
     ]
+  })
+}
+
+test "a planner who handed a sheet in is told that another has to accept it" with test_tabs {
+  play(() => {
+    alder = accepted_alder()
+    bo = alder.add_principal("bo")
+    alder.hand_in(five_in_grade_2())
+    alder.planner.send(Server.people.set_role(alder.principal_id, :planner))
+
+    sentence = "Another planner has to accept it."
+    (anns, admins) = (alder.sheet_tab(alder.principal), alder.sheet_tab(alder.planner))
+    expect anns.has_text(css(".alert"), sentence)
+    expect anns.is_visible("Return") and not anns.is_visible("Accept")
+    expect admins.is_visible("Accept") and not admins.screen().contains(sentence)
+    expect alder.sheet_tab(bo).is_visible("Take back")
   })
 }
 

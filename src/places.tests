@@ -19,7 +19,7 @@ import ./testing/clients { invited }
 import ./testing/planning {
   add_school, regrade, set_district_departures, set_own_departures, usual_profile,
 }
-import ./testing/sample_schools { accept_elm, alder_and_birch, blank_oak }
+import ./testing/sample_schools { accept_elm, accepted_alder, alder_and_birch, blank_oak }
 
 with scenarios
 
@@ -52,6 +52,20 @@ test "a visitor sees the accepted places, in all or for one grade" with test_tab
     tab.click("Grade 3")
     expect tab.texts(css(".found")) == ["0 places in Grade 3 at 0 schools"]
     expect tab.texts(css(".school")) == ["Elm"]
+  })
+}
+
+test "a link can choose a grade, even one that no school has" with test_tabs {
+  play(() => {
+    _ = accepted_alder()
+    expect open_tab("/?grade=grade_1").texts(css(".found")) == ["8 places in Grade 1 at 1 school"]
+
+    tab = open_tab("/?grade=grade_9")
+    expect tab.texts(css(".found")) == ["0 places in Grade 9 at 0 schools"]
+    expect tab.count(css(".school")) == 0
+    expect tab.is_visible("No school has published places in that grade yet.")
+    tab.click("All grades")
+    expect tab.texts(css(".found")) == ["37 places at 1 school"]
   })
 }
 

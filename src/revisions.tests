@@ -3,7 +3,7 @@ import tasks
 import test_tabs { BrowserTab, css }
 import server/scenarios { TestClient, anonymous, checkpoint, kill, start, wait }
 import ../share/samples {
-  alders_figures, at_every_step, birchs_figures, from_kindergarten, in_short,
+  alders_figures, at_every_step, birchs_figures, five_in_grade_2, from_kindergarten, in_short,
 }
 import ./main { play }
 import ./overview
@@ -11,7 +11,7 @@ import ./places
 import ./schools
 import ./sheet { Step }
 import ./testing/cast { Cast }
-import ./testing/clients { invited, signed_in }
+import ./testing/clients { invited }
 import ./testing/planning { add_school, name_year, regrade, set_district_departures, usual_profile }
 import ./testing/sample_schools { accepted_alder, alder_and_birch }
 import ./testing/tabs { fields_in_short, fill_in }
@@ -21,8 +21,6 @@ with scenarios
 fn recount() -> Figures {
   Figures { ..from_kindergarten([(2, 30, 26), (25, 28, 1), (21, 26, 3)]), note: "Recount" }
 }
-
-fn five_in_grade_2() -> Figures { from_kindergarten([(2, 30, 26), (20, 28, 8), (21, 26, 5)]) }
 
 const discarded_once: [Step] = [:handed_in, :accepted, :revision_begun, :revision_discarded]
 
@@ -468,6 +466,25 @@ test "the last accepted figures are shown beside a revision, until another is ac
     expect_last_accepted(tabs, [])
     alder.save_draft(recount())
     expect_last_accepted(tabs, [first_rows[0], "Grade 1/20/28/7", first_rows[2]])
+  })
+}
+
+test "a change to just the note begins a revision, if it has up to 1,000 letters" with test_tabs {
+  play(() => {
+    alder = accepted_alder()
+    tab = alder.sheet_tab(alder.principal)
+    tab.click("Revise")
+    tab.type("Note for the planner", "a".repeat(1_001))
+    tab.click("Save draft")
+    expect tab.is_visible("Keep the note to 1,000 characters.")
+    expect tab.texts(css(".badge")) == ["Accepted"]
+    expect_accepted(alder, alders_figures())
+
+    tab.type("Note for the planner", "a".repeat(1_000))
+    tab.click("Save draft")
+    expect tab.texts(css(".badge")) == ["Being revised"]
+    expect alder.sheet().figures == Figures { ..alders_figures(), note: "a".repeat(1_000) }
+    expect_last_accepted([tab], first_rows)
   })
 }
 

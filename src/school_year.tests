@@ -6,6 +6,7 @@ import ../share/forecast { Count }
 import ../share/samples { at_every_step, birchs_figures, from_kindergarten, in_short }
 import ./district { Settings }
 import ./main { play, play_on }
+import ./school { Profile }
 import ./schools
 import ./sheet { Step }
 import ./sheets { Intent }
@@ -376,6 +377,27 @@ test "carried figures are estimates until a principal first saves, even unchange
     }
 
     expect fields_in_short(school) == "–/30/– 26/28/– 24/26/–"
+  })
+}
+
+test "a school with one grade offers its spare seats, and carries only its capacity"
+    with test_tabs {
+  play(() => {
+    profile = Profile { name: "Cedar", neighborhood: "", lowest: :grade_9, highest: :grade_9 }
+    cedar = accepted_alder().with_school(profile)
+    tab = cedar.sheet_tab(cedar.principal)
+    tab.type("Grade 9 enrolled", "20")
+    expect tab.is_disabled("Offer the most in every grade")
+    tab.type("Grade 9 room capacity", "30")
+    tab.click("Offer the most in every grade")
+    expect fields_in_short(tab) == "20/30/10" and tab.texts(css(".check")) == ["Fills Grade 9"]
+
+    tab.click("Hand in")
+    cedar.accept()
+    expect open_tab("/").texts(css(".found")) == ["47 places at 2 schools"]
+    cedar.close_year()
+    wait(5s)
+    expect fields_in_short(tab) == "–/30/–"
   })
 }
 

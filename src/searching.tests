@@ -203,6 +203,25 @@ test "a ticked neighborhood keeps its schools through a new spelling or a choice
   })
 }
 
+test "a planner's ticked neighborhood follows a new spelling, and a search reads each school's own" {
+  play(() => {
+    alder = alder_among([("Birch", "north side"), ("Elm", "Harbor")])
+    tab = alder.planner.open_tab("/schools")
+    expect open_filter(tab) == ["Harbor 1", "Northside 2"]
+    tick(tab, 1)
+    tab.press("escape")
+    expect listed(tab) == ["Alder", "Birch"]
+
+    _ = alder.with_small_school("Acacia", neighborhood: "NORTH SIDE")
+    wait(5s)
+    expect listed(tab) == ["Acacia", "Alder", "Birch"]
+    expect open_filter(tab) == ["Harbor 1", "NORTH SIDE 3"]
+    expect tab.texts(css("{choice_label}:has(:checked)")) == ["NORTH SIDE 3"]
+    tab.press("escape")
+    expect search(tab, "northside") == ["Alder"]
+  })
+}
+
 test "a search reads a school's own spelling, and leaves every neighborhood to choose" {
   play(() => {
     tab = visitors_list(scattered_schools(), false)

@@ -7,7 +7,7 @@ import ../share/samples { at_two_steps, from_kindergarten, proposing }
 import ./main { play }
 import ./schools
 import ./testing/cast { Cast }
-import ./testing/clients { invited, signed_in }
+import ./testing/clients { invited }
 import ./testing/planning {
   add_school, regrade, set_district_departures, set_own_departures, usual_profile,
 }

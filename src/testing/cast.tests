@@ -11,7 +11,7 @@ import ../school_year { OpenYear }
 import ../schools
 import ../sheet { Step }
 import ../sheets { Intent, OpenSheet, Review }
-import ./clients { invited, signed_in }
+import ./clients { invited }
 
 pub data Cast { planner: TestClient, principal: TestClient, principal_id: Text, school_id: Text }
 
