@@ -6,7 +6,6 @@ import server/two_worlds
 import ../share/departures { Departures }
 import ../share/grades
 import ../share/samples { at_every_step, at_two_steps, proposing }
-import ./account { joined }
 import ./main { play }
 import ./people
 import ./school { Profile }
@@ -37,7 +36,7 @@ test "each route keeps users apart" with scenarios {
 test "no request breaks a rule or gets a 500" with scenarios {
   set_time_limit(5m)
 
-  // Joining is turned off, and a reset takes a code from a mail. Each has its own scenes.
+  // Joining is always refused, and a reset takes a code from a mail. Each has its own scenes.
   except: [Str] = ["POST /_calls/account/join", "POST /_calls/reset/set_password"]
   request_search.run(play, each(0, 1, 2, 3), set_up_for_search, except: except)
 }
@@ -78,7 +77,7 @@ const only_for_admins = """
 // This is called for each of two users, on one server. If the test can't make an export work, it
 // prints a line to add here, and a release waits for that.
 fn set_up_users(name: Str) -> Customer {
-  (admin, signed_out) = (signed_in("admin"), joined("old-{name}"))
+  (admin, signed_out) = (signed_in("admin"), invited("old-{name}").0)
   expect signed_out.post("/_calls/sign_out", "").status() == 204
   ((clerk, _), (leaver, leaver_id)) =
     (invited("clerk-{name}", :planner), invited("left-{name}", :planner))

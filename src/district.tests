@@ -6,7 +6,6 @@ import ../share/departures { Departures }
 import ../share/forecast { Count }
 import ../share/grades { Grade }
 import ../share/samples { at_every_step, at_two_steps, from_kindergarten }
-import ./account { joined }
 import ./main { play }
 import ./places
 import ./schools { SchoolDepartures }
@@ -54,7 +53,7 @@ test "a school's own departures start from the district's, and can be dropped" w
 
 test "a principal can't change the departures" {
   play(() => {
-    (ann, oak) = (joined("ann"), add_school(signed_in("admin"), "Oak"))
+    (ann, oak) = (invited("ann").0, add_school(signed_in("admin"), "Oak"))
     expect ann.send(
       Server.district.save(Edit.of(Settings(District {}), Settings(District {})))
     ) fails e and e.kind is :forbidden

@@ -1,7 +1,7 @@
 // Scenes run the real main on a simulated network, disk and clock.
 import server/scenarios
-import ./account { joined }  // so that stet eval has it
-import ./city { city }       // the same, for screenshots
+import ./city { city }                // so that stet eval has it, for screenshots
+import ./testing/clients { invited }  // the same, for any scene
 
 // Starts the server and runs a scene.
 pub fn play(scene: fn()) { play_on([], scene) }

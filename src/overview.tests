@@ -1,10 +1,9 @@
 import test_tabs { BrowserTab, css }
 import server/scenarios { TestClient, wait }
 import ../share/samples { at_two_steps, proposing }
-import ./account { joined }
 import ./main { play }
 import ./testing/cast { Cast }
-import ./testing/clients { signed_in }
+import ./testing/clients { invited, signed_in }
 import ./testing/planning { add_school, regrade, set_district_departures, set_due }
 import ./testing/sample_schools { accept_elm, blank_oak }
 
@@ -155,6 +154,6 @@ test "a screen that's left open past the due date shows what a new one does" wit
 test "someone with no sheets is told what to do" with test_tabs {
   play(() => {
     expect signed_in("admin").open_tab("/sheets").is_visible("Add the first school")
-    expect joined("ann").open_tab("/sheets").has_text(css(".empty"), "Ask a district planner")
+    expect invited("ann").0.open_tab("/sheets").has_text(css(".empty"), "Ask a district planner")
   })
 }

@@ -38,7 +38,6 @@ pub fn add(edit router: backend.Router) {
   schools.add_routes(edit router)
   sheets.add_routes(edit router)
   backend.add_sign_out(edit router, database)
-  router.background(() => account_mail.send_codes(database))
   router.background(() => account_mail.send_links(database))
   router.background(() => decision_mail.send_notices())
 }

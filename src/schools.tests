@@ -1,6 +1,5 @@
 import test_tabs { css }
 import server/scenarios { TestClient, anonymous }
-import ./account { joined }
 import ./main { play }
 import ./people
 import ./testing/clients { invited, signed_in }
@@ -34,7 +33,7 @@ test "a planner adds a school, and is told what's wrong with a second" with test
 test "only a planner adds a school" {
   play(() => {
     adding = Server.schools.add(Profile { name: "Oak", neighborhood: "" })
-    expect joined("ann").send(adding) fails e and e.kind is :forbidden
+    expect invited("ann").0.send(adding) fails e and e.kind is :forbidden
     expect anonymous().send(adding) fails e and e.kind is :signed_out
   })
 }
