@@ -110,17 +110,19 @@ fn set_up_for_search(name: Str) -> Customer {
   cast.hand_in(proposing(2, 1, 1))
   cast.send_back()
   cast.publish(proposing(3, 1, 1))
-  name_year(planner, 2027)
   cast.save_draft(proposing(5, 1, 1))
   cast.discard()
   cast.hand_in(proposing(4, 1, 1))
 
-  // A replayed change of departures only goes through if the district's are as they were.
+  // A replayed change only goes through if the value is as it was, so these end where they began.
   set_district_departures(planner, at_every_step(0))
+  for year in [2027, 2028, 2027] { name_year(planner, year) }
 
-  // Chance seldom withdraws an invitation that's still open.
+  // Chance seldom changes a role, or withdraws an invitation that's still open.
   planner.send(Server.people.invite("new-{name}", "new-{name}@example.com", :principal))
-  planner.send(Server.people.withdraw(id_of(planner, "new-{name}")))
+  invitee_id = id_of(planner, "new-{name}")
+  planner.send(Server.people.set_role(invitee_id, :planner))
+  planner.send(Server.people.withdraw(invitee_id))
   Customer { people: [cast.principal], staff: [planner] }
 }
 
