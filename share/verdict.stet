@@ -3,9 +3,9 @@ import ./figures { GradePlaces }
 import ./forecast { Count, Forecast }
 
 pub type Verdict =
-  | too_many(Int)  // how many places have to go
-  | crowded(Int)   // It proposes none, but its year group already outgrows a room by this many.
-  | no_room        // It proposes none, and can offer none.
+  | too_many(Int)     // how many places have to go
+  | crowded(Int)      // It proposes none, but its year group already outgrows a room by this many.
+  | nothing_to_offer  // It proposes none, and can offer none.
   | full
   | could_add(Int)
 
@@ -31,7 +31,7 @@ pub fn verdict(forecast: Forecast, group: Size) -> Verdict {
   claim match result {
     :could_add(places) => places > 0 and is_worst(forecast, group, -places)
     :full => proposed > 0 and is_worst(forecast, group, 0)
-    :no_room => proposed == 0 and is_worst(forecast, group, 0)
+    :nothing_to_offer => proposed == 0 and is_worst(forecast, group, 0)
     :crowded(pupils) => pupils > 0 and proposed == 0 and is_worst(forecast, group, pupils)
     :too_many(places) if places == proposed => places > 0
       and any room in group..forecast.lines.size { unseated(forecast, group, room) >= places }
@@ -43,7 +43,7 @@ pub fn verdict(forecast: Forecast, group: Size) -> Verdict {
   if unused < 0 { return :too_many(-unused) }
   if unused > 0 { return :could_add(unused) }
   if spare < 0 { return :crowded(-spare) }
-  if spare == 0 { :no_room } else { :full }
+  if spare == 0 { :nothing_to_offer } else { :full }
 }
 
 // What a whole sheet adds up to. One grade's unused places can't make up for another's excess.
@@ -66,17 +66,16 @@ pub fn totals(forecast: Forecast) -> Totals {
       :too_many(places) => sum.too_many += places
       :could_add(places) => sum.could_add += places
       :crowded(_) => sum.crowded_groups += 1
-      :no_room | :full => {}
+      :nothing_to_offer | :full => {}
     }
   }
 
   sum
 }
 
-// How many of the places that visitors see no longer fit. They stay public during a revision, even
-// if its figures, or new departures, show that there's less room than was thought. A place has to
-// fit both the `accepted` figures and the `latest`, so a draft can add to the count but can't hide
-// it.
+// The staff's warning, which reads "No room for 4 public places". A public place is outdated if it
+// has no seat by the `accepted` figures or by the `latest`, so a draft can add to the count but
+// can't hide it. The places that visitors see as in doubt go by the accepted figures alone.
 pub fn outdated_places(published: [GradePlaces], accepted: Forecast?, latest: Forecast?) -> Int {
   // One grade's spare room can't make up for another's lack of it.
   claim result == published.sum(offered => outdated_by_either(offered, accepted, latest))
@@ -101,18 +100,20 @@ spec fn seats_all(forecast: Forecast, published: [GradePlaces]) -> Bool {
 fn outdated_by_either(offered: GradePlaces, first: Forecast?, second: Forecast?) -> Count {
   // A place that fits neither is counted once.
   claim result == 0
-    or (first is some(one) and result == outdated_in_grade(one, offered))
-    or (second is some(other) and result == outdated_in_grade(other, offered))
-  claim if first is some(known) { result >= outdated_in_grade(known, offered) }
-  claim if second is some(known) { result >= outdated_in_grade(known, offered) }
+    or (first is some(one) and result == seatless_places(one, offered))
+    or (second is some(other) and result == seatless_places(other, offered))
+  claim if first is some(known) { result >= seatless_places(known, offered) }
+  claim if second is some(known) { result >= seatless_places(known, offered) }
 
   max(
-    first.map(it => outdated_in_grade(it, offered)) else 0,
-    second.map(it => outdated_in_grade(it, offered)) else 0,
+    first.map(it => seatless_places(it, offered)) else 0,
+    second.map(it => seatless_places(it, offered)) else 0,
   )
 }
 
-pub fn outdated_in_grade(forecast: Forecast, offered: GradePlaces) -> Count {
+// How many of a grade's public places have no seat in one forecast. The staff's warning and the
+// places in doubt are both counted with this.
+pub fn seatless_places(forecast: Forecast, offered: GradePlaces) -> Count {
   // What's left is as many of the places as the grade can offer, or none if the grade has gone.
   claim if forecast.lines.any(line => line.grade == offered.grade) {
     any group, line in forecast.lines {

@@ -9,7 +9,8 @@ test "each grade gets its own verdict, and they add up separately" {
 
 test "a grade that has no room fills nothing, and counts toward no total" {
   school = forecast_of([(27, 40, 0, 1), (26, 26, 0, 0)])
-  expect [verdict(school, 0), verdict(school, 1)] == [Verdict.no_room, Verdict.no_room]
+  expect [verdict(school, 0), verdict(school, 1)]
+    == [Verdict.nothing_to_offer, Verdict.nothing_to_offer]
   expect totals(school) == Totals {}
 }
 

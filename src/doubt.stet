@@ -27,7 +27,7 @@ pub fn public_grades(
     public_grade(offered, school, accepted).is_true_of(db, id, school)
   } by {
     if accepted is some(known) and db.accepted_figures(id) is some(figures) {
-      outdated_have_no_seats(
+      counts_just_the_seatless(
         figures.entries.filter(entry => school.has_grade(entry.grade)),
         db.departures_at(school),
         known,
@@ -41,7 +41,7 @@ pub fn public_grades(
 
 fn public_grade(offered: GradePlaces, school: School, accepted: Forecast?) -> PublicGrade {
   in_doubt = match accepted {
-    some(known) => verdict.outdated_in_grade(known, offered)
+    some(known) => verdict.seatless_places(known, offered)
 
     // An earlier build didn't keep the accepted figures through a revision.
     none => if school.has_grade(offered.grade) { Count(0) } else { offered.places }
@@ -78,8 +78,8 @@ spec fn has_seats(entries: [Entry], expected: Departures, grade: Grade, newcomer
   }
 }
 
-// What the staff's warning counts in a forecast of these entries is just the places with no seat.
-proof fn outdated_have_no_seats(
+// What `seatless_places` counts in a forecast of these entries is just the places with no seat.
+proof fn counts_just_the_seatless(
   entries: [Entry],
   expected: Departures,
   forecast: Forecast,
@@ -93,7 +93,7 @@ proof fn outdated_have_no_seats(
       and line.departures == expected.after(line.grade)
   }
 
-  spec sure = offered.places - verdict.outdated_in_grade(forecast, offered)
+  spec sure = offered.places - verdict.seatless_places(forecast, offered)
   claim sure == 0 or has_seats(entries, expected, offered.grade, sure)
   claim sure == offered.places or not has_seats(entries, expected, offered.grade, sure + 1)
 

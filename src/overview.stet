@@ -11,7 +11,8 @@ import ./access { Folder }
 import ./sheets { Review }
 import ./state { State }
 
-// `could_add` is none while the sheet has too many blanks for its limits to be known.
+// `could_add` is none while the sheet has too many blanks for its limits to be known. `outdated`
+// counts the public places that staff are warned have no room.
 pub data Summary {
   key id: Text,
   name: Text,

@@ -23,7 +23,7 @@ export mutation discard(
     fail calls.invalid("This sheet isn't being revised, so there's no revision to discard.")
   }
 
-  accepted = accepted_figures(sheet)
+  accepted = figures_to_restore(sheet)
   check_still_sound(db, folder.school, accepted)
   history = folder.history(db)
   check_acceptance_stands(history)
@@ -33,7 +33,7 @@ export mutation discard(
 }
 
 // An earlier build didn't keep these through a revision.
-fn accepted_figures(sheet: Sheet) -> Figures {
+fn figures_to_restore(sheet: Sheet) -> Figures {
   sheet.last_accepted() else fail cannot_discard("The accepted figures weren't kept.")
 }
 

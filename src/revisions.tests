@@ -178,7 +178,7 @@ test "a discard is refused while the school's grades aren't those that were acce
 }
 
 test "a discard is refused where an earlier build kept no accepted figures" {
-  expect accepted_figures(Sheet { figures: recount() }) fails e
+  expect figures_to_restore(Sheet { figures: recount() }) fails e
     and e.message.ends_with("The accepted figures weren't kept.")
 }
 

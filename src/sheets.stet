@@ -57,7 +57,7 @@ pub data OpenSheet {
   review: Review,
   published: List<GradePlaces>?,
   accepted_forecast: Forecast?,
-  last_accepted: List<Entry>,  // to show beside the sheet's own figures
+  last_accepted: List<Entry>,  // to compare with, so none while the sheet is accepted
   history: List<PastStep>,
   may_edit: Bool,
   may_accept: Bool,
@@ -86,25 +86,29 @@ export query open(user: User, db: State, id: Text) -> OpenSheet {
     review: Review(db, folder),
     published: db.offers.get(id)?.places,
     accepted_forecast: accepted_forecast(db, folder.school, folder.sheet(db)),
-    last_accepted: last_accepted(folder.school, folder.sheet(db)),
+    last_accepted: entries_to_compare(folder.school, folder.sheet(db)),
     history: folder.history(db).map(event => past_step(db, event)),
     may_edit: folder.may_edit,
     may_accept: folder.may_accept(user.id, folder.sheet(db)),
   }
 }
 
-// An accepted sheet's own figures are the accepted ones, so they aren't given twice.
-fn last_accepted(school: School, sheet: Sheet) -> List<Entry> {
+// An accepted sheet's own figures are the accepted ones, so it has none to compare them with.
+fn entries_to_compare(school: School, sheet: Sheet) -> List<Entry> {
   if sheet.stage is :accepted { return [] }
-  accepted = sheet.last_accepted() else return []
-  accepted.entries.filter(entry => school.has_grade(entry.grade))
+  accepted_and_taught(school, sheet) else []
 }
 
-// The last accepted figures, with today's departures and without any grade that has gone since.
+// The last accepted figures, with today's departures and grades.
 pub fn accepted_forecast(db: State, school: School, sheet: Sheet) -> Forecast? {
-  accepted = try sheet.last_accepted()
-  remaining = Figures { entries: accepted.entries.filter(entry => school.has_grade(entry.grade)) }
+  remaining = Figures { entries: try accepted_and_taught(school, sheet) }
   remaining.forecast(db.departures_at(school)) else panic("accepted figures have no blank")
+}
+
+// The last accepted figures, without any grade that has gone since.
+fn accepted_and_taught(school: School, sheet: Sheet) -> List<Entry>? {
+  accepted = try sheet.last_accepted()
+  accepted.entries.filter(entry => school.has_grade(entry.grade))
 }
 
 pub fn status_of(db: State, folder: Folder) -> Status {

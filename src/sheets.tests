@@ -420,5 +420,5 @@ test "a revision that has missed a return is refused, and shown even the longest
 
 test "no last accepted figures are given where an earlier build kept none" {
   school = School { profile: Profile { name: "Oak", neighborhood: "", highest: :grade_2 } }
-  expect last_accepted(school, Sheet { figures: proposing(1, 1, 1) }).is_empty()
+  expect entries_to_compare(school, Sheet { figures: proposing(1, 1, 1) }).is_empty()
 }

@@ -81,7 +81,7 @@ view Check(forecast: Forecast, group: Size) {
     :crowded(pupils) => <span class="check status warning">
       "Already {pupils} over in {@tightest}"
     </span>
-    :no_room => <span class="check status success">"No room in {@tightest}"</span>
+    :nothing_to_offer => <span class="check status success">"No room in {@tightest}"</span>
     :full => <span class="check status success">"Fills {@tightest}"</span>
     :could_add(places) => <span class="check status primary">"Could offer {places} more"</span>
   }
