@@ -22,6 +22,7 @@ import ./routes
 import ./sheet_proofs  // so that its claims are proved
 import ./sheet_rules
 import ./state { database }
+import ./year_proofs  // so that its claims are proved
 
 // Only these can look inside a school's private rows.
 claim never uses private_rows.read_as except [

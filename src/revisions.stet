@@ -3,13 +3,12 @@ import calls { Seen }
 import server/backend { Tx, User }
 import ../share/figures { Figures }
 import ./access
-import ./decisions
+import ./history_limits { max_discards }
 import ./school { School }
 import ./sheet { Event, Sheet }
 import ./sheets { Review }
 import ./state { State }
 
-// `closes_shown` counts the closed years on the caller's screen.
 export mutation discard(
   user: User,
   edit db: State,
@@ -18,7 +17,7 @@ export mutation discard(
   closes_shown: Int,
 ) {
   folder = access.folder_to_edit(db, user, seen.value.school_id)
-  sheet = decisions.sheet_as_seen(db, folder, seen, closes_shown)
+  sheet = sheets.sheet_as_seen(db, folder, seen, closes_shown)
   if sheets.status_of(db, folder) is not :revising {
     fail calls.invalid("This sheet isn't being revised, so there's no revision to discard.")
   }
@@ -58,11 +57,8 @@ fn check_acceptance_stands(history: [Event]) {
   }
 }
 
-// Like the limit on take-backs, this keeps a school from making its history grow without end.
-const max_discards = 50
-
 fn check_discards(history: [Event]) {
-  if decisions.times_since_decision(history, :revision_discarded) >= max_discards {
+  if not history_limits.may_discard(history) {
     fail cannot_discard("{max_discards} have been discarded since a planner's last decision.")
   }
 }

@@ -1,5 +1,5 @@
 // Reading a sheet, and what its principals do with it.
-import calls { Edit }
+import calls { Edit, Seen }
 import server/backend { Tx, User }
 import server/private_rows
 import ../share/departures { Departures }
@@ -46,6 +46,13 @@ pub spec fn Review.is_true_of(self, db: State) -> Bool {
     and @steps == db.history.count_in(:under(@school_id))
     and @figures.grades() == school.grades()
     and if sheet.figures.grades() == school.grades() { @figures == sheet.figures }
+}
+
+// The sheet that a decision is about. This refuses a screen that no longer shows it as it is.
+pub fn sheet_as_seen(db: State, folder: Folder, seen: Seen<Review>, closes_shown: Int) -> Sheet {
+  db.check_close_shown(closes_shown)
+  seen.check_unchanged(Review(db, folder))
+  folder.sheet(db)
 }
 
 pub data PastStep { step: Step, by: Text, at: Moment, places: Int, note: Text, closes: Size }
@@ -132,8 +139,7 @@ pub type Intent = keep_draft | hand_in
 
 // Saving and handing in are one step, so that nobody hands in figures that they haven't seen. A
 // draft may have blanks and too many places. `returns_shown` counts the open year's returns on
-// the caller's screen, and `closes_shown` the closed years. Their defaults let a tab from an
-// earlier build go on saving.
+// the caller's screen. Its default lets a tab from an earlier build go on saving.
 export mutation save(
   user: User,
   edit db: State,

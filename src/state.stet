@@ -87,8 +87,13 @@ pub fn State.record(
   @history.insert((school_id, tx.new_id()), Private(school_id, event))
 }
 
-// Refuses a request from a screen that hasn't shown the latest close. This goes by the number of
-// closes, since a corrected name can give two years the same one.
+// Refuses a request from a screen that hasn't shown the latest close. A mutation's `closes_shown`
+// is how many years had closed on the caller's screen. The year's name wouldn't do, since a
+// corrected one can give two years the same.
+//
+// The mutations that are older than the years default it to 0, so that a tab from a build with no
+// years goes on working until the first close. `discard` came later, so every tab that can call it
+// sends the number, and it has no default. Nor does a new mutation need one.
 pub fn State.check_close_shown(self, closes_shown: Int) {
   claim fails == (closes_shown != @years.closes)
 
