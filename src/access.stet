@@ -88,44 +88,13 @@ pub fn Folder.sheet(self, db: State) -> Sheet { db.sheet(@reader) }
 
 // The newest step is first.
 pub fn Folder.history(self, db: State) -> List<Event> {
-  db.history.all()
-    .under(@id)
-    .reversed()
-    .values()
-    .map(
-      stored => copy (stored.read(@reader)
-        else panic("a step is owned by the school that it's saved under"))
-    )
+  db.history.all().under(@id).reversed().values().map(stored => copy @step(stored))
 }
 
-// The reason for each of the sheet's returns in the open year, with the newest first.
-pub fn Folder.return_reasons(self, db: State) -> List<Text> {
-  claim if @reader.owner == @id { result.size == times_returned(db, @id) }
+pub fn Folder.step(self, stored: Private<Event>) -> read Event {
+  from stored
 
-  closes = db.years.closes
-  var reasons = List<Text>()
-  var steps = db.history.all().under(@id).reversed()
-  prove returns_among(steps.rows_left(), @id, closes)
-    == returns_among(db.history.contents(), @id, closes)
-  prove returns_among(steps.rows_left(), @id, closes).size() == times_returned(db, @id)
-  loop {
-    invariant if @reader.owner == @id {
-      reasons.size + returns_among(steps.rows_left(), @id, closes).size() == times_returned(db, @id)
-    }
-
-    spec left = steps.rows_left()
-    row = steps.next() else {
-      prove returns_among(left, @id, closes) == SpecMap<(Text, Text), Private<Event>>()
-      break
-    }
-
-    stored = row.value()
-    proof one_step_fewer(left, steps.rows_left(), row.key(), @id, closes)
-    event = stored.read(@reader) else panic("a step is owned by the school that it's saved under")
-    if event.step is :returned and event.closes == closes { reasons.push(event.note) }
-  }
-
-  reasons
+  stored.read(@reader) else panic("a step is owned by the school that it's saved under")
 }
 
 // A principal may have become a planner since they handed a sheet in.
@@ -133,44 +102,5 @@ pub fn Folder.may_accept(self, user_id: Str, sheet: Sheet) -> Bool {
   not @may_edit and sheet.handed_in_by != user_id
 }
 
-// ## Counting a sheet's returns in the open year, for claims
-
-pub spec fn times_returned(db: State, id: Str) -> Int {
-  returns_among(db.history.contents(), id, db.years.closes).size()
-}
-
-spec fn returns_among(
-  steps: SpecMap<(Text, Text), Private<Event>>,
-  id: Str,
-  closes: Int,
-) -> SpecMap<(Text, Text), Private<Event>> {
-  steps.filter((key, stored) => {
-    key.0 == id
-      and stored.read(private_rows.read_as(id)) is some(event)
-      and event.step is :returned
-      and event.closes == closes
-  })
-}
-
-// Passing a step leaves one return fewer if it was one, and otherwise as many.
-proof fn one_step_fewer(
-  steps: SpecMap<(Text, Text), Private<Event>>,
-  rest: SpecMap<(Text, Text), Private<Event>>,
-  key: (Text, Text),
-  id: Str,
-  closes: Int,
-) {
-  claim if rest == steps.without(key) {
-    returns_among(rest, id, closes).size() + Int(returns_among(steps, id, closes).has(key))
-      == returns_among(steps, id, closes).size()
-  }
-
-  if rest == steps.without(key) {
-    before = returns_among(steps, id, closes)
-    prove before.without(key).size() + Int(before.has(key)) == before.size()
-    prove returns_among(rest, id, closes) == before.without(key)
-    prove returns_among(rest, id, closes).size() == before.without(key).size()
-  }
-}
-
+// Every folder opens its own school's rows, as `find_folder` claims.
 pub spec fn Folder.is_own(self) -> Bool { @reader.owner == @id }

@@ -9,6 +9,7 @@ import ./access
 import ./decision_mail
 import ./decisions { Reason }
 import ./overview
+import ./returns
 import ./revisions
 import ./roles
 import ./school_year { Closing }
@@ -113,7 +114,7 @@ pub fn saving(
   }
 
   // A sheet that was returned this year is only handed in from a screen that showed every return.
-  spec returned = access.times_returned(old db, id)
+  spec returned = returns.times_returned(old db, id)
   claim if succeeds and intent is :hand_in and returned > 0 { returns_shown == returned }
 
   sheets.save(

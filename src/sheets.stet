@@ -10,6 +10,7 @@ import ../share/years { Years }
 import ./access { Folder }
 import ./account
 import ./history_rules
+import ./returns
 import ./school { Profile, School }
 import ./sheet { Event, Sheet, Stage, Step }
 import ./state { State }
@@ -157,7 +158,7 @@ export mutation save(
     fail calls.invalid("This sheet has been handed in. Take it back before you change it.")
   }
 
-  if intent is :hand_in { check_returns_shown(db, folder, returns_shown) }
+  if intent is :hand_in { returns.check_shown(db, folder, returns_shown) }
   figures = change.over(sheet.figures.for_grades(folder.school.grades()))
   check_grades(folder.school, figures)
   if sheet.stage is :accepted and figures == sheet.figures {
@@ -181,17 +182,6 @@ export mutation save(
   prove identical((old db).sheet(reader), sheet) and identical(db.sheet(reader).figures, figures)
   proof history_rules.true_steps_of_one_school(old db, db, tx, id)
   figures
-}
-
-// The history is never rewritten, so a screen with as many returns as it has showed the latest.
-fn check_returns_shown(db: State, folder: Folder, shown: Int) {
-  spec returned = access.times_returned(db, folder.id)
-  claim if folder.is_own() { fails == (returned > 0 and shown != returned) }
-
-  reasons = folder.return_reasons(db)
-  if reasons.first() is some(latest) and shown != reasons.size {
-    fail calls.invalid("This sheet has been returned. Before you hand it in, read why: {latest}")
-  }
 }
 
 // Refuses figures that can't be handed in or accepted.
