@@ -1,9 +1,30 @@
-// How a sheet's history has to follow its stages. `State.rules` holds every change to these.
+// How a sheet's history has to follow its stages.
 import server/private_rows
 import server/saved_state { Tx }
 import ./sheet { Stage, Step }
 import ./state { State }
 import ./year_rules
+
+pub fn enforce(before: State, after: State, edit tx: Tx) {
+  is_fixed = after.history.all_old_rows(before.history, _ => false)
+  kept_fixed = tx.keeps_rule("a sheet's history is never rewritten", is_fixed)
+  proved require kept_fixed
+
+  is_recorded = records_each_new_stage(before, after)
+  kept_recorded = tx.keeps_rule("each change of stage adds one step to the history", is_recorded)
+  proved require kept_recorded
+
+  // A close is let off this one. Its steps are held to "a step is in its year, and a close's tells
+  // who closed it" instead, and `year_rules.starts_every_sheet_afresh` gives each school just one.
+  are_steps_true = year_rules.is_closing(before, after) or adds_only_true_steps(before, after, tx)
+  kept_steps_true = tx.keeps_rule("a step tells who did what, and when", are_steps_true)
+  proved require kept_steps_true
+
+  are_steps_dated = adds_steps_to_their_year(before, after, tx)
+  kept_steps_dated =
+    tx.keeps_rule("a step is in its year, and a close's tells who closed it", are_steps_dated)
+  proved require kept_steps_dated
+}
 
 pub fn records_each_new_stage(before: State, after: State) -> Bool {
   after.sheets.all_changes(before.sheets, (id, _, _) => {

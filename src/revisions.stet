@@ -1,6 +1,7 @@
 // Discarding a revision, which puts a sheet back as it was last accepted.
 import calls { Seen }
 import server/backend { Tx, User }
+import server/private_rows
 import ../share/figures { Figures }
 import ./access
 import ./history_limits { max_discards }
@@ -29,6 +30,11 @@ export mutation discard(
   check_discards(history)
   db.put_sheet(folder.id, Sheet { figures: accepted, stage: :accepted })
   db.record(edit tx, folder.id, :revision_discarded, accepted)
+
+  // These lead to the rule about who decides, whose proof is otherwise easily lost.
+  spec reader = private_rows.read_as(folder.id)
+  prove identical((old db).sheet(reader), sheet) and sheet.stage is :draft
+  prove identical(db.sheet(reader), Sheet { figures: accepted, stage: :accepted })
 }
 
 // An earlier build didn't keep these through a revision.

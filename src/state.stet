@@ -14,9 +14,10 @@ import ./history_rules
 import ./places { PublicSchool }
 import ./roles
 import ./roles { Role }
-import ./school { School, regrades_with_chosen_departures }
+import ./school { School }
+import ./school_rules
 import ./sheet { Event, Offer, Sheet, Step }
-import ./sheet_rules { every_changed_sheet }
+import ./sheet_rules
 import ./year_rules
 
 // A form shows the message that follows each `where`.
@@ -139,48 +140,27 @@ pub State is saved_state.Stored {
   keeps_jobs = true
   staff_role = Role.planner.rank()  // The lowest rank for an export that takes `Staff`.
 
-  // This runs after every change. If a rule is broken, nothing is saved. Each `proved require` has
-  // `stet prove` show that no mutation can break the rule above it.
+  // This runs after every change, whichever mutation made it. If a rule is broken, nothing is
+  // saved. Each `proved require`, here and in each `enforce`, has `stet prove` show that no
+  // mutation can break the rule above it. That only reaches an `enforce` while there's such a line
+  // here too.
   fn rules(before: State, after: State, edit tx: saved_state.Tx) {
-    State { district, years, names, schools, history, closed_years, offers: _, sheets: _ } = after
-    (is_planner, is_closing) = (roles.is_planner(tx.role), year_rules.is_closing(before, after))
+    // A new table won't compile until it's listed here, as a reminder to give it rules.
+    State {
+      names,
+      district,
+      schools: _,
+      years: _,
+      closed_years: _,
+      sheets: _,
+      offers: _,
+      history: _,
+    } = after
+
+    is_planner = roles.is_planner(tx.role)
 
     only_own_name = names.all_changes(before.names, (member_id, _, _) => member_id == tx.user_id)
     tx.guard_rule("only a planner can set someone else's name", only_own_name or is_planner)
-
-    has_same_schools = schools.all_changes(before.schools, (_, _, _) => false)
-    kept_schools = tx.keeps_rule("only a planner changes a school", is_planner or has_same_schools)
-    proved require kept_schools
-
-    has_every_school = schools.all_changes(before.schools, (_, _, school) => school is not none)
-    kept_every_school = tx.keeps_rule("a school is never deleted", has_every_school)
-    proved require kept_every_school
-
-    has_own_names = schools.all_changes(before.schools, (id, was, school) => {
-      name = school?.profile.name else return true
-      was?.profile.name == name or not after.has_namesake(id, name)
-    })
-
-    kept_own_names = tx.keeps_rule("no two schools have the same name", has_own_names)
-    proved require kept_own_names
-
-    has_checked_grades = sheet_rules.keeps_checked_grades(before, after, tx)
-    kept_grades = tx.keeps_rule(
-      "grades don't change under a sheet that's handed in or accepted",
-      has_checked_grades,
-    )
-    proved require kept_grades
-
-    has_chosen_departures = schools.all_changes(before.schools, (_, old_school, new_school) => {
-      (some(was), some(now)) = (old_school, new_school) else return true
-      regrades_with_chosen_departures(was, now, district.departures)
-    })
-
-    kept_departures = tx.keeps_rule(
-      "a gained step starts at the district's number, and the others keep theirs",
-      has_chosen_departures,
-    )
-    proved require kept_departures
 
     kept_district = tx.keeps_rule(
       "only a planner changes the district's settings",
@@ -188,92 +168,9 @@ pub State is saved_state.Stored {
     )
     proved require kept_district
 
-    kept_years =
-      tx.keeps_rule("only a planner names or closes a year", is_planner or years == before.years)
-    proved require kept_years
-
-    kept_name = tx.keeps_rule(
-      "the first year's name is fixed once it closes",
-      years.first == before.years.first or years.closes == 0,
-    )
-    proved require kept_name
-
-    is_ready = not is_closing or year_rules.was_ready(before, after, tx)
-    kept_ready = tx.keeps_rule("years close one at a time, and only when they're ready", is_ready)
-    proved require kept_ready
-
-    are_records_fixed = closed_years.all_old_rows(before.closed_years, _ => false)
-    kept_records = tx.keeps_rule("a closed year never changes", are_records_fixed)
-    proved require kept_records
-
-    is_record_true = year_rules.records_what_visitors_saw(before, after)
-    kept_record_true = tx.keeps_rule("a close records just what visitors saw", is_record_true)
-    proved require kept_record_true
-
-    is_cleared = not is_closing or year_rules.clears_places_and_due_date(before, after)
-    kept_cleared =
-      tx.keeps_rule("a new year has the same schools, and no places or due date", is_cleared)
-    proved require kept_cleared
-
-    // With the rule above and the last one, this stands in for each rule that lets a close off.
-    is_carried = not is_closing or year_rules.starts_every_sheet_afresh(before, after, tx)
-    kept_carried = tx.keeps_rule("a new year's sheets start from accepted figures", is_carried)
-    proved require kept_carried
-
-    only_own_sheets =
-      is_closing or every_changed_sheet(before, after, tx, it => it.is_principals_own())
-    kept_own_sheets = tx.keeps_rule("only a school's principals edit its sheet", only_own_sheets)
-    proved require kept_own_sheets
-
-    is_locked =
-      is_closing or every_changed_sheet(before, after, tx, it => it.keeps_handed_in_figures())
-    kept_locked = tx.keeps_rule("figures don't change while they're with the planner", is_locked)
-    proved require kept_locked
-
-    is_frozen =
-      is_closing or every_changed_sheet(before, after, tx, it => it.is_frozen_out_of_lottery())
-    kept_frozen =
-      tx.keeps_rule("a sheet is frozen while its school is out of the lottery", is_frozen)
-    proved require kept_frozen
-
-    is_sound = every_changed_sheet(before, after, tx, it => it.passes_only_sound_figures())
-    kept_sound = tx.keeps_rule("no sheet passes with a blank or too many places", is_sound)
-    proved require kept_sound
-
-    is_decided = every_changed_sheet(before, after, tx, it => it.is_decided_by_a_planner())
-    kept_decided =
-      tx.keeps_rule("only a planner decides, and never accepts their own sheet", is_decided)
-    proved require kept_decided
-
-    is_published =
-      is_closing or every_changed_sheet(before, after, tx, it => it.shows_last_accepted())
-    kept_published = tx.keeps_rule("visitors see the places that were last accepted", is_published)
-    proved require kept_published
-
-    has_accepted =
-      is_closing or every_changed_sheet(before, after, tx, it => it.keeps_last_accepted())
-    kept_accepted = tx.keeps_rule("a revision keeps the last accepted figures", has_accepted)
-    proved require kept_accepted
-
-    is_restored = every_changed_sheet(before, after, tx, it => it.discards_to_last_accepted())
-    kept_restored = tx.keeps_rule("a discard brings back the last accepted figures", is_restored)
-    proved require kept_restored
-
-    is_history_fixed = history.all_old_rows(before.history, _ => false)
-    kept_history = tx.keeps_rule("a sheet's history is never rewritten", is_history_fixed)
-    proved require kept_history
-
-    is_recorded = history_rules.records_each_new_stage(before, after)
-    kept_recorded = tx.keeps_rule("each change of stage adds one step to the history", is_recorded)
-    proved require kept_recorded
-
-    are_steps_true = is_closing or history_rules.adds_only_true_steps(before, after, tx)
-    kept_steps_true = tx.keeps_rule("a step tells who did what, and when", are_steps_true)
-    proved require kept_steps_true
-
-    are_steps_dated = history_rules.adds_steps_to_their_year(before, after, tx)
-    kept_dated =
-      tx.keeps_rule("a step is in its year, and a close's tells who closed it", are_steps_dated)
-    proved require kept_dated
+    school_rules.enforce(before, after, edit tx)
+    year_rules.enforce(before, after, edit tx)
+    sheet_rules.enforce(before, after, edit tx)
+    history_rules.enforce(before, after, edit tx)
   }
 }
