@@ -1,12 +1,30 @@
 // Makes each neighborhood one choice in a table's filter, however its schools spell it.
 import locale
-import extra/data_table { FilterOption, Query }
+import extra/data_table { Column, FilterOption, Query }
 import ../../share/names { name_key }
 
-pub type Choices { by_key: Map<Text, Text> }
+// Each school is a name and a neighborhood. The table's rows keep their `choice_for` in `field`.
+// Give the table this `column` and `query`, and hand each new query to `keep`.
+pub helper filter(field: Str, schools: List<(Text, Text)>) {
+  var kept = Query {}
+  live choices = Choices(schools)
+  pub live query = @choices.respell(field, @kept)
+  live ticked = @query.filter_values(field)
 
-// Each school is a name and a neighborhood. The first by name gives a choice its spelling.
-pub fn Choices.new(take schools: List<(Text, Text)>) -> Choices {
+  pub fn keep(changed: Query) { @kept = changed }
+
+  pub fn choice_for(neighborhood: Str) -> Text { @choices.choice_for(neighborhood) }
+
+  // `offered` has every row's choice, since the table may only be given those that a search finds.
+  pub fn column(offered: [Text]) -> Column {
+    data_table.column(field, "Neighborhood", options: options(offered + @ticked), searchable: false)
+  }
+}
+
+type Choices { by_key: Map<Text, Text> }
+
+// The first school by name gives a choice its spelling.
+fn Choices.new(take schools: List<(Text, Text)>) -> Choices {
   locale.sort_by(edit schools, school => school.0)
   var by_key = Map<Text, Text>()
   for (_, neighborhood) in schools {
@@ -18,25 +36,23 @@ pub fn Choices.new(take schools: List<(Text, Text)>) -> Choices {
   Choices { by_key }
 }
 
-pub fn Choices.choice_for(self, neighborhood: Str) -> Text {
+fn Choices.choice_for(self, neighborhood: Str) -> Text {
   @by_key.get(name_key(neighborhood)) else neighborhood
 }
 
-// A choice stays ticked when another school comes first and gives it a new spelling. The filter has
-// to be on a field called `choice`.
-pub fn Choices.respell(self, take query: Query) -> Query {
-  for ticked in query.filter_values("choice") {
+// A choice stays ticked when another school comes first and gives it a new spelling.
+fn Choices.respell(self, field: Str, take query: Query) -> Query {
+  for ticked in query.filter_values(field) {
     choice = @choice_for(ticked)
     if choice != ticked {
-      query = query.with_filter("choice", ticked, false).with_filter("choice", choice, true)
+      query = query.with_filter(field, ticked, false).with_filter(field, choice, true)
     }
   }
 
   query
 }
 
-// For a table that's given only the rows that a search finds, but still offers every row's choice.
-pub fn options(choices: [Text]) -> List<FilterOption> {
+fn options(choices: [Text]) -> List<FilterOption> {
   var found = List<FilterOption>()
   for value in Set.of(choices) {
     if not value.is_empty() { found.push(FilterOption { value, label: value }) }

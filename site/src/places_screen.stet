@@ -3,13 +3,13 @@ import fields
 import icons { Icon }
 import locale
 import text_search
-import extra/data_table { DataTable, Query }
+import extra/data_table { DataTable }
 import ../../share/grades { Grade }
 import ../../share/years { Years, year_text }
 import ../../src/doubt { PublicGrade }
 import ../../src/places { PublicSchool }
 import ./layout { Shell }
-import ./neighborhoods { Choices }
+import ./neighborhoods
 
 // The chosen grade is kept in the address, so that a link to it can be shared.
 view PlacesScreen(edit grade: Grade? = none) at "/" in Shell {
@@ -74,9 +74,6 @@ view YearPicker(years: Years, shown: Int?) {
 }
 
 view Places(schools: [PublicSchool], edit grade: Grade?, download: Href) {
-  live choices = Choices(schools.map(it => (it.name, it.neighborhood)))
-  live rows = schools.filter_map(school => row_for(school, @choices, @grade))
-
   <GradePicker schools={schools} chosen={edit @grade}/>
   if schools.any(school => school.places.any(line => line.in_doubt > 0)) {
     <div class="alert warning">
@@ -85,7 +82,7 @@ view Places(schools: [PublicSchool], edit grade: Grade?, download: Href) {
       </p>
     </div>
   }
-  <SchoolTable rows={@rows} choices={@choices} grade={@grade} download={download}/>
+  <SchoolTable schools={schools} grade={@grade} download={download}/>
 }
 
 data Row {
@@ -106,7 +103,7 @@ fn Row.has_words(self, words: [Text]) -> Bool {
 }
 
 // This is none if the school doesn't have the chosen grade.
-fn row_for(school: PublicSchool, choices: Choices, grade: Grade?) -> Row? {
+fn row_for(school: PublicSchool, choice: Str, grade: Grade?) -> Row? {
   counted = school.places.filter(line => grade is none or line.grade == grade)
   if counted.is_empty() { return none }
   PublicSchool { id, name, neighborhood, accepted_at, .. } = school
@@ -114,7 +111,7 @@ fn row_for(school: PublicSchool, choices: Choices, grade: Grade?) -> Row? {
     id,
     name,
     neighborhood,
-    choice: choices.choice_for(neighborhood),
+    choice,
     places: counted.sum(line => Int(line.places)),
     in_doubt: counted.sum(line => Int(line.in_doubt)),
     by_grade: school.places,
@@ -151,14 +148,12 @@ view GradePicker(schools: [PublicSchool], edit chosen: Grade?) {
   </div>
 }
 
-view SchoolTable(rows: List<Row>, choices: Choices, grade: Grade?, download: Href) {
-  var query = Query {}
-  live respelled = choices.respell(@query)
-  live offered =
-    neighborhoods.options(rows.map(row => row.choice) + @respelled.filter_values("choice"))
+view SchoolTable(schools: [PublicSchool], grade: Grade?, download: Href) {
+  live filter = neighborhoods.filter("choice", schools.map(it => (it.name, it.neighborhood)))
+  live rows = schools.filter_map(it => row_for(it, @filter.choice_for(it.neighborhood), grade))
   live columns = [
     data_table.column("name", "School", cell_class: "wrap", also_shows: ["neighborhood"]),
-    data_table.column("choice", "Neighborhood", options: @offered, searchable: false),
+    @filter.column(@rows.map(row => row.choice)),
     data_table.column(
       "places",
       grade.map(it => "{it.label} places") else "Places",
@@ -169,22 +164,22 @@ view SchoolTable(rows: List<Row>, choices: Choices, grade: Grade?, download: Hre
   ]
 
   // By itself, the table would also read a word as a number, and find "1000" by "1,000".
-  live words = @query.search_words()
-  live matching = rows.filter(row => row.has_words(@words))
+  live words = @filter.query.search_words()
+  live matching = @rows.filter(row => row.has_words(@words))
   live table = data_table.table(
     @matching,
     row => row.id,
     @columns,
-    @respelled,
+    @filter.query,
     default_sort: "name",
-    on.query: @query = value,
+    on.query: @filter.keep(value),
   )
   live found = @table.matching_rows()
 
   // Every school's strip has a column for each grade from the list's first to its last.
   live first =
-    rows.filter_map(row => row.by_grade.first().map(line => Int(line.grade))).min() else 0
-  live last = rows.filter_map(row => row.by_grade.last().map(line => Int(line.grade))).max() else 0
+    @rows.filter_map(row => row.by_grade.first().map(line => Int(line.grade))).min() else 0
+  live last = @rows.filter_map(row => row.by_grade.last().map(line => Int(line.grade))).max() else 0
 
   // A visitor can hide that column, and mustn't then be shown doubtful places as sure ones.
   live shows_grades = @table.visible_columns.any(column => column.field == "grades")

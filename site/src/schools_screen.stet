@@ -3,12 +3,12 @@ import editing { Draft }
 import fields
 import icons { Icon }
 import router
-import extra/data_table { DataTable, Query }
+import extra/data_table { DataTable }
 import widgets/dialog
 import ../../src/school { Profile }
 import ../../src/schools { ListedSchool }
 import ./layout { Shell }
-import ./neighborhoods { Choices }
+import ./neighborhoods
 import ./profile_fields { ProfileFields }
 
 data Row { school: ListedSchool, choice: Text }
@@ -17,23 +17,21 @@ Row is fields.Fields
 
 view SchoolsScreen() at "/schools" in Shell {
   live listed = await Server.schools.list()
-  live choices = Choices(@listed.map(it => (it.name, it.neighborhood)))
-  live rows =
-    @listed.map(school => Row { school, choice: @choices.choice_for(school.neighborhood) })
+  live filter = neighborhoods.filter("choice", @listed.map(it => (it.name, it.neighborhood)))
+  live rows = @listed.map(school => Row { school, choice: @filter.choice_for(school.neighborhood) })
   live columns = [
     data_table.column("school.name", "School", also_shows: ["school.neighborhood"]),
-    data_table.column("choice", "Neighborhood", filter: true, searchable: false),
+    @filter.column(@rows.map(row => row.choice)),
     data_table.column("school.grades", "Grades", sortable: false, searchable: false),
     data_table.column("school.principals", "Principals"),
   ]
-  var query = Query {}
   live table = data_table.table(
     @rows,
     row => row.school.id,
     @columns,
-    @choices.respell(@query),
+    @filter.query,
     default_sort: "school.name",
-    on.query: @query = value,
+    on.query: @filter.keep(value),
   )
   var is_adding = false
 
