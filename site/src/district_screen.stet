@@ -6,6 +6,7 @@ import ../../src/district { Settings }
 import ../../src/school_year
 import ./departure_fields { DepartureFields }
 import ./layout { Field, Setting, Shell }
+import ./others_edits
 import ./year_settings { YearSettings }
 
 view DistrictScreen() at "/district" in Shell {
@@ -43,13 +44,10 @@ view DistrictScreen() at "/district" in Shell {
       purpose="Principals see it beside their sheets. A late sheet can still be handed in."
     >
       <Field label="Sheets are due on" type="date" value={edit @draft.due}/>
-      <div><button class="primary" on.click={take_in_others_edits(form)}>"Save"</button></div>
+      <div>
+        <button class="primary" on.click={others_edits.take_in_for_district(form)}>"Save"</button>
+      </div>
     </Setting>
   </form>
   <YearSettings current={@open_year}/>
 }
-
-// After someone else's save, a form stops the first handler that reads its Edit, even if it has
-// nothing to ask. A click on Save reads it here, so the submit that follows is only stopped by a
-// part that both have changed.
-fn take_in_others_edits(_change: Edit<Settings>) {}

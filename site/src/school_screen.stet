@@ -10,6 +10,7 @@ import ../../src/people { Person }
 import ../../src/schools { SchoolDepartures, SchoolSettings }
 import ./departure_fields { DepartureFields }
 import ./layout { Setting, Shell }
+import ./others_edits
 import ./profile_fields { ProfileFields }
 
 view SchoolScreen(id: Text) at "/schools/{id}" in Shell {
@@ -137,16 +138,12 @@ view DeparturesForm(school: SchoolSettings) {
       />
     }
     <footer>
-      <button on.click={if @are_own { take_in_others_edits(form) }}>
+      <button on.click={if @are_own { others_edits.take_in_for_school(form) }}>
         "Save departures"
       </button>
     </footer>
   </form>
 }
-
-// As on the District screen. It's skipped while the switch is off, so that a planner who was typing
-// is told if someone else has turned that off.
-fn take_in_others_edits(_change: Edit<SchoolDepartures>) {}
 
 view TakingPart(school: SchoolSettings) {
   fn take_out() {
