@@ -119,7 +119,7 @@ Only a planner can set someone else's name. That isn't proved, but each change i
 - Names that differ only in capitals, spacing or invisible characters count as the same.
 - A planner or a disabled person can't be given a school.
 - Only staff invite people and see email addresses, only an admin gives roles, and a direct call to join is refused.
-- No route lets one school into another's data. Neither a school's history nor another principal's other requests give anything away about its sheet.
+- No route lets one school into another's data. A principal learns nothing of another school's history, and nothing of its sheet from the requests that the proofs leave out.
 - A decision is mailed to the school's principals and nobody else, without its note or reason. Waiting mail is dropped for someone who has left the school.
 
 **The server**
