@@ -13,7 +13,7 @@ import ./schools
 import ./testing/cast { Cast }
 import ./testing/clients { id_of, invited, signed_in }
 import ./testing/planning {
-  add_school, name_year, regrade, set_district_departures, set_own_departures, usual_profile,
+  name_year, regrade, set_district_departures, set_own_departures, usual_profile,
 }
 import ./testing/sample_schools { blank_oak }
 

@@ -3,7 +3,7 @@ import test_tabs { css, open_tab }
 import time
 import server/scenarios
 import ../share/departures { Departures }
-import ../share/figures { Entry, Figures }
+import ../share/figures { Figures }
 import ../share/forecast { Count }
 import ../share/grades { Grade }
 import ../share/samples { at_every_step, from_kindergarten }

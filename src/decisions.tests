@@ -1,4 +1,4 @@
-import calls { Edit, ExportCall }
+import calls { Edit }
 import tasks
 import test_tabs { css }
 import server/scenarios { anonymous, kill, start, wait }

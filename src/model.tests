@@ -20,9 +20,7 @@ import ./sheets
 import ./revisions
 import ./testing/cast { Cast }
 import ./testing/clients { invited }
-import ./testing/planning {
-  add_school, name_year, set_district_departures, set_own_departures, usual_profile,
-}
+import ./testing/planning { name_year, set_district_departures, set_own_departures, usual_profile }
 import ./testing/sample_schools { blank_oak }
 
 type Few = Int where 0 <= it <= 3

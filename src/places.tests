@@ -3,7 +3,7 @@ import csv
 import test_tabs { BrowserTab, css, open_tab, role }
 import server/scenarios { anonymous, kill, start, wait }
 import server/two_worlds
-import ../share/figures { Entry, Figures }
+import ../share/figures { Figures }
 import ../share/forecast { Count }
 import ../share/grades { Grade }
 import ../share/samples {

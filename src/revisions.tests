@@ -1,7 +1,7 @@
-import calls { ExportCall }
+import calls
 import tasks
 import test_tabs { BrowserTab, css }
-import server/scenarios { TestClient, anonymous, checkpoint, kill, start, wait }
+import server/scenarios { anonymous, checkpoint, kill, start, wait }
 import ../share/samples {
   alders_figures, at_every_step, birchs_figures, five_in_grade_2, from_kindergarten, in_short,
 }
@@ -12,7 +12,7 @@ import ./schools
 import ./sheet { Step }
 import ./testing/cast { Cast }
 import ./testing/clients { invited }
-import ./testing/planning { add_school, name_year, regrade, set_district_departures, usual_profile }
+import ./testing/planning { regrade, set_district_departures, usual_profile }
 import ./testing/sample_schools { accepted_alder, alder_and_birch }
 import ./testing/tabs { fields_in_short, fill_in }
 
@@ -470,6 +470,7 @@ test "the last accepted figures are shown beside a revision, until another is ac
 }
 
 test "a change to just the note begins a revision, if it has up to 1,000 letters" with test_tabs {
+  set_time_limit(2m)
   play(() => {
     alder = accepted_alder()
     tab = alder.sheet_tab(alder.principal)

@@ -1,7 +1,7 @@
-import calls { ExportCall }
+import calls
 import tasks
 import test_tabs { BrowserTab, css, open_tab }
-import server/scenarios { TestClient, anonymous, kill, start, wait }
+import server/scenarios { anonymous, kill, start, wait }
 import ../share/forecast { Count }
 import ../share/samples { at_every_step, birchs_figures, from_kindergarten, in_short }
 import ./district { Settings }
@@ -13,7 +13,7 @@ import ./sheets { Intent }
 import ./overview
 import ./testing/cast { Cast }
 import ./testing/clients { invited, signed_in }
-import ./testing/planning { add_school, name_year, regrade, set_district_departures, set_due }
+import ./testing/planning { name_year, regrade, set_district_departures }
 import ./testing/sample_schools { accepted_alder, alder_and_birch, blank_oak }
 import ./testing/tabs { fields_in_short, fill_in, stop_updates }
 

@@ -12,7 +12,7 @@ import ./overview
 import ./returns
 import ./revisions
 import ./roles
-import ./school_year { Closing }
+import ./school_year
 import ./sheets { Intent, Review }
 import ./state { State }
 

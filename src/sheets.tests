@@ -1,16 +1,14 @@
-import calls { ExportCall }
+import calls
 import test_tabs { BrowserTab, css }
-import server/scenarios { TestClient, anonymous, wait }
-import ../share/figures { Entry }
+import server/scenarios { anonymous, wait }
+import ../share/figures
 import ../share/grades { Grade }
 import ../share/samples { at_two_steps, from_kindergarten, proposing }
 import ./main { play }
 import ./schools
 import ./testing/cast { Cast }
 import ./testing/clients { invited }
-import ./testing/planning {
-  add_school, regrade, set_district_departures, set_own_departures, usual_profile,
-}
+import ./testing/planning { regrade, set_district_departures, set_own_departures, usual_profile }
 import ./testing/sample_schools { alder_and_birch, blank_oak }
 import ./testing/tabs { fill_in, stop_updates }
 

@@ -1,8 +1,8 @@
 // Where a planner sets what applies to every school.
-import calls { Edit }
+import calls
 import editing { Draft }
 import widgets/toasts
-import ../../src/district { Settings }
+import ../../src/district
 import ../../src/school_year
 import ./departure_fields { DepartureFields }
 import ./layout { Field, Setting, Shell }

@@ -1,13 +1,13 @@
 // Where a planner keeps one school's details.
 import avatar { Avatar }
-import calls { Edit }
+import calls
 import editing { Draft }
 import text_search
 import widgets/combobox
 import widgets/dialog
 import widgets/toasts
 import ../../src/people { Person }
-import ../../src/schools { SchoolDepartures, SchoolSettings }
+import ../../src/schools { SchoolSettings }
 import ./departure_fields { DepartureFields }
 import ./layout { Setting, Shell }
 import ./others_edits
